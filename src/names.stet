@@ -1,0 +1,13 @@
+// The kinds of short text that callers choose.
+
+// The id of a screen, a crew or a worker. It has one spelling, and is safe in a path.
+pub type Code = Text where is_code(it), "must be 1 to 64 of a-z, 0-9, - and _"
+
+pub type Name = Text where not it.is_blank() and it.size <= 200, "must be 1 to 200 bytes of text"
+
+fn is_code(text: Str) -> Bool {
+  1 <= text.size <= 64 and text.bytes.all(byte => byte is 'a'..='z' | '0'..='9' | '-' | '_')
+}
+
+expect is_code("gowning-2_east")
+expect not is_code(each("", "Gowning", "a/b", "a b"))

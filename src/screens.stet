@@ -1,0 +1,24 @@
+// The routes for the list of screens.
+import json { Json }
+import server/http { Request, Response, SignedIn }
+import server/verbs { Verbs }
+import ./names { Code, Name }
+import ./state { database, Place, Screen }
+
+pub fn add_routes(edit router: http.Router<Text>) { router.write("PUT /screens/:id", save) }
+
+data ScreenBody is Json { name: Name, place: Place }
+data ScreenView is Json { id: Text, name: Text, place: Place }
+
+fn view(id: Str, screen: Screen) -> ScreenView {
+  ScreenView { id, name: screen.name, place: screen.place }
+}
+
+fn save(caller: SignedIn<Text>, request: Request, id: Code, body: ScreenBody) -> Response {
+  database.write(request, caller, (state, _) => {
+    status: u16 = if state.screens.has(id) { 200 } else { 201 }
+    screen = Screen { name: body.name, place: body.place }
+    state.screens.put(id, screen)
+    http.json_of(status, view(id, screen))
+  })
+}
