@@ -4,14 +4,16 @@
 import cores
 import settings
 import system
-import server/auth
 import server/config
 import server/http
 import server/saved_state
+import ./access
+import ./keys
 import ./screens
 import ./state { database }
 
 fn add_routes(edit router: http.Router<Text>) {
+  keys.add_routes(edit router)
   screens.add_routes(edit router)
   router.health("/healthz", () => true)
 }
@@ -31,7 +33,7 @@ fn main() {
         host,
         port,
         http_config,
-        request => auth.by_token(request.bearer(), admin),
+        request => access.sign_in(admin, request),
         http.coded_errors,
         add_routes,
         store: database.upkeep(),

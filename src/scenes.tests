@@ -1,5 +1,6 @@
 // Helpers for the tests that run the real server on a simulated network, disk and clock.
-import server/scenarios { TestClient, as_user }
+import json
+import server/scenarios { Reply, TestClient, as_user }
 import ./main
 
 const admin_token = "0123456789abcdef0123456789abcdef"
@@ -10,4 +11,21 @@ pub fn with_server(scene: fn()) {
 
 pub fn admin() -> TestClient {
   as_user("admin").with_header("authorization", "Bearer {admin_token}")
+}
+
+pub fn holder_of(name: Str, issued: Reply) -> TestClient {
+  as_user(name).with_header("authorization", "Bearer {issued.text_at("token")}")
+}
+
+// Issues a key for a "supervisor" or a "planner".
+pub fn person(role: Str) -> TestClient {
+  holder_of(role, admin().post("/keys", json.object().put("name", role).put("role", role).finish()))
+}
+
+// Adds a screen, and returns its display.
+pub fn add_screen(id: Str) -> TestClient {
+  screen = json.object().put("name", id).put("place", "bench").finish()
+  expect admin().put("/screens/{id}", screen).status() == 201
+  key = json.object().put("name", id).put("role", "display").put("screen", id).finish()
+  holder_of(id, admin().post("/keys", key))
 }

@@ -1,11 +1,16 @@
 // The routes for the list of screens.
 import json { Json }
-import server/http { Request, Response, SignedIn }
+import server/http { Request, Response }
 import server/verbs { Verbs }
+import ./access { Office, Planner }
 import ./names { Code, Name }
+import ./paging { Page, Paging }
 import ./state { database, Place, Screen }
 
-pub fn add_routes(edit router: http.Router<Text>) { router.write("PUT /screens/:id", save) }
+pub fn add_routes(edit router: http.Router<Text>) {
+  router.read("GET /screens", list)
+  router.write("PUT /screens/:id", save)
+}
 
 data ScreenBody is Json { name: Name, place: Place }
 data ScreenView is Json { id: Text, name: Text, place: Place }
@@ -14,8 +19,15 @@ fn view(id: Str, screen: Screen) -> ScreenView {
   ScreenView { id, name: screen.name, place: screen.place }
 }
 
-fn save(caller: SignedIn<Text>, request: Request, id: Code, body: ScreenBody) -> Response {
-  database.write(request, caller, (state, _) => {
+fn list(_: Office, request: Request, paging: Paging) -> Page<ScreenView> {
+  database.read(request, state => {
+    page = state.screens.all().page(paging.cursor, paging.limit, (id, screen) => view(id, screen))
+    Page { items: page.items, next: page.next }
+  })
+}
+
+fn save(planner: Planner, request: Request, id: Code, body: ScreenBody) -> Response {
+  database.write(request, planner.by, (state, _) => {
     status: u16 = if state.screens.has(id) { 200 } else { 201 }
     screen = Screen { name: body.name, place: body.place }
     state.screens.put(id, screen)

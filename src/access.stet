@@ -1,0 +1,64 @@
+// Who may do what. A handler takes one of these callers, and never tests a role itself.
+import codec
+import error
+import server/auth
+import server/config
+import server/http { SignedIn }
+import server/verbs { NoDatabase }
+import ./state { database, Role }
+
+const admin_level = 1
+const key_level = 0
+
+// The admin's token comes from a setting, and everyone else has a key that the admin issued.
+pub fn sign_in(admin: config.Tokens, request: http.SignInRequest) -> auth.SignIn<Text> {
+  if auth.verify_token(request.bearer(), admin) is some(proof) {
+    return auth.by_proof(proof, admin_level)
+  }
+
+  auth.by_hash(request.bearer(), hash => {
+    (id, _) = database.state().keys.find(it => it.hash, codec.hex(hash)) else return :unknown
+    :found(id, key_level)
+  })
+}
+
+fn role_of(by: SignedIn<Text>) -> Role? { database.state().keys.get(by.id)?.role }
+
+fn is_admin(by: SignedIn<Text>) -> Bool { by.role == admin_level }
+
+fn refuse_unless(is_allowed: Bool) {
+  if not is_allowed { fail error.forbidden(code: "not_allowed") }
+}
+
+pub check Admin { pub readonly by: SignedIn<Text> }
+
+pub Admin is verbs.Caller<Text> {
+  checks = ["admin"]
+  fn admit(take by: SignedIn<Text>, _given: (), edit _tx: NoDatabase) -> Admin {
+    refuse_unless(is_admin(by))
+    Admin { by }
+  }
+}
+
+// A planner or the admin.
+pub check Planner { pub readonly by: SignedIn<Text> }
+
+pub Planner is verbs.Caller<Text> {
+  checks = ["planner"]
+  fn admit(take by: SignedIn<Text>, _given: (), edit _tx: NoDatabase) -> Planner {
+    refuse_unless(is_admin(by) or role_of(by) is some(:planner))
+    Planner { by }
+  }
+}
+
+// A supervisor, a planner or the admin. A display stands in a public place, so it reads none of
+// their lists.
+pub check Office {}
+
+pub Office is verbs.Caller<Text> {
+  checks = ["office"]
+  fn admit(take by: SignedIn<Text>, _given: (), edit _tx: NoDatabase) -> Office {
+    refuse_unless(is_admin(by) or role_of(by) is some(:supervisor | :planner))
+    Office {}
+  }
+}
