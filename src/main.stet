@@ -8,6 +8,7 @@ import server/config
 import server/http
 import server/saved_state
 import ./access
+import ./crews
 import ./keys
 import ./screens
 import ./state { database }
@@ -15,6 +16,7 @@ import ./state { database }
 fn add_routes(edit router: http.Router<Text>) {
   keys.add_routes(edit router)
   screens.add_routes(edit router)
+  crews.add_routes(edit router)
   router.health("/healthz", () => true)
 }
 

@@ -29,3 +29,15 @@ pub fn add_screen(id: Str) -> TestClient {
   key = json.object().put("name", id).put("role", "display").put("screen", id).finish()
   holder_of(id, admin().post("/keys", key))
 }
+
+// Adds or moves a worker, whose badge is "badge-" and their id.
+pub fn put_worker(id: Str, crew: Str) -> Reply {
+  worker = json.object().put("name", id).put("badge", "badge-{id}").put("crew", crew).finish()
+  admin().put("/workers/{id}", worker)
+}
+
+pub fn add_crew(id: Str, language: Str, workers: [Str] = []) {
+  crew = json.object().put("name", id).put("language", language).finish()
+  expect admin().put("/crews/{id}", crew).status() == 201
+  for worker in workers { expect put_worker(worker, id).status() == 201 }
+}

@@ -2,7 +2,7 @@
 import error
 import server/saved_state { Tx }
 import server/store
-import ./names { Name }
+import ./names { Badge, Language, Name }
 
 pub type Role = supervisor | planner | display(screen: Text)
 pub data Key { name: Name, role: Role, hash: Text }
@@ -15,9 +15,24 @@ pub KeyIndexes is store.Indexes<Text, Key> {
 pub type Place = gowning_room | bench | break_area
 pub data Screen { name: Name, place: Place }
 
+pub data Crew { name: Name, language: Language }
+
+// A worker is stored under their own id, since a badge can be replaced or given to someone else.
+pub data Worker { name: Name, badge: Badge, crew: Text }
+pub data WorkerIndexes { badge: store.Index<Text>, crew: store.Index<Text> }
+
+pub WorkerIndexes is store.Indexes<Text, Worker> {
+  fn add_keys(edit self, _id: Text, worker: Worker) {
+    @badge.add_unique(worker.badge)
+    @crew.add(worker.crew)
+  }
+}
+
 pub type State {
   pub keys: store.Table<Text, Key, store.InMemory, KeyIndexes> = store.Table(),
   pub screens: store.Table<Text, Screen> = store.Table(),
+  pub crews: store.Table<Text, Crew> = store.Table(),
+  pub workers: store.Table<Text, Worker, store.InMemory, WorkerIndexes> = store.Table(),
 }
 
 pub State is store.Tables
