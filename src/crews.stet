@@ -39,11 +39,22 @@ fn list(_: Office, request: Request, paging: Paging) -> Page<CrewView> {
 
 fn save(planner: Planner, request: Request, id: Code, body: CrewBody) -> Response {
   database.write(request, planner.by, (state, _) => {
+    // Another language would change which past showings counted for the crew.
+    if state.crews.get(id) is some(saved)
+        and saved.language != body.language
+        and has_stays(state, id) {
+      fail error.conflict("a crew with stays can't change its language", code: "language_fixed")
+    }
+
     status: u16 = if state.crews.has(id) { 200 } else { 201 }
     crew = Crew { name: body.name, language: body.language }
     state.crews.put(id, crew)
     http.json_of(status, view(state, id, crew))
   })
+}
+
+fn has_stays(state: State, crew: Str) -> Bool {
+  not state.stays.all_by(it => it.by_crew).under(crew).limit(1).keys().is_empty()
 }
 
 data WorkerBody is Json { name: Name, badge: Badge, crew: Code }

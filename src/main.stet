@@ -7,16 +7,19 @@ import system
 import server/config
 import server/http
 import server/saved_state
+import server/saved_state_disk
 import ./access
 import ./crews
 import ./keys
 import ./screens
 import ./state { database }
+import ./stays
 
 fn add_routes(edit router: http.Router<Text>) {
   keys.add_routes(edit router)
   screens.add_routes(edit router)
   crews.add_routes(edit router)
+  stays.add_routes(edit router)
   router.health("/healthz", () => true)
 }
 
@@ -29,7 +32,7 @@ fn main() {
 
   // Check the settings first, since opening the data may upgrade it, and that can't be undone.
   http_config.validate(host)
-  with saved_state.Store = database.open() {
+  with saved_state.Store = saved_state_disk.open(database) {
     cores.each(config.core_count(port), _ => {
       http.serve(
         host,

@@ -41,3 +41,24 @@ pub fn add_crew(id: Str, language: Str, workers: [Str] = []) {
   expect admin().put("/crews/{id}", crew).status() == 201
   for worker in workers { expect put_worker(worker, id).status() == 201 }
 }
+
+// A time such as "10:00:00", on the day that every scene starts just after 09:00.
+pub fn at(clock: Str) -> Text { "2027-03-01T{clock}Z" }
+
+pub fn stay_json(crew: Str, screen: Str, start: Str, end: Str) -> Text {
+  json.object()
+    .put("crew", crew)
+    .put("screen", screen)
+    .put("start", at(start))
+    .put("end", at(end))
+    .finish()
+}
+
+pub fn post_stays(stays: [Text]) -> Reply {
+  admin().post("/stays", `{"stays":[` + stays.join(",") + "]}")
+}
+
+// Returns the stay's id.
+pub fn add_stay(crew: Str, screen: Str, start: Str, end: Str) -> Text {
+  post_stays([stay_json(crew, screen, start, end)]).text_at("stays.0.id")
+}

@@ -3,6 +3,7 @@ import error
 import server/saved_state { Tx }
 import server/store
 import ./names { Badge, Language, Name }
+import ./spans { day, Span }
 
 pub type Role = supervisor | planner | display(screen: Text)
 pub data Key { name: Name, role: Role, hash: Text }
@@ -28,11 +29,31 @@ pub WorkerIndexes is store.Indexes<Text, Worker> {
   }
 }
 
+// This limit lets a search for the stays at some time begin at most a day before it.
+pub const longest_stay = day
+
+pub data Stay { crew: Text, screen: Text, span: Span } where span.length() <= longest_stay
+
+pub data StayIndexes {
+  by_screen: store.Index<(Text, Int)>,      // screen and start
+  by_crew: store.Index<(Text, Text, Int)>,  // crew, screen and start
+  by_day: store.Index<(Text, Int)>,         // screen and days since 1970
+}
+
+pub StayIndexes is store.Indexes<Text, Stay> {
+  fn add_keys(edit self, _id: Text, stay: Stay) {
+    @by_screen.add((stay.screen, stay.span.start))
+    @by_crew.add((stay.crew, stay.screen, stay.span.start))
+    @by_day.add((stay.screen, stay.span.start / day))
+  }
+}
+
 pub type State {
   pub keys: store.Table<Text, Key, store.InMemory, KeyIndexes> = store.Table(),
   pub screens: store.Table<Text, Screen> = store.Table(),
   pub crews: store.Table<Text, Crew> = store.Table(),
   pub workers: store.Table<Text, Worker, store.InMemory, WorkerIndexes> = store.Table(),
+  pub stays: store.Table<Text, Stay, store.OnDisk, StayIndexes> = store.Table(),
 }
 
 pub State is store.Tables

@@ -1,0 +1,107 @@
+// When each crew is near each screen.
+import error
+import json { Json }
+import time { Timestamp }
+import server/http { Request, Response }
+import server/verbs { Verbs }
+import ./access { Office, Planner }
+import ./crews
+import ./names { Code }
+import ./paging { Page, PageSize }
+import ./spans { day, Span }
+import ./state { database, longest_stay, State, Stay }
+
+const max_stays_per_screen_day = 300
+
+pub fn add_routes(edit router: http.Router<Text>) {
+  router.read("GET /screens/:id/stays", list)
+  router.write("POST /stays", record)
+  router.write("DELETE /stays/:id", remove)
+}
+
+// The stays at a screen that overlap `period`, in the order that they start.
+pub fn at_screen(state: State, screen: Str, period: Span) -> List<Stay> {
+  at_screen = state.stays.all_by(it => it.by_screen)
+  near = at_screen.from((screen, period.start - longest_stay)).before((screen, period.end))
+  near.values().filter(stay => stay.span.overlaps(period))
+}
+
+data StayView is Json { id: Text, crew: Text, screen: Text, start: Timestamp, end: Timestamp }
+
+fn view(id: Str, stay: Stay) -> StayView {
+  (start, end) = (spans.timestamp(stay.span.start), spans.timestamp(stay.span.end))
+  StayView { id, crew: stay.crew, screen: stay.screen, start, end }
+}
+
+data Wanted is http.Query { since: Timestamp?, cursor: Text = "", limit: PageSize = 100 }
+
+// Lists the stays that end after `since`, or all of them.
+fn list(_: Office, request: Request, id: Code, wanted: Wanted) -> Page<StayView> {
+  since = if wanted.since is some(sent) { spans.read_second(sent) } else { 0 }
+  database.read(request, state => {
+    _ = error.found(state.screens.get(id))
+    near = state.stays.all_by(it => it.by_screen).under(id).from((id, since - longest_stay))
+    page = near.page(wanted.cursor, wanted.limit, (stay_id, stay) => {
+      if stay.span.end > since { view(stay_id, stay) } else { none }
+    })
+
+    Page { items: page.items, next: page.next }
+  })
+}
+
+data NewStay is Json { crew: Code, screen: Code, start: Timestamp, end: Timestamp }
+type Batch = List<NewStay> where 1 <= it.size <= 200, "must have 1 to 200 stays"
+data NewStays is Json { stays: Batch }
+data Recorded is Json { stays: List<StayView> }
+
+// Saves all of the stays, or none. A refusal says which one was at fault.
+fn record(planner: Planner, request: Request, new: NewStays) -> Response {
+  database.write(request, planner.by, (state, tx) => {
+    var stays = List<StayView>()
+    for index, sent in new.stays {
+      stay = checked(state, sent) catch e { fail error.with_field(e, "stays[{index}]") }
+      id = tx.new_id()
+      state.stays.insert(id, stay)
+      stays.push(view(id, stay))
+    }
+
+    http.json_of(201, Recorded { stays })
+  })
+}
+
+fn checked(state: State, sent: NewStay) -> Stay {
+  crews.check_exists(state, sent.crew)
+  error.check(state.screens.has(sent.screen), "there's no such screen", code: "unknown_screen")
+  span = spans.read_span(sent.start, sent.end)
+  error.check(span.length() <= longest_stay, "a stay lasts at most 24 hours", code: "bad_time")
+
+  stay = Stay { crew: sent.crew, screen: sent.screen, span }
+  if is_already_there(state, stay) {
+    fail error.conflict("that crew is already at that screen then", code: "overlapping_stay")
+  }
+
+  if state.stays.count_by(it => it.by_day, (stay.screen, span.start / day))
+      >= max_stays_per_screen_day {
+    fail error.conflict(
+      "a screen has at most {max_stays_per_screen_day} stays a day",
+      code: "over_quota",
+    )
+  }
+
+  stay
+}
+
+// A crew's stays at one screen never overlap, so only the last to start before this one ends could.
+fn is_already_there(state: State, stay: Stay) -> Bool {
+  there = state.stays.all_by(it => it.by_crew).under((stay.crew, stay.screen))
+  last = there.before((stay.crew, stay.screen, stay.span.end)).reversed().limit(1).values()
+  last.any(other => other.span.overlaps(stay.span))
+}
+
+fn remove(planner: Planner, request: Request, id: Str) -> Response {
+  database.write(request, planner.by, (state, _) => {
+    _ = error.found(state.stays.get(id))
+    state.stays.remove(id)
+    http.empty(204)
+  })
+}
