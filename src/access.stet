@@ -51,6 +51,17 @@ pub Planner is verbs.Caller<Text> {
   }
 }
 
+// A supervisor or the admin.
+pub check Supervisor { pub readonly by: SignedIn<Text> }
+
+pub Supervisor is verbs.Caller<Text> {
+  checks = ["supervisor"]
+  fn admit(take by: SignedIn<Text>, _given: (), edit _tx: NoDatabase) -> Supervisor {
+    refuse_unless(is_admin(by) or role_of(by) is some(:supervisor))
+    Supervisor { by }
+  }
+}
+
 // A supervisor, a planner or the admin. A display stands in a public place, so it reads none of
 // their lists.
 pub check Office {}

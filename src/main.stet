@@ -11,6 +11,7 @@ import server/saved_state_disk
 import ./access
 import ./crews
 import ./keys
+import ./notices
 import ./screens
 import ./state { database }
 import ./stays
@@ -20,6 +21,7 @@ fn add_routes(edit router: http.Router<Text>) {
   screens.add_routes(edit router)
   crews.add_routes(edit router)
   stays.add_routes(edit router)
+  notices.add_routes(edit router)
   router.health("/healthz", () => true)
 }
 

@@ -62,3 +62,29 @@ pub fn post_stays(stays: [Text]) -> Reply {
 pub fn add_stay(crew: Str, screen: Str, start: Str, end: Str) -> Text {
   post_stays([stay_json(crew, screen, start, end)]).text_at("stays.0.id")
 }
+
+// A notice in English, which is on until 18:00.
+pub fn notice_json(
+  title: Str,
+  audience: [Text],
+  importance: Str = "routine",
+  seconds: Int = 20,
+) -> Text {
+  english =
+    json.object().put("language", "en").put("text", "{title}!").put("reading_seconds", seconds)
+  notice = json.object().put("title", title).put("audience", audience).put("importance", importance)
+  notice
+    .put("end", at("18:00:00"))
+    .put("versions", [json.parse(english.finish()).root().tree()])
+    .finish()
+}
+
+// Returns the notice's id.
+pub fn post_notice(
+  title: Str,
+  audience: [Text],
+  importance: Str = "routine",
+  seconds: Int = 20,
+) -> Text {
+  admin().post("/notices", notice_json(title, audience, importance, seconds)).text_at("id")
+}

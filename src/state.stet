@@ -3,7 +3,7 @@ import error
 import server/saved_state { Tx }
 import server/store
 import ./names { Badge, Language, Name }
-import ./spans { day, Span }
+import ./spans { day, Second, Span }
 
 pub type Role = supervisor | planner | display(screen: Text)
 pub data Key { name: Name, role: Role, hash: Text }
@@ -48,12 +48,50 @@ pub StayIndexes is store.Indexes<Text, Stay> {
   }
 }
 
+pub table Importance | showings_per_stay: Int {
+  routine            | 1
+  important          | 2
+  critical           | 3
+}
+
+pub type ReadingSeconds = Int where 1 <= it <= 600
+
+pub type NoticeText = Text
+  where not it.is_blank() and it.size <= 8_000, "must be 1 to 8,000 bytes of text"
+
+// A notice in one language. Its text has a table of its own, since planning doesn't read it.
+pub data Version { language: Language, reading_seconds: ReadingSeconds, added_at: Second }
+
+pub data Notice {
+  title: Name,
+  importance: Importance,
+  audience: List<Text>,
+  runs: Span,
+  versions: List<Version> = [],
+  withdrawn_at: Second? = none,
+}
+
+pub fn Notice.version_in(self, language: Str) -> Version? {
+  @versions.first_where(version => version.language == language)
+}
+
+pub data NoticeIndexes { last_on: store.Index<Int> }
+
+pub NoticeIndexes is store.Indexes<Text, Notice> {
+  fn add_keys(edit self, _id: Text, notice: Notice) {
+    @last_on.add(notice.withdrawn_at else notice.runs.end)
+  }
+}
+
 pub type State {
   pub keys: store.Table<Text, Key, store.InMemory, KeyIndexes> = store.Table(),
   pub screens: store.Table<Text, Screen> = store.Table(),
   pub crews: store.Table<Text, Crew> = store.Table(),
   pub workers: store.Table<Text, Worker, store.InMemory, WorkerIndexes> = store.Table(),
   pub stays: store.Table<Text, Stay, store.OnDisk, StayIndexes> = store.Table(),
+  pub notices: store.Table<Text, Notice, store.InMemory, NoticeIndexes> = store.Table(),
+  // by notice and language
+  pub texts: store.Table<(Text, Text), Text, store.OnDisk> = store.Table(),
 }
 
 pub State is store.Tables

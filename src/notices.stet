@@ -1,0 +1,164 @@
+// Posting, translating and withdrawing notices.
+import error
+import json { Json }
+import time { Timestamp }
+import server/http { Request, Response }
+import server/verbs { Verbs }
+import ./access { Office, Supervisor }
+import ./crews
+import ./names { Code, Language, Name }
+import ./paging { Page, Paging }
+import ./spans { Second }
+import ./state { database, Importance, Notice, NoticeText, ReadingSeconds, State, Version }
+
+const max_open_notices = 200
+const max_versions = 20
+
+pub fn add_routes(edit router: http.Router<Text>) {
+  router.read("GET /notices", list)
+  router.read("GET /notices/:id", show)
+  router.write("POST /notices/:id/versions", translate)
+  router.write("POST /notices/:id/withdrawal", withdraw)
+  router.with(http.Options { max_body: 1 << 20 }, group => group.write("POST /notices", post))
+}
+
+// The notices that are on at some time after `moment`, with their ids.
+pub fn on_after(state: State, moment: Second) -> List<(Text, Notice)> {
+  state.notices.all_by(it => it.last_on).after(moment).to_list()
+}
+
+pub fn text_of(state: State, id: Str, language: Str) -> Text {
+  state.texts.get((id, language)) else panic("each version is saved with its text")
+}
+
+data VersionBody is Json { language: Language, text: NoticeText, reading_seconds: ReadingSeconds }
+
+data NoticeView is Json {
+  id: Text,
+  title: Text,
+  importance: Importance,
+  audience: List<Text>,
+  start: Timestamp,
+  end: Timestamp,
+  withdrawn_at: Timestamp?,
+  versions: List<VersionBody>,
+}
+
+fn view(state: State, id: Str, notice: Notice) -> NoticeView {
+  NoticeView {
+    id,
+    title: notice.title,
+    importance: notice.importance,
+    audience: notice.audience,
+    start: spans.timestamp(notice.runs.start),
+    end: spans.timestamp(notice.runs.end),
+    withdrawn_at: notice.withdrawn_at.map(spans.timestamp),
+    versions: notice.versions.map(version => VersionBody {
+      language: version.language,
+      text: text_of(state, id, version.language),
+      reading_seconds: version.reading_seconds,
+    }),
+  }
+}
+
+// The newest come first.
+fn list(_: Office, request: Request, paging: Paging) -> Page<NoticeView> {
+  database.read(request, state => {
+    newest = state.notices.all().reversed()
+    page = newest.page(paging.cursor, paging.limit, (id, notice) => view(state, id, notice))
+    Page { items: page.items, next: page.next }
+  })
+}
+
+fn show(_: Office, request: Request, id: Str) -> NoticeView {
+  database.read(request, state => view(state, id, error.found(state.notices.get(id))))
+}
+
+type Audience = List<Code> where 1 <= it.size <= 200, "must have 1 to 200 crews"
+type Versions = List<VersionBody> where not it.is_empty(), "can't be empty"
+
+data NewNotice is Json {
+  title: Name,
+  importance: Importance = :routine,
+  audience: Audience,
+  start: Timestamp?,
+  end: Timestamp,
+  versions: Versions,
+}
+
+fn post(supervisor: Supervisor, request: Request, new: NewNotice) -> Response {
+  database.write(request, supervisor.by, (state, tx) => {
+    now = spans.second_of(tx.now)
+    var audience = List<Text>()
+    for index, crew in new.audience {
+      crews.check_exists(state, crew) catch e { fail error.with_field(e, "audience[{index}]") }
+      audience.push_unique(crew)
+    }
+
+    // A notice can't have been required before it was posted.
+    start = if new.start is some(sent) { max(spans.read_second(sent), now) } else { now }
+    runs = spans.between(start, spans.read_second(new.end)) else fail error.bad_request(
+      "the end has to be in the future, and after the start",
+      code: "bad_time",
+    )
+
+    if on_after(state, now).size >= max_open_notices {
+      fail error.conflict(
+        "at most {max_open_notices} notices can be on or waiting",
+        code: "over_quota",
+      )
+    }
+
+    id = tx.new_id()
+    var notice = Notice { title: new.title, importance: new.importance, audience, runs }
+    for sent in new.versions { add_version(edit state, id, edit notice, sent, now) }
+    state.notices.insert(id, notice)
+    http.json_of(201, view(state, id, notice))
+  })
+}
+
+fn add_version(edit state: State, id: Str, edit notice: Notice, sent: VersionBody, now: Second) {
+  if notice.version_in(sent.language) is not none {
+    fail error.conflict("a notice has one version in each language", code: "language_taken")
+  }
+
+  if notice.versions.size >= max_versions {
+    fail error.conflict("a notice has at most {max_versions} versions", code: "over_quota")
+  }
+
+  notice.versions.push(Version {
+    language: sent.language,
+    reading_seconds: sent.reading_seconds,
+    added_at: now,
+  })
+
+  state.texts.insert((id, sent.language), sent.text)
+}
+
+fn translate(supervisor: Supervisor, request: Request, id: Str, sent: VersionBody) -> Response {
+  database.write(request, supervisor.by, (state, tx) => {
+    now = spans.second_of(tx.now)
+    var notice = error.found(state.notices.get(id))
+    check_is_open(notice, now)
+    add_version(edit state, id, edit notice, sent, now)
+    state.notices.put(id, notice)
+    http.json_of(201, view(state, id, notice))
+  })
+}
+
+fn withdraw(supervisor: Supervisor, request: Request, id: Str) -> Response {
+  database.write(request, supervisor.by, (state, tx) => {
+    now = spans.second_of(tx.now)
+    var notice = error.found(state.notices.get(id))
+    check_is_open(notice, now)
+    notice.withdrawn_at = now
+    state.notices.put(id, notice)
+    http.json_of(200, view(state, id, notice))
+  })
+}
+
+fn check_is_open(notice: Notice, now: Second) {
+  if notice.withdrawn_at is not none or notice.runs.end <= now {
+    fail error.conflict("that notice has ended or been withdrawn", code: "notice_closed")
+  }
+}
