@@ -7,9 +7,10 @@ import server/verbs { Verbs }
 import ./access { Office, Supervisor }
 import ./crews
 import ./names { Code, Language, Name }
+import ./needs { ReadingSeconds }
 import ./paging { Page, Paging }
 import ./spans { Second }
-import ./state { database, Importance, Notice, NoticeText, ReadingSeconds, State, Version }
+import ./state { database, Importance, Notice, NoticeText, State, Version }
 
 const max_open_notices = 200
 const max_versions = 20

@@ -3,6 +3,7 @@ import error
 import server/saved_state { Tx }
 import server/store
 import ./names { Badge, Language, Name }
+import ./needs { ReadingSeconds, ShowingCount }
 import ./spans { day, Second, Span }
 
 pub type Role = supervisor | planner | display(screen: Text)
@@ -48,13 +49,11 @@ pub StayIndexes is store.Indexes<Text, Stay> {
   }
 }
 
-pub table Importance | showings_per_stay: Int {
+pub table Importance | showings_per_stay: ShowingCount {
   routine            | 1
   important          | 2
   critical           | 3
 }
-
-pub type ReadingSeconds = Int where 1 <= it <= 600
 
 pub type NoticeText = Text
   where not it.is_blank() and it.size <= 8_000, "must be 1 to 8,000 bytes of text"

@@ -1,0 +1,96 @@
+// What a crew is owed in a stay, which showings count toward that, and what's left over. All of
+// this is about one screen.
+import ./spans { Span }
+
+pub type ReadingSeconds = Int where 1 <= it <= 600
+pub type ShowingCount = Int where 1 <= it <= 3
+
+pub data Showing { notice: Text, language: Text, span: Span }
+
+// The showings of one notice that one crew requires during one stay.
+pub data Need {
+  crew: Text,
+  notice: Text,
+  language: Text,  // the crew's
+  stay: Span,
+  window: Span,  // the part of the stay in which the notice is on
+  required: ShowingCount,
+  reading_seconds: ReadingSeconds?,  // none if the notice has no version in this language
+} where stay.contains(window)
+
+// The spec's rule. It's only for claims, and shares no code with the counting that it checks.
+pub spec fn counts_for(showing: Showing, need: Need) -> Bool {
+  showing.notice == need.notice
+    and showing.language == need.language
+    and need.stay.start <= showing.span.start
+    and showing.span.end <= need.stay.end
+}
+
+pub spec fn times_shown(showings: [Showing], need: Need) -> Int {
+  showings.count(showing => counts_for(showing, need))
+}
+
+// A list of showings, indexed so that counting for a need only visits those of its own notice.
+pub type Tally {
+  pub readonly showings: List<Showing>,
+  spans: Map<(Text, Text), List<Span>>,  // by notice and language
+}
+  claim every need: Need { indexed(@spans, need) == times_shown(@showings, need) }
+
+spec fn indexed(spans: Map<(Text, Text), List<Span>>, need: Need) -> Int {
+  same = spans.get((need.notice, need.language)) else return 0
+  same.count(span => need.stay.contains(span))
+}
+
+pub fn Tally.new() -> Tally {
+  claim result.showings.is_empty()
+
+  Tally { showings: [], spans: Map() }
+}
+
+pub fn Tally.add(edit self, showing: Showing) {
+  claim @showings == old @showings + [showing]
+
+  @spans.get_or_insert((showing.notice, showing.language), []).push(showing.span)
+  @showings.push(showing)
+}
+
+pub fn Tally.count_for(self, need: Need) -> Size {
+  claim result == times_shown(@showings, need)
+
+  same = @spans.get((need.notice, need.language)) else return 0
+  same.count(span => need.stay.contains(span))
+}
+
+pub data Shortfall { need: Need, missing: ShowingCount } where missing <= need.required
+
+// The needs that `showings` don't meet, and by how much.
+pub fn shortfalls(needs: [Need], showings: [Showing]) -> List<Shortfall> {
+  // Every required showing is either there or reported.
+  claim every need in needs {
+    times_shown(showings, need) >= need.required or any short in result { short.need == need }
+  }
+
+  // Each report is of a real need, and has the exact number that's missing.
+  claim every short in result {
+    needs.has(short.need)
+      and short.missing == short.need.required - times_shown(showings, short.need)
+  }
+
+  var tally = Tally.new()
+  for at, showing in showings {
+    invariant tally.showings == showings[..at]
+
+    tally.add(showing)
+  }
+
+  var found = List<Shortfall>()
+  for need in needs {
+    shown = tally.count_for(need)
+    if shown < need.required {
+      found.push(Shortfall { need, missing: need.required - shown })
+    }
+  }
+
+  found
+}
