@@ -1,0 +1,67 @@
+// One screen's showings while they're being placed. Whatever order a planner tries, a Draft can't
+// overlap two showings or cut one short.
+import ./free_time { FreeTime }
+import ./needs { counts_for, Need, Showing, Tally, times_shown }
+import ./spans { Second, Span }
+
+pub spec fn never_overlap(showings: [Showing]) -> Bool {
+  every j in 0..showings.size {
+    every i in 0..j {
+      showings[i].span.end <= showings[j].span.start
+        or showings[j].span.end <= showings[i].span.start
+    }
+  }
+}
+
+// Whether `span` is the need's whole reading time, at a time when the crew and the notice are
+// there.
+pub spec fn suits(span: Span, need: Need) -> Bool {
+  need.reading_seconds is some(seconds)
+    and span.end - span.start == seconds
+    and need.window.start <= span.start
+    and span.end <= need.window.end
+}
+
+pub spec fn serves(showing: Showing, need: Need) -> Bool {
+  counts_for(showing, need) and suits(showing.span, need)
+}
+
+// Whether every span in `open` that would suit the need runs into one of the showings.
+pub spec fn has_no_room(showings: [Showing], open: Span, need: Need) -> Bool {
+  every span: Span {
+    if open.contains(span) and suits(span, need) {
+      any showing in showings { showing.span.overlaps(span) }
+    }
+  }
+}
+
+pub type Draft { pub readonly open: Span, pub readonly tally: Tally, free: FreeTime }
+  claim never_overlap(@tally.showings)
+  claim every showing in @tally.showings { @open.contains(showing.span) }
+  claim every span: Span {
+    @free.is_free(span)
+      == (@open.contains(span)
+        and every showing in @tally.showings { not showing.span.overlaps(span) })
+  }
+
+// `open` is the time that showings may be placed in.
+pub fn Draft.new(open: Span) -> Draft {
+  claim result.open == open and result.tally.showings.is_empty()
+
+  Draft { open, tally: Tally.new(), free: FreeTime.new(open) }
+}
+
+// Adds a showing for the need, as soon from `target` on as there's room, or else as early as there
+// is.
+pub fn Draft.show(edit self, need: Need, target: Second) {
+  claim @open == old @open
+  claim (@tally.showings == old @tally.showings and has_no_room(@tally.showings, @open, need))
+    or (@tally.showings.last() is some(added)
+      and @tally.showings == old @tally.showings + [added]
+      and serves(added, need))
+
+  seconds = need.reading_seconds else return
+  later = spans.between(max(target, need.window.start), need.window.end) else need.window
+  span = (@free.reserve(later, seconds) else @free.reserve(need.window, seconds)) else return
+  @tally.add(Showing { notice: need.notice, language: need.language, span })
+}

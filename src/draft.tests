@@ -1,0 +1,31 @@
+const stay = Span { start: 100, end: 160 }
+
+fn gloves(reading_seconds: needs.ReadingSeconds?) -> Need {
+  Need {
+    crew: "day",
+    notice: "gloves",
+    language: "en",
+    stay,
+    window: stay,
+    required: 3,
+    reading_seconds,
+  }
+}
+
+fn starts(draft: Draft) -> List<Int> {
+  draft.tally.showings.map(showing => Int(showing.span.start))
+}
+
+test "a showing goes at its target, or else wherever there's room, until the stay is full" {
+  var draft = Draft.new(Span { start: 0, end: 1_000 })
+  for _ in 0..4 { draft.show(gloves(20), 140) }
+  expect starts(draft) == [140, 100, 120]
+}
+
+test "nothing is shown outside the open time, or without a version in the crew's language" {
+  var draft = Draft.new(Span { start: 141, end: 1_000 })
+  draft.show(gloves(20), 0)
+  draft.show(gloves(none), 0)
+  draft.show(gloves(19), 0)
+  expect starts(draft) == [141]
+}
