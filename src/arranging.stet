@@ -1,0 +1,108 @@
+// One try at placing what's owed on a screen, in a given order.
+import ./draft { Draft, has_no_room, never_overlap, serves }
+import ./needs { Need, Shortfall, Showing, ShowingCount, times_shown }
+import ./spans { Second, Span }
+
+// `:deadline` serves the crew that leaves first, which fits the most in. `:importance` gives every
+// notice one showing before any is repeated, and the more important ones first.
+pub type Order = deadline | importance
+
+// Repeats that are spread through a stay are likelier to be seen, but they break up the free time.
+pub data Strategy { order: Order, spreads_repeats: Bool }
+
+// What every plan has to meet, for what's `owed` and the time that's `open`.
+pub spec fn is_sound(showings: [Showing], owed: [Shortfall], open: Span) -> Bool {
+  never_overlap(showings) and every showing in showings {
+    open.contains(showing.span) and any short in owed { serves(showing, short.need) }
+  }
+}
+
+// A need is only left short if one more showing for it wouldn't fit anywhere.
+pub spec fn wastes_no_room(showings: [Showing], owed: [Shortfall], open: Span) -> Bool {
+  every short in owed { is_met_or_full(showings, open, short.need, short.missing) }
+}
+
+pub spec fn is_met_or_full(showings: [Showing], open: Span, need: Need, wanted: Int) -> Bool {
+  times_shown(showings, need) >= wanted or has_no_room(showings, open, need)
+}
+
+// The `number`th of the showings that `owed[index]` is missing.
+data Turn { index: Size, number: ShowingCount }
+
+pub fn arrange(owed: [Shortfall], open: Span, strategy: Strategy) -> Draft {
+  claim is_sound(result.tally.showings, owed, open)
+  claim wastes_no_room(result.tally.showings, owed, open)
+
+  turns = turns_for(owed).sorted_by(turn => rank(owed[turn.index], turn.number, strategy.order))
+  var draft = Draft.new(open)
+  for at, turn in turns {
+    invariant draft.open == open and is_sound(draft.tally.showings, owed, open)
+    invariant every done in turns[..at] {
+      is_met_or_full(draft.tally.showings, open, owed[done.index].need, done.number)
+    }
+
+    short = owed[turn.index]
+    from = if strategy.spreads_repeats {
+      target(short.need, round_of(short, turn.number))
+    } else {
+      0
+    }
+
+    top_up(edit draft, short.need, turn.number, from)
+  }
+
+  draft
+}
+
+// Adds showings until the need has `wanted` of them, or there's no room. One that was placed for
+// another crew may already count.
+fn top_up(edit draft: Draft, need: Need, wanted: Int, from: Second) {
+  claim draft.open == old draft.open
+  claim is_met_or_full(draft.tally.showings, draft.open, need, wanted)
+  claim every showing in draft.tally.showings {
+    (old draft.tally.showings).has(showing) or serves(showing, need)
+  }
+
+  claim every other: Need, count: Int {
+    if is_met_or_full(old draft.tally.showings, draft.open, other, count) {
+      is_met_or_full(draft.tally.showings, draft.open, other, count)
+    }
+  }
+
+  while draft.tally.count_for(need) < wanted {
+    placed = draft.tally.showings.size
+    draft.show(need, from)
+    if draft.tally.showings.size == placed { return }
+  }
+}
+
+fn turns_for(owed: [Shortfall]) -> List<Turn> {
+  claim every turn in result { turn.index < owed.size }
+  claim every index, short in owed { result.has(Turn { index, number: short.missing }) }
+
+  var turns = List<Turn>()
+  for index, short in owed {
+    for number in 1..=short.missing { turns.push(Turn { index, number }) }
+  }
+
+  turns
+}
+
+// How many showings in the stay come before this one, counting those that were handed out earlier.
+fn round_of(short: Shortfall, number: ShowingCount) -> Int {
+  short.need.required - short.missing + number - 1
+}
+
+// A lower rank goes first. A more important notice is one that requires more showings.
+fn rank(short: Shortfall, number: ShowingCount, order: Order) -> (Int, Int, Int, Int) {
+  (round, need) = (round_of(short, number), short.need)
+  match order {
+    :deadline => (need.window.end, -need.stay.start, round, -need.required)
+    :importance => (round, -need.required, need.window.end, -need.stay.start)
+  }
+}
+
+// Divides the window into equal parts, and returns the start of this round's.
+fn target(need: Need, round: Int) -> Second {
+  need.window.start + need.window.length() * round / need.required
+}

@@ -1,0 +1,25 @@
+// Short ways to write the planner's input and output in tests.
+import ./needs { Need, ReadingSeconds, Shortfall, Showing, ShowingCount }
+import ./spans { Second, Span }
+
+pub const all_day = Span { start: 0, end: 86_400 }
+
+// A need that has had no showings, of a crew that's known by its stay.
+pub fn owed(
+  notice: Str,
+  stay: (Second, Second),
+  seconds: ReadingSeconds,
+  required: ShowingCount = 1,
+  language: Str = "en",
+) -> Shortfall {
+  span = Span { start: stay.0, end: stay.1 }
+  crew = "{language} {stay}"
+  need = Need { crew, notice, language, stay: span, window: span, required, reading_seconds: seconds }
+  Shortfall { need, missing: required }
+}
+
+// Such as "gloves@0 masks@20", in order of time.
+pub fn timeline(showings: [Showing]) -> Text {
+  in_order = showings.sorted_by(showing => showing.span.start)
+  in_order.map(showing => "{showing.notice}@{showing.span.start}").join(" ")
+}
