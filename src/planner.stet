@@ -1,0 +1,100 @@
+// Chooses a screen's showings. Finding the best plan is NP-hard, so for each spell in which crews
+// are at the screen, this tries a few strategies and keeps the one that loses least.
+import ./arranging { arrange, is_sound, Strategy, wastes_no_room }
+import ./draft { Draft }
+import ./needs { Shortfall, Showing }
+import ./spans { Span }
+
+const first_choice = Strategy { order: :deadline, spreads_repeats: true }
+
+const fallbacks = [
+  Strategy { order: :deadline, spreads_repeats: false },
+  Strategy { order: :importance, spreads_repeats: false },
+]
+
+// Returns showings for what's `owed`, in no particular order.
+pub fn plan(owed: [Shortfall], open: Span) -> List<Showing> {
+  claim is_sound(result, owed, open)
+  claim wastes_no_room(result, owed, open)
+
+  by_start = owed.sorted_by(short => short.need.window.start)
+  var showings = List<Showing>(), first = 0
+  while first < by_start.size {
+    invariant 0 <= first <= by_start.size and is_break(by_start, first)
+    invariant is_sound(showings, by_start[..first], open)
+    invariant wastes_no_room(showings, by_start[..first], open)
+
+    end = spell_end(by_start, first)
+    showings.extend(best_draft(by_start[first..end], open).tally.showings)
+    first = end
+  }
+
+  showings
+}
+
+// Whether every window before `at` has ended by the time that any later one starts.
+spec fn is_break(owed: [Shortfall], at: Int) -> Bool {
+  every i in 0..at {
+    every j in at..owed.size { owed[i].need.window.end <= owed[j].need.window.start }
+  }
+}
+
+// The next break after `first`. What lies between two breaks can be planned by itself.
+fn spell_end(by_start: [Shortfall], first: Size) -> Size {
+  proved require first < by_start.size and is_break(by_start, first)
+  proved require every j in 0..by_start.size {
+    every i in 0..j {
+      by_start[i].need.window.start <= by_start[j].need.window.start
+    }
+  }
+
+  claim first < result <= by_start.size and is_break(by_start, result)
+
+  var busy_until = by_start[first].need.window.end
+  for at in first + 1..by_start.size {
+    invariant every i in first..at { by_start[i].need.window.end <= busy_until }
+
+    window = by_start[at].need.window
+    if window.start >= busy_until { return at }
+    busy_until = max(busy_until, window.end)
+  }
+
+  by_start.size
+}
+
+fn best_draft(owed: [Shortfall], open: Span) -> Draft {
+  claim is_sound(result.tally.showings, owed, open)
+  claim wastes_no_room(result.tally.showings, owed, open)
+
+  var best = arrange(owed, open, first_choice), least = loss(best, owed)
+  for strategy in fallbacks {
+    if least == Loss {} { break }
+    other = arrange(owed, open, strategy)
+    other_loss = loss(other, owed)
+    if other_loss < least { (best, least) = (other, other_loss) }
+  }
+
+  best
+}
+
+// The notices that a crew wouldn't see at all in its stay, and then all the missing showings.
+// Losses are compared in the order of these fields.
+data Loss { critical: Int = 0, important: Int = 0, routine: Int = 0, showings: Int = 0 }
+Loss is Ordered
+
+fn loss(draft: Draft, owed: [Shortfall]) -> Loss {
+  var lost = Loss {}
+  for Shortfall { need, missing } in owed {
+    if need.reading_seconds is none { continue }  // No strategy could show it.
+    still_missing = max(missing - draft.tally.count_for(need), 0)
+    lost.showings += still_missing
+    if still_missing < need.required { continue }
+    match need.required {
+      3 => lost.critical += 1
+      2 => lost.important += 1
+      else => lost.routine += 1
+    }
+  }
+
+  lost
+}

@@ -1,0 +1,43 @@
+import ./samples { all_day, owed, timeline }
+
+fn planned(wanted: [Shortfall]) -> Text { timeline(plan(wanted, all_day)) }
+
+test "with nothing owed, nothing is shown" { expect planned([]) == "" }
+
+test "a long stay makes way for a short one" {
+  wanted = [owed("spill", (0, 900), 60, required: 2), owed("menu", (0, 60), 60)]
+  expect planned(wanted) == "menu@0 spill@60 spill@450"
+}
+
+test "repeats are packed only in the spell where spreading would lose one" {
+  wanted = [
+    owed("spill", (200, 500), 20, required: 2),
+    owed("spill", (0, 100), 20, required: 2),
+    owed("menu", (0, 110), 60, language: "th"),
+  ]
+  expect planned(wanted) == "spill@0 spill@20 menu@40 spill@200 spill@350"
+}
+
+test "when only one notice fits, it's the one that matters more" {
+  expect planned([owed("menu", (0, 60), 60), owed("spill", (0, 90), 60, required: 2)]) == "spill@0"
+}
+
+test "every notice is shown once before any is repeated" {
+  expect planned([owed("spill", (0, 60), 20, required: 3), owed("menu", (0, 60), 20)])
+    == "spill@0 menu@20 spill@40"
+}
+
+type Seconds = Int where 1 <= it <= 60
+data Wanted { seconds: Seconds, required: needs.ShowingCount }
+
+test "a crew that's alone gets everything if the reading times add up to its stay" (
+  all: List<Wanted>,
+  spare: u8,
+) {
+  total = all.sum(wanted => wanted.seconds * wanted.required)
+  wanted = List.filled_by(
+    all.size,
+    at => owed("{at}", (0, total + spare), all[at].seconds, all[at].required),
+  )
+  expect plan(wanted, all_day).size == all.sum(each_one => each_one.required)
+}
