@@ -14,7 +14,16 @@ pub fn owed(
 ) -> Shortfall {
   span = Span { start: stay.0, end: stay.1 }
   crew = "{language} {stay}"
-  need = Need { crew, notice, language, stay: span, window: span, required, reading_seconds: seconds }
+  need = Need {
+    crew,
+    notice,
+    language,
+    stay: span,
+    window: span,
+    required,
+    reading_seconds: seconds,
+  }
+
   Shortfall { need, missing: required }
 }
 
