@@ -12,6 +12,7 @@ import ./access
 import ./crews
 import ./keys
 import ./notices
+import ./rotations
 import ./screens
 import ./state { database }
 import ./stays
@@ -22,6 +23,7 @@ fn add_routes(edit router: http.Router<Text>) {
   crews.add_routes(edit router)
   stays.add_routes(edit router)
   notices.add_routes(edit router)
+  rotations.add_routes(edit router)
   router.health("/healthz", () => true)
 }
 

@@ -88,3 +88,17 @@ pub fn post_notice(
 ) -> Text {
   admin().post("/notices", notice_json(title, audience, importance, seconds)).text_at("id")
 }
+
+// The showings in a reply, such as "10:00:00 Gloves, 10:00:20 Masks".
+pub fn listing(reply: Reply) -> Text {
+  entries = List.filled_by(reply.int_at("showings.size"), index => {
+    title = admin().get("/notices/{reply.text_at("showings.{index}.notice")}").text_at("title")
+    "{reply.text_at("showings.{index}.start")[11..19]} {title}"
+  })
+
+  entries.join(", ")
+}
+
+pub fn previewed(screen: Str) -> Text {
+  listing(admin().get("/screens/{screen}/rotation?minutes=1440"))
+}

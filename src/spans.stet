@@ -2,8 +2,10 @@
 import error
 import time { Timestamp }
 
-// Seconds since 1970 in UTC, up to the last one that RFC 3339 can write.
-pub type Second = Int where 0 <= it <= 253_402_300_799
+pub const last_second = 253_402_300_799  // the last that RFC 3339 can write
+
+// Seconds since 1970 in UTC.
+pub type Second = Int where 0 <= it <= last_second
 
 pub const day = 86_400
 

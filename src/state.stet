@@ -82,6 +82,9 @@ pub NoticeIndexes is store.Indexes<Text, Notice> {
   }
 }
 
+// A showing that a display has been given. Its key is its screen and its start.
+pub data Slot { notice: Text, language: Text, seconds: ReadingSeconds }
+
 pub type State {
   pub keys: store.Table<Text, Key, store.InMemory, KeyIndexes> = store.Table(),
   pub screens: store.Table<Text, Screen> = store.Table(),
@@ -91,6 +94,7 @@ pub type State {
   pub notices: store.Table<Text, Notice, store.InMemory, NoticeIndexes> = store.Table(),
   // by notice and language
   pub texts: store.Table<(Text, Text), Text, store.OnDisk> = store.Table(),
+  pub slots: store.Table<(Text, Int), Slot, store.OnDisk> = store.Table(),
 }
 
 pub State is store.Tables

@@ -1,0 +1,64 @@
+// A screen's rotation has two parts. What its display has been given is stored, and never changes.
+// The rest is a forecast, which is planned afresh from the current data whenever it's wanted.
+import ./draft { has_no_room, never_overlap, serves }
+import ./needs { Need, Showing, times_shown }
+import ./notices
+import ./planner
+import ./requirements
+import ./spans { day, Second, Span }
+import ./state { State }
+import ./stays
+
+// The forecast covers the stays that begin within this many seconds.
+pub const horizon = day
+
+// Nothing is planned sooner than this, so that a display has a showing before it's due.
+const delivery_seconds = 3
+
+// The showings that are planned after those that were handed out, in order of time.
+pub fn for_screen(state: State, screen: Str, now: Second) -> List<Showing> {
+  ahead = stays.at_screen(state, screen, Span { start: now, end: now + horizon })
+  first = ahead.first() else return []
+  on = notices.on_after(state, now)
+  needs = ahead.flat_map(stay => requirements.needs_in(state, stay, on))
+  handed_out = handed_out(state, screen, Span { start: first.span.start, end: spans.last_second })
+  open = Span {
+    start: max(now + delivery_seconds, busy_until(state, screen)),
+    end: spans.last_second,
+  }
+
+  further_showings(needs, handed_out, open).sorted_by(showing => showing.span.start)
+}
+
+fn further_showings(all: [Need], handed_out: [Showing], open: Span) -> List<Showing> {
+  claim never_overlap(result)
+  claim every showing in result {
+    open.contains(showing.span) and any need in all { serves(showing, need) }
+  }
+
+  claim every need in all {
+    times_shown(handed_out, need) + times_shown(result, need) >= need.required
+      or has_no_room(result, open, need)
+  }
+
+  planner.plan(needs.shortfalls(all, handed_out), open)
+}
+
+// The stored showings that start in `period`.
+pub fn handed_out(state: State, screen: Str, period: Span) -> List<Showing> {
+  state.slots.all().from((screen, period.start)).before((screen, period.end)).map(row => {
+    ((_, start), slot) = (row.key(), row.value())
+    Showing {
+      notice: slot.notice,
+      language: slot.language,
+      span: Span { start, end: start + slot.seconds },
+    }
+  })
+}
+
+// When the last showing that the screen was given ends, or 0 if it hasn't had one.
+pub fn busy_until(state: State, screen: Str) -> Second {
+  last = state.slots.all().under(screen).reversed().limit(1).to_list()
+  ((_, start), slot) = last.first() else return 0
+  start + slot.seconds
+}
