@@ -73,3 +73,14 @@ pub Office is verbs.Caller<Text> {
     Office {}
   }
 }
+
+// A display, whose screen comes from its key and never from the request.
+pub check Display { pub readonly by: SignedIn<Text>, pub readonly screen: Text }
+
+pub Display is verbs.Caller<Text> {
+  checks = ["display"]
+  fn admit(take by: SignedIn<Text>, _given: (), edit _tx: NoDatabase) -> Display {
+    some(:display(screen)) = role_of(by) else fail error.forbidden(code: "not_allowed")
+    Display { by, screen }
+  }
+}

@@ -10,6 +10,7 @@ import server/saved_state
 import server/saved_state_disk
 import ./access
 import ./crews
+import ./displays
 import ./keys
 import ./notices
 import ./rotations
@@ -24,6 +25,7 @@ fn add_routes(edit router: http.Router<Text>) {
   stays.add_routes(edit router)
   notices.add_routes(edit router)
   rotations.add_routes(edit router)
+  displays.add_routes(edit router)
   router.health("/healthz", () => true)
 }
 

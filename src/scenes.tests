@@ -1,5 +1,6 @@
 // Helpers for the tests that run the real server on a simulated network, disk and clock.
 import json
+import time
 import server/scenarios { Reply, TestClient, as_user }
 import ./main
 
@@ -101,4 +102,27 @@ pub fn listing(reply: Reply) -> Text {
 
 pub fn previewed(screen: Str) -> Text {
   listing(admin().get("/screens/{screen}/rotation?minutes=1440"))
+}
+
+pub fn fetched(display: TestClient) -> Text { listing(display.post("/display/rotation", "")) }
+
+pub fn time_until(clock: Str) -> Duration {
+  goal = time.parse(at(clock)) else panic("a test's time is valid")
+  goal - Moment.from_ms(scenarios.checkpoint().at)
+}
+
+pub fn wait_until(clock: Str) { scenarios.wait(time_until(clock)) }
+
+// Fetches every 30 seconds, and lists each showing that the display was given.
+pub fn play_until(display: TestClient, clock: Str) -> Text {
+  var played = List<Text>()
+  while time_until(clock) > 0s {
+    for entry in fetched(display).split_text(", ") {
+      if not entry.is_empty() { played.push_unique(entry) }
+    }
+
+    scenarios.wait(min(30s, max(time_until(clock), 0s)))
+  }
+
+  played.join(", ")
 }

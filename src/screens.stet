@@ -1,11 +1,13 @@
 // The routes for the list of screens.
 import json { Json }
+import time { Timestamp }
 import server/http { Request, Response }
 import server/verbs { Verbs }
 import ./access { Office, Planner }
 import ./names { Code, Name }
 import ./paging { Page, Paging }
-import ./state { database, Place, Screen }
+import ./spans
+import ./state { database, Place, Screen, State }
 
 pub fn add_routes(edit router: http.Router<Text>) {
   router.read("GET /screens", list)
@@ -13,15 +15,17 @@ pub fn add_routes(edit router: http.Router<Text>) {
 }
 
 data ScreenBody is Json { name: Name, place: Place }
-data ScreenView is Json { id: Text, name: Text, place: Place }
+data ScreenView is Json { id: Text, name: Text, place: Place, last_fetch: Timestamp? }
 
-fn view(id: Str, screen: Screen) -> ScreenView {
-  ScreenView { id, name: screen.name, place: screen.place }
+fn view(state: State, id: Str, screen: Screen) -> ScreenView {
+  last_fetch = state.last_fetches.get(id).map(spans.timestamp)
+  ScreenView { id, name: screen.name, place: screen.place, last_fetch }
 }
 
 fn list(_: Office, request: Request, paging: Paging) -> Page<ScreenView> {
   database.read(request, state => {
-    page = state.screens.all().page(paging.cursor, paging.limit, (id, screen) => view(id, screen))
+    page =
+      state.screens.all().page(paging.cursor, paging.limit, (id, screen) => view(state, id, screen))
     Page { items: page.items, next: page.next }
   })
 }
@@ -31,6 +35,6 @@ fn save(planner: Planner, request: Request, id: Code, body: ScreenBody) -> Respo
     status: u16 = if state.screens.has(id) { 200 } else { 201 }
     screen = Screen { name: body.name, place: body.place }
     state.screens.put(id, screen)
-    http.json_of(status, view(id, screen))
+    http.json_of(status, view(state, id, screen))
   })
 }

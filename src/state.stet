@@ -95,6 +95,7 @@ pub type State {
   // by notice and language
   pub texts: store.Table<(Text, Text), Text, store.OnDisk> = store.Table(),
   pub slots: store.Table<(Text, Int), Slot, store.OnDisk> = store.Table(),
+  pub last_fetches: store.Table<Text, Second> = store.Table(),  // by screen
 }
 
 pub State is store.Tables

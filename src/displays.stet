@@ -1,0 +1,76 @@
+// The route by which a display fetches its rotation.
+import json { Json }
+import time { Timestamp }
+import server/http { Request, Response }
+import server/rules
+import server/verbs { Verbs }
+import ./access { Display }
+import ./forecast
+import ./needs { ReadingSeconds, Showing }
+import ./notices
+import ./spans { Second, Span }
+import ./state { database, Slot, State }
+
+// A fetch hands out the showings that start within this many seconds. It's short because they can't
+// be taken back, even by a withdrawal.
+const hand_out_seconds = 60
+
+pub fn add_routes(edit router: http.Router<Text>) { router.write("POST /display/rotation", fetch) }
+
+data ShowingView is Json {
+  notice: Text,
+  language: Text,
+  text: Text,
+  start: Timestamp,
+  end: Timestamp,
+}
+
+data Rotation is Json { screen: Text, now: Timestamp, showings: List<ShowingView> }
+
+// Showings that were planned to follow the screen's last, when that ended at `after`.
+data Proposal { after: Second, showings: List<Showing> }
+
+// This is a write, because only the showings that a display has been given count as shown.
+fn fetch(display: Display, request: Request) -> Response {
+  // Planning comes before the change, so that other writers don't wait for it.
+  asked_at = spans.second_of(Clock.now())
+  proposal = database.read(request, state => propose(state, display.screen, asked_at))
+
+  // A stored response would be stale, and fetching again is harmless.
+  database.write(request, rules.caller(display.by).ignore_idempotency_key(), (state, tx) => {
+    now = spans.second_of(tx.now)
+    hand_out(edit state, display.screen, proposal, now)
+    state.last_fetches.put(display.screen, now)
+    http.json_of(200, rotation(state, display.screen, now))
+  })
+}
+
+fn propose(state: State, screen: Str, now: Second) -> Proposal {
+  planned = forecast.for_screen(state, screen, now)
+  showings = planned.filter(showing => showing.span.start < now + hand_out_seconds)
+  Proposal { after: forecast.busy_until(state, screen), showings }
+}
+
+// Whatever this leaves out is still owed, so the next fetch plans it again.
+fn hand_out(edit state: State, screen: Str, proposal: Proposal, now: Second) {
+  if forecast.busy_until(state, screen) != proposal.after { return }  // Another fetch came first.
+  for Showing { notice, language, span } in proposal.showings {
+    if span.start <= now { continue }  // Planning took so long that it's too late for this one.
+    seconds = ReadingSeconds(span.length())
+    state.slots.insert((screen, span.start), Slot { notice, language, seconds })
+  }
+}
+
+// This leaves out a showing that has begun, since a display that joined it would cut it short.
+fn rotation(state: State, screen: Str, now: Second) -> Rotation {
+  to_come = forecast.handed_out(state, screen, Span { start: now + 1, end: spans.last_second })
+  showings = to_come.map(showing => ShowingView {
+    notice: showing.notice,
+    language: showing.language,
+    text: notices.text_of(state, showing.notice, showing.language),
+    start: spans.timestamp(showing.span.start),
+    end: spans.timestamp(showing.span.end),
+  })
+
+  Rotation { screen, now: spans.timestamp(now), showings }
+}

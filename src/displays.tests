@@ -1,0 +1,119 @@
+import tasks
+import server/scenarios { move_clock, power_loss, start, TestClient }
+import ./scenes {
+  add_crew, add_screen, add_stay, admin, fetched, listing, play_until, post_notice, previewed,
+  wait_until, with_server,
+}
+
+// The day crew is at the screen from 09:10 to 09:14, and has two notices to read.
+fn with_display(scene: fn(TestClient)) {
+  with_server(() => {
+    display = add_screen("gown")
+    add_crew("day", "en")
+    _ = add_stay("day", "gown", "09:10:00", "09:14:00")
+    _ = (post_notice("Menu", ["day"]), post_notice("Spill", ["day"], "important"))
+    scene(display)
+  })
+}
+
+test "a display that keeps fetching plays just what was previewed" with scenarios {
+  with_display(display => {
+    expect previewed("gown") == "09:10:00 Spill, 09:10:20 Menu, 09:12:00 Spill"
+    expect play_until(display, "09:15:00") == "09:10:00 Spill, 09:10:20 Menu, 09:12:00 Spill"
+  })
+}
+
+test "a fetch has the next minute's texts, and no showing that has begun" with scenarios {
+  with_display(display => {
+    expect fetched(display) == ""
+    wait_until("09:09:30")
+    rotation = display.post("/display/rotation", "")
+    expect listing(rotation) == "09:10:00 Spill, 09:10:20 Menu"
+    expect rotation.text_at("showings.0.text") == "Spill!"
+    expect rotation.text_at("showings.0.end") == "2027-03-01T09:10:20Z"
+    expect admin().get("/screens").text_at("items.0.last_fetch") == "2027-03-01T09:09:30Z"
+
+    wait_until("09:10:00")
+    expect fetched(display) == "09:10:20 Menu"
+  })
+}
+
+test "what's handed out stays put after an urgent notice, a withdrawal and a power loss"
+    with scenarios {
+  with_display(display => {
+    wait_until("09:09:30")
+    spill = display.post("/display/rotation", "").text_at("showings.0.notice")
+    _ = post_notice("Fire", ["day"], "critical")
+    expect admin().post("/notices/{spill}/withdrawal", "").status() == 200
+    power_loss()
+    start([])
+    expect previewed("gown")
+      == "09:10:00 Spill, 09:10:20 Menu, 09:10:40 Fire, 09:11:20 Fire, 09:12:40 Fire"
+  })
+}
+
+test "a display that comes on late catches up" with scenarios {
+  with_display(display => {
+    wait_until("09:12:50")
+    expect fetched(display) == "09:12:53 Spill, 09:13:13 Menu, 09:13:33 Spill"
+  })
+}
+
+test "setting the clock back doesn't hand out the same time twice" with scenarios {
+  with_display(display => {
+    _ = play_until(display, "09:11:30")
+    move_clock(-120s)
+    _ = post_notice("Masks", ["day"])
+    expect previewed("gown") == "09:10:00 Spill, 09:10:20 Menu, 09:12:00 Spill, 09:12:20 Masks"
+  })
+}
+
+// This leaves out disk errors. When a row on disk can't be read, the store ends the request by
+// giving up its task, which a simulation always reports as a panic. The last test covers failed
+// writes.
+test "through crashes and delays, fetches at the same time agree on one rotation" with scenarios {
+  with_display(display => {
+    wait_until("09:09:30")
+    replies = simulate(
+      except: [:error],
+      () => tasks.map_index(3, _ => display.post("/display/rotation", "")),
+    )
+
+    // A fault may take minutes, so this goes back in time to see everything that was handed out.
+    move_clock(scenes.time_until("09:09:00"))
+    stored = admin().get("/screens/gown/rotation")
+    fixed = List
+      .filled_by(stored.int_at("showings.size"), at => stored.json_at("showings.{at}"))
+      .filter(entry => entry.contains(`"is_handed_out":true`))
+    expect fixed.size <= 3
+    for reply in replies {
+      if reply.end is not :status(200) { continue }
+      for at in 0..reply.int_at("showings.size") {
+        (notice, begins) =
+          (reply.text_at("showings.{at}.notice"), reply.text_at("showings.{at}.start"))
+        expect fixed.count(entry => entry.contains(notice) and entry.contains(`"start":"` + begins))
+          == 1
+      }
+    }
+  })
+}
+
+test "a proposal is dropped if another fetch came first, or where it's too late" {
+  showing = Showing { notice: "menu", language: "en", span: Span { start: 100, end: 120 } }
+  later = Showing { ..showing, span: Span { start: 120, end: 140 } }
+  var state = State {}
+  hand_out(edit state, "gown", Proposal { after: 0, showings: [showing, later] }, 100)
+  hand_out(edit state, "gown", Proposal { after: 0, showings: [showing] }, 90)
+  expect state.slots.all().keys() == [("gown", 120)]
+}
+
+test "a fetch that can't be saved hands nothing out, and the next one does" with scenarios {
+  with_display(display => {
+    wait_until("09:09:30")
+    scenarios.set_disk_fault(each(:full, :error))
+    expect display.post("/display/rotation", "").status() >= 500
+    scenarios.set_disk_fault(:ok)
+    wait_until("09:09:50")  // The store takes a moment to find that the disk works again.
+    expect play_until(display, "09:15:00") == "09:10:00 Spill, 09:10:20 Menu, 09:12:00 Spill"
+  })
+}
