@@ -110,5 +110,40 @@ pub State is saved_state.Stored {
     }
   }
 
-  fn rules(_before: State, _after: State, edit _tx: Tx) {}
+  // These hold whichever route made the change. The planner is proved to keep the first two, so
+  // they're for the code between it and the store.
+  fn rules(before: State, after: State, edit tx: Tx) {
+    apart = after.slots.all_changes(before.slots, ((screen, start), _, new) => {
+      new is not some(slot) or after.is_alone(screen, start, slot)
+    })
+
+    tx.guard_rule("showings on one screen never overlap", apart)
+
+    long_enough = after.slots.all_changes(before.slots, (_, _, new) => {
+      new is not some(slot) or after.has_reading_time(slot)
+    })
+
+    tx.guard_rule("a showing lasts its reading time", long_enough)
+
+    fixed = after.slots.all_old_rows(before.slots, _ => false)
+    tx.guard_rule("a showing that was handed out never changes", fixed)
+
+    versions_kept = after.notices.all_changes(before.notices, (_, old_notice, new_notice) => {
+      was = old_notice else return true
+      new_notice is some(now) and was.versions.all(version => now.versions.has(version))
+    })
+
+    tx.guard_rule("a notice keeps its versions and their reading times", versions_kept)
+  }
+}
+
+fn State.is_alone(self, screen: Str, start: Int, slot: Slot) -> Bool {
+  previous = @slots.all().under(screen).before((screen, start)).reversed().limit(1).to_list()
+  during = @slots.all().after((screen, start)).before((screen, start + slot.seconds))
+  previous.all((((_, begins), other)) => begins + other.seconds <= start) and during.count() == 0
+}
+
+fn State.has_reading_time(self, slot: Slot) -> Bool {
+  notice = @notices.get(slot.notice) else return false
+  notice.version_in(slot.language) is some(version) and slot.seconds >= version.reading_seconds
 }
