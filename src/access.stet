@@ -22,12 +22,21 @@ pub fn sign_in(admin: config.Tokens, request: http.SignInRequest) -> auth.SignIn
   })
 }
 
-fn role_of(by: SignedIn<Text>) -> Role? { database.state().keys.get(by.id)?.role }
+// Returns none for the admin. A key may have been revoked while its request's body was arriving.
+fn role_of(by: SignedIn<Text>) -> Role? {
+  if is_admin(by) { return none }
+  key = database.state().keys.get(by.id) else fail error.new(401, code: "key_revoked")
+  key.role
+}
+
+fn not_allowed() -> error.Error {
+  error.forbidden("this key's role can't do that", code: "not_allowed")
+}
 
 fn is_admin(by: SignedIn<Text>) -> Bool { by.role == admin_level }
 
 fn refuse_unless(is_allowed: Bool) {
-  if not is_allowed { fail error.forbidden(code: "not_allowed") }
+  if not is_allowed { fail not_allowed() }
 }
 
 pub check Admin { pub readonly by: SignedIn<Text> }
@@ -80,7 +89,7 @@ pub check Display { pub readonly by: SignedIn<Text>, pub readonly screen: Text }
 pub Display is verbs.Caller<Text> {
   checks = ["display"]
   fn admit(take by: SignedIn<Text>, _given: (), edit _tx: NoDatabase) -> Display {
-    some(:display(screen)) = role_of(by) else fail error.forbidden(code: "not_allowed")
+    some(:display(screen)) = role_of(by) else fail not_allowed()
     Display { by, screen }
   }
 }

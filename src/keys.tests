@@ -1,3 +1,4 @@
+import tasks
 import server/scenarios
 import ./scenes { add_screen, admin, holder_of, person, with_server }
 
@@ -41,5 +42,22 @@ test "only the admin issues keys, and only planners save screens" with scenarios
     expect planner.put("/screens/cafe", screen).status() == 201
     expect supervisor.get("/screens").int_at("items.size") == 2
     expect display.get("/screens").status() == 403
+  })
+}
+
+test "a write under way fails once its key is revoked" with scenarios {
+  with_server(() => {
+    issued = admin().post("/keys", `{"name":"Pat","role":"planner"}`)
+    slow = holder_of("pat", issued).with_slow_body(2s)
+    statuses = tasks.map_index(2, task => {
+      if task == 0 {
+        return slow.put("/screens/gown", `{"name":"Gown","place":"bench"}`).status()
+      }
+
+      scenarios.wait(1s)
+      admin().delete("/keys/{issued.text_at("id")}").status()
+    })
+
+    expect statuses == [401, 204]
   })
 }
