@@ -4,8 +4,10 @@ import json { Json }
 import server/http { Request, Response }
 import server/verbs { Verbs }
 import ./access { Office, Planner }
+import ./acknowledgements
 import ./names { Badge, Code, Language, Name }
 import ./paging { Page, Paging }
+import ./spans
 import ./state { Crew, database, State, Worker }
 
 const max_workers_in_crew = 500
@@ -75,27 +77,34 @@ fn list_workers(_: Planner, request: Request, id: Code, paging: Paging) -> Page<
 }
 
 fn save_worker(planner: Planner, request: Request, id: Code, body: WorkerBody) -> Response {
-  database.write(request, planner.by, (state, _) => {
+  database.write(request, planner.by, (state, tx) => {
     check_exists(state, body.crew)
     worker = Worker { name: body.name, badge: body.badge, crew: body.crew }
     if state.workers.has_conflict(id, worker) {
       fail error.conflict("another worker has that badge", code: "badge_taken")
     }
 
-    status: u16 = if state.workers.has(id) { 200 } else { 201 }
+    former_crew = state.workers.get(id)?.crew
     state.workers.put(id, worker)
     if state.workers.count_by(it => it.crew, worker.crew) > max_workers_in_crew {
       fail error.conflict("a crew has at most {max_workers_in_crew} workers", code: "over_quota")
     }
 
-    http.json_of(status, worker_view(id, worker))
+    if former_crew != worker.crew {
+      now = spans.second_of(tx.now)
+      if former_crew is some(left) { acknowledgements.review_crew(edit state, left, now) }
+      acknowledgements.review_crew(edit state, worker.crew, now)
+    }
+
+    http.json_of(if former_crew is none { 201 } else { 200 }, worker_view(id, worker))
   })
 }
 
 fn remove_worker(planner: Planner, request: Request, id: Code) -> Response {
-  database.write(request, planner.by, (state, _) => {
-    _ = error.found(state.workers.get(id))
+  database.write(request, planner.by, (state, tx) => {
+    worker = error.found(state.workers.get(id))
     state.workers.remove(id)
+    acknowledgements.review_crew(edit state, worker.crew, spans.second_of(tx.now))
     http.empty(204)
   })
 }

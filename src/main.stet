@@ -9,6 +9,7 @@ import server/http
 import server/saved_state
 import server/saved_state_disk
 import ./access
+import ./acknowledgements
 import ./crews
 import ./displays
 import ./keys
@@ -26,6 +27,7 @@ fn add_routes(edit router: http.Router<Text>) {
   notices.add_routes(edit router)
   rotations.add_routes(edit router)
   displays.add_routes(edit router)
+  acknowledgements.add_routes(edit router)
   router.health("/healthz", () => true)
 }
 

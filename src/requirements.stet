@@ -5,7 +5,14 @@ import ./state { Notice, State, Stay }
 // What the stay requires of each of the notices, which come with their ids.
 pub fn needs_in(state: State, stay: Stay, notices: [(Text, Notice)]) -> List<Need> {
   crew = state.crews.get(stay.crew) else panic("a stay's crew is never removed")
-  notices.filter_map(((id, notice)) => need_for(id, notice, stay, crew.language))
+  all = notices.filter_map(((id, notice)) => need_for(id, notice, stay, crew.language))
+  all.filter(need => not is_settled(state, need))
+}
+
+// Whether the whole crew had acknowledged the notice as its time to see it in this stay ran out.
+fn is_settled(state: State, need: Need) -> Bool {
+  periods = state.settled.get((need.notice, need.crew)) else return false
+  periods.any(period => period.start < need.window.end <= period.end)
 }
 
 fn need_for(id: Str, notice: Notice, stay: Stay, language: Str) -> Need? {

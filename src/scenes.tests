@@ -126,3 +126,8 @@ pub fn play_until(display: TestClient, clock: Str) -> Text {
 
   played.join(", ")
 }
+
+pub fn swipe(display: TestClient, notice: Str, worker: Str) -> Reply {
+  body = json.object().put("notice", notice).put("badge", "badge-{worker}").finish()
+  display.post("/display/acknowledgements", body)
+}

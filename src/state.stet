@@ -85,6 +85,8 @@ pub NoticeIndexes is store.Indexes<Text, Notice> {
 // A showing that a display has been given. Its key is its screen and its start.
 pub data Slot { notice: Text, language: Text, seconds: ReadingSeconds }
 
+pub data Acknowledgement { screen: Text, at: Second }
+
 pub type State {
   pub keys: store.Table<Text, Key, store.InMemory, KeyIndexes> = store.Table(),
   pub screens: store.Table<Text, Screen> = store.Table(),
@@ -96,6 +98,12 @@ pub type State {
   pub texts: store.Table<(Text, Text), Text, store.OnDisk> = store.Table(),
   pub slots: store.Table<(Text, Int), Slot, store.OnDisk> = store.Table(),
   pub last_fetches: store.Table<Text, Second> = store.Table(),  // by screen
+
+  // By notice and worker.
+  pub acknowledgements: store.Table<(Text, Text), Acknowledgement, store.OnDisk> = store.Table(),
+
+  // By notice and crew, the periods in which all of the crew's workers had acknowledged.
+  pub settled: store.Table<(Text, Text), List<Span>, store.OnDisk> = store.Table(),
 }
 
 pub State is store.Tables

@@ -1,0 +1,88 @@
+import tasks
+import server/scenarios { TestClient }
+import ./scenes {
+  add_crew, add_screen, add_stay, admin, post_notice, previewed, put_worker, swipe, with_server,
+}
+
+// Ann and Bo's stay has room for only one notice. The scene is given the one that gets it.
+fn with_full_screen(scene: fn(TestClient, Str)) {
+  with_server(() => {
+    display = add_screen("gown")
+    add_crew("day", "en", ["ann", "bo"])
+    add_crew("night", "en", ["cy"])
+    _ = add_stay("day", "gown", "10:00:00", "10:00:30")
+    _ = post_notice("Menu", ["day"])
+    scene(display, post_notice("Spill", ["day"], "important"))
+  })
+}
+
+test "screen time is freed only when the whole crew has acknowledged" with scenarios {
+  with_full_screen((display, spill) => {
+    expect swipe(display, spill, "ann").status() == 201
+    expect swipe(display, spill, "ann").status() == 200
+    expect previewed("gown") == "10:00:00 Spill"
+    expect swipe(display, spill, "bo").status() == 201
+    expect previewed("gown") == "10:00:00 Menu"
+
+    listed = admin().get("/notices/{spill}/acknowledgements")
+    expect listed.text_at("items.1.worker") == "bo" and listed.text_at("items.1.screen") == "gown"
+  })
+}
+
+test "a newcomer brings a notice back, until they leave or move" with scenarios {
+  with_full_screen((display, spill) => {
+    for worker in ["ann", "bo"] { _ = swipe(display, spill, worker) }
+    _ = put_worker("cy", "day")
+    expect previewed("gown") == "10:00:00 Spill"
+
+    _ = if each(true, false) { put_worker("cy", "night") } else { admin().delete("/workers/cy") }
+    expect previewed("gown") == "10:00:00 Menu"
+
+    for worker in ["ann", "bo"] { _ = admin().delete("/workers/{worker}") }
+    expect previewed("gown") == "10:00:00 Spill"
+  })
+}
+
+test "whoever is given a used badge hasn't acknowledged anything" with scenarios {
+  with_full_screen((display, spill) => {
+    for worker in ["ann", "bo"] { _ = swipe(display, spill, worker) }
+    _ = admin().put("/workers/ann", `{"name":"Ann","badge":"new","crew":"day"}`)
+    expect previewed("gown") == "10:00:00 Menu"
+
+    _ = admin().put("/workers/di", `{"name":"Di","badge":"badge-ann","crew":"day"}`)
+    expect previewed("gown") == "10:00:00 Spill"
+  })
+}
+
+test "only a display takes a swipe, from a worker whom a live notice is for" with scenarios {
+  with_full_screen((display, spill) => {
+    expect swipe(admin(), spill, "ann").status() == 403
+    expect swipe(display, spill, "nobody").text_at("error") == "unknown_badge"
+    expect swipe(display, "nothing", "ann").text_at("error") == "unknown_notice"
+    expect swipe(display, spill, "cy").text_at("error") == "not_in_audience"
+
+    later =
+      scenes.notice_json("Drill", ["day"]).replace(`"end"`, `"start":"2027-03-01T12:00:00Z","end"`)
+    drill = admin().post("/notices", later).text_at("id")
+    _ = admin().post("/notices/{spill}/withdrawal", "")
+    for notice in [drill, spill] {
+      expect swipe(display, notice, "ann").text_at("error") == "notice_closed"
+    }
+  })
+}
+
+test "the last two swipes and a newcomer can arrive together" with scenarios {
+  with_full_screen((display, spill) => {
+    statuses = simulate(only: [], () => tasks.map(["ann", "bo", "cy"], worker => {
+      if worker == "cy" {
+        put_worker(worker, "day").status()
+      } else {
+        swipe(display, spill, worker).status()
+      }
+    }))
+
+    expect statuses == [201, 201, 200] and previewed("gown") == "10:00:00 Spill"
+    _ = swipe(display, spill, "cy")
+    expect previewed("gown") == "10:00:00 Menu"
+  })
+}
