@@ -18,6 +18,7 @@ import ./rotations
 import ./screens
 import ./state { database }
 import ./stays
+import ./unplaced
 
 fn add_routes(edit router: http.Router<Text>) {
   keys.add_routes(edit router)
@@ -28,6 +29,7 @@ fn add_routes(edit router: http.Router<Text>) {
   rotations.add_routes(edit router)
   displays.add_routes(edit router)
   acknowledgements.add_routes(edit router)
+  unplaced.add_routes(edit router)
   router.health("/healthz", () => true)
 }
 

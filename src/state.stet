@@ -36,6 +36,7 @@ pub const longest_stay = day
 pub data Stay { crew: Text, screen: Text, span: Span } where span.length() <= longest_stay
 
 pub data StayIndexes {
+  by_start: store.Index<Int>,
   by_screen: store.Index<(Text, Int)>,      // screen and start
   by_crew: store.Index<(Text, Text, Int)>,  // crew, screen and start
   by_day: store.Index<(Text, Int)>,         // screen and days since 1970
@@ -43,6 +44,7 @@ pub data StayIndexes {
 
 pub StayIndexes is store.Indexes<Text, Stay> {
   fn add_keys(edit self, _id: Text, stay: Stay) {
+    @by_start.add(stay.span.start)
     @by_screen.add((stay.screen, stay.span.start))
     @by_crew.add((stay.crew, stay.screen, stay.span.start))
     @by_day.add((stay.screen, stay.span.start / day))

@@ -1,0 +1,80 @@
+import server/scenarios { TestClient }
+import ./scenes {
+  add_crew, add_screen, add_stay, admin, at, play_until, post_notice, put_worker, swipe, wait_until,
+  with_server,
+}
+
+// Such as "day Spill 1/2 no_screen_time", where one of two showings is missing.
+fn reported(query: Str = "") -> List<Text> {
+  page = json.decode<Page<StayReport>>(admin().get("/unplaced?{query}").body)
+  page.items.flat_map(stay => stay.unplaced.map(entry => {
+    "{stay.crew} {entry.title} {entry.missing}/{entry.required} {entry.reason.name}"
+  }))
+}
+
+// Ann's crew is at the screen for a minute from 09:10.
+fn with_stay(scene: fn(TestClient)) {
+  with_server(() => {
+    display = add_screen("gown")
+    add_crew("day", "en", ["ann"])
+    _ = add_stay("day", "gown", "09:10:00", "09:11:00")
+    scene(display)
+  })
+}
+
+test "each missing showing is reported with its reason, the same before and after the stay"
+    with scenarios {
+  with_stay(display => {
+    _ = add_screen("cafe")
+    add_crew("night", "th")
+    _ = add_stay("night", "cafe", "09:10:30", "09:12:00")
+    _ = post_notice("Spill", ["day", "night"], "important", seconds: 25)
+    _ = (post_notice("Menu", ["day"]), post_notice("Handbook", ["day"], seconds: 61))
+
+    expected: List<Text> = [
+      "day Spill 1/2 no_screen_time",
+      "day Handbook 1/1 too_little_time",
+      "night Spill 2/2 no_translation",
+    ]
+    expect reported() == expected
+    expect reported("screen=cafe") == expected[2..]
+    expect reported("since={at("09:11:00")}") == expected[2..]
+    expect reported("until={at("09:10:30")}") == expected[..2]
+    expect reported("cursor={admin().get("/unplaced?limit=1").text_at("next")}") == expected[2..]
+
+    for clock in ["09:10:30", "09:13:00"] {
+      _ = play_until(display, clock)
+      expect reported() == expected
+    }
+  })
+}
+
+test "showings that no display fetched are reported once they can't be made up" with scenarios {
+  with_stay(_ => {
+    _ = post_notice("Menu", ["day"])
+    wait_until("09:10:37")
+    expect reported().is_empty()
+    wait_until("09:10:38")
+    expect reported() == ["day Menu 1/1 no_screen_time"]
+  })
+}
+
+test "later acknowledgements, withdrawals and newcomers don't rewrite the past" with scenarios {
+  with_stay(display => {
+    (menu, masks, spill) =
+      (post_notice("Menu", ["day"]), post_notice("Masks", ["day"]), post_notice("Spill", ["day"]))
+    _ = swipe(display, spill, "ann")
+    wait_until("09:12:00")
+    _ = (swipe(display, menu, "ann"), admin().post("/notices/{masks}/withdrawal", ""))
+    _ = (put_worker("bo", "day"), post_notice("Late", ["day"]))
+    expect reported().sorted() == ["day Masks 1/1 no_screen_time", "day Menu 1/1 no_screen_time"]
+  })
+}
+
+test "a report that would leave something out is refused" with scenarios {
+  with_stay(_ => {
+    for query in ["until=2027-03-03T00:00:00Z", "since=2027-02-01T00:00:00Z", "screen=roof"] {
+      expect admin().get("/unplaced?{query}").status() == 400
+    }
+  })
+}
