@@ -17,6 +17,10 @@ pub fn add_routes(edit router: http.Router<Text>) {
   router.read("GET /notices/:id/acknowledgements", list)
 }
 
+pub fn is_settled_now(state: State, notice: Str, crew: Str) -> Bool {
+  state.settled.get((notice, crew)) is some(periods) and periods.last()?.end == last_second
+}
+
 // Call this after any change to who is in the crew.
 pub fn review_crew(edit state: State, crew: Str, now: Second) {
   for (id, notice) in notices.on_after(state, now) {
@@ -32,10 +36,9 @@ fn review(edit state: State, notice: Str, crew: Str, now: Second) {
   is_settled =
     not workers.is_empty() and workers.all(worker => state.acknowledgements.has((notice, worker)))
 
-  var periods = state.settled.get((notice, crew)) else []
-  was_settled = periods.last()?.end == last_second
-  if is_settled == was_settled { return }
+  if is_settled == is_settled_now(state, notice, crew) { return }
 
+  var periods = state.settled.get((notice, crew)) else []
   if is_settled {
     periods.push(Span { start: now, end: last_second })
   } else if periods.pop() is some(ongoing) and spans.between(ongoing.start, now) is some(ended) {

@@ -14,6 +14,7 @@ import ./crews
 import ./displays
 import ./keys
 import ./notices
+import ./reach
 import ./rotations
 import ./screens
 import ./state { database }
@@ -30,6 +31,7 @@ fn add_routes(edit router: http.Router<Text>) {
   displays.add_routes(edit router)
   acknowledgements.add_routes(edit router)
   unplaced.add_routes(edit router)
+  reach.add_routes(edit router)
   router.health("/healthz", () => true)
 }
 

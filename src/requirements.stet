@@ -4,8 +4,8 @@ import ./state { Notice, State, Stay }
 
 // What the stay requires of each of the notices, which come with their ids.
 pub fn needs_in(state: State, stay: Stay, notices: [(Text, Notice)]) -> List<Need> {
-  crew = state.crews.get(stay.crew) else panic("a stay's crew is never removed")
-  all = notices.filter_map(((id, notice)) => need_for(id, notice, stay, crew.language))
+  language = state.language_of(stay.crew)
+  all = notices.filter_map(((id, notice)) => need_for(id, notice, stay, language))
   all.filter(need => not is_settled(state, need))
 }
 

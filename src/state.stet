@@ -37,16 +37,18 @@ pub data Stay { crew: Text, screen: Text, span: Span } where span.length() <= lo
 
 pub data StayIndexes {
   by_start: store.Index<Int>,
-  by_screen: store.Index<(Text, Int)>,      // screen and start
-  by_crew: store.Index<(Text, Text, Int)>,  // crew, screen and start
-  by_day: store.Index<(Text, Int)>,         // screen and days since 1970
+  by_screen: store.Index<(Text, Int)>,                 // screen and start
+  by_crew: store.Index<(Text, Int)>,                   // crew and start
+  by_crew_and_screen: store.Index<(Text, Text, Int)>,  // crew, screen and start
+  by_day: store.Index<(Text, Int)>,                    // screen and days since 1970
 }
 
 pub StayIndexes is store.Indexes<Text, Stay> {
   fn add_keys(edit self, _id: Text, stay: Stay) {
     @by_start.add(stay.span.start)
     @by_screen.add((stay.screen, stay.span.start))
-    @by_crew.add((stay.crew, stay.screen, stay.span.start))
+    @by_crew.add((stay.crew, stay.span.start))
+    @by_crew_and_screen.add((stay.crew, stay.screen, stay.span.start))
     @by_day.add((stay.screen, stay.span.start / day))
   }
 }
@@ -87,6 +89,16 @@ pub NoticeIndexes is store.Indexes<Text, Notice> {
 // A showing that a display has been given. Its key is its screen and its start.
 pub data Slot { notice: Text, language: Text, seconds: ReadingSeconds }
 
+// By notice, language, screen and start.
+pub data SlotIndexes { by_notice: store.Index<(Text, Text, Text, Int)> }
+
+pub SlotIndexes is store.Indexes<(Text, Int), Slot> {
+  fn add_keys(edit self, key: (Text, Int), slot: Slot) {
+    (screen, start) = key
+    @by_notice.add((slot.notice, slot.language, screen, start))
+  }
+}
+
 pub data Acknowledgement { screen: Text, at: Second }
 
 pub type State {
@@ -98,7 +110,7 @@ pub type State {
   pub notices: store.Table<Text, Notice, store.InMemory, NoticeIndexes> = store.Table(),
   // by notice and language
   pub texts: store.Table<(Text, Text), Text, store.OnDisk> = store.Table(),
-  pub slots: store.Table<(Text, Int), Slot, store.OnDisk> = store.Table(),
+  pub slots: store.Table<(Text, Int), Slot, store.OnDisk, SlotIndexes> = store.Table(),
   pub last_fetches: store.Table<Text, Second> = store.Table(),  // by screen
 
   // By notice and worker.
@@ -109,6 +121,10 @@ pub type State {
 }
 
 pub State is store.Tables
+
+pub fn State.language_of(self, crew: Str) -> Text {
+  @crews.get(crew)?.language else panic("a crew is never removed")
+}
 
 pub const database = saved_state.Database<State>.new()
 

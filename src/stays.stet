@@ -93,7 +93,7 @@ fn checked(state: State, sent: NewStay) -> Stay {
 
 // A crew's stays at one screen never overlap, so only the last to start before this one ends could.
 fn is_already_there(state: State, stay: Stay) -> Bool {
-  there = state.stays.all_by(it => it.by_crew).under((stay.crew, stay.screen))
+  there = state.stays.all_by(it => it.by_crew_and_screen).under((stay.crew, stay.screen))
   last = there.before((stay.crew, stay.screen, stay.span.end)).reversed().limit(1).values()
   last.any(other => other.span.overlaps(stay.span))
 }

@@ -1,0 +1,108 @@
+// The reports of which crews have had a chance to read a notice. They're worked out from the stays
+// and the showings each time, so they follow a planner's corrections.
+import error
+import json { Json }
+import time { Timestamp }
+import server/http { Request }
+import server/verbs { Verbs }
+import ./access { Office }
+import ./acknowledgements
+import ./paging { Page, PageSize }
+import ./spans { day, Second }
+import ./state { database, longest_stay, Notice, State, Stay }
+
+pub fn add_routes(edit router: http.Router<Text>) {
+  router.read("GET /notices/:id/reach", show)
+  router.read("GET /missed", list_missed)
+}
+
+// All but the first two say why a crew has had no chance so far.
+table Status     | is_reached: Bool {
+  acknowledged   | true
+  had_chance     | true
+  no_translation | false
+  stay_to_come   | false
+  not_shown      | false
+  no_stay        | false
+}
+
+fn status_of(state: State, id: Str, notice: Notice, crew: Str, now: Second) -> Status {
+  if acknowledgements.is_settled_now(state, id, crew) { return :acknowledged }
+  language = state.language_of(crew)
+  if notice.version_in(language) is none { return :no_translation }
+
+  var status = Status.no_stay
+  of_crew = state.stays.all_by(it => it.by_crew)
+  for row in of_crew.from((crew, notice.runs.start - longest_stay))
+      .before((crew, notice.runs.end)) {
+    stay = row.value()
+    window = stay.span.shared_with(notice.runs) else continue
+    if was_shown(state, id, language, stay, now) { return :had_chance }
+
+    if notice.withdrawn_at is some(at) {
+      if window.start < at { status = :not_shown }
+    } else if window.end > now {
+      status = :stay_to_come
+    } else if status is :no_stay {
+      status = :not_shown
+    }
+
+    // The stays come in the order that they start, so none after this one has had a showing.
+    if stay.span.start > now { break }
+  }
+
+  status
+}
+
+// Whether a showing in this language has been played to its end, wholly within the stay.
+fn was_shown(state: State, notice: Str, language: Str, stay: Stay, now: Second) -> Bool {
+  same = state.slots.all_by(it => it.by_notice).under((notice, language, stay.screen))
+  first = same.from((notice, language, stay.screen, stay.span.start)).limit(1).to_list()
+  first.any((((_, start), slot)) => start + slot.seconds <= min(stay.span.end, now))
+}
+
+data CrewReach is Json { crew: Text, status: Status, workers: Int, acknowledged: Int }
+data Reach is Json { notice: Text, title: Text, crews: List<CrewReach> }
+
+fn crew_reach(state: State, notice: Str, crew: Str, status: Status) -> CrewReach {
+  workers = state.workers.all_with_key(it => it.crew, crew).keys()
+  acknowledged = workers.count(worker => state.acknowledgements.has((notice, worker)))
+  CrewReach { crew, status, workers: workers.size, acknowledged }
+}
+
+fn show(_: Office, request: Request, id: Str) -> Reach {
+  now = spans.second_of(Clock.now())
+  database.read(request, state => {
+    notice = error.found(state.notices.get(id))
+    crews = notice.audience.map(
+      crew => crew_reach(state, id, crew, status_of(state, id, notice, crew, now))
+    )
+    Reach { notice: id, title: notice.title, crews }
+  })
+}
+
+data MissedCrew is Json { crew: Text, status: Status }
+data Missed is Json { notice: Text, title: Text, crews: List<MissedCrew> }
+data Wanted is http.Query { since: Timestamp?, cursor: Text = "", limit: PageSize = 100 }
+
+// Lists each notice that has been on after `since`, and that some crew has had no chance to read.
+// One that was withdrawn is no longer meant to be read.
+fn list_missed(_: Office, request: Request, wanted: Wanted) -> Page<Missed> {
+  now = spans.second_of(Clock.now())
+  since = if wanted.since is some(sent) { spans.read_second(sent) } else { now - 7 * day }
+  database.read(request, state => {
+    recent = state.notices.all_by(it => it.last_on).after(since)
+    page = recent.page(wanted.cursor, wanted.limit, (id, notice) => {
+      if notice.withdrawn_at is not none or now < notice.runs.start { return none }
+      all = notice.audience.map(crew => MissedCrew {
+        crew,
+        status: status_of(state, id, notice, crew, now),
+      })
+
+      crews = all.filter(entry => not entry.status.is_reached)
+      if crews.is_empty() { none } else { Missed { notice: id, title: notice.title, crews } }
+    })
+
+    Page { items: page.items, next: page.next }
+  })
+}

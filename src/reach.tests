@@ -1,0 +1,74 @@
+import server/scenarios { wait }
+import ./scenes {
+  add_crew, add_screen, add_stay, admin, at, play_until, post_notice, swipe, with_server,
+}
+
+fn listed(crews: [MissedCrew]) -> Text {
+  crews.map(entry => "{entry.crew} {entry.status.name}").join(", ")
+}
+
+fn statuses(notice: Str) -> Text {
+  listed(json.decode<Missed>(admin().get("/notices/{notice}/reach").body).crews)
+}
+
+fn missed(query: Str = "") -> List<Text> {
+  json.decode<Page<Missed>>(admin().get("/missed?{query}").body).items
+    .map(item => listed(item.crews))
+}
+
+test "supervisors see which crews have had no chance, and why" with scenarios {
+  with_server(() => {
+    (display, _) = (add_screen("gown"), add_screen("unplugged"))
+    add_crew("briefed", "en", ["ann"])
+    add_crew("thai", "th")
+    for crew in ["day", "late", "lab", "away"] { add_crew(crew, "en") }
+    for crew in ["day", "thai"] { _ = add_stay(crew, "gown", "09:02:00", "09:03:00") }
+    _ = add_stay("lab", "unplugged", "09:02:00", "09:03:00")
+    _ = add_stay("late", "gown", "17:00:00", "17:03:00")
+    id = post_notice("Spill", ["briefed", "day", "thai", "late", "lab", "away"])
+    _ = swipe(display, id, "ann")
+    _ = play_until(display, "09:04:00")
+
+    without = "thai no_translation, late stay_to_come, lab not_shown, away no_stay"
+    expect statuses(id) == "briefed acknowledged, day had_chance, {without}"
+    expect admin().get("/notices/{id}/reach").int_at("crews.0.acknowledged") == 1
+    expect missed() == [without]
+
+    wait(192h)
+    expect missed().is_empty()
+    expect missed("since={at("09:00:00")}") == [without.replace("stay_to_come", "not_shown")]
+  })
+}
+
+test "a chance is a finished showing, wholly within the stay and in the crew's language"
+    with scenarios {
+  with_server(() => {
+    display = add_screen("gown")
+    for crew in ["day", "came-late", "left-early", "exact"] { add_crew(crew, "en") }
+    add_crew("thai", "th")
+    _ = add_stay("day", "gown", "09:02:00", "09:03:00")
+    id = post_notice("Spill", ["day", "came-late", "left-early", "exact", "thai"])
+    _ = play_until(display, "09:02:19")
+    expect statuses(id).starts_with("day stay_to_come")
+    _ = play_until(display, "09:04:00")
+
+    // The showing ran from 09:02:00 to 09:02:20, and these stays are recorded after it.
+    _ = add_stay("came-late", "gown", "09:02:01", "09:03:00")
+    _ = add_stay("left-early", "gown", "09:01:00", "09:02:19")
+    _ = add_stay("exact", "gown", "09:02:00", "09:02:20")
+    _ = add_stay("thai", "gown", "09:01:00", "09:03:00")
+    _ = admin().post("/notices/{id}/versions", `{"language":"th","text":"หก","reading_seconds":5}`)
+    expect missed() == ["came-late not_shown, left-early not_shown, thai not_shown"]
+  })
+}
+
+test "a withdrawn notice isn't listed as missed, and has no stay to come" with scenarios {
+  with_server(() => {
+    _ = add_screen("gown")
+    add_crew("day", "en")
+    _ = add_stay("day", "gown", "10:00:00", "10:03:00")
+    id = post_notice("Spill", ["day"])
+    _ = admin().post("/notices/{id}/withdrawal", "")
+    expect missed().is_empty() and statuses(id) == "day no_stay"
+  })
+}
