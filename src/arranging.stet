@@ -10,6 +10,9 @@ pub type Order = deadline | importance
 // Repeats that are spread through a stay are likelier to be seen, but they break up the free time.
 pub data Strategy { order: Order, spreads_repeats: Bool }
 
+// By notice and crew, the start of the last stay in which the crew was shown the notice.
+pub type LastShown = Map<(Text, Text), Second>
+
 // What every plan has to meet, for what's `owed` and the time that's `open`.
 pub spec fn is_sound(showings: [Showing], owed: [Shortfall], open: Span) -> Bool {
   never_overlap(showings) and every showing in showings {
@@ -29,11 +32,12 @@ pub spec fn is_met_or_full(showings: [Showing], open: Span, need: Need, wanted: 
 // The `number`th of the showings that `owed[index]` is missing.
 data Turn { index: Size, number: ShowingCount }
 
-pub fn arrange(owed: [Shortfall], open: Span, strategy: Strategy) -> Draft {
+pub fn arrange(owed: [Shortfall], open: Span, strategy: Strategy, last_shown: LastShown) -> Draft {
   claim is_sound(result.tally.showings, owed, open)
   claim wastes_no_room(result.tally.showings, owed, open)
 
-  turns = turns_for(owed).sorted_by(turn => rank(owed[turn.index], turn.number, strategy.order))
+  turns = turns_for(owed)
+    .sorted_by(turn => rank(owed[turn.index], turn.number, strategy.order, last_shown))
   var draft = Draft.new(open)
   for at, turn in turns {
     invariant draft.open == open and is_sound(draft.tally.showings, owed, open)
@@ -93,12 +97,20 @@ fn round_of(short: Shortfall, number: ShowingCount) -> Int {
   short.need.required - short.missing + number - 1
 }
 
-// A lower rank goes first. A more important notice is one that requires more showings.
-fn rank(short: Shortfall, number: ShowingCount, order: Order) -> (Int, Int, Int, Int) {
+// A lower rank goes first. A more important notice is one that requires more showings. Among
+// equals, the one that the crew has gone longest without goes first, so that they take turns on a
+// full screen.
+fn rank(
+  short: Shortfall,
+  number: ShowingCount,
+  order: Order,
+  last_shown: LastShown,
+) -> (Int, Int, Int, Int, Int) {
   (round, need) = (round_of(short, number), short.need)
+  shown_at = if round == 0 { last_shown.get((need.notice, need.crew)) else 0 } else { 0 }
   match order {
-    :deadline => (need.window.end, -need.stay.start, round, -need.required)
-    :importance => (round, -need.required, need.window.end, -need.stay.start)
+    :deadline => (need.window.end, -need.stay.start, round, -need.required, shown_at)
+    :importance => (round, -need.required, shown_at, need.window.end, -need.stay.start)
   }
 }
 

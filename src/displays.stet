@@ -5,11 +5,13 @@ import server/http { Request, Response }
 import server/rules
 import server/verbs { Verbs }
 import ./access { Display }
+import ./arranging { LastShown }
 import ./forecast
 import ./needs { ReadingSeconds, Showing }
 import ./notices
 import ./spans { Second, Span }
 import ./state { database, Slot, State }
+import ./stays
 
 // A fetch hands out the showings that start within this many seconds. It's short because they can't
 // be taken back, even by a withdrawal.
@@ -28,7 +30,7 @@ data ShowingView is Json {
 data Rotation is Json { screen: Text, now: Timestamp, showings: List<ShowingView> }
 
 // Showings that were planned to follow the screen's last, when that ended at `after`.
-data Proposal { after: Second, showings: List<Showing> }
+data Proposal { after: Second, showings: List<Showing>, seen_by: LastShown = Map() }
 
 // This is a write, because only the showings that a display has been given count as shown.
 fn fetch(display: Display, request: Request) -> Response {
@@ -48,7 +50,27 @@ fn fetch(display: Display, request: Request) -> Response {
 fn propose(state: State, screen: Str, now: Second) -> Proposal {
   planned = forecast.for_screen(state, screen, now)
   showings = planned.filter(showing => showing.span.start < now + hand_out_seconds)
-  Proposal { after: forecast.busy_until(state, screen), showings }
+  Proposal {
+    after: forecast.busy_until(state, screen),
+    showings,
+    seen_by: seen_by(state, screen, showings),
+  }
+}
+
+// The crews that will see these showings, which are in order of time.
+fn seen_by(state: State, screen: Str, showings: [Showing]) -> LastShown {
+  var seen: LastShown = Map()
+  (some(first), some(last)) = (showings.first(), showings.last()) else return seen
+  for stay in stays.at_screen(state, screen, Span { start: first.span.start, end: last.span.end }) {
+    language = state.language_of(stay.crew)
+    for showing in showings {
+      if showing.language == language and stay.span.contains(showing.span) {
+        seen[(showing.notice, stay.crew)] = stay.span.start
+      }
+    }
+  }
+
+  seen
 }
 
 // Whatever this leaves out is still owed, so the next fetch plans it again.
@@ -59,6 +81,8 @@ fn hand_out(edit state: State, screen: Str, proposal: Proposal, now: Second) {
     seconds = ReadingSeconds(span.length())
     state.slots.insert((screen, span.start), Slot { notice, language, seconds })
   }
+
+  for key, stay_start in proposal.seen_by { state.last_shown.put(key, stay_start) }
 }
 
 // This leaves out a showing that has begun, since a display that joined it would cut it short.

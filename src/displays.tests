@@ -117,3 +117,19 @@ test "a fetch that can't be saved hands nothing out, and the next one does" with
     expect play_until(display, "09:15:00") == "09:10:00 Spill, 09:10:20 Menu, 09:12:00 Spill"
   })
 }
+
+test "notices that don't all fit take turns from one stay to the next" with scenarios {
+  with_server(() => {
+    display = add_screen("gown")
+    add_crew("day", "en")
+    for minute in ["02", "05", "08"] {
+      _ = add_stay("day", "gown", "09:{minute}:00", "09:{minute}:40")
+    }
+
+    for title in ["A", "B", "C"] { _ = post_notice(title, ["day"]) }
+
+    expected = "09:02:00 A, 09:02:20 B, 09:05:00 C, 09:05:20 A, 09:08:00 B, 09:08:20 A"
+    expect previewed("gown") == expected
+    expect play_until(display, "09:09:00") == expected
+  })
+}

@@ -1,5 +1,6 @@
 // A screen's rotation has two parts. What its display has been given is stored, and never changes.
 // The rest is a forecast, which is planned afresh from the current data whenever it's wanted.
+import ./arranging { LastShown }
 import ./draft { has_no_room, never_overlap, serves }
 import ./needs { Need, Showing, times_shown }
 import ./notices
@@ -27,10 +28,16 @@ pub fn for_screen(state: State, screen: Str, now: Second) -> List<Showing> {
     end: spans.last_second,
   }
 
-  further_showings(needs, handed_out, open).sorted_by(showing => showing.span.start)
+  further_showings(needs, handed_out, open, last_shown(state, needs))
+    .sorted_by(showing => showing.span.start)
 }
 
-fn further_showings(all: [Need], handed_out: [Showing], open: Span) -> List<Showing> {
+fn further_showings(
+  all: [Need],
+  handed_out: [Showing],
+  open: Span,
+  take shown: LastShown,
+) -> List<Showing> {
   claim never_overlap(result)
   claim every showing in result {
     open.contains(showing.span) and any need in all { serves(showing, need) }
@@ -41,7 +48,17 @@ fn further_showings(all: [Need], handed_out: [Showing], open: Span) -> List<Show
       or has_no_room(result, open, need)
   }
 
-  planner.plan(needs.shortfalls(all, handed_out), open)
+  planner.plan(needs.shortfalls(all, handed_out), open, shown)
+}
+
+fn last_shown(state: State, all: [Need]) -> LastShown {
+  var found: LastShown = Map()
+  for need in all {
+    key = (need.notice, need.crew)
+    if not found.has(key) { found[key] = state.last_shown.get(key) else 0 }
+  }
+
+  found
 }
 
 // The stored showings that start in `period`.

@@ -1,6 +1,6 @@
 // Chooses a screen's showings. Finding the best plan is NP-hard, so for each spell in which crews
 // are at the screen, this tries a few strategies and keeps the one that loses least.
-import ./arranging { arrange, is_sound, Strategy, wastes_no_room }
+import ./arranging { arrange, is_sound, LastShown, Strategy, wastes_no_room }
 import ./draft { Draft }
 import ./needs { Shortfall, Showing }
 import ./spans { Span }
@@ -13,7 +13,7 @@ const fallbacks = [
 ]
 
 // Returns showings for what's `owed`, in no particular order.
-pub fn plan(owed: [Shortfall], open: Span) -> List<Showing> {
+pub fn plan(owed: [Shortfall], open: Span, take last_shown: LastShown = Map()) -> List<Showing> {
   claim is_sound(result, owed, open)
   claim wastes_no_room(result, owed, open)
 
@@ -25,11 +25,19 @@ pub fn plan(owed: [Shortfall], open: Span) -> List<Showing> {
     invariant wastes_no_room(showings, by_start[..first], open)
 
     end = spell_end(by_start, first)
-    showings.extend(best_draft(by_start[first..end], open).tally.showings)
+    best = best_draft(by_start[first..end], open, last_shown)
+    showings.extend(best.tally.showings)
+    note_shown(edit last_shown, best, by_start[first..end])
     first = end
   }
 
   showings
+}
+
+fn note_shown(edit last_shown: LastShown, draft: Draft, owed: [Shortfall]) {
+  for Shortfall { need, .. } in owed {
+    if draft.tally.count_for(need) > 0 { last_shown[(need.notice, need.crew)] = need.stay.start }
+  }
 }
 
 // Whether every window before `at` has ended by the time that any later one starts.
@@ -62,14 +70,14 @@ fn spell_end(by_start: [Shortfall], first: Size) -> Size {
   by_start.size
 }
 
-fn best_draft(owed: [Shortfall], open: Span) -> Draft {
+fn best_draft(owed: [Shortfall], open: Span, last_shown: LastShown) -> Draft {
   claim is_sound(result.tally.showings, owed, open)
   claim wastes_no_room(result.tally.showings, owed, open)
 
-  var best = arrange(owed, open, first_choice), least = loss(best, owed)
+  var best = arrange(owed, open, first_choice, last_shown), least = loss(best, owed)
   for strategy in fallbacks {
     if least == Loss {} { break }
-    other = arrange(owed, open, strategy)
+    other = arrange(owed, open, strategy, last_shown)
     other_loss = loss(other, owed)
     if other_loss < least { (best, least) = (other, other_loss) }
   }

@@ -118,6 +118,10 @@ pub type State {
 
   // By notice and crew, the periods in which all of the crew's workers had acknowledged.
   pub settled: store.Table<(Text, Text), List<Span>, store.OnDisk> = store.Table(),
+
+  // By notice and crew, the start of the last stay in which the crew was shown the notice. This
+  // only breaks the planner's ties, and no report relies on it.
+  pub last_shown: store.Table<(Text, Text), Second, store.OnDisk> = store.Table(),
 }
 
 pub State is store.Tables
