@@ -4,7 +4,8 @@ import time
 import server/scenarios { Reply, TestClient, as_user }
 import ./main
 
-const admin_token = "0123456789abcdef0123456789abcdef"
+// The access test tries tokens that are easy to guess.
+const admin_token = "7c41e09ab3d25f86c1e4907db5a83f62"
 
 pub fn with_server(scene: fn()) {
   scenarios.run(main.main, settings: ["ADMIN_TOKEN={admin_token}"], scene)
@@ -64,6 +65,8 @@ pub fn add_stay(crew: Str, screen: Str, start: Str, end: Str) -> Text {
   post_stays([stay_json(crew, screen, start, end)]).text_at("stays.0.id")
 }
 
+data Version is json.Json { language: Text, text: Text, reading_seconds: Int }
+
 // A notice in English, which is on until 18:00.
 pub fn notice_json(
   title: Str,
@@ -71,13 +74,9 @@ pub fn notice_json(
   importance: Str = "routine",
   seconds: Int = 20,
 ) -> Text {
-  english =
-    json.object().put("language", "en").put("text", "{title}!").put("reading_seconds", seconds)
+  versions = [Version { language: "en", text: "{title}!", reading_seconds: seconds }]
   notice = json.object().put("title", title).put("audience", audience).put("importance", importance)
-  notice
-    .put("end", at("18:00:00"))
-    .put("versions", [json.parse(english.finish()).root().tree()])
-    .finish()
+  notice.put("end", at("18:00:00")).put("versions", versions).finish()
 }
 
 // Returns the notice's id.

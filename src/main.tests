@@ -1,0 +1,51 @@
+// These tests find every route by themselves, including any that's added later.
+import server/access_test { Customer }
+import server/request_search
+import server/scenarios
+import ./scenes {
+  add_crew, add_screen, add_stay, admin, holder_of, person, post_notice, swipe, with_server,
+}
+
+// One area of the floor, with a caller in each role. All of a factory's data is shared.
+fn set_up_area(name: Str) -> Customer {
+  (planner, supervisor, display) = (person("planner"), person("supervisor"), add_screen(name))
+  add_crew(name, "en", ["{name}-1", "{name}-2"])
+  add_crew("{name}-thai", "th")
+  _ = add_stay(name, name, "09:00:00", "09:02:00")
+  _ = add_stay("{name}-thai", name, "09:00:00", "09:02:00")
+  notice = post_notice(name, [name, "{name}-thai"], "important")
+  _ = supervisor.post(
+    "/notices/{notice}/versions",
+    `{"language":"ms","text":"x","reading_seconds":5}`,
+  )
+  _ = display.post("/display/rotation", "")
+  _ = swipe(display, notice, "{name}-1")
+
+  period = "since={scenes.at("09:00:00")}&until={scenes.at("10:00:00")}"
+  for path in ["/missed", "/unplaced", "/screens/{name}/stays"] {
+    _ = supervisor.get("{path}?{period}")
+  }
+
+  Customer {
+    people: [admin(), planner, supervisor, display],
+    refused: [
+      (display, "/* except /display/* /healthz"),
+      (planner, "POST /notices/*"),
+      (planner, "/keys/*"),
+      (planner, "/display/*"),
+      (supervisor, "POST PUT DELETE /* except /notices/*"),
+      (supervisor, "/keys/*"),
+      (supervisor, "/crews/:id/workers"),
+    ],
+  }
+}
+
+test "each role is kept to its own routes" with scenarios {
+  set_time_limit(5m)
+  access_test.run(with_server, set_up_area, [:shared("/*")])
+}
+
+test "no sequence of requests breaks a rule or causes a panic" (seed: request_search.Seed)
+    with scenarios {
+  request_search.run(with_server, seed, set_up_area)
+}
