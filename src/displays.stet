@@ -87,7 +87,7 @@ fn hand_out(edit state: State, screen: Str, proposal: Proposal, now: Second) {
 
 // This leaves out a showing that has begun, since a display that joined it would cut it short.
 fn rotation(state: State, screen: Str, now: Second) -> Rotation {
-  to_come = forecast.handed_out(state, screen, Span { start: now + 1, end: spans.last_second })
+  to_come = forecast.handed_out(state, screen, Span { start: now + 1, end: now + hand_out_seconds })
   showings = to_come.map(showing => ShowingView {
     notice: showing.notice,
     language: showing.language,

@@ -64,6 +64,7 @@ test "setting the clock back doesn't hand out the same time twice" with scenario
     _ = play_until(display, "09:11:30")
     move_clock(-120s)
     _ = post_notice("Masks", ["day"])
+    expect fetched(display) == "09:10:00 Spill, 09:10:20 Menu"
     expect previewed("gown") == "09:10:00 Spill, 09:10:20 Menu, 09:12:00 Spill, 09:12:20 Masks"
   })
 }
