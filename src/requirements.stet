@@ -25,10 +25,12 @@ fn need_for(id: Str, notice: Notice, stay: Stay, language: Str) -> Need? {
 
   claim if result is some(need) {
     need.notice == id
+      and need.crew == stay.crew
       and need.language == language
       and need.stay == stay.span
       and need.required == notice.importance.showings_per_stay
-      and notice.runs.contains(need.window)
+      and need.window.start == max(stay.span.start, notice.runs.start)
+      and need.window.end == min(stay.span.end, notice.runs.end)
   }
 
   // The reading time is the one that the supervisor gave for the crew's language.
@@ -36,6 +38,14 @@ fn need_for(id: Str, notice: Notice, stay: Stay, language: Str) -> Need? {
     notice.versions.any(
       version => version.language == language and version.reading_seconds == seconds
     )
+  }
+
+  // A need only goes without one if there's no such version, or it came too late.
+  claim if result is some(need) and need.reading_seconds is none {
+    notice.versions.all(version => version.language != language)
+      or notice.versions.any(
+        version => version.language == language and version.added_at >= need.window.end
+      )
   }
 
   window = try stay.span.shared_with(notice.runs)
