@@ -1,0 +1,136 @@
+// Runs the built server with one screen at every quota: 200 critical notices in 20 languages, for
+// 200 crews that have 300 overlapping stays a day. Tests of behavior are in src/.
+import exec
+import json { Json }
+import settings
+import time { Timestamp }
+import web
+
+const admin_token = "5be1c07a94d3f2682a7fd01c3e9b4856"
+const crew_count = 200
+const notice_count = 200
+const language_count = 20
+const stays_a_day = 300
+
+data Stay is Json { crew: Text, screen: Text, start: Timestamp, end: Timestamp }
+data Version is Json { language: Text, text: Text, reading_seconds: Int }
+
+data Notice is Json {
+  title: Text,
+  importance: Text,
+  audience: List<Text>,
+  end: Timestamp,
+  versions: List<Version>,
+}
+
+data Showing is Json { notice: Text, language: Text, start: Moment, end: Moment }
+data Rotation is Json { showings: List<Showing> }
+data Created is Json { id: Text, token: Text = "" }
+data Page is Json { items: List<json.RawJson>, next: Text? }
+
+fn check(holds: Bool, what: Literal) {
+  if not holds { panic(what) }
+}
+
+// Starts the server, and waits until it says that it's ready.
+fn start() -> exec.Child {
+  program = settings.program("PROGRAM") else panic("PROGRAM isn't set")
+  options = exec.Start {
+    output: :pipe,
+    env: [exec.Variable { name: "ADMIN_TOKEN", value: admin_token }],
+    overrides: exec.any_environment(),
+  }
+
+  :started(server) = exec.start(program, options) else panic("the server didn't start")
+  check(Exec.stream(server, :output)?.next() is not none, "the server didn't start")
+  server
+}
+
+fn put(api: web.Client, path: Url, body: json.Whole) {
+  _ = api.request(path, web.Request { method: "PUT", body: :json(body) })
+}
+
+// Returns the id of the last notice.
+fn fill(api: web.Client) -> Text {
+  put(api, "/screens/hall", `{"name":"Hall","place":"break_area"}`)
+  crews = List.filled_by(crew_count, number => "crew-{number}")
+  for number, crew in crews {
+    language = "l{number % language_count}"
+    put(api, "/crews/{crew}", json.object().put("name", crew).put("language", language).finish())
+  }
+
+  yesterday = Clock.now().round_down(24h) - 24h
+  stays = List.filled_by(3 * stays_a_day, number => {
+    begins = yesterday + 24h * number / stays_a_day
+    Stay {
+      crew: crews[number % crew_count],
+      screen: "hall",
+      start: Timestamp.of(begins),
+      end: Timestamp.of(begins + 15h),
+    }
+  })
+
+  for batch in stays.chunks(200) {
+    _ = api.post("/stays", :json(json.object().put("stays", batch).finish()))
+  }
+
+  versions = List.filled_by(language_count, number => {
+    Version { language: "l{number}", text: "x".repeat(8_000), reading_seconds: 1 + number % 4 }
+  })
+
+  notice = Notice {
+    title: "Spill",
+    importance: "critical",
+    audience: crews,
+    end: Timestamp.of(yesterday + 96h),
+    versions,
+  }
+
+  var id = ""
+  for _ in 0..notice_count {
+    id = api.post_json<Created>("/notices", json.encode(notice)).id
+  }
+
+  id
+}
+
+// Items this large end a page before its limit.
+fn count_missed(api: web.Client) -> Int {
+  var count = 0, cursor = ""
+  loop {
+    page = api.get_json<Page>("/missed?limit=500&cursor={cursor}")
+    count += page.items.size
+    cursor = page.next else return count
+  }
+}
+
+fn main() {
+  url = settings.url("URL") else panic("URL isn't set")
+  var server = start()
+  api = web.Client { site: web.site(url), auth: web.bearer_from_secret(admin_token, url) }
+  notice = fill(api)
+
+  key = api.post_json<Created>("/keys", `{"name":"Hall","role":"display","screen":"hall"}`)
+  display = web.Client { site: web.site(url), auth: web.bearer_from_secret(key.token, url) }
+  given = display.post_json<Rotation>("/display/rotation", "\{}").showings
+  last_given = given.last() else panic("the display was given nothing")
+
+  // What the display was given is really on the disk.
+  _ = exec.stop(server, :kill, 0s)
+  server = start()
+  planned = api.get_json<Rotation>("/screens/hall/rotation?minutes=1440").showings
+  check(planned.has(last_given), "a showing that was handed out is lost")
+  check(planned.size > 10_000, "the screen is mostly idle")
+  for at in 1..planned.size {
+    check(planned[at - 1].end <= planned[at].start, "two showings overlap")
+  }
+
+  check(
+    not api.get_json<Page>("/unplaced?limit=500").items.is_empty(),
+    "nothing is reported as unplaced",
+  )
+  check(count_missed(api) == notice_count, "a missed notice is left out")
+  _ = api.get("/notices/{notice}/reach")
+
+  check(exec.stop(server, :term, 10s) is :exited(0), "the server didn't stop cleanly")
+}
