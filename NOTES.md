@@ -13,4 +13,19 @@
 4. Every required showing is either in the rotation or reported as unplaced.
 5. A showing that a display has been given is never moved or taken back.
 6. A notice stays on for my crew until every one of us has acknowledged it.
-7. Only supervisors post notices, only planners record stays, and a display acts only for its own screen.
+7. Apart from the admin, only supervisors post notices and only planners record stays. A display acts only for its own screen.
+
+## Other rules
+- A notice is required in every stay of its audience while it's on, at every screen. A screen with nothing required is idle.
+- When not everything fits, the service prefers plans in which every notice is seen once, the more important first, to those with repeats. Among equals, the one that the crew has gone longest without goes first.
+- Repeats are spread through a stay, unless packing them together fits more in.
+- Crews that share a language and a screen can share a showing.
+- Nothing new is planned in the next 3 seconds, or before the end of the last showing that was handed out. A withdrawal or an acknowledgement doesn't recall the minute of showings that a display already has.
+- A notice's start is never earlier than its posting. It can gain translations, but to change anything else, withdraw it and post another.
+- A withdrawal or a crew's last acknowledgement ends the requirement in stays that aren't over. Earlier shortfalls stay in the report. A withdrawn notice isn't listed as missed.
+- A worker who joins a crew brings back its notices until they acknowledge too. A crew with no workers on record is always shown its notices.
+- An acknowledgement belongs to the worker and not the badge. It's taken at any display, once the notice has started and unless it's withdrawn, even if the worker wasn't shown it.
+- A crew's stays at one screen can't overlap, but it may be near two screens at once. Past stays can be added or removed, and the reports follow.
+- A crew's language can't change once it has a stay. Screens, crews, notices and showings are never removed.
+- Ids and language tags are 1 to 64 of a-z, 0-9, - and _. Languages match exactly, so "zh" isn't "zh-hans".
+- Quotas: a stay lasts at most 24 hours, a batch has 200 stays, a screen 300 stays a day (UTC), and a crew 500 workers. At most 200 notices are on or waiting, each with up to 200 crews and 20 versions, of 8,000 bytes and 600 seconds. `/unplaced` covers up to 8 days at once, and no further than 24 hours ahead.
