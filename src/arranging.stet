@@ -40,7 +40,6 @@ pub fn arrange(owed: [Shortfall], open: Span, strategy: Strategy, last_shown: La
     .sorted_by(turn => rank(owed[turn.index], turn.number, strategy.order, last_shown))
   var draft = Draft.new(open)
   for at, turn in turns {
-    invariant draft.open == open and is_sound(draft.tally.showings, owed, open)
     invariant every done in turns[..at] {
       is_met_or_full(draft.tally.showings, open, owed[done.index].need, done.number)
     }

@@ -20,6 +20,8 @@ pub fn plan(owed: [Shortfall], open: Span, take last_shown: LastShown = Map()) -
   by_start = owed.sorted_by(short => short.need.window.start)
   var showings = List<Showing>(), first = 0
   while first < by_start.size {
+    // Earlier spells end before the later ones start, which is why their showings can just be
+    // joined.
     invariant 0 <= first <= by_start.size and is_break(by_start, first)
     invariant is_sound(showings, by_start[..first], open)
     invariant wastes_no_room(showings, by_start[..first], open)
