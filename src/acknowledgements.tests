@@ -61,9 +61,7 @@ test "only a display takes a swipe, from a worker whom a live notice is for" wit
     expect swipe(display, "nothing", "ann").text_at("error") == "unknown_notice"
     expect swipe(display, spill, "cy").text_at("error") == "not_in_audience"
 
-    later =
-      scenes.notice_json("Drill", ["day"]).replace(`"end"`, `"start":"2027-03-01T12:00:00Z","end"`)
-    drill = admin().post("/notices", later).text_at("id")
+    drill = post_notice("Drill", ["day"], start: "12:00:00")
     _ = admin().post("/notices/{spill}/withdrawal", "")
     for notice in [drill, spill] {
       expect swipe(display, notice, "ann").text_at("error") == "notice_closed"

@@ -20,12 +20,26 @@ type Seconds = Int where 1 <= it <= 40
 type Offset = Int where -20 <= it <= 60
 type Pick = Int where 0 <= it < 3
 
+// A notice's start is counted from now, and its end from its start. Without an end, it outlasts the
+// morning.
+data Posting {
+  audience: (Crew, Crew),
+  importance: Importance = :routine,
+  english: Seconds,
+  thai: Seconds? = none,
+  starts_in: Offset = 0,
+  lasts: Seconds? = none,
+}
+
 type Action =
   | stay(Crew, Screen, Offset, Seconds)
-  | notice(Crew, Crew, Importance, english: Seconds, thai: Seconds?)
-  | join(Worker, Crew)
-  | swipe(Worker, Pick)
+  | remove_stay(Pick)
+  | notice(Posting)
+  | translate(Pick, thai: Seconds)
   | withdraw(Pick)
+  | join(Worker, Crew)
+  | leave(Worker)
+  | swipe(Worker, Pick)
   | power_loss
 
 type Actions = List<Action> where it.size <= 14
@@ -33,14 +47,19 @@ type Actions = List<Action> where it.size <= 14
 data Stay { id: Text, crew: Crew, screen: Screen, start: Int, end: Int }
 data Played { screen: Screen, notice: Text, language: Text, start: Int, end: Int }
 
+data Version { seconds: Int, since: Int }
+
 data Notice {
   id: Text,
   audience: List<Crew>,
   required: Int,
-  seconds: Map<Text, Int>,  // by language
-  posted: Int,
+  versions: Map<Text, Version>,  // by language
+  start: Int,
+  end: Int,
   withdrawn: Int? = none,
 }
+
+fn Notice.is_open(self, now: Int) -> Bool { @withdrawn is none and now < @end }
 
 // Who is in which crew, and who has acknowledged what, from a time on.
 data Roster { since: Int, crews: Map<Worker, Crew> = Map(), swipes: Set<(Worker, Text)> = Set() }
@@ -64,6 +83,13 @@ fn Roster.has_acknowledged(self, crew: Crew, notice: Str) -> Bool {
   not members.is_empty() and members.all(worker => @swipes.has((worker, notice)))
 }
 
+fn Roster.swipe_status(self, worker: Worker, notice: Notice, now: Int) -> Int {
+  crew = @crews.get(worker) else return 400
+  if @swipes.has((worker, notice.id)) { return 200 }
+  is_taken = notice.audience.has(crew) and notice.start <= now and notice.withdrawn is none
+  if is_taken { 201 } else { 409 }
+}
+
 fn Floor.act(edit self, action: Action, display: TestClient) {
   var roster = Roster { ..@roster_before(@now), since: @now }
   match action {
@@ -78,38 +104,29 @@ fn Floor.act(edit self, action: Action, display: TestClient) {
         @stays.push(Stay { id: reply.text_at("stays.0.id"), crew, screen, start, end })
       }
     }
-    :notice(one, other, importance, english, thai) => {
-      id = post_notice("Notice", [one.name, other.name], importance.name, english)
-      var seconds = Map<Text, Int>()
-      seconds["en"] = english
-      if thai is some(length) {
-        version =
-          json.object().put("language", "th").put("text", "x").put("reading_seconds", length)
-        expect admin().post("/notices/{id}/versions", version.finish()).status() == 201
-        seconds["th"] = length
-      }
-
-      @notices.push(Notice {
-        id,
-        audience: [one, other],
-        required: Int(importance) + 1,
-        seconds,
-        posted: @now,
-      })
+    :remove_stay(pick) => if pick < @stays.size {
+      expect admin().delete("/stays/{@stays.remove(pick).id}").status() == 204
+    }
+    :notice(posting) => @post(posting)
+    :translate(pick, thai) => if pick < @notices.size { @translate(pick, thai) }
+    :withdraw(pick) => if edit @notices.get(pick) is some(notice) {
+      status = admin().post("/notices/{notice.id}/withdrawal", "").status()
+      expect status == if notice.is_open(@now) { 200 } else { 409 }
+      if status == 200 { notice.withdrawn = @now }
     }
     :join(worker, crew) => {
-      expect put_worker(worker.name, crew.name).status() < 300
+      status = put_worker(worker.name, crew.name).status()
+      expect status == if roster.crews.has(worker) { 200 } else { 201 }
       roster.crews[worker] = crew
     }
-    :swipe(worker, pick) => if @notices.get(pick) is some(notice) {
-      if swipe(display, notice.id, worker.name).status() == 201 {
-        roster.swipes.add((worker, notice.id))
-      }
+    :leave(worker) => {
+      status = admin().delete("/workers/{worker.name}").status()
+      expect status == if roster.crews.swap_remove(worker) is none { 404 } else { 204 }
     }
-    :withdraw(pick) => if edit @notices.get(pick) is some(notice) {
-      if admin().post("/notices/{notice.id}/withdrawal", "").status() == 200 {
-        notice.withdrawn = @now
-      }
+    :swipe(worker, pick) => if @notices.get(pick) is some(notice) {
+      status = swipe(display, notice.id, worker.name).status()
+      expect status == roster.swipe_status(worker, notice, @now)
+      if status == 201 { roster.swipes.add((worker, notice.id)) }
     }
     :power_loss => {
       scenarios.power_loss()
@@ -118,6 +135,34 @@ fn Floor.act(edit self, action: Action, display: TestClient) {
   }
 
   @rosters.push(roster)
+}
+
+fn Floor.post(edit self, posting: Posting) {
+  start = max(@now + posting.starts_in, @now)
+  end = start + 3 * (posting.lasts else 1_000)
+  audience: List<Crew> = [posting.audience.0, posting.audience.1]
+  id = post_notice(
+    "Notice",
+    audience.map(crew => crew.name),
+    posting.importance.name,
+    posting.english,
+    start: clock(@now + posting.starts_in),
+    end: clock(end),
+  )
+
+  var versions = Map<Text, Version>()
+  versions["en"] = Version { seconds: posting.english, since: @now }
+  required = Int(posting.importance) + 1
+  @notices.push(Notice { id, audience, required, versions, start, end })
+  if posting.thai is some(seconds) { @translate(@notices.size - 1, seconds) }
+}
+
+fn Floor.translate(edit self, index: Int, seconds: Int) {
+  edit notice = @notices[index]
+  version = json.object().put("language", "th").put("text", "x").put("reading_seconds", seconds)
+  status = admin().post("/notices/{notice.id}/versions", version.finish()).status()
+  expect status == if notice.is_open(@now) and not notice.versions.has("th") { 201 } else { 409 }
+  if status == 201 { notice.versions["th"] = Version { seconds, since: @now } }
 }
 
 fn Floor.pass(edit self, seconds: Int) {
@@ -151,7 +196,8 @@ fn Floor.times_seen(self, stay: Stay, notice: Notice) -> Int {
 fn Floor.check_showings(self) {
   for index, one in @played {
     notice = @notices.first_where(it => it.id == one.notice) else panic("nobody posted that")
-    expect notice.seconds.get(one.language) == one.end - one.start
+    expect notice.versions.get(one.language)?.seconds == one.end - one.start
+    expect notice.start <= one.start and one.end <= notice.end
     for other in @played[..index] {
       expect other.screen != one.screen or other.end <= one.start or one.end <= other.start
     }
@@ -162,10 +208,11 @@ fn Floor.check_unplaced(self) {
   var expected = List<(Text, Text, Int)>(), reported = List<(Text, Text, Int)>()
   for stay in @stays {
     for notice in @notices {
+      (start, end) = (max(stay.start, notice.start), min(stay.end, notice.end))
       is_required = notice.audience.has(stay.crew)
-        and notice.posted < stay.end
-        and not (notice.withdrawn is some(at) and at < stay.end)
-        and not @roster_before(stay.end).has_acknowledged(stay.crew, notice.id)
+        and start < end
+        and not (notice.withdrawn is some(at) and at < end)
+        and not @roster_before(end).has_acknowledged(stay.crew, notice.id)
       missing = notice.required - @times_seen(stay, notice)
       if is_required and missing > 0 { expected.push((stay.id, notice.id, missing)) }
     }
@@ -181,12 +228,23 @@ fn Floor.check_unplaced(self) {
   expect reported.sorted() == expected.sorted()
 }
 
+// Once a notice has ended or been withdrawn, only a late swipe can change this.
+fn Floor.is_acknowledged(self, notice: Notice, crew: Crew) -> Bool {
+  closed = notice.withdrawn else notice.end
+  @roster_before(closed).has_acknowledged(crew, notice.id) or @rosters.any(roster => {
+    roster.since >= closed
+      and roster.has_acknowledged(crew, notice.id)
+      and not @roster_before(roster.since).has_acknowledged(crew, notice.id)
+      and roster.swipes != @roster_before(roster.since).swipes
+  })
+}
+
 fn Floor.check_missed(self) {
   var expected = Set<(Text, Text)>(), reported = Set<(Text, Text)>()
   for notice in @notices.filter(it => it.withdrawn is none) {
     for crew in notice.audience {
       had_chance = @stays.any(stay => stay.crew == crew and @times_seen(stay, notice) > 0)
-      if not had_chance and not @roster_before(@now).has_acknowledged(crew, notice.id) {
+      if not had_chance and not @is_acknowledged(notice, crew) {
         expected.add((notice.id, crew.name))
       }
     }
@@ -205,12 +263,12 @@ fn Floor.check_missed(self) {
 // Every morning begins with these, so that a few generated actions are enough to crowd a screen.
 const opening: List<Action> = [
   :join(:ann, :day),
-  :notice(:day, :night, :important, 10, 15),
+  :notice(Posting { audience: (:day, :night), importance: :important, english: 10, thai: 15 }),
   :stay(:day, :gown, 60, 40),
 ]
 
-test "the reports agree with what the displays were sent" (actions: Actions) with scenarios {
-  set_time_limit(120s)
+// The actions are ten seconds apart.
+fn run_morning(actions: [Action]) {
   with_server(() => {
     displays = Screen.all.map(screen => add_screen(screen.name))
     for crew in Crew.all { add_crew(crew.name, crew.language) }
@@ -231,4 +289,33 @@ test "the reports agree with what the displays were sent" (actions: Actions) wit
     floor.check_unplaced()
     floor.check_missed()
   })
+}
+
+test "the reports agree with what the displays were sent" (actions: Actions) with scenarios {
+  set_time_limit(120s)
+  run_morning(actions)
+}
+
+// The opening's stay runs from 50 to 170 seconds after the first action that follows it.
+test "a notice may start or end on either side of a stay's ends" with scenarios {
+  (starts_in, lasts) = each((20, 10), (21, 10), (49, 40), (50, 40), (51, 40), (60, 3), (60, 4))
+  run_morning([:notice(Posting { audience: (:day, :day), english: 10, starts_in, lasts })])
+}
+
+test "a translation may come just before or just after a stay's end" with scenarios {
+  run_morning([
+    :notice(Posting { audience: (:day, :night), english: 10 }),
+    :stay(:night, :cafe, each(-20, -19, -13, -12), 10),
+    :translate(1, thai: 5),
+  ])
+}
+
+test "the last worker who hasn't acknowledged may leave, and a stay may be removed" with scenarios {
+  run_morning([
+    :join(:bo, :day),
+    :swipe(:ann, 0),
+    :stay(:day, :cafe, -20, 5),
+    :leave(:bo),
+    each(Action.leave(:ann), :join(:bo, :day), :remove_stay(0), :remove_stay(1)),
+  ])
 }

@@ -67,16 +67,20 @@ pub fn add_stay(crew: Str, screen: Str, start: Str, end: Str) -> Text {
 
 data Version is json.Json { language: Text, text: Text, reading_seconds: Int }
 
-// A notice in English, which is on until 18:00.
+// A notice in English.
 pub fn notice_json(
   title: Str,
   audience: [Text],
   importance: Str = "routine",
   seconds: Int = 20,
+  start: Str? = none,
+  end: Str = "18:00:00",
 ) -> Text {
   versions = [Version { language: "en", text: "{title}!", reading_seconds: seconds }]
-  notice = json.object().put("title", title).put("audience", audience).put("importance", importance)
-  notice.put("end", at("18:00:00")).put("versions", versions).finish()
+  var notice =
+    json.object().put("title", title).put("audience", audience).put("importance", importance)
+  if start is some(clock) { notice = notice.put("start", at(clock)) }
+  notice.put("end", at(end)).put("versions", versions).finish()
 }
 
 // Returns the notice's id.
@@ -85,8 +89,11 @@ pub fn post_notice(
   audience: [Text],
   importance: Str = "routine",
   seconds: Int = 20,
+  start: Str? = none,
+  end: Str = "18:00:00",
 ) -> Text {
-  admin().post("/notices", notice_json(title, audience, importance, seconds)).text_at("id")
+  body = notice_json(title, audience, importance, seconds, start, end)
+  admin().post("/notices", body).text_at("id")
 }
 
 // The showings in a reply, such as "10:00:00 Gloves, 10:00:20 Masks".
