@@ -1,5 +1,6 @@
 // Runs generated mornings on the real server. It keeps what the displays were sent, works out from
-// the spec's words what the reports should then say, and calls none of the server's own code.
+// the spec's words what the reports should say after each step, and calls none of the server's own
+// code.
 import json
 import time
 import server/scenarios { TestClient }
@@ -45,7 +46,7 @@ type Action =
 type Actions = List<Action> where it.size <= 14
 
 data Stay { id: Text, crew: Crew, screen: Screen, start: Int, end: Int }
-data Played { screen: Screen, notice: Text, language: Text, start: Int, end: Int }
+data Showing { screen: Screen, notice: Text, language: Text, start: Int, end: Int }
 
 data Version { seconds: Int, since: Int }
 
@@ -68,7 +69,7 @@ type Floor {
   now: Int = 1_803_891_660,  // 09:01 on the scene's day
   stays: List<Stay> = [],
   notices: List<Notice> = [],
-  played: List<Played> = [],
+  played: List<Showing> = [],
   rosters: List<Roster> = [Roster { since: 0 }],
 }
 
@@ -78,8 +79,12 @@ fn Floor.roster_before(self, second: Int) -> Roster {
   @rosters.last_where(roster => roster.since < second) else panic("the first is from time 0")
 }
 
+fn Roster.members(self, crew: Crew) -> List<Worker> {
+  Worker.all.filter(worker => @crews.get(worker) == crew)
+}
+
 fn Roster.has_acknowledged(self, crew: Crew, notice: Str) -> Bool {
-  members = Worker.all.filter(worker => @crews.get(worker) == crew)
+  members = @members(crew)
   not members.is_empty() and members.all(worker => @swipes.has((worker, notice)))
 }
 
@@ -170,58 +175,139 @@ fn Floor.pass(edit self, seconds: Int) {
   scenes.wait_until(clock(@now))
 }
 
+fn second_at(node: json.Node, field: Str) -> Int {
+  time.Timestamp.parse(node.at(field).text()).to_parts().0
+}
+
+fn read_showing(screen: Screen, node: json.Node) -> Showing {
+  (notice, language) = (node.at("notice").text(), node.at("language").text())
+  Showing { screen, notice, language, start: second_at(node, "start"), end: second_at(node, "end") }
+}
+
 fn Floor.fetch(edit self, displays: [TestClient]) {
   for screen in Screen.all {
     reply = json.parse(displays[Int(screen)].post("/display/rotation", "").body)
-    for showing in reply.at("showings").items() {
-      [start, end] = ["start", "end"].map(
-        field => time.Timestamp.parse(showing.at(field).text()).to_parts().0
-      ) else panic("there are two")
-      (notice, language) = (showing.at("notice").text(), showing.at("language").text())
-      @played.push_unique(Played { screen, notice, language, start, end })
-    }
+    for node in reply.at("showings").items() { @played.push_unique(read_showing(screen, node)) }
   }
 }
 
-fn Floor.times_seen(self, stay: Stay, notice: Notice) -> Int {
-  @played.count(it => {
-    it.screen == stay.screen
-      and it.notice == notice.id
-      and it.language == stay.crew.language
-      and stay.start <= it.start
-      and it.end <= stay.end
-  })
+// The showings that the previews promise, beyond those that the displays were sent.
+fn Floor.forecast(self) -> List<Showing> {
+  var planned = List<Showing>(), fixed = List<Showing>()
+  for screen in Screen.all {
+    reply = json.parse(admin().get("/screens/{screen.name}/rotation").body)
+    for node in reply.at("showings").items() {
+      edit list = if node.at("is_handed_out").bool() { fixed } else { planned }
+      list.push(read_showing(screen, node))
+    }
+  }
+
+  to_come = @played.filter(it => it.start >= @now)
+  expect fixed == to_come.sorted_by(it => (Int(it.screen), it.start))
+  planned
 }
 
-fn Floor.check_showings(self) {
-  for index, one in @played {
-    notice = @notices.first_where(it => it.id == one.notice) else panic("nobody posted that")
+fn Showing.counts_for(self, stay: Stay, notice: Notice) -> Bool {
+  @screen == stay.screen
+    and @notice == notice.id
+    and @language == stay.crew.language
+    and stay.start <= @start
+    and @end <= stay.end
+}
+
+// The part of the stay in which the notice is on, as its start and its end.
+fn Notice.window(self, stay: Stay) -> (Int, Int)? {
+  (start, end) = (max(stay.start, @start), min(stay.end, @end))
+  if start < end { (start, end) } else { none }
+}
+
+fn Floor.is_required(self, stay: Stay, notice: Notice) -> Bool {
+  (_, end) = notice.window(stay) else return false
+  notice.audience.has(stay.crew)
+    and not (notice.withdrawn is some(at) and at < end)
+    and not @roster_before(end).has_acknowledged(stay.crew, notice.id)
+}
+
+fn Floor.notice_in(self, showing: Showing) -> Notice {
+  @notices.first_where(it => it.id == showing.notice) else panic("nobody posted that")
+}
+
+fn Floor.check_showings(self, planned: [Showing]) {
+  rotation = @played + planned
+  for index, one in rotation {
+    notice = @notice_in(one)
     expect notice.versions.get(one.language)?.seconds == one.end - one.start
     expect notice.start <= one.start and one.end <= notice.end
-    for other in @played[..index] {
+    for other in rotation[..index] {
       expect other.screen != one.screen or other.end <= one.start or one.end <= other.start
     }
   }
+
+  // No screen time is planned for a notice that nobody there needs.
+  for one in planned {
+    notice = @notice_in(one)
+    expect @stays.any(stay => one.counts_for(stay, notice) and @is_required(stay, notice))
+  }
 }
 
-fn Floor.check_unplaced(self) {
-  var expected = List<(Text, Text, Int)>(), reported = List<(Text, Text, Int)>()
+// Whether the screen has a gap of this many seconds, in what's still open of the window.
+fn Floor.has_room(
+  self,
+  screen: Screen,
+  window: (Int, Int),
+  seconds: Int,
+  planned: [Showing],
+) -> Bool {
+  var free_from = max(window.0, @now + 3)
+  for one in @played.filter(it => it.screen == screen) { free_from = max(free_from, one.end) }
+  for one in planned.filter(it => it.screen == screen) {
+    if free_from + seconds <= min(one.start, window.1) { return true }
+    free_from = max(free_from, one.end)
+  }
+
+  free_from + seconds <= window.1
+}
+
+fn Floor.reason(self, stay: Stay, notice: Notice, planned: [Showing]) -> Str {
+  (start, end) = notice.window(stay) else panic("the notice is required")
+  version = notice.versions.get(stay.crew.language) else return "no_translation"
+  if version.since >= end { return "no_translation" }
+
+  expect not @has_room(stay.screen, (start, end), version.seconds, planned)
+  if end - start < notice.required * version.seconds { "too_little_time" } else { "no_screen_time" }
+}
+
+data Unplaced { stay: Text, notice: Text, is_over: Bool, required: Int, missing: Int, reason: Text }
+Unplaced is Ordered
+
+fn Floor.check_unplaced(self, planned: [Showing]) {
+  var expected = List<Unplaced>(), reported = List<Unplaced>()
   for stay in @stays {
-    for notice in @notices {
-      (start, end) = (max(stay.start, notice.start), min(stay.end, notice.end))
-      is_required = notice.audience.has(stay.crew)
-        and start < end
-        and not (notice.withdrawn is some(at) and at < end)
-        and not @roster_before(end).has_acknowledged(stay.crew, notice.id)
-      missing = notice.required - @times_seen(stay, notice)
-      if is_required and missing > 0 { expected.push((stay.id, notice.id, missing)) }
+    for notice in @notices.filter(it => @is_required(stay, it)) {
+      shown = (@played + planned).count(it => it.counts_for(stay, notice))
+      if shown >= notice.required { continue }
+      expected.push(Unplaced {
+        stay: stay.id,
+        notice: notice.id,
+        is_over: stay.end <= @now,
+        required: notice.required,
+        missing: notice.required - shown,
+        reason: @reason(stay, notice, planned),
+      })
     }
   }
 
   report = json.parse(admin().get("/unplaced").body)
   for stay in report.at("items").items() {
     for entry in stay.at("unplaced").items() {
-      reported.push((stay.at("stay").text(), entry.at("notice").text(), entry.at("missing").int()))
+      reported.push(Unplaced {
+        stay: stay.at("stay").text(),
+        notice: entry.at("notice").text(),
+        is_over: stay.at("is_over").bool(),
+        required: entry.at("required").int(),
+        missing: entry.at("missing").int(),
+        reason: entry.at("reason").text(),
+      })
     }
   }
 
@@ -239,13 +325,43 @@ fn Floor.is_acknowledged(self, notice: Notice, crew: Crew) -> Bool {
   })
 }
 
+fn Floor.status(self, notice: Notice, crew: Crew) -> Str {
+  if @is_acknowledged(notice, crew) { return "acknowledged" }
+  stays = @stays.filter(stay => stay.crew == crew)
+  if @played.any(it => it.end <= @now and stays.any(stay => it.counts_for(stay, notice))) {
+    return "had_chance"
+  }
+
+  if not notice.versions.has(crew.language) { return "no_translation" }
+  windows = stays.filter_map(stay => notice.window(stay))
+  if notice.withdrawn is none and windows.any(((_, end)) => end > @now) { return "stay_to_come" }
+  closed = notice.withdrawn else notice.end
+  if windows.any(((start, _)) => start < closed) { "not_shown" } else { "no_stay" }
+}
+
+fn Floor.check_reach(self, notice: Notice) {
+  roster = @roster_before(@now + 1)
+  expected = Set.of(notice.audience).keys().map(crew => {
+    members = roster.members(crew)
+    acknowledged = members.count(worker => roster.swipes.has((worker, notice.id)))
+    json.object()
+      .put("crew", crew.name)
+      .put("status", @status(notice, crew))
+      .put("workers", members.size)
+      .put("acknowledged", acknowledged)
+      .finish()
+  })
+
+  expect admin().get("/notices/{notice.id}/reach").json_at("crews") == "[{expected.join(",")}]"
+}
+
 fn Floor.check_missed(self) {
-  var expected = Set<(Text, Text)>(), reported = Set<(Text, Text)>()
-  for notice in @notices.filter(it => it.withdrawn is none) {
+  var expected = Set<(Text, Text, Text)>(), reported = Set<(Text, Text, Text)>()
+  for notice in @notices.filter(it => it.withdrawn is none and it.start <= @now) {
     for crew in notice.audience {
-      had_chance = @stays.any(stay => stay.crew == crew and @times_seen(stay, notice) > 0)
-      if not had_chance and not @is_acknowledged(notice, crew) {
-        expected.add((notice.id, crew.name))
+      status = @status(notice, crew)
+      if status is not "acknowledged" | "had_chance" {
+        expected.add((notice.id, crew.name, status))
       }
     }
   }
@@ -253,11 +369,19 @@ fn Floor.check_missed(self) {
   report = json.parse(admin().get("/missed").body)
   for notice in report.at("items").items() {
     for entry in notice.at("crews").items() {
-      reported.add((notice.at("notice").text(), entry.at("crew").text()))
+      reported.add((notice.at("notice").text(), entry.at("crew").text(), entry.at("status").text()))
     }
   }
 
   expect reported == expected
+}
+
+fn Floor.check(self) {
+  planned = @forecast()
+  @check_showings(planned)
+  @check_unplaced(planned)
+  @check_missed()
+  for notice in @notices { @check_reach(notice) }
 }
 
 // Every morning begins with these, so that a few generated actions are enough to crowd a screen.
@@ -278,16 +402,14 @@ fn run_morning(actions: [Action]) {
       floor.pass(10)
       floor.fetch(displays)
       floor.act(action, displays[0])
+      floor.check()
     }
 
     for _ in 0..5 {  // until every stay is over
       floor.pass(40)
       floor.fetch(displays)
+      floor.check()
     }
-
-    floor.check_showings()
-    floor.check_unplaced()
-    floor.check_missed()
   })
 }
 
