@@ -24,7 +24,8 @@
 - A notice's start is never earlier than its posting. It can gain translations, but to change anything else, withdraw it and post another.
 - A withdrawal or a crew's last acknowledgement ends the requirement in stays that aren't over. Earlier shortfalls stay in the report. A withdrawn notice isn't listed as missed.
 - A worker who joins a crew brings back its notices until they acknowledge too. A crew with no workers on record is always shown its notices.
-- An acknowledgement belongs to the worker and not the badge. It's taken at any display, once the notice has started and unless it's withdrawn, even if the worker wasn't shown it.
+- Once a notice has ended or been withdrawn, workers who join or leave don't change whether their crew has acknowledged it. After its end, a late swipe can still complete the crew's acknowledgement, but never undoes it.
+- An acknowledgement belongs to the worker's id and not the badge, even if that id is removed and saved again. It's taken at any display, once the notice has started and unless it's withdrawn, even if the worker wasn't shown it.
 - A crew's stays at one screen can't overlap, but it may be near two screens at once. Past stays can be added or removed, and the reports follow.
 - A crew's language can't change once it has a stay. Screens, crews, notices and showings are never removed.
 - Ids and language tags are 1 to 64 of a-z, 0-9, - and _. Languages match exactly, so "zh" isn't "zh-hans".

@@ -80,7 +80,12 @@ fn acknowledge(display: Display, request: Request, swipe: Swipe) -> Response {
     }
 
     state.acknowledgements.insert(key, Acknowledgement { screen: display.screen, at: now })
-    review(edit state, swipe.notice, worker.crew, now)
+
+    // A crew that had acknowledged a notice by its end may have gained workers since.
+    if not is_settled_now(state, swipe.notice, worker.crew) {
+      review(edit state, swipe.notice, worker.crew, now)
+    }
+
     http.json_of(201, Receipt { notice: swipe.notice, acknowledged_at: spans.timestamp(now) })
   })
 }

@@ -441,3 +441,18 @@ test "the last worker who hasn't acknowledged may leave, and a stay may be remov
     each(Action.leave(:ann), :join(:bo, :day), :remove_stay(0), :remove_stay(1)),
   ])
 }
+
+test "newcomers, and their late swipes, don't bring back a notice that has ended" with scenarios {
+  run_morning([
+    :notice(Posting { audience: (:day, :day), english: 10, lasts: 5 }),
+    :swipe(:ann, 1),
+    :join(:bo, :day),
+    :join(:cy, :day),
+    :swipe(:bo, 1),
+  ])
+}
+
+test "a late swipe can complete a crew's acknowledgement of a notice that has ended"
+    with scenarios {
+  run_morning([:notice(Posting { audience: (:day, :day), english: 10, lasts: 1 }), :swipe(:ann, 1)])
+}
