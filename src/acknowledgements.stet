@@ -7,45 +7,14 @@ import server/http { Request, Response }
 import server/verbs { Verbs }
 import ./access { Display, Office }
 import ./names { Badge }
-import ./notices
 import ./paging { Page, Paging }
-import ./spans { last_second, Second, Span }
-import ./state { Acknowledgement, database, State }
+import ./settling
+import ./spans
+import ./state { Acknowledgement, database }
 
 pub fn add_routes(edit router: http.Router<Text>) {
   router.write("POST /display/acknowledgements", acknowledge)
   router.read("GET /notices/:id/acknowledgements", list)
-}
-
-pub fn is_settled_now(state: State, notice: Str, crew: Str) -> Bool {
-  state.settled.get((notice, crew)) is some(periods) and periods.last()?.end == last_second
-}
-
-// Call this after any change to who is in the crew.
-pub fn review_crew(edit state: State, crew: Str, now: Second) {
-  for (id, notice) in notices.on_after(state, now) {
-    if notice.audience.has(crew) { review(edit state, id, crew, now) }
-  }
-}
-
-// Begins or ends a settled period, if the crew has just become all acknowledged or stopped being
-// so. Earlier periods are kept, so that a newcomer doesn't make past stays look neglected.
-fn review(edit state: State, notice: Str, crew: Str, now: Second) {
-  // A crew with no workers on record can't acknowledge, and so goes on being shown its notices.
-  workers = state.workers.all_with_key(it => it.crew, crew).keys()
-  is_settled =
-    not workers.is_empty() and workers.all(worker => state.acknowledgements.has((notice, worker)))
-
-  if is_settled == is_settled_now(state, notice, crew) { return }
-
-  var periods = state.settled.get((notice, crew)) else []
-  if is_settled {
-    periods.push(Span { start: now, end: last_second })
-  } else if periods.pop() is some(ongoing) and spans.between(ongoing.start, now) is some(ended) {
-    periods.push(ended)
-  }
-
-  state.settled.put((notice, crew), periods)
 }
 
 data Swipe is Json { notice: Text, badge: Badge }
@@ -82,8 +51,8 @@ fn acknowledge(display: Display, request: Request, swipe: Swipe) -> Response {
     state.acknowledgements.insert(key, Acknowledgement { screen: display.screen, at: now })
 
     // A crew that had acknowledged a notice by its end may have gained workers since.
-    if not is_settled_now(state, swipe.notice, worker.crew) {
-      review(edit state, swipe.notice, worker.crew, now)
+    if not settling.is_settled_now(state, swipe.notice, worker.crew) {
+      settling.review(edit state, swipe.notice, worker.crew, now)
     }
 
     http.json_of(201, Receipt { notice: swipe.notice, acknowledged_at: spans.timestamp(now) })

@@ -84,3 +84,13 @@ test "the last two swipes and a newcomer can arrive together" with scenarios {
     expect previewed("gown") == "10:00:00 Menu"
   })
 }
+
+test "a newcomer still brings a notice back after the clock is set back" with scenarios {
+  with_full_screen((display, spill) => {
+    for worker in ["ann", "bo"] { _ = swipe(display, spill, worker) }
+    scenes.wait_until("10:05:00")
+    _ = put_worker("cy", "day")
+    scenarios.move_clock(-10m)
+    expect previewed("gown") == "10:00:00 Spill"
+  })
+}

@@ -4,9 +4,9 @@ import json { Json }
 import server/http { Request, Response }
 import server/verbs { Verbs }
 import ./access { Office, Planner }
-import ./acknowledgements
 import ./names { Badge, Code, Language, Name }
 import ./paging { Page, Paging }
+import ./settling
 import ./spans
 import ./state { Crew, database, State, Worker }
 
@@ -92,8 +92,8 @@ fn save_worker(planner: Planner, request: Request, id: Code, body: WorkerBody) -
 
     if former_crew != worker.crew {
       now = spans.second_of(tx.now)
-      if former_crew is some(left) { acknowledgements.review_crew(edit state, left, now) }
-      acknowledgements.review_crew(edit state, worker.crew, now)
+      if former_crew is some(left) { settling.review_crew(edit state, left, now) }
+      settling.review_crew(edit state, worker.crew, now)
     }
 
     http.json_of(if former_crew is none { 201 } else { 200 }, worker_view(id, worker))
@@ -104,7 +104,7 @@ fn remove_worker(planner: Planner, request: Request, id: Code) -> Response {
   database.write(request, planner.by, (state, tx) => {
     worker = error.found(state.workers.get(id))
     state.workers.remove(id)
-    acknowledgements.review_crew(edit state, worker.crew, spans.second_of(tx.now))
+    settling.review_crew(edit state, worker.crew, spans.second_of(tx.now))
     http.empty(204)
   })
 }

@@ -21,7 +21,7 @@ pub fn for_screen(state: State, screen: Str, now: Second) -> List<Showing> {
   ahead = stays.at_screen(state, screen, Span { start: now, end: now + horizon })
   first = ahead.first() else return []
   on = notices.on_after(state, now)
-  needs = ahead.flat_map(stay => requirements.needs_in(state, stay, on))
+  needs = ahead.flat_map(stay => requirements.needs_in(state, stay, on, now))
   handed_out = handed_out(state, screen, Span { start: first.span.start, end: spans.last_second })
   open = Span {
     start: max(now + delivery_seconds, busy_until(state, screen)),

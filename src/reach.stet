@@ -6,8 +6,8 @@ import time { Timestamp }
 import server/http { Request }
 import server/verbs { Verbs }
 import ./access { Office }
-import ./acknowledgements
 import ./paging { Page, PageSize }
+import ./settling
 import ./spans { day, Second }
 import ./state { database, longest_stay, Notice, State, Stay }
 
@@ -27,7 +27,7 @@ table Status     | is_reached: Bool {
 }
 
 fn status_of(state: State, id: Str, notice: Notice, crew: Str, now: Second) -> Status {
-  if acknowledgements.is_settled_now(state, id, crew) { return :acknowledged }
+  if settling.is_settled_now(state, id, crew) { return :acknowledged }
   language = state.language_of(crew)
   if notice.version_in(language) is none { return :no_translation }
 

@@ -1,18 +1,16 @@
 // Works out what each stay requires, from the stored notices.
 import ./needs { Need }
+import ./settling
+import ./spans { Second }
 import ./state { Notice, State, Stay }
 
 // What the stay requires of each of the notices, which come with their ids.
-pub fn needs_in(state: State, stay: Stay, notices: [(Text, Notice)]) -> List<Need> {
+pub fn needs_in(state: State, stay: Stay, notices: [(Text, Notice)], now: Second) -> List<Need> {
   language = state.language_of(stay.crew)
   all = notices.filter_map(((id, notice)) => need_for(id, notice, stay, language))
-  all.filter(need => not is_settled(state, need))
-}
-
-// Whether the whole crew had acknowledged the notice as its time to see it in this stay ran out.
-fn is_settled(state: State, need: Need) -> Bool {
-  periods = state.settled.get((need.notice, need.crew)) else return false
-  periods.any(period => period.start < need.window.end <= period.end)
+  all.filter(
+    need => not settling.is_settled_by(state, need.notice, need.crew, need.window.end, now)
+  )
 }
 
 fn need_for(id: Str, notice: Notice, stay: Stay, language: Str) -> Need? {

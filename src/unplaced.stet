@@ -93,7 +93,7 @@ fn list(_: Office, request: Request, wanted: Wanted) -> Page<StayReport> {
         showings.append(planned.filter(showing => showing.span.overlaps(stay.span)))
       }
 
-      found = needs.shortfalls(requirements.needs_in(state, stay, on), showings)
+      found = needs.shortfalls(requirements.needs_in(state, stay, on, now), showings)
       if found.is_empty() { none } else { report(state, id, stay, is_over, found) }
     })
 
