@@ -23,8 +23,23 @@ pub fn add_routes(edit router: http.Router<Text>) {
   router.with(http.Options { max_body: 1 << 20 }, group => group.write("POST /notices", post))
 }
 
+pub spec fn is_on_after(state: State, id: Str, moment: Int) -> Bool {
+  state.notices.row(id) is some(notice) and moment < (notice.withdrawn_at else notice.runs.end)
+}
+
+pub spec fn are_stored(state: State, rows: [(Text, Notice)]) -> Bool {
+  every (id, notice) in rows { identical(state.notices.row(id), some(notice)) }
+}
+
+pub spec fn is_listed(rows: [(Text, Notice)], id: Str) -> Bool {
+  any row in rows { row.0 == id }
+}
+
 // The notices that are on at some time after `moment`, with their ids.
 pub fn on_after(state: State, moment: Second) -> List<(Text, Notice)> {
+  claim are_stored(state, result)
+  claim every id: Text { is_listed(result, id) == is_on_after(state, id, moment) }
+
   state.notices.all_by(it => it.last_on).after(moment).to_list()
 }
 

@@ -1,16 +1,58 @@
 // Works out what each stay requires, from the stored notices.
 import ./needs { Need }
+import ./notices { are_stored, is_listed }
 import ./settling
 import ./spans { Second }
 import ./state { Notice, State, Stay }
 
-// What the stay requires of each of the notices, which come with their ids.
-pub fn needs_in(state: State, stay: Stay, notices: [(Text, Notice)], now: Second) -> List<Need> {
+// What "required" means in every claim: `need` is what a stored notice asks of this stay, and the
+// crew hasn't been excused by acknowledging it.
+pub spec fn is_required(state: State, stay: Stay, need: Need, now: Int) -> Bool {
+  state.notices.row(need.notice) is some(notice)
+    and state.crews.row(stay.crew) is some(crew)
+    and asks_for(notice, stay, crew.language, need)
+    and not settling.is_excused(state, need.notice, need.crew, need.window.end, now)
+}
+
+spec fn asks_for(notice: Notice, stay: Stay, language: Str, need: Need) -> Bool {
+  notice.audience.has(stay.crew)
+    and not (notice.withdrawn_at is some(at) and at < need.window.end)
+    and need.crew == stay.crew
+    and need.language == language
+    and need.stay == stay.span
+    and need.window.start == max(stay.span.start, notice.runs.start)
+    and need.window.end == min(stay.span.end, notice.runs.end)
+    and need.required == notice.importance.showings_per_stay
+    and match notice.versions.first_where(version => version.language == language) {
+      some(version) if version.added_at < need.window.end =>
+        need.reading_seconds == version.reading_seconds
+      else => need.reading_seconds is none
+    }
+}
+
+// What the stay requires of each of the notices in `on`, which come with their ids.
+pub fn needs_in(state: State, stay: Stay, on: [(Text, Notice)], now: Second) -> List<Need> {
+  claim if are_stored(state, on) {
+    every need: Need {
+      result.has(need) == (is_required(state, stay, need, now) and is_listed(on, need.notice))
+    }
+  }
+
   language = state.language_of(stay.crew)
-  all = notices.filter_map(((id, notice)) => need_for(id, notice, stay, language))
-  all.filter(
-    need => not settling.is_settled_by(state, need.notice, need.crew, need.window.end, now)
-  )
+  var found = List<Need>()
+  for index, (id, notice) in on {
+    invariant if are_stored(state, on) {
+      every need: Need {
+        found.has(need)
+          == (is_required(state, stay, need, now) and is_listed(on[..index], need.notice))
+      }
+    }
+
+    need = need_for(id, notice, stay, language) else continue
+    if not settling.is_settled_by(state, id, stay.crew, need.window.end, now) { found.push(need) }
+  }
+
+  found
 }
 
 fn need_for(id: Str, notice: Notice, stay: Stay, language: Str) -> Need? {
@@ -44,6 +86,11 @@ fn need_for(id: Str, notice: Notice, stay: Stay, language: Str) -> Need? {
       or notice.versions.any(
         version => version.language == language and version.added_at >= need.window.end
       )
+  }
+
+  // It's the one need that the notice asks for, if there is one.
+  claim every need: Need {
+    (result == need) == (need.notice == id and asks_for(notice, stay, language, need))
   }
 
   window = try stay.span.shared_with(notice.runs)

@@ -4,7 +4,22 @@ import ./notices
 import ./spans { last_second, Second, Span }
 import ./state { State }
 
+pub spec fn is_settled(state: State, notice: Str, crew: Str) -> Bool {
+  state.settled.row((notice, crew)) is some(periods)
+    and periods.last() is some(latest)
+    and latest.end == last_second
+}
+
+// Whether the crew needn't be shown the notice by `deadline`.
+pub spec fn is_excused(state: State, notice: Str, crew: Str, deadline: Int, now: Int) -> Bool {
+  (deadline <= now or is_settled(state, notice, crew))
+    and state.settled.row((notice, crew)) is some(periods)
+    and any period in periods { period.start < deadline <= period.end }
+}
+
 pub fn is_settled_now(state: State, notice: Str, crew: Str) -> Bool {
+  claim result == is_settled(state, notice, crew)
+
   state.settled.get((notice, crew)) is some(periods) and is_ongoing(periods)
 }
 
@@ -12,6 +27,8 @@ fn is_ongoing(periods: [Span]) -> Bool { periods.last()?.end == last_second }
 
 // Whether the notice is settled at the crew's `deadline` for seeing it, which may be still to come.
 pub fn is_settled_by(state: State, notice: Str, crew: Str, deadline: Second, now: Second) -> Bool {
+  claim result == is_excused(state, notice, crew, deadline, now)
+
   periods = state.settled.get((notice, crew)) else return false
 
   // After the clock is set back, a period that a newcomer has ended can cover a time to come.
