@@ -9,6 +9,7 @@ import ./arranging { LastShown }
 import ./forecast
 import ./needs { ReadingSeconds, Showing }
 import ./notices
+import ./slots
 import ./spans { Second, Span }
 import ./state { database, Slot, State }
 import ./stays
@@ -51,7 +52,7 @@ fn propose(state: State, screen: Str, now: Second) -> Proposal {
   planned = forecast.for_screen(state, screen, now)
   showings = planned.filter(showing => showing.span.start < now + hand_out_seconds)
   Proposal {
-    after: forecast.busy_until(state, screen),
+    after: slots.busy_until(state, screen),
     showings,
     seen_by: seen_by(state, screen, showings),
   }
@@ -75,7 +76,7 @@ fn seen_by(state: State, screen: Str, showings: [Showing]) -> LastShown {
 
 // Whatever this leaves out is still owed, so the next fetch plans it again.
 fn hand_out(edit state: State, screen: Str, proposal: Proposal, now: Second) {
-  if forecast.busy_until(state, screen) != proposal.after { return }  // Another fetch came first.
+  if slots.busy_until(state, screen) != proposal.after { return }  // Another fetch came first.
   for Showing { notice, language, span } in proposal.showings {
     if span.start <= now { continue }  // Planning took so long that it's too late for this one.
     seconds = ReadingSeconds(span.length())
@@ -87,7 +88,7 @@ fn hand_out(edit state: State, screen: Str, proposal: Proposal, now: Second) {
 
 // This leaves out a showing that has begun, since a display that joined it would cut it short.
 fn rotation(state: State, screen: Str, now: Second) -> Rotation {
-  to_come = forecast.handed_out(state, screen, Span { start: now + 1, end: now + hand_out_seconds })
+  to_come = slots.handed_out(state, screen, Span { start: now + 1, end: now + hand_out_seconds })
   showings = to_come.map(showing => ShowingView {
     notice: showing.notice,
     language: showing.language,

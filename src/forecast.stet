@@ -6,6 +6,7 @@ import ./needs { Need, Showing, times_shown }
 import ./notices
 import ./planner
 import ./requirements
+import ./slots
 import ./spans { day, Second, Span }
 import ./state { State }
 import ./stays
@@ -22,9 +23,10 @@ pub fn for_screen(state: State, screen: Str, now: Second) -> List<Showing> {
   first = ahead.first() else return []
   on = notices.on_after(state, now)
   needs = ahead.flat_map(stay => requirements.needs_in(state, stay, on, now))
-  handed_out = handed_out(state, screen, Span { start: first.span.start, end: spans.last_second })
+  handed_out =
+    slots.handed_out(state, screen, Span { start: first.span.start, end: spans.last_second })
   open = Span {
-    start: max(now + delivery_seconds, busy_until(state, screen)),
+    start: max(now + delivery_seconds, slots.busy_until(state, screen)),
     end: spans.last_second,
   }
 
@@ -59,23 +61,4 @@ fn last_shown(state: State, all: [Need]) -> LastShown {
   }
 
   found
-}
-
-// The stored showings that start in `period`.
-pub fn handed_out(state: State, screen: Str, period: Span) -> List<Showing> {
-  state.slots.all().from((screen, period.start)).before((screen, period.end)).map(row => {
-    ((_, start), slot) = (row.key(), row.value())
-    Showing {
-      notice: slot.notice,
-      language: slot.language,
-      span: Span { start, end: start + slot.seconds },
-    }
-  })
-}
-
-// When the last showing that the screen was given ends, or 0 if it hasn't had one.
-pub fn busy_until(state: State, screen: Str) -> Second {
-  last = state.slots.all().under(screen).reversed().limit(1).to_list()
-  ((_, start), slot) = last.first() else return 0
-  start + slot.seconds
 }

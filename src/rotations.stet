@@ -8,6 +8,7 @@ import ./access { Office }
 import ./forecast
 import ./names { Code }
 import ./needs { Showing }
+import ./slots
 import ./spans { Span }
 import ./state { database, State }
 
@@ -39,8 +40,7 @@ fn preview(_: Office, request: Request, id: Code, wanted: Wanted) -> Preview {
   period = Span { start: now, end: now + wanted.minutes * 60 }
   database.read(request, state => {
     _ = error.found(state.screens.get(id))
-    var showings =
-      forecast.handed_out(state, id, period).map(showing => preview_entry(showing, true))
+    var showings = slots.handed_out(state, id, period).map(showing => preview_entry(showing, true))
     for showing in forecast.for_screen(state, id, now) {
       if showing.span.start < period.end { showings.push(preview_entry(showing, false)) }
     }

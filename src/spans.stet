@@ -14,9 +14,20 @@ pub data Span { start: Second, end: Second } where start < end
 
 pub fn Span.length(self) -> Int { @end - @start }
 
-pub fn Span.contains(self, inner: Span) -> Bool { @start <= inner.start and inner.end <= @end }
+// Many claims call these two, so each has one of its own, about the seconds that are in a span.
+pub fn Span.contains(self, inner: Span) -> Bool {
+  claim result == (@has(inner.start) and @has(inner.end - 1))
 
-pub fn Span.overlaps(self, other: Span) -> Bool { @start < other.end and other.start < @end }
+  @start <= inner.start and inner.end <= @end
+}
+
+pub fn Span.overlaps(self, other: Span) -> Bool {
+  claim result == (@has(other.start) or other.has(@start))
+
+  @start < other.end and other.start < @end
+}
+
+spec fn Span.has(self, second: Int) -> Bool { @start <= second < @end }
 
 // Returns none if there's no time between the two.
 pub fn between(start: Second, end: Second) -> Span? {

@@ -11,6 +11,7 @@ import ./needs { Need, Shortfall, Showing }
 import ./notices
 import ./paging { Page, PageSize }
 import ./requirements
+import ./slots
 import ./spans { day, Second, Span }
 import ./state { database, longest_stay, Notice, State, Stay }
 
@@ -84,7 +85,7 @@ fn list(_: Office, request: Request, wanted: Wanted) -> Page<StayReport> {
       if wanted.screen is some(screen) and screen != stay.screen { return none }
 
       is_over = stay.span.end <= now
-      var showings = forecast.handed_out(state, stay.screen, stay.span)
+      var showings = slots.handed_out(state, stay.screen, stay.span)
       if not is_over {
         planned = forecasts.get_or_insert_by(
           stay.screen,

@@ -1,0 +1,133 @@
+// Reads the showings that displays have been given.
+import ./needs { counts_for, Need, Showing, times_shown }
+import ./spans { Second, Span }
+import ./state { State }
+
+pub spec fn was_handed_out(state: State, screen: Str, showing: Showing) -> Bool {
+  state.slots.row((screen, showing.span.start)) is some(slot)
+    and slot.notice == showing.notice
+    and slot.language == showing.language
+    and slot.seconds == showing.span.end - showing.span.start
+}
+
+// How many of the screen's stored showings count for the need.
+pub spec fn times_handed_out(state: State, screen: Str, need: Need) -> Int {
+  range_list(need.stay.start, need.stay.end).count(start => counts_at(state, screen, start, need))
+}
+
+spec fn counts_at(state: State, screen: Str, start: Int, need: Need) -> Bool {
+  any showing: Showing {
+    showing.span.start == start
+      and was_handed_out(state, screen, showing)
+      and counts_for(showing, need)
+  }
+}
+
+// The stored showings that start in `period`.
+pub fn handed_out(state: State, screen: Str, period: Span) -> List<Showing> {
+  claim lists(result, state, screen, period.start, period.end)
+  claim every need: Need {
+    if period.contains(need.stay) {
+      times_shown(result, need) == times_handed_out(state, screen, need)
+    }
+  } by {
+    counts_agree(result, state, screen, period.start, period.end, need)
+  }
+
+  rows = state.slots.all().from((screen, period.start)).before((screen, period.end)).to_list()
+  prove every (key, slot) in rows { identical(state.slots.row(key), some(slot)) }
+  prove every (key, _) in rows { key.0 == screen and period.start <= key.1 < period.end }
+  prove every start in period.start..period.end {
+    if state.slots.row((screen, start)) is not none {
+      any row in rows { row.0 == (screen, start) }
+    }
+  }
+
+  prove every j in 0..rows.size {
+    every i in 0..j { rows[i].0.1 < rows[j].0.1 }
+  }
+
+  rows.map((((_, start), slot)) => Showing {
+    notice: slot.notice,
+    language: slot.language,
+    span: Span { start, end: start + slot.seconds },
+  })
+}
+
+// Whether these are just the stored showings that start from `from` and before `until`, in order.
+pub spec fn lists(showings: [Showing], state: State, screen: Str, from: Int, until: Int) -> Bool {
+  every showing: Showing {
+    showings.has(showing)
+      == (from <= showing.span.start < until and was_handed_out(state, screen, showing))
+  }
+    and every j in 0..showings.size {
+      every i in 0..j { showings[i].span.start < showings[j].span.start }
+    }
+}
+
+proof fn counts_agree(
+  showings: [Showing],
+  state: State,
+  screen: Str,
+  from: Int,
+  until: Int,
+  need: Need,
+) {
+  require lists(showings, state, screen, from, until), from <= need.stay.start
+  decreases until - from
+  claim times_shown(showings, need) == range_list(need.stay.start, min(until, need.stay.end))
+    .count(start => counts_at(state, screen, start, need))
+
+  if until <= from { return }
+  if showings.last() is some(latest) and latest.span.start == until - 1 {
+    counts_agree(showings[..showings.size - 1], state, screen, from, until - 1, need)
+  } else {
+    counts_agree(showings, state, screen, from, until - 1, need)
+  }
+}
+
+// Rule 1, for what's stored.
+pub spec fn are_apart(state: State) -> Bool {
+  every screen: Text, start: Int, later: Int {
+    if state.slots.row((screen, start)) is some(slot) and start < later < start + slot.seconds {
+      state.slots.row((screen, later)) is none
+    }
+  }
+}
+
+pub spec fn all_end_by(state: State, screen: Str, moment: Int) -> Bool {
+  every start: Int {
+    if state.slots.row((screen, start)) is some(slot) { start + slot.seconds <= moment }
+  }
+}
+
+pub spec fn last_ends_by(state: State, screen: Str, moment: Int) -> Bool {
+  every start: Int {
+    if state.slots.row((screen, start)) is some(slot) and is_last(state, screen, start) {
+      start + slot.seconds <= moment
+    }
+  }
+}
+
+spec fn is_last(state: State, screen: Str, start: Int) -> Bool {
+  every later: Int {
+    if start < later { state.slots.row((screen, later)) is none }
+  }
+}
+
+// When the last showing that the screen was given ends, or 0 if it hasn't had one.
+pub fn busy_until(state: State, screen: Str) -> Second {
+  claim every moment: Second { last_ends_by(state, screen, moment) == (result <= moment) }
+  claim if are_apart(state) { all_end_by(state, screen, result) }
+
+  last = state.slots.all().under(screen).reversed().limit(1).to_list()
+  prove if last.is_empty() {
+    every start: Int { state.slots.row((screen, start)) is none }
+  }
+
+  ((at, start), slot) = last.first() else return 0
+  prove at == screen
+  prove identical(state.slots.row((screen, start)), some(slot))
+  prove is_last(state, screen, start)
+  start + slot.seconds
+}
