@@ -1,15 +1,15 @@
 // A screen's rotation has two parts. What its display has been given is stored, and never changes.
 // The rest is a forecast, which is planned afresh from the current data whenever it's wanted.
 import ./arranging { LastShown }
-import ./draft { has_no_room, never_overlap, serves }
+import ./draft { has_no_room, never_overlap, serves, suits }
 import ./needs { Need, Showing, times_shown }
 import ./notices
 import ./planner
-import ./requirements
-import ./slots
+import ./requirements { is_required }
+import ./slots { times_handed_out }
 import ./spans { day, Second, Span }
-import ./state { State }
-import ./stays
+import ./state { State, Stay }
+import ./stays { is_recorded }
 
 // The forecast covers the stays that begin within this many seconds.
 pub const horizon = day
@@ -17,21 +17,103 @@ pub const horizon = day
 // Nothing is planned sooner than this, so that a display has a showing before it's due.
 const delivery_seconds = 3
 
+// Whether the showings can follow those that were handed out, and leave the display time to get
+// them.
+pub spec fn are_playable(showings: [Showing], state: State, screen: Str, now: Int) -> Bool {
+  never_overlap(showings)
+    and every showing in showings { is_open(state, screen, showing.span.start, now) }
+}
+
+spec fn is_open(state: State, screen: Str, start: Int, now: Int) -> Bool {
+  start >= now + delivery_seconds and slots.last_ends_by(state, screen, start)
+}
+
+// Whether some crew at the screen needs the showing, which has its language and reading time.
+pub spec fn is_needed(showing: Showing, state: State, screen: Str, now: Int) -> Bool {
+  any stay: Stay, need: Need {
+    is_recorded(state, stay)
+      and stay.screen == screen
+      and is_required(state, stay, need, now)
+      and serves(showing, need)
+  }
+}
+
+// Whether the stay gets all that it requires, apart from what would fit nowhere in the open time.
+spec fn is_provided_for(
+  stay: Stay,
+  planned: [Showing],
+  state: State,
+  screen: Str,
+  now: Int,
+) -> Bool {
+  every need: Need {
+    if is_required(state, stay, need, now) {
+      times_handed_out(state, screen, need) + times_shown(planned, need) >= need.required
+        or every span: Span {
+          if suits(span, need) and is_open(state, screen, span.start, now) {
+            any showing in planned { showing.span.overlaps(span) }
+          }
+        }
+    }
+  }
+}
+
 // The showings that are planned after those that were handed out, in order of time.
 pub fn for_screen(state: State, screen: Str, now: Second) -> List<Showing> {
+  claim are_playable(result, state, screen, now)
+  claim if slots.are_apart(state) {
+    every showing in result { slots.all_end_by(state, screen, showing.span.start) }
+  }
+
+  claim every showing in result { is_needed(showing, state, screen, now) }
+
+  // A proof can't tell that an index on disk misses no stay, so this is about those that it found.
+  claim any stays.at_screen(_, asked, period) returned found {
+    asked == screen
+      and period.start == now
+      and period.end == now + day
+      and every stay in found { is_provided_for(stay, result, state, screen, now) }
+  }
+
   ahead = stays.at_screen(state, screen, Span { start: now, end: now + horizon })
-  first = ahead.first() else return []
-  on = notices.on_after(state, now)
-  needs = ahead.flat_map(stay => requirements.needs_in(state, stay, on, now))
-  handed_out =
-    slots.handed_out(state, screen, Span { start: first.span.start, end: spans.last_second })
+  earliest = ahead.map(stay => stay.span.start).min() else return []
+  all = needs_of(state, ahead, now)
+  handed_out = slots.handed_out(state, screen, Span { start: earliest, end: spans.last_second })
   open = Span {
     start: max(now + delivery_seconds, slots.busy_until(state, screen)),
     end: spans.last_second,
   }
 
-  further_showings(needs, handed_out, open, last_shown(state, needs))
-    .sorted_by(showing => showing.span.start)
+  planned = further_showings(all, handed_out, open, last_shown(state, all))
+  prove every stay in ahead { earliest <= stay.span.start }
+  prove every span: Span {
+    if is_open(state, screen, span.start, now) { open.contains(span) }
+  }
+
+  prove every need in all {
+    times_shown(handed_out, need) == times_handed_out(state, screen, need)
+  }
+
+  prove every stay in ahead { is_provided_for(stay, planned, state, screen, now) }
+  planned
+}
+
+// What the stays require, of the notices that aren't over.
+fn needs_of(state: State, ahead: [Stay], now: Second) -> List<Need> {
+  claim every need in result {
+    any stay in ahead { is_required(state, stay, need, now) }
+  }
+
+  claim every stay in ahead {
+    every need: Need {
+      if is_required(state, stay, need, now) and now < need.window.end { result.has(need) }
+    }
+  }
+
+  on = notices.on_after(state, now)
+  var all = List<Need>()
+  for stay in ahead { all.append(requirements.needs_in(state, stay, on, now)) }
+  all
 }
 
 fn further_showings(
@@ -51,6 +133,7 @@ fn further_showings(
   }
 
   planner.plan(needs.shortfalls(all, handed_out), open, shown)
+    .sorted_by(showing => showing.span.start)
 }
 
 fn last_shown(state: State, all: [Need]) -> LastShown {

@@ -19,11 +19,19 @@ pub fn add_routes(edit router: http.Router<Text>) {
   router.write("DELETE /stays/:id", remove)
 }
 
+pub spec fn is_recorded(state: State, stay: Stay) -> Bool {
+  any id: Text { state.stays.row(id) == stay }
+}
+
 // The stays at a screen that overlap `period`, in the order that they start.
 pub fn at_screen(state: State, screen: Str, period: Span) -> List<Stay> {
+  claim every stay in result { is_recorded(state, stay) and stay.screen == screen }
+
   at_screen = state.stays.all_by(it => it.by_screen)
   near = at_screen.from((screen, period.start - longest_stay)).before((screen, period.end))
-  near.values().filter(stay => stay.span.overlaps(period))
+
+  // A proof doesn't know what an index on disk holds, so the screen is tested again.
+  near.values().filter(stay => stay.screen == screen and stay.span.overlaps(period))
 }
 
 data StayView is Json { id: Text, crew: Text, screen: Text, start: Timestamp, end: Timestamp }

@@ -69,3 +69,31 @@ test "a crew's language is fixed once it has a stay" with scenarios {
     expect admin().put("/crews/night", `{"name":"Nights","language":"ms"}`).status() == 200
   })
 }
+
+// Times and lengths are whole half days, give or take a second, so that their ends often meet.
+type HalfDays = Int where 0 <= it <= 5
+type Nudge = Int where -1 <= it <= 1
+
+fn span_of(halves: HalfDays, nudge: Nudge, length: HalfDays, stretch: Nudge) -> spans.Span {
+  start = max(halves * day / 2 + nudge, 0)
+  Span { start, end: start + (length * day / 2 + stretch).clamp(1, longest_stay) }
+}
+
+// The forecast's proof takes it on trust that this lookup misses no stay.
+test "a screen's stays are found, however long before the period they start" (
+  drawn: [(Bool, HalfDays, Nudge, HalfDays, Nudge)],
+  asked: (HalfDays, Nudge, HalfDays, Nudge),
+) {
+  var state = State {}, all = List<Stay>()
+  for index, (is_here, halves, nudge, length, stretch) in drawn {
+    screen = if is_here { "gown" } else { "gown-2" }
+    all.push(Stay { crew: "day", screen, span: span_of(halves, nudge, length, stretch) })
+    state.stays.put(index.zero_pad(6), all[index])
+  }
+
+  period = span_of(asked.0, asked.1, asked.2, asked.3)
+  expected = all.filter(
+    it => it.screen == "gown" and it.span.start < period.end and period.start < it.span.end
+  )
+  expect at_screen(state, "gown", period) == expected.sorted_by(it => it.span.start)
+}
