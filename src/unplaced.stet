@@ -7,13 +7,12 @@ import server/verbs { Verbs }
 import ./access { Office }
 import ./forecast
 import ./names { Code }
-import ./needs { Need, Shortfall, Showing }
-import ./notices
+import ./needs { Need, Shortfall }
 import ./paging { Page, PageSize }
-import ./requirements
-import ./slots
+import ./requirements { is_required }
 import ./spans { day, Second, Span }
-import ./state { database, longest_stay, Notice, State, Stay }
+import ./state { database, longest_stay, State, Stay }
+import ./survey { Survey }
 
 const max_days = 8
 
@@ -77,45 +76,64 @@ fn list(_: Office, request: Request, wanted: Wanted) -> Page<StayReport> {
     }
 
     earliest = Second(max(period.start - longest_stay, 0))
-    on = notices.on_after(state, earliest)
+    var survey = Survey.new(state, earliest, now)
     near = state.stays.all_by(it => it.by_start).from(earliest).before(period.end)
-    var forecasts = Map<Text, List<Showing>>()
     page = near.page(wanted.cursor, wanted.limit, (id, stay) => {
       if not stay.span.overlaps(period) { return none }
       if wanted.screen is some(screen) and screen != stay.screen { return none }
-
-      is_over = stay.span.end <= now
-      var showings = slots.handed_out(state, stay.screen, stay.span)
-      if not is_over {
-        planned = forecasts.get_or_insert_by(
-          stay.screen,
-          () => forecast.for_screen(state, stay.screen, now),
-        )
-        showings.append(planned.filter(showing => showing.span.overlaps(stay.span)))
-      }
-
-      found = needs.shortfalls(requirements.needs_in(state, stay, on, now), showings)
-      if found.is_empty() { none } else { report(state, id, stay, is_over, found) }
+      report(edit survey, id, stay)
     })
 
     Page { items: page.items, next: page.next }
   })
 }
 
-fn report(state: State, id: Str, stay: Stay, is_over: Bool, found: [Shortfall]) -> StayReport {
-  unplaced = found.map(short => {
-    Shortfall { need, missing } = short
-    title = state.notices.read(need.notice, notice => notice.title)
-      else panic("a notice is never removed")
-    Unplaced {
-      notice: need.notice,
-      title,
-      required: need.required,
-      missing,
-      reason: reason_for(need),
+// Returns none if the stay is short of nothing.
+fn report(edit survey: Survey, id: Str, stay: Stay) -> StayReport? {
+  claim every need: Need {
+    if is_required(survey.state, stay, need, survey.now) {
+      survey.times_placed(stay, need) >= need.required
+        or (result is some(sent)
+          and any entry in sent.unplaced { describes(entry, survey, stay, need) })
     }
-  })
+  }
 
+  claim if result is some(sent) {
+    sent.stay == id
+      and sent.crew == stay.crew
+      and sent.screen == stay.screen
+      and every entry in sent.unplaced {
+        any need: Need {
+          is_required(survey.state, stay, need, survey.now) and describes(entry, survey, stay, need)
+        }
+      }
+  }
+
+  found = survey.shortfalls_in(stay)
+  if found.is_empty() { return none }
+  unplaced = found.map(short => entry_for(survey.state, short))
   (start, end) = (spans.timestamp(stay.span.start), spans.timestamp(stay.span.end))
+  is_over = stay.span.end <= survey.now
   StayReport { stay: id, crew: stay.crew, screen: stay.screen, start, end, is_over, unplaced }
+}
+
+spec fn describes(entry: Unplaced, survey: Survey, stay: Stay, need: Need) -> Bool {
+  entry.notice == need.notice
+    and entry.required == need.required
+    and entry.missing == need.required - survey.times_placed(stay, need)
+    and entry.missing > 0
+    and (entry.reason is :no_translation) == (need.reading_seconds is none)
+}
+
+fn entry_for(state: State, short: Shortfall) -> Unplaced {
+  Shortfall { need, missing } = short
+  title =
+    state.notices.read(need.notice, notice => notice.title) else panic("a notice is never removed")
+  Unplaced {
+    notice: need.notice,
+    title,
+    required: need.required,
+    missing,
+    reason: reason_for(need),
+  }
 }

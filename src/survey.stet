@@ -1,0 +1,67 @@
+// Works out what stays are short of, for one report. It reads the notices once, and plans each
+// screen at most once.
+import ./forecast { are_playable, is_needed }
+import ./needs { Need, Shortfall, Showing, times_shown }
+import ./notices { are_stored, is_listed, is_on_after }
+import ./requirements { is_required }
+import ./slots { times_handed_out }
+import ./spans { Second }
+import ./state { Notice, State, Stay }
+
+pub type Survey {
+  pub readonly state: read State,
+  pub readonly since: Second,  // It covers the stays that start from this time on.
+  pub readonly now: Second,
+  on: List<(Text, Notice)>,
+  forecasts: Map<Text, List<Showing>>,  // by screen
+}
+  claim are_stored(@state, @on)
+  claim every id: Text { is_listed(@on, id) == is_on_after(@state, id, @since) }
+  claim every screen, planned in @forecasts {
+    are_playable(planned, @state, screen, @now)
+      and every showing in planned { is_needed(showing, @state, screen, @now) }
+  }
+
+pub fn Survey.new(state: State, since: Second, now: Second) -> Survey {
+  claim identical(result.state, state) and result.since == since and result.now == now
+
+  Survey { state, since, now, on: notices.on_after(state, since), forecasts: Map() }
+}
+
+// How many showings in the rotation count for the need: those that were handed out, and those that
+// are planned for a stay that isn't over.
+pub spec fn Survey.times_placed(self, stay: Stay, need: Need) -> Int {
+  handed_out = times_handed_out(@state, stay.screen, need)
+  if stay.span.end <= @now { return handed_out }
+  planned = @forecasts.get(stay.screen) else return handed_out
+  handed_out + times_shown(planned, need)
+}
+
+pub fn Survey.shortfalls_in(edit self, stay: Stay) -> List<Shortfall> {
+  require @since <= stay.span.start
+  claim identical(@state, old @state) and @since == old @since and @now == old @now
+
+  // Rule 4: every required showing is either in the rotation or reported.
+  claim every need: Need {
+    if is_required(@state, stay, need, @now) {
+      @times_placed(stay, need) >= need.required or any short in result { short.need == need }
+    }
+  }
+
+  // Each report is of a real need, and has the exact number that's missing.
+  claim every short in result {
+    is_required(@state, stay, short.need, @now)
+      and short.missing == short.need.required - @times_placed(stay, short.need)
+  }
+
+  var showings = slots.handed_out(@state, stay.screen, stay.span)
+  if @now < stay.span.end {
+    if not @forecasts.has(stay.screen) {
+      @forecasts[stay.screen] = forecast.for_screen(@state, stay.screen, @now)
+    }
+
+    showings.append(@forecasts[stay.screen].filter(showing => showing.span.overlaps(stay.span)))
+  }
+
+  needs.shortfalls(requirements.needs_in(@state, stay, @on, @now), showings)
+}
