@@ -19,11 +19,15 @@ pub data Need {
 } where stay.contains(window)
 
 // The spec's rule. It's only for claims, and shares no code with the counting that it checks.
+pub spec fn counts_in(showing: Showing, notice: Str, language: Str, stay: Span) -> Bool {
+  showing.notice == notice
+    and showing.language == language
+    and stay.start <= showing.span.start
+    and showing.span.end <= stay.end
+}
+
 pub spec fn counts_for(showing: Showing, need: Need) -> Bool {
-  showing.notice == need.notice
-    and showing.language == need.language
-    and need.stay.start <= showing.span.start
-    and showing.span.end <= need.stay.end
+  counts_in(showing, need.notice, need.language, need.stay)
 }
 
 pub spec fn times_shown(showings: [Showing], need: Need) -> Int {

@@ -6,10 +6,13 @@ import time { Timestamp }
 import server/http { Request }
 import server/verbs { Verbs }
 import ./access { Office }
+import ./needs { counts_in, Showing }
 import ./paging { Page, PageSize }
 import ./settling
+import ./slots { was_handed_out }
 import ./spans { day, Second }
 import ./state { database, longest_stay, Notice, State, Stay }
+import ./stays { is_recorded }
 
 pub fn add_routes(edit router: http.Router<Text>) {
   router.read("GET /notices/:id/reach", show)
@@ -26,7 +29,27 @@ table Status     | is_reached: Bool {
   no_stay        | false
 }
 
+// Whether a display was given a showing that counts for the crew in this stay, and that has ended.
+spec fn had_chance_in(state: State, notice: Str, language: Str, stay: Stay, now: Int) -> Bool {
+  any showing: Showing {
+    was_handed_out(state, stay.screen, showing)
+      and counts_in(showing, notice, language, stay.span)
+      and showing.span.end <= now
+  }
+}
+
+spec fn had_chance(state: State, notice: Str, crew: Str, now: Int) -> Bool {
+  state.crews.row(crew) is some(saved) and any stay: Stay {
+    is_recorded(state, stay)
+      and stay.crew == crew
+      and had_chance_in(state, notice, saved.language, stay, now)
+  }
+}
+
 fn status_of(state: State, id: Str, notice: Notice, crew: Str, now: Second) -> Status {
+  claim (result is :acknowledged) == settling.is_settled(state, id, crew)
+  claim if result is :had_chance { had_chance(state, id, crew, now) }
+
   if settling.is_settled_now(state, id, crew) { return :acknowledged }
   language = state.language_of(crew)
   if notice.version_in(language) is none { return :no_translation }
@@ -36,6 +59,7 @@ fn status_of(state: State, id: Str, notice: Notice, crew: Str, now: Second) -> S
   for row in of_crew.from((crew, notice.runs.start - longest_stay))
       .before((crew, notice.runs.end)) {
     stay = row.value()
+    if stay.crew != crew { panic("the index has just this crew's stays") }
     window = stay.span.shared_with(notice.runs) else continue
     if was_shown(state, id, language, stay, now) { return :had_chance }
 
@@ -56,9 +80,19 @@ fn status_of(state: State, id: Str, notice: Notice, crew: Str, now: Second) -> S
 
 // Whether a showing in this language has been played to its end, wholly within the stay.
 fn was_shown(state: State, notice: Str, language: Str, stay: Stay, now: Second) -> Bool {
-  same = state.slots.all_by(it => it.by_notice).under((notice, language, stay.screen))
-  first = same.from((notice, language, stay.screen, stay.span.start)).limit(1).to_list()
-  first.any((((_, start), slot)) => start + slot.seconds <= min(stay.span.end, now))
+  claim if result { had_chance_in(state, notice, language, stay, now) }
+
+  // It misses no chance either, given that the index found the first showing, which is only tested.
+  claim slots.first_of(_, notice, language, stay.screen, stay.span.start) called
+  claim every slots.first_of returned first {
+    if slots.are_apart(state)
+        and slots.is_first_of(first, state, notice, language, stay.screen, stay.span.start) {
+      result == had_chance_in(state, notice, language, stay, now)
+    }
+  }
+
+  first = slots.first_of(state, notice, language, stay.screen, stay.span.start) else return false
+  first.span.end <= min(stay.span.end, now)
 }
 
 data CrewReach is Json { crew: Text, status: Status, workers: Int, acknowledged: Int }
@@ -94,15 +128,31 @@ fn list_missed(_: Office, request: Request, wanted: Wanted) -> Page<Missed> {
     recent = state.notices.all_by(it => it.last_on).after(since)
     page = recent.page(wanted.cursor, wanted.limit, (id, notice) => {
       if notice.withdrawn_at is not none or now < notice.runs.start { return none }
-      all = notice.audience.map(crew => MissedCrew {
-        crew,
-        status: status_of(state, id, notice, crew, now),
-      })
-
-      crews = all.filter(entry => not entry.status.is_reached)
+      crews = missed_crews(state, id, notice, now)
       if crews.is_empty() { none } else { Missed { notice: id, title: notice.title, crews } }
     })
 
     Page { items: page.items, next: page.next }
   })
+}
+
+fn missed_crews(state: State, id: Str, notice: Notice, now: Second) -> List<MissedCrew> {
+  // A crew is never left out unless it has acknowledged the notice, or had a chance to read it.
+  claim every crew in notice.audience {
+    settling.is_settled(state, id, crew)
+      or had_chance(state, id, crew, now)
+      or any entry in result { entry.crew == crew }
+  }
+
+  claim every entry in result {
+    notice.audience.has(entry.crew) and not settling.is_settled(state, id, entry.crew)
+  }
+
+  var missed = List<MissedCrew>()
+  for crew in notice.audience {
+    status = status_of(state, id, notice, crew, now)
+    if not status.is_reached { missed.push(MissedCrew { crew, status }) }
+  }
+
+  missed
 }

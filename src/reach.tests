@@ -2,6 +2,7 @@ import server/scenarios { wait }
 import ./scenes {
   add_crew, add_screen, add_stay, admin, at, play_until, post_notice, swipe, with_server,
 }
+import ./state { Slot }
 
 fn listed(crews: [MissedCrew]) -> Text {
   crews.map(entry => "{entry.crew} {entry.status.name}").join(", ")
@@ -71,4 +72,44 @@ test "a withdrawn notice isn't listed as missed, and has no stay to come" with s
     _ = admin().post("/notices/{id}/withdrawal", "")
     expect missed().is_empty() and statuses(id) == "day no_stay"
   })
+}
+
+test "a stay that began almost a day before the notice counts" with scenarios {
+  with_server(() => {
+    display = add_screen("gown")
+    add_crew("day", "en")
+    id = post_notice("Spill", ["day"])
+    stay = scenes.stay_json("day", "gown", "09:02:00", "09:02:00")
+    _ = scenes.post_stays([stay.replace(`"start":"2027-03-01`, `"start":"2027-02-28`)])
+    expect statuses(id) == "day stay_to_come"
+    _ = play_until(display, "09:03:00")
+    expect statuses(id) == "day had_chance"
+  })
+}
+
+type Few = Int where 0 <= it <= 3
+type Early = Int where 0 <= it <= 20
+
+// The proof takes it on trust that the index finds the first showing.
+test "a chance is found wherever a plain search finds one" (
+  drawn: [(Bool, Bool, Bool, Few, Few)],
+  start: Early,
+  length: Early,
+  now: Early,
+) {
+  span = spans.Span { start, end: start + length + 1 }
+  var state = State {}, free_from = 0, expected = false
+  for (is_here, is_spill, is_english, gap, extra) in drawn {
+    screen = if is_here { "gown" } else { "gown-2" }
+    notice = if is_spill { "spill" } else { "spill-2" }
+    language = if is_english { "en" } else { "en-us" }
+    (begins, seconds) = (free_from + gap, extra + 1)
+    state.slots.put((screen, begins), Slot { notice, language, seconds })
+    free_from = begins + seconds
+    is_within = span.start <= begins and free_from <= span.end
+    if is_here and is_spill and is_english and is_within and free_from <= now { expected = true }
+  }
+
+  expect was_shown(state, "spill", "en", Stay { crew: "day", screen: "gown", span }, now)
+    == expected
 }

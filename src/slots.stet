@@ -1,7 +1,7 @@
 // Reads the showings that displays have been given.
 import ./needs { counts_for, Need, Showing, times_shown }
 import ./spans { Second, Span }
-import ./state { State }
+import ./state { Slot, State }
 
 pub spec fn was_handed_out(state: State, screen: Str, showing: Showing) -> Bool {
   state.slots.row((screen, showing.span.start)) is some(slot)
@@ -47,11 +47,12 @@ pub fn handed_out(state: State, screen: Str, period: Span) -> List<Showing> {
     every i in 0..j { rows[i].0.1 < rows[j].0.1 }
   }
 
-  rows.map((((_, start), slot)) => Showing {
-    notice: slot.notice,
-    language: slot.language,
-    span: Span { start, end: start + slot.seconds },
-  })
+  rows.map((((_, start), slot)) => showing_of(start, slot))
+}
+
+fn showing_of(start: Int, slot: Slot) -> Showing {
+  span = Span { start, end: start + slot.seconds }
+  Showing { notice: slot.notice, language: slot.language, span }
 }
 
 // Whether these are just the stored showings that start from `from` and before `until`, in order.
@@ -84,6 +85,51 @@ proof fn counts_agree(
   } else {
     counts_agree(showings, state, screen, from, until - 1, need)
   }
+}
+
+// The first stored showing of a notice in one language that starts at `from` or later.
+pub fn first_of(state: State, notice: Str, language: Str, screen: Str, from: Second) -> Showing? {
+  claim if result is some(first) { is_one_of(first, state, notice, language, screen, from) }
+
+  same = state.slots.all_by(it => it.by_notice).under((notice, language, screen))
+  rows = same.from((notice, language, screen, from)).limit(1).to_list()
+  ((found_at, start), slot) = try rows.first()
+
+  // A proof doesn't know what an index on disk holds.
+  if found_at != screen or slot.notice != notice or slot.language != language or start < from {
+    panic("the index gives only the rows that were asked for")
+  }
+
+  showing_of(start, slot)
+}
+
+pub spec fn is_first_of(
+  first: Showing?,
+  state: State,
+  notice: Str,
+  language: Str,
+  screen: Str,
+  from: Int,
+) -> Bool {
+  every showing: Showing {
+    if is_one_of(showing, state, notice, language, screen, from) {
+      first is some(found) and found.span.start <= showing.span.start
+    }
+  }
+}
+
+spec fn is_one_of(
+  showing: Showing,
+  state: State,
+  notice: Str,
+  language: Str,
+  screen: Str,
+  from: Int,
+) -> Bool {
+  was_handed_out(state, screen, showing)
+    and showing.notice == notice
+    and showing.language == language
+    and from <= showing.span.start
 }
 
 // Rule 1, for what's stored.
