@@ -30,6 +30,22 @@ spec fn asks_for(notice: Notice, stay: Stay, language: Str, need: Need) -> Bool 
     }
 }
 
+// Rule 6: while there's time left to see a notice, it's required for as long as any worker in the
+// crew hasn't acknowledged it, and no longer.
+pub proof fn stays_on_until_acknowledged(state: State, stay: Stay, need: Need, now: Int) {
+  require settling.agrees_with_workers(state, now), now < need.window.end
+  require state.notices.row(need.notice) is some(notice)
+    and state.crews.row(stay.crew) is some(crew)
+    and asks_for(notice, stay, crew.language, need)
+
+  claim settling.all_acknowledged(state, need.notice, stay.crew)
+    or is_required(state, stay, need, now)
+  claim if settling.all_acknowledged(state, need.notice, stay.crew)
+      and settling.began_by(state, now) {
+    not is_required(state, stay, need, now)
+  }
+}
+
 // What the stay requires of each of the notices in `on`, which come with their ids.
 pub fn needs_in(state: State, stay: Stay, on: [(Text, Notice)], now: Second) -> List<Need> {
   claim if are_stored(state, on) {

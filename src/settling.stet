@@ -13,8 +13,96 @@ pub spec fn is_settled(state: State, notice: Str, crew: Str) -> Bool {
 // Whether the crew needn't be shown the notice by `deadline`.
 pub spec fn is_excused(state: State, notice: Str, crew: Str, deadline: Int, now: Int) -> Bool {
   (deadline <= now or is_settled(state, notice, crew))
-    and state.settled.row((notice, crew)) is some(periods)
-    and any period in periods { period.start < deadline <= period.end }
+    and was_settled(state, notice, crew, deadline)
+}
+
+// Whether the notice is settled in the last second before `moment`.
+spec fn was_settled(state: State, notice: Str, crew: Str, moment: Int) -> Bool {
+  state.settled.row((notice, crew)) is some(periods)
+    and any period in periods { period.start < moment <= period.end }
+}
+
+// The rule, in terms of the workers themselves.
+pub spec fn all_acknowledged(state: State, notice: Str, crew: Str) -> Bool {
+  (any worker: Text { state.workers.row(worker)?.crew == crew }) and every worker: Text {
+    if state.workers.row(worker)?.crew == crew {
+      state.acknowledgements.row((notice, worker)) is not none
+    }
+  }
+}
+
+// Whether the stored periods agree with the workers and their acknowledgements, for every notice
+// that's on or waiting. `State.rules` proves that each change keeps this true.
+pub spec fn agrees_with_workers(state: State, now: Int) -> Bool {
+  is_well_formed(state) and every crew: Text { agrees_for_crew(state, crew, now) }
+}
+
+spec fn agrees_for_crew(state: State, crew: Str, now: Int) -> Bool {
+  every notice: Text {
+    if is_for(state, notice, crew, now) {
+      is_settled(state, notice, crew) == all_acknowledged(state, notice, crew)
+    }
+  }
+}
+
+spec fn is_for(state: State, id: Str, crew: Str, now: Int) -> Bool {
+  notices.is_on_after(state, id, now)
+    and state.notices.row(id) is some(notice)
+    and notice.audience.has(crew)
+}
+
+// A new notice has no rows left over under its id, and only a crew's last period can be ongoing.
+spec fn is_well_formed(state: State) -> Bool {
+  every notice: Text { is_well_formed_for(state, notice) }
+}
+
+spec fn is_well_formed_for(state: State, notice: Str) -> Bool {
+  if state.notices.row(notice) is none {
+    return every id: Text {
+      state.acknowledgements.row((notice, id)) is none and state.settled.row((notice, id)) is none
+    }
+  }
+
+  every crew: Text {
+    if state.settled.row((notice, crew)) is some(periods) {
+      every i in 0..periods.size - 1 { periods[i].end < last_second }
+    }
+  }
+}
+
+// Whether no period starts after `now`, which is so unless the clock has been set back.
+pub spec fn began_by(state: State, now: Int) -> Bool {
+  every key: (Text, Text) {
+    if state.settled.row(key) is some(periods) {
+      every period in periods { period.start <= now }
+    }
+  }
+}
+
+// Whether a change at `now` left earlier times as settled or unsettled as they were.
+pub spec fn keeps_the_past(before: State, after: State, now: Int) -> Bool {
+  every notice: Text, crew: Text, moment: Int {
+    if moment <= now {
+      was_settled(after, notice, crew, moment) == was_settled(before, notice, crew, moment)
+    }
+  }
+}
+
+pub proof fn agrees_at_first(now: Int) {
+  claim agrees_with_workers(State {}, now) and began_by(State {}, now)
+}
+
+pub proof fn agrees_as_time_passes(state: State, now: Int, later: Int) {
+  require now <= later
+  claim if agrees_with_workers(state, now) { agrees_with_workers(state, later) }
+  claim if began_by(state, now) { began_by(state, later) }
+}
+
+// What holds of any review at `now`.
+spec fn is_review(before: State, after: State, now: Int) -> Bool {
+  identical(after, State { ..before, settled: after.settled })
+    and keeps_the_past(before, after, now)
+    and (began_by(after, now) or not began_by(before, now))
 }
 
 pub fn is_settled_now(state: State, notice: Str, crew: Str) -> Bool {
@@ -38,7 +126,31 @@ pub fn is_settled_by(state: State, notice: Str, crew: Str, deadline: Second, now
 
 // Call this after any change to who is in the crew.
 pub fn review_crew(edit state: State, crew: Str, now: Second) {
-  for (id, notice) in notices.on_after(state, now) {
+  claim is_review(old state, state, now)
+  claim if is_well_formed(old state) { is_well_formed(state) and agrees_for_crew(state, crew, now) }
+  claim every notice: Text, other: Text {
+    if other != crew {
+      is_settled(state, notice, other) == is_settled(old state, notice, other)
+    }
+  }
+
+  on = notices.on_after(state, now)
+  for index, (id, notice) in on {
+    invariant is_review(old state, state, now)
+    invariant every any_notice: Text, other: Text {
+      if other != crew {
+        is_settled(state, any_notice, other) == is_settled(old state, any_notice, other)
+      }
+    }
+
+    invariant if is_well_formed(old state) {
+      is_well_formed(state) and every (done, earlier) in on[..index] {
+        if earlier.audience.has(crew) {
+          is_settled(state, done, crew) == all_acknowledged(old state, done, crew)
+        }
+      }
+    }
+
     if notice.audience.has(crew) { review(edit state, id, crew, now) }
   }
 }
@@ -46,19 +158,40 @@ pub fn review_crew(edit state: State, crew: Str, now: Second) {
 // Begins or ends a settled period, if the crew has just become all acknowledged or stopped being
 // so. Earlier periods are kept, so that a newcomer doesn't make past stays look neglected.
 pub fn review(edit state: State, notice: Str, crew: Str, now: Second) {
-  // A crew with no workers on record can't acknowledge, and so goes on being shown its notices.
-  workers = state.workers.all_with_key(it => it.crew, crew).keys()
-  is_settled =
-    not workers.is_empty() and workers.all(worker => state.acknowledgements.has((notice, worker)))
+  require now < last_second
+  claim is_review(old state, state, now)
+  claim every other: (Text, Text) {
+    if other != (notice, crew) {
+      identical(state.settled.row(other), (old state).settled.row(other))
+    }
+  }
 
-  if is_settled == is_settled_now(state, notice, crew) { return }
+  claim if is_well_formed(old state) and state.notices.row(notice) is not none {
+    is_well_formed(state)
+      and is_settled(state, notice, crew) == all_acknowledged(old state, notice, crew)
+  }
+
+  is_due = has_acknowledged(state, notice, crew)
+  if is_due == is_settled_now(state, notice, crew) { return }
 
   var periods = state.settled.get((notice, crew)) else []
-  if is_settled {
+  if is_due {
     periods.push(Span { start: now, end: last_second })
   } else if periods.pop() is some(ongoing) and spans.between(ongoing.start, now) is some(ended) {
     periods.push(ended)
   }
 
   state.settled.put((notice, crew), periods)
+}
+
+// A crew with no workers on record can't acknowledge, and so goes on being shown its notices.
+fn has_acknowledged(state: State, notice: Str, crew: Str) -> Bool {
+  claim result == all_acknowledged(state, notice, crew)
+
+  workers = state.workers.all_with_key(it => it.crew, crew).keys()
+  for worker in workers {
+    if not state.acknowledgements.has((notice, worker)) { return false }
+  }
+
+  not workers.is_empty()
 }

@@ -4,6 +4,7 @@ import server/saved_state { Tx }
 import server/store
 import ./names { Badge, Language, Name }
 import ./needs { ReadingSeconds, ShowingCount }
+import ./settling
 import ./spans { day, Second, Span }
 
 pub type Role = supervisor | planner | display(screen: Text)
@@ -164,6 +165,17 @@ pub State is saved_state.Stored {
     })
 
     tx.guard_rule("a notice keeps its versions and their reading times", versions_kept)
+
+    // These read whole tables, so they're proved for every route, and never run.
+    if not tx.skips_proof {
+      now = spans.second_of(tx.now)
+      proved require if settling.agrees_with_workers(before, now) {
+        settling.agrees_with_workers(after, now)
+      }
+
+      proved require if settling.began_by(before, now) { settling.began_by(after, now) }
+      proved require settling.keeps_the_past(before, after, now)
+    }
   }
 }
 
