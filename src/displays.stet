@@ -6,10 +6,11 @@ import server/rules
 import server/verbs { Verbs }
 import ./access { Display }
 import ./arranging { LastShown }
+import ./draft { never_overlap }
 import ./forecast
 import ./needs { ReadingSeconds, Showing }
 import ./notices
-import ./slots
+import ./slots { was_handed_out }
 import ./spans { Second, Span }
 import ./state { database, Slot, State }
 import ./stays
@@ -31,7 +32,9 @@ data ShowingView is Json {
 data Rotation is Json { screen: Text, now: Timestamp, showings: List<ShowingView> }
 
 // Showings that were planned to follow the screen's last, when that ended at `after`.
-data Proposal { after: Second, showings: List<Showing>, seen_by: LastShown = Map() }
+type Proposal { after: Second, showings: List<Showing>, seen_by: LastShown = Map() }
+  claim never_overlap(@showings)
+  claim every showing in @showings { @after <= showing.span.start }
 
 // This is a write, because only the showings that a display has been given count as shown.
 fn fetch(display: Display, request: Request) -> Response {
@@ -49,6 +52,8 @@ fn fetch(display: Display, request: Request) -> Response {
 }
 
 fn propose(state: State, screen: Str, now: Second) -> Proposal {
+  claim every showing in result.showings { forecast.is_needed(showing, state, screen, now) }
+
   planned = forecast.for_screen(state, screen, now)
   showings = planned.filter(showing => showing.span.start < now + hand_out_seconds)
   Proposal {
@@ -76,8 +81,38 @@ fn seen_by(state: State, screen: Str, showings: [Showing]) -> LastShown {
 
 // Whatever this leaves out is still owed, so the next fetch plans it again.
 fn hand_out(edit state: State, screen: Str, proposal: Proposal, now: Second) {
+  claim identical(state, State { ..old state, slots: state.slots, last_shown: state.last_shown })
+  claim if slots.are_apart(old state) { slots.are_apart(state) }
+  claim every key: (Text, Int) {
+    (old state).slots.row(key) is none
+      or identical(state.slots.row(key), (old state).slots.row(key))
+  }
+
+  // It stores nothing but the proposal's showings, as they were planned, and on this screen.
+  claim every at: Text, showing: Showing {
+    if was_handed_out(state, at, showing) and not was_handed_out(old state, at, showing) {
+      at == screen and proposal.showings.has(showing) and now < showing.span.start
+    }
+  }
+
   if slots.busy_until(state, screen) != proposal.after { return }  // Another fetch came first.
-  for Showing { notice, language, span } in proposal.showings {
+  for index, Showing { notice, language, span } in proposal.showings {
+    invariant every key: (Text, Int) {
+      (old state).slots.row(key) is none
+        or identical(state.slots.row(key), (old state).slots.row(key))
+    }
+
+    invariant every at: Text, showing: Showing {
+      if was_handed_out(state, at, showing) and not was_handed_out(old state, at, showing) {
+        at == screen and proposal.showings[..index].has(showing) and now < showing.span.start
+      }
+    }
+
+    invariant if slots.are_apart(old state) {
+      slots.are_apart(state)
+        and every later in proposal.showings[index..] { slots.is_clear(state, screen, later.span) }
+    }
+
     if span.start <= now { continue }  // Planning took so long that it's too late for this one.
     seconds = ReadingSeconds(span.length())
     state.slots.insert((screen, span.start), Slot { notice, language, seconds })

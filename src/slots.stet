@@ -141,6 +141,17 @@ pub spec fn are_apart(state: State) -> Bool {
   }
 }
 
+pub proof fn apart_at_first() { claim are_apart(State {}) }
+
+// Whether no stored showing overlaps the span.
+pub spec fn is_clear(state: State, screen: Str, span: Span) -> Bool {
+  every start: Int {
+    if state.slots.row((screen, start)) is some(slot) {
+      start + slot.seconds <= span.start or span.end <= start
+    }
+  }
+}
+
 pub spec fn all_end_by(state: State, screen: Str, moment: Int) -> Bool {
   every start: Int {
     if state.slots.row((screen, start)) is some(slot) { start + slot.seconds <= moment }

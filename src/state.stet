@@ -5,6 +5,7 @@ import server/store
 import ./names { Badge, Language, Name }
 import ./needs { ReadingSeconds, ShowingCount }
 import ./settling
+import ./slots
 import ./spans { day, Second, Span }
 
 pub type Role = supervisor | planner | display(screen: Text)
@@ -141,8 +142,8 @@ pub State is saved_state.Stored {
     }
   }
 
-  // These hold whichever route made the change. The planner is proved to keep the first two, so
-  // they're for the code between it and the store.
+  // These hold whichever route made the change. The first two are tested as it's saved, since it
+  // may rest on a plan that was made from an earlier state.
   fn rules(before: State, after: State, edit tx: Tx) {
     apart = after.slots.all_changes(before.slots, ((screen, start), _, new) => {
       new is not some(slot) or after.is_alone(screen, start, slot)
@@ -157,17 +158,22 @@ pub State is saved_state.Stored {
     tx.guard_rule("a showing lasts its reading time", long_enough)
 
     fixed = after.slots.all_old_rows(before.slots, _ => false)
-    tx.guard_rule("a showing that was handed out never changes", fixed)
+    kept_fixed = tx.keeps_rule("a showing that was handed out never changes", fixed)
+    proved require kept_fixed
 
     versions_kept = after.notices.all_changes(before.notices, (_, old_notice, new_notice) => {
       was = old_notice else return true
       new_notice is some(now) and was.versions.all(version => now.versions.has(version))
     })
 
-    tx.guard_rule("a notice keeps its versions and their reading times", versions_kept)
+    kept_versions =
+      tx.keeps_rule("a notice keeps its versions and their reading times", versions_kept)
+    proved require kept_versions
 
     // These read whole tables, so they're proved for every route, and never run.
     if not tx.skips_proof {
+      proved require if slots.are_apart(before) { slots.are_apart(after) }
+
       now = spans.second_of(tx.now)
       proved require if settling.agrees_with_workers(before, now) {
         settling.agrees_with_workers(after, now)
