@@ -4,8 +4,9 @@ import error
 import server/auth
 import server/config
 import server/http { SignedIn }
+import server/saved_state { Tx }
 import server/verbs { NoDatabase }
-import ./state { database, Role }
+import ./state { database, Role, State }
 
 const admin_level = 1
 const key_level = 0
@@ -92,4 +93,39 @@ pub Display is verbs.Caller<Text> {
     some(:display(screen)) = role_of(by) else fail not_allowed()
     Display { by, screen }
   }
+}
+
+// Guards each table, in case a route that changes it takes the wrong caller.
+pub fn guard_tables(before: State, after: State, edit tx: Tx) {
+  (by_admin, role) = (tx.role == admin_level, before.keys.get(tx.user_id)?.role)
+  tx.guard_rule(
+    "only the admin changes keys",
+    by_admin or after.keys.all_changes(before.keys, (_, _, _) => false),
+  )
+
+  notices_untouched = after.notices.all_changes(before.notices, (_, _, _) => false)
+    and after.texts.all_changes(before.texts, (_, _, _) => false)
+  tx.guard_rule(
+    "only supervisors change notices",
+    by_admin or role is some(:supervisor) or notices_untouched,
+  )
+
+  floor_untouched = after.stays.all_changes(before.stays, (_, _, _) => false)
+    and after.screens.all_changes(before.screens, (_, _, _) => false)
+    and after.crews.all_changes(before.crews, (_, _, _) => false)
+    and after.workers.all_changes(before.workers, (_, _, _) => false)
+  tx.guard_rule(
+    "only planners change stays, screens, crews and workers",
+    by_admin or role is some(:planner) or floor_untouched,
+  )
+
+  own = if role is some(:display(screen)) { some(screen) } else { none }
+  at_own_screen = after.slots.all_changes(before.slots, ((screen, _), _, _) => own == screen)
+    and after.last_fetches.all_changes(before.last_fetches, (screen, _, _) => own == screen)
+    and after.acknowledgements.all_new_values(
+      before.acknowledgements,
+      it => it.screen,
+      screen => own == screen,
+    )
+  tx.guard_rule("only a screen's own display fetches and takes swipes for it", at_own_screen)
 }

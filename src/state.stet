@@ -2,6 +2,7 @@
 import error
 import server/saved_state { Tx }
 import server/store
+import ./access
 import ./names { Badge, Language, Name }
 import ./needs { ReadingSeconds, ShowingCount }
 import ./settling
@@ -169,6 +170,8 @@ pub State is saved_state.Stored {
     kept_versions =
       tx.keeps_rule("a notice keeps its versions and their reading times", versions_kept)
     proved require kept_versions
+
+    access.guard_tables(before, after, edit tx)
 
     // These read whole tables, so they're proved for every route, and never run.
     if not tx.skips_proof {

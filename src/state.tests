@@ -2,13 +2,26 @@
 // notice if one were weakened.
 
 const gloves = Slot { notice: "gloves", language: "en", seconds: 20 }
+const swipe = Acknowledgement { screen: "gown", at: 50 }
 
-// Whether the rules allow this edit, when "gown" has been given one showing, from 100 to 120.
-fn is_allowed(make_edit: fn(edit State)) -> Bool {
+// The displays' keys have the ids of their screens.
+const users: List<Text> = ["admin", "supervisor", "planner", "gown", "cafe", ""]
+
+// "gown" has been given one showing, from 100 to 120.
+fn sample() -> State {
+  var state = State {}
+  for (id, role) in [
+    ("supervisor", Role.supervisor),
+    ("planner", :planner),
+    ("gown", :display("gown")),
+    ("cafe", :display("cafe")),
+  ] {
+    state.keys.put(id, Key { name: id, role, hash: id })
+  }
+
   versions: List<Version> = [Version { language: "en", reading_seconds: 20, added_at: 0 }]
   runs = Span { start: 0, end: 900 }
-  var before = State {}
-  before.notices.put("gloves", Notice {
+  state.notices.put("gloves", Notice {
     title: "Gloves",
     importance: :routine,
     audience: [],
@@ -16,24 +29,33 @@ fn is_allowed(make_edit: fn(edit State)) -> Bool {
     versions,
   })
 
-  before.slots.put(("gown", 100), gloves)
+  state.slots.put(("gown", 100), gloves)
+  state
+}
 
-  var after = copy before, tx = saved_state.fake_tx("admin", Moment.epoch())
+// Whether the rules allow this user's edit of the sample.
+fn is_allowed(user: Str, make_edit: fn(edit State)) -> Bool {
+  before = sample()
+  var after = copy before, tx = saved_state.fake_tx(user, Moment.epoch(), Int(user == "admin"))
   make_edit(edit after)
   saved_state.run_rules(before, after, edit tx)
   tx.broken_rule is none
 }
 
+fn who_may(make_edit: fn(edit State)) -> List<Text> {
+  users.filter(user => is_allowed(user, make_edit))
+}
+
 test "showings on one screen may touch, but not overlap" {
   for start in [80, 120] {
-    expect is_allowed(state => state.slots.put(("gown", start), gloves))
+    expect is_allowed("gown", state => state.slots.put(("gown", start), gloves))
   }
 
   for start in [81, 119] {
-    expect not is_allowed(state => state.slots.put(("gown", start), gloves))
+    expect not is_allowed("gown", state => state.slots.put(("gown", start), gloves))
   }
 
-  expect is_allowed(state => state.slots.put(("cafe", 100), gloves))
+  expect is_allowed("cafe", state => state.slots.put(("cafe", 100), gloves))
 }
 
 test "a showing lasts the reading time of a version that exists" {
@@ -42,17 +64,39 @@ test "a showing lasts the reading time of a version that exists" {
     Slot { ..gloves, language: "th" },
     Slot { ..gloves, notice: "x" },
   )
-  expect not is_allowed(state => state.slots.put(("gown", 300), bad))
+  expect not is_allowed("gown", state => state.slots.put(("gown", 300), bad))
 }
 
 test "a showing that was handed out never changes" {
-  expect not is_allowed(state => state.slots.remove(("gown", 100)))
-  expect not is_allowed(state => state.slots.put(("gown", 100), Slot { ..gloves, seconds: 30 }))
+  expect who_may(state => state.slots.remove(("gown", 100))).is_empty()
+  expect who_may(state => state.slots.put(("gown", 100), Slot { ..gloves, seconds: 30 })).is_empty()
 }
 
 test "a notice keeps its versions" {
-  expect not is_allowed(state => state.notices.remove("gloves"))
-  expect not is_allowed(state => {
+  expect who_may(state => state.notices.remove("gloves")).is_empty()
+  expect who_may(state => {
     _ = state.notices.update("gloves", notice => { notice.versions[0].reading_seconds = 30 })
-  })
+  }).is_empty()
+}
+
+test "each table is changed only by its own role" {
+  expect who_may(state => state.keys.remove("planner")) == ["admin"]
+
+  supervisors: List<Text> = ["admin", "supervisor"]
+  expect who_may(state => state.texts.put(("gloves", "en"), "Gloves!")) == supervisors
+  expect who_may(state => {
+    _ = state.notices.update("gloves", notice => { notice.withdrawn_at = 5 })
+  }) == supervisors
+
+  planners: List<Text> = ["admin", "planner"]
+  stay = Stay { crew: "day", screen: "gown", span: Span { start: 0, end: 9 } }
+  expect who_may(state => state.stays.put("new", stay)) == planners
+  expect who_may(state => state.screens.put("new", Screen { name: "x", place: :bench })) == planners
+  expect who_may(state => state.crews.put("new", Crew { name: "x", language: "en" })) == planners
+  expect who_may(state => state.workers.put("new", Worker { name: "x", badge: "x", crew: "day" }))
+    == planners
+
+  expect who_may(state => state.slots.put(("gown", 300), gloves)) == ["gown"]
+  expect who_may(state => state.last_fetches.put("gown", 50)) == ["gown"]
+  expect who_may(state => state.acknowledgements.put(("gloves", "ann"), swipe)) == ["gown"]
 }
