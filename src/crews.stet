@@ -44,7 +44,7 @@ fn save(planner: Planner, request: Request, id: Code, body: CrewBody) -> Respons
     // Another language would change which past showings counted for the crew.
     if state.crews.get(id) is some(saved)
         and saved.language != body.language
-        and has_stays(state, id) {
+        and state.has_stays(id) {
       fail error.conflict("a crew with stays can't change its language", code: "language_fixed")
     }
 
@@ -53,10 +53,6 @@ fn save(planner: Planner, request: Request, id: Code, body: CrewBody) -> Respons
     state.crews.put(id, crew)
     http.json_of(status, view(state, id, crew))
   })
-}
-
-fn has_stays(state: State, crew: Str) -> Bool {
-  not state.stays.all_by(it => it.by_crew).under(crew).limit(1).keys().is_empty()
 }
 
 data WorkerBody is Json { name: Name, badge: Badge, crew: Code }

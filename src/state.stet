@@ -133,6 +133,10 @@ pub fn State.language_of(self, crew: Str) -> Text {
   @crews.get(crew)?.language else panic("a crew is never removed")
 }
 
+pub fn State.has_stays(self, crew: Str) -> Bool {
+  not @stays.all_by(it => it.by_crew).under(crew).limit(1).keys().is_empty()
+}
+
 pub const database = saved_state.Database<State>.new()
 
 pub State is saved_state.Stored {
@@ -171,6 +175,7 @@ pub State is saved_state.Stored {
       tx.keeps_rule("a notice keeps its versions and their reading times", versions_kept)
     proved require kept_versions
 
+    keep_history(before, after, edit tx)
     access.guard_tables(before, after, edit tx)
 
     // These read whole tables, so they're proved for every route, and never run.
@@ -186,6 +191,36 @@ pub State is saved_state.Stored {
       proved require settling.keeps_the_past(before, after, now)
     }
   }
+}
+
+// The reports work out the past afresh each time, so a change to any of these would rewrite it.
+inline fn keep_history(before: State, after: State, edit tx: Tx) {
+  same_terms = after.notices.all_changes(before.notices, (_, old_notice, new_notice) => {
+    was = old_notice else return true
+    new_notice is some(now)
+      and now.audience == was.audience
+      and now.runs == was.runs
+      and now.importance == was.importance
+      and (was.withdrawn_at is none or now.withdrawn_at == was.withdrawn_at)
+  })
+
+  kept_terms = tx.keeps_rule("a notice can only be translated or withdrawn", same_terms)
+  proved require kept_terms
+
+  final = after.acknowledgements.all_old_rows(before.acknowledgements, _ => false)
+  kept_final = tx.keeps_rule("an acknowledgement never changes", final)
+  proved require kept_final
+
+  none_removed = after.crews.all_changes(before.crews, (_, _, new) => new is not none)
+    and after.screens.all_changes(before.screens, (_, _, new) => new is not none)
+  kept_all = tx.keeps_rule("crews and screens are never removed", none_removed)
+  proved require kept_all
+
+  same_language = after.crews.all_changes(before.crews, (id, was, now) => {
+    was is none or was?.language == now?.language or not before.has_stays(id)
+  })
+
+  tx.guard_rule("a crew with stays keeps its language", same_language)
 }
 
 fn State.is_alone(self, screen: Str, start: Int, slot: Slot) -> Bool {

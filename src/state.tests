@@ -7,7 +7,7 @@ const swipe = Acknowledgement { screen: "gown", at: 50 }
 // The displays' keys have the ids of their screens.
 const users: List<Text> = ["admin", "supervisor", "planner", "gown", "cafe", ""]
 
-// "gown" has been given one showing, from 100 to 120.
+// "gown" has been given one showing, from 100 to 120. Only the crew "day-2" has a stay.
 fn sample() -> State {
   var state = State {}
   for (id, role) in [
@@ -29,7 +29,19 @@ fn sample() -> State {
     versions,
   })
 
+  state.notices.put("masks", Notice {
+    title: "Masks",
+    importance: :routine,
+    audience: [],
+    runs,
+    withdrawn_at: 9,
+  })
+
   state.slots.put(("gown", 100), gloves)
+  state.screens.put("gown", Screen { name: "Gown", place: :bench })
+  for crew in ["day", "day-2"] { state.crews.put(crew, Crew { name: crew, language: "en" }) }
+  state.stays.put("first", Stay { crew: "day-2", screen: "gown", span: runs })
+  state.acknowledgements.put(("gloves", "bo"), swipe)
   state
 }
 
@@ -77,6 +89,33 @@ test "a notice keeps its versions" {
   expect who_may(state => {
     _ = state.notices.update("gloves", notice => { notice.versions[0].reading_seconds = 30 })
   }).is_empty()
+}
+
+test "a notice keeps its terms, and its withdrawal" {
+  was = sample().notices.get("masks") else panic("it's in the sample")
+  edited = each(
+    Notice { ..was, audience: ["day"] },
+    Notice { ..was, runs: Span { start: 0, end: 901 } },
+    Notice { ..was, importance: :critical },
+    Notice { ..was, withdrawn_at: none },
+    Notice { ..was, withdrawn_at: 10 },
+  )
+  expect who_may(state => state.notices.put("masks", edited)).is_empty()
+}
+
+test "acknowledgements, crews and screens are kept" {
+  key = ("gloves", "bo")
+  expect who_may(state => state.acknowledgements.remove(key)).is_empty()
+  expect who_may(state => state.acknowledgements.put(key, Acknowledgement { ..swipe, at: 60 }))
+    .is_empty()
+  expect who_may(state => state.crews.remove("day")).is_empty()
+  expect who_may(state => state.screens.remove("gown")).is_empty()
+}
+
+test "only a crew without stays changes its language" {
+  thai = Crew { name: "x", language: "th" }
+  expect is_allowed("planner", state => state.crews.put("day", thai))
+  expect not is_allowed("planner", state => state.crews.put("day-2", thai))
 }
 
 test "each table is changed only by its own role" {
