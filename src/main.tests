@@ -1,7 +1,9 @@
 // These tests find every route by themselves, including any that's added later.
+import json
 import server/access_test { Customer }
 import server/request_search
-import server/scenarios
+import server/scenarios { Reply, TestClient }
+import server/two_worlds
 import ./scenes {
   add_crew, add_screen, add_stay, admin, holder_of, person, post_notice, swipe, with_server,
 }
@@ -48,4 +50,34 @@ test "each role is kept to its own routes" with scenarios {
 test "no sequence of requests breaks a rule or causes a panic" (seed: request_search.Seed)
     with scenarios {
   request_search.run(with_server, seed, set_up_area)
+}
+
+// A badge's number is enough to acknowledge as its holder. A swipe is left out, since it has to
+// tell a display whether the badge is known.
+test "only planners can learn a worker's badge" with scenarios {
+  set_time_limit(5m)
+  two_worlds.run(
+    with_server,
+    worlds => {
+      // Every word in the scene is tried in every input, so it uses few.
+      (supervisor, display) = (person("supervisor"), add_screen("a"))
+      add_crew("a", "en")
+      notice = post_notice("a", ["a"])
+      _ = worlds.secretly_either(
+        owner: admin(),
+        outsiders: [supervisor, display],
+        () => issue_and_swipe("04A1F2", display, notice),
+        () => issue_and_swipe("9C77B0D3", display, notice),
+      )
+    },
+    except: ["POST /display/acknowledgements"],
+  )
+}
+
+fn issue_and_swipe(badge: Str, display: TestClient, notice: Str) -> Reply {
+  worker = json.object().put("name", "a").put("badge", badge).put("crew", "a").finish()
+  issued = admin().put("/workers/a", worker)
+  swiped = json.object().put("notice", notice).put("badge", badge).finish()
+  expect display.post("/display/acknowledgements", swiped).status() == 201
+  issued
 }
