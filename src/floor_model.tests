@@ -456,3 +456,20 @@ test "a late swipe can complete a crew's acknowledgement of a notice that has en
     with scenarios {
   run_morning([:notice(Posting { audience: (:day, :day), english: 10, lasts: 1 }), :swipe(:ann, 1)])
 }
+
+test "a crew has a stay to come while its first lasts, though a later one is over" with scenarios {
+  run_morning([
+    :notice(Posting { audience: (:lab, :lab), english: 40 }),
+    :stay(:lab, :gown, -20, 40),
+    :stay(:lab, :cafe, -10, 2),
+  ])
+}
+
+test "a notice can't be translated or withdrawn in the second that it ends" with scenarios {
+  run_morning([
+    :notice(Posting { audience: (:day, :night), english: 10, lasts: 10 }),
+    :join(:bo, :night),
+    :stay(:night, :cafe, -20, 20),
+    each(Action.translate(1, thai: 5), :withdraw(1)),
+  ])
+}

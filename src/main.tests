@@ -69,6 +69,10 @@ test "only planners can learn a worker's badge" with scenarios {
         () => issue_and_swipe("04A1F2", display, notice),
         () => issue_and_swipe("9C77B0D3", display, notice),
       )
+
+      // The search can't make up this route's body by itself.
+      stays = `{"stays":[` + scenes.stay_json("a", "a", "10:00:00", "10:05:00") + "]}"
+      for outsider in [supervisor, display] { _ = outsider.post("/stays", stays) }
     },
     except: ["POST /display/acknowledgements"],
   )
