@@ -30,3 +30,12 @@ test "a language has one spelling" with scenarios {
     expect admin().put("/crews/day", `{"name":"Day","language":"zh-hans"}`).status() == 201
   })
 }
+
+test "a crew takes 500 workers, and no more" with scenarios {
+  with_server(() => {
+    add_crew("day", "en")
+    for number in 0..500 { expect put_worker("w{number}", "day").status() == 201 }
+    expect put_worker("late", "day").text_at("error") == "over_quota"
+    expect put_worker("w0", "day").status() == 200
+  })
+}

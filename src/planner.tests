@@ -41,3 +41,8 @@ test "a crew that's alone gets everything if the reading times add up to its sta
   )
   expect plan(wanted, all_day).size == all.sum(each_one => each_one.required)
 }
+
+test "a critical notice wins the only room over an important one that's due sooner" {
+  rivals = [owed("masks", (0, 25), 20, required: 2), owed("fire", (0, 30), 20, required: 3)]
+  expect planned(rivals) == "fire@0"
+}

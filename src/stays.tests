@@ -97,3 +97,16 @@ test "a screen's stays are found, however long before the period they start" (
   )
   expect at_screen(state, "gown", period) == expected.sorted_by(it => it.span.start)
 }
+
+test "a screen takes 300 stays a day, and no more" with scenarios {
+  with_floor(() => {
+    clock =
+      List.filled_by(302, second => "10:{(second / 60).zero_pad(2)}:{(second % 60).zero_pad(2)}")
+    stays = List.filled_by(301, index => stay_json("day", "gown", clock[index], clock[index + 1]))
+    for batch in stays[..300].chunks(200) { expect post_stays(batch).status() == 201 }
+    expect post_stays(stays[300..]).text_at("error") == "over_quota"
+    for (part, other) in [("gown", "cafe"), ("03-01", "03-02")] {
+      expect post_stays([stays[300].replace(part, other)]).status() == 201
+    }
+  })
+}
