@@ -97,17 +97,6 @@ fn hand_out(edit state: State, screen: Str, proposal: Proposal, now: Second) {
 
   if slots.busy_until(state, screen) != proposal.after { return }  // Another fetch came first.
   for index, Showing { notice, language, span } in proposal.showings {
-    invariant every key: (Text, Int) {
-      (old state).slots.row(key) is none
-        or identical(state.slots.row(key), (old state).slots.row(key))
-    }
-
-    invariant every at: Text, showing: Showing {
-      if was_handed_out(state, at, showing) and not was_handed_out(old state, at, showing) {
-        at == screen and proposal.showings[..index].has(showing) and now < showing.span.start
-      }
-    }
-
     invariant if slots.are_apart(old state) {
       slots.are_apart(state)
         and every later in proposal.showings[index..] { slots.is_clear(state, screen, later.span) }

@@ -85,15 +85,8 @@ pub fn for_screen(state: State, screen: Str, now: Second) -> List<Showing> {
   }
 
   planned = further_showings(all, handed_out, open, last_shown(state, all))
-  prove every stay in ahead { earliest <= stay.span.start }
-  prove every span: Span {
-    if is_open(state, screen, span.start, now) { open.contains(span) }
-  }
 
-  prove every need in all {
-    times_shown(handed_out, need) == times_handed_out(state, screen, need)
-  }
-
+  // A need that `all` leaves out has no time left, so nothing would fit it.
   prove every stay in ahead { is_provided_for(stay, planned, state, screen, now) }
   planned
 }

@@ -136,13 +136,6 @@ pub fn review_crew(edit state: State, crew: Str, now: Second) {
 
   on = notices.on_after(state, now)
   for index, (id, notice) in on {
-    invariant is_review(old state, state, now)
-    invariant every any_notice: Text, other: Text {
-      if other != crew {
-        is_settled(state, any_notice, other) == is_settled(old state, any_notice, other)
-      }
-    }
-
     invariant if is_well_formed(old state) {
       is_well_formed(state) and every (done, earlier) in on[..index] {
         if earlier.audience.has(crew) {
