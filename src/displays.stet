@@ -95,6 +95,13 @@ fn hand_out(edit state: State, screen: Str, proposal: Proposal, now: Second) {
     }
   }
 
+  // It stores all that are still in time, unless the screen has been given others since.
+  claim any slots.busy_until returned end {
+    end != proposal.after or every showing in proposal.showings {
+      showing.span.start <= now or was_handed_out(state, screen, showing)
+    }
+  }
+
   if slots.busy_until(state, screen) != proposal.after { return }  // Another fetch came first.
   for index, Showing { notice, language, span } in proposal.showings {
     invariant if slots.are_apart(old state) {
