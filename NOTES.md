@@ -14,6 +14,7 @@
 5. A showing that a display has been given is never moved or taken back.
 6. A notice stays on for my crew until every one of us has acknowledged it.
 7. Apart from the admin, only supervisors post notices and only planners record stays. A display acts only for its own screen.
+8. Apart from the admin, only planners can see my badge's number.
 
 ## Other rules
 - A notice is required in every stay of its audience while it's on, at every screen. A screen with nothing required is idle.
@@ -26,6 +27,7 @@
 - A worker who joins a crew brings back its notices until they acknowledge too. A crew with no workers on record is always shown its notices.
 - Once a notice has ended or been withdrawn, workers who join or leave don't change whether their crew has acknowledged it. After its end, a late swipe can still complete the crew's acknowledgement, but never undoes it.
 - An acknowledgement belongs to the worker's id and not the badge, even if that id is removed and saved again. It's taken at any display, once the notice has started and unless it's withdrawn, even if the worker wasn't shown it.
+- If the clock is set back, a crew's acknowledgement doesn't free the time that's repeated, and a notice that comes back on ignores the workers who joined or left after its end.
 - A crew's stays at one screen can't overlap, but it may be near two screens at once. Past stays can be added or removed, and the reports follow.
 - A crew's language can't change once it has a stay. Screens, crews, notices and showings are never removed.
 - Ids and language tags are 1 to 64 of a-z, 0-9, - and _. Languages match exactly, so "zh" isn't "zh-hans".

@@ -53,22 +53,38 @@ Every caller sends a bearer token. The admin may use all but a display's routes,
 
 **A display** should fetch about every 20 seconds, and play each showing from its `start` to its `end`. A reply leaves out a showing that has begun, so finish the one that's playing. The reply's `now` is the server's clock.
 
-**An unplaced showing's `reason`** is `no_translation`, `too_little_time` (the stay couldn't hold its showings even on an empty screen) or `no_screen_time` (other showings took the time, or the display didn't fetch). Until the stay `is_over`, the report is a forecast that assumes the display keeps fetching.
+**An unplaced showing's `reason`** is `no_translation`, `too_little_time` (the stay couldn't hold its showings even on an empty screen) or `no_screen_time` (other showings took the time, the display didn't fetch, or the stay, the notice or its translation was saved too late). Until the stay `is_over`, the report is a forecast that assumes the display keeps fetching.
 
 **A crew's `status`** is `acknowledged` or `had_chance`, or else says why it has had no chance so far: `no_translation`, `stay_to_come`, `not_shown` or `no_stay`.
 
 ## What's proved, and what's tested
-Proved, for any stays and notices that the scheduling code is given:
-- The showings that it plans for a screen never overlap.
-- Each lasts exactly the reading time that was posted for its language, and lies wholly within the stay of a crew that needs it, while the notice is on.
-- In planning and in counting what's unplaced, a showing counts for a crew only if it's wholly within the stay and in the crew's language.
-- The count of what's unplaced includes every need that's short, with the exact number of showings that are missing.
-- A showing is left out only if it has no translation, or the finished plan has no gap that it would fit in the time that's still open. That doesn't mean that no other order would have fitted more.
+The numbers are those of the rules in NOTES.md. The proofs take the store's word for its tables.
 
-Checked on every change to the stored data: a showing that's handed out overlaps no other on its screen, lasts its reading time, and never changes afterward.
+**Proved for every route,** starting from an empty store (src/state.stet):
+- The showings that displays were given never overlap on one screen (1), and never change (5).
+- A notice that's on or waiting is recorded as acknowledged by a crew just when the crew has workers and all of them have acknowledged it. Until then, it's required in each of their stays that has time left for it (6). No change rewrites that record for an earlier time. This stops short of a clock that's set back: a notice whose end is undone by that doesn't see who joined or left after its end, and a crew's last acknowledgement doesn't free the time that's repeated.
+- A notice keeps its audience, times, importance, reading times and withdrawal. An acknowledgement never changes, and no crew or screen is removed.
 
-Only tested:
-- Finding the stays, notices and earlier showings that feed the scheduling and the reports, and writing their replies. Generated mornings on the whole server compare `/unplaced` and `/missed` with a model of what the displays were sent.
-- Acknowledgements, which crews had a chance, which notice wins a full screen, and the spreading of repeats.
-- Roles, crashes, failed writes and requests that race. Failed reads from the disk aren't tested.
+**Proved of a screen's plan,** which fetches, previews and `/unplaced` all use (src/forecast.stet):
+- Its showings overlap neither each other nor any that was handed out (1).
+- Each lasts exactly the reading time that was posted for its language (2), and lies wholly within a recorded stay of a crew that needs it, while the notice is on.
+- Each stay that's found gets all that the stored notices require of it, unless there's no translation, or the finished plan has no gap that would fit in the time that's still open. That doesn't mean that no other order would have fitted more.
+- A fetch stores nothing but showings of such a plan, unchanged.
+
+**Proved of the reports** (src/unplaced.stet, src/reach.stet):
+- A showing counts for a crew only if it's wholly within the stay and in the crew's language (3). Planning and all the reports are proved against that one definition.
+- For each stay that `/unplaced` looks at, it lists just the required notices that are short, with the exact number missing from what was handed out or is planned (4).
+- A crew's status is `had_chance` only if a display was given a showing that counts for it, and that has ended. For each notice that `/missed` looks at, it leaves out only the crews that had such a chance or are recorded as having acknowledged.
+
+**Checked on every change,** and not proved: a showing that's handed out lasts its reading time (2), each table is changed only by its own role or display (7), and a crew with stays keeps its language.
+
+**Only tested:**
+- That no stay is missed by a plan or a report, and no chance by `/missed` or `/notices/:id/reach`. They're found by indexes on disk, which a proof can't follow.
+- Which stays and notices a report looks at, its paging and its JSON; that a fetch sends the next minute of the plan; and that `/unplaced` and a preview agree on the plan.
+- The choice between `too_little_time` and `no_screen_time`, the statuses that say why a crew had no chance, which swipes are taken, and acknowledgements of a notice that has ended.
+- Which notice wins a full screen, and the spreading of repeats.
+- Which routes each role may call (7), and that no reply tells a supervisor or a display a worker's badge (8). A display can test a guess by swiping it.
+- Crashes, failed writes and requests that race. Failed reads from the disk aren't tested.
 - Size: test/run.stet runs one screen at every quota.
+
+src/floor_model.tests runs generated mornings on the whole server. After each step, it compares the previews and all three reports with a model of what the displays were sent.

@@ -147,8 +147,8 @@ pub State is saved_state.Stored {
     }
   }
 
-  // These hold whichever route made the change. The first two are tested as it's saved, since it
-  // may rest on a plan that was made from an earlier state.
+  // These hold whichever route made the change. A `guard_rule` is only tested as the change is
+  // saved, and each `proved require` is proved for every route.
   fn rules(before: State, after: State, edit tx: Tx) {
     apart = after.slots.all_changes(before.slots, ((screen, start), _, new) => {
       new is not some(slot) or after.is_alone(screen, start, slot)
