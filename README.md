@@ -69,7 +69,7 @@ The numbers are those of the rules in NOTES.md. The proofs take the store's word
 - Its showings overlap neither each other nor any that was handed out (1).
 - Each lasts exactly the reading time that was posted for its language (2), and lies wholly within a recorded stay of a crew that needs it, while the notice is on.
 - Each stay that's found gets all that the stored notices require of it, unless there's no translation, or the finished plan has no gap that would fit in the time that's still open. That doesn't mean that no other order would have fitted more.
-- A fetch stores nothing but showings of such a plan, unchanged.
+- The showings that a fetch proposes are of that kind. Saving a proposal stores those that are still in time, unchanged and with nothing else, unless another fetch came first.
 
 **Proved of the reports** (src/unplaced.stet, src/reach.stet):
 - A showing counts for a crew only if it's wholly within the stay and in the crew's language (3). Planning and all the reports are proved against that one definition.
