@@ -134,3 +134,28 @@ test "notices that don't all fit take turns from one stay to the next" with scen
     expect play_until(display, "09:09:00") == expected
   })
 }
+
+test "a withdrawn notice stays off the screen after the clock is set back" with scenarios {
+  with_display(display => {
+    wrong = post_notice("Wrong", ["day"])
+    move_clock(1h)
+    expect admin().post("/notices/{wrong}/withdrawal", "").status() == 200
+    move_clock(-1h)
+    expect play_until(display, "09:15:00") == "09:10:00 Spill, 09:10:20 Menu, 09:12:00 Spill"
+  })
+}
+
+test "a translation is still shown after the clock is set back" with scenarios {
+  with_server(() => {
+    display = add_screen("gown")
+    add_crew("night", "th")
+    _ = add_stay("night", "gown", "09:02:00", "09:03:00")
+    spill = post_notice("Spill", ["night"])
+    move_clock(1h)
+    thai = `{"language":"th","text":"หก","reading_seconds":5}`
+    expect admin().post("/notices/{spill}/versions", thai).status() == 201
+    move_clock(-1h)
+    expect play_until(display, "09:04:00") == "09:02:00 Spill"
+    expect admin().get("/unplaced").int_at("items.size") == 0
+  })
+}
