@@ -66,6 +66,7 @@ pub fn for_screen(state: State, screen: Str, now: Second) -> List<Showing> {
   }
 
   claim every showing in result { is_needed(showing, state, screen, now) }
+  claim every showing in result { state.notices.row(showing.notice)?.withdrawn_at is none }
 
   // A proof can't tell that an index on disk misses no stay, so this is about those that it found.
   claim any stays.at_screen(_, asked, period) returned found {

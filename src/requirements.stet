@@ -46,6 +46,17 @@ pub proof fn stays_on_until_acknowledged(state: State, stay: Stay, need: Need, n
   }
 }
 
+// While there's time left to see a notice, what supervisors have done to it is in force, whatever
+// the clock said when they did it.
+pub proof fn follows_the_notice(state: State, stay: Stay, need: Need, notice: Notice, now: Int) {
+  require is_required(state, stay, need, now), now < need.window.end
+  require identical(state.notices.row(need.notice), some(notice))
+
+  claim notice.withdrawn_at is none
+  claim (need.reading_seconds is none)
+    == notice.versions.all(version => version.language != need.language)
+}
+
 // What the stay requires of each of the notices in `on`, which come with their ids.
 pub fn needs_in(state: State, stay: Stay, on: [(Text, Notice)], now: Second) -> List<Need> {
   claim if are_stored(state, on) {
