@@ -27,6 +27,7 @@
 - A worker who joins a crew brings back its notices until they acknowledge too. A crew with no workers on record is always shown its notices.
 - Once a notice has ended or been withdrawn, workers who join or leave don't change whether their crew has acknowledged it. After its end, a late swipe can still complete the crew's acknowledgement, but never undoes it.
 - An acknowledgement belongs to the worker's id and not the badge, even if that id is removed and saved again. It's taken at any display, once the notice has started and unless it's withdrawn, even if the worker wasn't shown it.
+- A withdrawal or a translation stays in force if the clock is set back. Once a stay in the repeated time is over, though, `/unplaced` treats either as having come too late for it.
 - If the clock is set back, a crew's acknowledgement doesn't free the time that's repeated, and a notice that comes back on ignores the workers who joined or left after its end.
 - A crew's stays at one screen can't overlap, but it may be near two screens at once. Past stays can be added or removed, and the reports follow.
 - A crew's language can't change once it has a stay. Screens, crews, notices and showings are never removed.

@@ -10,13 +10,17 @@ import ./state { Notice, State, Stay }
 pub spec fn is_required(state: State, stay: Stay, need: Need, now: Int) -> Bool {
   state.notices.row(need.notice) is some(notice)
     and state.crews.row(stay.crew) is some(crew)
-    and asks_for(notice, stay, crew.language, need)
+    and asks_for(notice, stay, crew.language, need, now)
     and not settling.is_excused(state, need.notice, need.crew, need.window.end, now)
 }
 
-spec fn asks_for(notice: Notice, stay: Stay, language: Str, need: Need) -> Bool {
+// Whether something that was saved at `at` came in time for `deadline`. Whatever is saved has
+// happened by now, even if a clock that ran fast gave it a later time.
+spec fn came_before(at: Int, deadline: Int, now: Int) -> Bool { at < deadline or now < deadline }
+
+spec fn asks_for(notice: Notice, stay: Stay, language: Str, need: Need, now: Int) -> Bool {
   notice.audience.has(stay.crew)
-    and not (notice.withdrawn_at is some(at) and at < need.window.end)
+    and not (notice.withdrawn_at is some(at) and came_before(at, need.window.end, now))
     and need.crew == stay.crew
     and need.language == language
     and need.stay == stay.span
@@ -24,7 +28,7 @@ spec fn asks_for(notice: Notice, stay: Stay, language: Str, need: Need) -> Bool 
     and need.window.end == min(stay.span.end, notice.runs.end)
     and need.required == notice.importance.showings_per_stay
     and match notice.versions.first_where(version => version.language == language) {
-      some(version) if version.added_at < need.window.end =>
+      some(version) if came_before(version.added_at, need.window.end, now) =>
         need.reading_seconds == version.reading_seconds
       else => need.reading_seconds is none
     }
@@ -36,7 +40,7 @@ pub proof fn stays_on_until_acknowledged(state: State, stay: Stay, need: Need, n
   require settling.agrees_with_workers(state, now), now < need.window.end
   require state.notices.row(need.notice) is some(notice)
     and state.crews.row(stay.crew) is some(crew)
-    and asks_for(notice, stay, crew.language, need)
+    and asks_for(notice, stay, crew.language, need, now)
 
   claim settling.all_acknowledged(state, need.notice, stay.crew)
     or is_required(state, stay, need, now)
@@ -75,20 +79,21 @@ pub fn needs_in(state: State, stay: Stay, on: [(Text, Notice)], now: Second) -> 
       }
     }
 
-    need = need_for(id, notice, stay, language) else continue
+    need = need_for(id, notice, stay, language, now) else continue
     if not settling.is_settled_by(state, id, stay.crew, need.window.end, now) { found.push(need) }
   }
 
   found
 }
 
-fn need_for(id: Str, notice: Notice, stay: Stay, language: Str) -> Need? {
+fn need_for(id: Str, notice: Notice, stay: Stay, language: Str, now: Second) -> Need? {
   // A crew needs a notice that's for it in every stay in which the notice is on, unless it was
   // withdrawn before the crew's time to see it was over.
   claim (result is not none)
     == (notice.audience.has(stay.crew)
       and stay.span.overlaps(notice.runs)
-      and not (notice.withdrawn_at is some(at) and at < stay.span.end and at < notice.runs.end))
+      and not (notice.withdrawn_at is some(at)
+        and came_before(at, min(stay.span.end, notice.runs.end), now)))
 
   claim if result is some(need) {
     need.notice == id
@@ -111,22 +116,23 @@ fn need_for(id: Str, notice: Notice, stay: Stay, language: Str) -> Need? {
   claim if result is some(need) and need.reading_seconds is none {
     notice.versions.all(version => version.language != language)
       or notice.versions.any(
-        version => version.language == language and version.added_at >= need.window.end
+        version => version.language == language
+          and not came_before(version.added_at, need.window.end, now)
       )
   }
 
   // It's the one need that the notice asks for, if there is one.
   claim every need: Need {
-    (result == need) == (need.notice == id and asks_for(notice, stay, language, need))
+    (result == need) == (need.notice == id and asks_for(notice, stay, language, need, now))
   }
 
   window = try stay.span.shared_with(notice.runs)
   if not notice.audience.has(stay.crew) { return none }
-  if notice.withdrawn_at is some(at) and at < window.end { return none }
+  if notice.withdrawn_at is some(at) and min(at, now) < window.end { return none }
 
   // A translation that came later doesn't change why an earlier stay went without.
   reading_seconds = match notice.version_in(language) {
-    some(version) if version.added_at < window.end => some(version.reading_seconds)
+    some(version) if min(version.added_at, now) < window.end => some(version.reading_seconds)
     else => none
   }
 

@@ -18,8 +18,9 @@ fn gloves(start: Int, end: Int) -> Notice {
   }
 }
 
+// The stay's need, looking back on it.
 fn need(notice: Notice, language: Str = "en") -> Need? {
-  need_for("gloves", notice, stay, language)
+  need_for("gloves", notice, stay, language, now: 1_000)
 }
 
 test "a notice is needed in the part of the stay in which it's on" {
