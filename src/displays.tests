@@ -159,3 +159,27 @@ test "a translation is still shown after the clock is set back" with scenarios {
     expect admin().get("/unplaced").int_at("items.size") == 0
   })
 }
+
+test "an urgent notice uses the idle time before a showing that was handed out" with scenarios {
+  with_display(display => {
+    add_crew("lab", "en")
+    _ = add_stay("lab", "gown", "09:05:00", "09:10:00")
+    wait_until("09:09:01")
+    expect fetched(display) == "09:10:00 Spill"
+
+    _ = post_notice("Fire", ["lab"], "critical", seconds: 15)
+    expected = "09:09:04 Fire, 09:09:19 Fire, 09:09:34 Fire, 09:10:00 Spill"
+    expect previewed("gown").starts_with(expected) and fetched(display) == expected
+    expect admin().get("/unplaced").int_at("items.size") == 0
+  })
+}
+
+test "a fetch while the clock ran fast doesn't leave the screen dark" with scenarios {
+  with_display(display => {
+    _ = add_stay("day", "gown", "17:00:00", "17:05:00")
+    move_clock(8h)
+    expect fetched(display) != ""
+    move_clock(-8h)
+    expect play_until(display, "09:15:00") == "09:10:00 Spill, 09:10:20 Menu, 09:12:00 Spill"
+  })
+}
