@@ -259,8 +259,7 @@ fn Floor.has_room(
   planned: [Showing],
 ) -> Bool {
   var free_from = max(window.0, @now + 3)
-  for one in @played.filter(it => it.screen == screen) { free_from = max(free_from, one.end) }
-  for one in planned.filter(it => it.screen == screen) {
+  for one in (@played + planned).filter(it => it.screen == screen).sorted_by(it => it.start) {
     if free_from + seconds <= min(one.start, window.1) { return true }
     free_from = max(free_from, one.end)
   }

@@ -17,15 +17,15 @@ pub const horizon = day
 // Nothing is planned sooner than this, so that a display has a showing before it's due.
 const delivery_seconds = 3
 
-// Whether the showings can follow those that were handed out, and leave the display time to get
+// Whether the showings fit around those that were handed out, and leave the display time to get
 // them.
 pub spec fn are_playable(showings: [Showing], state: State, screen: Str, now: Int) -> Bool {
   never_overlap(showings)
-    and every showing in showings { is_open(state, screen, showing.span.start, now) }
+    and every showing in showings { is_open(state, screen, showing.span, now) }
 }
 
-spec fn is_open(state: State, screen: Str, start: Int, now: Int) -> Bool {
-  start >= now + delivery_seconds and slots.last_ends_by(state, screen, start)
+spec fn is_open(state: State, screen: Str, span: Span, now: Int) -> Bool {
+  span.start >= now + delivery_seconds and slots.is_clear(state, screen, span)
 }
 
 // Whether some crew at the screen needs the showing, which has its language and reading time.
@@ -50,7 +50,7 @@ spec fn is_provided_for(
     if is_required(state, stay, need, now) {
       times_handed_out(state, screen, need) + times_shown(planned, need) >= need.required
         or every span: Span {
-          if suits(span, need) and is_open(state, screen, span.start, now) {
+          if suits(span, need) and is_open(state, screen, span, now) {
             any showing in planned { showing.span.overlaps(span) }
           }
         }
@@ -61,10 +61,6 @@ spec fn is_provided_for(
 // The showings that are planned after those that were handed out, in order of time.
 pub fn for_screen(state: State, screen: Str, now: Second) -> List<Showing> {
   claim are_playable(result, state, screen, now)
-  claim if slots.are_apart(state) {
-    every showing in result { slots.all_end_by(state, screen, showing.span.start) }
-  }
-
   claim every showing in result { is_needed(showing, state, screen, now) }
   claim every showing in result { state.notices.row(showing.notice)?.withdrawn_at is none }
 
