@@ -21,7 +21,7 @@
 - When not everything fits, the service prefers plans in which every notice is seen once, the more important first, to those with repeats. Among equals, the one that the crew has gone longest without goes first.
 - Repeats are spread through a stay, unless packing them together fits more in.
 - Crews that share a language and a screen can share a showing.
-- Nothing new is planned in the next 3 seconds, or before the end of the last showing that was handed out. A withdrawal or an acknowledgement doesn't recall the minute of showings that a display already has.
+- Nothing new is planned in the next 3 seconds. A withdrawal or an acknowledgement doesn't recall the minute of showings that a display already has.
 - A notice's start is never earlier than its posting. It can gain translations, but to change anything else, withdraw it and post another.
 - A withdrawal or a crew's last acknowledgement ends the requirement in stays that aren't over. Earlier shortfalls stay in the report. A withdrawn notice isn't listed as missed.
 - A worker who joins a crew brings back its notices until they acknowledge too. A crew with no workers on record is always shown its notices.

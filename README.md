@@ -51,7 +51,7 @@ Every caller sends a bearer token. The admin may use all but a display's routes,
 | `POST /display/acknowledgements` | display | Records a worker's badge for a notice |
 | `GET /healthz` | anyone | Says that the server is up |
 
-**A display** should fetch about every 20 seconds, and play each showing from its `start` to its `end`. A reply leaves out a showing that has begun, so finish the one that's playing. The reply's `now` is the server's clock.
+**A display** should fetch about every 20 seconds, and play each showing from its `start` to its `end`. A reply leaves out a showing that has begun, so finish the one that's playing. A later reply may add showings between those of an earlier one. The reply's `now` is the server's clock.
 
 **An unplaced showing's `reason`** is `no_translation`, `too_little_time` (the stay couldn't hold its showings even on an empty screen) or `no_screen_time` (other showings took the time, the display didn't fetch, or the stay, the notice or its translation was saved too late). Until the stay `is_over`, the report is a forecast that assumes the display keeps fetching.
 

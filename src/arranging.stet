@@ -1,7 +1,8 @@
 // One try at placing what's owed on a screen, in a given order.
 import ./draft { Draft, has_no_room, never_overlap, serves }
+import ./free_time { FreeTime }
 import ./needs { Need, Shortfall, Showing, ShowingCount, times_shown }
-import ./spans { Second, Span }
+import ./spans { Second }
 
 // `:deadline` serves the crew that leaves first, which fits the most in. `:importance` gives every
 // notice one showing before any is repeated, and the more important ones first.
@@ -14,25 +15,30 @@ pub data Strategy { order: Order, spreads_repeats: Bool }
 pub type LastShown = Map<(Text, Text), Second>
 
 // What every plan has to meet, for what's `owed` and the time that's `open`.
-pub spec fn is_sound(showings: [Showing], owed: [Shortfall], open: Span) -> Bool {
+pub spec fn is_sound(showings: [Showing], owed: [Shortfall], open: FreeTime) -> Bool {
   never_overlap(showings) and every showing in showings {
-    open.contains(showing.span) and any short in owed { serves(showing, short.need) }
+    open.is_free(showing.span) and any short in owed { serves(showing, short.need) }
   }
 }
 
 // A need is only left short if one more showing for it wouldn't fit anywhere.
-pub spec fn wastes_no_room(showings: [Showing], owed: [Shortfall], open: Span) -> Bool {
+pub spec fn wastes_no_room(showings: [Showing], owed: [Shortfall], open: FreeTime) -> Bool {
   every short in owed { is_met_or_full(showings, open, short.need, short.missing) }
 }
 
-pub spec fn is_met_or_full(showings: [Showing], open: Span, need: Need, wanted: Int) -> Bool {
+pub spec fn is_met_or_full(showings: [Showing], open: FreeTime, need: Need, wanted: Int) -> Bool {
   times_shown(showings, need) >= wanted or has_no_room(showings, open, need)
 }
 
 // The `number`th of the showings that `owed[index]` is missing.
 data Turn { index: Size, number: ShowingCount }
 
-pub fn arrange(owed: [Shortfall], open: Span, strategy: Strategy, last_shown: LastShown) -> Draft {
+pub fn arrange(
+  owed: [Shortfall],
+  open: FreeTime,
+  strategy: Strategy,
+  last_shown: LastShown,
+) -> Draft {
   claim is_sound(result.tally.showings, owed, open)
   claim wastes_no_room(result.tally.showings, owed, open)
 

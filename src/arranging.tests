@@ -1,7 +1,7 @@
-import ./samples { all_day, owed, timeline }
+import ./samples { empty_screen, owed, timeline }
 
 fn arranged(wanted: [Shortfall], order: Order = :deadline, spreads_repeats: Bool = true) -> Text {
-  timeline(arrange(wanted, all_day, Strategy { order, spreads_repeats }, Map()).tally.showings)
+  timeline(arrange(wanted, empty_screen, Strategy { order, spreads_repeats }, Map()).tally.showings)
 }
 
 test "repeats are spread through the stay, or else follow the first round" {

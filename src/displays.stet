@@ -8,6 +8,7 @@ import ./access { Display }
 import ./arranging { LastShown }
 import ./draft { never_overlap }
 import ./forecast
+import ./free_time { FreeTime }
 import ./needs { ReadingSeconds, Showing }
 import ./notices
 import ./slots { was_handed_out }
@@ -31,10 +32,15 @@ data ShowingView is Json {
 
 data Rotation is Json { screen: Text, now: Timestamp, showings: List<ShowingView> }
 
-// Showings that were planned to follow the screen's last, when that ended at `after`.
-type Proposal { after: Second, showings: List<Showing>, seen_by: LastShown = Map() }
+// Showings that were planned at `made_at`, for the time that was then `free` on the screen.
+type Proposal {
+  made_at: Second,
+  free: FreeTime,
+  showings: List<Showing>,
+  seen_by: LastShown = Map(),
+}
   claim never_overlap(@showings)
-  claim every showing in @showings { @after <= showing.span.start }
+  claim every showing in @showings { @free.is_free(showing.span) }
 
 // This is a write, because only the showings that a display has been given count as shown.
 fn fetch(display: Display, request: Request) -> Response {
@@ -57,7 +63,8 @@ fn propose(state: State, screen: Str, now: Second) -> Proposal {
   planned = forecast.for_screen(state, screen, now)
   showings = planned.filter(showing => showing.span.start < now + hand_out_seconds)
   Proposal {
-    after: slots.busy_until(state, screen),
+    made_at: now,
+    free: slots.time_left(state, screen, now),
     showings,
     seen_by: seen_by(state, screen, showings),
   }
@@ -96,13 +103,14 @@ fn hand_out(edit state: State, screen: Str, proposal: Proposal, now: Second) {
   }
 
   // It stores all that are still in time, unless the screen has been given others since.
-  claim any slots.busy_until returned end {
-    end != proposal.after or every showing in proposal.showings {
+  claim any slots.time_left returned free {
+    free != proposal.free or every showing in proposal.showings {
       showing.span.start <= now or was_handed_out(state, screen, showing)
     }
   }
 
-  if slots.busy_until(state, screen) != proposal.after { return }  // Another fetch came first.
+  // Another fetch may have come first.
+  if slots.time_left(state, screen, proposal.made_at) != proposal.free { return }
   for index, Showing { notice, language, span } in proposal.showings {
     invariant if slots.are_apart(old state) {
       slots.are_apart(state)

@@ -65,7 +65,7 @@ test "setting the clock back doesn't hand out the same time twice" with scenario
     move_clock(-120s)
     _ = post_notice("Masks", ["day"])
     expect fetched(display) == "09:10:00 Spill, 09:10:20 Menu"
-    expect previewed("gown") == "09:10:00 Spill, 09:10:20 Menu, 09:12:00 Spill, 09:12:20 Masks"
+    expect previewed("gown") == "09:10:00 Spill, 09:10:20 Menu, 09:10:40 Masks, 09:12:00 Spill"
   })
 }
 
@@ -100,12 +100,13 @@ test "through crashes and delays, fetches at the same time agree on one rotation
 }
 
 test "a proposal is dropped if another fetch came first, or where it's too late" {
-  showing = Showing { notice: "menu", language: "en", span: Span { start: 100, end: 120 } }
-  later = Showing { ..showing, span: Span { start: 120, end: 140 } }
+  showing = Showing { notice: "menu", language: "en", span: Span { start: 1_100, end: 1_120 } }
+  later = Showing { ..showing, span: Span { start: 1_120, end: 1_140 } }
   var state = State {}
-  hand_out(edit state, "gown", Proposal { after: 0, showings: [showing, later] }, 100)
-  hand_out(edit state, "gown", Proposal { after: 0, showings: [showing] }, 90)
-  expect state.slots.all().keys() == [("gown", 120)]
+  (made_at, free) = (1_090, FreeTime(1_090))
+  hand_out(edit state, "gown", Proposal { made_at, free, showings: [showing, later] }, 1_100)
+  hand_out(edit state, "gown", Proposal { made_at, free, showings: [showing] }, 1_090)
+  expect state.slots.all().keys() == [("gown", 1_120)]
 }
 
 test "a fetch that can't be saved hands nothing out, and the next one does" with scenarios {
@@ -168,7 +169,7 @@ test "an urgent notice uses the idle time before a showing that was handed out" 
     expect fetched(display) == "09:10:00 Spill"
 
     _ = post_notice("Fire", ["lab"], "critical", seconds: 15)
-    expected = "09:09:04 Fire, 09:09:19 Fire, 09:09:34 Fire, 09:10:00 Spill"
+    expected = "09:09:04 Fire, 09:09:20 Fire, 09:09:40 Fire, 09:10:00 Spill"
     expect previewed("gown").starts_with(expected) and fetched(display) == expected
     expect admin().get("/unplaced").int_at("items.size") == 0
   })

@@ -27,28 +27,28 @@ pub spec fn serves(showing: Showing, need: Need) -> Bool {
 }
 
 // Whether every span in `open` that would suit the need runs into one of the showings.
-pub spec fn has_no_room(showings: [Showing], open: Span, need: Need) -> Bool {
+pub spec fn has_no_room(showings: [Showing], open: FreeTime, need: Need) -> Bool {
   every span: Span {
-    if open.contains(span) and suits(span, need) {
+    if open.is_free(span) and suits(span, need) {
       any showing in showings { showing.span.overlaps(span) }
     }
   }
 }
 
-pub type Draft { pub readonly open: Span, pub readonly tally: Tally, free: FreeTime }
+pub type Draft { pub readonly open: FreeTime, pub readonly tally: Tally, free: FreeTime }
   claim never_overlap(@tally.showings)
-  claim every showing in @tally.showings { @open.contains(showing.span) }
+  claim every showing in @tally.showings { @open.is_free(showing.span) }
   claim every span: Span {
     @free.is_free(span)
-      == (@open.contains(span)
+      == (@open.is_free(span)
         and every showing in @tally.showings { not showing.span.overlaps(span) })
   }
 
 // `open` is the time that showings may be placed in.
-pub fn Draft.new(open: Span) -> Draft {
+pub fn Draft.new(open: FreeTime) -> Draft {
   claim result.open == open and result.tally.showings.is_empty()
 
-  Draft { open, tally: Tally.new(), free: FreeTime.new(open) }
+  Draft { open, tally: Tally.new(), free: open }
 }
 
 // Adds a showing for the need, as soon from `target` on as there's room, or else as early as there

@@ -17,13 +17,13 @@ fn starts(draft: Draft) -> List<Int> {
 }
 
 test "a showing goes at its target, or else wherever there's room, until the stay is full" {
-  var draft = Draft.new(Span { start: 0, end: 1_000 })
+  var draft = Draft.new(FreeTime(0))
   for _ in 0..4 { draft.show(gloves(20), 140) }
   expect starts(draft) == [140, 100, 120]
 }
 
 test "nothing is shown outside the open time, or without a version in the crew's language" {
-  var draft = Draft.new(Span { start: 141, end: 1_000 })
+  var draft = Draft.new(FreeTime(141))
   draft.show(gloves(20), 0)
   draft.show(gloves(none), 0)
   draft.show(gloves(19), 0)

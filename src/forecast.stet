@@ -2,6 +2,7 @@
 // The rest is a forecast, which is planned afresh from the current data whenever it's wanted.
 import ./arranging { LastShown }
 import ./draft { has_no_room, never_overlap, serves, suits }
+import ./free_time { FreeTime }
 import ./needs { Need, Showing, times_shown }
 import ./notices
 import ./planner
@@ -58,7 +59,7 @@ spec fn is_provided_for(
   }
 }
 
-// The showings that are planned after those that were handed out, in order of time.
+// The showings that are planned around those that were handed out, in order of time.
 pub fn for_screen(state: State, screen: Str, now: Second) -> List<Showing> {
   claim are_playable(result, state, screen, now)
   claim every showing in result { is_needed(showing, state, screen, now) }
@@ -76,11 +77,7 @@ pub fn for_screen(state: State, screen: Str, now: Second) -> List<Showing> {
   earliest = ahead.map(stay => stay.span.start).min() else return []
   all = needs_of(state, ahead, now)
   handed_out = slots.handed_out(state, screen, Span { start: earliest, end: spans.last_second })
-  open = Span {
-    start: max(now + delivery_seconds, slots.busy_until(state, screen)),
-    end: spans.last_second,
-  }
-
+  open = slots.time_left(state, screen, now + delivery_seconds)
   planned = further_showings(all, handed_out, open, last_shown(state, all))
 
   // A need that `all` leaves out has no time left, so nothing would fit it.
@@ -109,12 +106,12 @@ fn needs_of(state: State, ahead: [Stay], now: Second) -> List<Need> {
 fn further_showings(
   all: [Need],
   handed_out: [Showing],
-  open: Span,
+  open: FreeTime,
   take shown: LastShown,
 ) -> List<Showing> {
   claim never_overlap(result)
   claim every showing in result {
-    open.contains(showing.span) and any need in all { serves(showing, need) }
+    open.is_free(showing.span) and any need in all { serves(showing, need) }
   }
 
   claim every need in all {

@@ -1,6 +1,6 @@
 // The time on one screen that no showing has taken. It's kept as gaps, since showings that are
 // packed together leave few of those to search.
-import ./spans { Span }
+import ./spans { last_second, Second, Span }
 
 pub type FreeTime { gaps: List<Span> }
   claim every j in 0..@gaps.size {
@@ -11,10 +11,35 @@ pub spec fn FreeTime.is_free(self, span: Span) -> Bool {
   any gap in @gaps { gap.start <= span.start and span.end <= gap.end }
 }
 
-pub fn FreeTime.new(all: Span) -> FreeTime {
-  claim every span: Span { result.is_free(span) == all.contains(span) }
+// All the time from `from` on, apart from the `busy` spans, which are in the order that they start.
+pub fn FreeTime.new(from: Second, busy: [Span] = []) -> FreeTime {
+  proved require every j in 0..busy.size {
+    every i in 0..j { busy[i].start <= busy[j].start }
+  }
 
-  FreeTime { gaps: [all] }
+  claim every span: Span { result.is_free(span) == avoids(span, from, busy) }
+
+  var gaps = List<Span>(), start = from
+  for index, taken in busy {
+    invariant every span: Span {
+      avoids(span, from, busy[..index])
+        == (start <= span.start or any gap in gaps { gap.contains(span) })
+    }
+
+    invariant every gap in gaps {
+      gap.end < start and every later in busy[index..] { gap.end <= later.start }
+    }
+
+    if spans.between(start, taken.start) is some(gap) { gaps.push(gap) }
+    start = max(start, taken.end)
+  }
+
+  if spans.between(start, last_second) is some(rest) { gaps.push(rest) }
+  FreeTime { gaps }
+}
+
+spec fn avoids(span: Span, from: Int, busy: [Span]) -> Bool {
+  from <= span.start and every taken in busy { not taken.overlaps(span) }
 }
 
 // Takes the earliest free span of this many seconds in `window`.

@@ -4,12 +4,19 @@ type Tick = Int where 0 <= it < world
 type Length = Int where 1 <= it <= 12
 data Request { start: Tick, window_length: Length, seconds: Length }
 
-test "it agrees with a list of busy seconds" (requests: List<Request>) {
-  var free = FreeTime.new(Span { start: 0, end: world }), is_busy = List.filled(world, false)
+test "it agrees with a list of busy seconds" (
+  from: Tick,
+  taken: List<(Tick, Length)>,
+  requests: List<Request>,
+) {
+  busy = taken.sorted().map(((start, length)) => Span { start, end: start + length })
+  var free = FreeTime.new(from, busy)
+  var is_busy =
+    List.filled_by(2 * world, at => at < from or busy.any(it => it.start <= at < it.end))
   for Request { start, window_length, seconds } in requests {
     end = start + window_length
     var expected: Span? = none
-    for first in start..=min(end, world) - seconds {
+    for first in start..=end - seconds {
       if is_busy[first..first + seconds].has(true) { continue }
       for second in first..first + seconds { is_busy[second] = true }
       expected = Span { start: first, end: first + seconds }

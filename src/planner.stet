@@ -2,8 +2,8 @@
 // are at the screen, this tries a few strategies and keeps the one that loses least.
 import ./arranging { arrange, is_sound, LastShown, Strategy, wastes_no_room }
 import ./draft { Draft }
+import ./free_time { FreeTime }
 import ./needs { Shortfall, Showing }
-import ./spans { Span }
 
 const first_choice = Strategy { order: :deadline, spreads_repeats: true }
 
@@ -13,7 +13,11 @@ const fallbacks = [
 ]
 
 // Returns showings for what's `owed`, in no particular order.
-pub fn plan(owed: [Shortfall], open: Span, take last_shown: LastShown = Map()) -> List<Showing> {
+pub fn plan(
+  owed: [Shortfall],
+  open: FreeTime,
+  take last_shown: LastShown = Map(),
+) -> List<Showing> {
   claim is_sound(result, owed, open)
   claim wastes_no_room(result, owed, open)
 
@@ -72,7 +76,7 @@ fn spell_end(by_start: [Shortfall], first: Size) -> Size {
   by_start.size
 }
 
-fn best_draft(owed: [Shortfall], open: Span, last_shown: LastShown) -> Draft {
+fn best_draft(owed: [Shortfall], open: FreeTime, last_shown: LastShown) -> Draft {
   claim is_sound(result.tally.showings, owed, open)
   claim wastes_no_room(result.tally.showings, owed, open)
 

@@ -1,6 +1,6 @@
-import ./samples { all_day, owed, timeline }
+import ./samples { empty_screen, owed, timeline }
 
-fn planned(wanted: [Shortfall]) -> Text { timeline(plan(wanted, all_day)) }
+fn planned(wanted: [Shortfall]) -> Text { timeline(plan(wanted, empty_screen)) }
 
 test "with nothing owed, nothing is shown" { expect planned([]) == "" }
 
@@ -39,7 +39,7 @@ test "a crew that's alone gets everything if the reading times add up to its sta
     all.size,
     at => owed("{at}", (0, total + spare), all[at].seconds, all[at].required),
   )
-  expect plan(wanted, all_day).size == all.sum(each_one => each_one.required)
+  expect plan(wanted, empty_screen).size == all.sum(each_one => each_one.required)
 }
 
 test "a critical notice wins the only room over an important one that's due sooner" {

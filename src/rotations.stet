@@ -45,6 +45,6 @@ fn preview(_: Office, request: Request, id: Code, wanted: Wanted) -> Preview {
       if showing.span.start < period.end { showings.push(preview_entry(showing, false)) }
     }
 
-    Preview { showings }
+    Preview { showings: showings.sorted_by(entry => entry.start) }
   })
 }

@@ -1,8 +1,9 @@
 // Short ways to write the planner's input and output in tests.
+import ./free_time { FreeTime }
 import ./needs { Need, ReadingSeconds, Shortfall, Showing, ShowingCount }
 import ./spans { Second, Span }
 
-pub const all_day = Span { start: 0, end: 86_400 }
+pub const empty_screen = FreeTime(0)
 
 // A need that has had no showings, of a crew that's known by its stay.
 pub fn owed(

@@ -1,4 +1,5 @@
 // Reads the showings that displays have been given.
+import ./free_time { FreeTime }
 import ./needs { counts_for, Need, Showing, times_shown }
 import ./spans { Second, Span }
 import ./state { Slot, State }
@@ -26,6 +27,14 @@ spec fn counts_at(state: State, screen: Str, start: Int, need: Need) -> Bool {
 // The stored showings that start in `period`.
 pub fn handed_out(state: State, screen: Str, period: Span) -> List<Showing> {
   claim lists(result, state, screen, period.start, period.end)
+  claim every start in period.start..period.end {
+    if state.slots.row((screen, start)) is some(slot) {
+      any showing in result {
+        showing.span.start == start and showing.span.end == start + slot.seconds
+      }
+    }
+  }
+
   claim every need: Need {
     if period.contains(need.stay) {
       times_shown(result, need) == times_handed_out(state, screen, need)
@@ -152,39 +161,14 @@ pub spec fn is_clear(state: State, screen: Str, span: Span) -> Bool {
   }
 }
 
-pub spec fn all_end_by(state: State, screen: Str, moment: Int) -> Bool {
-  every start: Int {
-    if state.slots.row((screen, start)) is some(slot) { start + slot.seconds <= moment }
-  }
-}
+const longest_showing = 600  // The claim below is false if a Slot can be longer.
 
-pub spec fn last_ends_by(state: State, screen: Str, moment: Int) -> Bool {
-  every start: Int {
-    if state.slots.row((screen, start)) is some(slot) and is_last(state, screen, start) {
-      start + slot.seconds <= moment
-    }
-  }
-}
-
-spec fn is_last(state: State, screen: Str, start: Int) -> Bool {
-  every later: Int {
-    if start < later { state.slots.row((screen, later)) is none }
-  }
-}
-
-// When the last showing that the screen was given ends, or 0 if it hasn't had one.
-pub fn busy_until(state: State, screen: Str) -> Second {
-  claim every moment: Second { last_ends_by(state, screen, moment) == (result <= moment) }
-  claim if are_apart(state) { all_end_by(state, screen, result) }
-
-  last = state.slots.all().under(screen).reversed().limit(1).to_list()
-  prove if last.is_empty() {
-    every start: Int { state.slots.row((screen, start)) is none }
+// The time from `from` on that no stored showing takes.
+pub fn time_left(state: State, screen: Str, from: Second) -> FreeTime {
+  claim every span: Span {
+    result.is_free(span) == (from <= span.start and is_clear(state, screen, span))
   }
 
-  ((at, start), slot) = last.first() else return 0
-  prove at == screen
-  prove identical(state.slots.row((screen, start)), some(slot))
-  prove is_last(state, screen, start)
-  start + slot.seconds
+  near = Span { start: from - longest_showing, end: spans.last_second }
+  FreeTime(from, handed_out(state, screen, near).map(showing => showing.span))
 }
