@@ -46,3 +46,12 @@ test "a critical notice wins the only room over an important one that's due soon
   rivals = [owed("masks", (0, 25), 20, required: 2), owed("fire", (0, 30), 20, required: 3)]
   expect planned(rivals) == "fire@0"
 }
+
+test "a repeat doesn't take the only room of a crew that would see nothing" {
+  wanted = [
+    owed("menu", (0, 20), 20),
+    owed("fire", (0, 60), 20, required: 3),
+    owed("masks", (0, 70), 20),
+  ]
+  expect planned(wanted) == "menu@0 fire@20 masks@40"
+}
