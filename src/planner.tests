@@ -55,3 +55,30 @@ test "a repeat doesn't take the only room of a crew that would see nothing" {
   ]
   expect planned(wanted) == "menu@0 fire@20 masks@40"
 }
+
+type Period = Int where 0 <= it <= 4
+
+// A stay in whole periods of 20 seconds, which is how long its notice takes to read.
+data Visit { first: Period, more: Period, required: needs.ShowingCount }
+
+// Whether each of the visits can have a period to itself, found by trying every way.
+fn all_fit(visits: [Visit], taken: [Int] = []) -> Bool {
+  [visit, ..] = visits else return true
+  for period in visit.first..=visit.first + visit.more {
+    if not taken.has(period) and all_fit(visits[1..], taken + [period]) { return true }
+  }
+
+  false
+}
+
+test "every crew sees its notice whenever there's room to show each once" (drawn: List<Visit>) {
+  var visits = List<Visit>(), wanted = List<Shortfall>()
+  for visit in drawn.first_items(8) {
+    if not all_fit(visits + [visit]) { continue }
+    stay = (20 * visit.first, 20 * (visit.first + visit.more + 1))
+    wanted.push(owed("{visits.size}", stay, 20, visit.required))
+    visits.push(visit)
+  }
+
+  expect Set.of(plan(wanted, empty_screen).map(showing => showing.notice)).size == wanted.size
+}
