@@ -4,9 +4,10 @@ import ./free_time { FreeTime }
 import ./needs { Need, Shortfall, Showing, ShowingCount, times_shown }
 import ./spans { Second }
 
-// `:deadline` serves the crew that leaves first, which fits the most in. `:importance` gives every
-// notice one showing before any is repeated, and the more important ones first.
-pub type Order = deadline | importance
+// `:deadline` serves the crew that leaves first, which fits the most in. The other two give every
+// notice one showing before any is repeated. In each round, `:importance` begins with the more
+// important notices, and `:rounds` with the crew that leaves first.
+pub type Order = deadline | importance | rounds
 
 // Repeats that are spread through a stay are likelier to be seen, but they break up the free time.
 pub data Strategy { order: Order, spreads_repeats: Bool }
@@ -116,6 +117,7 @@ fn rank(
   match order {
     :deadline => (need.window.end, -need.stay.start, round, -need.required, shown_at)
     :importance => (round, -need.required, shown_at, need.window.end, -need.stay.start)
+    :rounds => (round, need.window.end, -need.stay.start, -need.required, shown_at)
   }
 }
 

@@ -10,6 +10,7 @@ const first_choice = Strategy { order: :deadline, spreads_repeats: true }
 const fallbacks = [
   Strategy { order: :deadline, spreads_repeats: false },
   Strategy { order: :importance, spreads_repeats: false },
+  Strategy { order: :rounds, spreads_repeats: false },
 ]
 
 // Returns showings for what's `owed`, in no particular order.
