@@ -184,3 +184,19 @@ test "a fetch while the clock ran fast doesn't leave the screen dark" with scena
     expect play_until(display, "09:15:00") == "09:10:00 Spill, 09:10:20 Menu, 09:12:00 Spill"
   })
 }
+
+test "crews take turns on a full screen, though one always leaves a second sooner" with scenarios {
+  with_server(() => {
+    display = add_screen("gown")
+    for crew in ["day", "lab"] { add_crew(crew, "en") }
+    for minute in ["02", "05", "08"] {
+      _ = add_stay("day", "gown", "09:{minute}:00", "09:{minute}:30")
+      _ = add_stay("lab", "gown", "09:{minute}:00", "09:{minute}:31")
+    }
+
+    _ = (post_notice("Day", ["day"]), post_notice("Lab", ["lab"]))
+    expected = "09:02:00 Day, 09:05:00 Lab, 09:08:00 Day"
+    expect previewed("gown") == expected
+    expect play_until(display, "09:09:00") == expected
+  })
+}
