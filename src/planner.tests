@@ -82,3 +82,25 @@ test "every crew sees its notice whenever there's room to show each once" (drawn
 
   expect Set.of(plan(wanted, empty_screen).map(showing => showing.notice)).size == wanted.size
 }
+
+type Slack = Int where 0 <= it <= 4
+
+// Rivals have stays of about 30 seconds, and any two of their notices take more than 34 to read.
+data Rival { arrives: Slack, lingers: Slack, reads_slowly: Slack }
+
+test "crews whose notices matter equally all get a turn" (
+  drawn: List<Rival>,
+  required: needs.ShowingCount,
+) {
+  rivals = drawn.first_items(5)
+  var wanted = List<Shortfall>()
+  for spell in 1..=rivals.size {
+    for crew, rival in rivals {
+      stay = (100 * spell + rival.arrives, 100 * spell + 30 + rival.lingers)
+      short = owed("{crew}", stay, 20 + rival.reads_slowly, required)
+      wanted.push(Shortfall { ..short, need: needs.Need { ..short.need, crew: "{crew}" } })
+    }
+  }
+
+  expect Set.of(plan(wanted, empty_screen).map(showing => showing.notice)).size == rivals.size
+}
