@@ -18,7 +18,7 @@
 
 ## Other rules
 - A notice is required in every stay of its audience while it's on, at every screen. A screen with nothing required is idle.
-- When not everything fits, the service prefers plans in which every notice is seen once, the more important first, to those with repeats. Among equals, the one that the crew has gone longest without goes first.
+- When not everything fits, the service prefers plans in which every notice is seen once, the more important first, to those with repeats. Among equals, the one that its crew has gone longest without goes first, so crews take turns too.
 - Repeats are spread through a stay, unless packing them together fits more in.
 - Crews that share a language and a screen can share a showing.
 - Nothing new is planned in the next 3 seconds. A withdrawal or an acknowledgement doesn't recall the minute of showings that a display already has.

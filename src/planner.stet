@@ -81,29 +81,38 @@ fn best_draft(owed: [Shortfall], open: FreeTime, last_shown: LastShown) -> Draft
   claim is_sound(result.tally.showings, owed, open)
   claim wastes_no_room(result.tally.showings, owed, open)
 
-  var best = arrange(owed, open, first_choice, last_shown), least = loss(best, owed)
+  var best = arrange(owed, open, first_choice, last_shown), least = loss(best, owed, last_shown)
   for strategy in fallbacks {
     if least == Loss {} { break }
     other = arrange(owed, open, strategy, last_shown)
-    other_loss = loss(other, owed)
+    other_loss = loss(other, owed, last_shown)
     if other_loss < least { (best, least) = (other, other_loss) }
   }
 
   best
 }
 
-// The notices that a crew wouldn't see at all in its stay, and then all the missing showings.
 // Losses are compared in the order of these fields.
-data Loss { critical: Int = 0, important: Int = 0, routine: Int = 0, showings: Int = 0 }
+data Loss {
+  // The notices that a crew wouldn't see at all in its stay.
+  critical: Int = 0,
+  important: Int = 0,
+  routine: Int = 0,
+
+  neglect: Int = 0,   // the lower, the more recently their crews last saw those notices
+  showings: Int = 0,  // all that are missing
+}
+
 Loss is Ordered
 
-fn loss(draft: Draft, owed: [Shortfall]) -> Loss {
+fn loss(draft: Draft, owed: [Shortfall], last_shown: LastShown) -> Loss {
   var lost = Loss {}
   for Shortfall { need, missing } in owed {
     if need.reading_seconds is none { continue }  // No strategy could show it.
     still_missing = max(missing - draft.tally.count_for(need), 0)
     lost.showings += still_missing
     if still_missing < need.required { continue }
+    lost.neglect -= last_shown.get((need.notice, need.crew)) else 0
     match need.required {
       3 => lost.critical += 1
       2 => lost.important += 1
