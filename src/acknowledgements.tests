@@ -94,3 +94,23 @@ test "a newcomer still brings a notice back after the clock is set back" with sc
     expect previewed("gown") == "10:00:00 Spill"
   })
 }
+
+test "a display can't go on guessing at badges" with scenarios {
+  with_full_screen((display, spill) => {
+    notice = each("nothing", spill)
+
+    // A whole crew may turn up before its badges are on record.
+    for number in 0..500 {
+      expect swipe(display, notice, "guess-{number}").text_at("error") == "unknown_badge"
+    }
+
+    // Now a right guess gets the same answer as a wrong one.
+    for guess in ["nobody", "ann"] { expect swipe(display, spill, guess).status() == 429 }
+    expect swipe(add_screen("cafe"), spill, "bo").status() == 201
+
+    // Real badges use up nothing, so one guess's worth of time is enough for any number of them.
+    scenarios.wait(6s)
+    expect swipe(display, spill, "ann").status() == 201
+    for _ in 0..3 { expect swipe(display, spill, "bo").status() == 200 }
+  })
+}
