@@ -48,7 +48,7 @@ Every caller sends a bearer token. The admin may use all but a display's routes,
 | `GET /missed?since=` | office | Lists the notices that some crew has had no chance to read, by default of the last week |
 | `GET /notices/:id/reach`, `/notices/:id/acknowledgements` | office | Shows each crew's status, or who has acknowledged |
 | `POST /display/rotation` | display | Fetches the showings that start in the next minute |
-| `POST /display/acknowledgements` | display | Records a worker's badge for a notice |
+| `POST /display/acknowledgements` | display | Records a worker's badge for a notice. After 500 unknown badges, a key is allowed 10 more a minute, and any swipe gets 429 until the next is due |
 | `GET /healthz` | anyone | Says that the server is up |
 
 **A display** should fetch about every 20 seconds, and play each showing from its `start` to its `end`. A reply leaves out a showing that has begun, so finish the one that's playing. A later reply may add showings between those of an earlier one. The reply's `now` is the server's clock.
@@ -83,7 +83,7 @@ The numbers are those of the rules in NOTES.md. The proofs take the store's word
 - Which stays and notices a report looks at, its paging and its JSON; that a fetch sends the next minute of the plan; and that `/unplaced` and a preview agree on the plan.
 - The choice between `too_little_time` and `no_screen_time`, the statuses that say why a crew had no chance, which swipes are taken, and acknowledgements of a notice that has ended.
 - Which notice wins a full screen, and the spreading of repeats.
-- Which routes each role may call (7), and that no reply tells a supervisor or a display a worker's badge (8). A display can test a guess by swiping it.
+- Which routes each role may call (7), and that no reply tells a supervisor or a display a worker's badge (8). A display can test a guess by swiping it, up to the limit on unknown badges.
 - Crashes, failed writes and requests that race. Failed reads from the disk aren't tested.
 - Size: test/run.stet runs one screen at every quota.
 

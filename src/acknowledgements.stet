@@ -4,6 +4,7 @@ import error
 import json { Json }
 import time { Timestamp }
 import server/http { Request, Response }
+import server/rate
 import server/verbs { Verbs }
 import ./access { Display, Office }
 import ./names { Badge }
@@ -20,8 +21,20 @@ pub fn add_routes(edit router: http.Router<Text>) {
 data Swipe is Json { notice: Text, badge: Badge }
 data Receipt is Json { notice: Text, acknowledged_at: Timestamp }
 
+// The burst allows for the largest crew, with none of its badges on record yet.
+const unknown_badges = rate.Rate { name: "unknown badges", n: 10, per: 1m, burst: 500 }
+
+// Past the limit, a known badge is refused too, or the reply would still tell a right guess.
+fn limit_guesses(display: Display, badge: Str) {
+  is_known = database.state().workers.find(it => it.badge, badge) is not none
+  receipt = rate.try_charge(unknown_badges, display.by.id, 1)
+    else fail rate.over_limit_error(unknown_badges, display.by.id)
+  if is_known { rate.refund(unknown_badges, take receipt) } else { rate.commit(take receipt) }
+}
+
 // A second swipe changes nothing, and gets 200 in place of 201.
 fn acknowledge(display: Display, request: Request, swipe: Swipe) -> Response {
+  limit_guesses(display, swipe.badge)
   database.write(request, display.by, (state, tx) => {
     now = spans.second_of(tx.now)
     (worker_id, worker) = state.workers.find(it => it.badge, swipe.badge)

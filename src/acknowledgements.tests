@@ -114,3 +114,10 @@ test "a display can't go on guessing at badges" with scenarios {
     for _ in 0..3 { expect swipe(display, spill, "bo").status() == 200 }
   })
 }
+
+test "guesses that arrive together share one limit" with scenarios {
+  with_full_screen((display, spill) => {
+    statuses = tasks.map_index(520, number => swipe(display, spill, "guess-{number}").status())
+    expect statuses.count(it => it == 400) == 500 and statuses.count(it => it == 429) == 20
+  })
+}
