@@ -1,5 +1,6 @@
 // Runs the built server with one screen at every quota: 200 critical notices in 20 languages, for
-// 200 crews that have 300 overlapping stays a day. Tests of behavior are in src/.
+// 200 crews that have 300 overlapping stays a day. Then it adds 30 screens that are full all day.
+// Tests of behavior are in src/.
 import exec
 import json { Json }
 import settings
@@ -94,11 +95,34 @@ fn fill(api: web.Client) -> Text {
   id
 }
 
+// Each stay is just long enough for its crew's notices, which take a second each.
+fn add_full_screen(api: web.Client, screen: Str, from: Moment) {
+  put(api, "/screens/{screen}", `{"name":"Line","place":"bench"}`)
+  length = 1s * (3 * notice_count)
+  stays = List.filled_by(140, number => {
+    begins = from + length * number
+    Stay { crew: "crew-0", screen, start: Timestamp.of(begins), end: Timestamp.of(begins + length) }
+  })
+
+  _ = api.post("/stays", :json(json.object().put("stays", stays).finish()))
+}
+
 // Items this large end a page before its limit.
 fn count_missed(api: web.Client) -> Int {
   var count = 0, cursor = ""
   loop {
     page = api.get_json<Page>("/missed?limit=500&cursor={cursor}")
+    count += page.items.size
+    cursor = page.next else return count
+  }
+}
+
+// The stays that are short at one moment, on one screen or on all of them.
+fn count_unplaced(api: web.Client, at: Moment, screen: Str) -> Int {
+  var count = 0, cursor = ""
+  loop {
+    page =
+      api.get_json<Page>("/unplaced?since={at}&until={at + 1s}&screen={screen}&cursor={cursor}")
     count += page.items.size
     cursor = page.next else return count
   }
@@ -131,6 +155,14 @@ fn main() {
   )
   check(count_missed(api) == notice_count, "a missed notice is left out")
   _ = api.get("/notices/{notice}/reach")
+
+  // Together, these screens' plans would take more memory than a request may have.
+  soon = Clock.now().round_down(1m) + 10m
+  for number in 0..30 { add_full_screen(api, "line-{number}", soon) }
+  check(
+    count_unplaced(api, soon, "") == count_unplaced(api, soon, "hall"),
+    "the other screens change the report",
+  )
 
   check(exec.stop(server, :term, 10s) is :exited(0), "the server didn't stop cleanly")
 }
