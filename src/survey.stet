@@ -17,6 +17,7 @@ pub type Survey {
 }
   claim are_stored(@state, @on)
   claim every id: Text { is_listed(@on, id) == is_on_after(@state, id, @since) }
+  claim @forecasts.size <= 1  // so that a report's memory doesn't grow with the number of screens
   claim every screen, planned in @forecasts {
     are_playable(planned, @state, screen, @now)
       and every showing in planned { is_needed(showing, @state, screen, @now) }

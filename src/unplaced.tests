@@ -92,3 +92,34 @@ test "a day-long stay is reported in its last second, with a notice that ended l
     expect reported("since=2027-03-02T09:01:00Z").is_empty()
   })
 }
+
+type Minute = Int where 10 <= it <= 13
+type Few = Int where 1 <= it <= 3
+
+test "the pages have each short stay once, in the order that they start" (
+  drawn: List<(Few, Minute)>,
+  limit: Few,
+) with scenarios {
+  with_server(() => {
+    for screen in 1..=3 { _ = add_screen("{screen}") }
+    var expected = List<(Int, Text)>()
+    for crew, (screen, minute) in drawn.first_items(8) {
+      add_crew("{crew}", "en")
+      stay = add_stay("{crew}", "{screen}", "09:{minute}:00", "09:{minute}:30")
+      if crew == 2 { continue }  // It has no notice, and so is short of nothing.
+      _ = post_notice("Handbook", ["{crew}"], seconds: 31)
+      expected.push((minute, stay))
+    }
+
+    var listed = List<Text>(), cursor = "nonsense"
+    loop {
+      reply = admin().get("/unplaced?limit={limit}&cursor={cursor}")
+      page = json.decode<Page<StayReport>>(reply.body)
+      listed.append(page.items.map(item => item.stay))
+      cursor = page.next else break
+      expect page.items.size == limit and listed.size < expected.size
+    }
+
+    expect listed == expected.sorted().map(((_, stay)) => stay)
+  })
+}
