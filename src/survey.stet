@@ -1,5 +1,5 @@
-// Works out what stays are short of, for one report. It reads the notices once, and plans each
-// screen at most once.
+// Works out what stays are short of, for one report. It reads the notices once. A plan is large,
+// so it keeps only the latest, and should be asked about one screen's stays at a time.
 import ./forecast { are_playable, is_needed }
 import ./needs { Need, Shortfall, Showing, times_shown }
 import ./notices { are_stored, is_listed, is_on_after }
@@ -8,34 +8,37 @@ import ./slots { times_handed_out }
 import ./spans { Second }
 import ./state { Notice, State, Stay }
 
+data Plan { screen: Text, showings: List<Showing> }
+
 pub type Survey {
   pub readonly state: read State,
   pub readonly since: Second,  // It covers the stays that start from this time on.
   pub readonly now: Second,
   on: List<(Text, Notice)>,
-  forecasts: Map<Text, List<Showing>>,  // by screen
+  plan: Plan?,
 }
   claim are_stored(@state, @on)
   claim every id: Text { is_listed(@on, id) == is_on_after(@state, id, @since) }
-  claim @forecasts.size <= 1  // so that a report's memory doesn't grow with the number of screens
-  claim every screen, planned in @forecasts {
-    are_playable(planned, @state, screen, @now)
-      and every showing in planned { is_needed(showing, @state, screen, @now) }
+  claim if @plan is some(plan) {
+    are_playable(plan.showings, @state, plan.screen, @now)
+      and every showing in plan.showings { is_needed(showing, @state, plan.screen, @now) }
   }
 
 pub fn Survey.new(state: State, since: Second, now: Second) -> Survey {
   claim identical(result.state, state) and result.since == since and result.now == now
 
-  Survey { state, since, now, on: notices.on_after(state, since), forecasts: Map() }
+  Survey { state, since, now, on: notices.on_after(state, since), plan: none }
 }
 
 // How many showings in the rotation count for the need: those that were handed out, and those that
 // are planned for a stay that isn't over.
 pub spec fn Survey.times_placed(self, stay: Stay, need: Need) -> Int {
   handed_out = times_handed_out(@state, stay.screen, need)
-  if stay.span.end <= @now { return handed_out }
-  planned = @forecasts.get(stay.screen) else return handed_out
-  handed_out + times_shown(planned, need)
+  if @now < stay.span.end and @plan is some(plan) and plan.screen == stay.screen {
+    return handed_out + times_shown(plan.showings, need)
+  }
+
+  handed_out
 }
 
 pub fn Survey.shortfalls_in(edit self, stay: Stay) -> List<Shortfall> {
@@ -57,11 +60,12 @@ pub fn Survey.shortfalls_in(edit self, stay: Stay) -> List<Shortfall> {
 
   var showings = slots.handed_out(@state, stay.screen, stay.span)
   if @now < stay.span.end {
-    if not @forecasts.has(stay.screen) {
-      @forecasts[stay.screen] = forecast.for_screen(@state, stay.screen, @now)
+    if @plan?.screen != stay.screen {
+      @plan = Plan { screen: stay.screen, showings: forecast.for_screen(@state, stay.screen, @now) }
     }
 
-    showings.append(@forecasts[stay.screen].filter(showing => showing.span.overlaps(stay.span)))
+    plan = @plan else panic("the screen has been planned")
+    showings.append(plan.showings.filter(showing => showing.span.overlaps(stay.span)))
   }
 
   needs.shortfalls(requirements.needs_in(@state, stay, @on, @now), showings)

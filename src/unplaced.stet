@@ -15,6 +15,7 @@ import ./state { database, longest_stay, State, Stay }
 import ./survey { Survey }
 
 const max_days = 8
+const max_entries_in_page = 10_000
 
 pub fn add_routes(edit router: http.Router<Text>) { router.read("GET /unplaced", list) }
 
@@ -77,15 +78,51 @@ fn list(_: Office, request: Request, wanted: Wanted) -> Page<StayReport> {
 
     earliest = Second(max(period.start - longest_stay, 0))
     var survey = Survey.new(state, earliest, now)
-    near = state.stays.all_by(it => it.by_start).from(earliest).before(period.end)
-    page = near.page(wanted.cursor, wanted.limit, (id, stay) => {
-      if not stay.span.overlaps(period) { return none }
-      if wanted.screen is some(screen) and screen != stay.screen { return none }
-      report(edit survey, id, stay)
-    })
+    first = Position.of_cursor(wanted.cursor) else Position { start: earliest, stay: "" }
+    var page = Earliest { limit: wanted.limit }
+    for screen in state.screens.all().keys() {
+      if wanted.screen is some(only) and only != screen { continue }
+      at_screen = state.stays.all_by(it => it.by_screen)
+      for row in at_screen.from((screen, max(first.start, earliest))).before((screen, period.end)) {
+        (id, stay) = (row.key(), row.value())
+        position = Position { start: stay.span.start, stay: id }
+        if page.next is some(next) and next < position { break }
+        if position < first or not stay.span.overlaps(period) { continue }
+        if report(edit survey, id, stay) is some(found) { page.add(position, found) }
+      }
+    }
 
-    Page { items: page.items, next: page.next }
+    Page { items: page.reports.map(((_, found)) => found), next: page.next.map(it => it.cursor()) }
   })
+}
+
+// Where a stay comes in the report.
+data Position { start: Int, stay: Text }
+Position is Ordered
+
+fn Position.cursor(self) -> Text { "{@start}.{@stay}" }
+
+// As in the other lists, anything that isn't a cursor asks for the first page.
+fn Position.of_cursor(cursor: Str) -> Position? {
+  (start, stay) = cursor.cut('.')
+  Position { start: try start.to_int(), stay: try stay }
+}
+
+// One page of the earliest reports, gathered a screen at a time. `next` is the first that's left
+// out.
+type Earliest {
+  limit: PageSize,
+  reports: List<(Position, StayReport)> = [],
+  next: Position? = none,
+}
+
+fn Earliest.add(edit self, take position: Position, take found: StayReport) {
+  @reports.insert(@reports.partition_point(((other, _)) => other < position), (position, found))
+  while @reports.size > 1 and @is_too_large() { @next = @reports.pop()?.0 }
+}
+
+fn Earliest.is_too_large(self) -> Bool {
+  @reports.size > @limit or @reports.sum(((_, found)) => found.unplaced.size) > max_entries_in_page
 }
 
 // Returns none if the stay is short of nothing.

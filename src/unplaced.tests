@@ -123,3 +123,15 @@ test "the pages have each short stay once, in the order that they start" (
     expect listed == expected.sorted().map(((_, stay)) => stay)
   })
 }
+
+test "a page ends early at its limit on entries, but always has room for one stay" {
+  entry = Unplaced { notice: "", title: "", required: 1, missing: 1, reason: :no_screen_time }
+  (start, end) = (spans.timestamp(0), spans.timestamp(1))
+  (entries, kept) = each((5_000, 2), (5_001, 1), (10_001, 1))
+  unplaced = List.filled(entries, entry)
+  found = StayReport { stay: "", crew: "", screen: "", start, end, is_over: true, unplaced }
+
+  var page = Earliest { limit: 500 }
+  for second in [2, 0, 1] { page.add(Position { start: second, stay: "" }, found) }
+  expect page.reports.size == kept and page.next?.start == kept
+}
