@@ -187,7 +187,11 @@ fn read_showing(screen: Screen, node: json.Node) -> Showing {
 fn Floor.fetch(edit self, displays: [TestClient]) {
   for screen in Screen.all {
     reply = json.parse(displays[Int(screen)].post("/display/rotation", "").body)
-    for node in reply.at("showings").items() { @played.push_unique(read_showing(screen, node)) }
+    for node in reply.at("showings").items() {
+      showing = read_showing(screen, node)
+      expect node.at("text").text() == if showing.language == "th" { "x" } else { "Notice!" }
+      @played.push_unique(showing)
+    }
   }
 }
 
@@ -429,6 +433,10 @@ test "a translation may come just before or just after a stay's end" with scenar
     :stay(:night, :cafe, each(-20, -19, -13, -12), 10),
     :translate(1, thai: 5),
   ])
+}
+
+test "crews that share a screen are each sent the text in their own language" with scenarios {
+  run_morning([:stay(:night, :gown, 30, 40)])
 }
 
 test "the last worker who hasn't acknowledged may leave, and a stay may be removed" with scenarios {
