@@ -84,7 +84,7 @@ The numbers are those of the rules in NOTES.md. The proofs take the store's word
 - The choice between `too_little_time` and `no_screen_time`, the statuses that say why a crew had no chance, which swipes are taken, and acknowledgements of a notice that has ended.
 - Which notice wins a full screen, and the spreading of repeats.
 - Which routes each role may call (7), and that no reply tells a supervisor or a display a worker's badge (8). A display can test a guess by swiping it, up to the limit on unknown badges.
-- Crashes, failed writes and requests that race. Failed reads from the disk aren't tested.
+- Crashes, failed reads and writes, and requests that race.
 - Size: test/run.stet runs one screen at every quota.
 
 src/floor_model.tests runs generated mornings on the whole server. After each step, it compares the previews and all three reports with a model of what the displays were sent.

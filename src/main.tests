@@ -85,3 +85,46 @@ fn issue_and_swipe(badge: Str, display: TestClient, notice: Str) -> Reply {
   expect display.post("/display/acknowledgements", swiped).status() == 201
   issued
 }
+
+// The real routes, on a store that can't read any key on disk that contains UNREADABLE.
+fn serve_with_bad_disk() {
+  admin_tokens = config.token_from_env("ADMIN_TOKEN", "admin")
+  var opened = saved_state_disk.open_in(database, "data")
+  if Env.get("UNREADABLE") is some(text) { opened.fail_reads(text) }
+  with saved_state.Store = edit opened {
+    http.serve(
+      "127.0.0.1",
+      8090,
+      http.Config {},
+      request => access.sign_in(admin_tokens, request),
+      http.coded_errors,
+      add_routes,
+      store: database.upkeep(),
+    )
+  }
+}
+
+fn main_with_bad_disk() -> u8 {
+  serve_with_bad_disk() catch _ { return 1 }
+  0
+}
+
+// The library answers 503 for a route that reads, and 504 for one that writes.
+test "a row that can't be read is an error, and never a shorter rotation or report" with scenarios {
+  scenarios.run(main_with_bad_disk, settings: ["ADMIN_TOKEN={scenes.admin_token}"], () => {
+    display = add_screen("gown")
+    add_crew("day", "en", ["ann"])
+    stay = add_stay("day", "gown", "09:00:00", "09:02:00")
+    notice = post_notice("Spill", ["day"])
+    expect display.post("/display/rotation", "").int_at("showings.size") == 1
+
+    unreadable = each("gown", stay, notice)
+    scenarios.start(["UNREADABLE={unreadable}"])
+    expect display.post("/display/rotation", "").status() == 504
+    for path in ["/screens/gown/rotation", "/unplaced", "/missed", "/notices/{notice}/reach"] {
+      expect admin().get(path).status() == 503
+    }
+
+    expect swipe(display, notice, "ann").status() == if unreadable == notice { 504 } else { 201 }
+  })
+}

@@ -5,7 +5,7 @@ import server/scenarios { Reply, TestClient, as_user }
 import ./main
 
 // The access test tries tokens that are easy to guess.
-const admin_token = "7c41e09ab3d25f86c1e4907db5a83f62"
+pub const admin_token = "7c41e09ab3d25f86c1e4907db5a83f62"
 
 pub fn with_server(scene: fn()) {
   scenarios.run(main.main, settings: ["ADMIN_TOKEN={admin_token}"], scene)
