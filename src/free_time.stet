@@ -21,6 +21,7 @@ pub fn FreeTime.new(from: Second, busy: [Span] = []) -> FreeTime {
 
   var gaps = List<Span>(), start = from
   for index, taken in busy {
+    // So far, the free time is the gaps, and everything from `start` on.
     invariant every span: Span {
       avoids(span, from, busy[..index])
         == (start <= span.start or any gap in gaps { gap.contains(span) })
