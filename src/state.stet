@@ -39,7 +39,6 @@ pub const longest_stay = day
 pub data Stay { crew: Text, screen: Text, span: Span } where span.length() <= longest_stay
 
 pub data StayIndexes {
-  by_start: store.Index<Int>,
   by_screen: store.Index<(Text, Int)>,                 // screen and start
   by_crew: store.Index<(Text, Int)>,                   // crew and start
   by_crew_and_screen: store.Index<(Text, Text, Int)>,  // crew, screen and start
@@ -48,7 +47,6 @@ pub data StayIndexes {
 
 pub StayIndexes is store.Indexes<Text, Stay> {
   fn add_keys(edit self, _id: Text, stay: Stay) {
-    @by_start.add(stay.span.start)
     @by_screen.add((stay.screen, stay.span.start))
     @by_crew.add((stay.crew, stay.span.start))
     @by_crew_and_screen.add((stay.crew, stay.screen, stay.span.start))
