@@ -44,7 +44,7 @@ Every caller sends a bearer token. The admin may use all but a display's routes,
 | `POST /notices/:id/versions`, `POST /notices/:id/withdrawal` | supervisor | Adds a translation, or withdraws the notice |
 | `GET /screens`, `/crews`, `/notices`, `/notices/:id`, `/screens/:id/stays?since=` | office | Shows what's stored, and when each screen last fetched |
 | `GET /screens/:id/rotation?minutes=` | office | Previews a rotation, for an hour or up to a day |
-| `GET /unplaced?since=&until=&screen=` | office | Lists the stays that are short of a required showing, by default from a day ago to a day ahead |
+| `GET /unplaced?since=&until=&screen=` | office | Lists the stays that are short of a required showing, in the order that they start, by default from a day ago to a day ahead |
 | `GET /missed?since=` | office | Lists the notices that some crew has had no chance to read, by default of the last week |
 | `GET /notices/:id/reach`, `/notices/:id/acknowledgements` | office | Shows each crew's status, or who has acknowledged |
 | `POST /display/rotation` | display | Fetches the showings that start in the next minute |
@@ -53,7 +53,7 @@ Every caller sends a bearer token. The admin may use all but a display's routes,
 
 **A display** should fetch about every 20 seconds, and play each showing from its `start` to its `end`. A reply leaves out a showing that has begun, so finish the one that's playing. A later reply may add showings between those of an earlier one. The reply's `now` is the server's clock.
 
-**An unplaced showing's `reason`** is `no_translation`, `too_little_time` (the stay couldn't hold its showings even on an empty screen) or `no_screen_time` (other showings took the time, the display didn't fetch, or the stay, the notice or its translation was saved too late). Until the stay `is_over`, the report is a forecast that assumes the display keeps fetching.
+**An unplaced showing's `reason`** is `no_translation`, `too_little_time` (the part of the stay in which the notice is on couldn't hold its showings even on an empty screen) or `no_screen_time` (other showings took the time, the display didn't fetch, or the stay or the translation was saved too late). Until the stay `is_over`, the report is a forecast that assumes the display keeps fetching.
 
 **A crew's `status`** is `acknowledged` or `had_chance`, or else says why it has had no chance so far: `no_translation`, `stay_to_come`, `not_shown` or `no_stay`.
 
@@ -67,8 +67,8 @@ The numbers are those of the rules in NOTES.md. The proofs take the store's word
 
 **Proved of a screen's plan,** which fetches, previews and `/unplaced` all use (src/forecast.stet):
 - Its showings overlap neither each other nor any that was handed out (1).
-- Each lasts exactly the reading time that was posted for its language (2), and lies wholly within a recorded stay of a crew that needs it, while the notice is on.
-- Each stay that's found gets all that the stored notices require of it, unless there's no translation, or the finished plan has no gap that would fit in the time that's still open. That doesn't mean that no other order would have fitted more.
+- Each lasts exactly the reading time that was posted for its language (2), and lies wholly within a recorded stay of a crew that needs it, while the notice is on. None is of a withdrawn notice, even after the clock is set back.
+- Each stay that's found gets all that the stored notices require of it, unless there's no translation, or the screen has no idle time left that would fit, from 3 seconds ahead on. That doesn't mean that no other order would have fitted more.
 - The showings that a fetch proposes are of that kind. Saving a proposal stores those that are still in time, unchanged and with nothing else, unless another fetch came first.
 
 **Proved of the reports** (src/unplaced.stet, src/reach.stet):
@@ -80,11 +80,11 @@ The numbers are those of the rules in NOTES.md. The proofs take the store's word
 
 **Only tested:**
 - That no stay is missed by a plan or a report, and no chance by `/missed` or `/notices/:id/reach`. They're found by indexes on disk, which a proof can't follow.
-- Which stays and notices a report looks at, its paging and its JSON; that a fetch sends the next minute of the plan; and that `/unplaced` and a preview agree on the plan.
+- Which stays and notices a report looks at, its paging and its JSON; that a fetch sends the next minute of the plan, with the right texts; and that `/unplaced` and a preview agree on the plan.
 - The choice between `too_little_time` and `no_screen_time`, the statuses that say why a crew had no chance, which swipes are taken, and acknowledgements of a notice that has ended.
-- Which notice wins a full screen, and the spreading of repeats.
+- Which notice wins a full screen, that crews take turns on one, and the spreading of repeats. When all notices take equally long to read and stays come in whole multiples of that, every crew sees its notice if any plan allows it.
 - Which routes each role may call (7), and that no reply tells a supervisor or a display a worker's badge (8). A display can test a guess by swiping it, up to the limit on unknown badges.
 - Crashes, failed reads and writes, and requests that race.
-- Size: test/run.stet runs one screen at every quota.
+- Size: test/run.stet runs one screen at every quota, and `/unplaced` with 30 more that are full all day.
 
 src/floor_model.tests runs generated mornings on the whole server. After each step, it compares the previews and all three reports with a model of what the displays were sent.
