@@ -82,7 +82,7 @@ The numbers are those of the rules in NOTES.md. The proofs take the store's word
 - That no stay is missed by a plan or a report, and no chance by `/missed` or `/notices/:id/reach`. They're found by indexes on disk, which a proof can't follow.
 - Which stays and notices a report looks at, its paging and its JSON; that a fetch sends the next minute of the plan, with the right texts; and that `/unplaced` and a preview agree on the plan.
 - The choice between `too_little_time` and `no_screen_time`, the statuses that say why a crew had no chance, which swipes are taken, and acknowledgements of a notice that has ended.
-- Which notice wins a full screen, that crews take turns on one, and the spreading of repeats. When all notices take equally long to read and stays come in whole multiples of that, every crew sees its notice if any plan allows it.
+- Which notice wins a full screen, that crews take turns on one, that repeats give way to first showings, and the spreading of repeats.
 - Which routes each role may call (7), and that no reply tells a supervisor or a display a worker's badge (8). A display can test a guess by swiping it, up to the limit on unknown badges.
 - Crashes, failed reads and writes, and requests that race.
 - Size: test/run.stet runs one screen at every quota, and `/unplaced` with 30 more that are full all day.
