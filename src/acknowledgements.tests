@@ -121,3 +121,20 @@ test "guesses that arrive together share one limit" with scenarios {
     expect statuses.count(it => it == 400) == 500 and statuses.count(it => it == 429) == 20
   })
 }
+
+test "a notice's list of acknowledgements has only its own" with scenarios {
+  with_server(() => {
+    display = add_screen("gown")
+    add_crew("day", "en", ["ann", "bo"])
+    (gloves, canteen) =
+      (post_notice("Gloves", ["day"], "important"), post_notice("Canteen", ["day"]))
+    _ = (swipe(display, gloves, "ann"), swipe(display, canteen, "bo"))
+
+    query = each("", "limit=1")
+    for (notice, worker) in [(gloves, "ann"), (canteen, "bo")] {
+      reply = admin().get("/notices/{notice}/acknowledgements?{query}")
+      page = json.decode<Page<Entry>>(reply.body)
+      expect page.items.map(entry => entry.worker) == [worker] and page.next is none
+    }
+  })
+}
