@@ -113,3 +113,16 @@ test "a chance is found wherever a plain search finds one" (
   expect was_shown(state, "spill", "en", Stay { crew: "day", screen: "gown", span }, now)
     == expected
 }
+
+test "without `since`, the list of missed notices looks back a week" with scenarios {
+  with_server(() => {
+    _ = add_screen("gown")
+    add_crew("day", "en")
+    _ = add_stay("day", "gown", "10:00:00", "10:05:00")
+    _ = post_notice("Canteen", ["day"], seconds: 30, end: "18:00:00")
+    for (clock, notices) in [("17:00:00", 1), ("17:59:59", 1), ("18:00:00", 0), ("19:00:00", 0)] {
+      scenarios.move_clock(scenes.time_until(clock) + 7 * 24h)
+      expect missed().size == notices
+    }
+  })
+}

@@ -135,3 +135,16 @@ test "a page ends early at its limit on entries, but always has room for one sta
   for second in [2, 0, 1] { page.add(Position { start: second, stay: "" }, found) }
   expect page.reports.size == kept and page.next?.start == kept
 }
+
+test "without `since`, the report looks back a day" with scenarios {
+  with_server(() => {
+    _ = add_screen("gown")
+    add_crew("day", "en")
+    _ = add_stay("day", "gown", "10:00:00", "10:05:00")
+    _ = post_notice("Canteen", ["day"], seconds: 30)
+    for (clock, stays) in [("09:00:00", 1), ("10:04:59", 1), ("10:05:00", 0), ("11:00:00", 0)] {
+      scenarios.move_clock(scenes.time_until(clock) + 24h)
+      expect reported().size == stays
+    }
+  })
+}
