@@ -200,3 +200,31 @@ test "crews take turns on a full screen, though one always leaves a second soone
     expect play_until(display, "09:09:00") == expected
   })
 }
+
+test "a crew loses its turn only to a showing that counts for it" with scenarios {
+  with_server(() => {
+    display = add_screen("gown")
+    for (crew, language) in [("day", "en"), ("thai", "th"), ("late", "en")] {
+      add_crew(crew, language)
+    }
+
+    for crew in ["day", "thai"] { _ = add_stay(crew, "gown", "10:00:00", "10:00:30") }
+    _ = add_stay("late", "gown", "10:00:10", "10:00:30")
+    everyone: List<Text> = ["day", "thai", "late"]
+    gloves = post_notice("Gloves", everyone, "important", seconds: 30)
+    wait_until("09:59:30")
+    expect fetched(display) == "10:00:00 Gloves"
+
+    wait_until("10:30:00")
+    canteen = post_notice("Canteen", everyone, "important", seconds: 30)
+    thai = `{"language":"th","text":"x","reading_seconds":30}`
+    for id in [gloves, canteen] { _ = admin().post("/notices/{id}/versions", thai) }
+    for (crew, hour) in [("thai", 11), ("late", 12), ("day", 13)] {
+      _ = add_stay(crew, "gown", "{hour}:00:00", "{hour}:00:30")
+    }
+
+    expect previewed("gown") == "11:00:00 Gloves, 12:00:00 Gloves, 13:00:00 Canteen"
+    preview = admin().get("/screens/gown/rotation?minutes=1440")
+    expect [0, 1, 2].map(at => preview.text_at("showings.{at}.language")) == ["th", "en", "en"]
+  })
+}
