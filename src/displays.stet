@@ -5,16 +5,15 @@ import server/http { Request, Response }
 import server/rules
 import server/verbs { Verbs }
 import ./access { Display }
-import ./arranging { LastShown }
 import ./draft { never_overlap }
 import ./forecast
 import ./free_time { FreeTime }
 import ./needs { ReadingSeconds, Showing }
 import ./notices
+import ./sightings
 import ./slots { was_handed_out }
 import ./spans { Second, Span }
 import ./state { database, Slot, State }
-import ./stays
 
 // A fetch hands out the showings that start within this many seconds. It's short because they can't
 // be taken back, even by a withdrawal.
@@ -33,12 +32,7 @@ data ShowingView is Json {
 data Rotation is Json { screen: Text, now: Timestamp, showings: List<ShowingView> }
 
 // Showings that were planned at `made_at`, for the time that was then `free` on the screen.
-type Proposal {
-  made_at: Second,
-  free: FreeTime,
-  showings: List<Showing>,
-  seen_by: LastShown = Map(),
-}
+type Proposal { made_at: Second, free: FreeTime, showings: List<Showing> }
   claim never_overlap(@showings)
   claim every showing in @showings { @free.is_free(showing.span) }
 
@@ -52,6 +46,7 @@ fn fetch(display: Display, request: Request) -> Response {
   database.write(request, rules.caller(display.by).ignore_idempotency_key(), (state, tx) => {
     now = spans.second_of(tx.now)
     hand_out(edit state, display.screen, proposal, now)
+    sightings.note_showings(edit state, display.screen, proposal.showings)
     state.last_fetches.put(display.screen, now)
     http.json_of(200, rotation(state, display.screen, now))
   })
@@ -62,33 +57,12 @@ fn propose(state: State, screen: Str, now: Second) -> Proposal {
 
   planned = forecast.for_screen(state, screen, now)
   showings = planned.filter(showing => showing.span.start < now + hand_out_seconds)
-  Proposal {
-    made_at: now,
-    free: slots.time_left(state, screen, now),
-    showings,
-    seen_by: seen_by(state, screen, showings),
-  }
-}
-
-// The crews that will see these showings, which are in order of time.
-fn seen_by(state: State, screen: Str, showings: [Showing]) -> LastShown {
-  var seen: LastShown = Map()
-  (some(first), some(last)) = (showings.first(), showings.last()) else return seen
-  for stay in stays.at_screen(state, screen, Span { start: first.span.start, end: last.span.end }) {
-    language = state.language_of(stay.crew)
-    for showing in showings {
-      if showing.language == language and stay.span.contains(showing.span) {
-        seen[(showing.notice, stay.crew)] = stay.span.start
-      }
-    }
-  }
-
-  seen
+  Proposal { made_at: now, free: slots.time_left(state, screen, now), showings }
 }
 
 // Whatever this leaves out is still owed, so the next fetch plans it again.
 fn hand_out(edit state: State, screen: Str, proposal: Proposal, now: Second) {
-  claim identical(state, State { ..old state, slots: state.slots, last_shown: state.last_shown })
+  claim identical(state, State { ..old state, slots: state.slots })
   claim if slots.are_apart(old state) { slots.are_apart(state) }
   claim every key: (Text, Int) {
     (old state).slots.row(key) is none
@@ -121,8 +95,6 @@ fn hand_out(edit state: State, screen: Str, proposal: Proposal, now: Second) {
     seconds = ReadingSeconds(span.length())
     state.slots.insert((screen, span.start), Slot { notice, language, seconds })
   }
-
-  for key, stay_start in proposal.seen_by { state.last_shown.put(key, stay_start) }
 }
 
 // This leaves out a showing that has begun, since a display that joined it would cut it short.

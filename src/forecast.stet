@@ -7,6 +7,7 @@ import ./needs { Need, Showing, times_shown }
 import ./notices
 import ./planner
 import ./requirements { is_required }
+import ./sightings
 import ./slots { times_handed_out }
 import ./spans { day, Second, Span }
 import ./state { State, Stay }
@@ -127,7 +128,9 @@ fn last_shown(state: State, all: [Need]) -> LastShown {
   var found: LastShown = Map()
   for need in all {
     key = (need.notice, need.crew)
-    if not found.has(key) { found[key] = state.last_shown.get(key) else 0 }
+    if not found.has(key) {
+      found[key] = sightings.last_shown(state, need.notice, need.crew) else 0
+    }
   }
 
   found

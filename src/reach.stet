@@ -30,7 +30,7 @@ table Status     | is_reached: Bool {
 }
 
 // Whether a display was given a showing that counts for the crew in this stay, and that has ended.
-spec fn had_chance_in(state: State, notice: Str, language: Str, stay: Stay, now: Int) -> Bool {
+pub spec fn had_chance_in(state: State, notice: Str, language: Str, stay: Stay, now: Int) -> Bool {
   any showing: Showing {
     was_handed_out(state, stay.screen, showing)
       and counts_in(showing, notice, language, stay.span)
@@ -79,7 +79,7 @@ fn status_of(state: State, id: Str, notice: Notice, crew: Str, now: Second) -> S
 }
 
 // Whether a showing in this language has been played to its end, wholly within the stay.
-fn was_shown(state: State, notice: Str, language: Str, stay: Stay, now: Second) -> Bool {
+pub fn was_shown(state: State, notice: Str, language: Str, stay: Stay, now: Second) -> Bool {
   claim if result { had_chance_in(state, notice, language, stay, now) }
 
   // It misses no chance either, given that the index found the first showing, which is only tested.

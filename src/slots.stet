@@ -96,6 +96,11 @@ proof fn counts_agree(
   }
 }
 
+pub fn any_start_in(state: State, screen: Str, period: Span) -> Bool {
+  starting = state.slots.all().from((screen, period.start)).before((screen, period.end))
+  not starting.limit(1).keys().is_empty()
+}
+
 // The first stored showing of a notice in one language that starts at `from` or later.
 pub fn first_of(state: State, notice: Str, language: Str, screen: Str, from: Second) -> Showing? {
   claim if result is some(first) { is_one_of(first, state, notice, language, screen, from) }

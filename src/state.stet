@@ -100,6 +100,19 @@ pub SlotIndexes is store.Indexes<(Text, Int), Slot> {
   }
 }
 
+// A notice that a crew was shown in a stay (src/sightings.stet). The key says it all: the notice,
+// and the stay's crew, start and screen.
+pub data Sighting {}
+pub type SightingKey = (Text, Text, Int, Text)
+pub data SightingIndexes { by_stay: store.Index<(Text, Int, Text)> }
+
+pub SightingIndexes is store.Indexes<SightingKey, Sighting> {
+  fn add_keys(edit self, key: SightingKey, _sighting: Sighting) {
+    (_, crew, start, screen) = key
+    @by_stay.add((crew, start, screen))
+  }
+}
+
 pub data Acknowledgement { screen: Text, at: Second }
 
 pub type State {
@@ -120,12 +133,10 @@ pub type State {
   // By notice and crew, the periods in which all of the crew's workers had acknowledged.
   pub settled: store.Table<(Text, Text), List<Span>, store.OnDisk> = store.Table(),
 
-  // By notice and crew, the start of the last stay in which the crew was shown the notice. This
-  // only breaks the planner's ties, and no report relies on it.
-  pub last_shown: store.Table<(Text, Text), Second, store.OnDisk> = store.Table(),
+  pub sightings: store.Table<SightingKey, Sighting, store.OnDisk, SightingIndexes> = store.Table(),
 }
 
-pub State is store.Tables
+pub State is store.Tables { removed = ["last_shown"] }
 
 pub fn State.language_of(self, crew: Str) -> Text {
   @crews.get(crew)?.language else panic("a crew is never removed")

@@ -8,6 +8,7 @@ import ./access { Office, Planner }
 import ./crews
 import ./names { Code }
 import ./paging { Page, PageSize }
+import ./sightings
 import ./spans { day, Span }
 import ./state { database, longest_stay, State, Stay }
 
@@ -70,6 +71,7 @@ fn record(planner: Planner, request: Request, new: NewStays) -> Response {
       stay = checked(state, sent) catch e { fail error.with_field(e, "stays[{index}]") }
       id = tx.new_id()
       state.stays.insert(id, stay)
+      sightings.note_stay(edit state, stay)
       stays.push(view(id, stay))
     }
 
@@ -108,8 +110,9 @@ fn is_already_there(state: State, stay: Stay) -> Bool {
 
 fn remove(planner: Planner, request: Request, id: Str) -> Response {
   database.write(request, planner.by, (state, _) => {
-    _ = error.found(state.stays.get(id))
+    stay = error.found(state.stays.get(id))
     state.stays.remove(id)
+    sightings.forget_stay(edit state, stay)
     http.empty(204)
   })
 }
