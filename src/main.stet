@@ -17,6 +17,7 @@ import ./notices
 import ./reach
 import ./rotations
 import ./screens
+import ./sightings
 import ./state { database }
 import ./stays
 import ./unplaced
@@ -45,6 +46,7 @@ fn main() {
   // Check the settings first, since opening the data may upgrade it, and that can't be undone.
   http_config.validate(host)
   with saved_state.Store = saved_state_disk.open(database) {
+    database.upkeep().run(() => sightings.fill_in())
     cores.each(config.core_count(port), _ => {
       http.serve(
         host,

@@ -1,11 +1,12 @@
 // A sighting says that a display has been given a showing of a notice that counts for a crew in one
 // of its stays. Sightings follow from the stays and the showings, and are stored so that planning
 // needn't search a crew's whole history. No report relies on them.
+import server/rules
 import ./needs { Showing }
 import ./reach { had_chance_in }
 import ./slots
 import ./spans { last_second, Second, Span }
-import ./state { Sighting, SightingKey, State, Stay }
+import ./state { database, Sighting, SightingKey, State, Stay }
 import ./stays
 
 // The start of the crew's last stay with a sighting of the notice, or none if the notice is new to
@@ -44,6 +45,23 @@ pub fn forget_stay(edit state: State, stay: Stay) {
   in_stay = (stay.crew, stay.span.start, stay.screen)
   for key in state.sightings.all_with_key(it => it.by_stay, in_stay).keys() {
     state.sightings.remove(key)
+  }
+}
+
+// With 200 notices in each stay, that's 10,000 rows.
+const stays_per_change = 50
+
+// Works out the sightings for data that was saved before they were kept. Call this before serving.
+// If it's cut short, the next start does it again.
+pub fn fill_in() {
+  var done = ""
+  while not database.state().has_all_sightings {
+    done = database.change(rules.no_caller(), (state, _) => {
+      batch = state.stays.all().after(done).limit(stays_per_change).to_list()
+      for (_, stay) in batch { note_stay(edit state, stay) }
+      state.has_all_sightings = batch.is_empty()
+      batch.last()?.0 else done
+    })
   }
 }
 

@@ -134,6 +134,7 @@ pub type State {
   pub settled: store.Table<(Text, Text), List<Span>, store.OnDisk> = store.Table(),
 
   pub sightings: store.Table<SightingKey, Sighting, store.OnDisk, SightingIndexes> = store.Table(),
+  pub has_all_sightings: Bool = false,  // This is false in data that's older than that table.
 }
 
 pub State is store.Tables { removed = ["last_shown"] }
