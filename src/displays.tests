@@ -216,7 +216,7 @@ test "a crew loses its turn only to a showing that counts for it" with scenarios
     expect fetched(display) == "10:00:00 Gloves"
 
     wait_until("10:30:00")
-    canteen = post_notice("Canteen", everyone, "important", seconds: 30)
+    canteen = post_notice("Canteen", everyone, each("routine", "important"), seconds: 30)
     thai = `{"language":"th","text":"x","reading_seconds":30}`
     for id in [gloves, canteen] { _ = admin().post("/notices/{id}/versions", thai) }
     for (crew, hour) in [("thai", 11), ("late", 12), ("day", 13)] {

@@ -1,0 +1,118 @@
+// Which notices a crew is shown when its stays are too short for all of them.
+import server/scenarios { TestClient }
+import ./scenes {
+  add_crew, add_screen, add_stay, admin, fetched, play_until, post_notice, previewed, wait_until,
+  with_server,
+}
+
+fn with_gloves_and_canteen(scene: fn(TestClient)) {
+  with_server(() => {
+    display = add_screen("gown")
+    add_crew("day", "en")
+    _ = post_notice("Gloves", ["day"], "important", seconds: 30)
+    _ = post_notice("Canteen", ["day"], seconds: 30)
+    scene(display)
+  })
+}
+
+// At 10:00, 11:00 and 12:00. `end` is their minutes and seconds.
+fn add_three_stays(end: Str) {
+  for hour in 10..=12 { _ = add_stay("day", "gown", "{hour}:00:00", "{hour}:{end}") }
+}
+
+// For each stay, such as "1 Gloves, 1 Canteen".
+fn missing() -> List<Text> {
+  report = admin().get("/unplaced")
+  List.filled_by(report.int_at("items.size"), stay => {
+    entries = List.filled_by(report.int_at("items.{stay}.unplaced.size"), at => {
+      entry = "items.{stay}.unplaced.{at}"
+      "{report.int_at("{entry}.missing")} {report.text_at("{entry}.title")}"
+    })
+
+    entries.join(", ")
+  })
+}
+
+test "a new routine notice goes before an important one that the crew has had" with scenarios {
+  with_gloves_and_canteen(display => {
+    add_three_stays("00:30")
+    expected = "10:00:00 Gloves, 11:00:00 Canteen, 12:00:00 Gloves"
+    short: List<Text> = ["1 Gloves, 1 Canteen", "2 Gloves", "1 Gloves, 1 Canteen"]
+    expect previewed("gown") == expected and missing() == short
+    expect play_until(display, "12:01:00") == expected and missing() == short
+    expect admin().get("/missed").int_at("items.size") == 0
+  })
+}
+
+test "a critical notice goes first, new or not" with scenarios {
+  with_gloves_and_canteen(display => {
+    add_three_stays("00:30")
+    _ = post_notice("Spill", ["day"], "critical", seconds: 30)
+    expected = "10:00:00 Spill, 11:00:00 Spill, 12:00:00 Spill"
+    expect previewed("gown") == expected and play_until(display, "12:01:00") == expected
+
+    missed = admin().get("/missed")
+    expect missed.int_at("items.size") == 2
+    for at, title in ["Gloves", "Canteen"] {
+      expect missed.text_at("items.{at}.title") == title
+      expect missed.text_at("items.{at}.crews.0.status") == "not_shown"
+    }
+  })
+}
+
+test "new notices get the time that a critical one leaves" with scenarios {
+  with_gloves_and_canteen(display => {
+    add_three_stays("01:00")
+    _ = post_notice("Spill", ["day"], "critical", seconds: 30)
+    expected = "10:00:00 Spill, 10:00:30 Gloves, 11:00:00 Spill, 11:00:30 Canteen, "
+      + "12:00:00 Spill, 12:00:30 Gloves"
+    expect previewed("gown") == expected and play_until(display, "12:01:00") == expected
+  })
+}
+
+test "another screen's showing counts once it's fetched, and while its stay is on record"
+    with scenarios {
+  with_gloves_and_canteen(_ => {
+    bench = add_screen("bench")
+    at_bench = add_stay("day", "bench", "09:30:00", "09:30:30")
+    _ = add_stay("day", "gown", "10:00:00", "10:00:30")
+    expect previewed("bench") == "09:30:00 Gloves" and previewed("gown") == "10:00:00 Gloves"
+
+    wait_until("09:29:30")
+    expect fetched(bench) == "09:30:00 Gloves"
+    wait_until("09:40:00")
+    expect previewed("gown") == "10:00:00 Canteen"
+
+    _ = admin().delete("/stays/{at_bench}")
+    expect previewed("gown") == "10:00:00 Gloves"
+  })
+}
+
+test "a forecast counts a crew's earlier stays, though another crew is there all along"
+    with scenarios {
+  with_gloves_and_canteen(display => {
+    add_three_stays("00:30")
+    add_crew("lab", "en")
+    _ = add_stay("lab", "gown", "10:00:00", "13:00:00")
+    _ = post_notice("Masks", ["lab"])
+    expected = "10:00:00 Gloves, 10:00:30 Masks, 11:00:00 Canteen, 12:00:00 Gloves"
+    expect previewed("gown") == expected and play_until(display, "12:01:00") == expected
+  })
+}
+
+test "routine notices are seen, though important ones could fill all of 20 stays" with scenarios {
+  with_server(() => {
+    _ = add_screen("gown")
+    add_crew("day", "en")
+    for number in 0..20 {
+      clock = "{10 + number / 6}:{number % 6}"
+      _ = add_stay("day", "gown", "{clock}0:00", "{clock}4:00")
+    }
+
+    for _ in 0..8 { _ = post_notice("Gloves", ["day"], "important", seconds: 30) }
+    for title in ["A", "B", "C"] { _ = post_notice(title, ["day"], seconds: 30) }
+
+    shown = previewed("gown")
+    expect shown.contains("10:10:00 A, 10:10:30 B, 10:11:00 C") and shown.count("Gloves") == 157
+  })
+}
