@@ -271,6 +271,36 @@ fn Floor.has_room(
   free_from + seconds <= window.1
 }
 
+// Whether the notice is new to the stay's crew, counting what's planned for earlier stays there.
+fn Floor.is_new(self, stay: Stay, notice: Notice, planned: [Showing]) -> Bool {
+  not @stays.filter(it => it.crew == stay.crew).any(other => {
+    is_earlier = other.screen == stay.screen and other.start < stay.start
+    @played.any(it => it.counts_for(other, notice))
+      or (is_earlier and planned.any(it => it.counts_for(other, notice)))
+  })
+}
+
+// A stay goes without a new or critical notice only if others like it take the time.
+fn Floor.check_first_chances(self, planned: [Showing]) {
+  var firsts = List<Showing>(), unseen = List<(Stay, Notice)>()
+  for stay in @stays {
+    for notice in @notices.filter(it => @is_required(stay, it)) {
+      if @played.any(it => it.counts_for(stay, notice)) { continue }
+      if notice.required < 3 and not @is_new(stay, notice, planned) { continue }
+      match planned.first_where(it => it.counts_for(stay, notice)) {
+        some(first) => firsts.push(first)
+        none => unseen.push((stay, notice))
+      }
+    }
+  }
+
+  for (stay, notice) in unseen {
+    version = notice.versions.get(stay.crew.language) else continue
+    window = notice.window(stay) else panic("the notice is required")
+    expect not @has_room(stay.screen, window, version.seconds, firsts)
+  }
+}
+
 fn Floor.reason(self, stay: Stay, notice: Notice, planned: [Showing]) -> Str {
   (start, end) = notice.window(stay) else panic("the notice is required")
   version = notice.versions.get(stay.crew.language) else return "no_translation"
@@ -382,6 +412,7 @@ fn Floor.check_missed(self) {
 fn Floor.check(self) {
   planned = @forecast()
   @check_showings(planned)
+  @check_first_chances(planned)
   @check_unplaced(planned)
   @check_missed()
   for notice in @notices { @check_reach(notice) }
@@ -478,5 +509,14 @@ test "a notice can't be translated or withdrawn in the second that it ends" with
     :join(:bo, :night),
     :stay(:night, :cafe, -20, 20),
     each(Action.translate(1, thai: 5), :withdraw(1)),
+  ])
+}
+
+test "two short stays are enough for a crew to see both of its notices" with scenarios {
+  run_morning([
+    :notice(Posting { audience: (:lab, :lab), importance: :important, english: 10 }),
+    :notice(Posting { audience: (:lab, :lab), english: 10 }),
+    :stay(:lab, :cafe, 20, 5),
+    :stay(:lab, :cafe, 40, 4),
   ])
 }

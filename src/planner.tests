@@ -1,4 +1,6 @@
+import ./needs { Need }
 import ./samples { empty_screen, owed, timeline }
+import ./spans { Span }
 
 fn planned(wanted: [Shortfall]) -> Text { timeline(plan(wanted, empty_screen)) }
 
@@ -103,4 +105,84 @@ test "crews whose notices matter equally all get a turn" (
   }
 
   expect Set.of(plan(wanted, empty_screen).map(showing => showing.notice)).size == rivals.size
+}
+
+type Tens = Int where 1 <= it <= 9
+type Crew = day | lab
+
+// Its times are in tens of seconds. Without a start or an end, it's on all along.
+data Posted {
+  reading: Seconds,
+  required: needs.ShowingCount,
+  start: Tens?,
+  lasts: Tens?,
+  audience: (Crew, Crew),
+  had_by: (Crew?, Crew?),
+}
+
+// A stay that begins `gap` tens of seconds after the crew's last.
+data Call { crew: Crew, gap: Slack, tens: Tens }
+
+data Floor { owed: List<Shortfall> = [], had: LastShown = Map() }
+
+fn floor_of(notices: [Posted], calls: [Call]) -> Floor {
+  var floor = Floor {}, left_at = [100, 100]
+  for Call { crew, gap, tens } in calls {
+    arrives = left_at[Int(crew)] + 10 * gap
+    left_at[Int(crew)] = arrives + 10 * tens
+    for id, posted in notices {
+      start = 100 + 10 * (posted.start else 0)
+      runs = Span { start, end: start + 10 * (posted.lasts else 1_000) }
+      short = owed("{id}", (arrives, left_at[Int(crew)]), posted.reading, posted.required)
+      window = short.need.stay.shared_with(runs) else continue
+      if crew != posted.audience.0 and crew != posted.audience.1 { continue }
+      floor.owed.push(Shortfall { ..short, need: Need { ..short.need, crew: crew.name, window } })
+      if posted.had_by.0 == crew or posted.had_by.1 == crew { floor.had[("{id}", crew.name)] = 1 }
+    }
+  }
+
+  floor
+}
+
+fn first_for(need: Need, showings: [Showing]) -> Span? {
+  counting = showings.filter(it => it.notice == need.notice and need.stay.contains(it.span))
+  counting.map(it => it.span).min_by(span => span.start)
+}
+
+// The needs whose notice is critical, or is still new to the crew when that stay begins.
+fn Floor.pressing(self, showings: [Showing]) -> List<Need> {
+  all = @owed.map(short => short.need)
+  all.filter(need => {
+    has_had = @had.has((need.notice, need.crew)) or all.any(other => {
+      (other.notice, other.crew) == (need.notice, need.crew)
+        and other.stay.start < need.stay.start
+        and first_for(other, showings) is not none
+    })
+
+    need.required == 3 or not has_had
+  })
+}
+
+// The first place for the need from `from` on that's clear of `taken`, found by trying each second.
+fn place_for(need: Need, taken: [Span], from: Int = 0) -> Span? {
+  seconds = try need.reading_seconds
+  for start in max(from, need.window.start)..=need.window.end - seconds {
+    span = Span { start, end: start + seconds }
+    if not taken.any(other => other.overlaps(span)) { return span }
+  }
+
+  none
+}
+
+test "time that could show a new or critical notice never goes to a repeat, or to one that was had" (
+  notices: List<Posted>,
+  calls: List<Call>,
+) {
+  floor = floor_of(notices.first_items(8), calls.first_items(5))
+  showings = plan(floor.owed, empty_screen, floor.had)
+  pressing = floor.pressing(showings)
+  taken = pressing.filter_map(need => first_for(need, showings))
+  for need in pressing {
+    expect first_for(need, showings) is not none or place_for(need, taken) is none
+  }
 }
