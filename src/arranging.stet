@@ -2,18 +2,16 @@
 import ./draft { Draft, has_no_room, never_overlap, serves }
 import ./free_time { FreeTime }
 import ./needs { Need, Shortfall, Showing, ShowingCount, times_shown }
+import ./precedence { Series }
 import ./spans { Second }
 
 // `:deadline` serves the crew that leaves first, which fits the most in. The other two give every
-// notice one showing before any is repeated. In each round, `:importance` begins with the more
-// important notices, and `:rounds` with the crew that leaves first.
+// notice one showing before any is repeated. In each round, `:importance` begins with the
+// notices that matter more, and `:rounds` with the crew that leaves first.
 pub type Order = deadline | importance | rounds
 
 // Repeats that are spread through a stay are likelier to be seen, but they break up the free time.
 pub data Strategy { order: Order, spreads_repeats: Bool }
-
-// By notice and crew, the start of the last stay in which the crew was shown the notice.
-pub type LastShown = Map<(Text, Text), Second>
 
 // What every plan has to meet, for what's `owed` and the time that's `open`.
 pub spec fn is_sound(showings: [Showing], owed: [Shortfall], open: FreeTime) -> Bool {
@@ -34,18 +32,24 @@ pub spec fn is_met_or_full(showings: [Showing], open: FreeTime, need: Need, want
 // The `number`th of the showings that `owed[index]` is missing.
 data Turn { index: Size, number: ShowingCount }
 
+// A showing for `owed[index]` that's placed before any other.
+pub data Kept { index: Size, start: Second }
+
 pub fn arrange(
   owed: [Shortfall],
   open: FreeTime,
   strategy: Strategy,
-  last_shown: LastShown,
+  all: [Series],
+  kept: [Kept] = [],
 ) -> Draft {
   claim is_sound(result.tally.showings, owed, open)
   claim wastes_no_room(result.tally.showings, owed, open)
 
-  turns = turns_for(owed)
-    .sorted_by(turn => rank(owed[turn.index], turn.number, strategy.order, last_shown))
   var draft = Draft.new(open)
+  for Kept { index, start } in kept { top_up(edit draft, owed[index].need, 1, start) }
+  if strategy.order is not :deadline { show_each_once(edit draft, owed, strategy.order, all) }
+
+  turns = in_order(turns_for(owed, draft), owed, strategy.order, all)
   for at, turn in turns {
     invariant every done in turns[..at] {
       is_met_or_full(draft.tally.showings, open, owed[done.index].need, done.number)
@@ -62,6 +66,46 @@ pub fn arrange(
   }
 
   draft
+}
+
+// The need at `position` in a series, waiting for its first showing.
+data Waiting { rank: Rank, series: Size, position: Size, shown_at: Second? }
+
+fn goes_first(one: Waiting, other: Waiting) -> Bool {
+  (one.rank, one.series) < (other.rank, other.series)
+}
+
+// The first round. A showing changes the rank of the crew's next need of that notice, so each
+// series has just one need in the queue at a time.
+fn show_each_once(edit draft: Draft, owed: [Shortfall], order: Order, all: [Series]) {
+  claim draft.open == old draft.open
+  claim every showing in draft.tally.showings {
+    (old draft.tally.showings).has(showing) or any short in owed { serves(showing, short.need) }
+  }
+
+  var queue = Heap<Waiting>()
+  for series, Series { shown_at, indexes } in all {
+    first = rank(owed[indexes[0]].need, 0, shown_at, order)
+    queue.push(Waiting { rank: first, series, position: 0, shown_at }, goes_first)
+  }
+
+  while queue.pop(goes_first) is some(Waiting { series, position, shown_at, .. }) {
+    indexes = all[series].indexes
+    need = owed[indexes[position]].need
+    top_up(edit draft, need, 1, 0)
+
+    next = owed[indexes.get(position + 1) else continue].need
+    is_shown = draft.tally.count_for(need) > 0
+    since = if is_shown { some(precedence.after_showing(need, shown_at)) } else { shown_at }
+    waiting = Waiting {
+      rank: rank(next, 0, since, order),
+      series,
+      position: position + 1,
+      shown_at: since,
+    }
+
+    queue.push(waiting, goes_first)
+  }
 }
 
 // Adds showings until the need has `wanted` of them, or there's no room. One that was placed for
@@ -86,16 +130,33 @@ fn top_up(edit draft: Draft, need: Need, wanted: Int, from: Second) {
   }
 }
 
-fn turns_for(owed: [Shortfall]) -> List<Turn> {
+// On a full screen, leaving out the needs that have no room saves most of the sorting.
+fn turns_for(owed: [Shortfall], draft: Draft) -> List<Turn> {
   claim every turn in result { turn.index < owed.size }
-  claim every index, short in owed { result.has(Turn { index, number: short.missing }) }
+  claim every index, short in owed {
+    result.has(Turn { index, number: short.missing })
+      or has_no_room(draft.tally.showings, draft.open, short.need)
+  }
 
   var turns = List<Turn>()
   for index, short in owed {
+    if not draft.has_room_for(short.need) { continue }
     for number in 1..=short.missing { turns.push(Turn { index, number }) }
   }
 
   turns
+}
+
+fn in_order(turns: [Turn], owed: [Shortfall], order: Order, all: [Series]) -> List<Turn> {
+  var shown_at = List<Second?>.filled(owed.size, none)
+  for series in all {
+    for index in series.indexes { shown_at[index] = series.shown_at }
+  }
+
+  turns.sorted_by(turn => {
+    round = round_of(owed[turn.index], turn.number)
+    rank(owed[turn.index].need, round, if round == 0 { shown_at[turn.index] } else { none }, order)
+  })
 }
 
 // How many showings in the stay come before this one, counting those that were handed out earlier.
@@ -103,21 +164,18 @@ fn round_of(short: Shortfall, number: ShowingCount) -> Int {
   short.need.required - short.missing + number - 1
 }
 
-// A lower rank goes first. A more important notice is one that requires more showings. Among
-// equals, the one that the crew has gone longest without goes first, so that they take turns on a
-// full screen.
-fn rank(
-  short: Shortfall,
-  number: ShowingCount,
-  order: Order,
-  last_shown: LastShown,
-) -> (Int, Int, Int, Int, Int) {
-  (round, need) = (round_of(short, number), short.need)
-  shown_at = if round == 0 { last_shown.get((need.notice, need.crew)) else 0 } else { 0 }
+type Rank = (Int, Int, Int, Int, Int)
+
+// A lower rank goes first. Among equals, the one that the crew has gone longest without goes first,
+// so that they take turns on a full screen. `:deadline` is for when everything fits, so it doesn't
+// ask which notices are new.
+fn rank(need: Need, round: Int, shown_at: Second?, order: Order) -> Rank {
+  place = if round == 0 { Int(precedence.of(need, shown_at)) } else { -need.required }
+  waited = shown_at else 0
   match order {
-    :deadline => (need.window.end, -need.stay.start, round, -need.required, shown_at)
-    :importance => (round, -need.required, shown_at, need.window.end, -need.stay.start)
-    :rounds => (round, need.window.end, -need.stay.start, -need.required, shown_at)
+    :deadline => (need.window.end, -need.stay.start, round, -need.required, waited)
+    :importance => (round, place, waited, need.window.end, -need.stay.start)
+    :rounds => (round, need.window.end, -need.stay.start, place, waited)
   }
 }
 

@@ -1,7 +1,10 @@
 import ./samples { empty_screen, owed, timeline }
 
 fn arranged(wanted: [Shortfall], order: Order = :deadline, spreads_repeats: Bool = true) -> Text {
-  timeline(arrange(wanted, empty_screen, Strategy { order, spreads_repeats }, Map()).tally.showings)
+  series = precedence.series_in(wanted, Map())
+  timeline(
+    arrange(wanted, empty_screen, Strategy { order, spreads_repeats }, series).tally.showings
+  )
 }
 
 test "repeats are spread through the stay, or else follow the first round" {

@@ -51,6 +51,12 @@ pub fn Draft.new(open: FreeTime) -> Draft {
   Draft { open, tally: Tally.new(), free: open }
 }
 
+pub fn Draft.has_room_for(self, need: Need) -> Bool {
+  claim result or has_no_room(@tally.showings, @open, need)
+
+  need.reading_seconds is some(seconds) and @free.find_gap(need.window, seconds) is not none
+}
+
 // Adds a showing for the need, as soon from `target` on as there's room, or else as early as there
 // is.
 pub fn Draft.show(edit self, need: Need, target: Second) {

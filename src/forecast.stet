@@ -1,11 +1,11 @@
 // A screen's rotation has two parts. What its display has been given is stored, and never changes.
 // The rest is a forecast, which is planned afresh from the current data whenever it's wanted.
-import ./arranging { LastShown }
 import ./draft { has_no_room, never_overlap, serves, suits }
 import ./free_time { FreeTime }
 import ./needs { Need, Showing, times_shown }
 import ./notices
 import ./planner
+import ./precedence { LastShown }
 import ./requirements { is_required }
 import ./sightings
 import ./slots { times_handed_out }
@@ -126,11 +126,8 @@ fn further_showings(
 
 fn last_shown(state: State, all: [Need]) -> LastShown {
   var found: LastShown = Map()
-  for need in all {
-    key = (need.notice, need.crew)
-    if not found.has(key) {
-      found[key] = sightings.last_shown(state, need.notice, need.crew) else 0
-    }
+  for (notice, crew) in Set.of(all.map(need => (need.notice, need.crew))) {
+    if sightings.last_shown(state, notice, crew) is some(start) { found[(notice, crew)] = start }
   }
 
   found

@@ -43,6 +43,11 @@ spec fn avoids(span: Span, from: Int, busy: [Span]) -> Bool {
   from <= span.start and every taken in busy { not taken.overlaps(span) }
 }
 
+// The position of the first gap that has this many seconds in `window`.
+pub fn FreeTime.find_gap(self, window: Span, seconds: Int) -> Size? {
+  @gaps.find_where(gap => min(gap.end, window.end) - max(gap.start, window.start) >= seconds)
+}
+
 // Takes the earliest free span of this many seconds in `window`.
 pub fn FreeTime.reserve(edit self, window: Span, seconds: Int) -> Span? {
   require seconds > 0
@@ -63,9 +68,7 @@ pub fn FreeTime.reserve(edit self, window: Span, seconds: Int) -> Span? {
     }
   }
 
-  at = try @gaps.find_where(
-    gap => min(gap.end, window.end) - max(gap.start, window.start) >= seconds
-  )
+  at = try @find_gap(window, seconds)
   start = max(@gaps[at].start, window.start)
   taken = Span { start, end: start + seconds }
   gap = @gaps.remove(at)

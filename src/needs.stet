@@ -1,6 +1,6 @@
 // What a crew is owed in a stay, which showings count toward that, and what's left over. All of
 // this is about one screen.
-import ./spans { Span }
+import ./spans { Second, Span }
 
 pub type ReadingSeconds = Int where 1 <= it <= 600
 pub type ShowingCount = Int where 1 <= it <= 3
@@ -64,6 +64,11 @@ pub fn Tally.count_for(self, need: Need) -> Size {
 
   same = @spans.get((need.notice, need.language)) else return 0
   same.count(span => need.stay.contains(span))
+}
+
+pub fn Tally.first_start_for(self, need: Need) -> Second? {
+  same = try @spans.get((need.notice, need.language))
+  same.filter_map(span => if need.stay.contains(span) { span.start } else { none }).min()
 }
 
 pub data Shortfall { need: Need, missing: ShowingCount } where missing <= need.required

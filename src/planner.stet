@@ -1,15 +1,19 @@
 // Chooses a screen's showings. Finding the best plan is NP-hard, so for each spell in which crews
 // are at the screen, this tries a few strategies and keeps the one that loses least.
-import ./arranging { arrange, is_sound, LastShown, Strategy, wastes_no_room }
+import ./arranging { arrange, is_sound, Kept, Strategy, wastes_no_room }
 import ./draft { Draft }
 import ./free_time { FreeTime }
 import ./needs { Shortfall, Showing }
+import ./precedence { LastShown, Precedence, Series }
+import ./spans { Second }
 
 const first_choice = Strategy { order: :deadline, spreads_repeats: true }
 
+const by_importance = Strategy { order: :importance, spreads_repeats: false }
+
 const fallbacks = [
   Strategy { order: :deadline, spreads_repeats: false },
-  Strategy { order: :importance, spreads_repeats: false },
+  by_importance,
   Strategy { order: :rounds, spreads_repeats: false },
 ]
 
@@ -43,7 +47,9 @@ pub fn plan(
 
 fn note_shown(edit last_shown: LastShown, draft: Draft, owed: [Shortfall]) {
   for Shortfall { need, .. } in owed {
-    if draft.tally.count_for(need) > 0 { last_shown[(need.notice, need.crew)] = need.stay.start }
+    if draft.tally.count_for(need) == 0 { continue }
+    key = (need.notice, need.crew)
+    last_shown[key] = precedence.after_showing(need, last_shown.get(key))
   }
 }
 
@@ -81,12 +87,22 @@ fn best_draft(owed: [Shortfall], open: FreeTime, last_shown: LastShown) -> Draft
   claim is_sound(result.tally.showings, owed, open)
   claim wastes_no_room(result.tally.showings, owed, open)
 
-  var best = arrange(owed, open, first_choice, last_shown), least = loss(best, owed, last_shown)
+  series = precedence.series_in(owed, last_shown)
+  var best = arrange(owed, open, first_choice, series), least = assess(best, owed, series)
   for strategy in fallbacks {
-    if least == Loss {} { break }
-    other = arrange(owed, open, strategy, last_shown)
-    other_loss = loss(other, owed, last_shown)
-    if other_loss < least { (best, least) = (other, other_loss) }
+    if least.loss == Loss {} { break }
+    other = arrange(owed, open, strategy, series)
+    outcome = assess(other, owed, series)
+    if outcome.loss < least.loss { (best, least) = (other, outcome) }
+  }
+
+  // The best of those may still have given time to a lesser showing that a pressing one could use.
+  // So keep just its pressing showings, and fill the rest of the time in order of precedence.
+  while least.loss.pressing() != Loss {}.pressing() {
+    other = arrange(owed, open, by_importance, series, least.pressing)
+    outcome = assess(other, owed, series)
+    if outcome.loss.pressing() >= least.loss.pressing() { break }
+    (best, least) = (other, outcome)
   }
 
   best
@@ -96,6 +112,8 @@ fn best_draft(owed: [Shortfall], open: FreeTime, last_shown: LastShown) -> Draft
 data Loss {
   // The notices that a crew wouldn't see at all in its stay.
   critical: Int = 0,
+  new_important: Int = 0,
+  new_routine: Int = 0,
   important: Int = 0,
   routine: Int = 0,
 
@@ -105,20 +123,42 @@ data Loss {
 
 Loss is Ordered
 
-fn loss(draft: Draft, owed: [Shortfall], last_shown: LastShown) -> Loss {
-  var lost = Loss {}
+fn Loss.pressing(self) -> (Int, Int, Int) { (@critical, @new_important, @new_routine) }
+
+fn Loss.add_unseen(edit self, lost: Precedence, shown_at: Second?) {
+  @neglect -= shown_at else 0
+  match lost {
+    :critical => @critical += 1
+    :new_important => @new_important += 1
+    :new_routine => @new_routine += 1
+    :important => @important += 1
+    :routine => @routine += 1
+  }
+}
+
+// What a draft loses, and the first showing of each pressing need that it serves.
+data Outcome { loss: Loss = Loss {}, pressing: List<Kept> = [] }
+
+fn assess(draft: Draft, owed: [Shortfall], all: [Series]) -> Outcome {
+  var outcome = Outcome {}
   for Shortfall { need, missing } in owed {
     if need.reading_seconds is none { continue }  // No strategy could show it.
-    still_missing = max(missing - draft.tally.count_for(need), 0)
-    lost.showings += still_missing
-    if still_missing < need.required { continue }
-    lost.neglect -= last_shown.get((need.notice, need.crew)) else 0
-    match need.required {
-      3 => lost.critical += 1
-      2 => lost.important += 1
-      else => lost.routine += 1
+    outcome.loss.showings += max(missing - draft.tally.count_for(need), 0)
+  }
+
+  for series in all {
+    var shown_at = series.shown_at
+    for index in series.indexes {
+      need = owed[index].need
+      at_stake = precedence.of(need, shown_at)
+      if draft.tally.first_start_for(need) is some(start) {
+        if at_stake.is_pressing { outcome.pressing.push(Kept { index, start }) }
+        shown_at = precedence.after_showing(need, shown_at)
+      } else {
+        outcome.loss.add_unseen(at_stake, shown_at)
+      }
     }
   }
 
-  lost
+  outcome
 }

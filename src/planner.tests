@@ -186,3 +186,19 @@ test "time that could show a new or critical notice never goes to a repeat, or t
     expect first_for(need, showings) is not none or place_for(need, taken) is none
   }
 }
+
+// The need, of a notice that's on for just this part of the stay.
+fn during(short: Shortfall, start: Int, end: Int) -> Shortfall {
+  Shortfall { ..short, need: Need { ..short.need, window: Span { start, end } } }
+}
+
+fn has_had(short: Shortfall) -> LastShown {
+  Map.of_pairs([((short.need.notice, short.need.crew), 1)])
+}
+
+test "a notice that was had gives up its time, even in the plan that shows most new ones" {
+  had = during(owed("had", (0, 60), 20, required: 2), 0, 30)
+  var wanted: List<Shortfall> = [had, owed("long", (0, 60), 50)]
+  for notice in ["a", "b", "c"] { wanted.push(owed(notice, (0, 60), 20)) }
+  expect timeline(plan(wanted, empty_screen, has_had(had))) == "c@0 a@20 b@40"
+}
