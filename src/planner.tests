@@ -202,3 +202,39 @@ test "a notice that was had gives up its time, even in the plan that shows most 
   for notice in ["a", "b", "c"] { wanted.push(owed(notice, (0, 60), 20)) }
   expect timeline(plan(wanted, empty_screen, has_had(had))) == "c@0 a@20 b@40"
 }
+
+test "a critical notice moves aside for a new one, sooner than leave the time to one that was had" {
+  had = owed("had", (0, 70), 20)
+  wanted = [had, during(owed("fire", (0, 70), 30, required: 3), 20, 70), owed("new", (0, 70), 40)]
+  expect timeline(plan(wanted, empty_screen, has_had(had))) == "new@0 fire@40"
+}
+
+// Whether the needs can each have a showing from `from` on, found by trying every order.
+fn fit_in_some_order(wanted: [Need], from: Int = 0) -> Bool {
+  if wanted.is_empty() { return true }
+  for at, need in wanted {
+    span = place_for(need, [], from) else return false
+    if fit_in_some_order(wanted[..at] + wanted[at + 1..], span.end) { return true }
+  }
+
+  false
+}
+
+// A notice may start or end during the stay, but not both: that makes the question NP-hard.
+test "a crew that's alone only misses a new notice that no order of its showings would fit" (
+  drawn: List<(Posted, Bool)>,
+  tens: Tens,
+) {
+  notices = drawn.first_items(6).map(((posted, starts_late)) => {
+    for_day = Posted { ..posted, audience: (:day, :day) }
+    if starts_late { Posted { ..for_day, lasts: none } } else { Posted { ..for_day, start: none } }
+  })
+
+  floor = floor_of(notices, [Call { crew: :day, gap: 0, tens }])
+  showings = plan(floor.owed, empty_screen, floor.had)
+  pressing = floor.pressing(showings)
+  shown = pressing.filter(need => first_for(need, showings) is not none)
+  for need in pressing {
+    expect shown.has(need) or not fit_in_some_order(shown + [need])
+  }
+}
