@@ -79,8 +79,8 @@ fn goes_first(one: Waiting, other: Waiting) -> Bool {
 // series has just one need in the queue at a time.
 fn show_each_once(edit draft: Draft, owed: [Shortfall], order: Order, all: [Series]) {
   claim draft.open == old draft.open
-  claim every showing in draft.tally.showings {
-    (old draft.tally.showings).has(showing) or any short in owed { serves(showing, short.need) }
+  claim if is_sound(old draft.tally.showings, owed, draft.open) {
+    is_sound(draft.tally.showings, owed, draft.open)
   }
 
   var queue = Heap<Waiting>()
@@ -89,10 +89,15 @@ fn show_each_once(edit draft: Draft, owed: [Shortfall], order: Order, all: [Seri
     queue.push(Waiting { rank: first, series, position: 0, shown_at }, goes_first)
   }
 
+  is_one_stay =
+    owed.all(short => (short.need.crew, short.need.stay) == (owed[0].need.crew, owed[0].need.stay))
   while queue.pop(goes_first) is some(Waiting { series, position, shown_at, .. }) {
     indexes = all[series].indexes
     need = owed[indexes[position]].need
     top_up(edit draft, need, 1, 0)
+    if is_one_stay and draft.tally.count_for(need) == 0 {
+      squeeze_in(edit draft, owed, indexes[position])
+    }
 
     next = owed[indexes.get(position + 1) else continue].need
     is_shown = draft.tally.count_for(need) > 0
@@ -106,6 +111,28 @@ fn show_each_once(edit draft: Draft, owed: [Shortfall], order: Order, all: [Seri
 
     queue.push(waiting, goes_first)
   }
+}
+
+// A notice that starts or ends during a stay can leave its free time in the wrong place, or in
+// pieces. This lays out the first round afresh with `owed[index]` added, if it all fits that way.
+// It would be too slow for a spell of many stays.
+fn squeeze_in(edit draft: Draft, owed: [Shortfall], index: Size) {
+  claim draft.open == old draft.open
+  claim if is_sound(old draft.tally.showings, owed, draft.open) {
+    is_sound(draft.tally.showings, owed, draft.open)
+  }
+
+  added = owed[index].need
+  if draft.free_seconds_in(added.stay) < (added.reading_seconds else return) { return }
+
+  wanted = owed.filter(short => short.need == added or draft.tally.count_for(short.need) > 0)
+  var other = Draft.new(draft.open)
+  for Shortfall { need, .. } in wanted.sorted_by(it => (it.need.window.end, it.need.window.start)) {
+    top_up(edit other, need, 1, 0)
+    if other.tally.count_for(need) == 0 { return }
+  }
+
+  draft = other
 }
 
 // Adds showings until the need has `wanted` of them, or there's no room. One that was placed for

@@ -57,6 +57,8 @@ pub fn Draft.has_room_for(self, need: Need) -> Bool {
   need.reading_seconds is some(seconds) and @free.find_gap(need.window, seconds) is not none
 }
 
+pub fn Draft.free_seconds_in(self, period: Span) -> Int { @free.seconds_in(period) }
+
 // Adds a showing for the need, as soon from `target` on as there's room, or else as early as there
 // is.
 pub fn Draft.show(edit self, need: Need, target: Second) {

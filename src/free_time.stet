@@ -43,6 +43,10 @@ spec fn avoids(span: Span, from: Int, busy: [Span]) -> Bool {
   from <= span.start and every taken in busy { not taken.overlaps(span) }
 }
 
+pub fn FreeTime.seconds_in(self, period: Span) -> Int {
+  @gaps.sum(gap => gap.shared_with(period)?.length() else 0)
+}
+
 // The position of the first gap that has this many seconds in `window`.
 pub fn FreeTime.find_gap(self, window: Span, seconds: Int) -> Size? {
   @gaps.find_where(gap => min(gap.end, window.end) - max(gap.start, window.start) >= seconds)
