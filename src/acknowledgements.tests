@@ -1,5 +1,5 @@
 import tasks
-import server/scenarios { TestClient }
+import server/scenarios { Reply, TestClient }
 import ./scenes {
   add_crew, add_screen, add_stay, admin, post_notice, previewed, put_worker, swipe, with_server,
 }
@@ -136,5 +136,61 @@ test "a notice's list of acknowledgements has only its own" with scenarios {
       page = json.decode<Page<Entry>>(reply.body)
       expect page.items.map(entry => entry.worker) == [worker] and page.next is none
     }
+  })
+}
+
+// Ann has acknowledged Canteen, which is on until 12:00, and her crew has a stay at 10:00.
+fn with_canteen(workers: [Str], scene: fn(TestClient, Str)) {
+  with_server(() => {
+    display = add_screen("gown")
+    add_crew("day", "en", workers)
+    add_crew("night", "en")
+    _ = add_stay("day", "gown", "10:00:00", "10:05:00")
+    canteen = post_notice("Canteen", ["day"], seconds: 30, end: "12:00:00")
+    expect swipe(display, canteen, "ann").status() == 201
+    scene(display, canteen)
+  })
+}
+
+fn while_clock_is_ahead(change: fn() -> Reply) {
+  scenarios.move_clock(4h)
+  expect change().status() < 300
+  scenarios.move_clock(-4h)
+}
+
+// The day crew's status, which `/missed` has to agree with.
+fn status_of(notice: Str) -> Text {
+  status = admin().get("/notices/{notice}/reach").text_at("crews.0.status")
+  missed = admin().get("/missed")
+  if status is "acknowledged" | "had_chance" {
+    expect missed.int_at("items.size") == 0
+  } else {
+    expect missed.text_at("items.0.crews.0.status") == status
+  }
+
+  status
+}
+
+test "a worker who joins while the clock is past a notice's end is still shown it" with scenarios {
+  with_canteen(["ann"], (display, canteen) => {
+    if each(false, true) { _ = put_worker("bo", "night") }
+    while_clock_is_ahead(() => put_worker("bo", "day"))
+    expect previewed("gown") == "10:00:00 Canteen" and status_of(canteen) == "stay_to_come"
+
+    _ = swipe(display, canteen, "bo")
+    expect previewed("gown") == "" and status_of(canteen) == "acknowledged"
+  })
+}
+
+test "a worker who leaves while the clock is past a notice's end isn't waited for" with scenarios {
+  with_canteen(["ann", "bo"], (_, canteen) => {
+    moves = each(false, true)
+    while_clock_is_ahead(() => if moves {
+      put_worker("bo", "night")
+    } else {
+      admin().delete("/workers/bo")
+    })
+
+    expect previewed("gown") == "" and status_of(canteen) == "acknowledged"
   })
 }
