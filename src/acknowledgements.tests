@@ -194,3 +194,47 @@ test "a worker who leaves while the clock is past a notice's end isn't waited fo
     expect previewed("gown") == "" and status_of(canteen) == "acknowledged"
   })
 }
+
+type Worker = ann | bo | cy
+type Crew = day | night
+
+// What the clock says during a step.
+table Reading  | clock: Str {
+  after_end    | "13:00:00"
+  after_stay   | "11:00:00"
+  before_stay  | "09:30:00"
+  before_start | "08:00:00"
+}
+
+type Step = join(Worker, Crew) | leave(Worker) | swipe(Worker) | wait | restart
+
+test "while a notice is on or waiting, a crew has acknowledged it just when all its workers have" (
+  steps: List<(Reading, Step)>,
+) with scenarios {
+  with_canteen(["ann"], (display, canteen) => {
+    var crew = Set.of([Worker.ann]), swiped = Set.of([Worker.ann])
+    for (reading, step) in steps.first_items(10) {
+      scenarios.move_clock(scenes.time_until(reading.clock))
+      match step {
+        :join(worker, joined) => {
+          expect put_worker(worker.name, joined.name).status() < 300
+          if joined is :day { crew.add(worker) } else { _ = crew.swap_remove(worker) }
+        }
+        :leave(worker) => _ = (admin().delete("/workers/{worker.name}"), crew.swap_remove(worker))
+        :swipe(worker) => if swipe(display, canteen, worker.name).status() == 201 {
+          swiped.add(worker)
+        }
+        :wait => scenarios.wait(1m)
+        :restart => scenarios.start([])
+      }
+
+      is_due = not crew.is_empty() and swiped.has_all(crew)
+      for clock in ["08:30:00", "09:30:00", "11:59:59"] {
+        scenarios.move_clock(scenes.time_until(clock))
+        status = admin().get("/notices/{canteen}/reach").text_at("crews.0.status")
+        expect (status == "acknowledged") == is_due
+        if not is_due and clock < "10" { expect previewed("gown") == "10:00:00 Canteen" }
+      }
+    }
+  })
+}

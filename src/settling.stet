@@ -92,10 +92,9 @@ pub proof fn agrees_at_first(now: Int) {
   claim agrees_with_workers(State {}, now) and began_by(State {}, now)
 }
 
-pub proof fn agrees_as_time_passes(state: State, now: Int, later: Int) {
-  require now <= later
-  claim if agrees_with_workers(state, now) { agrees_with_workers(state, later) }
-  claim if began_by(state, now) { began_by(state, later) }
+pub proof fn agrees_whatever_the_clock_does(state: State, now: Int, next: Int) {
+  claim if agrees_with_workers(state, now) { agrees_with_workers(state, next) }
+  claim if began_by(state, now) and now <= next { began_by(state, next) }
 }
 
 // What holds of any review at `now`.
