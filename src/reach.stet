@@ -47,10 +47,10 @@ spec fn had_chance(state: State, notice: Str, crew: Str, now: Int) -> Bool {
 }
 
 fn status_of(state: State, id: Str, notice: Notice, crew: Str, now: Second) -> Status {
-  claim (result is :acknowledged) == settling.is_settled(state, id, crew)
+  claim (result is :acknowledged) == settling.is_acknowledged(state, id, crew, now)
   claim if result is :had_chance { had_chance(state, id, crew, now) }
 
-  if settling.is_settled_now(state, id, crew) { return :acknowledged }
+  if settling.is_acknowledged_now(state, id, crew, now) { return :acknowledged }
   language = state.language_of(crew)
   if notice.version_in(language) is none { return :no_translation }
 
@@ -139,13 +139,13 @@ fn list_missed(_: Office, request: Request, wanted: Wanted) -> Page<Missed> {
 fn missed_crews(state: State, id: Str, notice: Notice, now: Second) -> List<MissedCrew> {
   // A crew is never left out unless it has acknowledged the notice, or had a chance to read it.
   claim every crew in notice.audience {
-    settling.is_settled(state, id, crew)
+    settling.is_acknowledged(state, id, crew, now)
       or had_chance(state, id, crew, now)
       or any entry in result { entry.crew == crew }
   }
 
   claim every entry in result {
-    notice.audience.has(entry.crew) and not settling.is_settled(state, id, entry.crew)
+    notice.audience.has(entry.crew) and not settling.is_acknowledged(state, id, entry.crew, now)
   }
 
   var missed = List<MissedCrew>()

@@ -37,7 +37,7 @@ spec fn asks_for(notice: Notice, stay: Stay, language: Str, need: Need, now: Int
 // Rule 6: while there's time left to see a notice, it's required for as long as any worker in the
 // crew hasn't acknowledged it, and no longer.
 pub proof fn stays_on_until_acknowledged(state: State, stay: Stay, need: Need, now: Int) {
-  require settling.agrees_with_workers(state, now), now < need.window.end
+  require settling.agrees_with_workers(state), now < need.window.end
   require state.notices.row(need.notice) is some(notice)
     and state.crews.row(stay.crew) is some(crew)
     and asks_for(notice, stay, crew.language, need, now)

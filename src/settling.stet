@@ -1,5 +1,8 @@
 // A notice is settled for a crew while all of the crew's workers have acknowledged it. The periods
 // in which it was are stored, so that planning needn't read every worker's acknowledgements.
+//
+// A change to a crew leaves alone the notices that have ended. If the clock is then set back, they
+// come back on with periods that may be out of date, so for those the workers are asked instead.
 import ./notices
 import ./spans { last_second, Second, Span }
 import ./state { State }
@@ -10,10 +13,29 @@ pub spec fn is_settled(state: State, notice: Str, crew: Str) -> Bool {
     and latest.end == last_second
 }
 
+// The periods agree with the crew's workers for each notice that ends after this. Older data has no
+// such time, and so none of its periods are trusted.
+spec fn reviewed_at(state: State, crew: Str) -> Int { state.reviews.row(crew) else last_second }
+
+// Whether the notice is on or waiting at `moment`.
+pub spec fn is_open(state: State, id: Str, moment: Int) -> Bool {
+  state.notices.row(id) is some(notice) and notice.withdrawn_at is none and moment < notice.runs.end
+}
+
+// What planning and the reports mean by a crew's having acknowledged a notice.
+pub spec fn is_acknowledged(state: State, notice: Str, crew: Str, now: Int) -> Bool {
+  if is_open(state, notice, now) and not is_open(state, notice, reviewed_at(state, crew)) {
+    all_acknowledged(state, notice, crew)
+  } else {
+    is_settled(state, notice, crew)
+  }
+}
+
 // Whether the crew needn't be shown the notice by `deadline`.
 pub spec fn is_excused(state: State, notice: Str, crew: Str, deadline: Int, now: Int) -> Bool {
-  (deadline <= now or is_settled(state, notice, crew))
-    and was_settled(state, notice, crew, deadline)
+  if deadline <= now { return was_settled(state, notice, crew, deadline) }
+  is_acknowledged(state, notice, crew, now)
+    and (was_settled(state, notice, crew, deadline) or not is_settled(state, notice, crew))
 }
 
 // Whether the notice is settled in the last second before `moment`.
@@ -31,24 +53,22 @@ pub spec fn all_acknowledged(state: State, notice: Str, crew: Str) -> Bool {
   }
 }
 
-// Whether the stored periods agree with the workers and their acknowledgements, for every notice
-// that's on or waiting. `State.rules` proves that each change keeps this true.
-pub spec fn agrees_with_workers(state: State, now: Int) -> Bool {
-  is_well_formed(state) and every crew: Text { agrees_for_crew(state, crew, now) }
+// Whether the stored periods agree with the workers and their acknowledgements, as far as
+// `reviewed_at` says. `State.rules` proves that each change keeps this true, whatever its time.
+pub spec fn agrees_with_workers(state: State) -> Bool {
+  is_well_formed(state) and every crew: Text { agrees_for_crew(state, crew) }
 }
 
-spec fn agrees_for_crew(state: State, crew: Str, now: Int) -> Bool {
+spec fn agrees_for_crew(state: State, crew: Str) -> Bool {
   every notice: Text {
-    if is_for(state, notice, crew, now) {
+    if is_open(state, notice, reviewed_at(state, crew)) and is_for(state, notice, crew) {
       is_settled(state, notice, crew) == all_acknowledged(state, notice, crew)
     }
   }
 }
 
-spec fn is_for(state: State, id: Str, crew: Str, now: Int) -> Bool {
-  notices.is_on_after(state, id, now)
-    and state.notices.row(id) is some(notice)
-    and notice.audience.has(crew)
+pub spec fn is_for(state: State, id: Str, crew: Str) -> Bool {
+  state.notices.row(id) is some(notice) and notice.audience.has(crew)
 }
 
 // A new notice has no rows left over under its id, and only a crew's last period can be ongoing.
@@ -89,17 +109,23 @@ pub spec fn keeps_the_past(before: State, after: State, now: Int) -> Bool {
 }
 
 pub proof fn agrees_at_first(now: Int) {
-  claim agrees_with_workers(State {}, now) and began_by(State {}, now)
+  claim agrees_with_workers(State {}) and began_by(State {}, now)
 }
 
-pub proof fn agrees_whatever_the_clock_does(state: State, now: Int, next: Int) {
-  claim if agrees_with_workers(state, now) { agrees_with_workers(state, next) }
-  claim if began_by(state, now) and now <= next { began_by(state, next) }
+// `now` is any time at all, so this holds whatever the clock has done.
+pub proof fn follows_the_workers(state: State, notice: Str, crew: Str, now: Int) {
+  require agrees_with_workers(state), is_open(state, notice, now), is_for(state, notice, crew)
+  claim is_acknowledged(state, notice, crew, now) == all_acknowledged(state, notice, crew)
+}
+
+pub proof fn began_as_time_passes(state: State, now: Int, later: Int) {
+  require now <= later
+  claim if began_by(state, now) { began_by(state, later) }
 }
 
 // What holds of any review at `now`.
 spec fn is_review(before: State, after: State, now: Int) -> Bool {
-  identical(after, State { ..before, settled: after.settled })
+  identical(after, State { ..before, settled: after.settled, reviews: after.reviews })
     and keeps_the_past(before, after, now)
     and (began_by(after, now) or not began_by(before, now))
 }
@@ -112,24 +138,45 @@ pub fn is_settled_now(state: State, notice: Str, crew: Str) -> Bool {
 
 fn is_ongoing(periods: [Span]) -> Bool { periods.last()?.end == last_second }
 
+fn is_in_doubt(state: State, id: Str, crew: Str, now: Second) -> Bool {
+  claim result == (is_open(state, id, now) and not is_open(state, id, reviewed_at(state, crew)))
+
+  reviewed = state.reviews.get(crew) else last_second
+  now < reviewed
+    and state.notices.read(id, it => it.withdrawn_at is none and now < it.runs.end <= reviewed)
+      == true
+}
+
+pub fn is_acknowledged_now(state: State, notice: Str, crew: Str, now: Second) -> Bool {
+  claim result == is_acknowledged(state, notice, crew, now)
+
+  if is_in_doubt(state, notice, crew, now) { return has_acknowledged(state, notice, crew) }
+  is_settled_now(state, notice, crew)
+}
+
 // Whether the notice is settled at the crew's `deadline` for seeing it, which may be still to come.
 pub fn is_settled_by(state: State, notice: Str, crew: Str, deadline: Second, now: Second) -> Bool {
   claim result == is_excused(state, notice, crew, deadline, now)
 
-  periods = state.settled.get((notice, crew)) else return false
+  periods = state.settled.get((notice, crew)) else []
+  is_covered = periods.any(period => period.start < deadline <= period.end)
+  if deadline <= now { return is_covered }
+  if is_in_doubt(state, notice, crew, now) {
+    return has_acknowledged(state, notice, crew) and (is_covered or not is_ongoing(periods))
+  }
 
   // After the clock is set back, a period that a newcomer has ended can cover a time to come.
-  (deadline <= now or is_ongoing(periods))
-    and periods.any(period => period.start < deadline <= period.end)
+  is_covered and is_ongoing(periods)
 }
 
 // Call this after any change to who is in the crew.
 pub fn review_crew(edit state: State, crew: Str, now: Second) {
   claim is_review(old state, state, now)
-  claim if is_well_formed(old state) { is_well_formed(state) and agrees_for_crew(state, crew, now) }
+  claim if is_well_formed(old state) { is_well_formed(state) and agrees_for_crew(state, crew) }
   claim every notice: Text, other: Text {
     if other != crew {
       is_settled(state, notice, other) == is_settled(old state, notice, other)
+        and reviewed_at(state, other) == reviewed_at(old state, other)
     }
   }
 
@@ -145,13 +192,15 @@ pub fn review_crew(edit state: State, crew: Str, now: Second) {
 
     if notice.audience.has(crew) { review(edit state, id, crew, now) }
   }
+
+  state.reviews.put(crew, now)
 }
 
 // Begins or ends a settled period, if the crew has just become all acknowledged or stopped being
 // so. Earlier periods are kept, so that a newcomer doesn't make past stays look neglected.
 pub fn review(edit state: State, notice: Str, crew: Str, now: Second) {
   require now < last_second
-  claim is_review(old state, state, now)
+  claim is_review(old state, state, now) and identical(state.reviews, old state.reviews)
   claim every other: (Text, Text) {
     if other != (notice, crew) {
       identical(state.settled.row(other), (old state).settled.row(other))

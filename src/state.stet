@@ -133,6 +133,9 @@ pub type State {
   // By notice and crew, the periods in which all of the crew's workers had acknowledged.
   pub settled: store.Table<(Text, Text), List<Span>, store.OnDisk> = store.Table(),
 
+  // By crew, what the clock said when those periods were last brought up to date.
+  pub reviews: store.Table<Text, Second> = store.Table(),
+
   pub sightings: store.Table<SightingKey, Sighting, store.OnDisk, SightingIndexes> = store.Table(),
   pub has_all_sightings: Bool = false,  // This is false in data that's older than that table.
 }
@@ -191,12 +194,9 @@ pub State is saved_state.Stored {
     // These read whole tables, so they're proved for every route, and never run.
     if not tx.skips_proof {
       proved require if slots.are_apart(before) { slots.are_apart(after) }
+      proved require if settling.agrees_with_workers(before) { settling.agrees_with_workers(after) }
 
       now = spans.second_of(tx.now)
-      proved require if settling.agrees_with_workers(before, now) {
-        settling.agrees_with_workers(after, now)
-      }
-
       proved require if settling.began_by(before, now) { settling.began_by(after, now) }
       proved require settling.keeps_the_past(before, after, now)
     }
