@@ -238,3 +238,46 @@ test "while a notice is on or waiting, a crew has acknowledged it just when all 
     }
   })
 }
+
+fn unplaced_stays() -> Int { admin().get("/unplaced").int_at("items.size") }
+
+test "a showing that a newcomer missed stays in the reports, though the clock ran fast"
+    with scenarios {
+  with_canteen(["ann"], (_, canteen) => {
+    ahead = each(4h, 2h)  // past the notice's end, or only past the stay's
+    scenarios.move_clock(ahead)
+    _ = put_worker("bo", "day")
+    scenarios.move_clock(-ahead)
+    for clock in ["10:06:00", "12:01:00", "13:01:00"] {
+      scenes.wait_until(clock)
+      expect unplaced_stays() == 1 and status_of(canteen) == "not_shown"
+    }
+  })
+}
+
+test "a stay that needed no showing isn't reported later, though the clock ran fast"
+    with scenarios {
+  with_canteen(["ann", "bo"], (_, canteen) => {
+    while_clock_is_ahead(() => admin().delete("/workers/bo"))
+    for clock in ["10:06:00", "12:01:00", "13:01:00"] {
+      scenes.wait_until(clock)
+      expect unplaced_stays() == 0 and status_of(canteen) == "acknowledged"
+    }
+  })
+}
+
+test "a clock that's set back doesn't rewrite a notice that doesn't come back on" with scenarios {
+  with_canteen(["ann"], (_, canteen) => {
+    is_withdrawn = each(false, true)
+    scenes.wait_until("11:00:00")
+    if is_withdrawn { _ = admin().post("/notices/{canteen}/withdrawal", "") }
+    scenes.wait_until("13:00:00")
+    _ = put_worker("bo", "day")
+
+    back = if is_withdrawn { 3h } else { 24h * 365 }
+    scenarios.move_clock(-back)
+    scenarios.wait(1m)
+    scenarios.move_clock(back)
+    expect unplaced_stays() == 0 and status_of(canteen) == "acknowledged"
+  })
+}
