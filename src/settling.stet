@@ -196,6 +196,31 @@ pub fn review_crew(edit state: State, crew: Str, now: Second) {
   state.reviews.put(crew, now)
 }
 
+// The crews whose last review was at a time that's still to come, or isn't known.
+pub fn crews_in_doubt(state: State, now: Second) -> List<Text> {
+  state.crews.all().keys().filter(crew => now < (state.reviews.get(crew) else last_second))
+}
+
+// Corrects the periods of a crew that's in doubt, since they're all that a report has to go by once
+// a stay or a notice is over. A notice that's waiting is left until it starts, or a clock that's
+// wrongly years behind would rewrite the past of every notice.
+pub fn catch_up(edit state: State, crew: Str, now: Second) {
+  claim is_review(old state, state, now)
+  claim if agrees_with_workers(old state) { agrees_with_workers(state) }
+
+  var is_done = true
+  for (id, notice) in notices.on_after(state, now) {
+    if not notice.audience.has(crew) or notice.withdrawn_at is not none { continue }
+    if notice.runs.start <= now {
+      review(edit state, id, crew, now)
+    } else if is_done {
+      is_done = is_settled_now(state, id, crew) == has_acknowledged(state, id, crew)
+    }
+  }
+
+  if is_done { state.reviews.put(crew, now) }
+}
+
 // Begins or ends a settled period, if the crew has just become all acknowledged or stopped being
 // so. Earlier periods are kept, so that a newcomer doesn't make past stays look neglected.
 pub fn review(edit state: State, notice: Str, crew: Str, now: Second) {
@@ -212,14 +237,14 @@ pub fn review(edit state: State, notice: Str, crew: Str, now: Second) {
       and is_settled(state, notice, crew) == all_acknowledged(old state, notice, crew)
   }
 
-  is_due = has_acknowledged(state, notice, crew)
-  if is_due == is_settled_now(state, notice, crew) { return }
-
   var periods = state.settled.get((notice, crew)) else []
-  if is_due {
+  if has_acknowledged(state, notice, crew) {
+    if is_ongoing(periods) { return }
     periods.push(Span { start: now, end: last_second })
-  } else if periods.pop() is some(ongoing) and spans.between(ongoing.start, now) is some(ended) {
-    periods.push(ended)
+  } else {
+    // After the clock is set back, more than the last period may reach past now.
+    if periods.all(period => period.end <= now) { return }
+    periods = periods.filter_map(period => spans.between(period.start, min(period.end, now)))
   }
 
   state.settled.put((notice, crew), periods)
