@@ -208,8 +208,18 @@ pub fn catch_up(edit state: State, crew: Str, now: Second) {
   claim is_review(old state, state, now)
   claim if agrees_with_workers(old state) { agrees_with_workers(state) }
 
+  on = notices.on_after(state, now)
   var is_done = true
-  for (id, notice) in notices.on_after(state, now) {
+  for index, (id, notice) in on {
+    invariant if agrees_with_workers(old state) { agrees_with_workers(state) }
+    invariant if agrees_with_workers(old state) and is_done {
+      every (done, earlier) in on[..index] {
+        if earlier.audience.has(crew) and earlier.withdrawn_at is none {
+          is_settled(state, done, crew) == all_acknowledged(old state, done, crew)
+        }
+      }
+    }
+
     if not notice.audience.has(crew) or notice.withdrawn_at is not none { continue }
     if notice.runs.start <= now {
       review(edit state, id, crew, now)
