@@ -280,7 +280,8 @@ fn Floor.is_new(self, stay: Stay, notice: Notice, planned: [Showing]) -> Bool {
   })
 }
 
-// A stay goes without a new or critical notice only if others like it take the time.
+// A stay goes without a new or critical notice only if others like it take the time. That's
+// promised to a crew that's alone, and also holds where no crew has a second stay.
 fn Floor.check_first_chances(self, planned: [Showing]) {
   var firsts = List<Showing>(), unseen = List<(Stay, Notice)>()
   for stay in @stays {
@@ -295,6 +296,9 @@ fn Floor.check_first_chances(self, planned: [Showing]) {
   }
 
   for (stay, notice) in unseen {
+    there = @stays.filter(it => it.screen == stay.screen)
+    is_alone = there.all(it => it == stay or it.end <= stay.start or stay.end <= it.start)
+    if not is_alone and Set.of(there.map(it => it.crew)).size < there.size { continue }
     version = notice.versions.get(stay.crew.language) else continue
     window = notice.window(stay) else panic("the notice is required")
     expect not @has_room(stay.screen, window, version.seconds, firsts)

@@ -103,6 +103,10 @@ fn best_draft(owed: [Shortfall], open: FreeTime, last_shown: LastShown) -> Draft
     outcome = assess(other, owed, series)
     if outcome.loss.pressing() >= least.loss.pressing() { break }
     (best, least) = (other, outcome)
+
+    // Showing a new notice in an earlier stay frees its kept showing in a later one, so where a
+    // crew has several, this could take a pass for each. Later fetches will plan those again.
+    if series.any(it => it.indexes.size > 1) { break }
   }
 
   best

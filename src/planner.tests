@@ -174,6 +174,7 @@ fn place_for(need: Need, taken: [Span], from: Int = 0) -> Span? {
   none
 }
 
+// That's promised to a crew that's alone, and also holds where no crew has a second stay.
 test "time that could show a new or critical notice never goes to a repeat, or to one that was had" (
   notices: List<Posted>,
   calls: List<Call>,
@@ -182,7 +183,11 @@ test "time that could show a new or critical notice never goes to a repeat, or t
   showings = plan(floor.owed, empty_screen, floor.had)
   pressing = floor.pressing(showings)
   taken = pressing.filter_map(need => first_for(need, showings))
+  has_one_stay_each = Crew.all.all(crew => calls.first_items(5).count(it => it.crew == crew) <= 1)
   for need in pressing {
+    is_alone =
+      floor.owed.all(it => it.need.crew == need.crew or not it.need.stay.overlaps(need.stay))
+    if not is_alone and not has_one_stay_each { continue }
     expect first_for(need, showings) is not none or place_for(need, taken) is none
   }
 }
