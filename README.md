@@ -51,7 +51,11 @@ Every caller sends a bearer token. The admin may use all but a display's routes,
 | `POST /display/acknowledgements` | display | Records a worker's badge for a notice. After 500 unknown badges, a key is allowed 10 more a minute, and any swipe gets 429 until the next is due |
 | `GET /healthz` | anyone | Says that the server is up |
 
-**A display** should fetch about every 20 seconds, and play each showing from its `start` to its `end`. A reply leaves out a showing that has begun, so finish the one that's playing. A later reply may add showings between those of an earlier one. The reply's `now` is the server's clock.
+**A display** should fetch about every 20 seconds, and play each showing from its `start` to its `end`. A reply leaves out a showing that has begun, so finish the one that's playing. A later reply may add showings between those of an earlier one. The reply's `now` is the server's clock. A showing that has been fetched counts even if the display then fails to play it. Fetches aren't limited, and on a screen at every quota each takes about half a second, so 100 at once can take gigabytes of memory.
+
+**Planners must never give a leaver's id to someone else,** since that person would inherit the leaver's acknowledgements.
+
+**When a stay is too short for everything,** the service prefers one showing of each critical notice, then of each notice that's new to the crew, then of the others, and repeats come last. Whatever gives way is listed in `/unplaced`. If critical notices fill every stay, others may still go unseen, and `/missed` lists them.
 
 **An unplaced showing's `reason`** is `no_translation`, `too_little_time` (the part of the stay in which the notice is on couldn't hold its showings even on an empty screen) or `no_screen_time` (other showings took the time, the display didn't fetch, or the stay or the translation was saved too late). Until the stay `is_over`, the report is a forecast that assumes the display keeps fetching.
 
@@ -62,7 +66,7 @@ The numbers are those of the rules in NOTES.md. The proofs take the store's word
 
 **Proved for every route,** starting from an empty store (src/state.stet):
 - The showings that displays were given never overlap on one screen (1), and never change (5).
-- A notice that's on or waiting is recorded as acknowledged by a crew just when the crew has workers and all of them have acknowledged it. Until then, it's required in each of their stays that has time left for it (6). No change rewrites that record for an earlier time. This stops short of a clock that's set back: a notice whose end is undone by that doesn't see who joined or left after its end, and a crew's last acknowledgement doesn't free the time that's repeated.
+- While a notice is on or waiting by the present clock, a crew counts as having acknowledged it just when the crew has workers and all of them have, whatever the clock did earlier. Until then, it's required in each of their stays that has time left for it (6). No change rewrites who had acknowledged at a time that's past by the clock. That a crew's last acknowledgement frees its stays is proved only if the clock hasn't been set back.
 - A notice keeps its audience, times, importance, reading times and withdrawal. An acknowledgement never changes, and no crew or screen is removed.
 
 **Proved of a screen's plan,** which fetches, previews and `/unplaced` all use (src/forecast.stet):
@@ -74,7 +78,7 @@ The numbers are those of the rules in NOTES.md. The proofs take the store's word
 **Proved of the reports** (src/unplaced.stet, src/reach.stet):
 - A showing counts for a crew only if it's wholly within the stay and in the crew's language (3). Planning and all the reports are proved against that one definition.
 - For each stay that `/unplaced` looks at, it lists just the required notices that are short, with the exact number missing from what was handed out or is planned (4).
-- A crew's status is `had_chance` only if a display was given a showing that counts for it, and that has ended. For each notice that `/missed` looks at, it leaves out only the crews that had such a chance or are recorded as having acknowledged.
+- A crew's status is `had_chance` only if a display was given a showing that counts for it, and that has ended. For each notice that `/missed` looks at, it leaves out only the crews that had such a chance or count as having acknowledged.
 
 **Checked on every change,** and not proved: a showing that's handed out lasts its reading time (2), each table is changed only by its own role or display (7), and a crew with stays keeps its language.
 
@@ -82,8 +86,12 @@ The numbers are those of the rules in NOTES.md. The proofs take the store's word
 - That no stay is missed by a plan or a report, and no chance by `/missed` or `/notices/:id/reach`. They're found by indexes on disk, which a proof can't follow.
 - Which stays and notices a report looks at, its paging and its JSON; that a fetch sends the next minute of the plan, with the right texts; and that `/unplaced` and a preview agree on the plan.
 - The choice between `too_little_time` and `no_screen_time`, the statuses that say why a crew had no chance, which swipes are taken, and acknowledgements of a notice that has ended.
-- Which notice wins a full screen, that crews take turns on one, that repeats give way to first showings, and the spreading of repeats.
+- Which notices are new to a crew. A notice is only marked as had for a showing that counts, which is proved. That every such showing is marked, and that removing its stay undoes that, is tested.
+- Rule 9. On drawn stays of a crew that's alone, no repeat, and no routine or important notice that it has had, takes time in which a new one would fit. No other order of its critical and new notices would fit one more either, unless a notice both starts and ends in the stay, or showings that were handed out split it.
+- Which notice otherwise wins a full screen, that crews take turns on one, and the spreading of repeats.
+- That the reports of past stays and ended notices are put right after the clock is set back.
 - Which routes each role may call (7), and that no reply tells a supervisor or a display a worker's badge (8). A display can test a guess by swiping it, up to the limit on unknown badges.
+- Opening data from before the service kept track of new notices. The first start on it reads every stay before it serves.
 - Crashes, failed reads and writes, and requests that race.
 - Size: test/run.stet runs one screen at every quota, and `/unplaced` with 30 more that are full all day.
 
