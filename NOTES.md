@@ -1,7 +1,7 @@
 # Notes
 
 ## Open questions about the spec
-None.
+- If two of a crew's patterns call for the same stay, one is recorded and the other is skipped as `overlap`. Should cancelling the first also hold back the second? For now it doesn't: a cancellation belongs to one pattern, so the second is made, and has to be cancelled too.
 
 ## Rules that must always hold
 1. Two notices are never on one screen at the same time.
@@ -10,9 +10,12 @@ None.
 4. Every required showing is either in the rotation or reported as unplaced.
 5. A showing that a display has been given is never moved or taken back.
 6. A notice stays on for my crew until every one of us has acknowledged it, even if the clock has been wrong.
-7. Apart from the admin, only supervisors post notices and only planners record stays. A display acts only for its own screen.
+7. Apart from the admin, only supervisors post notices and only planners record stays, by hand or through a pattern. A display acts only for its own screen.
 8. Apart from the admin, only planners can see my badge's number.
 9. When my crew is alone at a screen, time that could have shown us a new notice never goes to a routine or important one that we've already had.
+10. Every coming stay that my pattern calls for within 14 days is on record exactly once, or is listed with the reason why not.
+11. Changing or deleting a pattern never alters a stay that has begun, or one that it didn't make.
+12. A stay that I've cancelled never comes back by itself.
 
 ## Other rules
 - A crew has one language. Record a mixed crew as one crew for each language.
@@ -33,6 +36,12 @@ None.
 - A clock that's set back is believed after about 2 seconds. For the notices that are then on, workers who joined or left in the repeated time count as having done so at that moment, even if the clock later jumps forward again.
 - To protect rule 8, a display's key may try 500 unknown badges and then 10 a minute, which slows guessing but can't stop it. The count starts afresh when the server restarts.
 - A crew's stays at one screen can't overlap, but it may be near two screens at once. Past stays can be added or removed, and the reports follow.
+- Saving a pattern records its own stays at once, ahead of any that other patterns are about to get. So if a replacement frees time and also takes it, another pattern's skipped stay goes on waiting.
+- A skipped stay whose obstacle has gone stays in `/skipped`, with a reason that it had, for the few seconds until it's made.
+- A cancellation ends when its pattern is deleted, or is saved without that stay. If the pattern later calls for the stay again, it's made.
+- A pattern's stays are known by its id, even if that id is deleted and saved again. One that has begun still names a pattern that has been deleted.
+- Whether a stay has begun goes by the present clock. Stays that were made while the clock ran fast remain, however far ahead they are, until their pattern no longer calls for them.
+- A pattern's entries may not overlap across the cycle's end even if `last_day` or a day off would keep them apart. A day off may be repeated, or be outside the pattern's dates.
 - A crew's language can't change once it has a stay. Screens, crews, notices and showings are never removed.
 - Ids and language tags are 1 to 64 of a-z, 0-9, - and _. Languages match exactly, so "zh" isn't "zh-hans".
 - Quotas: a stay lasts at most 24 hours, a batch has 200 stays, a screen 300 stays a day (UTC), and a crew 500 workers. At most 200 notices are on or waiting, each with up to 200 crews and 20 versions, of 8,000 bytes and 600 seconds. `/unplaced` covers up to 8 days at once, and no further than 24 hours ahead.
