@@ -1,0 +1,104 @@
+// A pattern describes a crew's shifts in local time. This works out which stays it calls for.
+import json { Json }
+import time { Date }
+import tzdata
+import zone { LocalTime, Zone }
+import ./names { Code }
+import ./spans { day, Second }
+
+const days_ahead = 14
+
+// A time on the local clock, counted from the start of a shift's date. It's kept as it was written.
+pub type ShiftTime = Text
+  where parse_time(it) is not none, "must be HH:MM or HH:MM:SS, from 00:00 to 48:00"
+
+fn parse_time(text: Str) -> Int? {
+  if text.size != 5 and text.size != 8 { return none }
+  var total = 0, unit = 3_600
+  for part in text.split(':') {
+    number = try part.parse_digits(10)
+    if part.size != 2 or number >= 60 { return none }
+    total += Int(number) * unit
+    unit /= 60
+  }
+
+  if total <= 2 * day { total } else { none }
+}
+
+fn seconds_in(text: ShiftTime) -> Int { parse_time(text) else panic("a ShiftTime can be parsed") }
+
+pub type CycleDay = Int where 1 <= it <= 56
+
+pub data Entry is Json { days: List<CycleDay>, screen: Code, start: ShiftTime, end: ShiftTime }
+
+pub data Pattern {
+  crew: Text,
+  zone: Text,
+  first_day: Date,
+  last_day: Date? = none,
+  cycle_days: CycleDay,
+  days_off: List<Date> = [],
+  entries: List<Entry>,
+}
+
+// A stay that a pattern calls for. A change of the local clock may leave it empty or too long.
+pub data Call {
+  pattern: Text,
+  crew: Text,
+  screen: Text,
+  date: Date,
+  local_start: Int,  // in seconds from the start of `date`
+  start: Int,
+  end: Int,
+}
+
+pub fn load_zone(name: Str) -> Zone { tzdata.load(name) else panic("a zone is never dropped") }
+
+fn date_at(local: Zone, second: Second) -> Date { local.to_local(Moment.from_seconds(second)).date }
+
+fn days_after(date: Date, days: Int) -> Date {
+  date.plus_days(days) else panic("the clock is well before the year 10000")
+}
+
+// The last date whose stays are recorded by now.
+pub fn last_date_due(local: Zone, now: Second) -> Date {
+  days_after(date_at(local, now), days_ahead)
+}
+
+// The stays that are due to be on record and haven't begun, by start and then by screen.
+pub fn Pattern.coming_calls(self, id: Str, now: Second) -> List<Call> {
+  local = load_zone(@zone)
+
+  // Yesterday's shifts may reach into today.
+  dates = days_after(date_at(local, now), -1).through(last_date_due(local, now))
+  calls = dates.flat_map(date => @calls_on(id, local, date)).filter(call => call.start > now)
+  calls.sorted_by(call => (call.start, call.screen[..]))
+}
+
+fn Pattern.calls_on(self, id: Str, local: Zone, date: Date) -> List<Call> {
+  if date < @first_day or date > (@last_day else date) or @days_off.has(date) { return [] }
+  cycle_day = CycleDay(time.days_between(@first_day, date) % @cycle_days + 1)
+  @entries.filter_map(entry => {
+    if not entry.days.has(cycle_day) { return none }
+    local_start = seconds_in(entry.start)
+    (start, end) =
+      (second_at(local, date, local_start), second_at(local, date, seconds_in(entry.end)))
+    Call { pattern: id, crew: @crew, screen: entry.screen, date, local_start, start, end }
+  })
+}
+
+// The first second at which the local clock has reached `seconds` after the start of `date`.
+fn second_at(local: Zone, date: Date, seconds: Int) -> Int {
+  shown = LocalTime {
+    date: days_after(date, seconds / day),
+    time: time.TimeOfDay.from_ms_since_midnight(seconds % day * 1_000),
+  }
+
+  moment = match local.to_moment(shown) {
+    :unique(only) => only
+    :ambiguous(first, _) => first
+    :skipped(before_jump, _) => local.next_change(before_jump) else panic("the clock jumped")
+  }
+
+  moment.seconds()
+}
