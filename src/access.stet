@@ -114,8 +114,9 @@ pub fn guard_tables(before: State, after: State, edit tx: Tx) {
     and after.screens.all_changes(before.screens, (_, _, _) => false)
     and after.crews.all_changes(before.crews, (_, _, _) => false)
     and after.workers.all_changes(before.workers, (_, _, _) => false)
+    and after.patterns.all_changes(before.patterns, (_, _, _) => false)
   tx.guard_rule(
-    "only planners change stays, screens, crews and workers",
+    "only planners change stays, patterns, screens, crews and workers",
     by_admin or role is some(:planner) or floor_untouched,
   )
 

@@ -14,6 +14,7 @@ import ./crews
 import ./displays
 import ./keys
 import ./notices
+import ./patterns
 import ./reach
 import ./rotations
 import ./screens
@@ -27,6 +28,7 @@ fn add_routes(edit router: http.Router<Text>) {
   screens.add_routes(edit router)
   crews.add_routes(edit router)
   stays.add_routes(edit router)
+  patterns.add_routes(edit router)
   notices.add_routes(edit router)
   rotations.add_routes(edit router)
   displays.add_routes(edit router)

@@ -15,6 +15,8 @@ fn set_up_area(name: Str) -> Customer {
   add_crew("{name}-thai", "th")
   _ = add_stay(name, name, "09:00:00", "09:02:00")
   _ = add_stay("{name}-thai", name, "09:00:00", "09:02:00")
+  shifts = scenes.week.replace(`"day"`, "\"{name}\"").replace("gown", name)
+  _ = planner.put("/patterns/{name}", shifts)
   notice = post_notice(name, [name, "{name}-thai"], "important")
   _ = supervisor.post(
     "/notices/{notice}/versions",
@@ -70,9 +72,12 @@ test "only planners can learn a worker's badge" with scenarios {
         () => issue_and_swipe("9C77B0D3", display, notice),
       )
 
-      // The search can't make up this route's body by itself.
+      // The search can't make up these routes' bodies by itself.
       stays = `{"stays":[` + scenes.stay_json("a", "a", "10:00:00", "10:05:00") + "]}"
-      for outsider in [supervisor, display] { _ = outsider.post("/stays", stays) }
+      shifts = scenes.week.replace(`"day"`, `"a"`).replace("gown", "a")
+      for outsider in [supervisor, display] {
+        _ = (outsider.post("/stays", stays), outsider.put("/patterns/a", shifts))
+      }
     },
     except: ["POST /display/acknowledgements"],
   )

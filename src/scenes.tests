@@ -137,3 +137,22 @@ pub fn swipe(display: TestClient, notice: Str, worker: Str) -> Reply {
   body = json.object().put("notice", notice).put("badge", "badge-{worker}").finish()
   display.post("/display/acknowledgements", body)
 }
+
+// Gown from 01:00Z to 01:05Z on weekdays.
+pub const week: Text =
+  `{"crew":"day","zone":"Asia/Bangkok","first_day":"2027-03-01","cycle_days":7,`
+    + `"stays":[{"days":[1,2,3,4,5],"screen":"gown","start":"08:00","end":"08:05"}]}`
+
+pub fn put_pattern(id: Str, body: Str) -> Reply { admin().put("/patterns/{id}", body) }
+
+// Starts a server at a time such as "03-01T00:00" in 2027, with two screens and a crew.
+pub fn with_day_crew(from: Str = "03-01T00:00", scene: fn()) {
+  scenarios.run(main.main, autostart: false, settings: ["ADMIN_TOKEN={admin_token}"], () => {
+    goal = time.parse("2027-{from}:00Z") else panic("a test's time is valid")
+    scenarios.move_clock(goal - Moment.from_ms(scenarios.checkpoint().at))
+    scenarios.start([])
+    _ = (add_screen("gown"), add_screen("bench"))
+    add_crew("day", "en")
+    scene()
+  })
+}

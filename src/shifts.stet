@@ -31,6 +31,30 @@ pub type CycleDay = Int where 1 <= it <= 56
 
 pub data Entry is Json { days: List<CycleDay>, screen: Code, start: ShiftTime, end: ShiftTime }
 
+pub fn Entry.length(self) -> Int { seconds_in(@end) - seconds_in(@start) }
+
+// Whether any two of the entries' stays overlap at one screen, in a cycle that repeats for good.
+pub fn any_overlap(entries: [Entry], cycle_days: CycleDay) -> Bool {
+  cycle = cycle_days * day
+  var stays = List<(Str, Int, Int)>()
+  for entry in entries {
+    for cycle_day in entry.days {
+      start = ((cycle_day - 1) * day + seconds_in(entry.start)) % cycle
+
+      // It's in two cycles, so that the end of one meets the start of the next.
+      for at in [start, start + cycle] { stays.push((entry.screen, at, at + entry.length())) }
+    }
+  }
+
+  stays.sort()
+  for index in 1..stays.size {
+    ((screen, _, end), (next_screen, next_start, _)) = (stays[index - 1], stays[index])
+    if next_screen == screen and next_start < end { return true }
+  }
+
+  false
+}
+
 pub data Pattern {
   crew: Text,
   zone: Text,

@@ -93,3 +93,30 @@ test "a local time is the first at which the zone's clock has reached it" {
     expect second_at(local, eve, seconds) == second
   }
 }
+
+type FewDays = Int where 1 <= it <= 3
+type Quarter = Int where 0 <= it < 8  // of a day
+type Length = Int where 1 <= it <= 4
+
+test "entries overlap just when a screen would be booked twice on some day" (
+  cycle_days: FewDays,
+  drawn: [(Bool, FewDays, Quarter, Length)],
+) {
+  var entries = List<Entry>(), booked = List<(Bool, Int)>()
+  for (is_gown, drawn_day, start, length) in drawn {
+    (cycle_day, end) = (min(drawn_day, cycle_days), min(start + length, 8))
+    entries.push(Entry {
+      days: [cycle_day],
+      screen: if is_gown { "gown" } else { "bench" },
+      start: "{(start * 6).zero_pad(2)}:00",
+      end: "{(end * 6).zero_pad(2)}:00",
+    })
+
+    for date in 0..12 {
+      if date % cycle_days + 1 != cycle_day { continue }
+      for quarter in start..end { booked.push((is_gown, date * 4 + quarter)) }
+    }
+
+    expect any_overlap(entries, cycle_days) == (Set.of(booked).size < booked.size)
+  }
+}

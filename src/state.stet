@@ -6,6 +6,7 @@ import ./access
 import ./names { Badge, Language, Name }
 import ./needs { ReadingSeconds, ShowingCount }
 import ./settling
+import ./shifts { Pattern }
 import ./slots
 import ./spans { day, Second, Span }
 
@@ -138,6 +139,8 @@ pub type State {
 
   pub sightings: store.Table<SightingKey, Sighting, store.OnDisk, SightingIndexes> = store.Table(),
   pub has_all_sightings: Bool = false,  // This is false in data that's older than that table.
+
+  pub patterns: store.Table<Text, Pattern> = store.Table(),
 }
 
 pub State is store.Tables { removed = ["last_shown"] }

@@ -1,11 +1,21 @@
 // These break each rule in `State.rules` on purpose. The routes never do, so nothing else would
 // notice if one were weakened.
 
+import time
+
 const gloves = Slot { notice: "gloves", language: "en", seconds: 20 }
 const swipe = Acknowledgement { screen: "gown", at: 50 }
 
 // The displays' keys have the ids of their screens.
 const users: List<Text> = ["admin", "supervisor", "planner", "gown", "cafe", ""]
+
+const shifts_of_day = Pattern {
+  crew: "day",
+  zone: "UTC",
+  first_day: time.date(Moment.epoch()),
+  cycle_days: 1,
+  entries: [shifts.Entry { days: [1], screen: "gown", start: "08:00", end: "09:00" }],
+}
 
 // "gown" has been given one showing, from 100 to 120. Only the crew "day-2" has a stay.
 fn sample() -> State {
@@ -130,6 +140,7 @@ test "each table is changed only by its own role" {
   planners: List<Text> = ["admin", "planner"]
   stay = Stay { crew: "day", screen: "gown", span: Span { start: 0, end: 9 } }
   expect who_may(state => state.stays.put("new", stay)) == planners
+  expect who_may(state => state.patterns.put("new", shifts_of_day)) == planners
   expect who_may(state => state.screens.put("new", Screen { name: "x", place: :bench })) == planners
   expect who_may(state => state.crews.put("new", Crew { name: "x", language: "en" })) == planners
   expect who_may(state => state.workers.put("new", Worker { name: "x", badge: "x", crew: "day" }))
