@@ -19,6 +19,7 @@ import ./reach
 import ./rotations
 import ./screens
 import ./sightings
+import ./skipped
 import ./state { database }
 import ./stays
 import ./unplaced
@@ -29,6 +30,7 @@ fn add_routes(edit router: http.Router<Text>) {
   crews.add_routes(edit router)
   stays.add_routes(edit router)
   patterns.add_routes(edit router)
+  skipped.add_routes(edit router)
   notices.add_routes(edit router)
   rotations.add_routes(edit router)
   displays.add_routes(edit router)

@@ -9,7 +9,9 @@ import ./access { Office, Planner }
 import ./crews
 import ./names { Code }
 import ./paging { Page, Paging }
+import ./roster
 import ./shifts { CycleDay, Entry, Pattern }
+import ./spans
 import ./state { database, longest_stay, State }
 
 const max_patterns = 500
@@ -63,14 +65,14 @@ data PatternBody is Json {
 }
 
 fn save(planner: Planner, request: Request, id: Code, body: PatternBody) -> Response {
-  database.write(request, planner.by, (state, _) => {
+  database.write(request, planner.by, (state, tx) => {
     pattern = checked(state, body)
     is_new = not state.patterns.has(id)
     if is_new and state.patterns.size() >= max_patterns {
       fail error.conflict("there are at most {max_patterns} patterns", code: "over_quota")
     }
 
-    state.patterns.put(id, pattern)
+    roster.save(edit state, edit tx, id, pattern)
     http.json_of(if is_new { 201 } else { 200 }, view(id, pattern))
   })
 }
@@ -122,9 +124,9 @@ fn check_entry(state: State, entry: Entry, cycle_days: CycleDay) {
 }
 
 fn remove(planner: Planner, request: Request, id: Code) -> Response {
-  database.write(request, planner.by, (state, _) => {
+  database.write(request, planner.by, (state, tx) => {
     _ = error.found(state.patterns.get(id))
-    state.patterns.remove(id)
+    roster.remove(edit state, id, spans.second_of(tx.now))
     http.empty(204)
   })
 }

@@ -51,7 +51,7 @@ test "only planners change patterns, and only the office reads them" with scenar
       expect other.delete("/patterns/week").status() == 403
     }
 
-    for path in ["/patterns", "/patterns/week"] {
+    for path in ["/patterns", "/patterns/week", "/skipped"] {
       expect supervisor.get(path).status() == 200 and display.get(path).status() == 403
     }
   })

@@ -145,14 +145,60 @@ pub const week: Text =
 
 pub fn put_pattern(id: Str, body: Str) -> Reply { admin().put("/patterns/{id}", body) }
 
-// Starts a server at a time such as "03-01T00:00" in 2027, with two screens and a crew.
+// The time until one such as "03-01T00:00" in 2027.
+pub fn time_until_date(date: Str) -> Duration {
+  goal = time.parse("2027-{date}:00Z") else panic("a test's time is valid")
+  goal - Moment.from_ms(scenarios.checkpoint().at)
+}
+
+pub fn wait_for_date(date: Str) { scenarios.wait(time_until_date(date)) }
+
+// Starts a server at `from`, with two screens and a crew.
 pub fn with_day_crew(from: Str = "03-01T00:00", scene: fn()) {
   scenarios.run(main.main, autostart: false, settings: ["ADMIN_TOKEN={admin_token}"], () => {
-    goal = time.parse("2027-{from}:00Z") else panic("a test's time is valid")
-    scenarios.move_clock(goal - Moment.from_ms(scenarios.checkpoint().at))
+    scenarios.move_clock(time_until_date(from))
     scenarios.start([])
     _ = (add_screen("gown"), add_screen("bench"))
     add_crew("day", "en")
     scene()
   })
+}
+
+pub fn post_canteen() {
+  body = notice_json("Canteen", ["day"], seconds: 30).replace("03-01", "03-31")
+  expect admin().post("/notices", body).status() == 201
+}
+
+data Listed<T> { items: List<T>, next: Text? }
+Listed<T: json.Json> is json.Json
+
+// The items on all of a list's pages. The path has to have a query.
+pub fn all_items<T: json.Json + Owned>(path: Str) -> List<T> {
+  var items = List<T>(), cursor = ""
+  loop {
+    page = json.try_decode<Listed<T>>(admin().get("{path}&cursor={cursor}").body)
+      else panic("the reply is a page")
+    items.append(take page.items)
+    cursor = page.next else return items
+  }
+}
+
+data ListedStay is json.Json { id: Text, start: Text, end: Text, pattern: Text? }
+
+// Each is such as "03-01T01:00 03-01T01:05".
+pub fn stays_at(screen: Str) -> List<Text> {
+  all_items<ListedStay>("/screens/{screen}/stays?").map(it => "{it.start[5..16]} {it.end[5..16]}")
+}
+
+pub fn ids_at(screen: Str, pattern: Str) -> List<Text> {
+  all_items<ListedStay>("/screens/{screen}/stays?")
+    .filter(it => it.pattern == pattern)
+    .map(it => it.id)
+}
+
+data ListedSkip is json.Json { pattern: Text, date: Text, reason: Text }
+
+// Each is such as "week 03-02 overlap".
+pub fn skipped(query: Str = "") -> List<Text> {
+  all_items<ListedSkip>("/skipped?{query}").map(it => "{it.pattern} {it.date[5..]} {it.reason}")
 }

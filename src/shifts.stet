@@ -76,7 +76,7 @@ pub data Call {
   end: Int,
 }
 
-pub fn load_zone(name: Str) -> Zone { tzdata.load(name) else panic("a zone is never dropped") }
+fn load_zone(name: Str) -> Zone { tzdata.load(name) else panic("a zone is never dropped") }
 
 fn date_at(local: Zone, second: Second) -> Date { local.to_local(Moment.from_seconds(second)).date }
 
@@ -85,18 +85,24 @@ fn days_after(date: Date, days: Int) -> Date {
 }
 
 // The last date whose stays are recorded by now.
-pub fn last_date_due(local: Zone, now: Second) -> Date {
-  days_after(date_at(local, now), days_ahead)
+pub fn Pattern.last_date_due(self, now: Second) -> Date {
+  days_after(date_at(load_zone(@zone), now), days_ahead)
 }
 
 // The stays that are due to be on record and haven't begun, by start and then by screen.
 pub fn Pattern.coming_calls(self, id: Str, now: Second) -> List<Call> {
-  local = load_zone(@zone)
-
-  // Yesterday's shifts may reach into today.
-  dates = days_after(date_at(local, now), -1).through(last_date_due(local, now))
-  calls = dates.flat_map(date => @calls_on(id, local, date)).filter(call => call.start > now)
+  calls = @calls_around(id, now, days_ahead).filter(call => call.start > now)
   calls.sorted_by(call => (call.start, call.screen[..]))
+}
+
+// The stays for the date that it is at `second`, for a number of days after it, and for the day
+// before, whose shifts may reach into it.
+pub fn Pattern.calls_around(self, id: Str, second: Second, days: Int) -> List<Call> {
+  local = load_zone(@zone)
+  today = date_at(local, second)
+  days_after(today, -1)
+    .through(days_after(today, days))
+    .flat_map(date => @calls_on(id, local, date))
 }
 
 fn Pattern.calls_on(self, id: Str, local: Zone, date: Date) -> List<Call> {

@@ -1,12 +1,13 @@
 // The stored data, and the rules that every change to it has to pass.
 import error
+import time { Date }
 import server/saved_state { Tx }
 import server/store
 import ./access
 import ./names { Badge, Language, Name }
 import ./needs { ReadingSeconds, ShowingCount }
 import ./settling
-import ./shifts { Pattern }
+import ./shifts { Call, Pattern }
 import ./slots
 import ./spans { day, Second, Span }
 
@@ -37,13 +38,16 @@ pub WorkerIndexes is store.Indexes<Text, Worker> {
 // This limit lets a search for the stays at some time begin at most a day before it.
 pub const longest_stay = day
 
-pub data Stay { crew: Text, screen: Text, span: Span } where span.length() <= longest_stay
+// A stay that was entered by hand has no pattern.
+pub data Stay { crew: Text, screen: Text, span: Span, pattern: Text? = none }
+  where span.length() <= longest_stay
 
 pub data StayIndexes {
   by_screen: store.Index<(Text, Int)>,                 // screen and start
   by_crew: store.Index<(Text, Int)>,                   // crew and start
   by_crew_and_screen: store.Index<(Text, Text, Int)>,  // crew, screen and start
   by_day: store.Index<(Text, Int)>,                    // screen and days since 1970
+  by_pattern: store.Index<(Text, Int)>,                // pattern and start
 }
 
 pub StayIndexes is store.Indexes<Text, Stay> {
@@ -52,6 +56,22 @@ pub StayIndexes is store.Indexes<Text, Stay> {
     @by_crew.add((stay.crew, stay.span.start))
     @by_crew_and_screen.add((stay.crew, stay.screen, stay.span.start))
     @by_day.add((stay.screen, stay.span.start / day))
+    if stay.pattern is some(pattern) { @by_pattern.add((pattern, stay.span.start)) }
+  }
+}
+
+pub type SkipReason = clock_change | overlap | over_quota
+
+// A stay that a pattern calls for, and that isn't on record. Its key is its start, pattern and
+// screen, and then its date and local start, since a jump of the clock can give several one start.
+pub data Skip { call: Call, reason: SkipReason }
+pub type SkipKey = (Int, Text, Text, Date, Int)
+pub data SkipIndexes { pattern: store.Index<Text>, crew: store.Index<Text> }
+
+pub SkipIndexes is store.Indexes<SkipKey, Skip> {
+  fn add_keys(edit self, _key: SkipKey, skip: Skip) {
+    @pattern.add(skip.call.pattern)
+    @crew.add(skip.call.crew)
   }
 }
 
@@ -141,6 +161,7 @@ pub type State {
   pub has_all_sightings: Bool = false,  // This is false in data that's older than that table.
 
   pub patterns: store.Table<Text, Pattern> = store.Table(),
+  pub skips: store.Table<SkipKey, Skip, store.OnDisk, SkipIndexes> = store.Table(),
 }
 
 pub State is store.Tables { removed = ["last_shown"] }

@@ -35,11 +35,18 @@ pub fn at_screen(state: State, screen: Str, period: Span) -> List<Stay> {
   near.values().filter(stay => stay.screen == screen and stay.span.overlaps(period))
 }
 
-data StayView is Json { id: Text, crew: Text, screen: Text, start: Timestamp, end: Timestamp }
+data StayView is Json {
+  id: Text,
+  crew: Text,
+  screen: Text,
+  start: Timestamp,
+  end: Timestamp,
+  pattern: Text?,
+}
 
 fn view(id: Str, stay: Stay) -> StayView {
   (start, end) = (spans.timestamp(stay.span.start), spans.timestamp(stay.span.end))
-  StayView { id, crew: stay.crew, screen: stay.screen, start, end }
+  StayView { id, crew: stay.crew, screen: stay.screen, start, end, pattern: stay.pattern }
 }
 
 data Wanted is http.Query { since: Timestamp?, cursor: Text = "", limit: PageSize = 100 }
@@ -70,8 +77,7 @@ fn record(planner: Planner, request: Request, new: NewStays) -> Response {
     for index, sent in new.stays {
       stay = checked(state, sent) catch e { fail error.with_field(e, "stays[{index}]") }
       id = tx.new_id()
-      state.stays.insert(id, stay)
-      sightings.note_stay(edit state, stay)
+      add(edit state, id, stay)
       stays.push(view(id, stay))
     }
 
@@ -86,12 +92,11 @@ fn checked(state: State, sent: NewStay) -> Stay {
   error.check(span.length() <= longest_stay, "a stay lasts at most 24 hours", code: "bad_time")
 
   stay = Stay { crew: sent.crew, screen: sent.screen, span }
-  if is_already_there(state, stay) {
+  if overlapping(state, stay) is not none {
     fail error.conflict("that crew is already at that screen then", code: "overlapping_stay")
   }
 
-  if state.stays.count_by(it => it.by_day, (stay.screen, span.start / day))
-      >= max_stays_per_screen_day {
+  if room_in_day(state, stay) <= 0 {
     fail error.conflict(
       "a screen has at most {max_stays_per_screen_day} stays a day",
       code: "over_quota",
@@ -102,17 +107,32 @@ fn checked(state: State, sent: NewStay) -> Stay {
 }
 
 // A crew's stays at one screen never overlap, so only the last to start before this one ends could.
-fn is_already_there(state: State, stay: Stay) -> Bool {
+pub fn overlapping(state: State, stay: Stay) -> Stay? {
   there = state.stays.all_by(it => it.by_crew_and_screen).under((stay.crew, stay.screen))
   last = there.before((stay.crew, stay.screen, stay.span.end)).reversed().limit(1).values()
-  last.any(other => other.span.overlaps(stay.span))
+  last.first_where(other => other.span.overlaps(stay.span))
+}
+
+// How many more stays the screen can take on the day that this one starts.
+pub fn room_in_day(state: State, stay: Stay) -> Int {
+  max_stays_per_screen_day
+    - state.stays.count_by(it => it.by_day, (stay.screen, stay.span.start / day))
+}
+
+pub fn add(edit state: State, id: Str, stay: Stay) {
+  state.stays.insert(id, stay)
+  sightings.note_stay(edit state, stay)
+}
+
+pub fn discard(edit state: State, id: Str, stay: Stay) {
+  state.stays.remove(id)
+  sightings.forget_stay(edit state, stay)
 }
 
 fn remove(planner: Planner, request: Request, id: Str) -> Response {
   database.write(request, planner.by, (state, _) => {
     stay = error.found(state.stays.get(id))
-    state.stays.remove(id)
-    sightings.forget_stay(edit state, stay)
+    discard(edit state, id, stay)
     http.empty(204)
   })
 }
