@@ -3,8 +3,8 @@
 import time { Date }
 import server/saved_state { Tx }
 import ./shifts { Call, Pattern }
-import ./spans { Second }
-import ./state { longest_stay, Skip, SkipKey, SkipReason, State, Stay }
+import ./spans { Second, Span }
+import ./state { Cancellation, longest_stay, Skip, SkipKey, SkipReason, State, Stay }
 import ./stays
 
 pub fn save(edit state: State, edit tx: Tx, id: Str, pattern: Pattern) {
@@ -27,6 +27,21 @@ fn withdraw(edit state: State, id: Str, replacement: Pattern?, now: Second) {
   for (stay_id, stay) in coming.to_list() {
     if call_for(replacement, id, stay) is none { stays.discard(edit state, stay_id, stay) }
   }
+
+  for key in state.cancellations.all().under(id).keys() {
+    (_, crew, screen, start, end) = key
+    stay = Stay { crew, screen, span: Span { start, end }, pattern: id }
+    if call_for(replacement, id, stay) is none { state.cancellations.remove(key) }
+  }
+}
+
+// Call this after a planner removes a stay. One that has begun is cancelled too, since the clock
+// may be set back.
+pub fn cancel(edit state: State, stay: Stay) {
+  key = stay.cancellation_key() else return
+  call = call_for(state.patterns.get(key.0), key.0, stay) else return
+  state.cancellations.put(key, Cancellation {})
+  state.skips.put(skip_key(call), Skip { call, reason: :cancelled })
 }
 
 fn call_for(pattern: Pattern?, id: Str, stay: Stay) -> Call? {
@@ -54,6 +69,10 @@ pub type Standing = on_record | skipped(SkipReason) | due(Stay)
 
 pub fn standing_of(state: State, call: Call) -> Standing {
   stay = stay_for(call) else return :skipped(:clock_change)
+  if stay.cancellation_key() is some(key) and state.cancellations.has(key) {
+    return :skipped(:cancelled)
+  }
+
   if stays.overlapping(state, stay) is some(other) {
     return if other == stay { :on_record } else { :skipped(:overlap) }
   }

@@ -177,3 +177,60 @@ test "skipped stays are paged by start and then by pattern, for one crew or all"
     expect admin().get("/skipped?crew=dusk").status() == 400
   })
 }
+
+fn cancel_third_of_march() {
+  expect admin().delete("/stays/{ids_at("gown", "week")[2]}").status() == 204
+}
+
+test "a cancelled stay stays cancelled, and leaves its time free" with scenarios {
+  with_day_crew(() => {
+    _ = put_pattern("week", week)
+    cancel_third_of_march()
+    expect skipped() == ["week 03-03 cancelled"]
+    scenarios.start([])
+    scenarios.wait(1m)
+    expect skipped() == ["week 03-03 cancelled"]
+
+    with_bench =
+      week.replace("}]", `},{"days":[3],"screen":"bench","start":"08:00","end":"08:05"}]`)
+    expect put_pattern("week", with_bench).status() == 200
+    expect skipped() == ["week 03-03 cancelled"] and stays_at("bench") == mornings([3, 10])
+    expect stays_at("gown") == mornings([1, 2, 4, 5, 8, 9, 10, 11, 12, 15])
+
+    expect by_hand("03-03", "01:00:00", "01:10:00").status() == 201
+    expect skipped() == ["week 03-03 cancelled"]
+    expect by_hand("03-04", "01:00:00", "01:10:00").status() == 409
+  })
+}
+
+test "a cancellation goes by the stay's times, however the pattern words them" with scenarios {
+  with_day_crew(() => {
+    _ = put_pattern("week", week)
+    cancel_third_of_march()
+    _ = put_pattern("week", week.replace("03-01", "02-28").replace("08:0", "32:0"))
+    expect skipped() == ["week 03-02 cancelled"]
+    _ = put_pattern("week", week.replace("Asia/Bangkok", "UTC").replace("08:0", "01:0"))
+    expect skipped() == ["week 03-03 cancelled"]
+
+    // The last was made for 15 March at 32:00, and is still called for.
+    expect stays_at("gown") == mornings([1, 2, 4, 5, 8, 9, 10, 11, 12, 15, 16])
+  })
+}
+
+test "a cancellation ends once the pattern doesn't call for the stay" with scenarios {
+  with_day_crew(() => {
+    add_crew("night", "en")
+    _ = put_pattern("week", week)
+    cancel_third_of_march()
+    _ = match each(0..4) {
+      0 => admin().delete("/patterns/week")
+      1 => put_pattern("week", week.replace("08:05", "08:06"))
+      2 => put_pattern("week", week.replace(`"day"`, `"night"`))
+      else => put_pattern("week", week.replace("gown", "bench"))
+    }
+
+    expect skipped().is_empty()
+    _ = put_pattern("week", week)
+    expect skipped().is_empty() and stays_at("gown").size == 11
+  })
+}

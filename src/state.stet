@@ -60,7 +60,7 @@ pub StayIndexes is store.Indexes<Text, Stay> {
   }
 }
 
-pub type SkipReason = clock_change | overlap | over_quota
+pub type SkipReason = cancelled | clock_change | overlap | over_quota
 
 // A stay that a pattern calls for, and that isn't on record. Its key is its start, pattern and
 // screen, and then its date and local start, since a jump of the clock can give several one start.
@@ -73,6 +73,15 @@ pub SkipIndexes is store.Indexes<SkipKey, Skip> {
     @pattern.add(skip.call.pattern)
     @crew.add(skip.call.crew)
   }
+}
+
+// A planner removed a pattern's stay. The key says it all: the pattern, and the stay's crew,
+// screen, start and end.
+pub data Cancellation {}
+pub type CancellationKey = (Text, Text, Text, Second, Second)
+
+pub fn Stay.cancellation_key(self) -> CancellationKey? {
+  (try @pattern, @crew, @screen, @span.start, @span.end)
 }
 
 pub table Importance | showings_per_stay: ShowingCount {
@@ -162,6 +171,7 @@ pub type State {
 
   pub patterns: store.Table<Text, Pattern> = store.Table(),
   pub skips: store.Table<SkipKey, Skip, store.OnDisk, SkipIndexes> = store.Table(),
+  pub cancellations: store.Table<CancellationKey, Cancellation, store.OnDisk> = store.Table(),
 }
 
 pub State is store.Tables { removed = ["last_shown"] }

@@ -141,6 +141,8 @@ test "each table is changed only by its own role" {
   stay = Stay { crew: "day", screen: "gown", span: Span { start: 0, end: 9 } }
   expect who_may(state => state.stays.put("new", stay)) == planners
   expect who_may(state => state.patterns.put("new", shifts_of_day)) == planners
+  cancelled: CancellationKey = ("new", "day", "gown", 0, 9)
+  expect who_may(state => state.cancellations.put(cancelled, Cancellation {})) == planners
   expect who_may(state => state.screens.put("new", Screen { name: "x", place: :bench })) == planners
   expect who_may(state => state.crews.put("new", Crew { name: "x", language: "en" })) == planners
   expect who_may(state => state.workers.put("new", Worker { name: "x", badge: "x", crew: "day" }))

@@ -8,6 +8,7 @@ import ./access { Office, Planner }
 import ./crews
 import ./names { Code }
 import ./paging { Page, PageSize }
+import ./roster
 import ./sightings
 import ./spans { day, Span }
 import ./state { database, longest_stay, State, Stay }
@@ -133,6 +134,7 @@ fn remove(planner: Planner, request: Request, id: Str) -> Response {
   database.write(request, planner.by, (state, _) => {
     stay = error.found(state.stays.get(id))
     discard(edit state, id, stay)
+    roster.cancel(edit state, stay)
     http.empty(204)
   })
 }
