@@ -6,6 +6,7 @@ import server/config
 import server/http { SignedIn }
 import server/saved_state { Tx }
 import server/verbs { NoDatabase }
+import ./roster
 import ./state { database, Role, State }
 
 const admin_level = 1
@@ -110,7 +111,16 @@ pub fn guard_tables(before: State, after: State, edit tx: Tx) {
     by_admin or role is some(:supervisor) or notices_untouched,
   )
 
-  floor_untouched = after.stays.all_changes(before.stays, (_, _, _) => false)
+  // A change with no caller may add the coming stays of a pattern that a planner saved.
+  keeps_up = after.stays.all_changes(before.stays, (_, old_stay, new_stay) => {
+    tx.user_id == ""
+      and old_stay is none
+      and new_stay is some(stay)
+      and tx.now.seconds() < stay.span.start
+      and roster.is_called_for(before, stay)
+  })
+
+  floor_untouched = keeps_up
     and after.screens.all_changes(before.screens, (_, _, _) => false)
     and after.crews.all_changes(before.crews, (_, _, _) => false)
     and after.workers.all_changes(before.workers, (_, _, _) => false)

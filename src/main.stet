@@ -12,6 +12,7 @@ import ./access
 import ./acknowledgements
 import ./crews
 import ./displays
+import ./keeping_up
 import ./keys
 import ./notices
 import ./patterns
@@ -31,6 +32,7 @@ fn add_routes(edit router: http.Router<Text>) {
   stays.add_routes(edit router)
   patterns.add_routes(edit router)
   skipped.add_routes(edit router)
+  keeping_up.add_task(edit router)
   notices.add_routes(edit router)
   rotations.add_routes(edit router)
   displays.add_routes(edit router)

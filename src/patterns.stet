@@ -36,7 +36,7 @@ data PatternView is Json {
 }
 
 fn view(id: Str, pattern: Pattern) -> PatternView {
-  Pattern { crew, zone, first_day, last_day, cycle_days, days_off, entries } = pattern
+  Pattern { crew, zone, first_day, last_day, cycle_days, days_off, entries, .. } = pattern
   PatternView { id, crew, zone, first_day, last_day, cycle_days, days_off, stays: entries }
 }
 

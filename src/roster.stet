@@ -9,29 +9,31 @@ import ./stays
 
 pub fn save(edit state: State, edit tx: Tx, id: Str, pattern: Pattern) {
   now = spans.second_of(tx.now)
-  withdraw(edit state, id, pattern, now)
-  state.patterns.put(id, pattern)
+  state.revision += 1
+  state.patterns.put(id, Pattern { ..pattern, revision: state.revision })
+  withdraw(edit state, id, now)
   for call in pattern.coming_calls(id, now) { place(edit state, edit tx, call) }
 }
 
 pub fn remove(edit state: State, id: Str, now: Second) {
-  withdraw(edit state, id, none, now)
   state.patterns.remove(id)
+  withdraw(edit state, id, now)
 }
 
-// Undoes what the pattern did for the time to come, apart from what its replacement calls for too.
-fn withdraw(edit state: State, id: Str, replacement: Pattern?, now: Second) {
+// Undoes what the pattern did for the time to come, apart from the stays and cancellations that
+// it still calls for.
+fn withdraw(edit state: State, id: Str, now: Second) {
   for key in state.skips.all_with_key(it => it.pattern, id).keys() { state.skips.remove(key) }
 
   coming = state.stays.all_by(it => it.by_pattern).under(id).after((id, now))
   for (stay_id, stay) in coming.to_list() {
-    if call_for(replacement, id, stay) is none { stays.discard(edit state, stay_id, stay) }
+    if not is_called_for(state, stay) { stays.discard(edit state, stay_id, stay) }
   }
 
   for key in state.cancellations.all().under(id).keys() {
     (_, crew, screen, start, end) = key
     stay = Stay { crew, screen, span: Span { start, end }, pattern: id }
-    if call_for(replacement, id, stay) is none { state.cancellations.remove(key) }
+    if not is_called_for(state, stay) { state.cancellations.remove(key) }
   }
 }
 
@@ -39,14 +41,18 @@ fn withdraw(edit state: State, id: Str, replacement: Pattern?, now: Second) {
 // may be set back.
 pub fn cancel(edit state: State, stay: Stay) {
   key = stay.cancellation_key() else return
-  call = call_for(state.patterns.get(key.0), key.0, stay) else return
+  call = call_for(state.patterns.get(key.0) else return, key.0, stay) else return
   state.cancellations.put(key, Cancellation {})
   state.skips.put(skip_key(call), Skip { call, reason: :cancelled })
 }
 
-fn call_for(pattern: Pattern?, id: Str, stay: Stay) -> Call? {
-  (try pattern).calls_around(id, stay.span.start, days: 0)
-    .first_where(call => stay_for(call) == stay)
+pub fn is_called_for(state: State, stay: Stay) -> Bool {
+  id = stay.pattern else return false
+  state.patterns.read(id, pattern => call_for(pattern, id, stay) is not none) == true
+}
+
+fn call_for(pattern: Pattern, id: Str, stay: Stay) -> Call? {
+  pattern.calls_around(id, stay.span.start, days: 0).first_where(call => stay_for(call) == stay)
 }
 
 // Returns none if a change of the local clock leaves it empty or too long.
@@ -56,7 +62,7 @@ fn stay_for(call: Call) -> Stay? {
   Stay { crew: call.crew, screen: call.screen, span, pattern: call.pattern }
 }
 
-fn skip_key(call: Call) -> SkipKey {
+pub fn skip_key(call: Call) -> SkipKey {
   (call.start, call.pattern, call.screen, call.date, call.local_start)
 }
 
@@ -80,10 +86,16 @@ pub fn standing_of(state: State, call: Call) -> Standing {
   if stays.room_in_day(state, stay) <= 0 { :skipped(:over_quota) } else { :due(stay) }
 }
 
-fn place(edit state: State, edit tx: Tx, call: Call) {
-  match standing_of(state, call) {
-    :on_record => {}
-    :skipped(reason) => state.skips.put(skip_key(call), Skip { call, reason })
-    :due(stay) => stays.add(edit state, tx.new_id(), stay)
+// Records the stay, or lists it as skipped. `held_back` is a reason to skip it even if it would
+// fit.
+pub fn place(edit state: State, edit tx: Tx, call: Call, held_back: SkipReason? = none) {
+  match (standing_of(state, call), held_back) {
+    (:on_record, _) => {}
+    (:skipped(reason), _) | (_, some(reason)) =>
+      state.skips.put(skip_key(call), Skip { call, reason })
+    (:due(stay), none) => {
+      stays.add(edit state, tx.new_id(), stay)
+      state.skips.remove(skip_key(call))
+    }
   }
 }

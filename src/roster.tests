@@ -1,12 +1,7 @@
 import server/scenarios
 import ./scenes {
-  add_crew, admin, ids_at, post_canteen, post_stays, put_pattern, skipped, stays_at, week,
-  with_day_crew,
-}
-
-// Week's stays on these days of March.
-fn mornings(days: [Int], hour: Str = "01") -> List<Text> {
-  days.map(number => "03-{number.zero_pad(2)}T{hour}:00 03-{number.zero_pad(2)}T{hour}:05")
+  add_crew, admin, by_hand, cancel_third_of_march, fill_third_of_march, ids_at, mornings,
+  post_canteen, post_stays, put_pattern, skipped, stays_at, week, with_day_crew,
 }
 
 test "saving a pattern records its stays, and saving it again changes none" with scenarios {
@@ -92,23 +87,6 @@ test "a notice is new again when the pattern's stay that was given it goes" with
   })
 }
 
-// Fills gown's quota for 3 March with another crew's stays, and returns the id of one.
-fn fill_third_of_march() -> Text {
-  add_crew("night", "en")
-  clock =
-    List.filled_by(301, second => "10:{(second / 60).zero_pad(2)}:{(second % 60).zero_pad(2)}")
-  batches = List
-    .filled_by(300, at => scenes.stay_json("night", "gown", clock[at], clock[at + 1]))
-    .map(stay => stay.replace("03-01", "03-03"))
-  _ = post_stays(batches[..200])
-  post_stays(batches[200..]).text_at("stays.0.id")
-}
-
-// Records day at gown by hand, on a date such as "03-02".
-fn by_hand(date: Str, start: Str, end: Str) -> scenarios.Reply {
-  post_stays([scenes.stay_json("day", "gown", start, end).replace("03-01", date)])
-}
-
 test "a stay is skipped for an overlap or a full day, whichever applies first" with scenarios {
   with_day_crew(() => {
     _ = by_hand("03-02", "01:04:00", "01:30:00")
@@ -176,10 +154,6 @@ test "skipped stays are paged by start and then by pattern, for one crew or all"
     expect skipped("limit=1&crew=night") == ["c 03-01 overlap", "c 03-02 overlap"]
     expect admin().get("/skipped?crew=dusk").status() == 400
   })
-}
-
-fn cancel_third_of_march() {
-  expect admin().delete("/stays/{ids_at("gown", "week")[2]}").status() == 204
 }
 
 test "a cancelled stay stays cancelled, and leaves its time free" with scenarios {

@@ -202,3 +202,29 @@ data ListedSkip is json.Json { pattern: Text, date: Text, reason: Text }
 pub fn skipped(query: Str = "") -> List<Text> {
   all_items<ListedSkip>("/skipped?{query}").map(it => "{it.pattern} {it.date[5..]} {it.reason}")
 }
+
+// Week's stays on these days of March.
+pub fn mornings(days: [Int], hour: Str = "01") -> List<Text> {
+  days.map(number => "03-{number.zero_pad(2)}T{hour}:00 03-{number.zero_pad(2)}T{hour}:05")
+}
+
+// Fills gown's quota for 3 March with another crew's stays, and returns the id of one.
+pub fn fill_third_of_march() -> Text {
+  add_crew("night", "en")
+  clock =
+    List.filled_by(301, second => "10:{(second / 60).zero_pad(2)}:{(second % 60).zero_pad(2)}")
+  batches = List
+    .filled_by(300, at => stay_json("night", "gown", clock[at], clock[at + 1]))
+    .map(stay => stay.replace("03-01", "03-03"))
+  _ = post_stays(batches[..200])
+  post_stays(batches[200..]).text_at("stays.0.id")
+}
+
+// Records day at gown by hand, on a date such as "03-02".
+pub fn by_hand(date: Str, start: Str, end: Str) -> Reply {
+  post_stays([stay_json("day", "gown", start, end).replace("03-01", date)])
+}
+
+pub fn cancel_third_of_march() {
+  expect admin().delete("/stays/{ids_at("gown", "week")[2]}").status() == 204
+}

@@ -63,6 +63,7 @@ pub data Pattern {
   cycle_days: CycleDay,
   days_off: List<Date> = [],
   entries: List<Entry>,
+  revision: Int = 0,  // the State's, when this was saved
 }
 
 // A stay that a pattern calls for. A change of the local clock may leave it empty or too long.

@@ -172,6 +172,10 @@ pub type State {
   pub patterns: store.Table<Text, Pattern> = store.Table(),
   pub skips: store.Table<SkipKey, Skip, store.OnDisk, SkipIndexes> = store.Table(),
   pub cancellations: store.Table<CancellationKey, Cancellation, store.OnDisk> = store.Table(),
+
+  // This goes up when a pattern is saved or a stay is removed, which src/keeping_up.stet watches
+  // for.
+  pub revision: Int = 0,
 }
 
 pub State is store.Tables { removed = ["last_shown"] }

@@ -14,7 +14,13 @@ const shifts_of_day = Pattern {
   zone: "UTC",
   first_day: time.date(Moment.epoch()),
   cycle_days: 1,
-  entries: [shifts.Entry { days: [1], screen: "gown", start: "08:00", end: "09:00" }],
+  entries: [shifts.Entry { days: [1], screen: "gown", start: "00:00", end: "01:00" }],
+}
+
+// The stay that the pattern "days" calls for. The first begins at the time of each edit.
+fn shift(days_on: Second) -> Stay {
+  span = Span { start: days_on * day, end: days_on * day + 3_600 }
+  Stay { crew: "day", screen: "gown", span, pattern: "days" }
 }
 
 // "gown" has been given one showing, from 100 to 120. Only the crew "day-2" has a stay.
@@ -52,6 +58,7 @@ fn sample() -> State {
   for crew in ["day", "day-2"] { state.crews.put(crew, Crew { name: crew, language: "en" }) }
   state.stays.put("first", Stay { crew: "day-2", screen: "gown", span: runs })
   state.acknowledgements.put(("gloves", "bo"), swipe)
+  state.patterns.put("days", shifts_of_day)
   state
 }
 
@@ -151,4 +158,22 @@ test "each table is changed only by its own role" {
   expect who_may(state => state.slots.put(("gown", 300), gloves)) == ["gown"]
   expect who_may(state => state.last_fetches.put("gown", 50)) == ["gown"]
   expect who_may(state => state.acknowledgements.put(("gloves", "ann"), swipe)) == ["gown"]
+}
+
+test "with no caller, only a coming stay that a pattern calls for can be added" {
+  planners: List<Text> = ["admin", "planner"]
+  expect who_may(state => state.stays.put("new", shift(1))) == planners + [""]
+  for bad in [
+    shift(0),
+    Stay { ..shift(1), pattern: none },
+    Stay { ..shift(1), pattern: "nights" },
+    Stay { ..shift(1), crew: "day-2" },
+    Stay { ..shift(1), screen: "cafe" },
+    Stay { ..shift(1), span: Span { start: day, end: day + 1 } },
+  ] {
+    expect not is_allowed("", state => state.stays.put("new", bad))
+  }
+
+  expect not is_allowed("", state => state.stays.put("first", shift(1)))
+  expect who_may(state => state.stays.remove("first")) == planners
 }

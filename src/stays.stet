@@ -127,6 +127,7 @@ pub fn add(edit state: State, id: Str, stay: Stay) {
 
 pub fn discard(edit state: State, id: Str, stay: Stay) {
   state.stays.remove(id)
+  state.revision += 1
   sightings.forget_stay(edit state, stay)
 }
 
