@@ -136,3 +136,24 @@ test "whatever fails, each stay ends up on record once" with scenarios {
     expect skipped() == ["week 03-03 cancelled"]
   })
 }
+
+test "planners who save, cancel and delete while the service keeps up leave each stay once"
+    with scenarios {
+  set_time_limit(120s)
+  with_day_crew(() => {
+    _ = (put_pattern("week", week), put_pattern("bench", week.replace("gown", "bench")))
+    third = ids_at("gown", "week")[2]
+    move_clock(24h)
+    wait(4_990ms)  // The next round is about to begin.
+    statuses = simulate(only: [], () => tasks.map_index(4, number => match number {
+      0 => admin().delete("/stays/{third}").status()
+      1 => admin().delete("/patterns/bench").status()
+      else => put_pattern("week", week).status()
+    }))
+
+    wait(1m)
+    expect statuses == [204, 204, 200, 200] and skipped() == ["week 03-03 cancelled"]
+    expect stays_at("gown") == mornings([1, 2, 4, 5, 8, 9, 10, 11, 12, 15, 16])
+    expect stays_at("bench") == mornings([1])
+  })
+}
