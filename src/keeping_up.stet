@@ -8,6 +8,7 @@ import tasks
 import time { Date }
 import server/http
 import server/rules
+import server/saved_state { Tx }
 import server/store
 import ./roster
 import ./shifts { Call }
@@ -38,7 +39,11 @@ fn keep_up() {
       // Its steps may be overtaken by events, so a round that had any is followed by another.
       steps = plan(snapshot, now) else return
       for batch in steps.chunks(calls_per_change) {
-        if not carry_out(batch, conditions.revision, now) { break }
+        goes_on = database.change(rules.no_caller(), (state, tx) => {
+          carry_out(edit state, edit tx, batch, conditions)
+        })
+
+        if not goes_on { break }
       }
 
       has_pruned = prune_skips()
@@ -102,17 +107,15 @@ fn take_turns(steps: [Step]) -> List<Step> {
 
 // Returns false if the clock has been set back, since the steps may then be for dates that aren't
 // due.
-fn carry_out(steps: [Step], revision: Int, planned_at: Second) -> Bool {
-  database.change(rules.no_caller(), (state, tx) => {
-    now = spans.second_of(tx.now)
-    if now < planned_at { return false }
-    for Step { call, reason, .. } in steps {
-      is_unchanged = state.patterns.read(call.pattern, it => it.revision <= revision) == true
-      if is_unchanged and now < call.start { roster.place(edit state, edit tx, call, reason) }
-    }
+fn carry_out(edit state: State, edit tx: Tx, steps: [Step], planned: Conditions) -> Bool {
+  now = spans.second_of(tx.now)
+  if now < planned.now { return false }
+  for Step { call, reason, .. } in steps {
+    is_unchanged = state.patterns.read(call.pattern, it => it.revision <= planned.revision) == true
+    if is_unchanged and now < call.start { roster.place(edit state, edit tx, call, reason) }
+  }
 
-    true
-  })
+  true
 }
 
 // Forgets the skipped stays that have begun, and returns whether there were any.

@@ -1,4 +1,5 @@
 import server/scenarios { move_clock, wait }
+import ./state as stored
 import ./scenes {
   add_crew, admin, by_hand, cancel_third_of_march, fill_third_of_march, ids_at, mornings,
   put_pattern, skipped, stays_at, wait_for_date, week, with_day_crew,
@@ -156,4 +157,64 @@ test "planners who save, cancel and delete while the service keeps up leave each
     expect stays_at("gown") == mornings([1, 2, 4, 5, 8, 9, 10, 11, 12, 15, 16])
     expect stays_at("bench") == mornings([1])
   })
+}
+
+// It calls for one stay, on 20 January 1970, which comes due on the 6th.
+fn one_stay(crew: Str, start: Str) -> shifts.Pattern {
+  date = Date.from_day_number(19)
+  entries: List<shifts.Entry> = [shifts.Entry { days: [1], screen: "gown", start, end: "12:00" }]
+  shifts.Pattern { crew, zone: "UTC", first_day: date, last_day: date, cycle_days: 1, entries }
+}
+
+fn tx_at(second: Second) -> Tx { saved_state.fake_tx("", Moment.from_seconds(second), 0) }
+
+// Plans a round for two patterns, and carries it out at `now`, with `interrupt` after its first
+// step. Gown has `room` for so many stays. Returns the patterns that got their stay.
+fn made_in_round(
+  crew: Str,
+  room: Int,
+  now: Second,
+  interrupt: fn(edit State, edit Tx),
+) -> List<Text> {
+  var state = State {}, tx = tx_at(0)
+  for (id, start) in [("early", "08:00"), ("late", "09:00")] {
+    roster.save(edit state, edit tx, id, one_stay(if id == "late" { crew } else { "day" }, start))
+  }
+
+  for number in room..300 {
+    span = spans.Span { start: 19 * day + number, end: 19 * day + number + 1 }
+    state.stays.put("{number}", stored.Stay { crew: "other", screen: "gown", span })
+  }
+
+  planned = Conditions { now: 5 * day, revision: state.revision, last_dates: Map() }
+  steps = take_turns(["late", "early"].flat_map(id => steps_for(state, id, planned.now)))
+  tx = tx_at(now)
+  _ = carry_out(edit state, edit tx, steps[..1], planned)
+  interrupt(edit state, edit tx)
+  _ = carry_out(edit state, edit tx, steps[1..], planned)
+  state.stays.all().values().filter_map(stay => stay.pattern)
+}
+
+test "a round leaves alone what has changed since it was planned" {
+  expect made_in_round("night", 2, 5 * day, (_, _) => {}) == ["early", "late"]
+  expect made_in_round("night", 2, 5 * day - 1, (_, _) => {}).is_empty()
+  expect made_in_round("night", 2, 19 * day + 8 * 3_600, (_, _) => {}) == ["late"]
+  expect made_in_round(
+    "night",
+    2,
+    5 * day,
+    (state, _) => roster.remove(edit state, "late", 5 * day),
+  ) == ["early"]
+  expect made_in_round("night", 2, 5 * day, (state, tx) => {
+    roster.save(edit state, edit tx, "late", shifts.Pattern {
+      ..one_stay("night", "09:00"),
+      days_off: [Date.from_day_number(19)],
+    })
+  }) == ["early"]
+}
+
+test "room that's made during a round is left for the next, so that it goes in order" {
+  expect made_in_round("night", 1, 5 * day, (state, _) => state.stays.remove("299")) == ["early"]
+  expect made_in_round("day", 2, 5 * day, (state, _) => roster.remove(edit state, "early", 5 * day))
+    .is_empty()
 }
