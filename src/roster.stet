@@ -3,16 +3,33 @@
 import time { Date }
 import server/saved_state { Tx }
 import ./shifts { Call, Pattern }
-import ./spans { Second, Span }
-import ./state { Cancellation, longest_stay, Skip, SkipKey, SkipReason, State, Stay }
+import ./spans { Second }
+import ./state {
+  Cancellation, cancelled_stay, longest_stay, Skip, SkipKey, SkipReason, State, Stay,
+}
 import ./stays
 
+// Rule 11: whether every stay is as it was, apart from the pattern's own that haven't begun.
+spec fn spares_other_stays(before: State, after: State, id: Str, now: Int) -> Bool {
+  every key: Text {
+    if before.stays.row(key) is some(was) {
+      identical(after.stays.row(key), some(was)) or (was.pattern == id and now < was.span.start)
+    }
+  }
+}
+
 pub fn save(edit state: State, edit tx: Tx, id: Str, pattern: Pattern) {
+  claim spares_other_stays(old state, state, id, tx.now.seconds())
+
   now = spans.second_of(tx.now)
   state.revision += 1
   state.patterns.put(id, Pattern { ..pattern, revision: state.revision })
   withdraw(edit state, id, now)
-  for call in pattern.coming_calls(id, now) { place(edit state, edit tx, call) }
+  for call in pattern.coming_calls(id, now) {
+    invariant spares_other_stays(old state, state, id, now) and tx.now == old tx.now
+
+    place(edit state, edit tx, call)
+  }
 }
 
 pub fn remove(edit state: State, id: Str, now: Second) {
@@ -23,17 +40,18 @@ pub fn remove(edit state: State, id: Str, now: Second) {
 // Undoes what the pattern did for the time to come, apart from the stays and cancellations that
 // it still calls for.
 fn withdraw(edit state: State, id: Str, now: Second) {
+  claim spares_other_stays(old state, state, id, now)
+
   for key in state.skips.all_with_key(it => it.pattern, id).keys() { state.skips.remove(key) }
 
   coming = state.stays.all_by(it => it.by_pattern).under(id).after((id, now))
   for (stay_id, stay) in coming.to_list() {
+    if stay.pattern != id or stay.span.start <= now { panic("the index has just its coming stays") }
     if not is_called_for(state, stay) { stays.discard(edit state, stay_id, stay) }
   }
 
   for key in state.cancellations.all().under(id).keys() {
-    (_, crew, screen, start, end) = key
-    stay = Stay { crew, screen, span: Span { start, end }, pattern: id }
-    if not is_called_for(state, stay) { state.cancellations.remove(key) }
+    if not is_called_for(state, cancelled_stay(key)) { state.cancellations.remove(key) }
   }
 }
 
@@ -75,10 +93,7 @@ pub type Standing = on_record | skipped(SkipReason) | due(Stay)
 
 pub fn standing_of(state: State, call: Call) -> Standing {
   stay = stay_for(call) else return :skipped(:clock_change)
-  if stay.cancellation_key() is some(key) and state.cancellations.has(key) {
-    return :skipped(:cancelled)
-  }
-
+  if state.is_cancelled(stay) { return :skipped(:cancelled) }
   if stays.overlapping(state, stay) is some(other) {
     return if other == stay { :on_record } else { :skipped(:overlap) }
   }
@@ -89,6 +104,16 @@ pub fn standing_of(state: State, call: Call) -> Standing {
 // Records the stay, or lists it as skipped. `held_back` is a reason to skip it even if it would
 // fit.
 pub fn place(edit state: State, edit tx: Tx, call: Call, held_back: SkipReason? = none) {
+  // Rule 10, for one stay.
+  claim (stay_for(call) is some(stay) and stays.is_recorded(state, stay))
+    or state.skips.row(skip_key(call))?.call == call
+
+  // It displaces no stay.
+  claim every key: Text {
+    (old state).stays.row(key) is none
+      or identical(state.stays.row(key), (old state).stays.row(key))
+  }
+
   match (standing_of(state, call), held_back) {
     (:on_record, _) => {}
     (:skipped(reason), _) | (_, some(reason)) =>

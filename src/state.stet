@@ -6,6 +6,7 @@ import server/store
 import ./access
 import ./names { Badge, Language, Name }
 import ./needs { ReadingSeconds, ShowingCount }
+import ./roster
 import ./settling
 import ./shifts { Call, Pattern }
 import ./slots
@@ -82,6 +83,11 @@ pub type CancellationKey = (Text, Text, Text, Second, Second)
 
 pub fn Stay.cancellation_key(self) -> CancellationKey? {
   (try @pattern, @crew, @screen, @span.start, @span.end)
+}
+
+pub fn cancelled_stay(key: CancellationKey) -> Stay {
+  (pattern, crew, screen, start, end) = key
+  Stay { crew, screen, span: Span { start, end }, pattern }
 }
 
 pub table Importance | showings_per_stay: ShowingCount {
@@ -188,6 +194,10 @@ pub fn State.has_stays(self, crew: Str) -> Bool {
   not @stays.all_by(it => it.by_crew).under(crew).limit(1).keys().is_empty()
 }
 
+pub fn State.is_cancelled(self, stay: Stay) -> Bool {
+  stay.cancellation_key() is some(key) and @cancellations.has(key)
+}
+
 pub const database = saved_state.Database<State>.new()
 
 pub State is saved_state.Stored {
@@ -227,6 +237,7 @@ pub State is saved_state.Stored {
     proved require kept_versions
 
     keep_history(before, after, edit tx)
+    keep_roster(before, after, edit tx)
     access.guard_tables(before, after, edit tx)
 
     // These read whole tables, so they're proved for every route, and never run.
@@ -269,6 +280,32 @@ inline fn keep_history(before: State, after: State, edit tx: Tx) {
   })
 
   tx.guard_rule("a crew with stays keeps its language", same_language)
+}
+
+inline fn keep_roster(before: State, after: State, edit tx: Tx) {
+  now = spans.second_of(tx.now)
+  spared = after.patterns.all_changes(before.patterns, (id, _, _) => {
+    after.stays.all_old_rows(before.stays, stay => stay.pattern == id and now < stay.span.start)
+  })
+
+  kept_spared = tx.keeps_rule("changing a pattern only alters its own coming stays", spared)
+  proved require kept_spared
+
+  not_back = after.stays.all_changes(before.stays, (_, _, new) => {
+    new is not some(stay) or not after.is_cancelled(stay)
+  })
+
+  kept_away = tx.keeps_rule("a cancelled stay isn't recorded", not_back)
+  proved require kept_away
+
+  remembered = after.stays.all_old_rows(before.stays, stay => {
+    after.is_cancelled(stay) or not roster.is_called_for(after, stay)
+  })
+    and after.cancellations.all_changes(before.cancellations, (key, _, new) => {
+      new is not none or not roster.is_called_for(after, cancelled_stay(key))
+    })
+
+  tx.guard_rule("a stay that's removed is cancelled for as long as it's called for", remembered)
 }
 
 fn State.is_alone(self, screen: Str, start: Int, slot: Slot) -> Bool {

@@ -177,3 +177,44 @@ test "with no caller, only a coming stay that a pattern calls for can be added" 
   expect not is_allowed("", state => state.stays.put("first", shift(1)))
   expect who_may(state => state.stays.remove("first")) == planners
 }
+
+// Whether a planner's edit is allowed, once the sample has these stays of its pattern: one that
+// has begun, one to come, and one that's cancelled.
+fn is_allowed_with_shifts(make_edit: fn(edit State)) -> Bool {
+  var before = sample(), tx = saved_state.fake_tx("planner", Moment.epoch(), 0)
+  before.stays.put("begun", shift(0))
+  before.stays.put("coming", shift(1))
+  before.stays.put("by-hand", Stay { ..shift(3), pattern: none })
+  before.cancellations.put(key_of(shift(2)), Cancellation {})
+  var after = copy before
+  make_edit(edit after)
+  saved_state.run_rules(before, after, edit tx)
+  tx.broken_rule is none
+}
+
+fn key_of(stay: Stay) -> CancellationKey { stay.cancellation_key() else panic("it has a pattern") }
+
+test "deleting a pattern may remove only its own coming stays" {
+  id = each("begun", "coming", "by-hand")
+  expect is_allowed_with_shifts(state => {
+    state.patterns.remove("days")
+    state.stays.remove(id)
+  }) == (id == "coming")
+}
+
+test "a stay that's removed stays cancelled while its pattern calls for it" {
+  expect not is_allowed_with_shifts(state => state.stays.put("back", shift(2)))
+  expect is_allowed_with_shifts(state => state.stays.put("new", Stay { ..shift(2), pattern: none }))
+
+  expect not is_allowed_with_shifts(state => state.stays.remove("coming"))
+  expect is_allowed_with_shifts(state => {
+    state.stays.remove("coming")
+    state.cancellations.put(key_of(shift(1)), Cancellation {})
+  })
+
+  expect not is_allowed_with_shifts(state => state.cancellations.remove(key_of(shift(2))))
+  expect is_allowed_with_shifts(state => {
+    state.patterns.remove("days")
+    state.cancellations.remove(key_of(shift(2)))
+  })
+}

@@ -109,6 +109,8 @@ fn checked(state: State, sent: NewStay) -> Stay {
 
 // A crew's stays at one screen never overlap, so only the last to start before this one ends could.
 pub fn overlapping(state: State, stay: Stay) -> Stay? {
+  claim if result is some(found) { is_recorded(state, found) }
+
   there = state.stays.all_by(it => it.by_crew_and_screen).under((stay.crew, stay.screen))
   last = there.before((stay.crew, stay.screen, stay.span.end)).reversed().limit(1).values()
   last.first_where(other => other.span.overlaps(stay.span))
