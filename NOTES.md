@@ -40,7 +40,7 @@
 - A skipped stay whose obstacle has gone stays in `/skipped`, with a reason that it had, for the few seconds until it's made.
 - A cancellation ends when its pattern is deleted, or is saved without that stay. If the pattern later calls for the stay again, it's made.
 - A pattern's stays are known by its id, even if that id is deleted and saved again. One that has begun still names a pattern that has been deleted.
-- Whether a stay has begun goes by the present clock. Stays that were made while the clock ran fast remain, however far ahead they are, until their pattern no longer calls for them.
+- Whether a stay has begun goes by the present clock. Stays that were made while the clock ran fast remain, however far ahead they are, until their pattern is deleted or is saved without them. If that's done while the clock runs fast, the stays that had begun by that clock remain too.
 - A pattern's entries may not overlap across the cycle's end even if `last_day` or a day off would keep them apart. A day off may be repeated, or be outside the pattern's dates.
 - A crew's language can't change once it has a stay. Screens, crews, notices and showings are never removed.
 - Ids and language tags are 1 to 64 of a-z, 0-9, - and _. Languages match exactly, so "zh" isn't "zh-hans".

@@ -1,6 +1,6 @@
 # Notices on Shared Screens
 
-An HTTP service that arranges factory notices into timed rotations for shared displays. Planners record when each crew is near each screen, supervisors post notices, and displays fetch what to show. Workers acknowledge by badge, and supervisors see what couldn't be placed and which crews had no chance to read something.
+An HTTP service that arranges factory notices into timed rotations for shared displays. Planners record when each crew is near each screen, by hand or as a pattern of shifts, supervisors post notices, and displays fetch what to show. Workers acknowledge by badge, and supervisors see what couldn't be placed and which crews had no chance to read something.
 
 ## Running it
 
@@ -30,6 +30,13 @@ This puts a crew at a screen for the next five minutes, posts a notice, and acts
     KEY=$DISPLAY_KEY api POST /display/acknowledgements '{"notice":"'$NOTICE'","badge":"04A1F2"}'
     api GET /notices/$NOTICE/reach
 
+This has the same crew at that screen from 08:00 to 08:05 on every weekday in Bangkok, from the coming Monday on:
+
+    api PUT /patterns/week '{"crew":"day","zone":"Asia/Bangkok","first_day":"'$(date -d monday +%F)'","cycle_days":7,
+      "stays":[{"days":[1,2,3,4,5],"screen":"gown","start":"08:00","end":"08:05"}]}'
+    api GET /screens/gown/stays
+    api GET /skipped
+
 ## Routes
 Every caller sends a bearer token. The admin may use all but a display's routes, and "office" means a supervisor or a planner. Times are RFC 3339, in whole seconds. A list takes `limit` and `cursor`, and returns `items`, with `next` if there's another page.
 
@@ -40,9 +47,11 @@ Every caller sends a bearer token. The admin may use all but a display's routes,
 | `PUT /crews/:id` | planner | Saves a crew and its language |
 | `PUT /workers/:id`, `DELETE /workers/:id`, `GET /crews/:id/workers` | planner | Keeps each crew's workers and badges |
 | `POST /stays`, `DELETE /stays/:id` | planner | Records a batch of stays, all or none, or removes one |
+| `PUT /patterns/:id`, `DELETE /patterns/:id` | planner | Saves or deletes a pattern of a crew's shifts |
 | `POST /notices` | supervisor | Posts a notice. `importance` is `routine` (the default), `important` or `critical`, and `start` is optional |
 | `POST /notices/:id/versions`, `POST /notices/:id/withdrawal` | supervisor | Adds a translation, or withdraws the notice |
-| `GET /screens`, `/crews`, `/notices`, `/notices/:id`, `/screens/:id/stays?since=` | office | Shows what's stored, and when each screen last fetched |
+| `GET /screens`, `/crews`, `/notices`, `/notices/:id`, `/patterns`, `/patterns/:id`, `/screens/:id/stays?since=` | office | Shows what's stored, and when each screen last fetched. A stay has its `pattern`, unless it was entered by hand |
+| `GET /skipped?crew=` | office | Lists the coming stays that patterns call for and that aren't on record, by start, pattern and screen |
 | `GET /screens/:id/rotation?minutes=` | office | Previews a rotation, for an hour or up to a day |
 | `GET /unplaced?since=&until=&screen=` | office | Lists the stays that are short of a required showing, in the order that they start, by default from a day ago to a day ahead |
 | `GET /missed?since=` | office | Lists the notices that some crew has had no chance to read, by default of the last week |
@@ -61,6 +70,17 @@ Every caller sends a bearer token. The admin may use all but a display's routes,
 
 **A crew's `status`** is `acknowledged` or `had_chance`, or else says why it has had no chance so far: `no_translation`, `stay_to_come`, `not_shown` or `no_stay`.
 
+## Patterns
+- `zone` is an IANA name. `first_day`, which may be past, is day 1 of a cycle that repeats for good, or through an optional `last_day`. Dates in an optional `days_off` call for nothing, and don't shift the cycle.
+- Times are HH:MM or HH:MM:SS, from 00:00 to 48:00, so 26:00 is 02:00 the next morning. They go by the local clock. A time that occurs twice means the first, and one that's jumped over means the moment of the jump.
+- A cycle has 1 to 56 days. A pattern has 1 to 200 entries, at most 20 for any day of its cycle, and up to 100 days off. An entry lasts from 1 second to 24 hours, and can't overlap another at its screen. There are at most 500 patterns, and a crew may have several.
+
+The service records each stay that a pattern calls for and that hasn't begun, for dates up to 14 days after today in its zone. It does so on saving, and then keeps up by itself, at most a minute late. Replacing or deleting a pattern removes those of its stays that haven't begun and are no longer called for. The rest keep their ids.
+
+**A skipped stay's `reason`** is the first of these that applies: `cancelled` (a planner removed it by `DELETE /stays/:id`), `clock_change` (the local clock's change leaves it empty, or over 24 hours long), `overlap` (the crew is already at that screen then) or `over_quota` (the screen has its 300 stays that day). The last two are made after all if the obstacle goes before they begin. Among stays due together, the earlier start goes first, then the lower pattern id.
+
+**The zones' rules are built into the program.** If a country changes its clocks, build with a newer Stet, and then save that zone's patterns again to remove the stays at the old times.
+
 ## What's proved, and what's tested
 The numbers are those of the rules in NOTES.md. The proofs take the store's word for its tables.
 
@@ -68,6 +88,8 @@ The numbers are those of the rules in NOTES.md. The proofs take the store's word
 - The showings that displays were given never overlap on one screen (1), and never change (5).
 - While a notice is on or waiting by the present clock, a crew counts as having acknowledged it just when the crew has workers and all of them have, whatever the clock did earlier. Until then, it's required in each of their stays that has time left for it (6). No change rewrites who had acknowledged at a time that's past by the clock. That a crew's last acknowledgement frees its stays is proved only if the clock hasn't been set back.
 - A notice keeps its audience, times, importance, reading times and withdrawal. An acknowledgement never changes, and no crew or screen is removed.
+- Saving or deleting a pattern alters no stay but that pattern's own that haven't begun by the present clock (11).
+- A pattern's stay is never recorded while its cancellation is stored (12).
 
 **Proved of a screen's plan,** which fetches, previews and `/unplaced` all use (src/forecast.stet):
 - Its showings overlap neither each other nor any that was handed out (1).
@@ -80,7 +102,7 @@ The numbers are those of the rules in NOTES.md. The proofs take the store's word
 - For each stay that `/unplaced` looks at, it lists just the required notices that are short, with the exact number missing from what was handed out or is planned (4).
 - A crew's status is `had_chance` only if a display was given a showing that counts for it, and that has ended. For each notice that `/missed` looks at, it leaves out only the crews that had such a chance or count as having acknowledged.
 
-**Checked on every change,** and not proved: a showing that's handed out lasts its reading time (2), each table is changed only by its own role or display (7), and a crew with stays keeps its language.
+**Checked on every change,** and not proved: a showing that's handed out lasts its reading time (2), each table is changed only by its own role or display (7), and a crew with stays keeps its language. By itself, the service only adds coming stays that a stored pattern calls for, and never removes one (7). A pattern's stay that's removed is cancelled for as long as the pattern calls for it (12).
 
 **Only tested:**
 - That no stay is missed by a plan or a report, and no chance by `/missed` or `/notices/:id/reach`. They're found by indexes on disk, which a proof can't follow.
@@ -89,10 +111,12 @@ The numbers are those of the rules in NOTES.md. The proofs take the store's word
 - Which notices are new to a crew. A notice is only marked as had for a showing that counts, which is proved. That every such showing is marked, and that removing its stay undoes that, is tested.
 - Rule 9. On drawn stays of a crew that's alone, no repeat, and no routine or important notice that it has had, takes time in which a new one would fit. No other order of its critical and new notices would fit one more either, unless a notice both starts and ends in the stay, or showings that were handed out split it.
 - Which notice otherwise wins a full screen, that crews take turns on one, and the spreading of repeats.
+- Rule 10: which stays a pattern calls for, that each is dealt with in time and just once, and the reasons and order of skipping. It's proved only that a stay that's dealt with ends up on record or stored as skipped, and displaces no other.
+- Which patterns are refused.
 - That the reports of past stays and ended notices are put right after the clock is set back.
 - Which routes each role may call (7), and that no reply tells a supervisor or a display a worker's badge (8). A display can test a guess by swiping it, up to the limit on unknown badges.
 - Opening data from before the service kept track of new notices. The first start on it reads every stay before it serves.
 - Crashes, failed reads and writes, and requests that race.
-- Size: test/run.stet runs one screen at every quota, and `/unplaced` with 30 more that are full all day.
+- Size: test/run.stet runs one screen at every quota, and `/unplaced` with 30 more that are full all day. test/patterns.stet runs 500 patterns of the largest size.
 
-src/floor_model.tests runs generated mornings on the whole server. After each step, it compares the previews and all three reports with a model of what the displays were sent.
+src/floor_model.tests runs generated mornings on the whole server. After each step, it compares the previews and all three reports with a model of what the displays were sent. src/patterns_model.tests does the like for patterns' stays and `/skipped`, with cancellations, power cuts and jumps of the server's clock.
