@@ -1,7 +1,6 @@
 // Runs generated changes to patterns on the real server, and compares its stays and skipped stays
 // with a model of the ticket's words, which calls none of the server's own code. Times are whole
 // hours from the start of 1 March in UTC. Quotas and changes of the local clock are left out.
-import arrays
 import json { Json }
 import time
 import server/scenarios
@@ -77,8 +76,12 @@ fn Pattern.stays_through(self, id: Id, last_date: Int) -> List<Stay> {
   stays
 }
 
+const first_of_march = 1_803_859_200
+
+fn hour_of(at: Moment) -> Int { (at.seconds() - first_of_march) / 3_600 }
+
 fn moment(hour: Int) -> Text {
-  time.format(Moment.from_seconds(1_803_859_200 + 3_600 * hour))
+  time.format(Moment.from_seconds(first_of_march + 3_600 * hour))
 }
 
 data Entry is Json { days: List<Int>, screen: Text, start: Text, end: Text }
@@ -203,8 +206,13 @@ data Listed is Json {
 }
 
 fn Listed.stay(self) -> Stay {
-  [start, end] = arrays.map([@start, @end], it => (it.seconds() - 1_803_859_200) / 3_600)
-  Stay { start, pattern: @pattern, screen: @screen, crew: @crew, end }
+  Stay {
+    start: hour_of(@start),
+    pattern: @pattern,
+    screen: @screen,
+    crew: @crew,
+    end: hour_of(@end),
+  }
 }
 
 fn Model.compare(edit self) {
