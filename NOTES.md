@@ -1,7 +1,7 @@
 # Notes
 
 ## Open questions about the spec
-- If two of a crew's patterns call for the same stay, one is recorded and the other is skipped as `overlap`. Should cancelling the first also hold back the second? For now it doesn't: a cancellation belongs to one pattern, so the second is made, and has to be cancelled too.
+None.
 
 ## Rules that must always hold
 1. Two notices are never on one screen at the same time.
@@ -16,6 +16,8 @@
 10. Every coming stay that my pattern calls for within 14 days is on record exactly once, or is listed with the reason why not.
 11. Changing or deleting a pattern never alters a stay that has begun, or one that it didn't make.
 12. A stay that I've cancelled never comes back by itself.
+13. Correcting my notice never loses an acknowledgement, or a crew's chance to read it.
+14. A correction never changes what's reported of a stay that's over.
 
 ## Other rules
 - A crew has one language. Record a mixed crew as one crew for each language.
@@ -26,18 +28,22 @@
 - Repeats are spread through a stay, unless packing them together fits more in.
 - Crews that share a language and a screen can share a showing.
 - Nothing new is planned in the next 3 seconds. A withdrawal or an acknowledgement doesn't recall the minute of showings that a display already has.
-- A notice's start is never earlier than its posting. It can gain translations, but to change anything else, withdraw it and post another.
+- A notice's start is never earlier than its posting. It can gain translations, and a version's text and reading time can be corrected. To change anything else, withdraw it and post another.
+- A showing that a display was given before a correction keeps its times and its text, and still counts. So does one whose fetch was under way.
+- Such a showing can start two minutes or more after the correction only if the clock was set back. It then keeps its times (rule 5), and gets the corrected text only if it's long enough for it (rule 2).
+- A stay is reported by the reading time that was in force as it ended, even if it's recorded later.
 - A withdrawal or a crew's last acknowledgement ends the requirement in stays that aren't over. Earlier shortfalls stay in the report. A withdrawn notice isn't listed as missed.
 - While a notice is on or waiting by the present clock, a crew has acknowledged it just when it has workers and all of its present workers have, whatever the clock did earlier. So a worker who joins brings back the crew's notices until they acknowledge too, and a crew with no workers on record is always shown them.
 - Once a notice has ended or been withdrawn, workers who join or leave don't change whether their crew has acknowledged it. After its end, a late swipe can still complete the crew's acknowledgement, but never undoes it.
 - An acknowledgement belongs to the worker's id and not the badge, even if that id is removed and saved again. It's taken at any display, once the notice has started and unless it's withdrawn, even if the worker wasn't shown it.
-- A withdrawal or a translation stays in force if the clock is set back. Once a stay in the repeated time is over, though, `/unplaced` treats either as having come too late for it.
+- A withdrawal, a translation or a correction stays in force if the clock is set back. Once a stay in the repeated time is over, though, `/unplaced` treats each as having come too late for it.
 - If the clock is set back, a crew's acknowledgement doesn't free the time that's repeated. A notice that was posted meanwhile waits for its start, and showings that were handed out are sent again at their times.
 - A clock that's set back is believed after about 2 seconds. For the notices that are then on, workers who joined or left in the repeated time count as having done so at that moment, even if the clock later jumps forward again.
 - To protect rule 8, a display's key may try 500 unknown badges and then 10 a minute, which slows guessing but can't stop it. The count starts afresh when the server restarts.
 - A crew's stays at one screen can't overlap, but it may be near two screens at once. Past stays can be added or removed, and the reports follow.
 - Saving a pattern records its own stays at once, ahead of any that other patterns are about to get. So if a replacement frees time and also takes it, another pattern's skipped stay goes on waiting.
 - A skipped stay whose obstacle has gone stays in `/skipped`, with a reason that it had, for the few seconds until it's made.
+- A cancellation belongs to one pattern. If two of a crew's patterns call for the same stay and the recorded one is cancelled, the other's is made, and has to be cancelled too.
 - A cancellation ends when its pattern is deleted, or is saved without that stay. If the pattern later calls for the stay again, it's made.
 - A pattern's stays are known by its id, even if that id is deleted and saved again. One that has begun still names a pattern that has been deleted.
 - Whether a stay has begun goes by the present clock. Stays that were made while the clock ran fast remain, however far ahead they are, until their pattern is deleted or is saved without them. If that's done while the clock runs fast, the stays that had begun by that clock remain too.
