@@ -72,7 +72,7 @@ fn view(state: State, id: Str, notice: Notice) -> NoticeView {
     versions: notice.versions.map(version => VersionBody {
       language: version.language,
       text: text_of(state, id, version.language),
-      reading_seconds: version.reading_seconds,
+      reading_seconds: version.reading_seconds(),
     }),
   }
 }
@@ -144,7 +144,7 @@ fn add_version(edit state: State, id: Str, edit notice: Notice, sent: VersionBod
 
   notice.versions.push(Version {
     language: sent.language,
-    reading_seconds: sent.reading_seconds,
+    first_seconds: sent.reading_seconds,
     added_at: now,
   })
 

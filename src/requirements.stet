@@ -3,7 +3,7 @@ import ./needs { Need }
 import ./notices { are_stored, is_listed }
 import ./settling
 import ./spans { Second }
-import ./state { Notice, State, Stay }
+import ./state { Notice, State, Stay, Version }
 
 // What "required" means in every claim: `need` is what a stored notice asks of this stay, and the
 // crew hasn't been excused by acknowledging it.
@@ -29,9 +29,17 @@ spec fn asks_for(notice: Notice, stay: Stay, language: Str, need: Need, now: Int
     and need.required == notice.importance.showings_per_stay
     and match notice.versions.first_where(version => version.language == language) {
       some(version) if came_before(version.added_at, need.window.end, now) =>
-        need.reading_seconds == version.reading_seconds
+        need.reading_seconds == seconds_in_force(version, need.window.end, now)
       else => need.reading_seconds is none
     }
+}
+
+// The reading time of the last correction that came in time, or else the one that was posted.
+spec fn seconds_in_force(version: Version, deadline: Int, now: Int) -> Int {
+  match version.corrections.last_where(it => came_before(it.at, deadline, now)) {
+    some(correction) => correction.reading_seconds
+    none => version.first_seconds
+  }
 }
 
 // Rule 6: while there's time left to see a notice, it's required for as long as any worker in the
@@ -108,7 +116,8 @@ fn need_for(id: Str, notice: Notice, stay: Stay, language: Str, now: Second) -> 
   // The reading time is the one that the supervisor gave for the crew's language.
   claim if result is some(need) and need.reading_seconds is some(seconds) {
     notice.versions.any(
-      version => version.language == language and version.reading_seconds == seconds
+      version => version.language == language
+        and seconds_in_force(version, need.window.end, now) == seconds
     )
   }
 
@@ -130,9 +139,12 @@ fn need_for(id: Str, notice: Notice, stay: Stay, language: Str, now: Second) -> 
   if not notice.audience.has(stay.crew) { return none }
   if notice.withdrawn_at is some(at) and min(at, now) < window.end { return none }
 
-  // A translation that came later doesn't change why an earlier stay went without.
+  // A translation or a correction that came later doesn't change why an earlier stay went without.
   reading_seconds = match notice.version_in(language) {
-    some(version) if min(version.added_at, now) < window.end => some(version.reading_seconds)
+    some(version) if min(version.added_at, now) < window.end => {
+      in_force = version.corrections.last_where(it => min(it.at, now) < window.end)
+      some(in_force?.reading_seconds else version.first_seconds)
+    }
     else => none
   }
 

@@ -1,13 +1,13 @@
 import ./spans { Span }
-import ./state { Version }
+import ./state { Correction, Version }
 
 const stay = Stay { crew: "day", screen: "gown", span: Span { start: 100, end: 200 } }
 
 fn gloves(start: Int, end: Int) -> Notice {
   versions: List<Version> = [
-    Version { language: "en", reading_seconds: 20, added_at: 0 },
-    Version { language: "th", reading_seconds: 30, added_at: 199 },
-    Version { language: "ms", reading_seconds: 40, added_at: 200 },
+    Version { language: "en", first_seconds: 20, added_at: 0 },
+    Version { language: "th", first_seconds: 30, added_at: 199 },
+    Version { language: "ms", first_seconds: 40, added_at: 200 },
   ]
   Notice {
     title: "Gloves",
@@ -37,4 +37,25 @@ test "a withdrawal ends the need of a stay that's under way, but not of one that
 test "a need without a translation is still a need" {
   expect need(gloves(0, 900), "th") is some(Need { reading_seconds: some(30), .. })
   expect need(gloves(0, 900), each("ms", "zh")) is some(Need { reading_seconds: none, .. })
+}
+
+// Gloves, with corrections to its English, each as its time and its seconds.
+fn corrected(made: [(Second, needs.ReadingSeconds)]) -> Notice {
+  var notice = gloves(0, 900)
+  notice.versions[0].corrections =
+    made.map(((at, reading_seconds)) => Correction { reading_seconds, at })
+  notice
+}
+
+test "a correction sets the reading time of a stay that's under way, but not of one that's over" {
+  expect need(corrected([(199, 5)]))?.reading_seconds == 5
+  expect need(corrected([(200, 5)]))?.reading_seconds == 20
+  expect need(corrected([(50, 5), (150, 60), (200, 7)]))?.reading_seconds == 60
+  expect need(corrected([(50, 5)]), "th")?.reading_seconds == 30
+}
+
+test "after the clock is set back, the correction that was made last is in force" {
+  expect need_for("gloves", corrected([(50, 5), (800, 7)]), stay, "en", now: 199)?.reading_seconds
+    == 7
+  expect need(corrected([(150, 5), (50, 7)]))?.reading_seconds == 7
 }

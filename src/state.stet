@@ -99,8 +99,22 @@ pub table Importance | showings_per_stay: ShowingCount {
 pub type NoticeText = Text
   where not it.is_blank() and it.size <= 8_000, "must be 1 to 8,000 bytes of text"
 
+pub data Correction { reading_seconds: ReadingSeconds, at: Second }
+
 // A notice in one language. Its text has a table of its own, since planning doesn't read it.
-pub data Version { language: Language, reading_seconds: ReadingSeconds, added_at: Second }
+// Corrections are added and nothing is overwritten, since the past goes by what was then in force.
+pub data Version {
+  language: Language,
+  first_seconds: ReadingSeconds,  // the reading time before any correction
+  added_at: Second,
+  corrections: List<Correction> = [],  // in the order that they were made, whatever the clock said
+}
+
+pub Version is store.Row { first_seconds as "reading_seconds" }
+
+pub fn Version.reading_seconds(self) -> ReadingSeconds {
+  @corrections.last()?.reading_seconds else @first_seconds
+}
 
 pub data Notice {
   title: Name,
@@ -111,7 +125,7 @@ pub data Notice {
   withdrawn_at: Second? = none,
 }
 
-pub fn Notice.version_in(self, language: Str) -> Version? {
+pub fn Notice.version_in(self, language: Str) -> read Version? {
   @versions.first_where(version => version.language == language)
 }
 
@@ -316,5 +330,5 @@ fn State.is_alone(self, screen: Str, start: Int, slot: Slot) -> Bool {
 
 fn State.has_reading_time(self, slot: Slot) -> Bool {
   notice = @notices.get(slot.notice) else return false
-  notice.version_in(slot.language) is some(version) and slot.seconds >= version.reading_seconds
+  notice.version_in(slot.language) is some(version) and slot.seconds >= version.reading_seconds()
 }

@@ -35,7 +35,7 @@ fn sample() -> State {
     state.keys.put(id, Key { name: id, role, hash: id })
   }
 
-  versions: List<Version> = [Version { language: "en", reading_seconds: 20, added_at: 0 }]
+  versions: List<Version> = [Version { language: "en", first_seconds: 20, added_at: 0 }]
   runs = Span { start: 0, end: 900 }
   state.notices.put("gloves", Notice {
     title: "Gloves",
@@ -104,7 +104,7 @@ test "a showing that was handed out never changes" {
 test "a notice keeps its versions" {
   expect who_may(state => state.notices.remove("gloves")).is_empty()
   expect who_may(state => {
-    _ = state.notices.update("gloves", notice => { notice.versions[0].reading_seconds = 30 })
+    _ = state.notices.update("gloves", notice => { notice.versions[0].first_seconds = 30 })
   }).is_empty()
 }
 
