@@ -106,6 +106,7 @@ pub fn guard_tables(before: State, after: State, edit tx: Tx) {
 
   notices_untouched = after.notices.all_changes(before.notices, (_, _, _) => false)
     and after.texts.all_changes(before.texts, (_, _, _) => false)
+    and after.corrected_texts.all_changes(before.corrected_texts, (_, _, _) => false)
   tx.guard_rule(
     "only supervisors change notices",
     by_admin or role is some(:supervisor) or notices_untouched,

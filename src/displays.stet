@@ -14,6 +14,7 @@ import ./sightings
 import ./slots { was_handed_out }
 import ./spans { Second, Span }
 import ./state { database, Slot, State }
+import ./wordings
 
 // A fetch hands out the showings that start within this many seconds. It's short because they can't
 // be taken back, even by a withdrawal.
@@ -93,7 +94,8 @@ fn hand_out(edit state: State, screen: Str, proposal: Proposal, now: Second) {
 
     if span.start <= now { continue }  // Planning took so long that it's too late for this one.
     seconds = ReadingSeconds(span.length())
-    state.slots.insert((screen, span.start), Slot { notice, language, seconds })
+    wording = wordings.to_hand_out(notices.version_of(state, notice, language), seconds)
+    state.slots.insert((screen, span.start), Slot { notice, language, seconds, wording })
   }
 }
 
@@ -103,10 +105,17 @@ fn rotation(state: State, screen: Str, now: Second) -> Rotation {
   showings = to_come.map(showing => ShowingView {
     notice: showing.notice,
     language: showing.language,
-    text: notices.text_of(state, showing.notice, showing.language),
+    text: text_for(state, screen, showing),
     start: spans.timestamp(showing.span.start),
     end: spans.timestamp(showing.span.end),
   })
 
   Rotation { screen, now: spans.timestamp(now), showings }
+}
+
+fn text_for(state: State, screen: Str, showing: Showing) -> Text {
+  Showing { notice, language, span } = showing
+  slot = state.slots.get((screen, span.start)) else panic("the showing was handed out")
+  wording = wordings.to_send(notices.version_of(state, notice, language), slot, span.start)
+  wordings.text_of(state, notice, language, wording)
 }

@@ -4,6 +4,7 @@ import ./scenes {
   add_crew, add_screen, add_stay, admin, fetched, listing, play_until, post_notice, previewed,
   wait_until, with_server,
 }
+import ./state { Correction, Notice, Version }
 
 // The day crew is at the screen from 09:10 to 09:14, and has two notices to read.
 fn with_display(scene: fn(TestClient)) {
@@ -99,10 +100,36 @@ test "through crashes and delays, fetches at the same time agree on one rotation
   })
 }
 
+// Menu was posted for 20 seconds, and has been corrected to 30.
+fn state_with_menu() -> State {
+  corrections: List<Correction> = [Correction { reading_seconds: 30, at: 1_090 }]
+  var state = State {}
+  state.notices.put("menu", Notice {
+    title: "Menu",
+    importance: :routine,
+    audience: [],
+    runs: Span { start: 0, end: 2_000 },
+    versions: [Version { language: "en", first_seconds: 20, added_at: 0, corrections }],
+  })
+
+  state.texts.put(("menu", "en"), "Soup")
+  state.corrected_texts.put(("menu", "en", 1), "Soup and stew")
+  state
+}
+
+test "a proposal that a correction overtakes is sent with the text that it has time for" {
+  (end, text) = each((1_120, "Soup"), (1_130, "Soup and stew"))
+  showing = Showing { notice: "menu", language: "en", span: Span { start: 1_100, end } }
+  var state = state_with_menu()
+  proposal = Proposal { made_at: 1_090, free: FreeTime(1_090), showings: [showing] }
+  hand_out(edit state, "gown", proposal, 1_090)
+  expect rotation(state, "gown", 1_090).showings.map(it => it.text) == [text]
+}
+
 test "a proposal is dropped if another fetch came first, or where it's too late" {
   showing = Showing { notice: "menu", language: "en", span: Span { start: 1_100, end: 1_120 } }
   later = Showing { ..showing, span: Span { start: 1_120, end: 1_140 } }
-  var state = State {}
+  var state = state_with_menu()
   (made_at, free) = (1_090, FreeTime(1_090))
   hand_out(edit state, "gown", Proposal { made_at, free, showings: [showing, later] }, 1_100)
   hand_out(edit state, "gown", Proposal { made_at, free, showings: [showing] }, 1_090)

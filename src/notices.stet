@@ -11,6 +11,7 @@ import ./needs { ReadingSeconds }
 import ./paging { Page, Paging }
 import ./spans { Second }
 import ./state { database, Importance, Notice, NoticeText, State, Version }
+import ./wordings
 
 const max_open_notices = 200
 const max_versions = 20
@@ -43,8 +44,11 @@ pub fn on_after(state: State, moment: Second) -> List<(Text, Notice)> {
   state.notices.all_by(it => it.last_on).after(moment).to_list()
 }
 
-pub fn text_of(state: State, id: Str, language: Str) -> Text {
-  state.texts.get((id, language)) else panic("each version is saved with its text")
+// The version that a showing is of.
+pub fn version_of(state: State, id: Str, language: Str) -> Version {
+  found = state.notices.read(id, notice => copy notice.version_in(language))
+  some(some(version)) = found else panic("a notice keeps its versions")
+  version
 }
 
 data VersionBody is Json { language: Language, text: NoticeText, reading_seconds: ReadingSeconds }
@@ -71,7 +75,7 @@ fn view(state: State, id: Str, notice: Notice) -> NoticeView {
     withdrawn_at: notice.withdrawn_at.map(spans.timestamp),
     versions: notice.versions.map(version => VersionBody {
       language: version.language,
-      text: text_of(state, id, version.language),
+      text: wordings.text_of(state, id, version.language, version.corrections.size),
       reading_seconds: version.reading_seconds(),
     }),
   }

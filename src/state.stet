@@ -116,6 +116,11 @@ pub fn Version.reading_seconds(self) -> ReadingSeconds {
   @corrections.last()?.reading_seconds else @first_seconds
 }
 
+// Returns none if the version has no such wording (src/wordings.stet).
+pub fn Version.seconds_of(self, wording: Size) -> ReadingSeconds? {
+  if wording == 0 { @first_seconds } else { @corrections.get(wording - 1)?.reading_seconds }
+}
+
 pub data Notice {
   title: Name,
   importance: Importance,
@@ -138,7 +143,7 @@ pub NoticeIndexes is store.Indexes<Text, Notice> {
 }
 
 // A showing that a display has been given. Its key is its screen and its start.
-pub data Slot { notice: Text, language: Text, seconds: ReadingSeconds }
+pub data Slot { notice: Text, language: Text, seconds: ReadingSeconds, wording: Size = 0 }
 
 // By notice, language, screen and start.
 pub data SlotIndexes { by_notice: store.Index<(Text, Text, Text, Int)> }
@@ -172,8 +177,10 @@ pub type State {
   pub workers: store.Table<Text, Worker, store.InMemory, WorkerIndexes> = store.Table(),
   pub stays: store.Table<Text, Stay, store.OnDisk, StayIndexes> = store.Table(),
   pub notices: store.Table<Text, Notice, store.InMemory, NoticeIndexes> = store.Table(),
-  // by notice and language
+  // as they were posted, by notice and language
   pub texts: store.Table<(Text, Text), Text, store.OnDisk> = store.Table(),
+  // by notice, language and wording
+  pub corrected_texts: store.Table<(Text, Text, Int), Text, store.OnDisk> = store.Table(),
   pub slots: store.Table<(Text, Int), Slot, store.OnDisk, SlotIndexes> = store.Table(),
   pub last_fetches: store.Table<Text, Second> = store.Table(),  // by screen
 
@@ -249,6 +256,11 @@ pub State is saved_state.Stored {
     kept_versions =
       tx.keeps_rule("a notice keeps its versions and their reading times", versions_kept)
     proved require kept_versions
+
+    texts_kept = after.texts.all_old_rows(before.texts, _ => false)
+      and after.corrected_texts.all_old_rows(before.corrected_texts, _ => false)
+    kept_texts = tx.keeps_rule("a wording's text never changes", texts_kept)
+    proved require kept_texts
 
     keep_history(before, after, edit tx)
     keep_roster(before, after, edit tx)
@@ -330,5 +342,6 @@ fn State.is_alone(self, screen: Str, start: Int, slot: Slot) -> Bool {
 
 fn State.has_reading_time(self, slot: Slot) -> Bool {
   notice = @notices.get(slot.notice) else return false
-  notice.version_in(slot.language) is some(version) and slot.seconds >= version.reading_seconds()
+  version = notice.version_in(slot.language) else return false
+  version.seconds_of(slot.wording) is some(seconds) and slot.seconds >= seconds
 }

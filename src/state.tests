@@ -35,7 +35,10 @@ fn sample() -> State {
     state.keys.put(id, Key { name: id, role, hash: id })
   }
 
-  versions: List<Version> = [Version { language: "en", first_seconds: 20, added_at: 0 }]
+  corrections: List<Correction> = [Correction { reading_seconds: 25, at: 0 }]
+  versions: List<Version> = [
+    Version { language: "en", first_seconds: 20, added_at: 0, corrections },
+  ]
   runs = Span { start: 0, end: 900 }
   state.notices.put("gloves", Notice {
     title: "Gloves",
@@ -53,6 +56,8 @@ fn sample() -> State {
     withdrawn_at: 9,
   })
 
+  state.texts.put(("gloves", "en"), "Glvoes")
+  state.corrected_texts.put(("gloves", "en", 1), "Gloves")
   state.slots.put(("gown", 100), gloves)
   state.screens.put("gown", Screen { name: "Gown", place: :bench })
   for crew in ["day", "day-2"] { state.crews.put(crew, Crew { name: crew, language: "en" }) }
@@ -87,8 +92,13 @@ test "showings on one screen may touch, but not overlap" {
   expect is_allowed("cafe", state => state.slots.put(("cafe", 100), gloves))
 }
 
-test "a showing lasts the reading time of a version that exists" {
+test "a showing lasts the reading time of a wording that exists" {
+  corrected = Slot { ..gloves, seconds: 25, wording: 1 }
+  expect is_allowed("gown", state => state.slots.put(("gown", 300), corrected))
+
   bad = each(
+    Slot { ..corrected, seconds: 24 },
+    Slot { ..corrected, wording: 2 },
     Slot { ..gloves, seconds: 19 },
     Slot { ..gloves, language: "th" },
     Slot { ..gloves, notice: "x" },
@@ -106,6 +116,11 @@ test "a notice keeps its versions" {
   expect who_may(state => {
     _ = state.notices.update("gloves", notice => { notice.versions[0].first_seconds = 30 })
   }).is_empty()
+}
+
+test "a wording's text never changes" {
+  expect who_may(state => state.texts.put(("gloves", "en"), "Gloves")).is_empty()
+  expect who_may(state => state.corrected_texts.remove(("gloves", "en", 1))).is_empty()
 }
 
 test "a notice keeps its terms, and its withdrawal" {
@@ -139,7 +154,8 @@ test "each table is changed only by its own role" {
   expect who_may(state => state.keys.remove("planner")) == ["admin"]
 
   supervisors: List<Text> = ["admin", "supervisor"]
-  expect who_may(state => state.texts.put(("gloves", "en"), "Gloves!")) == supervisors
+  expect who_may(state => state.texts.put(("gloves", "th"), "Gloves!")) == supervisors
+  expect who_may(state => state.corrected_texts.put(("gloves", "en", 2), "Gloves!")) == supervisors
   expect who_may(state => {
     _ = state.notices.update("gloves", notice => { notice.withdrawn_at = 5 })
   }) == supervisors

@@ -1,0 +1,34 @@
+// A wording is one of a version's texts, with its reading time. Wording 0 is the one that was
+// posted, and each correction makes the next. A showing that has been handed out can't be made
+// longer, so it's not always the latest that a display is sent.
+import ./needs { ReadingSeconds }
+import ./state { Slot, State, Version }
+
+// A showing that starts this many seconds after a correction is due to have it.
+const correction_seconds = 120
+
+pub fn text_of(state: State, notice: Str, language: Str, wording: Size) -> Text {
+  saved = if wording == 0 {
+    state.texts.get((notice, language))
+  } else {
+    state.corrected_texts.get((notice, language, wording))
+  }
+
+  saved else panic("each wording is saved with its text")
+}
+
+// The wording for a showing that was planned to last this long. That's the latest, unless the
+// reading time was corrected while the plan was being made.
+pub fn to_hand_out(version: Version, seconds: ReadingSeconds) -> Size {
+  index = version.corrections.find_last_where(it => it.reading_seconds == seconds) else return 0
+  index + 1
+}
+
+// A showing keeps the wording that it was handed out with. But after the clock is set back, it can
+// be hours away, and then it takes the last correction that's due and that it's long enough for.
+pub fn to_send(version: Version, slot: Slot, start: Int) -> Size {
+  index = version.corrections.find_last_where(
+    it => it.at + correction_seconds <= start and it.reading_seconds <= slot.seconds
+  ) else return slot.wording
+  max(index + 1, slot.wording)
+}
