@@ -23,6 +23,7 @@ fn set_up_area(name: Str) -> Customer {
     `{"language":"ms","text":"x","reading_seconds":5}`,
   )
   _ = display.post("/display/rotation", "")
+  _ = supervisor.put("/notices/{notice}/versions/en", `{"text":"y","reading_seconds":30}`)
   _ = swipe(display, notice, "{name}-1")
 
   period = "since={scenes.at("09:00:00")}&until={scenes.at("10:00:00")}"
@@ -34,7 +35,7 @@ fn set_up_area(name: Str) -> Customer {
     people: [admin(), planner, supervisor, display],
     refused: [
       (display, "/* except /display/* /healthz"),
-      (planner, "POST /notices/*"),
+      (planner, "POST PUT /notices/*"),
       (planner, "/keys/*"),
       (planner, "/display/*"),
       (supervisor, "POST PUT DELETE /* except /notices/*"),

@@ -1,4 +1,4 @@
-// Posting, translating and withdrawing notices.
+// Posting, translating, correcting and withdrawing notices.
 import error
 import json { Json }
 import time { Timestamp }
@@ -10,7 +10,7 @@ import ./names { Code, Language, Name }
 import ./needs { ReadingSeconds }
 import ./paging { Page, Paging }
 import ./spans { Second }
-import ./state { database, Importance, Notice, NoticeText, State, Version }
+import ./state { Correction, database, Importance, Notice, NoticeText, State, Version }
 import ./wordings
 
 const max_open_notices = 200
@@ -20,6 +20,7 @@ pub fn add_routes(edit router: http.Router<Text>) {
   router.read("GET /notices", list)
   router.read("GET /notices/:id", show)
   router.write("POST /notices/:id/versions", translate)
+  router.write("PUT /notices/:id/versions/:language", correct)
   router.write("POST /notices/:id/withdrawal", withdraw)
   router.with(http.Options { max_body: 1 << 20 }, group => group.write("POST /notices", post))
 }
@@ -164,6 +165,33 @@ fn translate(supervisor: Supervisor, request: Request, id: Str, sent: VersionBod
     state.notices.put(id, notice)
     http.json_of(201, view(state, id, notice))
   })
+}
+
+data Wording is Json { text: NoticeText, reading_seconds: ReadingSeconds }
+
+fn correct(
+  supervisor: Supervisor,
+  request: Request,
+  id: Str,
+  language: Str,
+  sent: Wording,
+) -> Response {
+  database.write(request, supervisor.by, (state, tx) => {
+    notice = add_correction(edit state, id, language, sent, spans.second_of(tx.now))
+    http.json_of(200, view(state, id, notice))
+  })
+}
+
+// Returns the notice as it's now stored.
+fn add_correction(edit state: State, id: Str, language: Str, sent: Wording, now: Second) -> Notice {
+  var notice = error.found(state.notices.get(id))
+  index = error.found(notice.versions.find_where(version => version.language == language))
+  check_is_open(notice, now)
+  edit corrections = notice.versions[index].corrections
+  corrections.push(Correction { reading_seconds: sent.reading_seconds, at: now })
+  state.corrected_texts.insert((id, language, corrections.size), sent.text)
+  state.notices.put(id, notice)
+  notice
 }
 
 fn withdraw(supervisor: Supervisor, request: Request, id: Str) -> Response {

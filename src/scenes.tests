@@ -96,6 +96,11 @@ pub fn post_notice(
   admin().post("/notices", body).text_at("id")
 }
 
+pub fn correct(notice: Str, language: Str, text: Str, seconds: Int) -> Reply {
+  body = json.object().put("text", text).put("reading_seconds", seconds).finish()
+  admin().put("/notices/{notice}/versions/{language}", body)
+}
+
 // The showings in a reply, such as "10:00:00 Gloves, 10:00:20 Masks".
 pub fn listing(reply: Reply) -> Text {
   entries = List.filled_by(reply.int_at("showings.size"), index => {

@@ -248,13 +248,15 @@ pub State is saved_state.Stored {
     kept_fixed = tx.keeps_rule("a showing that was handed out never changes", fixed)
     proved require kept_fixed
 
+    second = spans.second_of(tx.now)
     versions_kept = after.notices.all_changes(before.notices, (_, old_notice, new_notice) => {
       was = old_notice else return true
-      new_notice is some(now) and was.versions.all(version => now.versions.has(version))
+      new_notice is some(now)
+        and was.versions.all(version => now.versions.any(it => it.follows(version, second)))
     })
 
     kept_versions =
-      tx.keeps_rule("a notice keeps its versions and their reading times", versions_kept)
+      tx.keeps_rule("a notice keeps its versions, which only gain corrections", versions_kept)
     proved require kept_versions
 
     texts_kept = after.texts.all_old_rows(before.texts, _ => false)
@@ -271,9 +273,8 @@ pub State is saved_state.Stored {
       proved require if slots.are_apart(before) { slots.are_apart(after) }
       proved require if settling.agrees_with_workers(before) { settling.agrees_with_workers(after) }
 
-      now = spans.second_of(tx.now)
-      proved require if settling.began_by(before, now) { settling.began_by(after, now) }
-      proved require settling.keeps_the_past(before, after, now)
+      proved require if settling.began_by(before, second) { settling.began_by(after, second) }
+      proved require settling.keeps_the_past(before, after, second)
     }
   }
 }
@@ -289,7 +290,7 @@ inline fn keep_history(before: State, after: State, edit tx: Tx) {
       and (was.withdrawn_at is none or now.withdrawn_at == was.withdrawn_at)
   })
 
-  kept_terms = tx.keeps_rule("a notice can only be translated or withdrawn", same_terms)
+  kept_terms = tx.keeps_rule("a notice can only be translated, corrected or withdrawn", same_terms)
   proved require kept_terms
 
   final = after.acknowledgements.all_old_rows(before.acknowledgements, _ => false)
@@ -332,6 +333,15 @@ inline fn keep_roster(before: State, after: State, edit tx: Tx) {
     })
 
   tx.guard_rule("a stay that's removed is cancelled for as long as it's called for", remembered)
+}
+
+// Whether this is the same version, with nothing added but corrections that were made `now`.
+fn Version.follows(self, was: Version, now: Second) -> Bool {
+  @language == was.language
+    and @first_seconds == was.first_seconds
+    and @added_at == was.added_at
+    and @corrections.starts_with(was.corrections)
+    and @corrections[was.corrections.size..].all(it => it.at == now)
 }
 
 fn State.is_alone(self, screen: Str, start: Int, slot: Slot) -> Bool {

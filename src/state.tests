@@ -118,6 +118,22 @@ test "a notice keeps its versions" {
   }).is_empty()
 }
 
+fn who_may_edit_english(make_edit: fn(edit Version)) -> List<Text> {
+  who_may(state => {
+    _ = state.notices.update("gloves", it => make_edit(edit it.versions[0]))
+  })
+}
+
+test "a version only gains corrections, which are dated when they're made" {
+  made = Correction { reading_seconds: 30, at: 0 }
+  expect who_may_edit_english(it => it.corrections.push(made)) == ["admin", "supervisor"]
+  expect who_may_edit_english(it => it.corrections.push(Correction { ..made, at: 1 })).is_empty()
+  expect who_may_edit_english(it => { it.corrections[0] = made }).is_empty()
+  expect who_may_edit_english(it => it.corrections.clear()).is_empty()
+  expect who_may_edit_english(it => { it.added_at = 1 }).is_empty()
+  expect who_may_edit_english(it => { it.language = "th" }).is_empty()
+}
+
 test "a wording's text never changes" {
   expect who_may(state => state.texts.put(("gloves", "en"), "Gloves")).is_empty()
   expect who_may(state => state.corrected_texts.remove(("gloves", "en", 1))).is_empty()
