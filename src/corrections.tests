@@ -1,4 +1,7 @@
 // A supervisor corrects a notice's wording.
+import json
+import sim
+import tasks
 import server/scenarios { Reply, TestClient, move_clock, wait }
 import ./main
 import ./scenes {
@@ -175,3 +178,88 @@ test "a notice that has ended or been withdrawn can't be corrected" with scenari
     expect admin().get("/notices/{id}").body == before
   })
 }
+
+test "a showing that a display has keeps its times and its text, and still counts" with scenarios {
+  with_gloves((display, id) => {
+    wait_until("08:59:10")
+    expect fetch(display) == ["09:00:00 09:00:15 {typo}"]
+    seconds = each(10, 15, 25)
+    expect correct(id, "en", fixed, seconds).status() == 200
+    scenarios.power_loss()
+    scenarios.start([])
+
+    wait_until("08:59:50")
+    expect fetch(display) == ["09:00:00 09:00:15 {typo}", "09:00:30 09:00:{30 + seconds} {fixed}"]
+    wait_until("09:00:15")
+    expect day_status(id) == "had_chance" and unplaced().is_empty()
+  })
+}
+
+test "a notice that's corrected isn't new to a crew again" with scenarios {
+  with_gloves((display, id) => {
+    wait_until("08:59:50")
+    _ = fetch(display)
+    wait_until("10:30:00")
+    _ = scenes.post_notice("Menu", ["day"], seconds: 40)
+    expect correct(id, "en", fixed, 25).status() == 200
+    expect scenes.previewed("gown") == "11:00:00 Menu"
+  })
+}
+
+test "a showing that was fetched by a fast clock takes a correction that it has time for"
+    with scenarios {
+  with_gloves((display, id) => {
+    move_clock(time_until("08:59:10"))
+    expect fetch(display) == ["09:00:00 09:00:15 {typo}"]
+    move_clock(time_until("08:30:00"))
+    (seconds, text) = each((10, fixed), (15, fixed), (16, typo))
+    expect correct(id, "en", fixed, seconds).status() == 200
+    wait_until("08:59:10")
+    expect fetch(display) == ["09:00:00 09:00:15 {text}"]
+  })
+}
+
+test "a correction stays in force after the clock is set back" with scenarios {
+  with_gloves((display, id) => {
+    move_clock(4h)
+    expect correct(id, "en", fixed, 25).status() == 200
+    move_clock(time_until("08:59:10"))
+    expect fetch(display) == ["09:00:00 09:00:25 {fixed}"]
+  })
+}
+
+// Each text is its own reading time. Disk errors are left out, as src/displays.tests explains.
+test "through crashes, and corrections and fetches at once, each text has its own time"
+    with scenarios {
+  with_gloves((display, id) => {
+    expect correct(id, "en", "15", 15).status() == 200
+    move_clock(time_until("08:59:30"))
+    has_faults = each(false, true)
+    replies = simulate(
+      except: if has_faults { [:error] } else { sim.FaultKind.all },
+      () => tasks.map([0, 10, 25, 0], seconds => if seconds == 0 {
+        display.post("/display/rotation", "")
+      } else {
+        correct(id, "en", "{seconds}", seconds)
+      }),
+    )
+
+    expect has_faults or replies.all(reply => reply.end is :status(200))
+    english = admin().get("/notices/{id}")
+    latest = english.int_at("versions.0.reading_seconds")
+    expect english.text_at("versions.0.text") == "{latest}"
+    expect latest != 15 or replies[1..3].all(reply => reply.end is not :status(200))
+
+    // A fault may take minutes, so this goes back in time to see everything that was handed out.
+    move_clock(time_until("08:59:50"))
+    for reply in [replies[0], replies[3], display.post("/display/rotation", "")] {
+      if reply.end is not :status(200) { continue }
+      for showing in json.decode<Sent>(reply.body).showings {
+        expect showing.text == "{(showing.end - showing.start).seconds()}"
+      }
+    }
+  })
+}
+
+data SentShowing is json.Json { text: Text, start: Moment, end: Moment }
+data Sent is json.Json { showings: List<SentShowing> }
