@@ -37,6 +37,7 @@ type Action =
   | remove_stay(Pick)
   | notice(Posting)
   | translate(Pick, thai: Seconds)
+  | correct(Pick, language_of: Crew, Seconds)
   | withdraw(Pick)
   | join(Worker, Crew)
   | leave(Worker)
@@ -48,19 +49,24 @@ type Actions = List<Action> where it.size <= 14
 data Stay { id: Text, crew: Crew, screen: Screen, start: Int, end: Int }
 data Showing { screen: Screen, notice: Text, language: Text, start: Int, end: Int }
 
-data Version { seconds: Int, since: Int }
+data Wording { text: Text, seconds: Int, since: Int }
 
 data Notice {
   id: Text,
   audience: List<Crew>,
   required: Int,
-  versions: Map<Text, Version>,  // by language
+  versions: Map<Text, List<Wording>>,  // by language, with the latest last
   start: Int,
   end: Int,
   withdrawn: Int? = none,
 }
 
 fn Notice.is_open(self, now: Int) -> Bool { @withdrawn is none and now < @end }
+
+// The last wording from before that second.
+fn Notice.wording_before(self, second: Int, language: Str) -> Wording? {
+  @versions.get(language)?.last_where(it => it.since < second)
+}
 
 // Who is in which crew, and who has acknowledged what, from a time on.
 data Roster { since: Int, crews: Map<Worker, Crew> = Map(), swipes: Set<(Worker, Text)> = Set() }
@@ -70,6 +76,7 @@ type Floor {
   stays: List<Stay> = [],
   notices: List<Notice> = [],
   played: List<Showing> = [],
+  first_sent: Map<Showing, Wording> = Map(),  // the wording in force when each was first fetched
   rosters: List<Roster> = [Roster { since: 0 }],
 }
 
@@ -114,6 +121,9 @@ fn Floor.act(edit self, action: Action, display: TestClient) {
     }
     :notice(posting) => @post(posting)
     :translate(pick, thai) => if pick < @notices.size { @translate(pick, thai) }
+    :correct(pick, crew, seconds) => if pick < @notices.size {
+      @correct(pick, crew.language, seconds)
+    }
     :withdraw(pick) => if edit @notices.get(pick) is some(notice) {
       status = admin().post("/notices/{notice.id}/withdrawal", "").status()
       expect status == if notice.is_open(@now) { 200 } else { 409 }
@@ -155,8 +165,8 @@ fn Floor.post(edit self, posting: Posting) {
     end: clock(end),
   )
 
-  var versions = Map<Text, Version>()
-  versions["en"] = Version { seconds: posting.english, since: @now }
+  var versions = Map<Text, List<Wording>>()
+  versions["en"] = [Wording { text: "Notice!", seconds: posting.english, since: @now }]
   required = Int(posting.importance) + 1
   @notices.push(Notice { id, audience, required, versions, start, end })
   if posting.thai is some(seconds) { @translate(@notices.size - 1, seconds) }
@@ -167,7 +177,30 @@ fn Floor.translate(edit self, index: Int, seconds: Int) {
   version = json.object().put("language", "th").put("text", "x").put("reading_seconds", seconds)
   status = admin().post("/notices/{notice.id}/versions", version.finish()).status()
   expect status == if notice.is_open(@now) and not notice.versions.has("th") { 201 } else { 409 }
-  if status == 201 { notice.versions["th"] = Version { seconds, since: @now } }
+  if status == 201 {
+    notice.versions["th"] = [Wording { text: "x", seconds, since: @now }]
+  }
+}
+
+fn Floor.correct(edit self, index: Int, language: Str, seconds: Int) {
+  edit notice = @notices[index]
+  (text, is_open) = ("Corrected at {clock(@now)}", notice.is_open(@now))
+  before = lasting_reports(notice.id)
+  status = scenes.correct(notice.id, language, text, seconds).status()
+  expect lasting_reports(notice.id) == before
+  expect status == if not notice.versions.has(language) { 404 } else if is_open { 200 } else { 409 }
+  if status == 200 {
+    notice.versions[language].push(Wording { text, seconds, since: @now })
+  }
+}
+
+// What no correction may change (rules 13 and 14).
+fn lasting_reports(notice: Str) -> List<Text> {
+  report = admin().get("/unplaced")
+  over = List
+    .filled_by(report.int_at("items.size"), at => report.json_at("items.{at}"))
+    .filter(stay => stay.contains(`"is_over":true`))
+  over + ["reach", "acknowledgements"].map(part => admin().get("/notices/{notice}/{part}").body)
 }
 
 fn Floor.pass(edit self, seconds: Int) {
@@ -189,8 +222,12 @@ fn Floor.fetch(edit self, displays: [TestClient]) {
     reply = json.parse(displays[Int(screen)].post("/display/rotation", "").body)
     for node in reply.at("showings").items() {
       showing = read_showing(screen, node)
-      expect node.at("text").text() == if showing.language == "th" { "x" } else { "Notice!" }
-      @played.push_unique(showing)
+      if not @played.has(showing) {
+        @first_sent[showing] = @latest_wording(showing)
+        @played.push(showing)
+      }
+
+      expect node.at("text").text() == @first_sent[showing].text
     }
   }
 }
@@ -236,11 +273,16 @@ fn Floor.notice_in(self, showing: Showing) -> Notice {
   @notices.first_where(it => it.id == showing.notice) else panic("nobody posted that")
 }
 
+fn Floor.latest_wording(self, showing: Showing) -> Wording {
+  @notice_in(showing).wording_before(@now + 1, showing.language) else panic("nobody wrote that")
+}
+
 fn Floor.check_showings(self, planned: [Showing]) {
   rotation = @played + planned
   for index, one in rotation {
     notice = @notice_in(one)
-    expect notice.versions.get(one.language)?.seconds == one.end - one.start
+    wording = if index < @played.size { @first_sent[one] } else { @latest_wording(one) }
+    expect wording.seconds == one.end - one.start
     expect notice.start <= one.start and one.end <= notice.end
     for other in rotation[..index] {
       expect other.screen != one.screen or other.end <= one.start or one.end <= other.start
@@ -299,19 +341,18 @@ fn Floor.check_first_chances(self, planned: [Showing]) {
     there = @stays.filter(it => it.screen == stay.screen)
     is_alone = there.all(it => it == stay or it.end <= stay.start or stay.end <= it.start)
     if not is_alone and Set.of(there.map(it => it.crew)).size < there.size { continue }
-    version = notice.versions.get(stay.crew.language) else continue
+    wording = notice.wording_before(@now + 1, stay.crew.language) else continue
     window = notice.window(stay) else panic("the notice is required")
-    expect not @has_room(stay.screen, window, version.seconds, firsts)
+    expect not @has_room(stay.screen, window, wording.seconds, firsts)
   }
 }
 
 fn Floor.reason(self, stay: Stay, notice: Notice, planned: [Showing]) -> Str {
   (start, end) = notice.window(stay) else panic("the notice is required")
-  version = notice.versions.get(stay.crew.language) else return "no_translation"
-  if version.since >= end { return "no_translation" }
+  wording = notice.wording_before(end, stay.crew.language) else return "no_translation"
 
-  expect not @has_room(stay.screen, (start, end), version.seconds, planned)
-  if end - start < notice.required * version.seconds { "too_little_time" } else { "no_screen_time" }
+  expect not @has_room(stay.screen, (start, end), wording.seconds, planned)
+  if end - start < notice.required * wording.seconds { "too_little_time" } else { "no_screen_time" }
 }
 
 data Unplaced { stay: Text, notice: Text, is_over: Bool, required: Int, missing: Int, reason: Text }
@@ -470,6 +511,25 @@ test "a translation may come just before or just after a stay's end" with scenar
   ])
 }
 
+test "a correction may come just before or just after a stay's end" with scenarios {
+  run_morning([
+    :stay(:night, :cafe, each(-20, -19), 10),
+    :correct(0, :night, 16),
+    :correct(0, :night, 1),
+  ])
+}
+
+test "a notice may be corrected twice while a display is being given its showings" with scenarios {
+  (first, second) = each((40, 5), (5, 40), (10, 10))
+  run_morning([
+    :stay(:lab, :cafe, 0, 40),
+    :notice(Posting { audience: (:lab, :lab), importance: :critical, english: 10 }),
+    :correct(1, :lab, first),
+    :power_loss,
+    :correct(1, :lab, second),
+  ])
+}
+
 test "crews that share a screen are each sent the text in their own language" with scenarios {
   run_morning([:stay(:night, :gown, 30, 40)])
 }
@@ -507,12 +567,13 @@ test "a crew has a stay to come while its first lasts, though a later one is ove
   ])
 }
 
-test "a notice can't be translated or withdrawn in the second that it ends" with scenarios {
+test "a notice can't be translated, corrected or withdrawn in the second that it ends"
+    with scenarios {
   run_morning([
     :notice(Posting { audience: (:day, :night), english: 10, lasts: 10 }),
     :join(:bo, :night),
     :stay(:night, :cafe, -20, 20),
-    each(Action.translate(1, thai: 5), :withdraw(1)),
+    each(Action.translate(1, thai: 5), :correct(1, :day, 5), :withdraw(1)),
   ])
 }
 
