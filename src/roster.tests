@@ -177,6 +177,20 @@ test "a cancelled stay stays cancelled, and leaves its time free" with scenarios
   })
 }
 
+test "a cancellation belongs to one pattern" with scenarios {
+  with_day_crew(() => {
+    for id in ["week", "twin"] { _ = put_pattern(id, week) }
+    cancel_third_of_march()
+    scenarios.wait(1m)
+    expect skipped().has("week 03-03 cancelled")
+    [made] = ids_at("gown", "twin") else panic("the other pattern has made just that stay")
+
+    expect admin().delete("/stays/{made}").status() == 204
+    scenarios.wait(1m)
+    expect stays_at("gown") == mornings([1, 2, 4, 5, 8, 9, 10, 11, 12, 15])
+  })
+}
+
 test "a cancellation goes by the stay's times, however the pattern words them" with scenarios {
   with_day_crew(() => {
     _ = put_pattern("week", week)
