@@ -12,6 +12,7 @@ const crew_count = 200
 const notice_count = 200
 const language_count = 20
 const stays_a_day = 300
+const corrections_of_each = 25
 
 data Stay is Json { crew: Text, screen: Text, start: Timestamp, end: Timestamp }
 data Version is Json { language: Text, text: Text, reading_seconds: Int }
@@ -95,6 +96,17 @@ fn fill(api: web.Client) -> Text {
   id
 }
 
+// Corrects every version many times, and ends with the reading times that were posted.
+fn correct_often(api: web.Client, notice: Str) {
+  for round in reverse 0..corrections_of_each {
+    for number in 0..language_count {
+      seconds = 1 + number % 4 + round
+      wording = json.object().put("text", "y".repeat(8_000)).put("reading_seconds", seconds)
+      put(api, "/notices/{notice}/versions/l{number}", wording.finish())
+    }
+  }
+}
+
 // Each stay is just long enough for its crew's notices, which take a second each.
 fn add_full_screen(api: web.Client, screen: Str, from: Moment) {
   put(api, "/screens/{screen}", `{"name":"Line","place":"bench"}`)
@@ -131,13 +143,18 @@ fn count_unplaced(api: web.Client, at: Moment, screen: Str) -> Int {
 fn main() {
   url = settings.url("URL") else panic("URL isn't set")
   var server = start()
-  api = web.Client { site: web.site(url), auth: web.bearer_from_secret(admin_token, url) }
+
+  // Planning 31 screens takes seconds, so this waits for as long as the server lets a request run.
+  auth = web.bearer_from_secret(admin_token, url)
+  api = web.Client { site: web.site(url), auth, timeout: 30s }
   notice = fill(api)
 
   key = api.post_json<Created>("/keys", `{"name":"Hall","role":"display","screen":"hall"}`)
   display = web.Client { site: web.site(url), auth: web.bearer_from_secret(key.token, url) }
   given = display.post_json<Rotation>("/display/rotation", "\{}").showings
   last_given = given.last() else panic("the display was given nothing")
+
+  correct_often(api, notice)
 
   // What the display was given is really on the disk.
   _ = exec.stop(server, :kill, 0s)
@@ -155,6 +172,8 @@ fn main() {
   )
   check(count_missed(api) == notice_count, "a missed notice is left out")
   _ = api.get("/notices/{notice}/reach")
+  versions = api.get_json<Notice>("/notices/{notice}").versions
+  check(versions.all(it => it.text.starts_with("y")), "a correction is lost")
 
   // Together, these screens' plans would take more memory than a request may have.
   soon = Clock.now().round_down(1m) + 10m
