@@ -7,10 +7,13 @@ import server/verbs { Verbs }
 import ./access { Office, Supervisor }
 import ./crews
 import ./names { Code, Language, Name }
-import ./needs { ReadingSeconds }
+import ./needs { Need, ReadingSeconds }
 import ./paging { Page, Paging }
+import ./reach { had_chance }
+import ./requirements { is_required }
+import ./settling { is_acknowledged }
 import ./spans { Second }
-import ./state { Correction, database, Importance, Notice, NoticeText, State, Version }
+import ./state { Correction, database, Importance, Notice, NoticeText, State, Stay, Version }
 import ./wordings
 
 const max_open_notices = 200
@@ -184,6 +187,25 @@ fn correct(
 
 // Returns the notice as it's now stored.
 fn add_correction(edit state: State, id: Str, language: Str, sent: Wording, now: Second) -> Notice {
+  claim identical(state, State {
+    ..old state,
+    notices: state.notices,
+    corrected_texts: state.corrected_texts,
+  })
+
+  // Rule 13, for any time at which someone asks.
+  claim every notice: Text, crew: Text, asked: Int {
+    is_acknowledged(state, notice, crew, asked) == is_acknowledged(old state, notice, crew, asked)
+      and had_chance(state, notice, crew, asked) == had_chance(old state, notice, crew, asked)
+  }
+
+  // Rule 14. A need has the reading time, which decides the reason that's reported.
+  claim every stay: Stay, need: Need, asked: Int {
+    if stay.span.end <= min(now, asked) {
+      is_required(state, stay, need, asked) == is_required(old state, stay, need, asked)
+    }
+  }
+
   var notice = error.found(state.notices.get(id))
   index = error.found(notice.versions.find_where(version => version.language == language))
   check_is_open(notice, now)

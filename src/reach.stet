@@ -38,7 +38,7 @@ pub spec fn had_chance_in(state: State, notice: Str, language: Str, stay: Stay, 
   }
 }
 
-spec fn had_chance(state: State, notice: Str, crew: Str, now: Int) -> Bool {
+pub spec fn had_chance(state: State, notice: Str, crew: Str, now: Int) -> Bool {
   state.crews.row(crew) is some(saved) and any stay: Stay {
     is_recorded(state, stay)
       and stay.crew == crew

@@ -67,6 +67,9 @@ pub proof fn follows_the_notice(state: State, stay: Stay, need: Need, notice: No
   claim notice.withdrawn_at is none
   claim (need.reading_seconds is none)
     == notice.versions.all(version => version.language != need.language)
+  claim if notice.version_in(need.language) is some(version) {
+    need.reading_seconds == version.reading_seconds()
+  }
 }
 
 // What the stay requires of each of the notices in `on`, which come with their ids.
