@@ -10,7 +10,7 @@ An HTTP service that arranges factory notices into timed rotations for shared di
 
 It listens on `HOST` and `PORT` (127.0.0.1:8080), and keeps its data in the folder `DATA` (data/). Before other machines can reach it, set `HOSTS` to the names that they'll call it by.
 
-This puts a crew at a screen for the next five minutes, posts a notice, and acts as the display:
+This puts a crew at a screen for the next five minutes, posts and corrects a notice, and acts as the display:
 
     api() { curl -s -X "$1" "127.0.0.1:8080$2" -H "Authorization: Bearer ${KEY:-$ADMIN_TOKEN}" ${3:+--json} ${3:+"$3"}; echo; }
     at() { date -u -d "$1" +%FT%TZ; }
@@ -21,7 +21,8 @@ This puts a crew at a screen for the next five minutes, posts a notice, and acts
     api PUT /workers/ann '{"name":"Ann","badge":"04A1F2","crew":"day"}'
     api POST /stays '{"stays":[{"crew":"day","screen":"gown","start":"'$(at now)'","end":"'$(at '5 min')'"}]}'
     NOTICE=$(api POST /notices '{"title":"Gloves","importance":"important","audience":["day"],"end":"'$(at '2 days')'",
-      "versions":[{"language":"en","text":"Wear the blue gloves.","reading_seconds":15}]}' | field id)
+      "versions":[{"language":"en","text":"Wear the blue glvoes.","reading_seconds":15}]}' | field id)
+    api PUT /notices/$NOTICE/versions/en '{"text":"Wear the blue gloves.","reading_seconds":25}'
     api GET /screens/gown/rotation
     api GET /missed
 
@@ -50,6 +51,7 @@ Every caller sends a bearer token. The admin may use all but a display's routes,
 | `PUT /patterns/:id`, `DELETE /patterns/:id` | planner | Saves or deletes a pattern of a crew's shifts |
 | `POST /notices` | supervisor | Posts a notice. `importance` is `routine` (the default), `important` or `critical`, and `start` is optional |
 | `POST /notices/:id/versions`, `POST /notices/:id/withdrawal` | supervisor | Adds a translation, or withdraws the notice |
+| `PUT /notices/:id/versions/:language` | supervisor | Corrects the `text` and `reading_seconds` in one language. Both are required, and the notice mustn't have ended or been withdrawn |
 | `GET /screens`, `/crews`, `/notices`, `/notices/:id`, `/patterns`, `/patterns/:id`, `/screens/:id/stays?since=` | office | Shows what's stored, and when each screen last fetched. A stay has its `pattern`, unless it was entered by hand |
 | `GET /skipped?crew=` | office | Lists the coming stays that patterns call for and that aren't on record, by start, pattern and screen |
 | `GET /screens/:id/rotation?minutes=` | office | Previews a rotation, for an hour or up to a day |
@@ -63,6 +65,8 @@ Every caller sends a bearer token. The admin may use all but a display's routes,
 **A display** should fetch about every 20 seconds, and play each showing from its `start` to its `end`. A reply leaves out a showing that has begun, so finish the one that's playing. A later reply may add showings between those of an earlier one. The reply's `now` is the server's clock. A showing that has been fetched counts even if the display then fails to play it. Fetches aren't limited, and on a screen at every quota each takes about half a second, so 100 at once can take gigabytes of memory.
 
 **Planners must never give a leaver's id to someone else,** since that person would inherit the leaver's acknowledgements.
+
+**A correction leaves it the same notice.** Acknowledgements stand, and a crew that has had a chance to read it still has, so **a change that everyone must read afresh still needs a new notice.** Reading the notice and the forecast go by a correction at once. The minute of showings that a display already has keeps the old text and reading time, and later ones have the new. Earlier texts stay in the data.
 
 **When a stay is too short for everything,** the service prefers one showing of each critical notice, then of each notice that's new to the crew, then of the others, and repeats come last. Whatever gives way is listed in `/unplaced`. If critical notices fill every stay, others may still go unseen, and `/missed` lists them.
 
@@ -87,13 +91,13 @@ The numbers are those of the rules in NOTES.md. The proofs take the store's word
 **Proved for every route,** starting from an empty store (src/state.stet):
 - The showings that displays were given never overlap on one screen (1), and never change (5).
 - While a notice is on or waiting by the present clock, a crew counts as having acknowledged it just when the crew has workers and all of them have, whatever the clock did earlier. Until then, it's required in each of their stays that has time left for it (6). No change rewrites who had acknowledged at a time that's past by the clock. That a crew's last acknowledgement frees its stays is proved only if the clock hasn't been set back.
-- A notice keeps its audience, times, importance, reading times and withdrawal. An acknowledgement never changes, and no crew or screen is removed.
+- A notice keeps its audience, times, importance and withdrawal. A version only gains corrections, which are dated when they're made, and no earlier text or reading time is overwritten. An acknowledgement never changes, and no crew or screen is removed.
 - Saving or deleting a pattern alters no stay but that pattern's own that haven't begun by the present clock (11).
 - A pattern's stay is never recorded while its cancellation is stored (12).
 
 **Proved of a screen's plan,** which fetches, previews and `/unplaced` all use (src/forecast.stet):
 - Its showings overlap neither each other nor any that was handed out (1).
-- Each lasts exactly the reading time that was posted for its language (2), and lies wholly within a recorded stay of a crew that needs it, while the notice is on. None is of a withdrawn notice, even after the clock is set back.
+- Each lasts exactly the reading time for its language, as last corrected (2), and lies wholly within a recorded stay of a crew that needs it, while the notice is on. None is of a withdrawn notice, even after the clock is set back.
 - Each stay that's found gets all that the stored notices require of it, unless there's no translation, or the screen has no idle time left that would fit, from 3 seconds ahead on. That doesn't mean that no other order would have fitted more.
 - The showings that a fetch proposes are of that kind. Saving a proposal stores those that are still in time, unchanged and with nothing else, unless another fetch came first.
 
@@ -102,7 +106,12 @@ The numbers are those of the rules in NOTES.md. The proofs take the store's word
 - For each stay that `/unplaced` looks at, it lists just the required notices that are short, with the exact number missing from what was handed out or is planned (4).
 - A crew's status is `had_chance` only if a display was given a showing that counts for it, and that has ended. For each notice that `/missed` looks at, it leaves out only the crews that had such a chance or count as having acknowledged.
 
-**Checked on every change,** and not proved: a showing that's handed out lasts its reading time (2), each table is changed only by its own role or display (7), and a crew with stays keeps its language. By itself, the service only adds coming stays that a stored pattern calls for, and never removes one (7). A pattern's stay that's removed is cancelled for as long as the pattern calls for it (12).
+**Proved of a correction** (src/notices.stet, src/wordings.stet):
+- It changes nothing but the notices and their texts. Every crew that had acknowledged a notice, or had a chance to read it, still has (13).
+- A stay that's over requires just what it did before, with the same reading times, and has the same showings (14). `/unplaced` works from those.
+- The wording that's chosen for a showing is the one that it was handed out with, or a later one that it's long enough for (2).
+
+**Checked on every change,** and not proved: a showing that's handed out lasts the reading time of its wording (2), each table is changed only by its own role or display (7), and a crew with stays keeps its language. By itself, the service only adds coming stays that a stored pattern calls for, and never removes one (7). A pattern's stay that's removed is cancelled for as long as the pattern calls for it (12).
 
 **Only tested:**
 - That no stay is missed by a plan or a report, and no chance by `/missed` or `/notices/:id/reach`. They're found by indexes on disk, which a proof can't follow.
@@ -113,10 +122,11 @@ The numbers are those of the rules in NOTES.md. The proofs take the store's word
 - Which notice otherwise wins a full screen, that crews take turns on one, and the spreading of repeats.
 - Rule 10: which stays a pattern calls for, that each is dealt with in time and just once, and the reasons and order of skipping. It's proved only that a stay that's dealt with ends up on record or stored as skipped, and displaces no other.
 - Which patterns are refused.
+- Which corrections are refused, that one is stored as it was sent, and that showings have it within two minutes. That the replies of `/unplaced` for stays that are over, and of `/notices/:id/reach`, are the same after one (13, 14).
 - That the reports of past stays and ended notices are put right after the clock is set back.
 - Which routes each role may call (7), and that no reply tells a supervisor or a display a worker's badge (8). A display can test a guess by swiping it, up to the limit on unknown badges.
 - Opening data from before the service kept track of new notices. The first start on it reads every stay before it serves.
 - Crashes, failed reads and writes, and requests that race.
-- Size: test/run.stet runs one screen at every quota, and `/unplaced` with 30 more that are full all day. test/patterns.stet runs 500 patterns of the largest size.
+- Size: test/run.stet runs one screen at every quota with 500 corrections, and `/unplaced` with 30 more that are full all day. test/patterns.stet runs 500 patterns of the largest size.
 
 src/floor_model.tests runs generated mornings on the whole server. After each step, it compares the previews and all three reports with a model of what the displays were sent. src/patterns_model.tests does the like for patterns' stays and `/skipped`, with cancellations, power cuts and jumps of the server's clock.
