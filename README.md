@@ -86,20 +86,22 @@ The service records each stay that a pattern calls for and that hasn't begun, fo
 **The zones' rules are built into the program.** If a country changes its clocks, build with a newer Stet, and then save that zone's patterns again to remove the stays at the old times.
 
 ## What's proved, and what's tested
-The numbers are those of the rules in NOTES.md. The proofs take the store's word for its tables.
+The numbers are those of the rules in NOTES.md. The proofs take the store's word for its tables. Words such as "past", "begun" and "over" go by the server's clock at the time, so a change that's made while that clock is behind can affect a stay that's really over.
 
 **Proved for every route,** starting from an empty store (src/state.stet):
-- The showings that displays were given never overlap on one screen (1), and never change (5).
-- While a notice is on or waiting by the present clock, a crew counts as having acknowledged it just when the crew has workers and all of them have, whatever the clock did earlier. Until then, it's required in each of their stays that has time left for it (6). No change rewrites who had acknowledged at a time that's past by the clock. That a crew's last acknowledgement frees its stays is proved only if the clock hasn't been set back.
+- The showings that displays were given never overlap on one screen (1), and are never moved or taken back (5).
+- While a notice is on or waiting, a crew counts as having acknowledged it just when the crew has workers and all of them have, whatever the clock did earlier. Until then, it's required in each of their stays while it's on (6). That the last acknowledgement frees those stays is proved only if the clock hasn't been set back.
+- No change rewrites whether a crew had acknowledged a notice at a past time.
 - A notice keeps its audience, times, importance and withdrawal. A version only gains corrections, which are dated when they're made, and no earlier text or reading time is overwritten. An acknowledgement never changes, and no crew or screen is removed.
-- Saving or deleting a pattern alters no stay but that pattern's own that haven't begun by the present clock (11).
-- A pattern's stay is never recorded while its cancellation is stored (12).
+- Saving or deleting a pattern alters no stay but that pattern's own that haven't begun (11).
+- A cancelled stay is never made again while its cancellation is stored (12).
 
-**Proved of a screen's plan,** which fetches, previews and `/unplaced` all use (src/forecast.stet):
+**Proved of a screen's plan,** which fetches, previews and `/unplaced` all use (src/forecast.stet). The plan is the showings that haven't been handed out yet. It's made afresh for each request, so a showing that's planned now may be dropped later.
 - Its showings overlap neither each other nor any that was handed out (1).
-- Each lasts exactly the reading time for its language, as last corrected (2), and lies wholly within a recorded stay of a crew that needs it, while the notice is on. None is of a withdrawn notice, even after the clock is set back.
-- Each stay that's found gets all that the stored notices require of it, unless there's no translation, or the screen has no idle time left that would fit, from 3 seconds ahead on. That doesn't mean that no other order would have fitted more.
-- The showings that a fetch proposes are of that kind. Saving a proposal stores those that are still in time, unchanged and with nothing else, unless another fetch came first.
+- Each lasts exactly the reading time for its language, as last corrected (2), and lies wholly within a recorded stay of a crew that needs it, while the notice is on.
+- None is of a withdrawn notice. But a showing that was handed out before a withdrawal is still sent, which can be hours later if the clock was set back.
+- In the stays that are found for the next 24 hours, a required showing is left out only if it has no translation, or the plan leaves no idle time that would fit it, from 3 seconds ahead on. Which notices get a busy screen's time isn't proved, and a critical one may be left out though another order would have fitted it.
+- The showings that a fetch picks are needed and have their reading time, as above. It stores no others, and stores each of them unless it's too late for it or another fetch came first.
 
 **Proved of the reports** (src/unplaced.stet, src/reach.stet):
 - A showing counts for a crew only if it's wholly within the stay and in the crew's language (3). Planning and all the reports are proved against that one definition.
@@ -111,7 +113,7 @@ The numbers are those of the rules in NOTES.md. The proofs take the store's word
 - A stay that's over requires just what it did before, with the same reading times, and has the same showings (14). `/unplaced` works from those.
 - The wording that's chosen for a showing is the one that it was handed out with, or a later one that it's long enough for (2).
 
-**Checked on every change,** and not proved: a showing that's handed out lasts the reading time of its wording (2), each table is changed only by its own role or display (7), and a crew with stays keeps its language. By itself, the service only adds coming stays that a stored pattern calls for, and never removes one (7). A pattern's stay that's removed is cancelled for as long as the pattern calls for it (12).
+**Checked on every change,** and not proved: a showing that's handed out lasts the reading time of its wording (2), and a crew with stays keeps its language. Keys, notices, screens, crews, workers, stays and patterns are changed only by the role that may, and a screen's showings and swipes are saved only by its own display (7). By itself, the service only adds coming stays that a stored pattern calls for, and never removes one (7). A pattern's stay that's removed is cancelled for as long as the pattern calls for it (12).
 
 **Only tested:**
 - That no stay is missed by a plan or a report, and no chance by `/missed` or `/notices/:id/reach`. They're found by indexes on disk, which a proof can't follow.
@@ -119,7 +121,8 @@ The numbers are those of the rules in NOTES.md. The proofs take the store's word
 - The choice between `too_little_time` and `no_screen_time`, the statuses that say why a crew had no chance, which swipes are taken, and acknowledgements of a notice that has ended.
 - Which notices are new to a crew. A notice is only marked as had for a showing that counts, which is proved. That every such showing is marked, and that removing its stay undoes that, is tested.
 - Rule 9. On drawn stays of a crew that's alone, no repeat, and no routine or important notice that it has had, takes time in which a new one would fit. No other order of its critical and new notices would fit one more either, unless a notice both starts and ends in the stay, or showings that were handed out split it.
-- Which notice otherwise wins a full screen, that crews take turns on one, and the spreading of repeats.
+- Which notice otherwise wins a full screen, and the spreading of repeats.
+- That crews take turns on a full screen, when each has one notice of its own. They don't always if crews share a showing or one has more notices, and a crew may then never see a critical notice (REVIEWS.md).
 - Rule 10: which stays a pattern calls for, that each is dealt with in time and just once, and the reasons and order of skipping. It's proved only that a stay that's dealt with ends up on record or stored as skipped, and displaces no other.
 - Which patterns are refused.
 - Which corrections are refused, that one is stored as it was sent, and that showings have it within two minutes. That the replies of `/unplaced` for stays that are over, and of `/notices/:id/reach`, are the same after one (13, 14).
