@@ -50,3 +50,42 @@ Bug 1's first input, bug 2's and the clock's jumps ran on the whole server under
 - Patterns in 150 zones, against Python's dates. Four were an hour apart: Cuba, Winnipeg, Yellowknife and Casablanca. Python's zone rules were 2025b and the program's are 2026f, which probably explains it, but I couldn't confirm that.
 
 I didn't try a failing disk, or months of history.
+
+## 9 January 2027, a second look, at e481480
+The code is the same as above, so those three bugs are still open.
+
+### Bugs, worst first
+
+**4. A worker who leaves after a notice has ended can take the crew off `/missed`, and one who joins can keep it there.**
+- Input: day has Ann and Bob, and is at gown from 08:50 to 08:51. Fire is critical, for day, and ends at 09:00. No display fetches, so `/missed` lists day as `not_shown`. At 10:00 a planner moves Bob to lab, and then Ann swipes for Fire.
+- Right answer: day is still `not_shown`, as it is if Bob isn't moved. He was in the crew for all of Fire's time, and neither saw it nor swiped. NOTES.md says that once a notice has ended, "workers who join or leave don't change whether their crew has acknowledged it".
+- What it did: day became `acknowledged`, and `/missed` was empty. Moving Bob back left it so, with 1 of 2 workers acknowledged. If both are moved out, one swipe by a newcomer does the same.
+- The other way round: Bob stays, Cat joins at 10:00, and Ann and Bob both swipe. Day stays `not_shown` and in `/missed`. Without Cat, it becomes `acknowledged`.
+
+**5. `/missed` stops answering once notices have gone unseen for months, even after every crew has had them.**
+- Input: 40 crews at 10 screens, each with a pattern of 12 one-minute stays a day. 100 notices are for all of them, and are on for a year. They take 90 seconds, so none can be shown. On day 120, each is corrected to 1 second, and the displays fetch through two stays of each crew.
+- Right answer: a page that lists the crews until the correction, and an empty one after it. This is well within every quota, and SPEC.md has supervisors see which crews had no chance.
+- What it did: `GET /missed` took 7 seconds on day 30, 15 on day 60 and 26 on day 90. On day 120 it gave 504 after 30 seconds, though `limit=10` still worked. After the correction, `/notices/:id/reach` gave `had_chance` for every crew and notice. But `/missed` gave 504 with no other callers, also after a restart, with `limit=1`, and with a `since` of a minute ago.
+
+**6. A brief crowd in the afternoon puts all of another crew's repeats into the first minute of its shift.**
+- Input: three English crews at one screen. Bench is there from 08:00 to 16:00, day from 13:00 to 13:03, and lab from 13:00 to 13:01. Each has one critical notice: Fire for bench (20 seconds), Gas for day (45) and Acid for lab (15). The display fetches every 20 seconds from 07:58:50.
+- Right answer: Fire is spread through the shift. Without lab's stay, it's sent at 08:00, 10:40 and 13:20, and those times are free with it too. NOTES.md says that "repeats are spread through a stay, unless packing them together fits more in", and packing Fire fits nothing more in.
+- What it did: it sent Fire at 08:00:00, 08:00:20 and 08:00:40, and never again. A worker who reaches the bench at 08:01 doesn't see it all day, and `/unplaced` is empty. The preview packed Fire like this on 38 of 1,500 screens with one or two drawn stays at about 13:00.
+
+### For the owner to decide
+README.md names both of these gaps. I tried them, and they could hurt someone.
+- **A reply that never reaches the screen counts as shown.** A display made one fetch just before a 50-second stay, and hung up without reading the reply. The crew became `had_chance` for a critical notice, and `/unplaced` was empty. Should a display confirm what it played?
+- **A newcomer with a leaver's id is never shown what the leaver acknowledged.** A crew's only worker acknowledged a critical notice and was removed. Someone with another name and badge was saved under that id, with no warning. The crew read `acknowledged`, and nothing was planned for its next stay. Should a removed id be refused?
+
+### What I tried
+Everything ran on the built server, with that process's clock shifted to let time pass. I found nothing more in these:
+- 7,580 drawn screens, with crews alone, handing over or overlapping, and a fetch every 20 seconds. Rule 9 held, and no stay lost its only showing of a notice to a repeat. On 7,654 more that were nearly full and had a complete forecast, every required showing was sent.
+- 270 days of four crews' patterns in New York, through both clock changes, with swipes, corrections, withdrawals, moves of workers, missed fetches and 27 kills. The stays, and each week's `/unplaced` and `/missed`, agreed with my own record.
+- Data saved by the builds at 4c9d463, 74b544b and 32c5eae. The lists, reports and preview were the same after the upgrade, and a correction could be saved.
+- A disk that refuses writes, by a limit on file size. Writes and fetches got 507, nothing that had been accepted was lost, and patterns caught up afterward.
+- Each data file but the reserves cut short, overwritten in the middle or removed. The server either refused to start or still had the latest text and all its stays. A second server on the same folder was refused.
+- 1,600 guessed badges from 16 callers at once, of which just 500 were tried. A real badge then got 429, as README.md says.
+- 100 fetches at once on a screen with 300 stays and 200 notices. They took 14 seconds and 0.7 GB, one got 504, and another screen's fetches weren't held up.
+- Odd zones, dates, times of day, field names and very long ids.
+
+I didn't try a backup and restore, or a change to the zones' rules.
