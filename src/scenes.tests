@@ -11,6 +11,15 @@ pub fn with_server(scene: fn()) {
   scenarios.run(main.main, settings: ["ADMIN_TOKEN={admin_token}"], scene)
 }
 
+// Starts a server at 07:00 with the screen gown, and gives the scene its display.
+pub fn with_gown(scene: fn(TestClient)) {
+  scenarios.run(main.main, autostart: false, settings: ["ADMIN_TOKEN={admin_token}"], () => {
+    scenarios.move_clock(time_until("07:00:00"))
+    scenarios.start([])
+    scene(add_screen("gown"))
+  })
+}
+
 pub fn admin() -> TestClient {
   as_user("admin").with_header("authorization", "Bearer {admin_token}")
 }
