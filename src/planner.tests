@@ -1,3 +1,5 @@
+import random
+import ./crowds { times_for }
 import ./needs { Need }
 import ./samples { empty_screen, owed, timeline }
 import ./spans { Span }
@@ -241,5 +243,44 @@ test "a crew that's alone only misses a new notice that no order of its showings
   shown = pressing.filter(need => first_for(need, showings) is not none)
   for need in pressing {
     expect shown.has(need) or not fit_in_some_order(shown + [need])
+  }
+}
+
+// A need's rank, and then the start of the last stay in which its crew had the notice.
+fn standing(need: Need, all: [Need], showings: [Showing]) -> (Int, Int) {
+  had = all.last_where(other => {
+    (other.notice, other.crew) == (need.notice, need.crew)
+      and other.stay.start < need.stay.start
+      and not times_for(other, showings).is_empty()
+  })
+
+  rank = if need.required == 3 {
+    0
+  } else {
+    (if had is none { 3 } else { 5 }) - need.required
+  }
+
+  (rank, had?.stay.start else 0)
+}
+
+test "a stay only goes without a notice for those that rank higher or have waited as long" (
+  seed: u64,
+) {
+  var rng = random.new(seed)
+  for _ in 0..10 {
+    all = crowds.needs_of(crowds.draw(edit rng, visits: 4))
+    showings = plan(crowds.all_owed(all), empty_screen)
+    standings = all.map(need => standing(need, all, showings))
+    for at, need in all {
+      if not times_for(need, showings).is_empty() { continue }
+      var ahead = List<Span>()
+      for other_at, other in all {
+        if standings[other_at] <= standings[at] {
+          ahead.extend(times_for(other, showings).first_items(1))
+        }
+      }
+
+      expect place_for(need, ahead) is none
+    }
   }
 }
