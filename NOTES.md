@@ -18,13 +18,15 @@ None.
 12. A stay that I've cancelled never comes back by itself.
 13. Correcting my notice never loses an acknowledgement, or a crew's chance to read it.
 14. A correction never changes what's reported of a stay that's over.
+15. My crew isn't passed over, stay after stay, for crews that have had their equally important notices more recently.
 
 ## Other rules
 - A crew has one language. Record a mixed crew as one crew for each language.
 - A notice is required in every stay of its audience while it's on, at every screen: once if it's routine, twice if it's important and three times if it's critical. A screen with nothing required is idle.
 - A chance to read is one finished showing that counts for the crew, and that a display really fetched.
 - A notice is *new* to a crew until a display, at any screen, has been given a showing that counts for that crew in a recorded stay. So removing that stay makes it new again. A forecast also counts what it plans for earlier stays at its own screen, but not what's only forecast at others.
-- When not everything fits, the service prefers plans that give a stay one showing of each critical notice, then of each new notice, and then of each other one. In those last two groups, important goes before routine. Repeats come after all of these. Among equals, the one that its crew has gone longest without goes first, so crews take turns too. That also goes by the stays that are on record.
+- When not everything fits, the service prefers plans that give a stay one showing of each critical notice, then of each new notice, and then of each other one. In those last two groups, important goes before routine. Repeats come after all of these.
+- Among notices of the same rank, the one that its crew has gone longest without goes first, however many others would fit in its place or share a showing. That's counted from the start of the last stay on record in which the crew had it, and never having had it counts as longest.
 - Repeats are spread through a stay, unless packing them together fits more in.
 - Crews that share a language and a screen can share a showing.
 - Nothing new is planned in the next 3 seconds. A withdrawal or an acknowledgement doesn't recall the minute of showings that a display already has.

@@ -47,7 +47,6 @@ pub fn arrange(
 
   var draft = Draft.new(open)
   for Kept { index, start } in kept { top_up(edit draft, owed[index].need, 1, start) }
-  if strategy.order is not :deadline { show_each_once(edit draft, owed, strategy.order, all) }
 
   turns = in_order(turns_for(owed, draft), owed, strategy.order, all)
   for at, turn in turns {
@@ -66,73 +65,6 @@ pub fn arrange(
   }
 
   draft
-}
-
-// The need at `position` in a series, waiting for its first showing.
-data Waiting { rank: Rank, series: Size, position: Size, shown_at: Second? }
-
-fn goes_first(one: Waiting, other: Waiting) -> Bool {
-  (one.rank, one.series) < (other.rank, other.series)
-}
-
-// The first round. A showing changes the rank of the crew's next need of that notice, so each
-// series has just one need in the queue at a time.
-fn show_each_once(edit draft: Draft, owed: [Shortfall], order: Order, all: [Series]) {
-  claim draft.open == old draft.open
-  claim if is_sound(old draft.tally.showings, owed, draft.open) {
-    is_sound(draft.tally.showings, owed, draft.open)
-  }
-
-  var queue = Heap<Waiting>()
-  for series, Series { shown_at, indexes } in all {
-    first = rank(owed[indexes[0]].need, 0, shown_at, order)
-    queue.push(Waiting { rank: first, series, position: 0, shown_at }, goes_first)
-  }
-
-  is_one_stay =
-    owed.all(short => (short.need.crew, short.need.stay) == (owed[0].need.crew, owed[0].need.stay))
-  while queue.pop(goes_first) is some(Waiting { series, position, shown_at, .. }) {
-    indexes = all[series].indexes
-    need = owed[indexes[position]].need
-    top_up(edit draft, need, 1, 0)
-    if is_one_stay and draft.tally.count_for(need) == 0 {
-      squeeze_in(edit draft, owed, indexes[position])
-    }
-
-    next = owed[indexes.get(position + 1) else continue].need
-    is_shown = draft.tally.count_for(need) > 0
-    since = if is_shown { some(precedence.after_showing(need, shown_at)) } else { shown_at }
-    waiting = Waiting {
-      rank: rank(next, 0, since, order),
-      series,
-      position: position + 1,
-      shown_at: since,
-    }
-
-    queue.push(waiting, goes_first)
-  }
-}
-
-// A notice that starts or ends during a stay can leave its free time in the wrong place, or in
-// pieces. This lays out the first round afresh with `owed[index]` added, if it all fits that way.
-// It would be too slow for a spell of many stays.
-fn squeeze_in(edit draft: Draft, owed: [Shortfall], index: Size) {
-  claim draft.open == old draft.open
-  claim if is_sound(old draft.tally.showings, owed, draft.open) {
-    is_sound(draft.tally.showings, owed, draft.open)
-  }
-
-  added = owed[index].need
-  if draft.free_seconds_in(added.stay) < (added.reading_seconds else return) { return }
-
-  wanted = owed.filter(short => short.need == added or draft.tally.count_for(short.need) > 0)
-  var other = Draft.new(draft.open)
-  for Shortfall { need, .. } in wanted.sorted_by(it => (it.need.window.end, it.need.window.start)) {
-    top_up(edit other, need, 1, 0)
-    if other.tally.count_for(need) == 0 { return }
-  }
-
-  draft = other
 }
 
 // Adds showings until the need has `wanted` of them, or there's no room. One that was placed for
@@ -181,8 +113,8 @@ fn in_order(turns: [Turn], owed: [Shortfall], order: Order, all: [Series]) -> Li
   }
 
   turns.sorted_by(turn => {
-    round = round_of(owed[turn.index], turn.number)
-    rank(owed[turn.index].need, round, if round == 0 { shown_at[turn.index] } else { none }, order)
+    short = owed[turn.index]
+    rank(short.need, round_of(short, turn.number), shown_at[turn.index], order)
   })
 }
 
@@ -193,12 +125,15 @@ fn round_of(short: Shortfall, number: ShowingCount) -> Int {
 
 type Rank = (Int, Int, Int, Int, Int)
 
-// A lower rank goes first. Among equals, the one that the crew has gone longest without goes first,
-// so that they take turns on a full screen. `:deadline` is for when everything fits, so it doesn't
-// ask which notices are new.
+// A lower rank goes first. `:deadline` is for when everything fits, so it doesn't ask which notices
+// are new.
 fn rank(need: Need, round: Int, shown_at: Second?, order: Order) -> Rank {
-  place = if round == 0 { Int(precedence.of(need, shown_at)) } else { -need.required }
-  waited = shown_at else 0
+  (place, waited) = if round == 0 {
+    precedence.standing(need, shown_at)
+  } else {
+    (-need.required, 0)
+  }
+
   match order {
     :deadline => (need.window.end, -need.stay.start, round, -need.required, waited)
     :importance => (round, place, waited, need.window.end, -need.stay.start)

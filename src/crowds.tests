@@ -20,7 +20,10 @@ pub fn draw(edit rng: random.Rng, visits: Int) -> State {
     var start = opening + 10 * rng.below(7)
     for _ in 0..1 + rng.below(2) {
       end = min(start + 30 + 10 * rng.below(8) + rng.below(2), opening + 180)
-      for hour in 0..visits { add_stay(edit state, crew, start + 3_600 * hour, end + 3_600 * hour) }
+      for hour in 0..visits {
+        add_stay(edit state, crew, start + 3_600 * hour, end + 3_600 * hour)
+      }
+
       start = min(end + 10 * rng.below(2), opening + 179)
       if start < end { break }
     }

@@ -57,8 +57,6 @@ pub fn Draft.has_room_for(self, need: Need) -> Bool {
   need.reading_seconds is some(seconds) and @free.find_gap(need.window, seconds) is not none
 }
 
-pub fn Draft.free_seconds_in(self, period: Span) -> Int { @free.seconds_in(period) }
-
 // Adds a showing for the need, as soon from `target` on as there's room, or else as early as there
 // is.
 pub fn Draft.show(edit self, need: Need, target: Second) {
@@ -69,7 +67,6 @@ pub fn Draft.show(edit self, need: Need, target: Second) {
       and serves(added, need))
 
   seconds = need.reading_seconds else return
-  later = spans.between(max(target, need.window.start), need.window.end) else need.window
-  span = (@free.reserve(later, seconds) else @free.reserve(need.window, seconds)) else return
+  span = @free.reserve_from(target, need.window, seconds) else return
   @tally.add(Showing { notice: need.notice, language: need.language, span })
 }

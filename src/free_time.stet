@@ -83,3 +83,29 @@ pub fn FreeTime.reserve(edit self, window: Span, seconds: Int) -> Span? {
 
   taken
 }
+
+// Takes the earliest such span from `target` on, or else the earliest in `window`.
+pub fn FreeTime.reserve_from(edit self, target: Second, window: Span, seconds: Int) -> Span? {
+  require seconds > 0
+
+  later = spans.between(max(target, window.start), window.end) else window
+  @reserve(later, seconds) else @reserve(window, seconds)
+}
+
+// Gives back a span that was reserved.
+pub fn FreeTime.release(edit self, span: Span) {
+  at = @gaps.partition_point(gap => gap.end <= span.start)
+  if at < @gaps.size and @gaps[at].start < span.end { panic("the span was reserved") }
+
+  end = if at < @gaps.size and @gaps[at].start == span.end {
+    @gaps.remove(at).end
+  } else {
+    span.end
+  }
+
+  if at > 0 and @gaps[at - 1].end == span.start {
+    @gaps[at - 1].end = end
+  } else {
+    @gaps.insert(at, Span { start: span.start, end })
+  }
+}

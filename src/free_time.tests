@@ -26,3 +26,14 @@ test "it agrees with a list of busy seconds" (
     expect free.reserve(Span { start, end }, seconds) == expected
   }
 }
+
+test "time that's given back is as if it had never been taken" (requests: List<(Request, Bool)>) {
+  var free = FreeTime.new(0), kept = List<Span>(), given_back = List<Span>()
+  for (Request { start, window_length, seconds }, keeps) in requests {
+    span = free.reserve(Span { start, end: start + window_length }, seconds) else continue
+    if keeps { kept.push(span) } else { given_back.push(span) }
+  }
+
+  for span in given_back { free.release(span) }
+  expect free == FreeTime.new(0, kept.sorted_by(span => span.start))
+}

@@ -2,20 +2,19 @@
 // are at the screen, this tries a few strategies and keeps the one that loses least.
 import ./arranging { arrange, is_sound, Kept, Strategy, wastes_no_room }
 import ./draft { Draft }
+import ./first_round { Firsts }
 import ./free_time { FreeTime }
 import ./needs { Shortfall, Showing }
-import ./precedence { LastShown, Precedence, Series }
+import ./precedence { LastShown, Series, Standing }
 import ./spans { Second }
 
 const first_choice = Strategy { order: :deadline, spreads_repeats: true }
 
+const by_deadline = Strategy { order: :deadline, spreads_repeats: false }
 const by_importance = Strategy { order: :importance, spreads_repeats: false }
+const in_rounds = Strategy { order: :rounds, spreads_repeats: false }
 
-const fallbacks = [
-  Strategy { order: :deadline, spreads_repeats: false },
-  by_importance,
-  Strategy { order: :rounds, spreads_repeats: false },
-]
+const fallbacks = [by_deadline, by_importance, in_rounds]
 
 // Returns showings for what's `owed`, in no particular order.
 pub fn plan(
@@ -91,78 +90,64 @@ fn best_draft(owed: [Shortfall], open: FreeTime, last_shown: LastShown) -> Draft
   var best = arrange(owed, open, first_choice, series), least = assess(best, owed, series)
   for strategy in fallbacks {
     if least.loss == Loss {} { break }
-    other = arrange(owed, open, strategy, series)
+    firsts = if strategy == by_importance { first_round.lay_out(owed, open, series) } else { Map() }
+    other = arrange(owed, open, strategy, series, keeping(firsts))
     outcome = assess(other, owed, series)
     if outcome.loss < least.loss { (best, least) = (other, outcome) }
   }
 
-  // The best of those may still have given time to a lesser showing that a pressing one could use.
-  // So keep just its pressing showings, and fill the rest of the time in order of precedence.
-  while least.loss.pressing() != Loss {}.pressing() {
-    other = arrange(owed, open, by_importance, series, least.pressing)
-    outcome = assess(other, owed, series)
-    if outcome.loss.pressing() >= least.loss.pressing() { break }
-    (best, least) = (other, outcome)
+  // The best of those may still have given time to a need out of its turn. Putting that right can
+  // leave a gap for another, so this goes on until nothing changes. Only the first pass may move
+  // showings aside, or a long spell could take dozens.
+  var may_move = true
+  while not least.loss.unseen.is_empty() {
+    firsts = first_round.lay_out(owed, open, series, least.firsts, may_move)
+    if Set.of(firsts.keys()) == Set.of(least.firsts.keys()) { break }
 
-    // Showing a new notice in an earlier stay frees its kept showing in a later one, so where a
-    // crew has several, this could take a pass for each. Later fetches will plan those again.
-    if series.any(it => it.indexes.size > 1) { break }
+    other = arrange(owed, open, by_importance, series, keeping(firsts))
+    outcome = assess(other, owed, series)
+    if not may_move and outcome.loss >= least.loss { break }
+    (best, least, may_move) = (other, outcome, false)
   }
 
   best
 }
 
+fn keeping(firsts: Firsts) -> List<Kept> { firsts.map((index, start) => Kept { index, start }) }
+
 // Losses are compared in the order of these fields.
 data Loss {
-  // The notices that a crew wouldn't see at all in its stay.
-  critical: Int = 0,
-  new_important: Int = 0,
-  new_routine: Int = 0,
-  important: Int = 0,
-  routine: Int = 0,
-
-  neglect: Int = 0,   // the lower, the more recently their crews last saw those notices
+  // The notices that a crew wouldn't see at all in its stay. Their standings are negated and the
+  // worst loss is first, so that it outweighs any number of lesser ones.
+  unseen: List<(Int, Int)> = [],
   showings: Int = 0,  // all that are missing
 }
 
 Loss is Ordered
 
-fn Loss.pressing(self) -> (Int, Int, Int) { (@critical, @new_important, @new_routine) }
-
-fn Loss.add_unseen(edit self, lost: Precedence, shown_at: Second?) {
-  @neglect -= shown_at else 0
-  match lost {
-    :critical => @critical += 1
-    :new_important => @new_important += 1
-    :new_routine => @new_routine += 1
-    :important => @important += 1
-    :routine => @routine += 1
-  }
-}
-
-// What a draft loses, and the first showing of each pressing need that it serves.
-data Outcome { loss: Loss = Loss {}, pressing: List<Kept> = [] }
+// What a draft loses, and the first showing of each need that it serves.
+data Outcome { loss: Loss, firsts: Firsts }
 
 fn assess(draft: Draft, owed: [Shortfall], all: [Series]) -> Outcome {
-  var outcome = Outcome {}
+  var showings = 0, unseen = List<Standing>(), firsts: Firsts = Map()
   for Shortfall { need, missing } in owed {
     if need.reading_seconds is none { continue }  // No strategy could show it.
-    outcome.loss.showings += max(missing - draft.tally.count_for(need), 0)
+    showings += max(missing - draft.tally.count_for(need), 0)
   }
 
   for series in all {
     var shown_at = series.shown_at
     for index in series.indexes {
       need = owed[index].need
-      at_stake = precedence.of(need, shown_at)
       if draft.tally.first_start_for(need) is some(start) {
-        if at_stake.is_pressing { outcome.pressing.push(Kept { index, start }) }
+        firsts[index] = start
         shown_at = precedence.after_showing(need, shown_at)
       } else {
-        outcome.loss.add_unseen(at_stake, shown_at)
+        unseen.push(precedence.standing(need, shown_at))
       }
     }
   }
 
-  outcome
+  worst_first = unseen.sorted().map(((place, shown_at)) => (-place, -shown_at))
+  Outcome { loss: Loss { unseen: worst_first, showings }, firsts }
 }

@@ -266,6 +266,14 @@ fn standing(need: Need, all: [Need], showings: [Showing]) -> (Int, Int) {
 test "a stay only goes without a notice for those that rank higher or have waited as long" (
   seed: u64,
 ) {
+  expect_fair_turns(seed)
+}
+
+test "a notice that's given its turn may leave a gap for another" {
+  expect_fair_turns(253_402_300_799)
+}
+
+fn expect_fair_turns(seed: u64) {
   var rng = random.new(seed)
   for _ in 0..10 {
     all = crowds.needs_of(crowds.draw(edit rng, visits: 4))

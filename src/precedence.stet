@@ -7,17 +7,11 @@ import ./spans { Second }
 // that's new to the crew has no entry.
 pub type LastShown = Map<(Text, Text), Second>
 
-// The first matters most. The pressing ones never give way to a repeat, or to the other two.
-pub table Precedence | is_pressing: Bool {
-  critical           | true
-  new_important      | true
-  new_routine        | true
-  important          | false
-  routine            | false
-}
+// The first matters most.
+type Precedence = critical | new_important | new_routine | important | routine
 
 // A more important notice is one that requires more showings.
-pub fn of(need: Need, shown_at: Second?) -> Precedence {
+fn of(need: Need, shown_at: Second?) -> Precedence {
   match (need.required, shown_at) {
     (3, _) => :critical
     (2, none) => :new_important
@@ -25,6 +19,14 @@ pub fn of(need: Need, shown_at: Second?) -> Precedence {
     (_, none) => :new_routine
     else => :routine
   }
+}
+
+// Whose turn it is. A lower standing goes first: by precedence, and then by how long the crew has
+// gone without the notice. Never having had it counts as longest.
+pub type Standing = (Int, Int)
+
+pub fn standing(need: Need, shown_at: Second?) -> Standing {
+  (Int(of(need, shown_at)), shown_at else 0)
 }
 
 // When the crew was last shown the notice, once this need has a showing. After the clock is set

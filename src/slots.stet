@@ -166,7 +166,7 @@ pub spec fn is_clear(state: State, screen: Str, span: Span) -> Bool {
   }
 }
 
-const longest_showing = 600  // The claim below is false if a Slot can be longer.
+pub const longest_showing = 600  // The claim below is false if a Slot can be longer.
 
 // The time from `from` on that no stored showing takes.
 pub fn time_left(state: State, screen: Str, from: Second) -> FreeTime {

@@ -1,0 +1,160 @@
+// Proposes one showing for each need, in order of precedence. A need only goes without for those
+// whose turn came before its own, however many later ones would have fitted in its place.
+import sorted { SortedSet }
+import ./free_time { FreeTime }
+import ./needs { Need, Shortfall }
+import ./precedence { Series, Standing }
+import ./slots { longest_showing }
+import ./spans { Second, Span }
+
+// By a need's index in what's owed, when its first showing starts.
+pub type Firsts = Map<Size, Second>
+
+// The need at `position` in a series, waiting for its first showing.
+data Waiting { rank: Rank, series: Size, position: Size, shown_at: Second? }
+
+type Rank = (Standing, Bool, Int, Int)
+
+fn goes_first(one: Waiting, other: Waiting) -> Bool {
+  (one.rank, one.series) < (other.rank, other.series)
+}
+
+// Among equals, the needs in `preferred` go first, and keep those times where they can. So given
+// another plan's first showings, this changes only what was out of turn. With `may_move`, a need
+// that has no room may also move earlier ones aside, but never takes their showings away.
+pub fn lay_out(
+  owed: [Shortfall],
+  open: FreeTime,
+  all: [Series],
+  preferred: Firsts = Map(),
+  may_move: Bool = true,
+) -> Firsts {
+  var layout = Layout { owed, free: open }, queue = Heap<Waiting>()
+  for series, Series { shown_at, indexes } in all {
+    rank = rank_of(owed, indexes[0], shown_at, preferred)
+    queue.push(Waiting { rank, series, position: 0, shown_at }, goes_first)
+  }
+
+  // A showing changes the rank of the crew's next need of that notice, so each series has just one
+  // need in the queue at a time.
+  while queue.pop(goes_first) is some(Waiting { series, position, shown_at, .. }) {
+    indexes = all[series].indexes
+    index = indexes[position]
+    is_shown =
+      layout.place(index, preferred.get(index) else 0) or (may_move and layout.squeeze_in(index))
+
+    next = indexes.get(position + 1) else continue
+    since = if is_shown {
+      some(precedence.after_showing(owed[index].need, shown_at))
+    } else {
+      shown_at
+    }
+
+    rank = rank_of(owed, next, since, preferred)
+    queue.push(Waiting { rank, series, position: position + 1, shown_at: since }, goes_first)
+  }
+
+  Map.of_pairs(layout.spans.map((index, span) => (index, span.start)))
+}
+
+fn rank_of(owed: [Shortfall], index: Size, shown_at: Second?, preferred: Firsts) -> Rank {
+  need = owed[index].need
+  (precedence.standing(need, shown_at), not preferred.has(index), need.window.end, -need.stay.start)
+}
+
+// Unlike a Draft's, these showings can be moved. Needs that share one have the same span.
+type Layout {
+  owed: [Shortfall],
+  free: FreeTime,
+  spans: Map<Size, Span> = Map(),
+  by_start: SortedSet<(Int, Int)> = SortedSet.new(),  // start and index
+  by_version: Map<(Text, Text), List<Size>> = Map(),  // by notice and language
+  too_long: Map<Span, Int> = Map(),  // by window, the fewest seconds that couldn't be squeezed in
+}
+
+// Shares a showing, or else adds one, from `target` on if there's room then.
+fn Layout.place(edit self, index: Size, target: Second) -> Bool {
+  need = @owed[index].need
+  seconds = need.reading_seconds else return false
+  span =
+    (@showing_for(need) else @free.reserve_from(target, need.window, seconds)) else return false
+  @by_version.get_or_insert((need.notice, need.language), []).push(index)
+  @set(index, span)
+  true
+}
+
+fn Layout.showing_for(self, need: Need) -> Span? {
+  same = try @by_version.get((need.notice, need.language))
+  @spans[try same.first_where(other => need.window.contains(@spans[other]))]
+}
+
+fn Layout.set(edit self, index: Size, span: Span) {
+  if @spans.get(index) is some(was) { _ = @by_start.remove((was.start, index)) }
+  _ = @by_start.add((span.start, index))
+  @spans[index] = span
+}
+
+// Moving the showings of more needs than this, besides the stay's own, would be too slow.
+const most_others_moved = 50
+
+// Earlier needs can leave a stay's free time in the wrong place, or in pieces. This lays out the
+// showings around that stay afresh with `owed[index]` added, if they all fit that way.
+fn Layout.squeeze_in(edit self, index: Size) -> Bool {
+  added = @owed[index].need
+  seconds = added.reading_seconds else return false
+  if @too_long.get(added.window) is some(limit) and limit <= seconds { return false }
+
+  if @in_the_way(added, seconds) is some(moved) and @rearrange(moved, index) { return true }
+  @too_long[added.window] = seconds
+  false
+}
+
+// The needs whose showings are in this one's stay, and if they're few, those that are in their way
+// in turn. Returns none if there are too many, or no free time that they could move to.
+fn Layout.in_the_way(self, need: Need, seconds: Int) -> List<Size>? {
+  nearest = try @shown_during(need.stay, need)
+  var reach = need.stay
+  for index in nearest {
+    window = @owed[index].need.window
+    reach = Span { start: min(reach.start, window.start), end: max(reach.end, window.end) }
+  }
+
+  if @free.seconds_in(reach) < seconds { return none }
+  @shown_during(reach, need) else nearest
+}
+
+// Returns none if too many are for other stays than the need's.
+fn Layout.shown_during(self, period: Span, need: Need) -> List<Size>? {
+  var found = List<Size>(), others = 0
+  near = @by_start.iter().at_least((period.start - longest_showing, 0)).less_than((period.end, 0))
+  for (_, index) in near {
+    if not @spans[index].overlaps(period) { continue }
+    found.push(index)
+    other = @owed[index].need
+    if other.stay != need.stay or other.crew != need.crew { others += 1 }
+    if others > most_others_moved { return none }
+  }
+
+  found
+}
+
+fn Layout.rearrange(edit self, moved: [Size], added: Size) -> Bool {
+  var free = copy @free
+  for span in Set.of(moved.map(index => @spans[index])) { free.release(span) }
+
+  windows = (moved + [added]).map(index => (@owed[index].need.window, index))
+  by_end = windows.sorted_by(((window, index)) => (window.end, window.start, index))
+  by_start = windows.sorted_by(((window, index)) => (window.start, window.end, index))
+  for order in [by_end, by_start] {
+    var trial = Layout { owed: @owed, free }
+    if not order.all(((_, index)) => trial.place(index, 0)) { continue }
+
+    need = @owed[added].need
+    @by_version.get_or_insert((need.notice, need.language), []).push(added)
+    for index, span in trial.spans { @set(index, span) }
+    @free = trial.free
+    return true
+  }
+
+  false
+}
