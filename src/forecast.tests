@@ -1,4 +1,5 @@
 // Which notices a crew is shown when its stays are too short for all of them.
+import json
 import server/scenarios { TestClient }
 import ./scenes {
   add_crew, add_screen, add_stay, admin, fetched, play_until, post_notice, previewed, wait_until,
@@ -115,4 +116,56 @@ test "routine notices are seen, though important ones could fill all of 20 stays
     shown = previewed("gown")
     expect shown.contains("10:10:00 A, 10:10:30 B, 10:11:00 C") and shown.count("Gloves") == 157
   })
+}
+
+test "a critical notice that's forecast is shown, however the rest is planned again"
+    with scenarios {
+  scenes.with_gown(display => {
+    for crew in ["a", "b", "c"] { add_crew(crew, "en") }
+    stays = [
+      ("a", "10:00:40", "10:01:30"),
+      ("b", "10:00:00", "10:01:50"),
+      ("b", "10:01:50", "10:03:00"),
+      ("c", "10:01:30", "10:03:00"),
+    ]
+    for (crew, start, end) in stays { _ = add_stay(crew, "gown", start, end) }
+
+    _ = (post_notice("Menu", ["b"]), post_notice("Fire", ["b"], "critical"))
+    dust = post_notice("Dust", ["c"], "critical", seconds: 15, end: "10:02:50")
+    _ = (post_notice("Bus", ["c"]), post_notice("Bins", ["a"], seconds: 10))
+    _ = post_notice("Gas", ["b"], "critical", seconds: 30)
+    acid = post_notice("Acid", ["c"], "critical", seconds: 40)
+    _ = post_notice("Masks", ["a"], "important", seconds: 40)
+
+    wait_until("09:59:00")
+    forecast = unseen_critical()
+    wait_until("09:59:10")
+    restarts = each(false, true)
+    for _ in 0..12 {
+      _ = fetched(display)
+      if restarts { scenarios.start([]) }
+      expect unseen_critical() == forecast
+      scenarios.wait(20s)
+    }
+
+    expect unseen_critical() == forecast
+    for id in [dust, acid] {
+      expect admin().get("/notices/{id}/reach").text_at("crews.0.status") == "had_chance"
+    }
+  })
+}
+
+// The critical notices that a stay has no showing of, such as "b 10:01:50 Gas".
+fn unseen_critical() -> List<Text> {
+  var unseen = List<Text>()
+  for stay in json.parse(admin().get("/unplaced").body).at("items").items() {
+    for entry in stay.at("unplaced").items() {
+      if entry.at("missing").int() < 3 { continue }
+      unseen.push(
+        "{stay.at("crew").text()} {stay.at("start").text()[11..19]} {entry.at("title").text()}"
+      )
+    }
+  }
+
+  unseen
 }
