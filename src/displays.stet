@@ -46,9 +46,7 @@ fn fetch(display: Display, request: Request) -> Response {
   // A stored response would be stale, and fetching again is harmless.
   database.write(request, rules.caller(display.by).ignore_idempotency_key(), (state, tx) => {
     now = spans.second_of(tx.now)
-    hand_out(edit state, display.screen, proposal, now)
-    sightings.note_showings(edit state, display.screen, proposal.showings)
-    state.last_fetches.put(display.screen, now)
+    save_fetch(edit state, display.screen, proposal, now)
     http.json_of(200, rotation(state, display.screen, now))
   })
 }
@@ -59,6 +57,12 @@ fn propose(state: State, screen: Str, now: Second) -> Proposal {
   planned = forecast.for_screen(state, screen, now)
   showings = planned.filter(showing => showing.span.start < now + hand_out_seconds)
   Proposal { made_at: now, free: slots.time_left(state, screen, now), showings }
+}
+
+fn save_fetch(edit state: State, screen: Str, proposal: Proposal, now: Second) {
+  hand_out(edit state, screen, proposal, now)
+  sightings.note_showings(edit state, screen, proposal.showings)
+  state.last_fetches.put(screen, now)
 }
 
 // Whatever this leaves out is still owed, so the next fetch plans it again.

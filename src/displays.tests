@@ -1,10 +1,14 @@
+import random
 import tasks
 import server/scenarios { move_clock, power_loss, start, TestClient }
+import ./crowds { opening }
+import ./needs { Need }
 import ./scenes {
   add_crew, add_screen, add_stay, admin, fetched, listing, play_until, post_notice, previewed,
   wait_until, with_server,
 }
-import ./state { Correction, Notice, Version }
+import ./spans { day }
+import ./state { Correction, Crew, Notice, Stay, Version }
 
 // The day crew is at the screen from 09:10 to 09:14, and has two notices to read.
 fn with_display(scene: fn(TestClient)) {
@@ -254,4 +258,48 @@ test "a crew loses its turn only to a showing that counts for it" with scenarios
     preview = admin().get("/screens/gown/rotation?minutes=1440")
     expect [0, 1, 2].map(at => preview.text_at("showings.{at}.language")) == ["th", "en", "en"]
   })
+}
+
+// The critical needs that have a showing, whether it's handed out or planned.
+fn forecast_of(all: [Need], state: State, now: Second) -> Set<Need> {
+  showings = slots.handed_out(state, "gown", Span { start: 0, end: spans.last_second })
+    + forecast.for_screen(state, "gown", now)
+  Set.of(all.filter(need => need.required == 3 and not crowds.times_for(need, showings).is_empty()))
+}
+
+// The same visit comes within the forecast's 24 hours meanwhile, and one long stay joins the two.
+fn add_tomorrow(edit state: State) {
+  for Stay { crew, span, .. } in state.stays.all().values() {
+    crowds.add_stay(edit state, crew, span.start + day, span.end + day)
+  }
+
+  state.crews.put("guard", Crew { name: "Guard", language: "en" })
+  crowds.add_stay(edit state, "guard", opening + 100, opening + 100 + day)
+  menu = state_with_menu().notices.get("menu") else panic("it's in the sample")
+  runs = Span { start: 0, end: 3 * day }
+  state.notices.put("menu", Notice { ..menu, audience: ["guard"], runs })
+}
+
+fn expect_forecasts_kept(seed: u64) {
+  var rng = random.new(seed)
+  for _ in 0..10 {
+    var state = crowds.draw(edit rng, visits: 1), now = opening - 700
+    all = crowds.needs_of(state)
+    if rng.below(3) == 0 { add_tomorrow(edit state) }
+
+    var promised = forecast_of(all, state, now)
+    while now < opening + 200 {
+      save_fetch(edit state, "gown", propose(state, "gown", now), now)
+      pause = if now < opening - 120 { 57 } else { 1 + rng.below(57) }
+      promised.add_all(forecast_of(all, state, now + rng.below(pause)))
+      now += pause
+      expect forecast_of(all, state, now).has_all(promised)
+    }
+  }
+}
+
+test "while nothing changes, no forecast loses a critical notice that an earlier one had" (
+  seed: u64,
+) {
+  expect_forecasts_kept(seed)
 }
