@@ -19,6 +19,7 @@ None.
 13. Correcting my notice never loses an acknowledgement, or a crew's chance to read it.
 14. A correction never changes what's reported of a stay that's over.
 15. My crew isn't passed over, stay after stay, for crews that have had their equally important notices more recently.
+16. If nothing changes and the display keeps fetching, a critical notice that's forecast for my stay is shown in it. README.md says what counts as a change.
 
 ## Other rules
 - A crew has one language. Record a mixed crew as one crew for each language.
@@ -27,6 +28,7 @@ None.
 - A notice is *new* to a crew until a display, at any screen, has been given a showing that counts for that crew in a recorded stay. So removing that stay makes it new again. A forecast also counts what it plans for earlier stays at its own screen, but not what's only forecast at others.
 - When not everything fits, the service prefers plans that give a stay one showing of each critical notice, then of each new notice, and then of each other one. In those last two groups, important goes before routine. Repeats come after all of these.
 - Among notices of the same rank, the one that its crew has gone longest without goes first, however many others would fit in its place or share a showing. That's counted from the start of the last stay on record in which the crew had it, and never having had it counts as longest.
+- While nothing changes, a critical notice that a fetch's plan left out of a stay isn't added to it later, unless there's plainly room, since that would change whose turn it is in later stays.
 - Repeats are spread through a stay, unless packing them together fits more in.
 - Crews that share a language and a screen can share a showing.
 - Nothing new is planned in the next 3 seconds. A withdrawal or an acknowledgement doesn't recall the minute of showings that a display already has.

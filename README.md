@@ -68,7 +68,15 @@ Every caller sends a bearer token. The admin may use all but a display's routes,
 
 **A correction leaves it the same notice.** Acknowledgements stand, and a crew that has had a chance to read it still has, so **a change that everyone must read afresh still needs a new notice.** Reading the notice and the forecast go by a correction at once. The minute of showings that a display already has keeps the old text and reading time, and later ones have the new. Earlier texts stay in the data.
 
-**When a stay is too short for everything,** the service prefers one showing of each critical notice, then of each notice that's new to the crew, then of the others, and repeats come last. Whatever gives way is listed in `/unplaced`. If critical notices fill every stay, others may still go unseen, and `/missed` lists them.
+**When a stay is too short for everything,** the service prefers one showing of each critical notice, then of each notice that's new to the crew, then of the others, and repeats come last. Within each of those ranks, the notice that its crew has gone longest without goes first, so crews take turns. Whatever gives way is listed in `/unplaced`. If critical notices fill every stay, others may still go unseen, and `/missed` lists them.
+
+**A critical notice that's forecast for a stay is shown in it,** at least once, if nothing changes. Its time and its repeats can still move, and so can other notices. These count as changes, and can upset the forecast for the stays that they affect, and for those at that screen that overlap or follow them:
+- A critical notice is posted, translated, withdrawn or given another reading time, or a swipe or a worker's move changes whether a crew needs it.
+- A stay is added or removed, by hand or by a pattern. One that comes within the forecast's 24 hours counts as added then.
+- A crew is sent a critical notice at another screen, or a stay in which it had one is added or removed, since that changes whose turn it is.
+- The display goes more than 57 seconds without a fetch, or the server's clock jumps.
+
+After a change, the forecast is firm again from the display's next fetch. A preview before that fetch may count on time that will have passed. A restart isn't a change, and nor is anything that's done to routine or important notices.
 
 **An unplaced showing's `reason`** is `no_translation`, `too_little_time` (the part of the stay in which the notice is on couldn't hold its showings even on an empty screen) or `no_screen_time` (other showings took the time, the display didn't fetch, or the stay or the translation was saved too late). Until the stay `is_over`, the report is a forecast that assumes the display keeps fetching.
 

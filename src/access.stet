@@ -135,6 +135,7 @@ pub fn guard_tables(before: State, after: State, edit tx: Tx) {
   own = if role is some(:display(screen)) { some(screen) } else { none }
   at_own_screen = after.slots.all_changes(before.slots, ((screen, _), _, _) => own == screen)
     and after.last_fetches.all_changes(before.last_fetches, (screen, _, _) => own == screen)
+    and after.promises.all_changes(before.promises, (screen, _, _) => own == screen)
     and after.acknowledgements.all_new_values(
       before.acknowledgements,
       it => it.screen,

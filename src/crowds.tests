@@ -43,7 +43,7 @@ pub fn add_stay(edit state: State, crew: Str, start: Int, end: Int) {
   state.stays.put("{crew} {start}", Stay { crew, screen: "gown", span: Span { start, end } })
 }
 
-fn notice(edit rng: random.Rng, crews: [Text]) -> Notice {
+pub fn notice(edit rng: random.Rng, crews: [Text]) -> Notice {
   first = rng.below(crews.size)
   audience = crews.filter(crew => crew == crews[first] or rng.below(4) == 0)
   importance = [Importance.routine, :important, :critical, :critical][rng.below(4)]

@@ -13,7 +13,7 @@ import ./notices
 import ./sightings
 import ./slots { was_handed_out }
 import ./spans { Second, Span }
-import ./state { database, Slot, State }
+import ./state { database, Promise, Slot, State }
 import ./wordings
 
 // A fetch hands out the showings that start within this many seconds. It's short because they can't
@@ -33,7 +33,12 @@ data ShowingView is Json {
 data Rotation is Json { screen: Text, now: Timestamp, showings: List<ShowingView> }
 
 // Showings that were planned at `made_at`, for the time that was then `free` on the screen.
-type Proposal { made_at: Second, free: FreeTime, showings: List<Showing> }
+type Proposal {
+  made_at: Second,
+  free: FreeTime,
+  showings: List<Showing>,
+  promises: List<Promise>? = none,  // for the whole plan, unless they're stored already
+}
   claim never_overlap(@showings)
   claim every showing in @showings { @free.is_free(showing.span) }
 
@@ -55,18 +60,23 @@ fn propose(state: State, screen: Str, now: Second) -> Proposal {
   claim every showing in result.showings { forecast.is_needed(showing, state, screen, now) }
 
   planned = forecast.for_screen(state, screen, now)
-  showings = planned.filter(showing => showing.span.start < now + hand_out_seconds)
-  Proposal { made_at: now, free: slots.time_left(state, screen, now), showings }
+  showings = planned.showings.filter(showing => showing.span.start < now + hand_out_seconds)
+  promises = take planned.promises
+  Proposal { made_at: now, free: slots.time_left(state, screen, now), showings, promises }
 }
 
 fn save_fetch(edit state: State, screen: Str, proposal: Proposal, now: Second) {
-  hand_out(edit state, screen, proposal, now)
+  if hand_out(edit state, screen, proposal, now) and proposal.promises is some(promises) {
+    state.promises.put(screen, promises)
+  }
+
   sightings.note_showings(edit state, screen, proposal.showings)
   state.last_fetches.put(screen, now)
 }
 
-// Whatever this leaves out is still owed, so the next fetch plans it again.
-fn hand_out(edit state: State, screen: Str, proposal: Proposal, now: Second) {
+// Whatever this leaves out is still owed, so the next fetch plans it again. Returns false if
+// another fetch came first.
+fn hand_out(edit state: State, screen: Str, proposal: Proposal, now: Second) -> Bool {
   claim identical(state, State { ..old state, slots: state.slots })
   claim if slots.are_apart(old state) { slots.are_apart(state) }
   claim every key: (Text, Int) {
@@ -88,8 +98,7 @@ fn hand_out(edit state: State, screen: Str, proposal: Proposal, now: Second) {
     }
   }
 
-  // Another fetch may have come first.
-  if slots.time_left(state, screen, proposal.made_at) != proposal.free { return }
+  if slots.time_left(state, screen, proposal.made_at) != proposal.free { return false }
   for index, Showing { notice, language, span } in proposal.showings {
     invariant if slots.are_apart(old state) {
       slots.are_apart(state)
@@ -101,6 +110,8 @@ fn hand_out(edit state: State, screen: Str, proposal: Proposal, now: Second) {
     wording = wordings.to_hand_out(notices.version_of(state, notice, language), seconds)
     state.slots.insert((screen, span.start), Slot { notice, language, seconds, wording })
   }
+
+  true
 }
 
 // This leaves out a showing that has begun, since a display that joined it would cut it short.

@@ -126,7 +126,7 @@ test "a proposal that a correction overtakes is sent with the text that it has t
   showing = Showing { notice: "menu", language: "en", span: Span { start: 1_100, end } }
   var state = state_with_menu()
   proposal = Proposal { made_at: 1_090, free: FreeTime(1_090), showings: [showing] }
-  hand_out(edit state, "gown", proposal, 1_090)
+  expect hand_out(edit state, "gown", proposal, 1_090)
   expect rotation(state, "gown", 1_090).showings.map(it => it.text) == [text]
 }
 
@@ -135,8 +135,8 @@ test "a proposal is dropped if another fetch came first, or where it's too late"
   later = Showing { ..showing, span: Span { start: 1_120, end: 1_140 } }
   var state = state_with_menu()
   (made_at, free) = (1_090, FreeTime(1_090))
-  hand_out(edit state, "gown", Proposal { made_at, free, showings: [showing, later] }, 1_100)
-  hand_out(edit state, "gown", Proposal { made_at, free, showings: [showing] }, 1_090)
+  expect hand_out(edit state, "gown", Proposal { made_at, free, showings: [showing, later] }, 1_100)
+  expect not hand_out(edit state, "gown", Proposal { made_at, free, showings: [showing] }, 1_090)
   expect state.slots.all().keys() == [("gown", 1_120)]
 }
 
@@ -263,7 +263,7 @@ test "a crew loses its turn only to a showing that counts for it" with scenarios
 // The critical needs that have a showing, whether it's handed out or planned.
 fn forecast_of(all: [Need], state: State, now: Second) -> Set<Need> {
   showings = slots.handed_out(state, "gown", Span { start: 0, end: spans.last_second })
-    + forecast.for_screen(state, "gown", now)
+    + forecast.for_screen(state, "gown", now).showings
   Set.of(all.filter(need => need.required == 3 and not crowds.times_for(need, showings).is_empty()))
 }
 
@@ -280,6 +280,13 @@ fn add_tomorrow(edit state: State) {
   state.notices.put("menu", Notice { ..menu, audience: ["guard"], runs })
 }
 
+// Only a change to the critical notices may upset them.
+fn post_lesser_notice(edit state: State, edit rng: random.Rng, now: Second) {
+  drawn = crowds.notice(edit rng, state.crews.all().keys())
+  runs = spans.between(max(drawn.runs.start, now), drawn.runs.end) else return
+  if drawn.importance is not :critical { state.notices.put("{now}", Notice { ..drawn, runs }) }
+}
+
 fn expect_forecasts_kept(seed: u64) {
   var rng = random.new(seed)
   for _ in 0..10 {
@@ -293,6 +300,7 @@ fn expect_forecasts_kept(seed: u64) {
       pause = if now < opening - 120 { 57 } else { 1 + rng.below(57) }
       promised.add_all(forecast_of(all, state, now + rng.below(pause)))
       now += pause
+      if rng.below(10) == 0 { post_lesser_notice(edit state, edit rng, now) }
       expect forecast_of(all, state, now).has_all(promised)
     }
   }

@@ -22,14 +22,21 @@ fn goes_first(one: Waiting, other: Waiting) -> Bool {
 // Among equals, the needs in `preferred` go first, and keep those times where they can. So given
 // another plan's first showings, this changes only what was out of turn. With `may_move`, a need
 // that has no room may also move earlier ones aside, but never takes their showings away.
+//
+// A `firm` need keeps its preferred showing whoever's turn it is, and moves nothing aside.
 pub fn lay_out(
   owed: [Shortfall],
   open: FreeTime,
   all: [Series],
   preferred: Firsts = Map(),
+  firm: Set<Size> = Set(),
   may_move: Bool = true,
 ) -> Firsts {
   var layout = Layout { owed, free: open }, queue = Heap<Waiting>()
+  for index, start in preferred {
+    if firm.has(index) { _ = layout.place(index, start) }
+  }
+
   for series, Series { shown_at, indexes } in all {
     rank = rank_of(owed, indexes[0], shown_at, preferred)
     queue.push(Waiting { rank, series, position: 0, shown_at }, goes_first)
@@ -40,8 +47,9 @@ pub fn lay_out(
   while queue.pop(goes_first) is some(Waiting { series, position, shown_at, .. }) {
     indexes = all[series].indexes
     index = indexes[position]
-    is_shown =
-      layout.place(index, preferred.get(index) else 0) or (may_move and layout.squeeze_in(index))
+    is_shown = layout.spans.has(index)
+      or layout.place(index, preferred.get(index) else 0)
+      or (may_move and not firm.has(index) and layout.squeeze_in(index))
 
     next = indexes.get(position + 1) else continue
     since = if is_shown {

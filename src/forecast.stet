@@ -1,16 +1,18 @@
 // A screen's rotation has two parts. What its display has been given is stored, and never changes.
-// The rest is a forecast, which is planned afresh from the current data whenever it's wanted.
+// The rest is a forecast, which is planned afresh from the current data whenever it's wanted, but
+// keeps what the last fetch promised of critical notices.
 import ./draft { has_no_room, never_overlap, serves, suits }
 import ./free_time { FreeTime }
 import ./needs { Need, Showing, times_shown }
 import ./notices
 import ./planner
 import ./precedence { LastShown }
+import ./promises { Promised }
 import ./requirements { is_required }
 import ./sightings
 import ./slots { times_handed_out }
 import ./spans { day, Second, Span }
-import ./state { State, Stay }
+import ./state { Promise, State, Stay }
 import ./stays { is_recorded }
 
 // The forecast covers the stays that begin within this many seconds.
@@ -60,29 +62,34 @@ spec fn is_provided_for(
   }
 }
 
-// The showings that are planned around those that were handed out, in order of time.
-pub fn for_screen(state: State, screen: Str, now: Second) -> List<Showing> {
-  claim are_playable(result, state, screen, now)
-  claim every showing in result { is_needed(showing, state, screen, now) }
-  claim every showing in result { state.notices.row(showing.notice)?.withdrawn_at is none }
+pub data Forecast {
+  showings: List<Showing> = [],     // planned around those that were handed out, in order of time
+  promises: List<Promise>? = none,  // what a fetch has to store, unless it's stored already
+}
+
+pub fn for_screen(state: State, screen: Str, now: Second) -> Forecast {
+  claim are_playable(result.showings, state, screen, now)
+  claim every showing in result.showings { is_needed(showing, state, screen, now) }
+  claim every showing in result.showings { state.notices.row(showing.notice)?.withdrawn_at is none }
 
   // A proof can't tell that an index on disk misses no stay, so this is about those that it found.
   claim any stays.at_screen(_, asked, period) returned found {
     asked == screen
       and period.start == now
       and period.end == now + day
-      and every stay in found { is_provided_for(stay, result, state, screen, now) }
+      and every stay in found { is_provided_for(stay, result.showings, state, screen, now) }
   }
 
   ahead = stays.at_screen(state, screen, Span { start: now, end: now + horizon })
-  earliest = ahead.map(stay => stay.span.start).min() else return []
+  earliest = ahead.map(stay => stay.span.start).min() else return Forecast {}
   all = needs_of(state, ahead, now)
   handed_out = slots.handed_out(state, screen, Span { start: earliest, end: spans.last_second })
   open = slots.time_left(state, screen, now + delivery_seconds)
-  planned = further_showings(all, handed_out, open, last_shown(state, all))
+  stored = state.promises.get(screen) else []
+  planned = further_showings(all, handed_out, open, last_shown(state, all), stored)
 
   // A need that `all` leaves out has no time left, so nothing would fit it.
-  prove every stay in ahead { is_provided_for(stay, planned, state, screen, now) }
+  prove every stay in ahead { is_provided_for(stay, planned.showings, state, screen, now) }
   planned
 }
 
@@ -109,19 +116,22 @@ fn further_showings(
   handed_out: [Showing],
   open: FreeTime,
   take shown: LastShown,
-) -> List<Showing> {
-  claim never_overlap(result)
-  claim every showing in result {
+  stored: [Promise],
+) -> Forecast {
+  claim never_overlap(result.showings)
+  claim every showing in result.showings {
     open.is_free(showing.span) and any need in all { serves(showing, need) }
   }
 
   claim every need in all {
-    times_shown(handed_out, need) + times_shown(result, need) >= need.required
-      or has_no_room(result, open, need)
+    times_shown(handed_out, need) + times_shown(result.showings, need) >= need.required
+      or has_no_room(result.showings, open, need)
   }
 
-  planner.plan(needs.shortfalls(all, handed_out), open, shown)
-    .sorted_by(showing => showing.span.start)
+  owed = needs.shortfalls(all, handed_out)
+  promised = Promised(stored, owed, open, shown)
+  showings = planner.plan(owed, open, copy shown, promised).sorted_by(showing => showing.span.start)
+  Forecast { showings, promises: promised.renewed(showings, owed, open, shown) }
 }
 
 fn last_shown(state: State, all: [Need]) -> LastShown {

@@ -169,3 +169,52 @@ fn unseen_critical() -> List<Text> {
 
   unseen
 }
+
+// Day and lab have room for one of their critical notices, and a fetch has promised it to day's.
+fn with_promise(scene: fn(TestClient, Str)) {
+  scenes.with_gown(display => {
+    add_crew("day", "en", ["ann"])
+    add_crew("lab", "en")
+    _ = add_stay("day", "gown", "10:00:00", "10:00:50")
+    _ = add_stay("lab", "gown", "10:00:00", "10:00:51")
+    fire = post_notice("Fire", ["day"], "critical", seconds: 40)
+    _ = post_notice("Gas", ["lab"], "critical", seconds: 20)
+    _ = post_notice("Menu", ["lab"], seconds: 20)
+    expect fetched(display) == "" and previewed("gown") == "10:00:00 Fire"
+    scene(display, fire)
+  })
+}
+
+test "a promised showing gives way once its crew has had the notice at another screen"
+    with scenarios {
+  with_promise((_, _) => {
+    bench = add_screen("bench")
+    _ = add_stay("day", "bench", "08:00:00", "08:00:40")
+    wait_until("07:59:30")
+    expect fetched(bench) == "08:00:00 Fire"
+    expect previewed("gown") == "10:00:00 Gas, 10:00:20 Menu"
+  })
+}
+
+test "an acknowledgement frees the time that was promised" with scenarios {
+  with_promise((display, fire) => {
+    _ = scenes.swipe(display, fire, "ann")
+    expect previewed("gown") == "10:00:00 Gas, 10:00:20 Menu"
+  })
+}
+
+test "what's left of a showing that the display missed goes to a critical notice" with scenarios {
+  with_promise((display, _) => {
+    wait_until("10:00:20")
+    expect fetched(display) == "10:00:23 Gas"
+  })
+}
+
+test "after a change, a promised showing isn't given up for one that's no more due" with scenarios {
+  with_promise((_, _) => {
+    add_crew("night", "en")
+    _ = add_stay("night", "gown", "10:00:00", "10:00:45")
+    _ = post_notice("Acid", ["night"], "critical", seconds: 40)
+    expect previewed("gown") == "10:00:00 Fire"
+  })
+}

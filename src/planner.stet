@@ -6,6 +6,7 @@ import ./first_round { Firsts }
 import ./free_time { FreeTime }
 import ./needs { Shortfall, Showing }
 import ./precedence { LastShown, Series, Standing }
+import ./promises { Promised }
 import ./spans { Second }
 
 const first_choice = Strategy { order: :deadline, spreads_repeats: true }
@@ -21,6 +22,7 @@ pub fn plan(
   owed: [Shortfall],
   open: FreeTime,
   take last_shown: LastShown = Map(),
+  promised: Promised = promises.nothing,
 ) -> List<Showing> {
   claim is_sound(result, owed, open)
   claim wastes_no_room(result, owed, open)
@@ -35,7 +37,7 @@ pub fn plan(
     invariant wastes_no_room(showings, by_start[..first], open)
 
     end = spell_end(by_start, first)
-    best = best_draft(by_start[first..end], open, last_shown)
+    best = best_draft(by_start[first..end], open, last_shown, promised)
     showings.extend(best.tally.showings)
     note_shown(edit last_shown, best, by_start[first..end])
     first = end
@@ -82,72 +84,159 @@ fn spell_end(by_start: [Shortfall], first: Size) -> Size {
   by_start.size
 }
 
-fn best_draft(owed: [Shortfall], open: FreeTime, last_shown: LastShown) -> Draft {
+fn best_draft(
+  owed: [Shortfall],
+  open: FreeTime,
+  last_shown: LastShown,
+  promised: Promised,
+) -> Draft {
   claim is_sound(result.tally.showings, owed, open)
   claim wastes_no_room(result.tally.showings, owed, open)
 
-  series = precedence.series_in(owed, last_shown)
-  var best = arrange(owed, open, first_choice, series), least = assess(best, owed, series)
-  for strategy in fallbacks {
-    if least.loss == Loss {} { break }
-    firsts = if strategy == by_importance { first_round.lay_out(owed, open, series) } else { Map() }
-    other = arrange(owed, open, strategy, series, keeping(firsts))
-    outcome = assess(other, owed, series)
-    if outcome.loss < least.loss { (best, least) = (other, outcome) }
+  spell = Spell { owed, open, series: precedence.series_in(owed, last_shown) }
+  fresh = spell.in_turn(spell.best_attempt(), Set())
+  (starts, firm) = spell.promises(promised)
+  if upset_by(fresh, starts, firm).is_none() { return fresh.draft }
+
+  // That goes back on the last plan, so start again from the times that were promised.
+  kept = first_round.lay_out(owed, open, spell.series, starts, firm)
+  held = spell.in_turn(spell.attempt(by_importance, kept), firm)
+  if upset_by(fresh, starts, firm) < upset_by(held, starts, firm) {
+    fresh.draft
+  } else {
+    held.draft
   }
+}
 
-  // The best of those may still have given time to a need out of its turn. Putting that right can
-  // leave a gap for another, so this goes on until nothing changes. Only the first pass may move
-  // showings aside, or a long spell could take dozens.
-  var may_move = true
-  while not least.loss.unseen.is_empty() {
-    firsts = first_round.lay_out(owed, open, series, least.firsts, may_move)
-    if Set.of(firsts.keys()) == Set.of(least.firsts.keys()) { break }
+type Spell { owed: [Shortfall], open: read FreeTime, series: List<Series> }
 
-    other = arrange(owed, open, by_importance, series, keeping(firsts))
-    outcome = assess(other, owed, series)
-    if not may_move and outcome.loss >= least.loss { break }
-    (best, least, may_move) = (other, outcome, false)
+// A draft, what it loses, and the first showing of each need that it serves.
+type Attempt { draft: Draft, loss: Loss, firsts: Firsts }
+
+spec fn Spell.allows(self, attempt: Attempt) -> Bool {
+  is_sound(attempt.draft.tally.showings, @owed, @open)
+    and wastes_no_room(attempt.draft.tally.showings, @owed, @open)
+}
+
+fn Spell.best_attempt(self) -> Attempt {
+  claim @allows(result)
+
+  var best = @attempt(first_choice, Map())
+  for strategy in fallbacks {
+    if best.loss == Loss {} { break }
+    firsts = if strategy == by_importance {
+      first_round.lay_out(@owed, @open, @series)
+    } else {
+      Map()
+    }
+
+    other = @attempt(strategy, firsts)
+    if other.loss < best.loss { best = other }
   }
 
   best
 }
 
-fn keeping(firsts: Firsts) -> List<Kept> { firsts.map((index, start) => Kept { index, start }) }
+// An attempt may have given time to a need out of its turn. Putting that right can leave a gap for
+// another, so this goes on until nothing changes. Only the first pass may move showings aside, or a
+// long spell could take dozens.
+fn Spell.in_turn(self, take best: Attempt, firm: Set<Size>) -> Attempt {
+  proved require @allows(best)
+  claim @allows(result)
+
+  var may_move = true
+  while not best.loss.critical.is_empty() or not best.loss.others.is_empty() {
+    firsts = first_round.lay_out(@owed, @open, @series, best.firsts, firm, may_move)
+    if Set.of(firsts.keys()) == Set.of(best.firsts.keys()) { break }
+
+    other = @attempt(by_importance, firsts)
+    if not may_move and other.loss >= best.loss { break }
+    (best, may_move) = (other, false)
+  }
+
+  best
+}
+
+// The starts that were promised, and the needs for which that's firm, by their indexes.
+fn Spell.promises(self, promised: Promised) -> (Firsts, Set<Size>) {
+  var starts: Firsts = Map(), firm = Set<Size>()
+  for index in @series.flat_map(series => series.indexes) {
+    terms = promised.terms_for(@owed[index].need) else continue
+    if terms.start is some(start) { starts[index] = start }
+    if terms.is_firm { firm.add(index) }
+  }
+
+  (starts, firm)
+}
+
+// How an attempt differs from what was promised, compared in the order of these fields. So even
+// after a change, a promised showing is only given up to do better for critical notices.
+data Upset {
+  broken: Int,      // firm needs that lose their showing
+  unpromised: Int,  // firm needs that gain one
+  critical: Unseen,
+  dropped: Int,  // all the needs that lose one
+  loss: Loss,
+}
+
+Upset is Ordered
+
+fn Upset.is_none(self) -> Bool { @dropped == 0 and @unpromised == 0 }
+
+fn upset_by(attempt: Attempt, starts: Firsts, firm: Set<Size>) -> Upset {
+  dropped = starts.keys().filter(index => not attempt.firsts.has(index))
+  Upset {
+    broken: dropped.count(index => firm.has(index)),
+    unpromised: firm.count(index => attempt.firsts.has(index) and not starts.has(index)),
+    critical: attempt.loss.critical,
+    dropped: dropped.size,
+    loss: attempt.loss,
+  }
+}
+
+// The notices that a crew wouldn't see at all in its stay. Their standings are negated and the
+// worst loss is first, so that it outweighs any number of lesser ones.
+type Unseen = List<(Int, Int)>
+
+fn worst_first(standings: [Standing]) -> Unseen {
+  standings.sorted().map(((place, shown_at)) => (-place, -shown_at))
+}
 
 // Losses are compared in the order of these fields.
 data Loss {
-  // The notices that a crew wouldn't see at all in its stay. Their standings are negated and the
-  // worst loss is first, so that it outweighs any number of lesser ones.
-  unseen: List<(Int, Int)> = [],
+  critical: Unseen = [],
+  others: Unseen = [],
   showings: Int = 0,  // all that are missing
 }
 
 Loss is Ordered
 
-// What a draft loses, and the first showing of each need that it serves.
-data Outcome { loss: Loss, firsts: Firsts }
+// Places the showings in `kept`, and then the rest by the strategy.
+fn Spell.attempt(self, strategy: Strategy, kept: Firsts) -> Attempt {
+  claim @allows(result)
 
-fn assess(draft: Draft, owed: [Shortfall], all: [Series]) -> Outcome {
-  var showings = 0, unseen = List<Standing>(), firsts: Firsts = Map()
-  for Shortfall { need, missing } in owed {
+  draft =
+    arrange(@owed, @open, strategy, @series, kept.map((index, start) => Kept { index, start }))
+  var showings = 0, firsts: Firsts = Map(), critical = List<Standing>(), others = List<Standing>()
+  for Shortfall { need, missing } in @owed {
     if need.reading_seconds is none { continue }  // No strategy could show it.
     showings += max(missing - draft.tally.count_for(need), 0)
   }
 
-  for series in all {
+  for series in @series {
     var shown_at = series.shown_at
     for index in series.indexes {
-      need = owed[index].need
+      need = @owed[index].need
       if draft.tally.first_start_for(need) is some(start) {
         firsts[index] = start
         shown_at = precedence.after_showing(need, shown_at)
       } else {
+        edit unseen = if need.required == 3 { critical } else { others }
         unseen.push(precedence.standing(need, shown_at))
       }
     }
   }
 
-  worst_first = unseen.sorted().map(((place, shown_at)) => (-place, -shown_at))
-  Outcome { loss: Loss { unseen: worst_first, showings }, firsts }
+  loss = Loss { critical: worst_first(critical), others: worst_first(others), showings }
+  Attempt { draft, loss, firsts }
 }

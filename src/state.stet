@@ -155,6 +155,15 @@ pub SlotIndexes is store.Indexes<(Text, Int), Slot> {
   }
 }
 
+// What a fetch's plan did for one stay's need of a critical notice (src/promises.stet).
+pub data Promise {
+  need: u64,  // a digest, since a screen can have over 100,000 needs
+  window: Span,
+  seconds: ReadingSeconds,
+  shown_at: Second?,  // when the crew will last have had the notice
+  start: Second?,     // of its first showing, unless it was left out
+}
+
 // A notice that a crew was shown in a stay (src/sightings.stet). The key says it all: the notice,
 // and the stay's crew, start and screen.
 pub data Sighting {}
@@ -182,7 +191,8 @@ pub type State {
   // by notice, language and wording
   pub corrected_texts: store.Table<(Text, Text, Int), Text, store.OnDisk> = store.Table(),
   pub slots: store.Table<(Text, Int), Slot, store.OnDisk, SlotIndexes> = store.Table(),
-  pub last_fetches: store.Table<Text, Second> = store.Table(),  // by screen
+  pub last_fetches: store.Table<Text, Second> = store.Table(),                   // by screen
+  pub promises: store.Table<Text, List<Promise>, store.OnDisk> = store.Table(),  // by screen
 
   // By notice and worker.
   pub acknowledgements: store.Table<(Text, Text), Acknowledgement, store.OnDisk> = store.Table(),

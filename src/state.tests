@@ -189,6 +189,7 @@ test "each table is changed only by its own role" {
 
   expect who_may(state => state.slots.put(("gown", 300), gloves)) == ["gown"]
   expect who_may(state => state.last_fetches.put("gown", 50)) == ["gown"]
+  expect who_may(state => state.promises.put("gown", [])) == ["gown"]
   expect who_may(state => state.acknowledgements.put(("gloves", "ann"), swipe)) == ["gown"]
 }
 

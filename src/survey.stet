@@ -61,7 +61,8 @@ pub fn Survey.shortfalls_in(edit self, stay: Stay) -> List<Shortfall> {
   var showings = slots.handed_out(@state, stay.screen, stay.span)
   if @now < stay.span.end {
     if @plan?.screen != stay.screen {
-      @plan = Plan { screen: stay.screen, showings: forecast.for_screen(@state, stay.screen, @now) }
+      planned = forecast.for_screen(@state, stay.screen, @now)
+      @plan = Plan { screen: stay.screen, showings: take planned.showings }
     }
 
     plan = @plan else panic("the screen has been planned")

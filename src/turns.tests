@@ -71,3 +71,24 @@ test "a critical notice moves aside for the crew whose turn it is" with scenario
     for title in ["Masks", "Gloves"] { expect sent.count(it => it.contains(title)) == 2 }
   })
 }
+
+// The display keeps fetching, so each day's stay is planned for day before night's is in sight.
+test "a crew isn't passed over for always coming into the forecast later" with scenarios {
+  with_gown(display => {
+    for (crew, start, end) in [("day", "10:00:00", "10:00:30"), ("night", "10:00:05", "10:00:35")] {
+      add_crew(crew, "en")
+      body = scenes.notice_json(crew, [crew], "critical").replace("03-01", "03-08")
+      expect admin().post("/notices", body).status() == 201
+      stay = scenes.stay_json(crew, "gown", start, end)
+      _ = scenes.post_stays(["03-01", "03-02", "03-03"].map(date => stay.replace("03-01", date)))
+    }
+
+    wait_until("09:59:50")
+    for expected in ["10:00:00 day", "10:00:05 night", "10:00:00 day"] {
+      expect scenes.fetched(display) == expected
+      scenarios.wait(13s)
+      _ = scenes.fetched(display)
+      scenarios.wait(24h - 13s)
+    }
+  })
+}
