@@ -292,3 +292,8 @@ fn expect_fair_turns(seed: u64) {
     }
   }
 }
+
+test "repeats are spread through what a crowd leaves of the stay" {
+  wanted = [owed("fire", (0, 900), 20, required: 3), owed("crowd", (300, 900), 600)]
+  expect planned(wanted) == "fire@0 fire@130 fire@280 crowd@300"
+}

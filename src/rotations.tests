@@ -39,3 +39,37 @@ test "a translation gets its own reading time, and a withdrawal ends both" with 
     expect previewed("gown") == ""
   })
 }
+
+test "a brief crowd doesn't pack another crew's repeats" with scenarios {
+  scenes.with_gown(display => {
+    for (crew, start, end, title, seconds) in [
+      ("bench", "08:00:00", "16:00:00", "Fire", 20),
+      ("day", "13:00:00", "13:03:00", "Gas", 45),
+      ("lab", "13:00:00", "13:01:00", "Acid", 15),
+    ] {
+      add_crew(crew, "en")
+      _ = add_stay(crew, "gown", start, end)
+      _ = post_notice(title, [crew], "critical", seconds)
+    }
+
+    preview = previewed("gown")
+    expect preview.starts_with("08:00:00 Fire, 10:40:00 Fire, 13:00:00")
+    expect preview.ends_with("13:20:00 Fire")
+    expect ["Fire", "Gas", "Acid"].all(title => preview.count(title) == 3)
+    expect admin().get("/unplaced").int_at("items.size") == 0
+
+    var played = List<Text>()
+    scenes.wait_until("07:58:50")
+    while scenes.time_until("13:21:00") > 0s {
+      for entry in scenes.fetched(display).split_text(", ") {
+        if not entry.is_empty() { played.push_unique(entry) }
+      }
+
+      scenarios.wait(20s)
+    }
+
+    expect played.filter(it => it.ends_with("Fire")).join(", ")
+      == "08:00:00 Fire, 10:40:00 Fire, 13:20:00 Fire"
+    expect played.size == 9
+  })
+}
