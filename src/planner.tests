@@ -297,3 +297,29 @@ test "repeats are spread through what a crowd leaves of the stay" {
   wanted = [owed("fire", (0, 900), 20, required: 3), owed("crowd", (300, 900), 600)]
   expect planned(wanted) == "fire@0 fire@130 fire@280 crowd@300"
 }
+
+// Whether the showing could be made later, so that it's no longer early for every need that has it.
+fn is_needlessly_early(showing: Showing, all: [Need], showings: [Showing]) -> Bool {
+  var due = List<Int>(), ends = List<Int>()
+  for need in all.filter(it => (it.notice, it.language) == (showing.notice, showing.language)) {
+    round = times_for(need, showings).first_items(need.required).find(showing.span) else continue
+    due.push(need.window.start + need.window.length() * round / need.required)
+    ends.push(need.window.end)
+  }
+
+  (some(from), some(until)) = (due.min(), ends.min()) else return false
+  if showing.span.start >= from or until <= from { return false }
+  taken = showings.filter(it => it != showing).map(it => it.span)
+  place_for(owed("", (from, until), showing.span.length()).need, taken) is not none
+}
+
+test "a repeat only comes before its share of the stay if there's no room from then on" (
+  seed: u64,
+) {
+  var rng = random.new(seed)
+  for _ in 0..10 {
+    all = crowds.needs_of(crowds.draw(edit rng, visits: 2))
+    showings = plan(crowds.all_owed(all), empty_screen)
+    for showing in showings { expect not is_needlessly_early(showing, all, showings) }
+  }
+}
