@@ -29,7 +29,7 @@ None.
 - When not everything fits, the service prefers plans that give a stay one showing of each critical notice, then of each new notice, and then of each other one. In those last two groups, important goes before routine. Repeats come after all of these.
 - Among notices of the same rank, the one that its crew has gone longest without goes first, however many others would fit in its place or share a showing. That's counted from the start of the last stay on record in which the crew had it, and never having had it counts as longest.
 - While nothing changes, a critical notice that a fetch's plan left out of a stay isn't added to it later, unless there's plainly room, since that would change whose turn it is in later stays.
-- Repeats are spread through a stay, unless packing them together fits more in.
+- A notice's showings are due at equal shares of the time that it's on in a stay, and each goes in the first room from then on. It comes sooner only where that fits more in, and is then spread over the part of the stay that has room.
 - Crews that share a language and a screen can share a showing.
 - Nothing new is planned in the next 3 seconds. A withdrawal or an acknowledgement doesn't recall the minute of showings that a display already has.
 - A notice's start is never earlier than its posting. It can gain translations, and a version's text and reading time can be corrected. To change anything else, withdraw it and post another.

@@ -46,7 +46,7 @@ pub fn arrange(
   claim wastes_no_room(result.tally.showings, owed, open)
 
   var draft = Draft.new(open)
-  for Kept { index, start } in kept { top_up(edit draft, owed[index].need, 1, start) }
+  for Kept { index, start } in kept { draft.show(owed[index].need, start) }
 
   turns = in_order(turns_for(owed, draft), owed, strategy.order, all)
   for at, turn in turns {
@@ -119,7 +119,7 @@ fn in_order(turns: [Turn], owed: [Shortfall], order: Order, all: [Series]) -> Li
 }
 
 // How many showings in the stay come before this one, counting those that were handed out earlier.
-fn round_of(short: Shortfall, number: ShowingCount) -> Int {
+pub fn round_of(short: Shortfall, number: ShowingCount) -> Int {
   short.need.required - short.missing + number - 1
 }
 
@@ -142,6 +142,6 @@ fn rank(need: Need, round: Int, shown_at: Second?, order: Order) -> Rank {
 }
 
 // Divides the window into equal parts, and returns the start of this round's.
-fn target(need: Need, round: Int) -> Second {
+pub fn target(need: Need, round: Int) -> Second {
   need.window.start + need.window.length() * round / need.required
 }

@@ -35,7 +35,11 @@ pub spec fn has_no_room(showings: [Showing], open: FreeTime, need: Need) -> Bool
   }
 }
 
-pub type Draft { pub readonly open: FreeTime, pub readonly tally: Tally, free: FreeTime }
+pub type Draft {
+  pub readonly open: FreeTime,
+  pub readonly tally: Tally,
+  pub readonly free: FreeTime,
+}
   claim never_overlap(@tally.showings)
   claim every showing in @tally.showings { @open.is_free(showing.span) }
   claim every span: Span {

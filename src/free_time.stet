@@ -52,6 +52,12 @@ pub fn FreeTime.find_gap(self, window: Span, seconds: Int) -> Size? {
   @gaps.find_where(gap => min(gap.end, window.end) - max(gap.start, window.start) >= seconds)
 }
 
+// The latest that a free span of this many seconds could start in `window`.
+pub fn FreeTime.last_start(self, window: Span, seconds: Int) -> Second? {
+  gap = try @gaps.last_where(it => min(it.end, window.end) - max(it.start, window.start) >= seconds)
+  Second(min(gap.end, window.end) - seconds)
+}
+
 // Takes the earliest free span of this many seconds in `window`.
 pub fn FreeTime.reserve(edit self, window: Span, seconds: Int) -> Span? {
   require seconds > 0

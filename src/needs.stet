@@ -71,6 +71,12 @@ pub fn Tally.first_start_for(self, need: Need) -> Second? {
   same.filter_map(span => if need.stay.contains(span) { span.start } else { none }).min()
 }
 
+// The times of the showings that count for the need, in order.
+pub fn Tally.spans_for(self, need: Need) -> List<Span> {
+  same = @spans.get((need.notice, need.language)) else return []
+  same.filter(span => need.stay.contains(span)).sorted_by(span => span.start)
+}
+
 pub data Shortfall { need: Need, missing: ShowingCount } where missing <= need.required
 
 // The needs that `showings` don't meet, and by how much.

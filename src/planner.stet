@@ -8,6 +8,7 @@ import ./needs { Shortfall, Showing }
 import ./precedence { LastShown, Series, Standing }
 import ./promises { Promised }
 import ./spans { Second }
+import ./spreading
 
 const first_choice = Strategy { order: :deadline, spreads_repeats: true }
 
@@ -16,6 +17,9 @@ const by_importance = Strategy { order: :importance, spreads_repeats: false }
 const in_rounds = Strategy { order: :rounds, spreads_repeats: false }
 
 const fallbacks = [by_deadline, by_importance, in_rounds]
+
+// For any time that spreading leaves free.
+const to_fill_in = Strategy { order: :importance, spreads_repeats: true }
 
 // Returns showings for what's `owed`, in no particular order.
 pub fn plan(
@@ -94,18 +98,14 @@ fn best_draft(
   claim wastes_no_room(result.tally.showings, owed, open)
 
   spell = Spell { owed, open, series: precedence.series_in(owed, last_shown) }
-  fresh = spell.in_turn(spell.best_attempt(), Set())
-  (starts, firm) = spell.promises(promised)
-  if upset_by(fresh, starts, firm).is_none() { return fresh.draft }
+  var best = spell.keeping(promised, spell.in_turn(spell.best_attempt(), Set())).draft
 
-  // That goes back on the last plan, so start again from the times that were promised.
-  kept = first_round.lay_out(owed, open, spell.series, starts, firm)
-  held = spell.in_turn(spell.attempt(by_importance, kept), firm)
-  if upset_by(fresh, starts, firm) < upset_by(held, starts, firm) {
-    fresh.draft
-  } else {
-    held.draft
+  // One move can make room for another, or for a showing that was left out.
+  while spreading.spread(best, owed) is some(spread) {
+    best = arrange(owed, open, to_fill_in, spell.series, spread)
   }
+
+  best
 }
 
 type Spell { owed: [Shortfall], open: read FreeTime, series: List<Series> }
@@ -157,6 +157,21 @@ fn Spell.in_turn(self, take best: Attempt, firm: Set<Size>) -> Attempt {
   best
 }
 
+// If a fresh attempt goes back on the last plan, this starts again from the times that were
+// promised.
+fn Spell.keeping(self, promised: Promised, take fresh: Attempt) -> Attempt {
+  proved require @allows(fresh)
+  claim @allows(result)
+
+  (starts, firm) = @promises(promised)
+  upset = upset_by(fresh, starts, firm)
+  if upset.dropped == 0 and upset.unpromised == 0 { return fresh }
+
+  kept = first_round.lay_out(@owed, @open, @series, starts, firm)
+  held = @in_turn(@attempt(by_importance, kept), firm)
+  if upset < upset_by(held, starts, firm) { fresh } else { held }
+}
+
 // The starts that were promised, and the needs for which that's firm, by their indexes.
 fn Spell.promises(self, promised: Promised) -> (Firsts, Set<Size>) {
   var starts: Firsts = Map(), firm = Set<Size>()
@@ -180,8 +195,6 @@ data Upset {
 }
 
 Upset is Ordered
-
-fn Upset.is_none(self) -> Bool { @dropped == 0 and @unpromised == 0 }
 
 fn upset_by(attempt: Attempt, starts: Firsts, firm: Set<Size>) -> Upset {
   dropped = starts.keys().filter(index => not attempt.firsts.has(index))
@@ -215,8 +228,8 @@ Loss is Ordered
 fn Spell.attempt(self, strategy: Strategy, kept: Firsts) -> Attempt {
   claim @allows(result)
 
-  draft =
-    arrange(@owed, @open, strategy, @series, kept.map((index, start) => Kept { index, start }))
+  one_for_each_start = Map.of_pairs(kept.map((index, start) => (start, Kept { index, start })))
+  draft = arrange(@owed, @open, strategy, @series, one_for_each_start.values())
   var showings = 0, firsts: Firsts = Map(), critical = List<Standing>(), others = List<Standing>()
   for Shortfall { need, missing } in @owed {
     if need.reading_seconds is none { continue }  // No strategy could show it.

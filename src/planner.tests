@@ -316,6 +316,12 @@ fn is_needlessly_early(showing: Showing, all: [Need], showings: [Showing]) -> Bo
 test "a repeat only comes before its share of the stay if there's no room from then on" (
   seed: u64,
 ) {
+  expect_spread(seed)
+}
+
+test "a showing that fits once repeats are spread may let another be moved" { expect_spread(2_608) }
+
+fn expect_spread(seed: u64) {
   var rng = random.new(seed)
   for _ in 0..10 {
     all = crowds.needs_of(crowds.draw(edit rng, visits: 2))
