@@ -281,3 +281,55 @@ test "a clock that's set back doesn't rewrite a notice that doesn't come back on
     expect unplaced_stays() == 0 and status_of(canteen) == "acknowledged"
   })
 }
+
+// Fire ended unseen at 09:00 for day, which had Ann and Bob, and it's now 10:00.
+fn with_ended_fire(audience: [Text] = ["day"], scene: fn(TestClient, Str)) {
+  scenes.with_gown(display => {
+    add_crew("day", "en", ["ann", "bob"])
+    add_crew("lab", "en")
+    _ = add_stay("day", "gown", "08:50:00", "08:51:00")
+    fire = post_notice("Fire", audience, "critical", end: "09:00:00")
+    scenes.wait_until("10:00:00")
+    scene(display, fire)
+  })
+}
+
+test "a late swipe doesn't speak for a worker who has left since the notice ended" with scenarios {
+  with_ended_fire((display, fire) => {
+    _ = if each(true, false) { put_worker("bob", "lab") } else { admin().delete("/workers/bob") }
+    expect swipe(display, fire, "ann").status() == 201 and status_of(fire) == "not_shown"
+    scenarios.start([])
+    expect status_of(fire) == "not_shown"
+
+    _ = put_worker("bob", "day")
+    expect swipe(display, fire, "bob").status() == 201 and status_of(fire) == "acknowledged"
+  })
+}
+
+test "late swipes don't wait for a worker who has joined since the notice ended" with scenarios {
+  with_ended_fire((display, fire) => {
+    _ = put_worker("cat", "day")
+    for worker in ["ann", "bob"] { expect swipe(display, fire, worker).status() == 201 }
+    expect status_of(fire) == "acknowledged"
+    expect admin().get("/notices/{fire}/reach").json_at("crews.0")
+      == `{"crew":"day","status":"acknowledged","workers":3,"acknowledged":2}`
+  })
+}
+
+test "a newcomer's late swipe doesn't speak for the crew" with scenarios {
+  with_ended_fire((display, fire) => {
+    for worker in ["ann", "bob"] { _ = put_worker(worker, "lab") }
+    _ = put_worker("cat", "day")
+    expect swipe(display, fire, "cat").status() == 201 and status_of(fire) == "not_shown"
+  })
+}
+
+test "a late swipe counts for the crew that the worker was in as the notice ended" with scenarios {
+  with_ended_fire(["day", "lab"], (display, fire) => {
+    _ = put_worker("bob", "lab")
+    for worker in ["ann", "bob"] { expect swipe(display, fire, worker).status() == 201 }
+    reach = admin().get("/notices/{fire}/reach")
+    expect reach.text_at("crews.0.status") == "acknowledged"
+    expect reach.text_at("crews.1.status") == "no_stay"
+  })
+}
