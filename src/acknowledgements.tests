@@ -333,3 +333,75 @@ test "a late swipe counts for the crew that the worker was in as the notice ende
     expect reach.text_at("crews.1.status") == "no_stay"
   })
 }
+
+type Team = day | lab | away  // The notice is for the first two.
+type Deed = join(Worker, Team) | leave(Worker) | swipe(Worker) | restart
+
+type Teams { of: Map<Worker, Team> = Map(), swiped: Set<Worker> = Set() }
+
+fn Teams.act(edit self, deed: Deed, display: TestClient, notice: Str) {
+  match deed {
+    :join(worker, team) => {
+      expect put_worker(worker.name, team.name).status() < 300
+      @of[worker] = team
+    }
+    :leave(worker) => _ = (admin().delete("/workers/{worker.name}"), @of.swap_remove(worker))
+    :swipe(worker) => if swipe(display, notice, worker.name).status() == 201 { @swiped.add(worker) }
+    :restart => scenarios.start([])
+  }
+}
+
+fn with_clock_off_by(offset: Duration, act: fn()) {
+  scenarios.move_clock(offset)
+  act()
+  scenarios.move_clock(-offset)
+}
+
+// Canteen runs from 10:00 to 12:00. Each early deed says whether the clock was then past its end,
+// and each late one whether the clock has just been a year behind for a while.
+fn expect_workers_at_the_end(early: [(Deed, Bool)], starts_first: Bool, late: [(Deed, Bool)]) {
+  with_server(() => {
+    display = add_screen("gown")
+    for team in Team.all { add_crew(team.name, "en") }
+    canteen = post_notice("Canteen", ["day", "lab"], start: "10:00:00", end: "12:00:00")
+    var teams = Teams {}
+    for worker in [Worker.ann, :bo] { teams.act(:join(worker, :day), display, canteen) }
+
+    if starts_first { scenarios.move_clock(scenes.time_until("10:30:00")) }
+    for (deed, is_fast) in early {
+      with_clock_off_by(if is_fast { 4h } else { 0s }, () => teams.act(deed, display, canteen))
+    }
+
+    scenarios.move_clock(scenes.time_until("11:59:50"))
+    scenarios.wait(10s)
+    at_the_end = copy teams.of
+    for (deed, was_slow) in late + Worker.all.map(worker => (Deed.swipe(worker), false)) {
+      if was_slow { with_clock_off_by(-24h * 365, () => scenarios.wait(5s)) }
+      teams.act(deed, display, canteen)
+      reach = admin().get("/notices/{canteen}/reach")
+      for at, team in [Team.day, :lab] {
+        members = Worker.all.filter(worker => at_the_end.get(worker) == team)
+        expect (reach.text_at("crews.{at}.status") == "acknowledged")
+          == (not members.is_empty() and members.all(worker => teams.swiped.has(worker)))
+      }
+    }
+  })
+}
+
+test "once a notice has ended, a crew has acknowledged it just when the workers it had then have" (
+  early: List<(Deed, Bool)>,
+  starts_first: Bool,
+  late: List<(Deed, Bool)>,
+) with scenarios {
+  expect_workers_at_the_end(early.first_items(5), starts_first, late.first_items(8))
+}
+
+test "a move that was made while the clock ran fast came before the notice's end" with scenarios {
+  move = each(Deed.join(:cy, :day), :join(:bo, :away), :join(:bo, :lab))
+  expect_workers_at_the_end([(move, true)], each(false, true), [])
+}
+
+test "a clock that's far behind for a while doesn't make a late move count" with scenarios {
+  move = each(Deed.join(:cy, :day), :join(:bo, :away), :join(:bo, :lab))
+  expect_workers_at_the_end([], true, [(move, false), (:swipe(:ann), true)])
+}

@@ -392,15 +392,10 @@ fn Floor.check_unplaced(self, planned: [Showing]) {
   expect reported.sorted() == expected.sorted()
 }
 
-// Once a notice has ended or been withdrawn, only a late swipe can change this.
+// Once a notice has ended or been withdrawn, it goes by the workers that the crew had then.
 fn Floor.is_acknowledged(self, notice: Notice, crew: Crew) -> Bool {
-  closed = notice.withdrawn else notice.end
-  @roster_before(closed).has_acknowledged(crew, notice.id) or @rosters.any(roster => {
-    roster.since >= closed
-      and roster.has_acknowledged(crew, notice.id)
-      and not @roster_before(roster.since).has_acknowledged(crew, notice.id)
-      and roster.swipes != @roster_before(roster.since).swipes
-  })
+  crews = @roster_before(notice.withdrawn else notice.end).crews
+  Roster { ..@roster_before(@now + 1), crews }.has_acknowledged(crew, notice.id)
 }
 
 fn Floor.status(self, notice: Notice, crew: Crew) -> Str {
