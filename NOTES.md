@@ -20,6 +20,7 @@ None.
 14. A correction never changes what's reported of a stay that's over.
 15. My crew isn't passed over, stay after stay, for crews that have had their equally important notices more recently.
 16. If nothing changes and the display keeps fetching, a critical notice that's forecast for my stay is shown in it. README.md says what counts as a change.
+17. Who joins or leaves my crew after a notice has ended never changes whether we count as having acknowledged it.
 
 ## Other rules
 - A crew has one language. Record a mixed crew as one crew for each language.
@@ -38,7 +39,8 @@ None.
 - A stay is reported by the reading time that was in force as it ended, even if it's recorded later.
 - A withdrawal or a crew's last acknowledgement ends the requirement in stays that aren't over. Earlier shortfalls stay in the report. A withdrawn notice isn't listed as missed.
 - While a notice is on or waiting by the present clock, a crew has acknowledged it just when it has workers and all of its present workers have, whatever the clock did earlier. So a worker who joins brings back the crew's notices until they acknowledge too, and a crew with no workers on record is always shown them.
-- Once a notice has ended or been withdrawn, workers who join or leave don't change whether their crew has acknowledged it. After its end, a late swipe can still complete the crew's acknowledgement, but never undoes it.
+- Once a notice has been withdrawn, too, workers who join or leave don't change whether their crew has acknowledged it.
+- A late swipe completes a crew's acknowledgement just when the crew had workers as the notice ended, and all of those have now acknowledged, even from another crew. It never undoes one. A move in the second that the notice ends is after its end.
 - An acknowledgement belongs to the worker's id and not the badge, even if that id is removed and saved again. It's taken at any display, once the notice has started and unless it's withdrawn, even if the worker wasn't shown it.
 - A withdrawal, a translation or a correction stays in force if the clock is set back. Once a stay in the repeated time is over, though, `/unplaced` treats each as having come too late for it.
 - If the clock is set back, a crew's acknowledgement doesn't free the time that's repeated. A notice that was posted meanwhile waits for its start, and showings that were handed out are sent again at their times.

@@ -80,7 +80,7 @@ After a change, the forecast is firm again from the display's next fetch. A prev
 
 **An unplaced showing's `reason`** is `no_translation`, `too_little_time` (the part of the stay in which the notice is on couldn't hold its showings even on an empty screen) or `no_screen_time` (other showings took the time, the display didn't fetch, or the stay or the translation was saved too late). Until the stay `is_over`, the report is a forecast that assumes the display keeps fetching.
 
-**A crew's `status`** is `acknowledged` or `had_chance`, or else says why it has had no chance so far: `no_translation`, `stay_to_come`, `not_shown` or `no_stay`.
+**A crew's `status`** is `acknowledged` or `had_chance`, or else says why it has had no chance so far: `no_translation`, `stay_to_come`, `not_shown` or `no_stay`. Once a notice has ended, `acknowledged` goes by the workers that the crew had as it ended, though the counts in `/notices/:id/reach` go by the present ones. Older builds didn't record moves, so **for a notice that ended before the upgrade, the crew's workers at the upgrade count.** A crew that was already `acknowledged` stays so.
 
 ## Patterns
 - `zone` is an IANA name. `first_day`, which may be past, is day 1 of a cycle that repeats for good, or through an optional `last_day`. Dates in an optional `days_off` call for nothing, and don't shift the cycle.

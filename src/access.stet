@@ -125,6 +125,7 @@ pub fn guard_tables(before: State, after: State, edit tx: Tx) {
     and after.screens.all_changes(before.screens, (_, _, _) => false)
     and after.crews.all_changes(before.crews, (_, _, _) => false)
     and after.workers.all_changes(before.workers, (_, _, _) => false)
+    and after.moves.all_changes(before.moves, (_, _, _) => false)
     and after.patterns.all_changes(before.patterns, (_, _, _) => false)
     and after.cancellations.all_changes(before.cancellations, (_, _, _) => false)
   tx.guard_rule(

@@ -9,6 +9,7 @@ import server/rate
 import server/rules
 import server/verbs { Verbs }
 import ./access { Display, Office }
+import ./moves
 import ./names { Badge }
 import ./paging { Page, Paging }
 import ./settling
@@ -28,6 +29,12 @@ fn watch_clock() {
     for crew in settling.crews_in_doubt(database.state(), spans.second_of(Clock.now())) {
       database.change(rules.no_caller(), (state, tx) => {
         settling.catch_up(edit state, crew, spans.second_of(tx.now))
+      })
+    }
+
+    if not moves.notices_in_doubt(database.state(), spans.second_of(Clock.now())).is_empty() {
+      database.change(rules.no_caller(), (state, tx) => {
+        moves.catch_up(edit state, spans.second_of(tx.now))
       })
     }
 
@@ -80,9 +87,10 @@ fn acknowledge(display: Display, request: Request, swipe: Swipe) -> Response {
 
     state.acknowledgements.insert(key, Acknowledgement { screen: display.screen, at: now })
 
-    // A crew that had acknowledged a notice by its end may have gained workers since.
-    if not settling.is_settled_now(state, swipe.notice, worker.crew) {
+    if now < notice.runs.end {
       settling.review(edit state, swipe.notice, worker.crew, now)
+    } else {
+      settling.review_late(edit state, swipe.notice, notice, worker_id, worker.crew, now)
     }
 
     http.json_of(201, Receipt { notice: swipe.notice, acknowledged_at: spans.timestamp(now) })

@@ -4,6 +4,7 @@ import json { Json }
 import server/http { Request, Response }
 import server/verbs { Verbs }
 import ./access { Office, Planner }
+import ./moves
 import ./names { Badge, Code, Language, Name }
 import ./paging { Page, Paging }
 import ./settling
@@ -88,6 +89,7 @@ fn save_worker(planner: Planner, request: Request, id: Code, body: WorkerBody) -
 
     if former_crew != worker.crew {
       now = spans.second_of(tx.now)
+      moves.record(edit state, id, former_crew, now)
       if former_crew is some(left) { settling.review_crew(edit state, left, now) }
       settling.review_crew(edit state, worker.crew, now)
     }
@@ -99,8 +101,10 @@ fn save_worker(planner: Planner, request: Request, id: Code, body: WorkerBody) -
 fn remove_worker(planner: Planner, request: Request, id: Code) -> Response {
   database.write(request, planner.by, (state, tx) => {
     worker = error.found(state.workers.get(id))
+    now = spans.second_of(tx.now)
     state.workers.remove(id)
-    settling.review_crew(edit state, worker.crew, spans.second_of(tx.now))
+    moves.record(edit state, id, worker.crew, now)
+    settling.review_crew(edit state, worker.crew, now)
     http.empty(204)
   })
 }

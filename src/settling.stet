@@ -3,9 +3,10 @@
 //
 // A change to a crew leaves alone the notices that have ended. If the clock is then set back, they
 // come back on with periods that may be out of date, so for those the workers are asked instead.
+import ./moves
 import ./notices
 import ./spans { last_second, Second, Span }
-import ./state { State }
+import ./state { Notice, State }
 
 pub spec fn is_settled(state: State, notice: Str, crew: Str) -> Bool {
   state.settled.row((notice, crew)) is some(periods)
@@ -130,7 +131,7 @@ spec fn is_review(before: State, after: State, now: Int) -> Bool {
     and (began_by(after, now) or not began_by(before, now))
 }
 
-pub fn is_settled_now(state: State, notice: Str, crew: Str) -> Bool {
+fn is_settled_now(state: State, notice: Str, crew: Str) -> Bool {
   claim result == is_settled(state, notice, crew)
 
   state.settled.get((notice, crew)) is some(periods) and is_ongoing(periods)
@@ -258,6 +259,35 @@ pub fn review(edit state: State, notice: Str, crew: Str, now: Second) {
   }
 
   state.settled.put((notice, crew), periods)
+}
+
+// Call this after a swipe for a notice that has ended, by a worker who's now in `present_crew`. It
+// may complete the acknowledgement of the crew that they were in then, and never undoes one.
+pub inline fn review_late(
+  edit state: State,
+  id: Str,
+  notice: Notice,
+  worker: Str,
+  present_crew: Str,
+  now: Second,
+) {
+  close_ended(edit state, present_crew, now)
+  crew = moves.crew_at_end(state, worker, id, notice) else return
+  var periods = state.settled.get((id, crew)) else []
+  if not notice.audience.has(crew) or is_ongoing(periods) { return }
+
+  for member in moves.workers_at_end(state, crew, id, notice) {
+    if not state.acknowledgements.has((id, member)) { return }
+  }
+
+  close_ended(edit state, crew, now)
+  periods.push(Span { start: now, end: last_second })
+  state.settled.put((id, crew), periods)
+}
+
+// Records that the periods of notices that have ended may no longer agree with the crew's workers.
+inline fn close_ended(edit state: State, crew: Str, now: Second) {
+  if state.reviews.get(crew) is some(reviewed) and reviewed < now { state.reviews.put(crew, now) }
 }
 
 // A crew with no workers on record can't acknowledge, and so goes on being shown its notices.

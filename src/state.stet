@@ -36,6 +36,19 @@ pub WorkerIndexes is store.Indexes<Text, Worker> {
   }
 }
 
+// A worker joined, left or changed crews (src/moves.stet). Moves are numbered from 1, in the order
+// that they were made, whatever the clock said.
+pub data Move { worker: Text, from: Text?, at: Second }
+pub data MoveIndexes { worker: store.Index<Text>, from: store.Index<Text>, at: store.Index<Int> }
+
+pub MoveIndexes is store.Indexes<Int, Move> {
+  fn add_keys(edit self, _number: Int, move: Move) {
+    @worker.add(move.worker)
+    if move.from is some(crew) { @from.add(crew) }
+    @at.add(move.at)
+  }
+}
+
 // This limit lets a search for the stays at some time begin at most a day before it.
 pub const longest_stay = day
 
@@ -202,6 +215,11 @@ pub type State {
 
   // By crew, what the clock said when those periods were last brought up to date.
   pub reviews: store.Table<Text, Second> = store.Table(),
+
+  pub moves: store.Table<Int, Move, store.InMemory, MoveIndexes> = store.Table(),
+
+  // By notice, how many moves are known to have come before its end, whatever their dates.
+  pub moves_in_time: store.Table<Text, Int> = store.Table(),
 
   pub sightings: store.Table<SightingKey, Sighting, store.OnDisk, SightingIndexes> = store.Table(),
   pub has_all_sightings: Bool = false,  // This is false in data that's older than that table.

@@ -187,6 +187,8 @@ test "each table is changed only by its own role" {
   expect who_may(state => state.workers.put("new", Worker { name: "x", badge: "x", crew: "day" }))
     == planners
 
+  expect who_may(state => state.moves.put(1, Move { worker: "x", from: "day", at: 0 })) == planners
+
   expect who_may(state => state.slots.put(("gown", 300), gloves)) == ["gown"]
   expect who_may(state => state.last_fetches.put("gown", 50)) == ["gown"]
   expect who_may(state => state.promises.put("gown", [])) == ["gown"]
