@@ -134,3 +134,40 @@ test "a row that can't be read is an error, and never a shorter rotation or repo
     expect swipe(display, notice, "ann").status() == if unreadable == notice { 504 } else { 201 }
   })
 }
+
+// Reading a crew's history is what makes a report slow, so this makes the middle of it unreadable.
+test "no status takes reading the stays between a notice's first days and the latest"
+    with scenarios {
+  scenarios.run(main_with_bad_disk, settings: ["ADMIN_TOKEN={scenes.admin_token}"], () => {
+    (gown, _) = (add_screen("gown"), add_screen("annex"))
+    crews: List<Text> = ["late", "never", "coming"]
+    var halfway = List<Text>()
+    for crew in crews {
+      add_crew(crew, "en")
+      for date in 1..=20 {
+        stay =
+          scenes.stay_json(crew, if date == 10 { "annex" } else { "gown" }, "10:00:00", "10:01:00")
+        id = scenes.post_stays([stay.replace("03-01", "03-{date.zero_pad(2)}")])
+          .text_at("stays.0.id")
+        if date == 10 { halfway.push(id) }
+      }
+    }
+
+    body = scenes.notice_json("Spill", crews).replace("03-01", "03-31")
+    notice = admin().post("/notices", body).text_at("id")
+    scenarios.move_clock(scenes.time_until_date("03-21T10:00"))
+    for (crew, hour) in [("late", 10), ("coming", 11)] {
+      stay = scenes.stay_json(crew, "gown", "{hour}:00:00", "{hour}:01:00")
+      _ = scenes.post_stays([stay.replace("03-01", "03-21")])
+    }
+
+    expect gown.post("/display/rotation", "").int_at("showings.size") == 1
+    scenarios.wait(1m)
+
+    scenarios.start(["UNREADABLE={each("annex", halfway[0], halfway[1], halfway[2])}"])
+    reach = admin().get("/notices/{notice}/reach")
+    expect [0, 1, 2].map(at => reach.text_at("crews.{at}.status"))
+      == ["had_chance", "not_shown", "stay_to_come"]
+    expect admin().get("/missed").int_at("items.0.crews.size") == 2
+  })
+}
