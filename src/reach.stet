@@ -6,12 +6,13 @@ import time { Timestamp }
 import server/http { Request }
 import server/verbs { Verbs }
 import ./access { Office }
+import ./attendance { Attendance }
 import ./needs { counts_in, Showing }
 import ./paging { Page, PageSize }
 import ./settling
 import ./slots { was_handed_out }
-import ./spans { day, Second }
-import ./state { database, longest_stay, Notice, State, Stay }
+import ./spans { day, Second, Span }
+import ./state { database, Notice, State, Stay }
 import ./stays { is_recorded }
 
 pub fn add_routes(edit router: http.Router<Text>) {
@@ -46,36 +47,54 @@ pub spec fn had_chance(state: State, notice: Str, crew: Str, now: Int) -> Bool {
   }
 }
 
-fn status_of(state: State, id: Str, notice: Notice, crew: Str, now: Second) -> Status {
+// A report asks this for every notice and crew, so it mustn't go through a crew's history.
+fn status_of(
+  state: State,
+  edit attendance: Attendance,
+  id: Str,
+  notice: Notice,
+  crew: Str,
+  now: Second,
+) -> Status {
   claim (result is :acknowledged) == settling.is_acknowledged(state, id, crew, now)
   claim if result is :had_chance { had_chance(state, id, crew, now) }
 
   if settling.is_acknowledged_now(state, id, crew, now) { return :acknowledged }
-  language = state.language_of(crew)
-  if notice.version_in(language) is none { return :no_translation }
+  if notice.version_in(state.language_of(crew)) is none { return :no_translation }
+  if has_had_chance(state, id, notice, crew, now) { return :had_chance }
 
-  var status = Status.no_stay
-  of_crew = state.stays.all_by(it => it.by_crew)
-  for row in of_crew.from((crew, notice.runs.start - longest_stay))
-      .before((crew, notice.runs.end)) {
-    stay = row.value()
-    if stay.crew != crew { panic("the index has just this crew's stays") }
-    window = stay.span.shared_with(notice.runs) else continue
-    if was_shown(state, id, language, stay, now) { return :had_chance }
-
-    if notice.withdrawn_at is some(at) {
-      if window.start < at { status = :not_shown }
-    } else if window.end > now {
-      status = :stay_to_come
-    } else if status is :no_stay {
-      status = :not_shown
-    }
-
-    // The stays come in the order that they start, so none after this one has had a showing.
-    if stay.span.start > now { break }
+  Span { start, end } = notice.runs
+  if notice.withdrawn_at is none and attendance.has_stay(state, crew, max(start, now), end) {
+    return :stay_to_come
   }
 
-  status
+  closed_at = min(notice.withdrawn_at else end, end)
+  if attendance.has_stay(state, crew, start, closed_at) { :not_shown } else { :no_stay }
+}
+
+// Sightings say which stays to look in.
+fn has_had_chance(state: State, id: Str, notice: Notice, crew: Str, now: Second) -> Bool {
+  claim if result { had_chance(state, id, crew, now) }
+
+  language = state.language_of(crew)
+  for row in state.sightings.all().under((id, crew)).through((id, crew, now)) {
+    (_, _, start, screen) = row.key()
+    first_second = Stay { crew, screen, span: Span { start, end: start + 1 } }
+    stay = stays.overlapping(state, first_second) else panic("a sighting is removed with its stay")
+    if stay.crew != crew { panic("the index has just this crew's stays") }
+    if was_shown(state, id, language, stay, now) { return true }
+  }
+
+  // A stay that starts after a withdrawal may have no sighting, and yet cover a showing.
+  withdrawn_at = notice.withdrawn_at else return false
+  of_crew = state.stays.all_by(it => it.by_crew)
+  for row in of_crew.from((crew, withdrawn_at)).before((crew, min(notice.runs.end, now))) {
+    stay = row.value()
+    if stay.crew != crew { panic("the index has just this crew's stays") }
+    if was_shown(state, id, language, stay, now) { return true }
+  }
+
+  false
 }
 
 // Whether a showing in this language has been played to its end, wholly within the stay.
@@ -108,9 +127,11 @@ fn show(_: Office, request: Request, id: Str) -> Reach {
   now = spans.second_of(Clock.now())
   database.read(request, state => {
     notice = error.found(state.notices.get(id))
-    crews = notice.audience.map(
-      crew => crew_reach(state, id, crew, status_of(state, id, notice, crew, now))
-    )
+    var attendance = Attendance.new()
+    crews = notice.audience.map(crew => {
+      crew_reach(state, id, crew, status_of(state, edit attendance, id, notice, crew, now))
+    })
+
     Reach { notice: id, title: notice.title, crews }
   })
 }
@@ -126,9 +147,10 @@ fn list_missed(_: Office, request: Request, wanted: Wanted) -> Page<Missed> {
   since = if wanted.since is some(sent) { spans.read_second(sent) } else { now - 7 * day }
   database.read(request, state => {
     recent = state.notices.all_by(it => it.last_on).after(since)
+    var attendance = Attendance.new()
     page = recent.page(wanted.cursor, wanted.limit, (id, notice) => {
       if notice.withdrawn_at is not none or now < notice.runs.start { return none }
-      crews = missed_crews(state, id, notice, now)
+      crews = missed_crews(state, edit attendance, id, notice, now)
       if crews.is_empty() { none } else { Missed { notice: id, title: notice.title, crews } }
     })
 
@@ -136,7 +158,13 @@ fn list_missed(_: Office, request: Request, wanted: Wanted) -> Page<Missed> {
   })
 }
 
-fn missed_crews(state: State, id: Str, notice: Notice, now: Second) -> List<MissedCrew> {
+fn missed_crews(
+  state: State,
+  edit attendance: Attendance,
+  id: Str,
+  notice: Notice,
+  now: Second,
+) -> List<MissedCrew> {
   // A crew is never left out unless it has acknowledged the notice, or had a chance to read it.
   claim every crew in notice.audience {
     settling.is_acknowledged(state, id, crew, now)
@@ -150,7 +178,7 @@ fn missed_crews(state: State, id: Str, notice: Notice, now: Second) -> List<Miss
 
   var missed = List<MissedCrew>()
   for crew in notice.audience {
-    status = status_of(state, id, notice, crew, now)
+    status = status_of(state, edit attendance, id, notice, crew, now)
     if not status.is_reached { missed.push(MissedCrew { crew, status }) }
   }
 

@@ -74,6 +74,20 @@ test "a withdrawn notice isn't listed as missed, and has no stay to come" with s
   })
 }
 
+test "a showing that outlived a withdrawal counts for a stay that's recorded later" with scenarios {
+  with_server(() => {
+    display = add_screen("gown")
+    for crew in ["day", "lab"] { add_crew(crew, "en") }
+    _ = add_stay("day", "gown", "09:02:00", "09:03:00")
+    id = post_notice("Spill", ["day", "lab"])
+    _ = play_until(display, "09:01:50")
+    _ = admin().post("/notices/{id}/withdrawal", "")
+    wait(2m)
+    _ = add_stay("lab", "gown", each("09:01:49", "09:01:50", "09:02:00"), "09:03:00")
+    expect statuses(id) == "day had_chance, lab had_chance"
+  })
+}
+
 test "a stay that began almost a day before the notice counts" with scenarios {
   with_server(() => {
     display = add_screen("gown")

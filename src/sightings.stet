@@ -1,6 +1,6 @@
 // A sighting says that a display has been given a showing of a notice that counts for a crew in one
 // of its stays. Sightings follow from the stays and the showings, and are stored so that planning
-// needn't search a crew's whole history. No report relies on them.
+// and the reports needn't search a crew's whole history.
 import server/rules
 import ./needs { Showing }
 import ./reach { had_chance_in }

@@ -95,7 +95,8 @@ fn pass_unseen(api: web.Client) {
   wait_until(from + 1s * stays_at_each)
 }
 
-// The crews of each language are at ten screens at once, and each screen shows ten of the notices.
+// The crews of each language are at ten screens at about the same time, and each shows ten of the
+// notices.
 fn show_everything(api: web.Client, url: Url) {
   displays = List.filled_by(10 * language_count, number => {
     put(api, "/screens/hall-{number}", `{"name":"Hall","place":"break_area"}`)
@@ -103,12 +104,13 @@ fn show_everything(api: web.Client, url: Url) {
     api.post_json<Created>("/keys", key.finish()).token
   })
 
-  from = next_second() + 15s
+  var from = Clock.now()
   for number, token in displays {
     crews = List.filled_by(crew_count / language_count, at => {
       at * language_count + number % language_count
     })
 
+    from = next_second() + 10s
     record(api, crews.map(crew => stay(crew, "hall-{number}", from, 1s * (notice_count / 10))))
     display = web.Client { site: web.site(url), auth: web.bearer_from_secret(token, url) }
     _ = display.post("/display/rotation", :json("\{}"))
