@@ -67,7 +67,7 @@ pub data Forecast {
   promises: List<Promise>? = none,  // what a fetch has to store, unless it's stored already
 }
 
-pub fn for_screen(state: State, screen: Str, now: Second) -> Forecast {
+pub fn for_screen(state: State, screen: Str, now: Second, is_fetch: Bool = false) -> Forecast {
   claim are_playable(result.showings, state, screen, now)
   claim every showing in result.showings { is_needed(showing, state, screen, now) }
   claim every showing in result.showings { state.notices.row(showing.notice)?.withdrawn_at is none }
@@ -86,7 +86,7 @@ pub fn for_screen(state: State, screen: Str, now: Second) -> Forecast {
   handed_out = slots.handed_out(state, screen, Span { start: earliest, end: spans.last_second })
   open = slots.time_left(state, screen, now + delivery_seconds)
   stored = state.promises.get(screen) else []
-  planned = further_showings(all, handed_out, open, last_shown(state, all), stored)
+  planned = further_showings(all, handed_out, open, last_shown(state, all), stored, is_fetch)
 
   // A need that `all` leaves out has no time left, so nothing would fit it.
   prove every stay in ahead { is_provided_for(stay, planned.showings, state, screen, now) }
@@ -117,6 +117,7 @@ fn further_showings(
   open: FreeTime,
   take shown: LastShown,
   stored: [Promise],
+  is_fetch: Bool,
 ) -> Forecast {
   claim never_overlap(result.showings)
   claim every showing in result.showings {
@@ -131,7 +132,8 @@ fn further_showings(
   owed = needs.shortfalls(all, handed_out)
   promised = Promised(stored, owed, open, shown)
   showings = planner.plan(owed, open, copy shown, promised).sorted_by(showing => showing.span.start)
-  Forecast { showings, promises: promised.renewed(showings, owed, open, shown) }
+  renewed = if is_fetch { promised.renewed(showings, owed, open, shown) } else { none }
+  Forecast { showings, promises: renewed }
 }
 
 fn last_shown(state: State, all: [Need]) -> LastShown {

@@ -49,12 +49,26 @@ pub fn FreeTime.seconds_in(self, period: Span) -> Int {
 
 // The position of the first gap that has this many seconds in `window`.
 pub fn FreeTime.find_gap(self, window: Span, seconds: Int) -> Size? {
-  @gaps.find_where(gap => min(gap.end, window.end) - max(gap.start, window.start) >= seconds)
+  claim if result is some(at) { at < @gaps.size and holds(@gaps[at], window, seconds) }
+  claim if result is none and seconds > 0 {
+    every gap in @gaps { not holds(gap, window, seconds) }
+  }
+
+  for at in @gaps.partition_point(gap => gap.end <= window.start)..@gaps.size {
+    if @gaps[at].start >= window.end { break }
+    if holds(@gaps[at], window, seconds) { return at }
+  }
+
+  none
+}
+
+fn holds(gap: Span, window: Span, seconds: Int) -> Bool {
+  min(gap.end, window.end) - max(gap.start, window.start) >= seconds
 }
 
 // The latest that a free span of this many seconds could start in `window`.
 pub fn FreeTime.last_start(self, window: Span, seconds: Int) -> Second? {
-  gap = try @gaps.last_where(it => min(it.end, window.end) - max(it.start, window.start) >= seconds)
+  gap = try @gaps.last_where(it => holds(it, window, seconds))
   Second(min(gap.end, window.end) - seconds)
 }
 
