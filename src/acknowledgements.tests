@@ -334,6 +334,21 @@ test "a late swipe counts for the crew that the worker was in as the notice ende
   })
 }
 
+test "late swipes and moves can arrive together" with scenarios {
+  with_ended_fire(["day", "lab"], (display, fire) => {
+    statuses = simulate(only: [], () => tasks.map_index(4, at => match at {
+      0 => swipe(display, fire, "ann").status()
+      1 => swipe(display, fire, "bob").status()
+      2 => put_worker("bob", "lab").status()
+      else => put_worker("cat", "day").status()
+    }))
+
+    reach = admin().get("/notices/{fire}/reach")
+    expect statuses == [201, 201, 200, 201]
+    expect [0, 1].map(at => reach.text_at("crews.{at}.status")) == ["acknowledged", "no_stay"]
+  })
+}
+
 type Team = day | lab | away  // The notice is for the first two.
 type Deed = join(Worker, Team) | leave(Worker) | swipe(Worker) | restart
 

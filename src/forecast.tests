@@ -1,5 +1,6 @@
 // Which notices a crew is shown when its stays are too short for all of them.
 import json
+import tasks
 import server/scenarios { TestClient }
 import ./scenes {
   add_crew, add_screen, add_stay, admin, fetched, play_until, post_notice, previewed, wait_until,
@@ -140,9 +141,9 @@ test "a critical notice that's forecast is shown, however the rest is planned ag
     wait_until("09:59:00")
     forecast = unseen_critical()
     wait_until("09:59:10")
-    restarts = each(false, true)
+    (displays, restarts) = each((1, false), (1, true), (3, false))
     for _ in 0..12 {
-      _ = fetched(display)
+      _ = tasks.map_index(displays, _ => display.post("/display/rotation", ""))
       if restarts { scenarios.start([]) }
       expect unseen_critical() == forecast
       scenarios.wait(20s)

@@ -54,7 +54,8 @@ fn digest(need: Need) -> u64 {
   xxh.xxh64("{notice} {crew} {window.start} {window.end} {reading_seconds else 0}")
 }
 
-// A promise for each critical need that has had no showing, and could have one.
+// A promise for each critical need that has had no showing, and could have one. Only those are
+// missing three.
 fn in_turn(
   owed: [Shortfall],
   take last_shown: LastShown,

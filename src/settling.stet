@@ -181,6 +181,13 @@ pub fn review_crew(edit state: State, crew: Str, now: Second) {
     }
   }
 
+  // Rule 17, for the move itself.
+  claim every notice: Text, asked: Int {
+    if now <= asked and not notices.is_on_after(state, notice, now) {
+      is_acknowledged(state, notice, crew, asked) == is_settled(old state, notice, crew)
+    }
+  }
+
   on = notices.on_after(state, now)
   for index, (id, notice) in on {
     invariant if is_well_formed(old state) {
