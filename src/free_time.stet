@@ -101,6 +101,12 @@ pub fn FreeTime.reserve(edit self, window: Span, seconds: Int) -> Span? {
     @gaps.insert(at, Span { start: gap.start, end: taken.start })
   }
 
+  // What's left is part of what was free, and clear of what was taken.
+  prove every left in @gaps { left.end <= taken.start or taken.end <= left.start }
+  prove every left in @gaps {
+    any was in old @gaps { was.start <= left.start and left.end <= was.end }
+  }
+
   taken
 }
 
