@@ -1,7 +1,8 @@
 # Notes
 
 ## Open questions about the spec
-None.
+- Should a long stay get showings of its own when it could share a short stay's? Today, if a notice is for a crew at 08:00 to 16:00 and also for one at 13:00 to 13:03, the second crew's three showings count for both, and the first gets no others.
+- Should repeats be spread again after a late start? Today, those that are overdue follow each other at once, as when a display comes on late or a crowd has filled the start of the stay.
 
 ## Rules that must always hold
 1. Two notices are never on one screen at the same time.
@@ -29,7 +30,7 @@ None.
 - A notice is *new* to a crew until a display, at any screen, has been given a showing that counts for that crew in a recorded stay. So removing that stay makes it new again. A forecast also counts what it plans for earlier stays at its own screen, but not what's only forecast at others.
 - When not everything fits, the service prefers plans that give a stay one showing of each critical notice, then of each new notice, and then of each other one. In those last two groups, important goes before routine. Repeats come after all of these.
 - Among notices of the same rank, the one that its crew has gone longest without goes first, however many others would fit in its place or share a showing. That's counted from the start of the last stay on record in which the crew had it, and never having had it counts as longest.
-- While nothing changes, a critical notice that a fetch's plan left out of a stay isn't added to it later, unless there's plainly room, since that would change whose turn it is in later stays.
+- While nothing changes, a critical notice that a fetch's plan left out of a stay is added to it later only if it fits between the other critical ones as they stand, since that would change whose turn it is in later stays.
 - A notice's showings are due at equal shares of the time that it's on in a stay, and each goes in the first room from then on. It comes sooner only where that fits more in, and is then spread over the part of the stay that has room.
 - Crews that share a language and a screen can share a showing.
 - Nothing new is planned in the next 3 seconds. A withdrawal or an acknowledgement doesn't recall the minute of showings that a display already has.

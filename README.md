@@ -62,9 +62,7 @@ Every caller sends a bearer token. The admin may use all but a display's routes,
 | `POST /display/acknowledgements` | display | Records a worker's badge for a notice. After 500 unknown badges, a key is allowed 10 more a minute, and any swipe gets 429 until the next is due |
 | `GET /healthz` | anyone | Says that the server is up |
 
-**A display** should fetch about every 20 seconds, and play each showing from its `start` to its `end`. A reply leaves out a showing that has begun, so finish the one that's playing. A later reply may add showings between those of an earlier one. The reply's `now` is the server's clock. A showing that has been fetched counts even if the display then fails to play it. Fetches aren't limited, and on a screen at every quota each takes about half a second, so 100 at once can take gigabytes of memory.
-
-**Planners must never give a leaver's id to someone else,** since that person would inherit the leaver's acknowledgements.
+**A display** should fetch about every 20 seconds, and play each showing from its `start` to its `end`. A reply leaves out a showing that has begun, so finish the one that's playing. A later reply may add showings between those of an earlier one. The reply's `now` is the server's clock. Fetches aren't limited, and on a screen at every quota each takes about a second, so 100 at once can take gigabytes of memory.
 
 **A correction leaves it the same notice.** Acknowledgements stand, and a crew that has had a chance to read it still has, so **a change that everyone must read afresh still needs a new notice.** Reading the notice and the forecast go by a correction at once. The minute of showings that a display already has keeps the old text and reading time, and later ones have the new. Earlier texts stay in the data.
 
@@ -93,6 +91,15 @@ The service records each stay that a pattern calls for and that hasn't begun, fo
 
 **The zones' rules are built into the program.** If a country changes its clocks, build with a newer Stet, and then save that zone's patterns again to remove the stays at the old times.
 
+## Limits
+- **A very large floor has to ask for `/unplaced` a screen at a time,** with `?screen=`. With 200 screens that are each full all day, the whole report gets 504, even for a short period.
+- **A critical notice can go unseen though another order would have fitted it,** and so can any other. The service tries a few orders and not all of them. It's listed in `/unplaced`.
+- **A showing counts once it's fetched,** even if the reply never reaches the screen, or the display fails to play it. The crew is then `had_chance`.
+- **Planners must never give a leaver's id to someone else,** since that person would inherit the leaver's acknowledgements, with no warning.
+- **After a fast clock is set back, a withdrawn notice can be shown hours later.** A showing that was handed out is never taken back.
+- **So can a text that was corrected,** if the showing is too short for the new reading time. It still counts as a chance.
+- **A correction that's made while the clock is wrongly behind can change what's reported of a stay that's really over,** such as its `reason`.
+
 ## What's proved, and what's tested
 The numbers are those of the rules in NOTES.md. The proofs take the store's word for its tables. Words such as "past", "begun" and "over" go by the server's clock at the time, so a change that's made while that clock is behind can affect a stay that's really over.
 
@@ -104,7 +111,7 @@ The numbers are those of the rules in NOTES.md. The proofs take the store's word
 - Saving or deleting a pattern alters no stay but that pattern's own that haven't begun (11).
 - A cancelled stay is never made again while its cancellation is stored (12).
 
-**Proved of a screen's plan,** which fetches, previews and `/unplaced` all use (src/forecast.stet). The plan is the showings that haven't been handed out yet. It's made afresh for each request, so a showing that's planned now may be dropped later.
+**Proved of a screen's plan,** which fetches, previews and `/unplaced` all use (src/forecast.stet). The plan is the showings that haven't been handed out yet. It's made afresh for each request, and these say nothing about how one plan compares with the next.
 - Its showings overlap neither each other nor any that was handed out (1).
 - Each lasts exactly the reading time for its language, as last corrected (2), and lies wholly within a recorded stay of a crew that needs it, while the notice is on.
 - None is of a withdrawn notice. But a showing that was handed out before a withdrawal is still sent, which can be hours later if the clock was set back.
@@ -116,21 +123,25 @@ The numbers are those of the rules in NOTES.md. The proofs take the store's word
 - For each stay that `/unplaced` looks at, it lists just the required notices that are short, with the exact number missing from what was handed out or is planned (4).
 - A crew's status is `had_chance` only if a display was given a showing that counts for it, and that has ended. For each notice that `/missed` looks at, it leaves out only the crews that had such a chance or count as having acknowledged.
 
+**Proved of a worker's move** (src/settling.stet): bringing a crew up to date after one doesn't change whether it has acknowledged a notice that has ended or been withdrawn (17). What a later swipe then does is only tested.
+
 **Proved of a correction** (src/notices.stet, src/wordings.stet):
 - It changes nothing but the notices and their texts. Every crew that had acknowledged a notice, or had a chance to read it, still has (13).
 - A stay that's over requires just what it did before, with the same reading times, and has the same showings (14). `/unplaced` works from those.
 - The wording that's chosen for a showing is the one that it was handed out with, or a later one that it's long enough for (2).
 
-**Checked on every change,** and not proved: a showing that's handed out lasts the reading time of its wording (2), and a crew with stays keeps its language. Keys, notices, screens, crews, workers, stays and patterns are changed only by the role that may, and a screen's showings and swipes are saved only by its own display (7). By itself, the service only adds coming stays that a stored pattern calls for, and never removes one (7). A pattern's stay that's removed is cancelled for as long as the pattern calls for it (12).
+**Checked on every change,** and not proved: a showing that's handed out lasts the reading time of its wording (2), and a crew with stays keeps its language. Keys, notices, screens, crews, workers and their moves, stays and patterns are changed only by the role that may, and a screen's showings, promised times and swipes are saved only by its own display (7). By itself, the service only adds coming stays that a stored pattern calls for, and never removes one (7). A pattern's stay that's removed is cancelled for as long as the pattern calls for it (12).
 
 **Only tested:**
-- That no stay is missed by a plan or a report, and no chance by `/missed` or `/notices/:id/reach`. They're found by indexes on disk, which a proof can't follow.
+- That no stay is missed by a plan or a report, and no chance by `/missed` or `/notices/:id/reach`. They're found by indexes on disk, which a proof can't follow, and a chance by the marks of which notices a crew has had.
 - Which stays and notices a report looks at, its paging and its JSON; that a fetch sends the next minute of the plan, with the right texts; and that `/unplaced` and a preview agree on the plan.
-- The choice between `too_little_time` and `no_screen_time`, the statuses that say why a crew had no chance, which swipes are taken, and acknowledgements of a notice that has ended.
+- The choice between `too_little_time` and `no_screen_time`, the statuses that say why a crew had no chance, and which swipes are taken.
+- Rule 17, for late swipes: on drawn moves and swipes, with restarts and a wrong clock, an ended notice goes by the workers that the crew had as it ended.
 - Which notices are new to a crew. A notice is only marked as had for a showing that counts, which is proved. That every such showing is marked, and that removing its stay undoes that, is tested.
 - Rule 9. On drawn stays of a crew that's alone, no repeat, and no routine or important notice that it has had, takes time in which a new one would fit. No other order of its critical and new notices would fit one more either, unless a notice both starts and ends in the stay, or showings that were handed out split it.
-- Which notice otherwise wins a full screen, and the spreading of repeats.
-- That crews take turns on a full screen, when each has one notice of its own. They don't always if crews share a showing or one has more notices, and a crew may then never see a critical notice (REVIEWS.md).
+- Rule 15. On drawn crowded screens, a stay only goes without a notice if it wouldn't fit beside the first showings of those that rank higher, or have waited as long.
+- Rule 16. On drawn crowded screens, with fetches up to 57 seconds apart, no forecast loses a critical notice that an earlier one had.
+- The spreading of repeats. On drawn crowded screens, a repeat only comes early if there's no room from its own time on.
 - Rule 10: which stays a pattern calls for, that each is dealt with in time and just once, and the reasons and order of skipping. It's proved only that a stay that's dealt with ends up on record or stored as skipped, and displaces no other.
 - Which patterns are refused.
 - Which corrections are refused, that one is stored as it was sent, and that showings have it within two minutes. That the replies of `/unplaced` for stays that are over, and of `/notices/:id/reach`, are the same after one (13, 14).
@@ -138,6 +149,6 @@ The numbers are those of the rules in NOTES.md. The proofs take the store's word
 - Which routes each role may call (7), and that no reply tells a supervisor or a display a worker's badge (8). A display can test a guess by swiping it, up to the limit on unknown badges.
 - Opening data from before the service kept track of new notices. The first start on it reads every stay before it serves.
 - Crashes, failed reads and writes, and requests that race.
-- Size: test/run.stet runs one screen at every quota with 500 corrections, and `/unplaced` with 30 more that are full all day. test/patterns.stet runs 500 patterns of the largest size.
+- Size: test/run.stet runs one screen at every quota with 500 corrections, and `/unplaced` with 30 more that are full all day. test/patterns.stet runs 500 patterns of the largest size. test/missed.stet times `/missed` with 100 notices that 40 crews haven't seen in 1,680 stays each.
 
 src/floor_model.tests runs generated mornings on the whole server. After each step, it compares the previews and all three reports with a model of what the displays were sent. src/patterns_model.tests does the like for patterns' stays and `/skipped`, with cancellations, power cuts and jumps of the server's clock.
