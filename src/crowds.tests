@@ -39,6 +39,38 @@ pub fn draw(edit rng: random.Rng, visits: Int) -> State {
   state
 }
 
+// Crews stay at gown for up to an hour, or pass it in a few minutes, and most notices are shared.
+pub fn draw_shifts(edit rng: random.Rng) -> State {
+  var state = State {}, crews = List<Text>()
+  for number in 0..2 + rng.below(4) {
+    (crew, language) = ("crew-{number}", if rng.below(6) == 0 { "th" } else { "en" })
+    state.crews.put(crew, Crew { name: crew, language })
+    crews.push(crew)
+
+    var start = opening + 60 * rng.below(20) + rng.below(2)
+    for _ in 0..1 + rng.below(2) {
+      length = if rng.below(2) == 0 { 600 + 60 * rng.below(51) } else { 20 + 20 * rng.below(12) }
+      add_stay(edit state, crew, start, start + length)
+      start += length + 60 * rng.below(10)
+    }
+  }
+
+  for number in 0..1 + rng.below(7) {
+    drawn = notice(edit rng, crews)
+    audience = crews.filter(crew => drawn.audience.has(crew) or rng.below(2) == 0)
+    during = opening + 60 * rng.below(40)
+    runs = match rng.below(6) {
+      0 => Span { start: 0, end: during }
+      1 => Span { start: during, end: last_second }
+      else => Span { start: 0, end: last_second }
+    }
+
+    state.notices.put("n{number}", Notice { ..drawn, audience, runs })
+  }
+
+  state
+}
+
 pub fn add_stay(edit state: State, crew: Str, start: Int, end: Int) {
   state.stays.put("{crew} {start}", Stay { crew, screen: "gown", span: Span { start, end } })
 }
@@ -79,4 +111,30 @@ pub fn times_for(need: Need, showings: [Showing]) -> List<Span> {
     .map(it => it.span)
     .filter(span => need.stay.contains(span))
     .sorted_by(span => span.start)
+}
+
+// The first place for the need from `from` on that's clear of `taken`, found by trying each second.
+pub fn place_for(need: Need, taken: [Span], from: Int = 0) -> Span? {
+  seconds = try need.reading_seconds
+  for start in max(from, need.window.start)..=need.window.end - seconds {
+    span = Span { start, end: start + seconds }
+    if not taken.any(other => other.overlaps(span)) { return span }
+  }
+
+  none
+}
+
+pub fn due_times(need: Need) -> List<Int> {
+  List.filled_by(need.required, at => need.window.start + need.window.length() * at / need.required)
+}
+
+// Whether the crew has no showing within five minutes of a due time, and the screen is then idle
+// for long enough before it gets one. Time before `from` is lost.
+pub fn is_kept_waiting(need: Need, showings: [Showing], from: Int = 0) -> Bool {
+  starts = times_for(need, showings).map(span => span.start)
+  due_times(need).any(due => {
+    if starts.any(start => (start - due).abs() <= 300) { return false }
+    idle = place_for(need, showings.map(it => it.span), max(due, from)) else return false
+    not starts.any(start => due <= start < idle.start)
+  })
 }

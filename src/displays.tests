@@ -260,10 +260,15 @@ test "a crew loses its turn only to a showing that counts for it" with scenarios
   })
 }
 
-// The critical needs that have a showing, whether it's handed out or planned.
-fn forecast_of(all: [Need], state: State, now: Second) -> Set<Need> {
-  showings = slots.handed_out(state, "gown", Span { start: 0, end: spans.last_second })
+// What was handed out, and what's planned.
+fn whole_rotation(state: State, now: Second) -> List<Showing> {
+  slots.handed_out(state, "gown", Span { start: 0, end: spans.last_second })
     + forecast.for_screen(state, "gown", now).showings
+}
+
+// The critical needs that have a showing.
+fn forecast_of(all: [Need], state: State, now: Second) -> Set<Need> {
+  showings = whole_rotation(state, now)
   Set.of(all.filter(need => need.required == 3 and not crowds.times_for(need, showings).is_empty()))
 }
 
@@ -310,4 +315,22 @@ test "while nothing changes, no forecast loses a critical notice that an earlier
   seed: u64,
 ) {
   expect_forecasts_kept(seed)
+}
+
+// The display may come on late, and may stop for a while.
+test "no plan leaves the screen idle while a crew waits for a notice that's due" (seed: u64) {
+  var rng = random.new(seed)
+  for _ in 0..3 {
+    var state = crowds.draw_shifts(edit rng), now = opening - 60 + 600 * rng.below(2)
+    all = crowds.needs_of(state)
+    while all.any(need => now < need.window.end) {
+      showings = whole_rotation(state, now)
+      for need in all {
+        expect not crowds.is_kept_waiting(need, showings, from: now + 3)
+      }
+
+      save_fetch(edit state, "gown", propose(state, "gown", now), now)
+      now += if rng.below(20) == 0 { 900 } else { 20 + rng.below(38) }
+    }
+  }
 }

@@ -1,5 +1,5 @@
 import random
-import ./crowds { times_for }
+import ./crowds { place_for, times_for }
 import ./needs { Need }
 import ./samples { empty_screen, owed, timeline }
 import ./spans { Span }
@@ -163,17 +163,6 @@ fn Floor.pressing(self, showings: [Showing]) -> List<Need> {
 
     need.required == 3 or not has_had
   })
-}
-
-// The first place for the need from `from` on that's clear of `taken`, found by trying each second.
-fn place_for(need: Need, taken: [Span], from: Int = 0) -> Span? {
-  seconds = try need.reading_seconds
-  for start in max(from, need.window.start)..=need.window.end - seconds {
-    span = Span { start, end: start + seconds }
-    if not taken.any(other => other.overlaps(span)) { return span }
-  }
-
-  none
 }
 
 // That's promised to a crew that's alone, and also holds where no crew has a second stay.
