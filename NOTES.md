@@ -1,8 +1,7 @@
 # Notes
 
 ## Open questions about the spec
-- Should a long stay get showings of its own when it could share a short stay's? Today, if a notice is for a crew at 08:00 to 16:00 and also for one at 13:00 to 13:03, the second crew's three showings count for both, and the first gets no others.
-- Should repeats be spread again after a late start? Today, those that are overdue follow each other at once, as when a display comes on late or a crowd has filled the start of the stay.
+None.
 
 ## Rules that must always hold
 1. Two notices are never on one screen at the same time.
@@ -22,10 +21,12 @@
 15. My crew isn't passed over, stay after stay, for crews that have had their equally important notices more recently.
 16. If nothing changes and the display keeps fetching, a critical notice that's forecast for my stay is shown in it. README.md says what counts as a change.
 17. Who joins or leaves my crew after a notice has ended never changes whether we count as having acknowledged it.
+18. While the screen is idle, another crew's stay never keeps my crew waiting more than five minutes for a notice that's due, unless we've just had it.
+19. An extra showing for another crew never costs my crew a required one, in the plan that it's added to.
 
 ## Other rules
 - A crew has one language. Record a mixed crew as one crew for each language.
-- A notice is required in every stay of its audience while it's on, at every screen: once if it's routine, twice if it's important and three times if it's critical. A screen with nothing required is idle.
+- A notice is required in every stay of its audience while it's on, at every screen: once if it's routine, twice if it's important and three times if it's critical. A screen with nothing required or due is idle.
 - A chance to read is one finished showing that counts for the crew, and that a display really fetched.
 - A notice is *new* to a crew until a display, at any screen, has been given a showing that counts for that crew in a recorded stay. So removing that stay makes it new again. A forecast also counts what it plans for earlier stays at its own screen, but not what's only forecast at others.
 - When not everything fits, the service prefers plans that give a stay one showing of each critical notice, then of each new notice, and then of each other one. In those last two groups, important goes before routine. Repeats come after all of these.
@@ -33,6 +34,7 @@
 - While nothing changes, a critical notice that a fetch's plan left out of a stay is added to it later only if it fits between the other critical ones as they stand, since that would change whose turn it is in later stays.
 - A notice's showings are due at equal shares of the time that it's on in a stay, and each goes in the first room from then on. It comes sooner only where that fits more in, and is then spread over the part of the stay that has room.
 - Crews that share a language and a screen can share a showing.
+- One extra showing serves all of a stay's due times that have passed, so a display that comes back on makes up for them just once.
 - Nothing new is planned in the next 3 seconds. A withdrawal or an acknowledgement doesn't recall the minute of showings that a display already has.
 - A notice's start is never earlier than its posting. It can gain translations, and a version's text and reading time can be corrected. To change anything else, withdraw it and post another.
 - A showing that a display was given before a correction keeps its times and its text, and still counts. So does one whose fetch was under way.

@@ -68,6 +68,8 @@ Every caller sends a bearer token. The admin may use all but a display's routes,
 
 **When a stay is too short for everything,** the service prefers one showing of each critical notice, then of each notice that's new to the crew, then of the others, and repeats come last. Within each of those ranks, the notice that its crew has gone longest without goes first, so crews take turns. Whatever gives way is listed in `/unplaced`. If critical notices fill every stay, others may still go unseen, and `/missed` lists them.
 
+**A long stay keeps its own times, whoever else passes.** A notice is due at equal shares of the time that it's on in a stay: for a critical one from 08:00 to 16:00, at 08:00, 10:40 and 13:20. A due time is met if a showing that counts for the stay starts at most five minutes before or after it, and crews share those. Otherwise the stay gets an *extra* showing in the first idle time from then on that fits it, unless another that counts comes first, and even if it has its required number already. Where several are due at once, the more important goes first. Extra showings take no time that a required one needs. They count like any other, and end with a withdrawal or the crew's acknowledgement, but `/unplaced` never lists one.
+
 **A critical notice that's forecast for a stay is shown in it,** at least once, if nothing changes. Its time and its repeats can still move, and so can other notices. These count as changes, and can upset the forecast for the stays that they affect, and for those at that screen that overlap or follow them:
 - A critical notice is posted, translated, withdrawn or given another reading time, or a swipe or a worker's move changes whether a crew needs it.
 - A stay is added or removed, by hand or by a pattern. One that comes within the forecast's 24 hours counts as added then.
@@ -94,6 +96,7 @@ The service records each stay that a pattern calls for and that hasn't begun, fo
 ## Limits
 - **A very large floor has to ask for `/unplaced` a screen at a time,** with `?screen=`. With 200 screens that are each full all day, the whole report gets 504, even for a short period.
 - **A critical notice can go unseen though another order would have fitted it,** and so can any other. The service tries a few orders and not all of them. It's listed in `/unplaced`.
+- **Required repeats that are overdue follow each other at once,** as when a display comes on late or a crowd has filled the start of the stay. They aren't spread again over what's left of it.
 - **A showing counts once it's fetched,** even if the reply never reaches the screen, or the display fails to play it. The crew is then `had_chance`.
 - **Planners must never give a leaver's id to someone else,** since that person would inherit the leaver's acknowledgements, with no warning.
 - **After a fast clock is set back, a withdrawn notice can be shown hours later.** A showing that was handed out is never taken back.

@@ -285,6 +285,27 @@ fn add_tomorrow(edit state: State) {
   state.notices.put("menu", Notice { ..menu, audience: ["guard"], runs })
 }
 
+// Crews come to the bench during the visit, and share a critical notice with one that passes much
+// later. So each is sent an extra showing before the one that it was promised.
+fn add_latecomers(edit state: State, edit rng: random.Rng) {
+  audience: List<Text> = ["passing", "late-1", "late-2"]
+  for crew in audience { state.crews.put(crew, Crew { name: crew, language: "en" }) }
+  crowds.add_stay(edit state, "passing", opening + 3_000, opening + 3_060)
+  for crew in audience[1..] {
+    crowds.add_stay(edit state, crew, opening + rng.below(120), opening + 3_600)
+  }
+
+  versions: List<Version> = [Version { language: "en", first_seconds: 1, added_at: 0 }]
+  runs = Span { start: 0, end: day }
+  state.notices.put("fire", Notice {
+    title: "Fire",
+    importance: :critical,
+    audience,
+    runs,
+    versions,
+  })
+}
+
 // Only a change to the critical notices may upset them.
 fn post_lesser_notice(edit state: State, edit rng: random.Rng, now: Second) {
   drawn = crowds.notice(edit rng, state.crews.all().keys())
@@ -292,10 +313,11 @@ fn post_lesser_notice(edit state: State, edit rng: random.Rng, now: Second) {
   if drawn.importance is not :critical { state.notices.put("{now}", Notice { ..drawn, runs }) }
 }
 
-fn expect_forecasts_kept(seed: u64) {
+fn expect_forecasts_kept(seed: u64, has_latecomers: Bool = false) {
   var rng = random.new(seed)
   for _ in 0..10 {
     var state = crowds.draw(edit rng, visits: 1), now = opening - 700
+    if has_latecomers { add_latecomers(edit state, edit rng) }
     all = crowds.needs_of(state)
     if rng.below(3) == 0 { add_tomorrow(edit state) }
 
@@ -315,6 +337,14 @@ test "while nothing changes, no forecast loses a critical notice that an earlier
   seed: u64,
 ) {
   expect_forecasts_kept(seed)
+}
+
+test "an extra showing isn't a change, so it makes no forecast lose a critical notice" (seed: u64) {
+  expect_forecasts_kept(seed, has_latecomers: true)
+}
+
+test "a promise that an extra showing fulfills leaves the others firm" {
+  expect_forecasts_kept(64, has_latecomers: true)
 }
 
 // The display may come on late, and may stop for a while.

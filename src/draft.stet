@@ -55,6 +55,24 @@ pub fn Draft.new(open: FreeTime) -> Draft {
   Draft { open, tally: Tally.new(), free: open }
 }
 
+// It's quickest if the showings are in order of time.
+pub fn Draft.of(open: FreeTime, showings: [Showing]) -> Draft {
+  var draft = Draft.new(open)
+  for showing in showings { draft.add(showing) }
+  draft
+}
+
+pub fn Draft.add(edit self, showing: Showing) {
+  _ = @free.reserve(showing.span, showing.span.length())
+  @tally.add(showing)
+}
+
+// The earliest free time that suits the need, from `from` on.
+pub fn Draft.first_room(self, need: Need, from: Second) -> Span? {
+  later = try spans.between(max(from, need.window.start), need.window.end)
+  @free.first_span(later, try need.reading_seconds)
+}
+
 pub fn Draft.has_room_for(self, need: Need) -> Bool {
   claim result or has_no_room(@tally.showings, @open, need)
 

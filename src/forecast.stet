@@ -1,9 +1,10 @@
 // A screen's rotation has two parts. What its display has been given is stored, and never changes.
 // The rest is a forecast, which is planned afresh from the current data whenever it's wanted, but
 // keeps what the last fetch promised of critical notices.
-import ./draft { has_no_room, never_overlap, serves, suits }
+import ./draft { Draft, has_no_room, never_overlap, serves, suits }
+import ./extras
 import ./free_time { FreeTime }
-import ./needs { Need, Showing, times_shown }
+import ./needs { Need, Showing, Tally, times_shown }
 import ./notices
 import ./planner
 import ./precedence { LastShown }
@@ -116,7 +117,7 @@ fn further_showings(
   handed_out: [Showing],
   open: FreeTime,
   take shown: LastShown,
-  stored: [Promise],
+  take stored: List<Promise>,
   is_fetch: Bool,
 ) -> Forecast {
   claim never_overlap(result.showings)
@@ -130,9 +131,15 @@ fn further_showings(
   }
 
   owed = needs.shortfalls(all, handed_out)
-  promised = Promised(stored, owed, open, shown)
-  showings = planner.plan(owed, open, copy shown, promised).sorted_by(showing => showing.span.start)
-  renewed = if is_fetch { promised.renewed(showings, owed, open, shown) } else { none }
+  given = Tally.of(handed_out)
+  promised = Promised(promises.unfulfilled(stored, all, given), owed, open, shown)
+  required = planner.plan(owed, open, copy shown, promised).sorted_by(showing => showing.span.start)
+
+  // An extra showing is never promised, since its time could then be held against a required one.
+  renewed = if is_fetch { promised.renewed(required, owed, open, shown) } else { none }
+  var plan = Draft.of(open, required)
+  extras.add_to(edit plan, all, given)
+  showings = plan.tally.showings.sorted_by(showing => showing.span.start)
   Forecast { showings, promises: renewed }
 }
 

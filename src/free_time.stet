@@ -66,6 +66,14 @@ fn holds(gap: Span, window: Span, seconds: Int) -> Bool {
   min(gap.end, window.end) - max(gap.start, window.start) >= seconds
 }
 
+// The earliest free span of this many seconds in `window`.
+pub fn FreeTime.first_span(self, window: Span, seconds: Int) -> Span? {
+  require seconds > 0
+
+  start = max(@gaps[try @find_gap(window, seconds)].start, window.start)
+  Span { start, end: start + seconds }
+}
+
 // The latest that a free span of this many seconds could start in `window`.
 pub fn FreeTime.last_start(self, window: Span, seconds: Int) -> Second? {
   gap = try @gaps.last_where(it => holds(it, window, seconds))

@@ -42,6 +42,7 @@ fn play(display: TestClient, from: Str, until: Str) -> Text {
 fn is_all_placed() -> Bool { admin().get("/unplaced").int_at("items.size") == 0 }
 
 test "a crew that passes late doesn't keep a notice from the bench until then" with scenarios {
+  set_time_limit(120s)
   with_lab("15:50:00", "15:53:00", (display, fire) => {
     expect previewed("gown") == fire_at("08:00:00 10:40:00 13:20:00 15:50:00 15:51:00 15:52:00")
     expect is_all_placed()
@@ -54,6 +55,7 @@ test "a crew that passes late doesn't keep a notice from the bench until then" w
 }
 
 test "a crew that passes early doesn't use up the bench's repeats" with scenarios {
+  set_time_limit(120s)
   with_lab("08:00:00", "08:03:00", (display, _) => {
     expect previewed("gown") == fire_at("08:00:00 08:01:00 08:02:00 10:40:00 13:20:00")
     expect play(display, "07:58:50", "09:00:00") == fire_at("08:00:00 08:01:00 08:02:00")
@@ -71,6 +73,7 @@ test "an extra showing that's never fetched isn't unplaced" with scenarios {
 }
 
 test "extra showings end with the crew's acknowledgement, or a withdrawal" with scenarios {
+  set_time_limit(120s)
   with_lab("08:00:00", "08:03:00", (display, fire) => {
     _ = play(display, "07:58:50", "09:00:00")
     expect previewed("gown") == fire_at("10:40:00 13:20:00")

@@ -52,6 +52,19 @@ pub fn Tally.new() -> Tally {
   Tally { showings: [], spans: Map() }
 }
 
+pub fn Tally.of(showings: [Showing]) -> Tally {
+  claim result.showings == showings
+
+  var tally = Tally.new()
+  for at, showing in showings {
+    invariant tally.showings == showings[..at]
+
+    tally.add(showing)
+  }
+
+  tally
+}
+
 pub fn Tally.add(edit self, showing: Showing) {
   claim @showings == old @showings + [showing]
 
@@ -64,6 +77,12 @@ pub fn Tally.count_for(self, need: Need) -> Size {
 
   same = @spans.get((need.notice, need.language)) else return 0
   same.count(span => need.stay.contains(span))
+}
+
+// Whether a showing that counts for the need starts at `first`, at `last` or in between.
+pub fn Tally.starts_any(self, need: Need, first: Int, last: Int) -> Bool {
+  same = @spans.get((need.notice, need.language)) else return false
+  same.any(span => first <= span.start <= last and need.stay.contains(span))
 }
 
 pub fn Tally.first_start_for(self, need: Need) -> Second? {
@@ -92,13 +111,7 @@ pub fn shortfalls(needs: [Need], showings: [Showing]) -> List<Shortfall> {
       and short.missing == short.need.required - times_shown(showings, short.need)
   }
 
-  var tally = Tally.new()
-  for at, showing in showings {
-    invariant tally.showings == showings[..at]
-
-    tally.add(showing)
-  }
-
+  tally = Tally.of(showings)
   var found = List<Shortfall>()
   for need in needs {
     shown = tally.count_for(need)

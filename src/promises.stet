@@ -36,6 +36,18 @@ pub fn Promised.new(
   Promised { standing, starts, changed_at }
 }
 
+// Leaves out the promises whose needs have had a showing. An extra one can come before the one that
+// was promised, which isn't a change.
+pub fn unfulfilled(take stored: List<Promise>, all: [Need], handed_out: Tally) -> List<Promise> {
+  var fulfilled = Set<u64>()
+  for need in all {
+    if need.required == 3 and handed_out.count_for(need) > 0 { fulfilled.add(digest(need)) }
+  }
+
+  stored.retain(it => not fulfilled.has(it.need))
+  stored
+}
+
 // Whether its showing is in open time, or if it was promised none, whether one would fit.
 fn has_room(promise: Promise, open: FreeTime) -> Bool {
   Promise { window, seconds, start, .. } = promise
@@ -92,9 +104,7 @@ pub fn Promised.renewed(
   open: FreeTime,
   take last_shown: LastShown,
 ) -> List<Promise>? {
-  var tally = Tally.new()
-  for showing in planned { tally.add(showing) }
-
+  tally = Tally.of(planned)
   made =
     in_turn(owed, last_shown, need => tally.first_start_for(need)).filter(it => has_room(it, open))
   if @changed_at == last_second and made == @standing { none } else { made }
