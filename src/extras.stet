@@ -13,7 +13,7 @@ data Due { index: Size, at: Second }
 
 // `draft` has the required showings.
 pub fn add_to(edit draft: Draft, all: [Need], handed_out: Tally) {
-  for Due { index, at } in in_order(unmet(all, draft, handed_out), all) {
+  for Due { index, at } in in_order(unmet(all, draft, handed_out), all, copy draft, handed_out) {
     if wanted(all[index], at, draft, handed_out) is some(showing) { draft.add(showing) }
   }
 }
@@ -41,6 +41,58 @@ fn wanted(need: Need, due: Second, draft: Draft, handed_out: Tally) -> Showing? 
   Showing { notice: need.notice, language: need.language, span }
 }
 
-fn in_order(dues: [Due], all: [Need]) -> List<Due> {
-  dues.sorted_by(due => (due.at, -all[due.index].required))
+// Goes through the idle time, and gives each moment to the most important that's due and fits.
+fn in_order(dues: [Due], all: [Need], take draft: Draft, handed_out: Tally) -> List<Due> {
+  by_time = dues.sorted_by(due => due.at)
+  var next = 0, waiting = Waiting {}, order = List<Due>()
+  for gap in copy draft.free.gaps {
+    var now = gap.start
+    while now < gap.end {
+      while next < by_time.size and by_time[next].at <= now {
+        waiting.push(by_time[next], all)
+        next += 1
+      }
+
+      due = waiting.pop(gap.end - now) else {
+        now = by_time.get(next)?.at else break
+        continue
+      }
+
+      showing = wanted(all[due.index], due.at, draft, handed_out) else continue
+      draft.add(showing)
+      order.push(due)
+      now = showing.span.end
+    }
+  }
+
+  order
+}
+
+// Due times that have come. They're kept by reading time, so that a short gap needn't go through
+// all those that don't fit it.
+type Waiting { by_seconds: Map<Int, Heap<Rank>> = Map() }
+
+// The negated importance, and then a Due's time and index.
+type Rank = (Int, Second, Size)
+
+fn Waiting.push(edit self, due: Due, all: [Need]) {
+  need = all[due.index]
+  seconds = need.reading_seconds else panic("a showing was wanted for it")
+  @by_seconds.get_or_insert(seconds, Heap())
+    .push((-need.required, due.at, due.index), (a, b) => a < b)
+}
+
+// Removes the most important of those that fit in this many seconds.
+fn Waiting.pop(edit self, room: Int) -> Due? {
+  var best: (Rank, Int)? = none
+  for seconds, ranks in @by_seconds {
+    rank = ranks.peek() else continue
+    if seconds <= room and not (best is some((ahead, _)) and ahead < rank) {
+      best = (rank, seconds)
+    }
+  }
+
+  ((_, at, index), seconds) = try best
+  _ = @by_seconds[seconds].pop((a, b) => a < b)
+  Due { index, at }
 }

@@ -2,7 +2,7 @@
 // packed together leave few of those to search.
 import ./spans { last_second, Second, Span }
 
-pub type FreeTime { gaps: List<Span> }
+pub type FreeTime { pub readonly gaps: List<Span> }
   claim every j in 0..@gaps.size {
     every i in 0..j { @gaps[i].end < @gaps[j].start }
   }

@@ -1,0 +1,74 @@
+import random
+import ./crowds { due_times, opening, times_for }
+import ./free_time { FreeTime }
+import ./planner
+import ./samples { owed, timeline }
+import ./spans { Span }
+
+// The extra showings for these needs, on a screen that has no others and is idle from `from` on.
+fn extras_for(wanted: [needs.Shortfall], from: Second = 0) -> Text {
+  var draft = Draft.new(FreeTime(from))
+  add_to(edit draft, wanted.map(short => short.need), Tally.new())
+  timeline(draft.tally.showings)
+}
+
+test "after a late start, the more important goes first, and just once" {
+  wanted = [owed("menu", (0, 9_000), 20), owed("fire", (600, 9_000), 20, required: 3)]
+  expect extras_for(wanted, from: 8_000) == "fire@8000 menu@8020"
+}
+
+test "a more important notice goes ahead of those that are waiting, from when it's due" {
+  wanted = [
+    owed("menu", (0, 900), 60),
+    owed("bus", (0, 900), 60),
+    owed("masks", (30, 500), 20, required: 2),
+  ]
+  expect extras_for(wanted) == "menu@0 masks@60 bus@80"
+}
+
+test "idle time that's too short for a more important notice goes to another" {
+  var draft = Draft.new(FreeTime(0, [Span { start: 30, end: 100 }]))
+  all = [owed("masks", (0, 400), 40, required: 2), owed("menu", (0, 400), 30)].map(it => it.need)
+  add_to(edit draft, all, Tally.new())
+  expect timeline(draft.tally.showings) == "menu@0 masks@100"
+}
+
+data Planned { all: List<Need>, required: List<Showing>, extra: List<Showing> }
+
+fn drawn_plan(edit rng: random.Rng) -> Planned {
+  all = crowds.needs_of(crowds.draw_shifts(edit rng))
+  open = FreeTime(opening + 900 * rng.below(2))
+  required = planner.plan(crowds.all_owed(all), open)
+  var draft = Draft.of(open, required)
+  add_to(edit draft, all, Tally.new())
+  Planned { all, required, extra: copy draft.tally.showings[required.size..] }
+}
+
+// Whether, but for this showing, the need would have a due time that has come and is still unmet.
+fn Planned.is_due_at(self, showing: Showing, need: Need) -> Bool {
+  now = showing.span.start
+  others = times_for(need, (@required + @extra).filter(it => it != showing))
+  due_times(need).any(due => {
+    due <= now and not others.any(it => (it.start - due).abs() <= 300 or due <= it.start < now)
+  })
+}
+
+fn Planned.importance_of(self, showing: Showing) -> Int {
+  @all.first_where(need => need.notice == showing.notice)?.required else panic("nobody needs it")
+}
+
+test "no extra showing goes before a more important one that's due and would fit there" (
+  seed: u64,
+) {
+  var rng = random.new(seed)
+  for _ in 0..10 {
+    plan = drawn_plan(edit rng)
+    for showing in plan.extra {
+      for need in plan.all.filter(it => it.required > plan.importance_of(showing)) {
+        if not plan.is_due_at(showing, need) { continue }
+        room = crowds.place_for(need, plan.required.map(it => it.span), showing.span.start)
+        expect room?.start != showing.span.start
+      }
+    }
+  }
+}
