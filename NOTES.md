@@ -35,6 +35,7 @@ None.
 - A notice's showings are due at equal shares of the time that it's on in a stay, and each goes in the first room from then on. It comes sooner only where that fits more in, and is then spread over the part of the stay that has room.
 - Crews that share a language and a screen can share a showing.
 - Among extra showings that are due and fit, the more important goes first, and then the one that's been due longest. One that isn't due yet holds no other back.
+- A stay waits for an extra showing that another crew is about to get, if that meets its due time. Where several compete for the time, it may get one of its own as well.
 - One extra showing serves all of a stay's due times that have passed, so a display that comes back on makes up for them just once.
 - Nothing new is planned in the next 3 seconds. A withdrawal or an acknowledgement doesn't recall the minute of showings that a display already has.
 - A notice's start is never earlier than its posting. It can gain translations, and a version's text and reading time can be corrected. To change anything else, withdraw it and post another.

@@ -13,7 +13,11 @@ data Due { index: Size, at: Second }
 
 // `draft` has the required showings.
 pub fn add_to(edit draft: Draft, all: [Need], handed_out: Tally) {
-  for Due { index, at } in in_order(unmet(all, draft, handed_out), all, copy draft, handed_out) {
+  dues = unmet(all, draft, handed_out)
+  proposed = without_spares(in_order(dues, all, copy draft, handed_out), all)
+
+  // Leaving one out can move others, so every due time is looked at again afterward.
+  for Due { index, at } in proposed + dues {
     if wanted(all[index], at, draft, handed_out) is some(showing) { draft.add(showing) }
   }
 }
@@ -41,10 +45,27 @@ fn wanted(need: Need, due: Second, draft: Draft, handed_out: Tally) -> Showing? 
   Showing { notice: need.notice, language: need.language, span }
 }
 
+// Leaves out a due time that a later showing meets, as for a crew that comes a few minutes after.
+fn without_spares(placed: [(Due, Showing)], all: [Need]) -> List<Due> {
+  var kept = List<Due>(), later = Tally.new()
+  for (due, showing) in reverse placed {
+    if later.starts_any(all[due.index], due.at - leeway, due.at + leeway) { continue }
+    kept.push(due)
+    later.add(showing)
+  }
+
+  kept.reversed()
+}
+
 // Goes through the idle time, and gives each moment to the most important that's due and fits.
-fn in_order(dues: [Due], all: [Need], take draft: Draft, handed_out: Tally) -> List<Due> {
+fn in_order(
+  dues: [Due],
+  all: [Need],
+  take draft: Draft,
+  handed_out: Tally,
+) -> List<(Due, Showing)> {
   by_time = dues.sorted_by(due => due.at)
-  var next = 0, waiting = Waiting {}, order = List<Due>()
+  var next = 0, waiting = Waiting {}, placed = List<(Due, Showing)>()
   for gap in copy draft.free.gaps {
     var now = gap.start
     while now < gap.end {
@@ -60,12 +81,12 @@ fn in_order(dues: [Due], all: [Need], take draft: Draft, handed_out: Tally) -> L
 
       showing = wanted(all[due.index], due.at, draft, handed_out) else continue
       draft.add(showing)
-      order.push(due)
+      placed.push((due, showing))
       now = showing.span.end
     }
   }
 
-  order
+  placed
 }
 
 // Due times that have come. They're kept by reading time, so that a short gap needn't go through

@@ -72,3 +72,26 @@ test "no extra showing goes before a more important one that's due and would fit
     }
   }
 }
+
+test "a crew shares the extra showing of one that comes within five minutes" {
+  (arrives, expected) = each((300, "menu@300"), (301, "menu@0 menu@301"))
+  expect extras_for([owed("menu", (0, 900), 20), owed("menu", (arrives, 900), 20)]) == expected
+}
+
+test "the time that's saved by sharing goes to the next that's due" {
+  wanted = [owed("menu", (0, 900), 20), owed("bus", (0, 900), 20), owed("menu", (90, 900), 20)]
+  expect extras_for(wanted) == "bus@0 menu@90"
+}
+
+test "a crew doesn't wait to share a showing that comes too late" {
+  wanted = [owed("menu", (0, 900), 20), owed("bus", (290, 900), 20), owed("menu", (300, 900), 20)]
+  expect extras_for(wanted) == "menu@0 bus@290 menu@310"
+}
+
+type Minute = Int where 0 <= it <= 5
+
+test "crews that all come within five minutes share one extra showing" (minutes: List<Minute>) {
+  last = minutes.max() else return
+  expect extras_for(minutes.map(minute => owed("menu", (60 * minute, 900), 20)))
+    == "menu@{60 * last}"
+}
