@@ -59,7 +59,7 @@ fn fetch(display: Display, request: Request) -> Response {
 fn propose(state: State, screen: Str, now: Second) -> Proposal {
   claim every showing in result.showings { forecast.is_needed(showing, state, screen, now) }
 
-  planned = forecast.for_screen(state, screen, now, is_fetch: true)
+  planned = forecast.for_screen(state, screen, now, :fetch)
   showings = planned.showings.filter(showing => showing.span.start < now + hand_out_seconds)
   promises = take planned.promises
   Proposal { made_at: now, free: slots.time_left(state, screen, now), showings, promises }

@@ -261,9 +261,13 @@ test "a crew loses its turn only to a showing that counts for it" with scenarios
 }
 
 // What was handed out, and what's planned.
-fn whole_rotation(state: State, now: Second) -> List<Showing> {
+fn whole_rotation(
+  state: State,
+  now: Second,
+  purpose: forecast.Purpose = :preview,
+) -> List<Showing> {
   slots.handed_out(state, "gown", Span { start: 0, end: spans.last_second })
-    + forecast.for_screen(state, "gown", now).showings
+    + forecast.for_screen(state, "gown", now, purpose).showings
 }
 
 // The critical needs that have a showing.
@@ -347,20 +351,34 @@ test "a promise that an extra showing fulfills leaves the others firm" {
   expect_forecasts_kept(64, has_latecomers: true)
 }
 
-// The display may come on late, and may stop for a while.
-test "no plan leaves the screen idle while a crew waits for a notice that's due" (seed: u64) {
+// Checks drawn shifts before each fetch. The display may come on late, and may stop for a while.
+fn play_shifts(seed: u64, check: fn(State, [Need], Second)) {
   var rng = random.new(seed)
   for _ in 0..3 {
     var state = crowds.draw_shifts(edit rng), now = opening - 60 + 600 * rng.below(2)
     all = crowds.needs_of(state)
     while all.any(need => now < need.window.end) {
-      showings = whole_rotation(state, now)
-      for need in all {
-        expect not crowds.is_kept_waiting(need, showings, from: now + 3)
-      }
-
+      check(state, all, now)
       save_fetch(edit state, "gown", propose(state, "gown", now), now)
       now += if rng.below(20) == 0 { 900 } else { 20 + rng.below(38) }
     }
   }
+}
+
+test "no plan leaves the screen idle while a crew waits for a notice that's due" (seed: u64) {
+  play_shifts(seed, (state, all, now) => {
+    showings = whole_rotation(state, now)
+    for need in all {
+      expect not crowds.is_kept_waiting(need, showings, from: now + 3)
+    }
+  })
+}
+
+test "extra showings move no required one, and change nothing that's unplaced" (seed: u64) {
+  play_shifts(seed, (state, all, now) => {
+    with_extras = whole_rotation(state, now)
+    without = whole_rotation(state, now, :report)
+    expect without.all(showing => with_extras.has(showing))
+    expect needs.shortfalls(all, with_extras) == needs.shortfalls(all, without)
+  })
 }

@@ -68,7 +68,10 @@ pub data Forecast {
   promises: List<Promise>? = none,  // what a fetch has to store, unless it's stored already
 }
 
-pub fn for_screen(state: State, screen: Str, now: Second, is_fetch: Bool = false) -> Forecast {
+// A report leaves out the extra showings, which take time to plan and make up for no shortfall.
+pub type Purpose = report | preview | fetch
+
+pub fn for_screen(state: State, screen: Str, now: Second, purpose: Purpose) -> Forecast {
   claim are_playable(result.showings, state, screen, now)
   claim every showing in result.showings { is_needed(showing, state, screen, now) }
   claim every showing in result.showings { state.notices.row(showing.notice)?.withdrawn_at is none }
@@ -87,7 +90,7 @@ pub fn for_screen(state: State, screen: Str, now: Second, is_fetch: Bool = false
   handed_out = slots.handed_out(state, screen, Span { start: earliest, end: spans.last_second })
   open = slots.time_left(state, screen, now + delivery_seconds)
   stored = state.promises.get(screen) else []
-  planned = further_showings(all, handed_out, open, last_shown(state, all), stored, is_fetch)
+  planned = further_showings(all, handed_out, open, last_shown(state, all), stored, purpose)
 
   // A need that `all` leaves out has no time left, so nothing would fit it.
   prove every stay in ahead { is_provided_for(stay, planned.showings, state, screen, now) }
@@ -118,7 +121,7 @@ fn further_showings(
   open: FreeTime,
   take shown: LastShown,
   take stored: List<Promise>,
-  is_fetch: Bool,
+  purpose: Purpose,
 ) -> Forecast {
   claim never_overlap(result.showings)
   claim every showing in result.showings {
@@ -134,9 +137,10 @@ fn further_showings(
   given = Tally.of(handed_out)
   promised = Promised(promises.unfulfilled(stored, all, given), owed, open, shown)
   required = planner.plan(owed, open, copy shown, promised).sorted_by(showing => showing.span.start)
+  if purpose is :report { return Forecast { showings: required } }
 
   // An extra showing is never promised, since its time could then be held against a required one.
-  renewed = if is_fetch { promised.renewed(required, owed, open, shown) } else { none }
+  renewed = if purpose is :fetch { promised.renewed(required, owed, open, shown) } else { none }
   var plan = Draft.of(open, required)
   extras.add_to(edit plan, all, given)
   showings = plan.tally.showings.sorted_by(showing => showing.span.start)

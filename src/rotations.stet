@@ -41,7 +41,7 @@ fn preview(_: Office, request: Request, id: Code, wanted: Wanted) -> Preview {
   database.read(request, state => {
     _ = error.found(state.screens.get(id))
     var showings = slots.handed_out(state, id, period).map(showing => preview_entry(showing, true))
-    for showing in forecast.for_screen(state, id, now).showings {
+    for showing in forecast.for_screen(state, id, now, :preview).showings {
       if showing.span.start < period.end { showings.push(preview_entry(showing, false)) }
     }
 

@@ -61,7 +61,7 @@ pub fn Survey.shortfalls_in(edit self, stay: Stay) -> List<Shortfall> {
   var showings = slots.handed_out(@state, stay.screen, stay.span)
   if @now < stay.span.end {
     if @plan?.screen != stay.screen {
-      planned = forecast.for_screen(@state, stay.screen, @now)
+      planned = forecast.for_screen(@state, stay.screen, @now, :report)
       @plan = Plan { screen: stay.screen, showings: take planned.showings }
     }
 
