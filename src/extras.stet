@@ -2,6 +2,7 @@
 // gives it extra ones, in the time that the required showings leave idle.
 import ./arranging { target }
 import ./draft { Draft }
+import ./free_time { FreeTime }
 import ./needs { Need, Showing, Tally }
 import ./spans { Second }
 
@@ -11,15 +12,24 @@ const leeway = 300
 // A time at which `all[index]` is due.
 data Due { index: Size, at: Second }
 
-// `draft` has the required showings.
-pub fn add_to(edit draft: Draft, all: [Need], handed_out: Tally) {
-  dues = unmet(all, draft, handed_out)
-  proposed = without_spares(in_order(dues, all, copy draft, handed_out), all)
+// Returns the `required` showings and the extra ones, in order of time.
+pub fn added_to(
+  required: [Showing],
+  all: [Need],
+  handed_out: [Showing],
+  open: FreeTime,
+) -> List<Showing> {
+  var draft = Draft.of(open, required)
+  given = Tally.of(handed_out)
+  dues = unmet(all, draft, given)
+  proposed = without_spares(in_order(dues, all, copy draft, given), all)
 
   // Leaving one out can move others, so every due time is looked at again afterward.
   for Due { index, at } in proposed + dues {
-    if wanted(all[index], at, draft, handed_out) is some(showing) { draft.add(showing) }
+    if wanted(all[index], at, draft, given) is some(showing) { draft.add(showing) }
   }
+
+  draft.tally.showings.sorted_by(showing => showing.span.start)
 }
 
 fn unmet(all: [Need], draft: Draft, handed_out: Tally) -> List<Due> {

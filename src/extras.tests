@@ -1,15 +1,12 @@
 import random
 import ./crowds { due_times, opening, times_for }
-import ./free_time { FreeTime }
 import ./planner
 import ./samples { owed, timeline }
 import ./spans { Span }
 
 // The extra showings for these needs, on a screen that has no others and is idle from `from` on.
 fn extras_for(wanted: [needs.Shortfall], from: Second = 0) -> Text {
-  var draft = Draft.new(FreeTime(from))
-  add_to(edit draft, wanted.map(short => short.need), Tally.new())
-  timeline(draft.tally.showings)
+  timeline(added_to([], wanted.map(short => short.need), [], FreeTime(from)))
 }
 
 test "after a late start, the more important goes first, and just once" {
@@ -27,10 +24,9 @@ test "a more important notice goes ahead of those that are waiting, from when it
 }
 
 test "idle time that's too short for a more important notice goes to another" {
-  var draft = Draft.new(FreeTime(0, [Span { start: 30, end: 100 }]))
+  open = FreeTime(0, [Span { start: 30, end: 100 }])
   all = [owed("masks", (0, 400), 40, required: 2), owed("menu", (0, 400), 30)].map(it => it.need)
-  add_to(edit draft, all, Tally.new())
-  expect timeline(draft.tally.showings) == "menu@0 masks@100"
+  expect timeline(added_to([], all, [], open)) == "menu@0 masks@100"
 }
 
 data Planned { all: List<Need>, required: List<Showing>, extra: List<Showing> }
@@ -39,9 +35,8 @@ fn drawn_plan(edit rng: random.Rng) -> Planned {
   all = crowds.needs_of(crowds.draw_shifts(edit rng))
   open = FreeTime(opening + 900 * rng.below(2))
   required = planner.plan(crowds.all_owed(all), open)
-  var draft = Draft.of(open, required)
-  add_to(edit draft, all, Tally.new())
-  Planned { all, required, extra: copy draft.tally.showings[required.size..] }
+  extra = added_to(required, all, [], open).filter(showing => not required.has(showing))
+  Planned { all, required, extra }
 }
 
 // Whether, but for this showing, the need would have a due time that has come and is still unmet.

@@ -1,10 +1,10 @@
 // A screen's rotation has two parts. What its display has been given is stored, and never changes.
 // The rest is a forecast, which is planned afresh from the current data whenever it's wanted, but
 // keeps what the last fetch promised of critical notices.
-import ./draft { Draft, has_no_room, never_overlap, serves, suits }
+import ./draft { has_no_room, never_overlap, serves, suits }
 import ./extras
 import ./free_time { FreeTime }
-import ./needs { Need, Showing, Tally, times_shown }
+import ./needs { Need, Showing, times_shown }
 import ./notices
 import ./planner
 import ./precedence { LastShown }
@@ -89,8 +89,14 @@ pub fn for_screen(state: State, screen: Str, now: Second, purpose: Purpose) -> F
   all = needs_of(state, ahead, now)
   handed_out = slots.handed_out(state, screen, Span { start: earliest, end: spans.last_second })
   open = slots.time_left(state, screen, now + delivery_seconds)
-  stored = state.promises.get(screen) else []
-  planned = further_showings(all, handed_out, open, last_shown(state, all), stored, purpose)
+  stored = promises.unfulfilled(state.promises.get(screen) else [], all, handed_out)
+  shown = last_shown(state, all)
+  var planned = further_showings(all, handed_out, open, shown, stored, purpose is :fetch)
+
+  // An extra showing is never promised, since its time could then be held against a required one.
+  if purpose is not :report {
+    planned.showings = extras.added_to(planned.showings, all, handed_out, open)
+  }
 
   // A need that `all` leaves out has no time left, so nothing would fit it.
   prove every stay in ahead { is_provided_for(stay, planned.showings, state, screen, now) }
@@ -120,8 +126,8 @@ fn further_showings(
   handed_out: [Showing],
   open: FreeTime,
   take shown: LastShown,
-  take stored: List<Promise>,
-  purpose: Purpose,
+  stored: [Promise],
+  is_fetch: Bool,
 ) -> Forecast {
   claim never_overlap(result.showings)
   claim every showing in result.showings {
@@ -134,16 +140,9 @@ fn further_showings(
   }
 
   owed = needs.shortfalls(all, handed_out)
-  given = Tally.of(handed_out)
-  promised = Promised(promises.unfulfilled(stored, all, given), owed, open, shown)
-  required = planner.plan(owed, open, copy shown, promised).sorted_by(showing => showing.span.start)
-  if purpose is :report { return Forecast { showings: required } }
-
-  // An extra showing is never promised, since its time could then be held against a required one.
-  renewed = if purpose is :fetch { promised.renewed(required, owed, open, shown) } else { none }
-  var plan = Draft.of(open, required)
-  extras.add_to(edit plan, all, given)
-  showings = plan.tally.showings.sorted_by(showing => showing.span.start)
+  promised = Promised(stored, owed, open, shown)
+  showings = planner.plan(owed, open, copy shown, promised).sorted_by(showing => showing.span.start)
+  renewed = if is_fetch { promised.renewed(showings, owed, open, shown) } else { none }
   Forecast { showings, promises: renewed }
 }
 

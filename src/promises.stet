@@ -38,10 +38,15 @@ pub fn Promised.new(
 
 // Leaves out the promises whose needs have had a showing. An extra one can come before the one that
 // was promised, which isn't a change.
-pub fn unfulfilled(take stored: List<Promise>, all: [Need], handed_out: Tally) -> List<Promise> {
+pub fn unfulfilled(
+  take stored: List<Promise>,
+  all: [Need],
+  handed_out: [Showing],
+) -> List<Promise> {
+  tally = Tally.of(handed_out)
   var fulfilled = Set<u64>()
   for need in all {
-    if need.required == 3 and handed_out.count_for(need) > 0 { fulfilled.add(digest(need)) }
+    if need.required == 3 and tally.count_for(need) > 0 { fulfilled.add(digest(need)) }
   }
 
   stored.retain(it => not fulfilled.has(it.need))
