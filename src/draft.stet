@@ -57,18 +57,37 @@ pub fn Draft.new(open: FreeTime) -> Draft {
 
 // It's quickest if the showings are in order of time.
 pub fn Draft.of(open: FreeTime, showings: [Showing]) -> Draft {
+  proved require never_overlap(showings)
+  proved require every showing in showings { open.is_free(showing.span) }
+  claim result.open == open and result.tally.showings == showings
+
   var draft = Draft.new(open)
-  for showing in showings { draft.add(showing) }
+  for at, showing in showings {
+    invariant draft.open == open and draft.tally.showings == showings[..at]
+
+    draft.add(showing)
+  }
+
   draft
 }
 
 pub fn Draft.add(edit self, showing: Showing) {
+  proved require @free.is_free(showing.span)
+  claim @open == old @open and @tally.showings == old @tally.showings + [showing]
+
   _ = @free.reserve(showing.span, showing.span.length())
   @tally.add(showing)
 }
 
 // The earliest free time that suits the need, from `from` on.
 pub fn Draft.first_room(self, need: Need, from: Second) -> Span? {
+  claim if result is some(first) { @free.is_free(first) and suits(first, need) }
+  claim every span: Span {
+    if @free.is_free(span) and suits(span, need) and from <= span.start {
+      result is some(first) and first.start <= span.start
+    }
+  }
+
   later = try spans.between(max(from, need.window.start), need.window.end)
   @free.first_span(later, try need.reading_seconds)
 }

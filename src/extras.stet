@@ -1,13 +1,51 @@
 // The showings that a stay shares with another crew may all be far from its own due times. This
 // gives it extra ones, in the time that the required showings leave idle.
 import ./arranging { target }
-import ./draft { Draft }
+import ./draft { Draft, never_overlap, serves, suits }
 import ./free_time { FreeTime }
-import ./needs { Need, Showing, Tally }
-import ./spans { Second }
+import ./needs { any_starts, Need, Showing, Tally }
+import ./spans { Second, Span }
 
 // A showing meets a due time if it starts within this many seconds, before or after.
 const leeway = 300
+
+// When a notice is due in a stay. It's only for claims, and shares no code with the planner.
+pub spec fn due_time(need: Need, round: Int) -> Int {
+  need.window.start + (need.window.end - need.window.start) * round / need.required
+}
+
+// Whether the crew is never left waiting beside an idle screen. For any idle time from `due` on
+// that would fit the notice, a showing starts within five minutes of `due`, or else before that
+// time.
+pub spec fn is_on_time(
+  need: Need,
+  due: Int,
+  handed_out: [Showing],
+  planned: [Showing],
+  open: FreeTime,
+) -> Bool {
+  every idle: Span {
+    if suits(idle, need) and due <= idle.start and open.is_free(idle) {
+      any showing in planned { showing.span.overlaps(idle) }
+        or any_starts(handed_out, need, due - 300, max(due + 300, idle.start))
+        or any_starts(planned, need, due - 300, max(due + 300, idle.start))
+    }
+  }
+}
+
+proof fn stays_on_time(
+  need: Need,
+  due: Int,
+  handed_out: [Showing],
+  fewer: [Showing],
+  more: [Showing],
+  open: FreeTime,
+) {
+  require every showing in fewer { more.has(showing) }
+  claim if is_on_time(need, due, handed_out, fewer, open) {
+    is_on_time(need, due, handed_out, more, open)
+  }
+}
 
 // A time at which `all[index]` is due.
 data Due { index: Size, at: Second }
@@ -19,20 +57,78 @@ pub fn added_to(
   handed_out: [Showing],
   open: FreeTime,
 ) -> List<Showing> {
+  proved require never_overlap(required)
+  proved require every showing in required { open.is_free(showing.span) }
+  claim never_overlap(result)
+  claim every showing in result {
+    open.is_free(showing.span)
+      and (required.has(showing) or any need in all { serves(showing, need) })
+  }
+
+  // Rule 18.
+  claim every need in all {
+    every round in 0..need.required {
+      is_on_time(need, due_time(need, round), handed_out, result, open)
+    }
+  }
+
+  // Rule 19: every required showing keeps its time.
+  claim every showing in required { result.has(showing) }
+  claim every need: Need {
+    needs.times_shown(result, need) >= needs.times_shown(required, need)
+  }
+
   var draft = Draft.of(open, required)
   given = Tally.of(handed_out)
   dues = unmet(all, draft, given)
   proposed = without_spares(in_order(dues, all, copy draft, given), all)
 
   // Leaving one out can move others, so every due time is looked at again afterward.
-  for Due { index, at } in proposed + dues {
-    if wanted(all[index], at, draft, given) is some(showing) { draft.add(showing) }
+  serve(edit draft, proposed + dues, all, given)
+  spec unsorted = draft.tally.showings
+  showings = draft.tally.showings.sorted_by(showing => showing.span.start)
+  prove every showing in unsorted { showings.has(showing) }
+  prove every showing in required { showings.has(showing) }
+  prove every need in all {
+    every round in 0..need.required {
+      is_on_time(need, due_time(need, round), handed_out, showings, open)
+    }
+  } by {
+    stays_on_time(need, due_time(need, round), handed_out, required, showings, open)
+    stays_on_time(need, due_time(need, round), handed_out, unsorted, showings, open)
   }
 
-  draft.tally.showings.sorted_by(showing => showing.span.start)
+  showings
+}
+
+spec fn is_settled(need: Need, due: Int, draft: Draft, handed_out: Tally) -> Bool {
+  is_on_time(need, due, handed_out.showings, draft.tally.showings, draft.open)
+}
+
+fn serve(edit draft: Draft, dues: [Due], all: [Need], handed_out: Tally) {
+  claim draft.open == old draft.open
+  claim draft.tally.showings.starts_with(old draft.tally.showings)
+  claim every showing in draft.tally.showings {
+    (old draft.tally.showings).has(showing) or any need in all { serves(showing, need) }
+  }
+
+  claim every due in dues {
+    due.index < all.size and is_settled(all[due.index], due.at, draft, handed_out)
+  }
+
+  for Due { index, at } in dues {
+    if wanted(all[index], at, draft, handed_out) is some(showing) { draft.add(showing) }
+  }
 }
 
 fn unmet(all: [Need], draft: Draft, handed_out: Tally) -> List<Due> {
+  claim every index, need in all {
+    every round in 0..need.required {
+      is_settled(need, due_time(need, round), draft, handed_out)
+        or any due in result { due.index == index and due.at == due_time(need, round) }
+    }
+  }
+
   var found = List<Due>()
   for index, need in all {
     for round in 0..need.required {
@@ -46,6 +142,13 @@ fn unmet(all: [Need], draft: Draft, handed_out: Tally) -> List<Due> {
 
 // A showing in the first idle time from `due` on, unless another meets that time or comes first.
 fn wanted(need: Need, due: Second, draft: Draft, handed_out: Tally) -> Showing? {
+  claim match result {
+    some(showing) => draft.free.is_free(showing.span)
+      and serves(showing, need)
+      and is_on_time(need, due, handed_out.showings, draft.tally.showings + [showing], draft.open)
+    none => is_settled(need, due, draft, handed_out)
+  }
+
   span = try draft.first_room(need, due)
   (first, last) = (due - leeway, max(due + leeway, span.start))
   if handed_out.starts_any(need, first, last) or draft.tally.starts_any(need, first, last) {

@@ -4,14 +4,14 @@
 import ./draft { has_no_room, never_overlap, serves, suits }
 import ./extras
 import ./free_time { FreeTime }
-import ./needs { Need, Showing, times_shown }
+import ./needs { any_starts, counts_for, Need, Showing, times_shown }
 import ./notices
 import ./planner
 import ./precedence { LastShown }
 import ./promises { Promised }
 import ./requirements { is_required }
 import ./sightings
-import ./slots { times_handed_out }
+import ./slots { times_handed_out, was_handed_out }
 import ./spans { day, Second, Span }
 import ./state { Promise, State, Stay }
 import ./stays { is_recorded }
@@ -63,6 +63,64 @@ spec fn is_provided_for(
   }
 }
 
+// Rule 18. Wherever the plan leaves idle time that would fit a notice that's due, the crew has a
+// showing within five minutes of the due time, or else between then and that idle time.
+spec fn is_never_kept_waiting(
+  stay: Stay,
+  planned: [Showing],
+  state: State,
+  screen: Str,
+  now: Int,
+) -> Bool {
+  every need: Need, round: Int, idle: Span {
+    due = extras.due_time(need, round)
+    if is_required(state, stay, need, now)
+        and 0 <= round < need.required
+        and due <= idle.start
+        and suits(idle, need)
+        and is_open(state, screen, idle, now)
+        and every showing in planned { not showing.span.overlaps(idle) } {
+      any_starts(planned, need, due - 300, max(due + 300, idle.start))
+        or any_given(state, screen, need, due - 300, max(due + 300, idle.start))
+    }
+  }
+}
+
+// Whether one that was handed out counts for the need, and starts from `first` to `last`.
+spec fn any_given(state: State, screen: Str, need: Need, first: Int, last: Int) -> Bool {
+  any showing: Showing {
+    was_handed_out(state, screen, showing)
+      and counts_for(showing, need)
+      and first <= showing.span.start <= last
+  }
+}
+
+proof fn on_time_means_no_wait(
+  stay: Stay,
+  planned: [Showing],
+  state: State,
+  screen: Str,
+  now: Int,
+  handed_out: [Showing],
+  open: FreeTime,
+) {
+  require every showing in handed_out { was_handed_out(state, screen, showing) }
+  require every span: Span { open.is_free(span) == is_open(state, screen, span, now) }
+  require every need: Need, round: Int {
+    if is_required(state, stay, need, now)
+        and now < need.window.end
+        and 0 <= round < need.required {
+      extras.is_on_time(need, extras.due_time(need, round), handed_out, planned, open)
+    }
+  }
+
+  claim is_never_kept_waiting(stay, planned, state, screen, now)
+
+  prove every need: Need, first: Int, last: Int {
+    if any_starts(handed_out, need, first, last) { any_given(state, screen, need, first, last) }
+  }
+}
+
 pub data Forecast {
   showings: List<Showing> = [],     // planned around those that were handed out, in order of time
   promises: List<Promise>? = none,  // what a fetch has to store, unless it's stored already
@@ -82,6 +140,9 @@ pub fn for_screen(state: State, screen: Str, now: Second, purpose: Purpose) -> F
       and period.start == now
       and period.end == now + day
       and every stay in found { is_provided_for(stay, result.showings, state, screen, now) }
+      and (purpose is :report or every stay in found {
+        is_never_kept_waiting(stay, result.showings, state, screen, now)
+      })
   }
 
   ahead = stays.at_screen(state, screen, Span { start: now, end: now + horizon })
@@ -96,10 +157,16 @@ pub fn for_screen(state: State, screen: Str, now: Second, purpose: Purpose) -> F
   // An extra showing is never promised, since its time could then be held against a required one.
   if purpose is not :report {
     planned.showings = extras.added_to(planned.showings, all, handed_out, open)
+    prove every stay in ahead {
+      is_never_kept_waiting(stay, planned.showings, state, screen, now)
+    } by {
+      on_time_means_no_wait(stay, planned.showings, state, screen, now, handed_out, open)
+    }
   }
 
   // A need that `all` leaves out has no time left, so nothing would fit it.
   prove every stay in ahead { is_provided_for(stay, planned.showings, state, screen, now) }
+
   planned
 }
 

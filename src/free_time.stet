@@ -50,8 +50,8 @@ pub fn FreeTime.seconds_in(self, period: Span) -> Int {
 // The position of the first gap that has this many seconds in `window`.
 pub fn FreeTime.find_gap(self, window: Span, seconds: Int) -> Size? {
   claim if result is some(at) { at < @gaps.size and holds(@gaps[at], window, seconds) }
-  claim if result is none and seconds > 0 {
-    every gap in @gaps { not holds(gap, window, seconds) }
+  claim if seconds > 0 {
+    every at in 0..(result else @gaps.size) { not holds(@gaps[at], window, seconds) }
   }
 
   for at in @gaps.partition_point(gap => gap.end <= window.start)..@gaps.size {
@@ -69,6 +69,15 @@ fn holds(gap: Span, window: Span, seconds: Int) -> Bool {
 // The earliest free span of this many seconds in `window`.
 pub fn FreeTime.first_span(self, window: Span, seconds: Int) -> Span? {
   require seconds > 0
+  claim if result is some(first) {
+    @is_free(first) and window.contains(first) and first.length() == seconds
+  }
+
+  claim every span: Span {
+    if @is_free(span) and window.contains(span) and span.length() == seconds {
+      result is some(first) and first.start <= span.start
+    }
+  }
 
   start = max(@gaps[try @find_gap(window, seconds)].start, window.start)
   Span { start, end: start + seconds }

@@ -34,12 +34,23 @@ pub spec fn times_shown(showings: [Showing], need: Need) -> Int {
   showings.count(showing => counts_for(showing, need))
 }
 
+// Whether one that counts for the need starts at `first`, at `last` or in between.
+pub spec fn any_starts(showings: [Showing], need: Need, first: Int, last: Int) -> Bool {
+  any showing in showings {
+    counts_for(showing, need) and first <= showing.span.start <= last
+  }
+}
+
 // A list of showings, indexed so that counting for a need only visits those of its own notice.
 pub type Tally {
   pub readonly showings: List<Showing>,
   spans: Map<(Text, Text), List<Span>>,  // by notice and language
 }
   claim every need: Need { indexed(@spans, need) == times_shown(@showings, need) }
+  claim every showing: Showing {
+    @showings.has(showing)
+      == (@spans.get((showing.notice, showing.language)) is some(same) and same.has(showing.span))
+  }
 
 spec fn indexed(spans: Map<(Text, Text), List<Span>>, need: Need) -> Int {
   same = spans.get((need.notice, need.language)) else return 0
@@ -79,9 +90,14 @@ pub fn Tally.count_for(self, need: Need) -> Size {
   same.count(span => need.stay.contains(span))
 }
 
-// Whether a showing that counts for the need starts at `first`, at `last` or in between.
 pub fn Tally.starts_any(self, need: Need, first: Int, last: Int) -> Bool {
+  claim result == any_starts(@showings, need, first, last)
+
   same = @spans.get((need.notice, need.language)) else return false
+  prove every span in same {
+    @showings.has(Showing { notice: need.notice, language: need.language, span })
+  }
+
   same.any(span => first <= span.start <= last and need.stay.contains(span))
 }
 
