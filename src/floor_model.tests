@@ -19,6 +19,7 @@ type Worker = ann | bo | cy
 type Importance = routine | important | critical
 type Seconds = Int where 1 <= it <= 40
 type Offset = Int where -20 <= it <= 60
+type Minutes = Int where 6 <= it <= 40
 type Pick = Int where 0 <= it < 3
 
 // A notice's start is counted from now, and its end from its start. Without an end, it outlasts the
@@ -34,6 +35,7 @@ data Posting {
 
 type Action =
   | stay(Crew, Screen, Offset, Seconds)
+  | long_stay(Crew, Screen, Offset, Minutes)
   | remove_stay(Pick)
   | notice(Posting)
   | translate(Pick, thai: Seconds)
@@ -105,17 +107,8 @@ fn Roster.swipe_status(self, worker: Worker, notice: Notice, now: Int) -> Int {
 fn Floor.act(edit self, action: Action, display: TestClient) {
   var roster = Roster { ..@roster_before(@now), since: @now }
   match action {
-    :stay(crew, screen, offset, length) => {
-      (start, end) = (@now + offset, @now + offset + 3 * length)
-      reply = post_stays([scenes.stay_json(crew.name, screen.name, clock(start), clock(end))])
-      if @stays.any(
-        it => it.crew == crew and it.screen == screen and it.start < end and start < it.end
-      ) {
-        expect reply.status() == 409
-      } else {
-        @stays.push(Stay { id: reply.text_at("stays.0.id"), crew, screen, start, end })
-      }
-    }
+    :stay(crew, screen, offset, length) => @record(crew, screen, @now + offset, 3 * length)
+    :long_stay(crew, screen, offset, minutes) => @record(crew, screen, @now + offset, 60 * minutes)
     :remove_stay(pick) => if pick < @stays.size {
       expect admin().delete("/stays/{@stays.remove(pick).id}").status() == 204
     }
@@ -150,6 +143,18 @@ fn Floor.act(edit self, action: Action, display: TestClient) {
   }
 
   @rosters.push(roster)
+}
+
+fn Floor.record(edit self, crew: Crew, screen: Screen, start: Int, seconds: Int) {
+  end = start + seconds
+  reply = post_stays([scenes.stay_json(crew.name, screen.name, clock(start), clock(end))])
+  if @stays.any(
+    it => it.crew == crew and it.screen == screen and it.start < end and start < it.end
+  ) {
+    expect reply.status() == 409
+  } else {
+    @stays.push(Stay { id: reply.text_at("stays.0.id"), crew, screen, start, end })
+  }
 }
 
 fn Floor.post(edit self, posting: Posting) {
@@ -347,6 +352,23 @@ fn Floor.check_first_chances(self, planned: [Showing]) {
   }
 }
 
+// A due time with no showing within five minutes gets one in the first idle time that fits it.
+fn Floor.check_due_times(self, planned: [Showing]) {
+  for stay in @stays {
+    for notice in @notices.filter(it => @is_required(stay, it)) {
+      (start, end) = notice.window(stay) else panic("the notice is required")
+      wording = notice.wording_before(end, stay.crew.language) else continue
+      starts = (@played + planned).filter(it => it.counts_for(stay, notice)).map(it => it.start)
+      for share in 0..notice.required {
+        due = start + (end - start) * share / notice.required
+        if starts.any(it => due - 300 <= it <= due + 300) { continue }
+        next = starts.filter(it => it > due).min() else end
+        expect not @has_room(stay.screen, (due, min(next, end)), wording.seconds, planned)
+      }
+    }
+  }
+}
+
 fn Floor.reason(self, stay: Stay, notice: Notice, planned: [Showing]) -> Str {
   (start, end) = notice.window(stay) else panic("the notice is required")
   wording = notice.wording_before(end, stay.crew.language) else return "no_translation"
@@ -453,6 +475,7 @@ fn Floor.check(self) {
   planned = @forecast()
   @check_showings(planned)
   @check_first_chances(planned)
+  @check_due_times(planned)
   @check_unplaced(planned)
   @check_missed()
   for notice in @notices { @check_reach(notice) }
@@ -479,7 +502,7 @@ fn run_morning(actions: [Action]) {
       floor.check()
     }
 
-    for _ in 0..5 {  // until every stay is over
+    for _ in 0..5 {  // until every short stay is over
       floor.pass(40)
       floor.fetch(displays)
       floor.check()
@@ -578,5 +601,17 @@ test "two short stays are enough for a crew to see both of its notices" with sce
     :notice(Posting { audience: (:lab, :lab), english: 10 }),
     :stay(:lab, :cafe, 20, 5),
     :stay(:lab, :cafe, 40, 4),
+  ])
+}
+
+test "a long stay keeps its due times through a correction, a swipe and a newcomer" with scenarios {
+  run_morning([
+    :long_stay(:lab, :gown, 0, 40),
+    :notice(Posting { audience: (:day, :lab), importance: :critical, english: 10 }),
+    :correct(1, :lab, 15),
+    :join(:bo, :lab),
+    :swipe(:bo, 1),
+    :power_loss,
+    :join(:cy, :lab),
   ])
 }
