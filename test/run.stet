@@ -1,5 +1,6 @@
 // Runs the built server with one screen at every quota: 200 critical notices in 20 languages, for
-// 200 crews that have 300 overlapping stays a day. Then it adds 30 screens that are full all day.
+// 200 crews that have 300 overlapping stays a day. Then it adds 30 screens that are full all day,
+// and one that's mostly filled by extra showings.
 // Tests of behavior are in src/.
 import exec
 import json { Json }
@@ -119,6 +120,21 @@ fn add_full_screen(api: web.Client, screen: Str, from: Moment) {
   _ = api.post("/stays", :json(json.object().put("stays", stays).finish()))
 }
 
+// 50 crews in five languages take turns to arrive, and each stays for four hours. Their notices
+// take a second each.
+fn add_long_stays(api: web.Client, screen: Str, from: Moment) {
+  put(api, "/screens/{screen}", `{"name":"Bay","place":"bench"}`)
+  stays = List.filled_by(stays_a_day, number => {
+    begins = from + 24h * number / stays_a_day
+    crew = "crew-{4 * (number % 50)}"
+    Stay { crew, screen, start: Timestamp.of(begins), end: Timestamp.of(begins + 4h) }
+  })
+
+  for batch in stays.chunks(200) {
+    _ = api.post("/stays", :json(json.object().put("stays", batch).finish()))
+  }
+}
+
 // Items this large end a page before its limit.
 fn count_missed(api: web.Client) -> Int {
   var count = 0, cursor = ""
@@ -182,6 +198,11 @@ fn main() {
     count_unplaced(api, soon, "") == count_unplaced(api, soon, "hall"),
     "the other screens change the report",
   )
+
+  // Less than half of these showings are required.
+  add_long_stays(api, "bay", soon)
+  with_extras = api.get_json<Rotation>("/screens/bay/rotation?minutes=1440").showings
+  check(with_extras.size > 50_000, "long stays lack their extra showings")
 
   check(exec.stop(server, :term, 10s) is :exited(0), "the server didn't stop cleanly")
 }
