@@ -1,7 +1,7 @@
 # Notes
 
 ## Open questions about the spec
-None.
+- Is it enough that rule 18 holds in each plan? A due time can be met by a showing that's planned for a few minutes later, and on a crowded screen a later plan may move that one. The crew then gets the next idle time, but has waited through an earlier one. Ruling that out would mean holding such showings to their times, at some cost to required ones.
 
 ## Rules that must always hold
 1. Two notices are never on one screen at the same time.
@@ -32,7 +32,7 @@ None.
 - When not everything fits, the service prefers plans that give a stay one showing of each critical notice, then of each new notice, and then of each other one. In those last two groups, important goes before routine. Repeats come after all of these.
 - Among notices of the same rank, the one that its crew has gone longest without goes first, however many others would fit in its place or share a showing. That's counted from the start of the last stay on record in which the crew had it, and never having had it counts as longest.
 - While nothing changes, a critical notice that a fetch's plan left out of a stay is added to it later only if it fits between the other critical ones as they stand, since that would change whose turn it is in later stays.
-- A notice's showings are due at equal shares of the time that it's on in a stay, and each goes in the first room from then on. It comes sooner only where that fits more in, and is then spread over the part of the stay that has room.
+- A notice's required showings are due at equal shares of the time that it's on in a stay, and each goes in the first room from then on. It comes sooner only where that fits more in, and is then spread over the part of the stay that has room.
 - Crews that share a language and a screen can share a showing.
 - Among extra showings that are due and fit, the more important goes first, and then the one that's been due longest. One that isn't due yet holds no other back.
 - A stay waits for an extra showing that another crew is about to get, if that meets its due time. Where several compete for the time, it may get one of its own as well.

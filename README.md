@@ -97,6 +97,8 @@ The service records each stay that a pattern calls for and that hasn't begun, fo
 - **A very large floor has to ask for `/unplaced` a screen at a time,** with `?screen=`. With 200 screens that are each full all day, the whole report gets 504, even for a short period.
 - **A critical notice can go unseen though another order would have fitted it,** and so can any other. The service tries a few orders and not all of them. It's listed in `/unplaced`.
 - **Required repeats that are overdue follow each other at once,** as when a display comes on late or a crowd has filled the start of the stay. They aren't spread again over what's left of it.
+- **A preview can list a repeat that's never sent.** Once an extra showing has been sent, the stay may have its number without that repeat, which is then dropped if another showing meets its due time.
+- **On a crowded screen, a crew can wait more than five minutes though the screen was idle.** That happens if the showing that was to meet its due time is moved after the idle time has passed. It then gets the next idle time. On drawn screens, it happened to about 1 in 30,000 of the notices in a stay.
 - **A showing counts once it's fetched,** even if the reply never reaches the screen, or the display fails to play it. The crew is then `had_chance`.
 - **Planners must never give a leaver's id to someone else,** since that person would inherit the leaver's acknowledgements, with no warning.
 - **After a fast clock is set back, a withdrawn notice can be shown hours later.** A showing that was handed out is never taken back.
@@ -114,11 +116,13 @@ The numbers are those of the rules in NOTES.md. The proofs take the store's word
 - Saving or deleting a pattern alters no stay but that pattern's own that haven't begun (11).
 - A cancelled stay is never made again while its cancellation is stored (12).
 
-**Proved of a screen's plan,** which fetches, previews and `/unplaced` all use (src/forecast.stet). The plan is the showings that haven't been handed out yet. It's made afresh for each request, and these say nothing about how one plan compares with the next.
+**Proved of a screen's plan,** which fetches and previews use, and `/unplaced` without its extra showings (src/forecast.stet). The plan is the showings that haven't been handed out yet. It's made afresh for each request, and these say nothing about how one plan compares with the next.
 - Its showings overlap neither each other nor any that was handed out (1).
 - Each lasts exactly the reading time for its language, as last corrected (2), and lies wholly within a recorded stay of a crew that needs it, while the notice is on.
 - None is of a withdrawn notice. But a showing that was handed out before a withdrawal is still sent, which can be hours later if the clock was set back.
 - In the stays that are found for the next 24 hours, a required showing is left out only if it has no translation, or the plan leaves no idle time that would fit it, from 3 seconds ahead on. Which notices get a busy screen's time isn't proved, and a critical one may be left out though another order would have fitted it.
+- In those stays, the plan of a fetch or a preview leaves no idle time that would fit a notice that's due, from 3 seconds ahead on, unless a showing that counts for the stay starts within five minutes of the due time, or between the due time and that idle time (18).
+- Adding the extra showings moves or removes none of those that were planned as required (19).
 - The showings that a fetch picks are needed and have their reading time, as above. It stores no others, and stores each of them unless it's too late for it or another fetch came first.
 
 **Proved of the reports** (src/unplaced.stet, src/reach.stet):
@@ -137,14 +141,15 @@ The numbers are those of the rules in NOTES.md. The proofs take the store's word
 
 **Only tested:**
 - That no stay is missed by a plan or a report, and no chance by `/missed` or `/notices/:id/reach`. They're found by indexes on disk, which a proof can't follow, and a chance by the marks of which notices a crew has had.
-- Which stays and notices a report looks at, its paging and its JSON; that a fetch sends the next minute of the plan, with the right texts; and that `/unplaced` and a preview agree on the plan.
+- Which stays and notices a report looks at, its paging and its JSON; that a fetch sends the next minute of the plan, with the right texts; and that `/unplaced` and a preview agree on the required showings, and on what's short.
 - The choice between `too_little_time` and `no_screen_time`, the statuses that say why a crew had no chance, and which swipes are taken.
 - Rule 17, for late swipes: on drawn moves and swipes, with restarts and a wrong clock, an ended notice goes by the workers that the crew had as it ended.
 - Which notices are new to a crew. A notice is only marked as had for a showing that counts, which is proved. That every such showing is marked, and that removing its stay undoes that, is tested.
 - Rule 9. On drawn stays of a crew that's alone, no repeat, and no routine or important notice that it has had, takes time in which a new one would fit. No other order of its critical and new notices would fit one more either, unless a notice both starts and ends in the stay, or showings that were handed out split it.
 - Rule 15. On drawn crowded screens, a stay only goes without a notice if it wouldn't fit beside the first showings of those that rank higher, or have waited as long.
-- Rule 16. On drawn crowded screens, with fetches up to 57 seconds apart, no forecast loses a critical notice that an earlier one had.
+- Rule 16. On drawn crowded screens, with fetches up to 57 seconds apart, no forecast loses a critical notice that an earlier one had, even where extra showings are sent.
 - The spreading of repeats. On drawn crowded screens, a repeat only comes early if there's no room from its own time on.
+- The order of extra showings, that crews share them, and that a due time that's already met gets none. On drawn shifts, none goes before a more important one that's due and would fit there.
 - Rule 10: which stays a pattern calls for, that each is dealt with in time and just once, and the reasons and order of skipping. It's proved only that a stay that's dealt with ends up on record or stored as skipped, and displaces no other.
 - Which patterns are refused.
 - Which corrections are refused, that one is stored as it was sent, and that showings have it within two minutes. That the replies of `/unplaced` for stays that are over, and of `/notices/:id/reach`, are the same after one (13, 14).
@@ -152,6 +157,6 @@ The numbers are those of the rules in NOTES.md. The proofs take the store's word
 - Which routes each role may call (7), and that no reply tells a supervisor or a display a worker's badge (8). A display can test a guess by swiping it, up to the limit on unknown badges.
 - Opening data from before the service kept track of new notices. The first start on it reads every stay before it serves.
 - Crashes, failed reads and writes, and requests that race.
-- Size: test/run.stet runs one screen at every quota with 500 corrections, and `/unplaced` with 30 more that are full all day. test/patterns.stet runs 500 patterns of the largest size. test/missed.stet times `/missed` with 100 notices that 40 crews haven't seen in 1,680 stays each.
+- Size: test/run.stet runs one screen at every quota with 500 corrections, `/unplaced` with 30 more that are full all day, and a preview of over 50,000 showings that are mostly extra. test/patterns.stet runs 500 patterns of the largest size. test/missed.stet times `/missed` with 100 notices that 40 crews haven't seen in 1,680 stays each.
 
 src/floor_model.tests runs generated mornings on the whole server. After each step, it compares the previews and all three reports with a model of what the displays were sent. src/patterns_model.tests does the like for patterns' stays and `/skipped`, with cancellations, power cuts and jumps of the server's clock.
