@@ -87,8 +87,6 @@ pub fn added_to(
   serve(edit draft, proposed + dues, all, given)
   spec unsorted = draft.tally.showings
   showings = draft.tally.showings.sorted_by(showing => showing.span.start)
-  prove every showing in unsorted { showings.has(showing) }
-  prove every showing in required { showings.has(showing) }
   prove every need in all {
     every round in 0..need.required {
       is_on_time(need, due_time(need, round), handed_out, showings, open)

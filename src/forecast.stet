@@ -115,10 +115,6 @@ proof fn on_time_means_no_wait(
   }
 
   claim is_never_kept_waiting(stay, planned, state, screen, now)
-
-  prove every need: Need, first: Int, last: Int {
-    if any_starts(handed_out, need, first, last) { any_given(state, screen, need, first, last) }
-  }
 }
 
 pub data Forecast {

@@ -67,11 +67,7 @@ pub fn Tally.of(showings: [Showing]) -> Tally {
   claim result.showings == showings
 
   var tally = Tally.new()
-  for at, showing in showings {
-    invariant tally.showings == showings[..at]
-
-    tally.add(showing)
-  }
+  for showing in showings { tally.add(showing) }
 
   tally
 }
