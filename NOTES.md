@@ -1,8 +1,5 @@
 # Notes
 
-## Open questions about the spec
-- Is it enough that rule 18 holds in each plan? A due time can be met by a showing that's planned for a few minutes later, and on a crowded screen a later plan may move that one. The crew then gets the next idle time, but has waited through an earlier one. Ruling that out would mean holding such showings to their times, at some cost to required ones.
-
 ## Rules that must always hold
 1. Two notices are never on one screen at the same time.
 2. A notice is never shown for less than its reading time.
@@ -21,7 +18,7 @@
 15. My crew isn't passed over, stay after stay, for crews that have had their equally important notices more recently.
 16. If nothing changes and the display keeps fetching, a critical notice that's forecast for my stay is shown in it. README.md says what counts as a change.
 17. Who joins or leaves my crew after a notice has ended never changes whether we count as having acknowledged it.
-18. While the screen is idle, another crew's stay never keeps my crew waiting more than five minutes for a notice that's due, unless we've just had it.
+18. No plan leaves the screen idle while another crew's stay keeps my crew waiting more than five minutes for a notice that's due, unless we've just had it.
 19. An extra showing for another crew never costs my crew a required one, in the plan that it's added to.
 
 ## Other rules
