@@ -131,3 +131,34 @@ test "an extra showing waits for another crew's required one" with scenarios {
     expect is_all_placed()
   })
 }
+
+// Day, which has just Ann, is alone at gown from 08:00 to 16:00. The scene gets Fire's id.
+fn with_day_alone(scene: fn(TestClient, Str)) {
+  scenes.with_gown(display => {
+    add_crew("day", "en", ["ann"])
+    _ = add_stay("day", "gown", "08:00:00", "16:00:00")
+    scene(display, scenes.post_notice("Fire", ["day"], "critical"))
+  })
+}
+
+test "after a late start, the required showings that are overdue follow each other" with scenarios {
+  with_day_alone((display, _) => {
+    wait_until("14:00:00")
+    expected = fire_at("14:00:03 14:00:23 14:00:43")
+    expect fetched(display) == expected and previewed("gown") == expected
+    expect is_all_placed()
+  })
+}
+
+test "whoever is given a leaver's id has the leaver's acknowledgements" with scenarios {
+  with_day_alone((display, fire) => {
+    expect swipe(display, fire, "ann").status() == 201
+    expect admin().delete("/workers/ann").status() == 204
+    expect previewed("gown") == fire_at("08:00:00 10:40:00 13:20:00")
+
+    newcomer = `{"name":"Anita","badge":"another","crew":"day"}`
+    expect admin().put("/workers/ann", newcomer).status() == 201
+    expect previewed("gown") == ""
+    expect admin().get("/notices/{fire}/reach").text_at("crews.0.status") == "acknowledged"
+  })
+}

@@ -56,3 +56,17 @@ test "withdrawing a notice makes room under the quota" with scenarios {
     expect admin().post("/notices", notice_json("More", ["day"])).status() == 201
   })
 }
+
+test "a notice with 20 versions gets no more, but can still be corrected" with scenarios {
+  scenes.with_gown(_ => {
+    add_crew("day", "en", ["ann"])
+    others = List.filled_by(19, number => thai.replace(`"th"`, "\"l{number}\""))
+    body = notice_json("Gloves", ["day"]).replace("}]", "}," + others.join(",") + "]")
+    id = admin().post("/notices", body).text_at("id")
+
+    refused = admin().post("/notices/{id}/versions", thai)
+    expect refused.status() == 409 and refused.text_at("error") == "over_quota"
+    expect admin().get("/notices/{id}").int_at("versions.size") == 20
+    expect scenes.correct(id, "en", "Blue gloves!", 25).status() == 200
+  })
+}

@@ -19,3 +19,20 @@ test "a stranger, a bad id and a bad place are refused" with scenarios {
     expect admin().put("/screens/gown", gowning.replace("gowning_room", "roof")).status() == 400
   })
 }
+
+test "a key, a pattern, a stay and a report are all refused for an unknown screen" with scenarios {
+  scenes.with_gown(_ => {
+    scenes.add_crew("day", "en", ["ann"])
+    stays = ["gown", "roof"].map(screen => scenes.stay_json("day", screen, "08:00:00", "08:01:00"))
+    key = admin().post("/keys", `{"name":"Roof","role":"display","screen":"roof"}`)
+    pattern = scenes.put_pattern("week", scenes.week.replace("gown", "roof"))
+    (batch, report) = (scenes.post_stays(stays), admin().get("/unplaced?screen=roof"))
+    for reply in [key, pattern, batch, report] {
+      expect reply.status() == 400 and reply.text_at("error") == "unknown_screen"
+    }
+
+    expect pattern.text_at("field") == "stays[0]" and batch.text_at("field") == "stays[1]"
+    expect not key.body.contains(`"field"`) and not report.body.contains(`"field"`)
+    expect admin().get("/screens/gown/stays").int_at("items.size") == 0
+  })
+}

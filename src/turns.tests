@@ -92,3 +92,23 @@ test "a crew isn't passed over for always coming into the forecast later" with s
     }
   })
 }
+
+test "two crews' critical notices are both shown, and a routine one gives way" with scenarios {
+  with_gown(display => {
+    add_crew("day", "en", ["ann"])
+    add_crew("lab", "en")
+    _ = add_stay("day", "gown", "08:00:00", "08:01:00")
+    _ = add_stay("lab", "gown", "08:00:20", "08:00:55")
+    _ = (post_notice("Fire", ["day"], "critical", seconds: 30), post_notice("Menu", ["day"]))
+    _ = post_notice("Acid", ["lab"], "critical")
+
+    expected = "08:00:00 Fire, 08:00:30 Acid"
+    expect scenes.previewed("gown") == expected
+    wait_until("07:59:00")
+    expect scenes.play_until(display, "08:02:00") == expected
+
+    missed = admin().get("/missed")
+    expect missed.int_at("items.size") == 1 and missed.text_at("items.0.title") == "Menu"
+    expect missed.json_at("items.0.crews") == `[{"crew":"day","status":"not_shown"}]`
+  })
+}
