@@ -2,8 +2,9 @@
 import ./draft { Draft, has_no_room, never_overlap, serves }
 import ./free_time { FreeTime }
 import ./needs { Need, Shortfall, Showing, ShowingCount, times_shown }
-import ./precedence { Series }
+import ./precedence
 import ./spans { Second }
+import ./turns { Series }
 
 // `:deadline` serves the crew that leaves first, which fits the most in. The other two give every
 // notice one showing before any is repeated. In each round, `:importance` begins with the
@@ -29,8 +30,8 @@ pub spec fn is_met_or_full(showings: [Showing], open: FreeTime, need: Need, want
   times_shown(showings, need) >= wanted or has_no_room(showings, open, need)
 }
 
-// The `number`th of the showings that `owed[index]` is missing.
-data Turn { index: Size, number: ShowingCount }
+// Asks for the `number`th of the showings that `owed[index]` is missing.
+data Request { index: Size, number: ShowingCount }
 
 // A showing for `owed[index]` that's placed before any other.
 pub data Kept { index: Size, start: Second }
@@ -48,20 +49,20 @@ pub fn arrange(
   var draft = Draft.new(open)
   for Kept { index, start } in kept { draft.show(owed[index].need, start) }
 
-  turns = in_order(turns_for(owed, draft), owed, strategy.order, all)
-  for at, turn in turns {
-    invariant every done in turns[..at] {
+  requests = in_order(requests_for(owed, draft), owed, strategy.order, all)
+  for at, request in requests {
+    invariant every done in requests[..at] {
       is_met_or_full(draft.tally.showings, open, owed[done.index].need, done.number)
     }
 
-    short = owed[turn.index]
+    short = owed[request.index]
     from = if strategy.spreads_repeats {
-      target(short.need, round_of(short, turn.number))
+      target(short.need, round_of(short, request.number))
     } else {
       0
     }
 
-    top_up(edit draft, short.need, turn.number, from)
+    top_up(edit draft, short.need, request.number, from)
   }
 
   draft
@@ -90,31 +91,31 @@ fn top_up(edit draft: Draft, need: Need, wanted: Int, from: Second) {
 }
 
 // On a full screen, leaving out the needs that have no room saves most of the sorting.
-fn turns_for(owed: [Shortfall], draft: Draft) -> List<Turn> {
-  claim every turn in result { turn.index < owed.size }
+fn requests_for(owed: [Shortfall], draft: Draft) -> List<Request> {
+  claim every request in result { request.index < owed.size }
   claim every index, short in owed {
-    result.has(Turn { index, number: short.missing })
+    result.has(Request { index, number: short.missing })
       or has_no_room(draft.tally.showings, draft.open, short.need)
   }
 
-  var turns = List<Turn>()
+  var requests = List<Request>()
   for index, short in owed {
     if not draft.has_room_for(short.need) { continue }
-    for number in 1..=short.missing { turns.push(Turn { index, number }) }
+    for number in 1..=short.missing { requests.push(Request { index, number }) }
   }
 
-  turns
+  requests
 }
 
-fn in_order(turns: [Turn], owed: [Shortfall], order: Order, all: [Series]) -> List<Turn> {
+fn in_order(requests: [Request], owed: [Shortfall], order: Order, all: [Series]) -> List<Request> {
   var shown_at = List<Second?>.filled(owed.size, none)
   for series in all {
     for index in series.indexes { shown_at[index] = series.shown_at }
   }
 
-  turns.sorted_by(turn => {
-    short = owed[turn.index]
-    rank(short.need, round_of(short, turn.number), shown_at[turn.index], order)
+  requests.sorted_by(request => {
+    short = owed[request.index]
+    rank(short.need, round_of(short, request.number), shown_at[request.index], order)
   })
 }
 

@@ -1,7 +1,7 @@
 import ./samples { empty_screen, owed, timeline }
 
 fn arranged(wanted: [Shortfall], order: Order = :deadline, spreads_repeats: Bool = true) -> Text {
-  series = precedence.series_in(wanted, Map())
+  series = turns.series_in(wanted, Map(), _ => true)
   timeline(
     arrange(wanted, empty_screen, Strategy { order, spreads_repeats }, series).tally.showings
   )

@@ -3,15 +3,16 @@
 import sorted { SortedSet }
 import ./free_time { FreeTime }
 import ./needs { Need, Shortfall }
-import ./precedence { Series, Standing }
+import ./precedence { Standing }
 import ./slots { longest_showing }
 import ./spans { Second, Span }
+import ./turns { Series, Turn, Walk }
 
 // By a need's index in what's owed, when its first showing starts.
 pub type Firsts = Map<Size, Second>
 
-// The need at `position` in a series, waiting for its first showing.
-data Waiting { rank: Rank, series: Size, position: Size, shown_at: Second? }
+// A series whose next need is waiting for its first showing.
+data Waiting { rank: Rank, series: Size }
 
 type Rank = (Standing, Bool, Int, Int)
 
@@ -37,35 +38,31 @@ pub fn lay_out(
     if firm.has(index) { _ = layout.place(index, start) }
   }
 
-  for series, Series { shown_at, indexes } in all {
-    rank = rank_of(owed, indexes[0], shown_at, preferred)
-    queue.push(Waiting { rank, series, position: 0, shown_at }, goes_first)
-  }
-
   // A showing changes the rank of the crew's next need of that notice, so each series has just one
   // need in the queue at a time.
-  while queue.pop(goes_first) is some(Waiting { series, position, shown_at, .. }) {
-    indexes = all[series].indexes
-    index = indexes[position]
+  var walks = all.map(series => Walk(series))
+  for series, walk in walks {
+    turn = walk.turn() else continue
+    queue.push(Waiting { rank: rank_of(owed, turn, preferred), series }, goes_first)
+  }
+
+  while queue.pop(goes_first) is some(Waiting { series, .. }) {
+    edit walk = walks[series]
+    index = walk.turn()?.index else panic("a series is only queued for a turn")
     is_shown = layout.spans.has(index)
       or layout.place(index, preferred.get(index) else 0)
       or (may_move and not firm.has(index) and layout.squeeze_in(index))
 
-    next = indexes.get(position + 1) else continue
-    since = if is_shown {
-      some(precedence.after_showing(owed[index].need, shown_at))
-    } else {
-      shown_at
-    }
-
-    rank = rank_of(owed, next, since, preferred)
-    queue.push(Waiting { rank, series, position: position + 1, shown_at: since }, goes_first)
+    walk.advance(owed, is_shown)
+    next = walk.turn() else continue
+    queue.push(Waiting { rank: rank_of(owed, next, preferred), series }, goes_first)
   }
 
   Map.of_pairs(layout.spans.map((index, span) => (index, span.start)))
 }
 
-fn rank_of(owed: [Shortfall], index: Size, shown_at: Second?, preferred: Firsts) -> Rank {
+fn rank_of(owed: [Shortfall], turn: Turn, preferred: Firsts) -> Rank {
+  Turn { index, shown_at } = turn
   need = owed[index].need
   (precedence.standing(need, shown_at), not preferred.has(index), need.window.end, -need.stay.start)
 }

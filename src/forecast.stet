@@ -7,7 +7,6 @@ import ./free_time { FreeTime }
 import ./needs { any_starts, counts_for, Need, Showing, times_shown }
 import ./notices
 import ./planner
-import ./precedence { LastShown }
 import ./promises { Promised }
 import ./requirements { is_required }
 import ./sightings
@@ -15,6 +14,7 @@ import ./slots { times_handed_out, was_handed_out }
 import ./spans { day, Second, Span }
 import ./state { Promise, State, Stay }
 import ./stays { is_recorded }
+import ./turns { LastShown }
 
 // The forecast covers the stays that begin within this many seconds.
 pub const horizon = day
@@ -204,8 +204,8 @@ fn further_showings(
 
   owed = needs.shortfalls(all, handed_out)
   promised = Promised(stored, owed, open, shown)
-  showings = planner.plan(owed, open, copy shown, promised).sorted_by(showing => showing.span.start)
-  renewed = if is_fetch { promised.renewed(showings, owed, open, shown) } else { none }
+  showings = planner.plan(owed, open, shown, promised).sorted_by(showing => showing.span.start)
+  renewed = if is_fetch { promised.renewed(showings, owed, open) } else { none }
   Forecast { showings, promises: renewed }
 }
 

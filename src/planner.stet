@@ -5,10 +5,11 @@ import ./draft { Draft }
 import ./first_round { Firsts }
 import ./free_time { FreeTime }
 import ./needs { Shortfall, Showing }
-import ./precedence { LastShown, Series, Standing }
+import ./precedence { Standing }
 import ./promises { Promised }
 import ./spans { Second }
 import ./spreading
+import ./turns { LastShown, Series }
 
 const first_choice = Strategy { order: :deadline, spreads_repeats: true }
 
@@ -41,20 +42,24 @@ pub fn plan(
     invariant wastes_no_room(showings, by_start[..first], open)
 
     end = spell_end(by_start, first)
-    best = best_draft(by_start[first..end], open, last_shown, promised)
+    in_spell = by_start[first..end]
+    spell = Spell { owed: in_spell, open, series: turns.series_in(in_spell, last_shown, _ => true) }
+    best = best_draft(spell, promised)
     showings.extend(best.tally.showings)
-    note_shown(edit last_shown, best, by_start[first..end])
+    note_shown(edit last_shown, spell, best)
     first = end
   }
 
   showings
 }
 
-fn note_shown(edit last_shown: LastShown, draft: Draft, owed: [Shortfall]) {
-  for Shortfall { need, .. } in owed {
-    if draft.tally.count_for(need) == 0 { continue }
-    key = (need.notice, need.crew)
-    last_shown[key] = precedence.after_showing(need, last_shown.get(key))
+// What a crew is shown in one spell bears on whose turn it is in the next.
+fn note_shown(edit last_shown: LastShown, spell: Spell, draft: Draft) {
+  for series in spell.series {
+    shown_at =
+      series.walk(spell.owed, turn => draft.tally.count_for(spell.owed[turn.index].need) > 0)
+    need = spell.owed[series.indexes[0]].need
+    if shown_at is some(start) { last_shown[(need.notice, need.crew)] = start }
   }
 }
 
@@ -88,21 +93,15 @@ fn spell_end(by_start: [Shortfall], first: Size) -> Size {
   by_start.size
 }
 
-fn best_draft(
-  owed: [Shortfall],
-  open: FreeTime,
-  last_shown: LastShown,
-  promised: Promised,
-) -> Draft {
-  claim is_sound(result.tally.showings, owed, open)
-  claim wastes_no_room(result.tally.showings, owed, open)
+fn best_draft(spell: Spell, promised: Promised) -> Draft {
+  claim is_sound(result.tally.showings, spell.owed, spell.open)
+  claim wastes_no_room(result.tally.showings, spell.owed, spell.open)
 
-  spell = Spell { owed, open, series: precedence.series_in(owed, last_shown) }
   var best = spell.keeping(promised, spell.in_turn(spell.best_attempt(), Set())).draft
 
   // One move can make room for another, or for a showing that was left out.
-  while spreading.spread(best, owed) is some(spread) {
-    best = arrange(owed, open, to_fill_in, spell.series, spread)
+  while spreading.spread(best, spell.owed) is some(spread) {
+    best = arrange(spell.owed, spell.open, to_fill_in, spell.series, spread)
   }
 
   best
@@ -237,17 +236,17 @@ fn Spell.attempt(self, strategy: Strategy, kept: Firsts) -> Attempt {
   }
 
   for series in @series {
-    var shown_at = series.shown_at
-    for index in series.indexes {
-      need = @owed[index].need
-      if draft.tally.first_start_for(need) is some(start) {
-        firsts[index] = start
-        shown_at = precedence.after_showing(need, shown_at)
-      } else {
+    _ = series.walk(@owed, turn => {
+      need = @owed[turn.index].need
+      start = draft.tally.first_start_for(need) else {
         edit unseen = if need.required == 3 { critical } else { others }
-        unseen.push(precedence.standing(need, shown_at))
+        unseen.push(precedence.standing(need, turn.shown_at))
+        return false
       }
-    }
+
+      firsts[turn.index] = start
+      true
+    })
   }
 
   loss = Loss { critical: worst_first(critical), others: worst_first(others), showings }

@@ -3,15 +3,16 @@
 import xxh
 import ./free_time { FreeTime }
 import ./needs { Need, Shortfall, Showing, Tally }
-import ./precedence { LastShown }
 import ./spans { last_second, Second, Span }
 import ./state { Promise }
+import ./turns { LastShown, Series }
 
 // A screen's promises, as they bear on the plan that's being made.
 pub type Promised {
   standing: List<Promise> = [],       // those that are still to be kept, in order of time
   starts: Map<u64, Second?> = Map(),  // theirs, by need
   changed_at: Second = last_second,   // when the first need that has changed since then begins
+  critical: List<Series> = [],        // the needs that a promise can be about
 }
 
 pub const nothing = Promised {}
@@ -29,11 +30,12 @@ pub fn Promised.new(
   // display missed it, which is a change.
   gone = stored.filter(it => it.start is not none and not has_room(it, open))
   missed = Set.of(gone.map(it => it.need))
-  waiting = in_turn(owed, copy last_shown, need => try starts.get(digest(need)))
+  critical = turns.series_in(owed, last_shown, need => need.required == 3)
+  waiting = promises_for(critical, owed, need => try starts.get(digest(need)))
     .filter(it => has_room(it, open) or missed.has(it.need))
 
   changed_at = in_just_one(standing, waiting).map(it => it.window.start).min() else last_second
-  Promised { standing, starts, changed_at }
+  Promised { standing, starts, changed_at, critical }
 }
 
 // Leaves out the promises whose needs have had a showing. An extra one can come before the one that
@@ -71,24 +73,27 @@ fn digest(need: Need) -> u64 {
   xxh.xxh64("{notice} {crew} {window.start} {window.end} {reading_seconds else 0}")
 }
 
-// A promise for each critical need that has had no showing, and could have one. Only those are
-// missing three.
-fn in_turn(
-  owed: [Shortfall],
-  take last_shown: LastShown,
-  start_of: fn(Need) -> Second?,
-) -> List<Promise> {
-  var made = List<Promise>()
-  for Shortfall { need, missing } in owed {
-    if missing < 3 { continue }
-    seconds = need.reading_seconds else continue
-    key = (need.notice, need.crew)
-    (shown_at, start) = (last_shown.get(key), start_of(need))
-    if start is not none { last_shown[key] = precedence.after_showing(need, shown_at) }
-    made.push(Promise { need: digest(need), window: need.window, seconds, shown_at, start })
+// A promise for each need in the series, in the order that they're owed.
+fn promises_for(all: [Series], owed: [Shortfall], start_of: fn(Need) -> Second?) -> List<Promise> {
+  var made = List<Promise?>.filled(owed.size, none)
+  for series in all {
+    _ = series.walk(owed, turn => {
+      need = owed[turn.index].need
+      seconds = need.reading_seconds else panic("a need in a series can be shown")
+      (shown_at, start) = (turn.shown_at, start_of(need))
+      made[turn.index] = Promise {
+        need: digest(need),
+        window: need.window,
+        seconds,
+        shown_at,
+        start,
+      }
+
+      start is not none
+    })
   }
 
-  made
+  made.filter_map(promise => promise)
 }
 
 // A firm need has to be shown if it was promised a start, and left out if it wasn't. A showing that
@@ -107,10 +112,9 @@ pub fn Promised.renewed(
   planned: [Showing],
   owed: [Shortfall],
   open: FreeTime,
-  take last_shown: LastShown,
 ) -> List<Promise>? {
   tally = Tally.of(planned)
-  made =
-    in_turn(owed, last_shown, need => tally.first_start_for(need)).filter(it => has_room(it, open))
+  made = promises_for(@critical, owed, need => tally.first_start_for(need))
+    .filter(it => has_room(it, open))
   if @changed_at == last_second and made == @standing { none } else { made }
 }
