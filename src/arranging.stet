@@ -33,21 +33,22 @@ pub spec fn is_met_or_full(showings: [Showing], open: FreeTime, need: Need, want
 // Asks for the `number`th of the showings that `owed[index]` is missing.
 data Request { index: Size, number: ShowingCount }
 
-// A showing for `owed[index]` that's placed before any other.
-pub data Kept { index: Size, start: Second }
+// When a showing for `owed[index]` starts.
+pub data Placement { index: Size, start: Second }
 
+// Places the showings in `kept`, and then the rest by the strategy.
 pub fn arrange(
   owed: [Shortfall],
   open: FreeTime,
   strategy: Strategy,
   all: [Series],
-  kept: [Kept] = [],
+  kept: [Placement] = [],
 ) -> Draft {
   claim is_sound(result.tally.showings, owed, open)
   claim wastes_no_room(result.tally.showings, owed, open)
 
   var draft = Draft.new(open)
-  for Kept { index, start } in kept { draft.show(owed[index].need, start) }
+  for Placement { index, start } in kept { draft.show(owed[index].need, start) }
 
   requests = in_order(requests_for(owed, draft), owed, strategy.order, all)
   for at, request in requests {

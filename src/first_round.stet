@@ -1,15 +1,13 @@
 // Proposes one showing for each need, in order of precedence. A need only goes without for those
 // whose turn came before its own, however many later ones would have fitted in its place.
 import sorted { SortedSet }
+import ./arranging { Placement }
 import ./free_time { FreeTime }
 import ./needs { Need, Shortfall }
 import ./precedence { Standing }
 import ./slots { longest_showing }
 import ./spans { Second, Span }
 import ./turns { Series, Turn, Walk }
-
-// By a need's index in what's owed, when its first showing starts.
-pub type Firsts = Map<Size, Second>
 
 // A series whose next need is waiting for its first showing.
 data Waiting { rank: Rank, series: Size }
@@ -20,21 +18,28 @@ fn goes_first(one: Waiting, other: Waiting) -> Bool {
   (one.rank, one.series) < (other.rank, other.series)
 }
 
-// Among equals, the needs in `preferred` go first, and keep those times where they can. So given
-// another plan's first showings, this changes only what was out of turn. With `may_move`, a need
-// that has no room may also move earlier ones aside, but never takes their showings away.
+// What a need that finds no room does. Moving other showings aside never takes them away.
+pub type WhenFull = move_others | go_without
+
+pub fn afresh(owed: [Shortfall], open: FreeTime, all: [Series]) -> List<Placement> {
+  revised(owed, open, all, [], Set(), :move_others)
+}
+
+// Changes only what's out of turn in another plan's first showings. Among equals, the needs that
+// have one go first, and keep their times where they can.
 //
-// A `firm` need keeps its preferred showing whoever's turn it is, and moves nothing aside.
-pub fn lay_out(
+// A need whose index is in `firm` keeps its showing whoever's turn it is, and moves nothing aside.
+pub fn revised(
   owed: [Shortfall],
   open: FreeTime,
   all: [Series],
-  preferred: Firsts = Map(),
-  firm: Set<Size> = Set(),
-  may_move: Bool = true,
-) -> Firsts {
+  firsts: [Placement],
+  firm: Set<Size>,
+  when_full: WhenFull,
+) -> List<Placement> {
+  preferred = Map.of(firsts, first => (first.index, first.start))
   var layout = Layout { owed, free: open }, queue = Heap<Waiting>()
-  for index, start in preferred {
+  for Placement { index, start } in firsts {
     if firm.has(index) { _ = layout.place(index, start) }
   }
 
@@ -51,17 +56,17 @@ pub fn lay_out(
     index = walk.turn()?.index else panic("a series is only queued for a turn")
     is_shown = layout.spans.has(index)
       or layout.place(index, preferred.get(index) else 0)
-      or (may_move and not firm.has(index) and layout.squeeze_in(index))
+      or (when_full is :move_others and not firm.has(index) and layout.squeeze_in(index))
 
     walk.advance(owed, is_shown)
     next = walk.turn() else continue
     queue.push(Waiting { rank: rank_of(owed, next, preferred), series }, goes_first)
   }
 
-  Map.of_pairs(layout.spans.map((index, span) => (index, span.start)))
+  layout.spans.map((index, span) => Placement { index, start: span.start })
 }
 
-fn rank_of(owed: [Shortfall], turn: Turn, preferred: Firsts) -> Rank {
+fn rank_of(owed: [Shortfall], turn: Turn, preferred: Map<Size, Second>) -> Rank {
   Turn { index, shown_at } = turn
   need = owed[index].need
   (precedence.standing(need, shown_at), not preferred.has(index), need.window.end, -need.stay.start)

@@ -1,8 +1,8 @@
 // Chooses a screen's showings. Finding the best plan is NP-hard, so for each spell in which crews
 // are at the screen, this tries a few strategies and keeps the one that loses least.
-import ./arranging { arrange, is_sound, Kept, Strategy, wastes_no_room }
+import ./arranging { arrange, is_sound, Placement, Strategy, wastes_no_room }
 import ./draft { Draft }
-import ./first_round { Firsts }
+import ./first_round { WhenFull }
 import ./free_time { FreeTime }
 import ./needs { Shortfall, Showing }
 import ./precedence { Standing }
@@ -110,7 +110,9 @@ fn best_draft(spell: Spell, promised: Promised) -> Draft {
 type Spell { owed: [Shortfall], open: read FreeTime, series: List<Series> }
 
 // A draft, what it loses, and the first showing of each need that it serves.
-type Attempt { draft: Draft, loss: Loss, firsts: Firsts }
+type Attempt { draft: Draft, loss: Loss, firsts: List<Placement> }
+
+fn indexes_of(firsts: [Placement]) -> Set<Size> { Set.of(firsts.map(first => first.index)) }
 
 spec fn Spell.allows(self, attempt: Attempt) -> Bool {
   is_sound(attempt.draft.tally.showings, @owed, @open)
@@ -120,14 +122,10 @@ spec fn Spell.allows(self, attempt: Attempt) -> Bool {
 fn Spell.best_attempt(self) -> Attempt {
   claim @allows(result)
 
-  var best = @attempt(first_choice, Map())
+  var best = @attempt(first_choice, [])
   for strategy in fallbacks {
     if best.loss == Loss {} { break }
-    firsts = if strategy == by_importance {
-      first_round.lay_out(@owed, @open, @series)
-    } else {
-      Map()
-    }
+    firsts = if strategy == by_importance { first_round.afresh(@owed, @open, @series) } else { [] }
 
     other = @attempt(strategy, firsts)
     if other.loss < best.loss { best = other }
@@ -143,14 +141,14 @@ fn Spell.in_turn(self, take best: Attempt, firm: Set<Size>) -> Attempt {
   proved require @allows(best)
   claim @allows(result)
 
-  var may_move = true
+  var when_full = WhenFull.move_others
   while not best.loss.critical.is_empty() or not best.loss.others.is_empty() {
-    firsts = first_round.lay_out(@owed, @open, @series, best.firsts, firm, may_move)
-    if Set.of(firsts.keys()) == Set.of(best.firsts.keys()) { break }
+    firsts = first_round.revised(@owed, @open, @series, best.firsts, firm, when_full)
+    if indexes_of(firsts) == indexes_of(best.firsts) { break }
 
     other = @attempt(by_importance, firsts)
-    if not may_move and other.loss >= best.loss { break }
-    (best, may_move) = (other, false)
+    if when_full is :go_without and other.loss >= best.loss { break }
+    (best, when_full) = (other, :go_without)
   }
 
   best
@@ -166,17 +164,17 @@ fn Spell.keeping(self, promised: Promised, take fresh: Attempt) -> Attempt {
   upset = upset_by(fresh, starts, firm)
   if upset.dropped == 0 and upset.unpromised == 0 { return fresh }
 
-  kept = first_round.lay_out(@owed, @open, @series, starts, firm)
+  kept = first_round.revised(@owed, @open, @series, starts, firm, :move_others)
   held = @in_turn(@attempt(by_importance, kept), firm)
   if upset < upset_by(held, starts, firm) { fresh } else { held }
 }
 
 // The starts that were promised, and the needs for which that's firm, by their indexes.
-fn Spell.promises(self, promised: Promised) -> (Firsts, Set<Size>) {
-  var starts: Firsts = Map(), firm = Set<Size>()
+fn Spell.promises(self, promised: Promised) -> (List<Placement>, Set<Size>) {
+  var starts = List<Placement>(), firm = Set<Size>()
   for index in @series.flat_map(series => series.indexes) {
     terms = promised.terms_for(@owed[index].need) else continue
-    if terms.start is some(start) { starts[index] = start }
+    if terms.start is some(start) { starts.push(Placement { index, start }) }
     if terms.is_firm { firm.add(index) }
   }
 
@@ -195,11 +193,12 @@ data Upset {
 
 Upset is Ordered
 
-fn upset_by(attempt: Attempt, starts: Firsts, firm: Set<Size>) -> Upset {
-  dropped = starts.keys().filter(index => not attempt.firsts.has(index))
+fn upset_by(attempt: Attempt, starts: [Placement], firm: Set<Size>) -> Upset {
+  (promised, shown) = (indexes_of(starts), indexes_of(attempt.firsts))
+  dropped = promised.filter(index => not shown.has(index))
   Upset {
     broken: dropped.count(index => firm.has(index)),
-    unpromised: firm.count(index => attempt.firsts.has(index) and not starts.has(index)),
+    unpromised: firm.count(index => shown.has(index) and not promised.has(index)),
     critical: attempt.loss.critical,
     dropped: dropped.size,
     loss: attempt.loss,
@@ -224,12 +223,15 @@ data Loss {
 Loss is Ordered
 
 // Places the showings in `kept`, and then the rest by the strategy.
-fn Spell.attempt(self, strategy: Strategy, kept: Firsts) -> Attempt {
+fn Spell.attempt(self, strategy: Strategy, kept: [Placement]) -> Attempt {
   claim @allows(result)
 
-  one_for_each_start = Map.of_pairs(kept.map((index, start) => (start, Kept { index, start })))
+  one_for_each_start = Map.of(kept, first => (first.start, first))
   draft = arrange(@owed, @open, strategy, @series, one_for_each_start.values())
-  var showings = 0, firsts: Firsts = Map(), critical = List<Standing>(), others = List<Standing>()
+  var showings = 0
+  var firsts = List<Placement>()
+  var critical = List<Standing>()
+  var others = List<Standing>()
   for Shortfall { need, missing } in @owed {
     if need.reading_seconds is none { continue }  // No strategy could show it.
     showings += max(missing - draft.tally.count_for(need), 0)
@@ -244,7 +246,7 @@ fn Spell.attempt(self, strategy: Strategy, kept: Firsts) -> Attempt {
         return false
       }
 
-      firsts[turn.index] = start
+      firsts.push(Placement { index: turn.index, start })
       true
     })
   }

@@ -1,13 +1,13 @@
 // A strategy that packs repeats does so for a whole spell, though the crowd may be brief. This
 // proposes later times for the repeats that came early, wherever that costs no showing.
-import ./arranging { Kept, round_of, target }
+import ./arranging { Placement, round_of, target }
 import ./draft { Draft }
 import ./free_time { FreeTime }
 import ./needs { Shortfall, Showing, Tally }
 import ./spans { Second, Span }
 
 // Returns every showing that's needed, or none if none can be moved.
-pub fn spread(draft: Draft, owed: [Shortfall]) -> List<Kept>? {
+pub fn spread(draft: Draft, owed: [Shortfall]) -> List<Placement>? {
   var free = copy draft.free, uses = uses_of(draft.tally, owed), has_moved = false
 
   // The last that are due go first, since they leave room for the others.
@@ -19,7 +19,7 @@ pub fn spread(draft: Draft, owed: [Shortfall]) -> List<Kept>? {
   }
 
   if not has_moved { return none }
-  uses.map(use => Kept { index: use.index, start: use.span.start })
+  uses.map(use => Placement { index: use.index, start: use.span.start })
 }
 
 // A showing that `owed[index]` has in this round. If crews share it, that's the need for which it's
