@@ -36,6 +36,9 @@ data Request { index: Size, number: ShowingCount }
 // When a showing for `owed[index]` starts.
 pub data Placement { index: Size, start: Second }
 
+// The indexes of the needs that have one of these showings.
+pub fn needs_placed(placements: [Placement]) -> Set<Size> { Set.of(placements.map(it => it.index)) }
+
 // Places the showings in `kept`, and then the rest by the strategy.
 pub fn arrange(
   owed: [Shortfall],

@@ -7,7 +7,8 @@ import ./needs { Need, Shortfall }
 import ./precedence { Standing }
 import ./slots { longest_showing }
 import ./spans { Second, Span }
-import ./turns { Series, Turn, Walk }
+import ./spells { Spell }
+import ./turns { Turn, Walk }
 
 // A series whose next need is waiting for its first showing.
 data Waiting { rank: Rank, series: Size }
@@ -21,31 +22,28 @@ fn goes_first(one: Waiting, other: Waiting) -> Bool {
 // What a need that finds no room does. Moving other showings aside never takes them away.
 pub type WhenFull = move_others | go_without
 
-pub fn afresh(owed: [Shortfall], open: FreeTime, all: [Series]) -> List<Placement> {
-  revised(owed, open, all, [], Set(), :move_others)
-}
+pub fn afresh(spell: Spell) -> List<Placement> { revised(spell, [], Set(), :move_others) }
 
 // Changes only what's out of turn in another plan's first showings. Among equals, the needs that
 // have one go first, and keep their times where they can.
 //
 // A need whose index is in `firm` keeps its showing whoever's turn it is, and moves nothing aside.
 pub fn revised(
-  owed: [Shortfall],
-  open: FreeTime,
-  all: [Series],
+  spell: Spell,
   firsts: [Placement],
   firm: Set<Size>,
   when_full: WhenFull,
 ) -> List<Placement> {
+  owed = spell.owed
   preferred = Map.of(firsts, first => (first.index, first.start))
-  var layout = Layout { owed, free: open }, queue = Heap<Waiting>()
+  var layout = Layout { owed, free: spell.open }, queue = Heap<Waiting>()
   for Placement { index, start } in firsts {
     if firm.has(index) { _ = layout.place(index, start) }
   }
 
   // A showing changes the rank of the crew's next need of that notice, so each series has just one
   // need in the queue at a time.
-  var walks = all.map(series => Walk(series))
+  var walks = spell.series.map(series => Walk(series))
   for series, walk in walks {
     turn = walk.turn() else continue
     queue.push(Waiting { rank: rank_of(owed, turn, preferred), series }, goes_first)
