@@ -125,7 +125,7 @@ fn in_order(requests: [Request], owed: [Shortfall], order: Order, all: [Series])
 
 // How many showings in the stay come before this one, counting those that were handed out earlier.
 pub fn round_of(short: Shortfall, number: ShowingCount) -> Int {
-  short.need.required - short.missing + number - 1
+  short.need.required() - short.missing + number - 1
 }
 
 type Rank = (Int, Int, Int, Int, Int)
@@ -136,11 +136,11 @@ fn rank(need: Need, round: Int, shown_at: Second?, order: Order) -> Rank {
   (place, waited) = if round == 0 {
     precedence.standing(need, shown_at)
   } else {
-    (-need.required, 0)
+    (-need.required(), 0)
   }
 
   match order {
-    :deadline => (need.window.end, -need.stay.start, round, -need.required, waited)
+    :deadline => (need.window.end, -need.stay.start, round, -need.required(), waited)
     :importance => (round, place, waited, need.window.end, -need.stay.start)
     :rounds => (round, need.window.end, -need.stay.start, place, waited)
   }
@@ -148,5 +148,5 @@ fn rank(need: Need, round: Int, shown_at: Second?, order: Order) -> Rank {
 
 // Divides the window into equal parts, and returns the start of this round's.
 pub fn target(need: Need, round: Int) -> Second {
-  need.window.start + need.window.length() * round / need.required
+  need.window.start + need.window.length() * round / need.required()
 }

@@ -8,13 +8,13 @@ fn arranged(wanted: [Shortfall], order: Order = :deadline, spreads_repeats: Bool
 }
 
 test "repeats are spread through the stay, or else follow the first round" {
-  wanted = [owed("menu", (0, 300), 10), owed("spill", (0, 300), 20, required: 3)]
+  wanted = [owed("menu", (0, 300), 10), owed("spill", (0, 300), 20, :critical)]
   expect arranged(wanted) == "spill@0 menu@20 spill@100 spill@200"
   expect arranged(wanted, spreads_repeats: false) == "spill@0 menu@20 spill@30 spill@50"
 }
 
 test "a repeat keeps its place after the first showing has been handed out" {
-  expect arranged([Shortfall { ..owed("spill", (0, 300), 20, required: 3), missing: 2 }])
+  expect arranged([Shortfall { ..owed("spill", (0, 300), 20, :critical), missing: 2 }])
     == "spill@100 spill@200"
 }
 
@@ -25,7 +25,7 @@ test "crews share a showing only if they share a language" {
 }
 
 test "the order decides between a crew that leaves first and a notice that matters more" {
-  wanted = [owed("spill", (0, 90), 60, required: 2), owed("menu", (0, 60), 60)]
+  wanted = [owed("spill", (0, 90), 60, :important), owed("menu", (0, 60), 60)]
   expect arranged(wanted, :deadline) == "menu@0"
   expect arranged(wanted, :importance) == "spill@0"
 }

@@ -101,7 +101,7 @@ pub fn needs_of(state: State) -> List<Need> {
 }
 
 pub fn all_owed(wanted: [Need]) -> List<Shortfall> {
-  wanted.map(need => Shortfall { need, missing: need.required })
+  wanted.map(need => Shortfall { need, missing: need.required() })
 }
 
 // The times of the showings that count for the need, in order.
@@ -125,7 +125,10 @@ pub fn place_for(need: Need, taken: [Span], from: Int = 0) -> Span? {
 }
 
 pub fn due_times(need: Need) -> List<Int> {
-  List.filled_by(need.required, at => need.window.start + need.window.length() * at / need.required)
+  List.filled_by(
+    need.required(),
+    at => need.window.start + need.window.length() * at / need.required(),
+  )
 }
 
 // Whether the crew has no showing within five minutes of a due time, and the screen is then idle

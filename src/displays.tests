@@ -273,7 +273,11 @@ fn whole_rotation(
 // The critical needs that have a showing.
 fn forecast_of(all: [Need], state: State, now: Second) -> Set<Need> {
   showings = whole_rotation(state, now)
-  Set.of(all.filter(need => need.required == 3 and not crowds.times_for(need, showings).is_empty()))
+  Set.of(
+    all.filter(
+      need => need.importance is :critical and not crowds.times_for(need, showings).is_empty()
+    )
+  )
 }
 
 // The same visit comes within the forecast's 24 hours meanwhile, and one long stay joins the two.

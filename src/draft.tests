@@ -7,7 +7,7 @@ fn gloves(reading_seconds: needs.ReadingSeconds?) -> Need {
     language: "en",
     stay,
     window: stay,
-    required: 3,
+    importance: :critical,
     reading_seconds,
   }
 }

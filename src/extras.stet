@@ -11,7 +11,7 @@ const leeway = 300
 
 // When a notice is due in a stay. It's only for claims, and shares no code with the planner.
 pub spec fn due_time(need: Need, round: Int) -> Int {
-  need.window.start + (need.window.end - need.window.start) * round / need.required
+  need.window.start + (need.window.end - need.window.start) * round / need.required()
 }
 
 // Whether the crew is never left waiting beside an idle screen. For any idle time from `due` on
@@ -67,7 +67,7 @@ pub fn added_to(
 
   // Rule 18.
   claim every need in all {
-    every round in 0..need.required {
+    every round in 0..need.required() {
       is_on_time(need, due_time(need, round), handed_out, result, open)
     }
   }
@@ -88,7 +88,7 @@ pub fn added_to(
   spec unsorted = draft.tally.showings
   showings = draft.tally.showings.sorted_by(showing => showing.span.start)
   prove every need in all {
-    every round in 0..need.required {
+    every round in 0..need.required() {
       is_on_time(need, due_time(need, round), handed_out, showings, open)
     }
   } by {
@@ -121,7 +121,7 @@ fn serve(edit draft: Draft, dues: [Due], all: [Need], handed_out: Tally) {
 
 fn unmet(all: [Need], draft: Draft, handed_out: Tally) -> List<Due> {
   claim every index, need in all {
-    every round in 0..need.required {
+    every round in 0..need.required() {
       is_settled(need, due_time(need, round), draft, handed_out)
         or any due in result { due.index == index and due.at == due_time(need, round) }
     }
@@ -129,7 +129,7 @@ fn unmet(all: [Need], draft: Draft, handed_out: Tally) -> List<Due> {
 
   var found = List<Due>()
   for index, need in all {
-    for round in 0..need.required {
+    for round in 0..need.required() {
       at = target(need, round)
       if wanted(need, at, draft, handed_out) is not none { found.push(Due { index, at }) }
     }
@@ -211,7 +211,7 @@ fn Waiting.push(edit self, due: Due, all: [Need]) {
   need = all[due.index]
   seconds = need.reading_seconds else panic("a showing was wanted for it")
   @by_seconds.get_or_insert(seconds, Heap())
-    .push((-need.required, due.at, due.index), (a, b) => a < b)
+    .push((-need.required(), due.at, due.index), (a, b) => a < b)
 }
 
 // Removes the most important of those that fit in this many seconds.

@@ -10,7 +10,7 @@ fn extras_for(wanted: [needs.Shortfall], from: Second = 0) -> Text {
 }
 
 test "after a late start, the more important goes first, and just once" {
-  wanted = [owed("menu", (0, 9_000), 20), owed("fire", (600, 9_000), 20, required: 3)]
+  wanted = [owed("menu", (0, 9_000), 20), owed("fire", (600, 9_000), 20, :critical)]
   expect extras_for(wanted, from: 8_000) == "fire@8000 menu@8020"
 }
 
@@ -18,14 +18,14 @@ test "a more important notice goes ahead of those that are waiting, from when it
   wanted = [
     owed("menu", (0, 900), 60),
     owed("bus", (0, 900), 60),
-    owed("masks", (30, 500), 20, required: 2),
+    owed("masks", (30, 500), 20, :important),
   ]
   expect extras_for(wanted) == "menu@0 masks@60 bus@80"
 }
 
 test "idle time that's too short for a more important notice goes to another" {
   open = FreeTime(0, [Span { start: 30, end: 100 }])
-  all = [owed("masks", (0, 400), 40, required: 2), owed("menu", (0, 400), 30)].map(it => it.need)
+  all = [owed("masks", (0, 400), 40, :important), owed("menu", (0, 400), 30)].map(it => it.need)
   expect timeline(added_to([], all, [], open)) == "menu@0 masks@100"
 }
 
@@ -49,7 +49,7 @@ fn Planned.is_due_at(self, showing: Showing, need: Need) -> Bool {
 }
 
 fn Planned.importance_of(self, showing: Showing) -> Int {
-  @all.first_where(need => need.notice == showing.notice)?.required else panic("nobody needs it")
+  @all.first_where(need => need.notice == showing.notice)?.required() else panic("nobody needs it")
 }
 
 test "no extra showing goes before a more important one that's due and would fit there" (
@@ -59,7 +59,7 @@ test "no extra showing goes before a more important one that's due and would fit
   for _ in 0..10 {
     plan = drawn_plan(edit rng)
     for showing in plan.extra {
-      for need in plan.all.filter(it => it.required > plan.importance_of(showing)) {
+      for need in plan.all.filter(it => it.required() > plan.importance_of(showing)) {
         if not plan.is_due_at(showing, need) { continue }
         room = crowds.place_for(need, plan.required.map(it => it.span), showing.span.start)
         expect room?.start != showing.span.start

@@ -53,7 +53,7 @@ spec fn is_provided_for(
 ) -> Bool {
   every need: Need {
     if is_required(state, stay, need, now) {
-      times_handed_out(state, screen, need) + times_shown(planned, need) >= need.required
+      times_handed_out(state, screen, need) + times_shown(planned, need) >= need.required()
         or every span: Span {
           if suits(span, need) and is_open(state, screen, span, now) {
             any showing in planned { showing.span.overlaps(span) }
@@ -75,7 +75,7 @@ spec fn is_never_kept_waiting(
   every need: Need, round: Int, idle: Span {
     due = extras.due_time(need, round)
     if is_required(state, stay, need, now)
-        and 0 <= round < need.required
+        and 0 <= round < need.required()
         and due <= idle.start
         and suits(idle, need)
         and is_open(state, screen, idle, now)
@@ -109,7 +109,7 @@ proof fn on_time_means_no_wait(
   require every need: Need, round: Int {
     if is_required(state, stay, need, now)
         and now < need.window.end
-        and 0 <= round < need.required {
+        and 0 <= round < need.required() {
       extras.is_on_time(need, extras.due_time(need, round), handed_out, planned, open)
     }
   }
@@ -198,7 +198,7 @@ fn further_showings(
   }
 
   claim every need in all {
-    times_shown(handed_out, need) + times_shown(result.showings, need) >= need.required
+    times_shown(handed_out, need) + times_shown(result.showings, need) >= need.required()
       or has_no_room(result.showings, open, need)
   }
 

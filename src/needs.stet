@@ -1,6 +1,7 @@
 // What a crew is owed in a stay, which showings count toward that, and what's left over. All of
 // this is about one screen.
 import ./spans { Second, Span }
+import ./state { Importance }
 
 pub type ReadingSeconds = Int where 1 <= it <= 600
 pub type ShowingCount = Int where 1 <= it <= 3
@@ -14,9 +15,13 @@ pub data Need {
   language: Text,  // the crew's
   stay: Span,
   window: Span,  // the part of the stay in which the notice is on
-  required: ShowingCount,
+  importance: Importance,
   reading_seconds: ReadingSeconds?,  // none if the notice has no version in this language
 } where stay.contains(window)
+
+pub fn Need.required(self) -> ShowingCount { @importance.showings_per_stay }
+
+pub fn Need.is_critical(self) -> Bool { @importance is :critical }
 
 // The spec's rule. It's only for claims, and shares no code with the counting that it checks.
 pub spec fn counts_in(showing: Showing, notice: Str, language: Str, stay: Span) -> Bool {
@@ -108,27 +113,27 @@ pub fn Tally.spans_for(self, need: Need) -> List<Span> {
   same.filter(span => need.stay.contains(span)).sorted_by(span => span.start)
 }
 
-pub data Shortfall { need: Need, missing: ShowingCount } where missing <= need.required
+pub data Shortfall { need: Need, missing: ShowingCount } where missing <= need.required()
 
 // The needs that `showings` don't meet, and by how much.
 pub fn shortfalls(needs: [Need], showings: [Showing]) -> List<Shortfall> {
   // Every required showing is either there or reported.
   claim every need in needs {
-    times_shown(showings, need) >= need.required or any short in result { short.need == need }
+    times_shown(showings, need) >= need.required() or any short in result { short.need == need }
   }
 
   // Each report is of a real need, and has the exact number that's missing.
   claim every short in result {
     needs.has(short.need)
-      and short.missing == short.need.required - times_shown(showings, short.need)
+      and short.missing == short.need.required() - times_shown(showings, short.need)
   }
 
   tally = Tally.of(showings)
   var found = List<Shortfall>()
   for need in needs {
     shown = tally.count_for(need)
-    if shown < need.required {
-      found.push(Shortfall { need, missing: need.required - shown })
+    if shown < need.required() {
+      found.push(Shortfall { need, missing: need.required() - shown })
     }
   }
 

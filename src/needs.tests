@@ -1,13 +1,13 @@
 const stay = Span { start: 100, end: 200 }
 
-fn gloves(required: ShowingCount) -> Need {
+fn gloves(importance: Importance) -> Need {
   Need {
     crew: "day",
     notice: "gloves",
     language: "en",
     stay,
     window: stay,
-    required,
+    importance,
     reading_seconds: 20,
   }
 }
@@ -17,15 +17,18 @@ fn shown(start: Int, notice: Str = "gloves", language: Str = "en") -> Showing {
 }
 
 test "a showing counts if it's wholly within the stay, even at its very edge" {
-  expect shortfalls([gloves(1)], [shown(each(100, 140, 180))]).is_empty()
-  expect shortfalls([gloves(1)], [shown(each(0, 99, 181, 200))]).size == 1
+  expect shortfalls([gloves(:routine)], [shown(each(100, 140, 180))]).is_empty()
+  expect shortfalls([gloves(:routine)], [shown(each(0, 99, 181, 200))]).size == 1
 }
 
 test "another language or another notice doesn't count" {
-  expect shortfalls([gloves(1)], [shown(100, language: "th"), shown(120, notice: "masks")]).size
-    == 1
+  expect shortfalls(
+    [gloves(:routine)],
+    [shown(100, language: "th"), shown(120, notice: "masks")],
+  ).size == 1
 }
 
 test "a shortfall says how many showings are missing" {
-  expect shortfalls([gloves(3)], [shown(100)]) == [Shortfall { need: gloves(3), missing: 2 }]
+  expect shortfalls([gloves(:critical)], [shown(100)])
+    == [Shortfall { need: gloves(:critical), missing: 2 }]
 }

@@ -3,58 +3,60 @@ import ./crowds { place_for, times_for }
 import ./needs { Need }
 import ./samples { empty_screen, owed, timeline }
 import ./spans { Span }
+import ./state { Importance }
 
 fn planned(wanted: [Shortfall]) -> Text { timeline(plan(wanted, empty_screen)) }
 
 test "with nothing owed, nothing is shown" { expect planned([]) == "" }
 
 test "a long stay makes way for a short one" {
-  wanted = [owed("spill", (0, 900), 60, required: 2), owed("menu", (0, 60), 60)]
+  wanted = [owed("spill", (0, 900), 60, :important), owed("menu", (0, 60), 60)]
   expect planned(wanted) == "menu@0 spill@60 spill@450"
 }
 
 test "repeats are packed only in the spell where spreading would lose one" {
   wanted = [
-    owed("spill", (200, 500), 20, required: 2),
-    owed("spill", (0, 100), 20, required: 2),
+    owed("spill", (200, 500), 20, :important),
+    owed("spill", (0, 100), 20, :important),
     owed("menu", (0, 110), 60, language: "th"),
   ]
   expect planned(wanted) == "spill@0 spill@20 menu@40 spill@200 spill@350"
 }
 
 test "when only one notice fits, it's the one that matters more" {
-  expect planned([owed("menu", (0, 60), 60), owed("spill", (0, 90), 60, required: 2)]) == "spill@0"
+  expect planned([owed("menu", (0, 60), 60), owed("spill", (0, 90), 60, :important)]) == "spill@0"
 }
 
 test "every notice is shown once before any is repeated" {
-  expect planned([owed("spill", (0, 60), 20, required: 3), owed("menu", (0, 60), 20)])
+  expect planned([owed("spill", (0, 60), 20, :critical), owed("menu", (0, 60), 20)])
     == "spill@0 menu@20 spill@40"
 }
 
 type Seconds = Int where 1 <= it <= 60
-data Wanted { seconds: Seconds, required: needs.ShowingCount }
+data Wanted { seconds: Seconds, importance: Importance }
 
 test "a crew that's alone gets everything if the reading times add up to its stay" (
   all: List<Wanted>,
   spare: u8,
 ) {
-  total = all.sum(wanted => wanted.seconds * wanted.required)
+  total = all.sum(wanted => wanted.seconds * wanted.importance.showings_per_stay)
   wanted = List.filled_by(
     all.size,
-    at => owed("{at}", (0, total + spare), all[at].seconds, all[at].required),
+    at => owed("{at}", (0, total + spare), all[at].seconds, all[at].importance),
   )
-  expect plan(wanted, empty_screen).size == all.sum(each_one => each_one.required)
+  expect plan(wanted, empty_screen).size
+    == all.sum(each_one => each_one.importance.showings_per_stay)
 }
 
 test "a critical notice wins the only room over an important one that's due sooner" {
-  rivals = [owed("masks", (0, 25), 20, required: 2), owed("fire", (0, 30), 20, required: 3)]
+  rivals = [owed("masks", (0, 25), 20, :important), owed("fire", (0, 30), 20, :critical)]
   expect planned(rivals) == "fire@0"
 }
 
 test "a repeat doesn't take the only room of a crew that would see nothing" {
   wanted = [
     owed("menu", (0, 20), 20),
-    owed("fire", (0, 60), 20, required: 3),
+    owed("fire", (0, 60), 20, :critical),
     owed("masks", (0, 70), 20),
   ]
   expect planned(wanted) == "menu@0 fire@20 masks@40"
@@ -63,7 +65,7 @@ test "a repeat doesn't take the only room of a crew that would see nothing" {
 type Period = Int where 0 <= it <= 4
 
 // A stay in whole periods of 20 seconds, which is how long its notice takes to read.
-data Visit { first: Period, more: Period, required: needs.ShowingCount }
+data Visit { first: Period, more: Period, importance: Importance }
 
 // Whether each of the visits can have a period to itself, found by trying every way.
 fn all_fit(visits: [Visit], taken: [Int] = []) -> Bool {
@@ -80,7 +82,7 @@ test "every crew sees its notice whenever there's room to show each once" (drawn
   for visit in drawn.first_items(8) {
     if not all_fit(visits + [visit]) { continue }
     stay = (20 * visit.first, 20 * (visit.first + visit.more + 1))
-    wanted.push(owed("{visits.size}", stay, 20, visit.required))
+    wanted.push(owed("{visits.size}", stay, 20, visit.importance))
     visits.push(visit)
   }
 
@@ -94,14 +96,14 @@ data Rival { arrives: Slack, lingers: Slack, reads_slowly: Slack }
 
 test "crews whose notices matter equally all get a turn" (
   drawn: List<Rival>,
-  required: needs.ShowingCount,
+  importance: Importance,
 ) {
   rivals = drawn.first_items(5)
   var wanted = List<Shortfall>()
   for spell in 1..=rivals.size {
     for crew, rival in rivals {
       stay = (100 * spell + rival.arrives, 100 * spell + 30 + rival.lingers)
-      short = owed("{crew}", stay, 20 + rival.reads_slowly, required)
+      short = owed("{crew}", stay, 20 + rival.reads_slowly, importance)
       wanted.push(Shortfall { ..short, need: needs.Need { ..short.need, crew: "{crew}" } })
     }
   }
@@ -115,7 +117,7 @@ type Crew = day | lab
 // Its times are in tens of seconds. Without a start or an end, it's on all along.
 data Posted {
   reading: Seconds,
-  required: needs.ShowingCount,
+  importance: Importance,
   start: Tens?,
   lasts: Tens?,
   audience: (Crew, Crew),
@@ -135,7 +137,7 @@ fn floor_of(notices: [Posted], calls: [Call]) -> Floor {
     for id, posted in notices {
       start = 100 + 10 * (posted.start else 0)
       runs = Span { start, end: start + 10 * (posted.lasts else 1_000) }
-      short = owed("{id}", (arrives, left_at[Int(crew)]), posted.reading, posted.required)
+      short = owed("{id}", (arrives, left_at[Int(crew)]), posted.reading, posted.importance)
       window = short.need.stay.shared_with(runs) else continue
       if crew != posted.audience.0 and crew != posted.audience.1 { continue }
       floor.owed.push(Shortfall { ..short, need: Need { ..short.need, crew: crew.name, window } })
@@ -161,7 +163,7 @@ fn Floor.pressing(self, showings: [Showing]) -> List<Need> {
         and first_for(other, showings) is not none
     })
 
-    need.required == 3 or not has_had
+    need.importance is :critical or not has_had
   })
 }
 
@@ -193,7 +195,7 @@ fn has_had(short: Shortfall) -> LastShown {
 }
 
 test "a notice that was had gives up its time, even in the plan that shows most new ones" {
-  had = during(owed("had", (0, 60), 20, required: 2), 0, 30)
+  had = during(owed("had", (0, 60), 20, :important), 0, 30)
   var wanted: List<Shortfall> = [had, owed("long", (0, 60), 50)]
   for notice in ["a", "b", "c"] { wanted.push(owed(notice, (0, 60), 20)) }
   expect timeline(plan(wanted, empty_screen, has_had(had))) == "c@0 a@20 b@40"
@@ -201,7 +203,7 @@ test "a notice that was had gives up its time, even in the plan that shows most 
 
 test "a critical notice moves aside for a new one, sooner than leave the time to one that was had" {
   had = owed("had", (0, 70), 20)
-  wanted = [had, during(owed("fire", (0, 70), 30, required: 3), 20, 70), owed("new", (0, 70), 40)]
+  wanted = [had, during(owed("fire", (0, 70), 30, :critical), 20, 70), owed("new", (0, 70), 40)]
   expect timeline(plan(wanted, empty_screen, has_had(had))) == "new@0 fire@40"
 }
 
@@ -243,10 +245,10 @@ fn standing(need: Need, all: [Need], showings: [Showing]) -> (Int, Int) {
       and not times_for(other, showings).is_empty()
   })
 
-  rank = if need.required == 3 {
+  rank = if need.importance is :critical {
     0
   } else {
-    (if had is none { 3 } else { 5 }) - need.required
+    (if had is none { 3 } else { 5 }) - need.required()
   }
 
   (rank, had?.stay.start else 0)
@@ -283,7 +285,7 @@ fn expect_fair_turns(seed: u64) {
 }
 
 test "repeats are spread through what a crowd leaves of the stay" {
-  wanted = [owed("fire", (0, 900), 20, required: 3), owed("crowd", (300, 900), 600)]
+  wanted = [owed("fire", (0, 900), 20, :critical), owed("crowd", (300, 900), 600)]
   expect planned(wanted) == "fire@0 fire@130 fire@280 crowd@300"
 }
 
@@ -291,8 +293,8 @@ test "repeats are spread through what a crowd leaves of the stay" {
 fn is_needlessly_early(showing: Showing, all: [Need], showings: [Showing]) -> Bool {
   var due = List<Int>(), ends = List<Int>()
   for need in all.filter(it => (it.notice, it.language) == (showing.notice, showing.language)) {
-    round = times_for(need, showings).first_items(need.required).find(showing.span) else continue
-    due.push(need.window.start + need.window.length() * round / need.required)
+    round = times_for(need, showings).first_items(need.required()).find(showing.span) else continue
+    due.push(need.window.start + need.window.length() * round / need.required())
     ends.push(need.window.end)
   }
 

@@ -2,19 +2,17 @@
 // has had, including in earlier stays of the same plan.
 import ./needs { Need }
 import ./spans { Second }
+import ./state { Importance }
 
 // The first matters most.
 type Precedence = critical | new_important | new_routine | important | routine
 
-// A more important notice is one that requires more showings.
-fn of(need: Need, shown_at: Second?) -> Precedence {
-  match (need.required, shown_at) {
-    (3, _) => :critical
-    (2, none) => :new_important
-    (2, _) => :important
-    (_, none) => :new_routine
-    else => :routine
-  }
+table precedence_of(importance: Importance, is_new: Bool) -> Precedence {
+  :critical  | _     => :critical
+  :important | true  => :new_important
+  :routine   | true  => :new_routine
+  :important | false => :important
+  :routine   | false => :routine
 }
 
 // Whose turn it is. A lower standing goes first: by precedence, and then by how long the crew has
@@ -22,5 +20,5 @@ fn of(need: Need, shown_at: Second?) -> Precedence {
 pub type Standing = (Int, Int)
 
 pub fn standing(need: Need, shown_at: Second?) -> Standing {
-  (Int(of(need, shown_at)), shown_at else 0)
+  (Int(precedence_of(need.importance, shown_at is none)), shown_at else 0)
 }

@@ -30,7 +30,7 @@ pub fn Promised.new(
   // display missed it, which is a change.
   gone = stored.filter(it => it.start is not none and not has_room(it, open))
   missed = Set.of(gone.map(it => it.need))
-  critical = turns.series_in(owed, last_shown, need => need.required == 3)
+  critical = turns.series_in(owed, last_shown, need => need.is_critical())
   waiting = promises_for(critical, owed, need => try starts.get(digest(need)))
     .filter(it => has_room(it, open) or missed.has(it.need))
 
@@ -48,7 +48,7 @@ pub fn unfulfilled(
   tally = Tally.of(handed_out)
   var fulfilled = Set<u64>()
   for need in all {
-    if need.required == 3 and tally.count_for(need) > 0 { fulfilled.add(digest(need)) }
+    if need.is_critical() and tally.count_for(need) > 0 { fulfilled.add(digest(need)) }
   }
 
   stored.retain(it => not fulfilled.has(it.need))
@@ -102,7 +102,7 @@ pub data Terms { start: Second?, is_firm: Bool }
 
 // Returns none if the last plan didn't know of the need, or it isn't critical.
 pub fn Promised.terms_for(self, need: Need) -> Terms? {
-  if need.required < 3 { return none }
+  if not need.is_critical() { return none }
   Terms { start: try @starts.get(digest(need)), is_firm: need.window.end <= @changed_at }
 }
 

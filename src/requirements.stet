@@ -26,7 +26,7 @@ spec fn asks_for(notice: Notice, stay: Stay, language: Str, need: Need, now: Int
     and need.stay == stay.span
     and need.window.start == max(stay.span.start, notice.runs.start)
     and need.window.end == min(stay.span.end, notice.runs.end)
-    and need.required == notice.importance.showings_per_stay
+    and need.importance == notice.importance
     and match notice.versions.first_where(version => version.language == language) {
       some(version) if came_before(version.added_at, need.window.end, now) =>
         need.reading_seconds == seconds_in_force(version, need.window.end, now)
@@ -111,7 +111,7 @@ fn need_for(id: Str, notice: Notice, stay: Stay, language: Str, now: Second) -> 
       and need.crew == stay.crew
       and need.language == language
       and need.stay == stay.span
-      and need.required == notice.importance.showings_per_stay
+      and need.importance == notice.importance
       and need.window.start == max(stay.span.start, notice.runs.start)
       and need.window.end == min(stay.span.end, notice.runs.end)
   }
@@ -151,6 +151,14 @@ fn need_for(id: Str, notice: Notice, stay: Stay, language: Str, now: Second) -> 
     else => none
   }
 
-  required = notice.importance.showings_per_stay
-  Need { crew: stay.crew, notice: id, language, stay: stay.span, window, required, reading_seconds }
+  importance = notice.importance
+  Need {
+    crew: stay.crew,
+    notice: id,
+    language,
+    stay: stay.span,
+    window,
+    importance,
+    reading_seconds,
+  }
 }

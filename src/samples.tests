@@ -1,7 +1,8 @@
 // Short ways to write the planner's input and output in tests.
 import ./free_time { FreeTime }
-import ./needs { Need, ReadingSeconds, Shortfall, Showing, ShowingCount }
+import ./needs { Need, ReadingSeconds, Shortfall, Showing }
 import ./spans { Second, Span }
+import ./state { Importance }
 
 pub const empty_screen = FreeTime(0)
 
@@ -10,7 +11,7 @@ pub fn owed(
   notice: Str,
   stay: (Second, Second),
   seconds: ReadingSeconds,
-  required: ShowingCount = 1,
+  importance: Importance = :routine,
   language: Str = "en",
 ) -> Shortfall {
   span = Span { start: stay.0, end: stay.1 }
@@ -21,11 +22,11 @@ pub fn owed(
     language,
     stay: span,
     window: span,
-    required,
+    importance,
     reading_seconds: seconds,
   }
 
-  Shortfall { need, missing: required }
+  Shortfall { need, missing: need.required() }
 }
 
 // Such as "gloves@0 masks@20", in order of time.

@@ -49,7 +49,7 @@ fn Spell.judge(self, take draft: Draft) -> Attempt {
       if start is some(at) {
         firsts.push(Placement { index: turn.index, start: at })
       } else {
-        edit unseen = if need.required == 3 { critical } else { others }
+        edit unseen = if need.is_critical() { critical } else { others }
         unseen.push(precedence.standing(need, turn.shown_at))
       }
 

@@ -14,7 +14,7 @@ pub fn spread(draft: Draft, owed: [Shortfall]) -> List<Placement>? {
   uses.sort_by(use => (-use.due, use.span.start))
   for edit use in uses {
     if use.due <= use.span.start { continue }
-    span = move_later(use, owed[use.index].need.required, edit free)
+    span = move_later(use, owed[use.index].need.required(), edit free)
     if span != use.span { (use.span, has_moved) = (span, true) }
   }
 

@@ -48,14 +48,14 @@ pub fn Survey.shortfalls_in(edit self, stay: Stay) -> List<Shortfall> {
   // Rule 4: every required showing is either in the rotation or reported.
   claim every need: Need {
     if is_required(@state, stay, need, @now) {
-      @times_placed(stay, need) >= need.required or any short in result { short.need == need }
+      @times_placed(stay, need) >= need.required() or any short in result { short.need == need }
     }
   }
 
   // Each report is of a real need, and has the exact number that's missing.
   claim every short in result {
     is_required(@state, stay, short.need, @now)
-      and short.missing == short.need.required - @times_placed(stay, short.need)
+      and short.missing == short.need.required() - @times_placed(stay, short.need)
   }
 
   var showings = slots.handed_out(@state, stay.screen, stay.span)

@@ -20,7 +20,7 @@ pub fn series_in(
 ) -> List<Series> {
   var found = Map<(Text, Text), Series>()
   for index, Shortfall { need, missing } in owed {
-    if missing < need.required or need.reading_seconds is none or not is_wanted(need) { continue }
+    if missing < need.required() or need.reading_seconds is none or not is_wanted(need) { continue }
     key = (need.notice, need.crew)
     found.get_or_insert(key, Series { shown_at: last_shown.get(key), indexes: [] }).indexes
       .push(index)

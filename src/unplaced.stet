@@ -23,7 +23,7 @@ type Reason = no_translation | too_little_time | no_screen_time
 
 fn reason_for(need: Need) -> Reason {
   seconds = need.reading_seconds else return :no_translation
-  if need.window.length() < seconds * need.required { :too_little_time } else { :no_screen_time }
+  if need.window.length() < seconds * need.required() { :too_little_time } else { :no_screen_time }
 }
 
 data Unplaced is Json { notice: Text, title: Text, required: Int, missing: Int, reason: Reason }
@@ -129,7 +129,7 @@ fn Earliest.is_too_large(self) -> Bool {
 fn report(edit survey: Survey, id: Str, stay: Stay) -> StayReport? {
   claim every need: Need {
     if is_required(survey.state, stay, need, survey.now) {
-      survey.times_placed(stay, need) >= need.required
+      survey.times_placed(stay, need) >= need.required()
         or (result is some(sent)
           and any entry in sent.unplaced { describes(entry, survey, stay, need) })
     }
@@ -156,8 +156,8 @@ fn report(edit survey: Survey, id: Str, stay: Stay) -> StayReport? {
 
 spec fn describes(entry: Unplaced, survey: Survey, stay: Stay, need: Need) -> Bool {
   entry.notice == need.notice
-    and entry.required == need.required
-    and entry.missing == need.required - survey.times_placed(stay, need)
+    and entry.required == need.required()
+    and entry.missing == need.required() - survey.times_placed(stay, need)
     and entry.missing > 0
     and (entry.reason is :no_translation) == (need.reading_seconds is none)
 }
@@ -169,7 +169,7 @@ fn entry_for(state: State, short: Shortfall) -> Unplaced {
   Unplaced {
     notice: need.notice,
     title,
-    required: need.required,
+    required: need.required(),
     missing,
     reason: reason_for(need),
   }
