@@ -2,7 +2,7 @@
 import ./draft { Draft, has_no_room, never_overlap, serves }
 import ./free_time { FreeTime }
 import ./needs { Need, Shortfall, Showing, ShowingCount, times_shown }
-import ./precedence
+import ./precedence { Deadline, Standing, Tier }
 import ./spans { Second }
 import ./turns { Series }
 
@@ -111,39 +111,59 @@ fn requests_for(owed: [Shortfall], draft: Draft) -> List<Request> {
   requests
 }
 
+// A request's rank in each Order. The lower goes first. `:deadline` is for when everything fits, so
+// it doesn't ask which notices are new.
+data ByDeadline { deadline: Deadline, round: Int, importance: Tier, shown_at: Second }
+data ByImportance { round: Int, standing: Standing, deadline: Deadline }
+data ByRounds { round: Int, deadline: Deadline, standing: Standing }
+
+ByDeadline is Ordered
+ByImportance is Ordered
+ByRounds is Ordered
+
 fn in_order(requests: [Request], owed: [Shortfall], order: Order, all: [Series]) -> List<Request> {
   var shown_at = List<Second?>.filled(owed.size, none)
   for series in all {
     for index in series.indexes { shown_at[index] = series.shown_at }
   }
 
-  requests.sorted_by(request => {
-    short = owed[request.index]
-    rank(short.need, round_of(short, request.number), shown_at[request.index], order)
-  })
+  match order {
+    :deadline => requests.sorted_by(request => {
+      (round, standing, deadline) = ranking_of(request, owed, shown_at)
+      importance = precedence.by_importance(owed[request.index].need)
+      ByDeadline { deadline, round, importance, shown_at: standing.shown_at }
+    })
+    :importance => requests.sorted_by(request => {
+      (round, standing, deadline) = ranking_of(request, owed, shown_at)
+      ByImportance { round, standing, deadline }
+    })
+    :rounds => requests.sorted_by(request => {
+      (round, standing, deadline) = ranking_of(request, owed, shown_at)
+      ByRounds { round, deadline, standing }
+    })
+  }
+}
+
+// The request's round, standing and deadline. `shown_at` has an entry for each need that's owed.
+fn ranking_of(
+  request: Request,
+  owed: [Shortfall],
+  shown_at: [Second?],
+) -> (Int, Standing, Deadline) {
+  short = owed[request.index]
+  round = round_of(short, request.number)
+  standing = if round == 0 {
+    precedence.standing(short.need, shown_at[request.index])
+  } else {
+    precedence.repeat_standing(short.need)
+  }
+
+  (round, standing, precedence.deadline(short.need))
 }
 
 // How many showings in the stay come before this one, counting those that were handed out earlier.
 pub fn round_of(short: Shortfall, number: ShowingCount) -> Int {
   short.need.required() - short.missing + number - 1
-}
-
-type Rank = (Int, Int, Int, Int, Int)
-
-// A lower rank goes first. `:deadline` is for when everything fits, so it doesn't ask which notices
-// are new.
-fn rank(need: Need, round: Int, shown_at: Second?, order: Order) -> Rank {
-  (place, waited) = if round == 0 {
-    precedence.standing(need, shown_at)
-  } else {
-    (-need.required(), 0)
-  }
-
-  match order {
-    :deadline => (need.window.end, -need.stay.start, round, -need.required(), waited)
-    :importance => (round, place, waited, need.window.end, -need.stay.start)
-    :rounds => (round, need.window.end, -need.stay.start, place, waited)
-  }
 }
 
 // Divides the window into equal parts, and returns the start of this round's.

@@ -4,6 +4,7 @@ import ./arranging { target }
 import ./draft { Draft, never_overlap, serves, suits }
 import ./free_time { FreeTime }
 import ./needs { any_starts, Need, Showing, Tally }
+import ./precedence { Tier }
 import ./spans { Second, Span }
 
 // A showing meets a due time if it starts within this many seconds, before or after.
@@ -176,16 +177,16 @@ fn in_order(
   handed_out: Tally,
 ) -> List<(Due, Showing)> {
   by_time = dues.sorted_by(due => due.at)
-  var next = 0, waiting = Waiting {}, placed = List<(Due, Showing)>()
+  var next = 0, backlog = Backlog {}, placed = List<(Due, Showing)>()
   for gap in copy draft.free.gaps {
     var now = gap.start
     while now < gap.end {
       while next < by_time.size and by_time[next].at <= now {
-        waiting.push(by_time[next], all)
+        backlog.push(by_time[next], all)
         next += 1
       }
 
-      due = waiting.pop(gap.end - now) else {
+      due = backlog.pop(gap.end - now) else {
         now = by_time.get(next)?.at else break
         continue
       }
@@ -202,29 +203,31 @@ fn in_order(
 
 // Due times that have come. They're kept by reading time, so that a short gap needn't go through
 // all those that don't fit it.
-type Waiting { by_seconds: Map<Int, Heap<Rank>> = Map() }
+type Backlog { by_seconds: Map<Int, Heap<Overdue>> = Map() }
 
-// The negated importance, and then a Due's time and index.
-type Rank = (Int, Second, Size)
+// The lower goes first: the more important notice, and then the one that's been due longest.
+data Overdue { importance: Tier, at: Second, index: Size }
 
-fn Waiting.push(edit self, due: Due, all: [Need]) {
+Overdue is Ordered
+
+fn Backlog.push(edit self, due: Due, all: [Need]) {
   need = all[due.index]
   seconds = need.reading_seconds else panic("a showing was wanted for it")
-  @by_seconds.get_or_insert(seconds, Heap())
-    .push((-need.required(), due.at, due.index), (a, b) => a < b)
+  overdue = Overdue { importance: precedence.by_importance(need), at: due.at, index: due.index }
+  @by_seconds.get_or_insert(seconds, Heap()).push(overdue, (a, b) => a < b)
 }
 
 // Removes the most important of those that fit in this many seconds.
-fn Waiting.pop(edit self, room: Int) -> Due? {
-  var best: (Rank, Int)? = none
-  for seconds, ranks in @by_seconds {
-    rank = ranks.peek() else continue
-    if seconds <= room and not (best is some((ahead, _)) and ahead < rank) {
-      best = (rank, seconds)
+fn Backlog.pop(edit self, room: Int) -> Due? {
+  var best: (Overdue, Int)? = none
+  for seconds, queue in @by_seconds {
+    first = queue.peek() else continue
+    if seconds <= room and not (best is some((ahead, _)) and ahead < first) {
+      best = (first, seconds)
     }
   }
 
-  ((_, at, index), seconds) = try best
+  (Overdue { index, at, .. }, seconds) = try best
   _ = @by_seconds[seconds].pop((a, b) => a < b)
   Due { index, at }
 }

@@ -12,13 +12,13 @@ pub fn repair(spell: Spell, take best: Attempt, firm: Set<Size>) -> Attempt {
 
   // Only the first pass may move showings aside, or a long spell could take dozens.
   var when_full = WhenFull.move_others
-  while not best.loss.critical.is_empty() or not best.loss.others.is_empty() {
+  while best.loss.has_unseen() {
     firsts = first_round.revised(spell, best.firsts, firm, when_full)
     if needs_placed(firsts) == needs_placed(best.firsts) { break }
 
     // The first pass stands whatever it loses. Later ones have to do better, so that this ends.
     other = spell.attempt_around(firsts)
-    if when_full is :go_without and other.loss >= best.loss { break }
+    if when_full is :go_without and not other.loss.is_less_than(best.loss) { break }
     (best, when_full) = (other, :go_without)
   }
 

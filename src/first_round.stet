@@ -4,20 +4,23 @@ import sorted { SortedSet }
 import ./arranging { Placement }
 import ./free_time { FreeTime }
 import ./needs { Need, Shortfall }
-import ./precedence { Standing }
+import ./precedence { Deadline, Standing }
 import ./slots { longest_showing }
 import ./spans { Second, Span }
 import ./spells { Spell }
 import ./turns { Turn, Walk }
 
-// A series whose next need is waiting for its first showing.
-data Waiting { rank: Rank, series: Size }
-
-type Rank = (Standing, Bool, Int, Int)
-
-fn goes_first(one: Waiting, other: Waiting) -> Bool {
-  (one.rank, one.series) < (other.rank, other.series)
+// A series whose next need is waiting for its first showing. The lower goes first.
+data Contender {
+  standing: Standing,
+  is_added: Bool,  // The plan that's being revised has no showing for the need.
+  deadline: Deadline,
+  series: Size,
 }
+
+Contender is Ordered
+
+fn goes_first(one: Contender, other: Contender) -> Bool { one < other }
 
 // What a need that finds no room does. Moving other showings aside never takes them away.
 pub type WhenFull = move_others | go_without
@@ -36,7 +39,7 @@ pub fn revised(
 ) -> List<Placement> {
   owed = spell.owed
   preferred = Map.of(firsts, first => (first.index, first.start))
-  var layout = Layout { owed, free: spell.open }, queue = Heap<Waiting>()
+  var layout = Layout { owed, free: spell.open }, queue = Heap<Contender>()
   for Placement { index, start } in firsts {
     if firm.has(index) { _ = layout.place(index, start) }
   }
@@ -46,10 +49,10 @@ pub fn revised(
   var walks = spell.series.map(series => Walk(series))
   for series, walk in walks {
     turn = walk.turn() else continue
-    queue.push(Waiting { rank: rank_of(owed, turn, preferred), series }, goes_first)
+    queue.push(contender(series, turn, owed, preferred), goes_first)
   }
 
-  while queue.pop(goes_first) is some(Waiting { series, .. }) {
+  while queue.pop(goes_first) is some(Contender { series, .. }) {
     edit walk = walks[series]
     index = walk.turn()?.index else panic("a series is only queued for a turn")
     is_shown = layout.spans.has(index)
@@ -58,16 +61,25 @@ pub fn revised(
 
     walk.advance(owed, is_shown)
     next = walk.turn() else continue
-    queue.push(Waiting { rank: rank_of(owed, next, preferred), series }, goes_first)
+    queue.push(contender(series, next, owed, preferred), goes_first)
   }
 
   layout.spans.map((index, span) => Placement { index, start: span.start })
 }
 
-fn rank_of(owed: [Shortfall], turn: Turn, preferred: Map<Size, Second>) -> Rank {
-  Turn { index, shown_at } = turn
-  need = owed[index].need
-  (precedence.standing(need, shown_at), not preferred.has(index), need.window.end, -need.stay.start)
+fn contender(
+  series: Size,
+  turn: Turn,
+  owed: [Shortfall],
+  preferred: Map<Size, Second>,
+) -> Contender {
+  need = owed[turn.index].need
+  Contender {
+    standing: precedence.standing(need, turn.shown_at),
+    is_added: not preferred.has(turn.index),
+    deadline: precedence.deadline(need),
+    series,
+  }
 }
 
 // Unlike a Draft's, these showings can be moved. Needs that share one have the same span.

@@ -72,7 +72,7 @@ fn plan(snapshot: Frozen<State>, now: Second) -> List<Step>? {
 fn steps_for(state: State, id: Str, now: Second) -> List<Step> {
   calls = state.patterns.read(id, it => it.coming_calls(id, now)) else panic("it's in the snapshot")
   calls.filter_map(call => {
-    (reason, room): (SkipReason?, Int) = match roster.standing_of(state, call) {
+    (reason, room): (SkipReason?, Int) = match roster.outcome_of(state, call) {
       :on_record => return none
       :skipped(why) => (why, 0)
       :due(stay) => (none, stays.room_in_day(state, stay))

@@ -1,10 +1,10 @@
-// How much it matters that a stay gets its one showing of a notice. That depends on what the crew
-// has had, including in earlier stays of the same plan.
+// What decides which need goes first. Each record here, and each rank that's built from them, is
+// compared by its fields in order, and the lower goes first.
 import ./needs { Need }
 import ./spans { Second }
 import ./state { Importance }
 
-// The first matters most.
+// How much it matters that a stay gets its one showing of a notice. The first matters most.
 type Precedence = critical | new_important | new_routine | important | routine
 
 table precedence_of(importance: Importance, is_new: Bool) -> Precedence {
@@ -15,10 +15,39 @@ table precedence_of(importance: Importance, is_new: Bool) -> Precedence {
   :routine   | false => :routine
 }
 
-// Whose turn it is. A lower standing goes first: by precedence, and then by how long the crew has
-// gone without the notice. Never having had it counts as longest.
-pub type Standing = (Int, Int)
+// A position in Precedence's list, since cases can't be compared with `<`.
+pub type Tier = Size
 
+// Puts the more important notice first, whether or not it's new.
+pub fn by_importance(need: Need) -> Tier { Int(precedence_of(need.importance, is_new: false)) }
+
+// Whose turn it is.
+pub data Standing {
+  tier: Tier,
+  shown_at: Second,  // so the crew that has gone longest without the notice goes first
+}
+
+Standing is Ordered
+
+// For a stay's first showing. Never having had the notice counts as the longest wait.
 pub fn standing(need: Need, shown_at: Second?) -> Standing {
-  (Int(precedence_of(need.importance, shown_at is none)), shown_at else 0)
+  tier = Int(precedence_of(need.importance, is_new: shown_at is none))
+  Standing { tier, shown_at: shown_at else 0 }
+}
+
+// Crews don't take turns at repeats.
+pub fn repeat_standing(need: Need) -> Standing {
+  Standing { tier: by_importance(need), shown_at: 0 }
+}
+
+// Whose time runs out first.
+pub data Deadline {
+  at: Second,
+  seconds_there: Int,  // by then, so the crew that came last goes first
+}
+
+Deadline is Ordered
+
+pub fn deadline(need: Need) -> Deadline {
+  Deadline { at: need.window.end, seconds_there: need.window.end - need.stay.start }
 }

@@ -2,8 +2,9 @@
 import ./arranging { needs_placed, Placement }
 import ./fairness
 import ./first_round
+import ./losses { Loss }
 import ./promises { Promised }
-import ./spells { Attempt, Loss, Spell, Unseen }
+import ./spells { Attempt, Spell }
 
 // If a fresh attempt goes back on the last plan, this starts again from the times that were
 // promised, and returns whichever of the two upsets less.
@@ -17,7 +18,7 @@ pub fn keep(spell: Spell, promised: Promised, take fresh: Attempt) -> Attempt {
 
   firsts = first_round.revised(spell, commitments.firsts, commitments.firm, :move_others)
   held = fairness.repair(spell, spell.attempt_around(firsts), commitments.firm)
-  if upset < commitments.upset_by(held) { fresh } else { held }
+  if upset.is_less_than(commitments.upset_by(held)) { fresh } else { held }
 }
 
 // The first showings that were promised in a spell, and the indexes of the needs that are firm.
@@ -34,17 +35,25 @@ fn commitments_in(spell: Spell, promised: Promised) -> Commitments {
   found
 }
 
-// How an attempt differs from what was promised, compared in the order of these fields. So even
-// after a change, a promised showing is only given up to do better for critical notices.
+// How an attempt differs from what was promised.
 data Upset {
   broken: Int,      // firm needs that lose their showing
   unpromised: Int,  // firm needs that gain one
-  critical: Unseen,
-  dropped: Int,  // all the needs that lose one
+  dropped: Int,     // all the needs that lose one
   loss: Loss,
 }
 
-Upset is Ordered
+// Even after a change, a promised showing is only given up to do better for critical notices.
+fn Upset.is_less_than(self, other: Upset) -> Bool {
+  if @broken != other.broken { return @broken < other.broken }
+  if @unpromised != other.unpromised { return @unpromised < other.unpromised }
+  if @loss.critical != other.loss.critical {
+    return @loss.critical.is_less_than(other.loss.critical)
+  }
+
+  if @dropped != other.dropped { return @dropped < other.dropped }
+  @loss.is_less_than(other.loss)
+}
 
 fn Commitments.upset_by(self, attempt: Attempt) -> Upset {
   (promised, shown) = (needs_placed(@firsts), needs_placed(attempt.firsts))
@@ -52,7 +61,6 @@ fn Commitments.upset_by(self, attempt: Attempt) -> Upset {
   Upset {
     broken: dropped.count(index => @firm.has(index)),
     unpromised: @firm.count(index => shown.has(index) and not promised.has(index)),
-    critical: attempt.loss.critical,
     dropped: dropped.size,
     loss: attempt.loss,
   }

@@ -89,9 +89,10 @@ pub fn last_dates_due(state: State, now: Second) -> Map<Text, Date> {
   Map.of_pairs(state.patterns.all().map(row => (row.key(), row.read(it => it.last_date_due(now)))))
 }
 
-pub type Standing = on_record | skipped(SkipReason) | due(Stay)
+// What has become of a stay that a pattern calls for.
+pub type Outcome = on_record | skipped(SkipReason) | due(Stay)
 
-pub fn standing_of(state: State, call: Call) -> Standing {
+pub fn outcome_of(state: State, call: Call) -> Outcome {
   stay = stay_for(call) else return :skipped(:clock_change)
   if state.is_cancelled(stay) { return :skipped(:cancelled) }
   if stays.overlapping(state, stay) is some(other) {
@@ -114,7 +115,7 @@ pub fn place(edit state: State, edit tx: Tx, call: Call, held_back: SkipReason? 
       or identical(state.stays.row(key), (old state).stays.row(key))
   }
 
-  match (standing_of(state, call), held_back) {
+  match (outcome_of(state, call), held_back) {
     (:on_record, _) => {}
     (:skipped(reason), _) | (_, some(reason)) =>
       state.skips.put(skip_key(call), Skip { call, reason })

@@ -30,7 +30,7 @@ fn view(state: State, skip: Skip, last_dates: Map<Text, Date>) -> SkipView? {
   if call.date > last_date { return none }
 
   // Other stays may have come and gone since it was skipped.
-  reason = if roster.standing_of(state, call) is :skipped(latest) { latest } else { skip.reason }
+  reason = if roster.outcome_of(state, call) is :skipped(latest) { latest } else { skip.reason }
   (start, end) = (spans.timestamp(Second(call.start)), spans.timestamp(Second(call.end)))
   SkipView {
     pattern: call.pattern,

@@ -3,6 +3,7 @@
 import ./arranging { arrange, is_sound, Placement, Strategy, wastes_no_room }
 import ./draft { Draft }
 import ./free_time { FreeTime }
+import ./losses { Loss, Unseen }
 import ./needs { Shortfall }
 import ./precedence { Standing }
 import ./turns { Series }
@@ -57,23 +58,6 @@ fn Spell.judge(self, take draft: Draft) -> Attempt {
     })
   }
 
-  loss = Loss { critical: worst_first(critical), others: worst_first(others), showings }
+  loss = Loss { critical: Unseen(critical), others: Unseen(others), showings }
   Attempt { draft, loss, firsts }
 }
-
-// The notices that a crew wouldn't see at all in its stay. Their standings are negated and the
-// worst loss is first, so that it outweighs any number of lesser ones.
-pub type Unseen = List<(Int, Int)>
-
-fn worst_first(standings: [Standing]) -> Unseen {
-  standings.sorted().map(((place, shown_at)) => (-place, -shown_at))
-}
-
-// Losses are compared in the order of these fields.
-pub data Loss {
-  critical: Unseen = [],
-  others: Unseen = [],
-  showings: Int = 0,  // all that are missing
-}
-
-Loss is Ordered

@@ -2,7 +2,7 @@
 // that loses least.
 import ./arranging { Strategy }
 import ./first_round
-import ./spells { Attempt, Loss, Spell }
+import ./spells { Attempt, Spell }
 
 // These are tried in order, until one loses nothing. They pack repeats together, to fit more in.
 type Fallback = by_deadline | by_precedence | in_rounds
@@ -12,7 +12,7 @@ pub fn best_attempt(spell: Spell) -> Attempt {
 
   var best = spell.attempt(Strategy { order: :deadline, spreads_repeats: true })
   for fallback in Fallback.all {
-    if best.loss == Loss {} { break }
+    if best.loss.is_nothing() { break }
     other = match fallback {
       :by_deadline => spell.attempt(Strategy { order: :deadline, spreads_repeats: false })
       :in_rounds => spell.attempt(Strategy { order: :rounds, spreads_repeats: false })
@@ -22,7 +22,7 @@ pub fn best_attempt(spell: Spell) -> Attempt {
       :by_precedence => spell.attempt_around(first_round.afresh(spell))
     }
 
-    if other.loss < best.loss { best = other }
+    if other.loss.is_less_than(best.loss) { best = other }
   }
 
   best
