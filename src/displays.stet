@@ -8,6 +8,7 @@ import ./access { Display }
 import ./draft { never_overlap }
 import ./forecast
 import ./free_time { FreeTime }
+import ./guarantees { is_needed }
 import ./needs { ReadingSeconds, Showing }
 import ./notices
 import ./sightings
@@ -57,7 +58,7 @@ fn fetch(display: Display, request: Request) -> Response {
 }
 
 fn propose(state: State, screen: Str, now: Second) -> Proposal {
-  claim every showing in result.showings { forecast.is_needed(showing, state, screen, now) }
+  claim every showing in result.showings { is_needed(showing, state, screen, now) }
 
   planned = forecast.for_screen(state, screen, now, :fetch)
   showings = planned.showings.filter(showing => showing.span.start < now + hand_out_seconds)

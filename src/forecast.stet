@@ -1,121 +1,27 @@
 // A screen's rotation has two parts. What its display has been given is stored, and never changes.
 // The rest is a forecast, which is planned afresh from the current data whenever it's wanted, but
 // keeps what the last fetch promised of critical notices.
-import ./draft { has_no_room, never_overlap, serves, suits }
+import ./draft { has_no_room, never_overlap, serves }
 import ./extras
 import ./free_time { FreeTime }
-import ./needs { any_starts, counts_for, Need, Showing, times_shown }
+import ./guarantees { are_playable, is_needed, is_never_kept_waiting, is_provided_for }
+import ./needs { Need, Showing, times_shown }
 import ./notices
 import ./planner
 import ./promises { Promised }
 import ./requirements { is_required }
 import ./sightings
-import ./slots { times_handed_out, was_handed_out }
+import ./slots
 import ./spans { day, Second, Span }
 import ./state { Promise, State, Stay }
-import ./stays { is_recorded }
+import ./stays
 import ./turns { LastShown }
 
 // The forecast covers the stays that begin within this many seconds.
 pub const horizon = day
 
 // Nothing is planned sooner than this, so that a display has a showing before it's due.
-const delivery_seconds = 3
-
-// Whether the showings fit around those that were handed out, and leave the display time to get
-// them.
-pub spec fn are_playable(showings: [Showing], state: State, screen: Str, now: Int) -> Bool {
-  never_overlap(showings)
-    and every showing in showings { is_open(state, screen, showing.span, now) }
-}
-
-spec fn is_open(state: State, screen: Str, span: Span, now: Int) -> Bool {
-  span.start >= now + delivery_seconds and slots.is_clear(state, screen, span)
-}
-
-// Whether some crew at the screen needs the showing, which has its language and reading time.
-pub spec fn is_needed(showing: Showing, state: State, screen: Str, now: Int) -> Bool {
-  any stay: Stay, need: Need {
-    is_recorded(state, stay)
-      and stay.screen == screen
-      and is_required(state, stay, need, now)
-      and serves(showing, need)
-  }
-}
-
-// Whether the stay gets all that it requires, apart from what would fit nowhere in the open time.
-spec fn is_provided_for(
-  stay: Stay,
-  planned: [Showing],
-  state: State,
-  screen: Str,
-  now: Int,
-) -> Bool {
-  every need: Need {
-    if is_required(state, stay, need, now) {
-      times_handed_out(state, screen, need) + times_shown(planned, need) >= need.required()
-        or every span: Span {
-          if suits(span, need) and is_open(state, screen, span, now) {
-            any showing in planned { showing.span.overlaps(span) }
-          }
-        }
-    }
-  }
-}
-
-// Rule 18. Wherever the plan leaves idle time that would fit a notice that's due, the crew has a
-// showing within five minutes of the due time, or else between then and that idle time.
-spec fn is_never_kept_waiting(
-  stay: Stay,
-  planned: [Showing],
-  state: State,
-  screen: Str,
-  now: Int,
-) -> Bool {
-  every need: Need, round: Int, idle: Span {
-    due = extras.due_time(need, round)
-    if is_required(state, stay, need, now)
-        and 0 <= round < need.required()
-        and due <= idle.start
-        and suits(idle, need)
-        and is_open(state, screen, idle, now)
-        and every showing in planned { not showing.span.overlaps(idle) } {
-      any_starts(planned, need, due - 300, max(due + 300, idle.start))
-        or any_given(state, screen, need, due - 300, max(due + 300, idle.start))
-    }
-  }
-}
-
-// Whether one that was handed out counts for the need, and starts from `first` to `last`.
-spec fn any_given(state: State, screen: Str, need: Need, first: Int, last: Int) -> Bool {
-  any showing: Showing {
-    was_handed_out(state, screen, showing)
-      and counts_for(showing, need)
-      and first <= showing.span.start <= last
-  }
-}
-
-proof fn on_time_means_no_wait(
-  stay: Stay,
-  planned: [Showing],
-  state: State,
-  screen: Str,
-  now: Int,
-  handed_out: [Showing],
-  open: FreeTime,
-) {
-  require every showing in handed_out { was_handed_out(state, screen, showing) }
-  require every span: Span { open.is_free(span) == is_open(state, screen, span, now) }
-  require every need: Need, round: Int {
-    if is_required(state, stay, need, now)
-        and now < need.window.end
-        and 0 <= round < need.required() {
-      extras.is_on_time(need, extras.due_time(need, round), handed_out, planned, open)
-    }
-  }
-
-  claim is_never_kept_waiting(stay, planned, state, screen, now)
-}
+pub const delivery_seconds = 3
 
 pub data Forecast {
   showings: List<Showing> = [],     // planned around those that were handed out, in order of time
@@ -123,6 +29,7 @@ pub data Forecast {
 }
 
 // A report leaves out the extra showings, which take time to plan and make up for no shortfall.
+// Only a fetch makes promises.
 pub type Purpose = report | preview | fetch
 
 pub fn for_screen(state: State, screen: Str, now: Second, purpose: Purpose) -> Forecast {
@@ -146,9 +53,7 @@ pub fn for_screen(state: State, screen: Str, now: Second, purpose: Purpose) -> F
   all = needs_of(state, ahead, now)
   handed_out = slots.handed_out(state, screen, Span { start: earliest, end: spans.last_second })
   open = slots.time_left(state, screen, now + delivery_seconds)
-  stored = promises.unfulfilled(state.promises.get(screen) else [], all, handed_out)
-  shown = last_shown(state, all)
-  var planned = further_showings(all, handed_out, open, shown, stored, purpose is :fetch)
+  var planned = required_showings(state, screen, all, handed_out, open, purpose)
 
   // An extra showing is never promised, since its time could then be held against a required one.
   if purpose is not :report {
@@ -156,7 +61,7 @@ pub fn for_screen(state: State, screen: Str, now: Second, purpose: Purpose) -> F
     prove every stay in ahead {
       is_never_kept_waiting(stay, planned.showings, state, screen, now)
     } by {
-      on_time_means_no_wait(stay, planned.showings, state, screen, now, handed_out, open)
+      guarantees.on_time_means_no_wait(stay, planned.showings, state, screen, now, handed_out, open)
     }
   }
 
@@ -184,13 +89,16 @@ fn needs_of(state: State, ahead: [Stay], now: Second) -> List<Need> {
   all
 }
 
-fn further_showings(
+// Keep this a call of its own, so that its lists are freed before extra showings are added. On a
+// screen at every quota, a fetch is near a request's memory limit, and hasn't room for both steps'
+// lists at once.
+fn required_showings(
+  state: State,
+  screen: Str,
   all: [Need],
   handed_out: [Showing],
   open: FreeTime,
-  take shown: LastShown,
-  stored: [Promise],
-  is_fetch: Bool,
+  purpose: Purpose,
 ) -> Forecast {
   claim never_overlap(result.showings)
   claim every showing in result.showings {
@@ -203,10 +111,13 @@ fn further_showings(
   }
 
   owed = needs.shortfalls(all, handed_out)
-  promised = Promised(stored, owed, open, shown)
+  shown = last_shown(state, all)
+  promised = Promised(state.promises.get(screen) else [], all, handed_out, owed, open, shown)
   showings = planner.plan(owed, open, shown, promised).sorted_by(showing => showing.span.start)
-  renewed = if is_fetch { promised.renewed(showings, owed, open) } else { none }
-  Forecast { showings, promises: renewed }
+  match purpose {
+    :fetch => Forecast { showings, promises: promised.renewed(showings, owed, open) }
+    :report | :preview => Forecast { showings }
+  }
 }
 
 fn last_shown(state: State, all: [Need]) -> LastShown {

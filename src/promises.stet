@@ -9,7 +9,7 @@ import ./turns { LastShown, Series }
 
 // A screen's promises, as they bear on the plan that's being made.
 pub type Promised {
-  standing: List<Promise> = [],       // those that are still to be kept, in order of time
+  outstanding: List<Promise> = [],    // those that are still to be kept, in order of time
   starts: Map<u64, Second?> = Map(),  // theirs, by need
   changed_at: Second = last_second,   // when the first need that has changed since then begins
   critical: List<Series> = [],        // the needs that a promise can be about
@@ -17,42 +17,57 @@ pub type Promised {
 
 pub const nothing = Promised {}
 
+// `owed` is what `handed_out` leaves of `all` the needs.
 pub fn Promised.new(
   stored: [Promise],
+  all: [Need],
+  handed_out: [Showing],
   owed: [Shortfall],
   open: FreeTime,
   last_shown: LastShown,
 ) -> Promised {
-  standing = stored.filter(it => has_room(it, open))
-  starts = Map.of(standing, it => (it.need, it.start))
+  served = critical_served(all, handed_out)
+  var outstanding = List<Promise>(), missed = Set<u64>()
+  for promise in stored {
+    match fate_of(promise, served, open) {
+      :stands => outstanding.push(promise)
+      :missed => missed.add(promise.need)
+      :fulfilled | :lapsed => {}
+    }
+  }
 
-  // A start that's no longer open was handed out, unless its need is still waiting. Then the
-  // display missed it, which is a change.
-  gone = stored.filter(it => it.start is not none and not has_room(it, open))
-  missed = Set.of(gone.map(it => it.need))
+  // If nothing has changed, the needs that are waiting now would get the very same promises.
+  starts = Map.of(outstanding, it => (it.need, it.start))
   critical = turns.series_in(owed, last_shown, need => need.is_critical())
   waiting = promises_for(critical, owed, need => try starts.get(digest(need)))
     .filter(it => has_room(it, open) or missed.has(it.need))
 
-  changed_at = in_just_one(standing, waiting).map(it => it.window.start).min() else last_second
-  Promised { standing, starts, changed_at, critical }
+  changed_at = in_just_one(outstanding, waiting).map(it => it.window.start).min() else last_second
+  Promised { outstanding, starts, changed_at, critical }
 }
 
-// Leaves out the promises whose needs have had a showing. An extra one can come before the one that
-// was promised, which isn't a change.
-pub fn unfulfilled(
-  take stored: List<Promise>,
-  all: [Need],
-  handed_out: [Showing],
-) -> List<Promise> {
+// What has become of a stored promise.
+type Fate =
+  | stands
+  | fulfilled  // Its need has had a showing, even if an extra one, which isn't a change.
+  | missed     // Its time has gone, which is a change if its need is still waiting.
+  | lapsed     // It left its need out, and now no showing would fit.
+
+fn fate_of(promise: Promise, served: Set<u64>, open: FreeTime) -> Fate {
+  if served.has(promise.need) { return :fulfilled }
+  if has_room(promise, open) { return :stands }
+  if promise.start is none { :lapsed } else { :missed }
+}
+
+// The digests of the critical needs that have been handed a showing.
+fn critical_served(all: [Need], handed_out: [Showing]) -> Set<u64> {
   tally = Tally.of(handed_out)
-  var fulfilled = Set<u64>()
+  var served = Set<u64>()
   for need in all {
-    if need.is_critical() and tally.count_for(need) > 0 { fulfilled.add(digest(need)) }
+    if need.is_critical() and tally.count_for(need) > 0 { served.add(digest(need)) }
   }
 
-  stored.retain(it => not fulfilled.has(it.need))
-  stored
+  served
 }
 
 // Whether its showing is in open time, or if it was promised none, whether one would fit.
@@ -116,5 +131,5 @@ pub fn Promised.renewed(
   tally = Tally.of(planned)
   made = promises_for(@critical, owed, need => tally.first_start_for(need))
     .filter(it => has_room(it, open))
-  if @changed_at == last_second and made == @standing { none } else { made }
+  if @changed_at == last_second and made == @outstanding { none } else { made }
 }

@@ -1,6 +1,7 @@
 // Works out what stays are short of, for one report. It reads the notices once. A plan is large,
 // so it keeps only the latest, and should be asked about one screen's stays at a time.
-import ./forecast { are_playable, is_needed }
+import ./forecast
+import ./guarantees { are_playable, is_needed }
 import ./needs { Need, Shortfall, Showing, times_shown }
 import ./notices { are_stored, is_listed, is_on_after }
 import ./requirements { is_required }
