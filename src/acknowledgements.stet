@@ -2,14 +2,11 @@
 // crew, and takes no more screen time for it.
 import error
 import json { Json }
-import tasks
 import time { Timestamp }
 import server/http { Request, Response }
 import server/rate
-import server/rules
 import server/verbs { Verbs }
 import ./access { Display, Office }
-import ./moves
 import ./names { Badge }
 import ./paging { Page, Paging }
 import ./settling
@@ -19,27 +16,6 @@ import ./state { Acknowledgement, database }
 pub fn add_routes(edit router: http.Router<Text>) {
   router.write("POST /display/acknowledgements", acknowledge)
   router.read("GET /notices/:id/acknowledgements", list)
-  router.background(() => watch_clock())
-}
-
-// Nothing that's stored shows that the clock was set back once it has caught up again, so this has
-// to notice in the meantime, even if no request comes.
-fn watch_clock() {
-  loop {
-    for crew in settling.crews_in_doubt(database.state(), spans.second_of(Clock.now())) {
-      database.change(rules.no_caller(), (state, tx) => {
-        settling.catch_up(edit state, crew, spans.second_of(tx.now))
-      })
-    }
-
-    if not moves.notices_in_doubt(database.state(), spans.second_of(Clock.now())).is_empty() {
-      database.change(rules.no_caller(), (state, tx) => {
-        moves.catch_up(edit state, spans.second_of(tx.now))
-      })
-    }
-
-    if tasks.sleep(2s) is not :woke { return }
-  }
 }
 
 data Swipe is Json { notice: Text, badge: Badge }

@@ -100,7 +100,7 @@ pub fn added_to(
   showings
 }
 
-spec fn is_settled(need: Need, due: Int, draft: Draft, handed_out: Tally) -> Bool {
+spec fn needs_no_extra(need: Need, due: Int, draft: Draft, handed_out: Tally) -> Bool {
   is_on_time(need, due, handed_out.showings, draft.tally.showings, draft.open)
 }
 
@@ -112,7 +112,7 @@ fn serve(edit draft: Draft, dues: [Due], all: [Need], handed_out: Tally) {
   }
 
   claim every due in dues {
-    due.index < all.size and is_settled(all[due.index], due.at, draft, handed_out)
+    due.index < all.size and needs_no_extra(all[due.index], due.at, draft, handed_out)
   }
 
   for Due { index, at } in dues {
@@ -123,7 +123,7 @@ fn serve(edit draft: Draft, dues: [Due], all: [Need], handed_out: Tally) {
 fn unmet(all: [Need], draft: Draft, handed_out: Tally) -> List<Due> {
   claim every index, need in all {
     every round in 0..need.required() {
-      is_settled(need, due_time(need, round), draft, handed_out)
+      needs_no_extra(need, due_time(need, round), draft, handed_out)
         or any due in result { due.index == index and due.at == due_time(need, round) }
     }
   }
@@ -145,7 +145,7 @@ fn wanted(need: Need, due: Second, draft: Draft, handed_out: Tally) -> Showing? 
     some(showing) => draft.free.is_free(showing.span)
       and serves(showing, need)
       and is_on_time(need, due, handed_out.showings, draft.tally.showings + [showing], draft.open)
-    none => is_settled(need, due, draft, handed_out)
+    none => needs_no_extra(need, due, draft, handed_out)
   }
 
   span = try draft.first_room(need, due)

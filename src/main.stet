@@ -24,6 +24,7 @@ import ./skipped
 import ./state { database }
 import ./stays
 import ./unplaced
+import ./wrong_clock
 
 fn add_routes(edit router: http.Router<Text>) {
   keys.add_routes(edit router)
@@ -37,6 +38,7 @@ fn add_routes(edit router: http.Router<Text>) {
   rotations.add_routes(edit router)
   displays.add_routes(edit router)
   acknowledgements.add_routes(edit router)
+  wrong_clock.add_task(edit router)
   unplaced.add_routes(edit router)
   reach.add_routes(edit router)
   router.health("/healthz", () => true)

@@ -27,22 +27,3 @@ pub fn workers_at_end(state: State, crew: Str, id: Str, notice: Notice) -> List<
   for move in state.moves.all_with_key(it => it.from, crew).values() { ever.add(move.worker) }
   ever.keys().filter(worker => crew_at_end(state, worker, id, notice) == crew)
 }
-
-// The notices that are on, though a move is dated after their end. That takes a clock that has been
-// set back, and the move then came in time for them.
-pub fn notices_in_doubt(state: State, now: Second) -> List<Text> {
-  latest = state.moves.all_by(it => it.at).reversed().limit(1).values().first()?.at else return []
-  var found = List<Text>()
-  for (id, notice) in state.notices.all_by(it => it.last_on).after(now).through(latest).to_list() {
-    is_on = notice.withdrawn_at is none and notice.runs.start <= now
-    if is_on and state.moves_in_time.get(id) != state.moves.size() { found.push(id) }
-  }
-
-  found
-}
-
-pub fn catch_up(edit state: State, now: Second) {
-  claim identical(state, State { ..old state, moves_in_time: state.moves_in_time })
-
-  for id in notices_in_doubt(state, now) { state.moves_in_time.put(id, state.moves.size()) }
-}

@@ -59,7 +59,7 @@ fn status_of(
   claim (result is :acknowledged) == settling.is_acknowledged(state, id, crew, now)
   claim if result is :had_chance { had_chance(state, id, crew, now) }
 
-  if settling.is_acknowledged_now(state, id, crew, now) { return :acknowledged }
+  if settling.counts_as_acknowledged(state, id, crew, now) { return :acknowledged }
   if notice.version_in(state.language_of(crew)) is none { return :no_translation }
   if has_had_chance(state, id, notice, crew, now) { return :had_chance }
 

@@ -91,7 +91,7 @@ pub fn needs_in(state: State, stay: Stay, on: [(Text, Notice)], now: Second) -> 
     }
 
     need = need_for(id, notice, stay, language, now) else continue
-    if not settling.is_settled_by(state, id, stay.crew, need.window.end, now) { found.push(need) }
+    if not settling.can_go_without(state, id, stay.crew, need.window.end, now) { found.push(need) }
   }
 
   found

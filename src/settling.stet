@@ -2,7 +2,8 @@
 // in which it was are stored, so that planning needn't read every worker's acknowledgements.
 //
 // A change to a crew leaves alone the notices that have ended. If the clock is then set back, they
-// come back on with periods that may be out of date, so for those the workers are asked instead.
+// come back on with periods that may be out of date, so for those the workers are asked instead,
+// until src/wrong_clock.stet has corrected them.
 import ./moves
 import ./notices
 import ./spans { last_second, Second, Span }
@@ -125,13 +126,14 @@ pub proof fn began_as_time_passes(state: State, now: Int, later: Int) {
 }
 
 // What holds of any review at `now`.
-spec fn is_review(before: State, after: State, now: Int) -> Bool {
+pub spec fn is_review(before: State, after: State, now: Int) -> Bool {
   identical(after, State { ..before, settled: after.settled, reviews: after.reviews })
     and keeps_the_past(before, after, now)
     and (began_by(after, now) or not began_by(before, now))
 }
 
-fn is_settled_now(state: State, notice: Str, crew: Str) -> Bool {
+// Goes only by the stored periods, which may be stale.
+pub fn has_ongoing_period(state: State, notice: Str, crew: Str) -> Bool {
   claim result == is_settled(state, notice, crew)
 
   state.settled.get((notice, crew)) is some(periods) and is_ongoing(periods)
@@ -139,7 +141,7 @@ fn is_settled_now(state: State, notice: Str, crew: Str) -> Bool {
 
 fn is_ongoing(periods: [Span]) -> Bool { periods.last()?.end == last_second }
 
-fn is_in_doubt(state: State, id: Str, crew: Str, now: Second) -> Bool {
+fn periods_may_be_stale(state: State, id: Str, crew: Str, now: Second) -> Bool {
   claim result == (is_open(state, id, now) and not is_open(state, id, reviewed_at(state, crew)))
 
   reviewed = state.reviews.get(crew) else last_second
@@ -148,22 +150,28 @@ fn is_in_doubt(state: State, id: Str, crew: Str, now: Second) -> Bool {
       == true
 }
 
-pub fn is_acknowledged_now(state: State, notice: Str, crew: Str, now: Second) -> Bool {
+// What the reports say of the crew. It goes by the periods, or by the workers if those may be
+// stale.
+pub fn counts_as_acknowledged(state: State, notice: Str, crew: Str, now: Second) -> Bool {
   claim result == is_acknowledged(state, notice, crew, now)
 
-  if is_in_doubt(state, notice, crew, now) { return has_acknowledged(state, notice, crew) }
-  is_settled_now(state, notice, crew)
+  if periods_may_be_stale(state, notice, crew, now) {
+    return every_worker_swiped(state, notice, crew)
+  }
+
+  has_ongoing_period(state, notice, crew)
 }
 
-// Whether the notice is settled at the crew's `deadline` for seeing it, which may be still to come.
-pub fn is_settled_by(state: State, notice: Str, crew: Str, deadline: Second, now: Second) -> Bool {
+// Whether a stay needs no showing of the notice, since it's settled at the crew's `deadline` for
+// seeing it. That may be past, or still to come.
+pub fn can_go_without(state: State, notice: Str, crew: Str, deadline: Second, now: Second) -> Bool {
   claim result == is_excused(state, notice, crew, deadline, now)
 
   periods = state.settled.get((notice, crew)) else []
   is_covered = periods.any(period => period.start < deadline <= period.end)
   if deadline <= now { return is_covered }
-  if is_in_doubt(state, notice, crew, now) {
-    return has_acknowledged(state, notice, crew) and (is_covered or not is_ongoing(periods))
+  if periods_may_be_stale(state, notice, crew, now) {
+    return every_worker_swiped(state, notice, crew) and (is_covered or not is_ongoing(periods))
   }
 
   // After the clock is set back, a period that a newcomer has ended can cover a time to come.
@@ -204,41 +212,6 @@ pub fn review_crew(edit state: State, crew: Str, now: Second) {
   state.reviews.put(crew, now)
 }
 
-// The crews whose last review was at a time that's still to come, or isn't known.
-pub fn crews_in_doubt(state: State, now: Second) -> List<Text> {
-  state.crews.all().keys().filter(crew => now < (state.reviews.get(crew) else last_second))
-}
-
-// Corrects the periods of a crew that's in doubt, since they're all that a report has to go by once
-// a stay or a notice is over. A notice that's waiting is left until it starts, or a clock that's
-// wrongly years behind would rewrite the past of every notice.
-pub fn catch_up(edit state: State, crew: Str, now: Second) {
-  claim is_review(old state, state, now)
-  claim if agrees_with_workers(old state) { agrees_with_workers(state) }
-
-  on = notices.on_after(state, now)
-  var is_done = true
-  for index, (id, notice) in on {
-    invariant if agrees_with_workers(old state) { agrees_with_workers(state) }
-    invariant if agrees_with_workers(old state) and is_done {
-      every (done, earlier) in on[..index] {
-        if earlier.audience.has(crew) and earlier.withdrawn_at is none {
-          is_settled(state, done, crew) == all_acknowledged(old state, done, crew)
-        }
-      }
-    }
-
-    if not notice.audience.has(crew) or notice.withdrawn_at is not none { continue }
-    if notice.runs.start <= now {
-      review(edit state, id, crew, now)
-    } else if is_done {
-      is_done = is_settled_now(state, id, crew) == has_acknowledged(state, id, crew)
-    }
-  }
-
-  if is_done { state.reviews.put(crew, now) }
-}
-
 // Begins or ends a settled period, if the crew has just become all acknowledged or stopped being
 // so. Earlier periods are kept, so that a newcomer doesn't make past stays look neglected.
 pub fn review(edit state: State, notice: Str, crew: Str, now: Second) {
@@ -256,7 +229,7 @@ pub fn review(edit state: State, notice: Str, crew: Str, now: Second) {
   }
 
   var periods = state.settled.get((notice, crew)) else []
-  if has_acknowledged(state, notice, crew) {
+  if every_worker_swiped(state, notice, crew) {
     if is_ongoing(periods) { return }
     periods.push(Span { start: now, end: last_second })
   } else {
@@ -297,8 +270,9 @@ inline fn close_ended(edit state: State, crew: Str, now: Second) {
   if state.reviews.get(crew) is some(reviewed) and reviewed < now { state.reviews.put(crew, now) }
 }
 
-// A crew with no workers on record can't acknowledge, and so goes on being shown its notices.
-fn has_acknowledged(state: State, notice: Str, crew: Str) -> Bool {
+// Goes only by the crew's present workers. A crew with none on record can't acknowledge, and so
+// goes on being shown its notices.
+pub fn every_worker_swiped(state: State, notice: Str, crew: Str) -> Bool {
   claim result == all_acknowledged(state, notice, crew)
 
   workers = state.workers.all_with_key(it => it.crew, crew).keys()
