@@ -3,11 +3,7 @@ import json
 import sim
 import tasks
 import server/scenarios { Reply, TestClient, move_clock, wait }
-import ./main
-import ./scenes {
-  add_crew, add_screen, add_stay, admin, admin_token, correct, person, swipe, time_until,
-  wait_until,
-}
+import ./scenes { add_crew, add_stay, admin, correct, person, swipe, time_until, wait_until }
 
 const typo = "Wear the blue glvoes."
 const fixed = "Wear the blue gloves."
@@ -15,19 +11,21 @@ const thai = `{"language":"th","text":"สวมถุงมือสีน้�
 
 // Starts at 08:00, and gives the scene gown's display and the id of Gloves.
 fn with_gloves(scene: fn(TestClient, Str)) {
-  scenarios.run(main.main, autostart: false, settings: ["ADMIN_TOKEN={admin_token}"], () => {
-    move_clock(time_until("08:00:00"))
-    scenarios.start([])
-    display = add_screen("gown")
+  scenes.with_gown("08:00:00", display => {
     add_crew("day", "en", ["ann", "bob"])
     add_crew("night", "th")
     for (crew, hour) in [("day", "09"), ("night", "10"), ("day", "11")] {
       _ = add_stay(crew, "gown", "{hour}:00:00", "{hour}:01:00")
     }
 
-    gloves = scenes.notice_json("Gloves", ["day", "night"], "important", seconds: 15)
+    gloves = scenes.notice_json(
+      "Gloves",
+      ["day", "night"],
+      "important",
+      seconds: 15,
+      end: "03-08T18:00:00",
+    )
       .replace("Gloves!", typo)
-      .replace("03-01", "03-08")
       .replace("}]", "},{thai}]")
     scene(display, admin().post("/notices", gloves).text_at("id"))
   })
@@ -168,7 +166,7 @@ test "a notice that has ended or been withdrawn can't be corrected" with scenari
     if each(true, false) {
       expect admin().post("/notices/{id}/withdrawal", "").status() == 200
     } else {
-      move_clock(time_until("18:00:00") + 7 * 24h)
+      move_clock(time_until("03-08T18:00:00"))
     }
 
     before = admin().get("/notices/{id}").body

@@ -1,15 +1,16 @@
 import server/scenarios { move_clock, wait }
 import ./state as stored
-import ./scenes {
-  add_crew, admin, by_hand, cancel_third_of_march, fill_third_of_march, ids_at, mornings,
-  put_pattern, skipped, stays_at, wait_for_date, week, with_day_crew,
+import ./pattern_scenes {
+  by_hand, cancel_third_of_march, fill_third_of_march, ids_at, mornings, put_pattern, skipped,
+  stays_at, week, week_from, with_day_crew,
 }
+import ./scenes { add_crew, admin, wait_until }
 
 test "the next date's stay is recorded within a minute of midnight in the zone" with scenarios {
   with_day_crew(() => {
     _ = put_pattern("week", week)
     before = ids_at("gown", "week")
-    wait_for_date("03-01T16:59")
+    wait_until("03-01T16:59:00")
     wait(59s)
     expect ids_at("gown", "week") == before
     wait(61s)
@@ -37,7 +38,7 @@ test "a skipped stay isn't made if it begins before its obstacle goes" with scen
   with_day_crew(() => {
     own = by_hand("03-01", "01:04:00", "01:30:00").text_at("stays.0.id")
     _ = put_pattern("week", week)
-    wait_for_date("03-01T01:00")
+    wait_until("03-01T01:00:00")
     _ = admin().delete("/stays/{own}")
     wait(1m)
     expect stays_at("gown").first() == "03-02T01:00 03-02T01:05" and skipped().is_empty()
@@ -46,10 +47,10 @@ test "a skipped stay isn't made if it begins before its obstacle goes" with scen
 
 test "on a new date, the earlier start goes first, and then the lower id" with scenarios {
   with_day_crew(() => {
-    later = week.replace("03-01", "03-16")
+    later = week_from("2027-03-16")
     _ = put_pattern("a", later.replace("08:00", "08:01"))
     for id in ["c", "b"] { _ = put_pattern(id, later) }
-    wait_for_date("03-01T17:01")
+    wait_until("03-01T17:01:00")
     expect skipped() == ["c 03-16 overlap", "a 03-16 overlap"]
 
     _ = admin().delete("/patterns/b")
@@ -85,7 +86,7 @@ test "a clock that jumps 60 days and is put right loses and repeats nothing" wit
     expect stays_at("gown").filter(it => it < "04") == march and stays_at("gown").size == 21
     expect skipped() == ["week 03-03 cancelled"]
 
-    wait_for_date("03-10T00:00")
+    wait_until("03-10T00:00:00")
     expect stays_at("gown").filter(it => it < "04")
       == march + mornings([16, 17, 18, 19, 22, 23, 24])
     _ = admin().delete("/patterns/week")
@@ -115,7 +116,7 @@ test "a stay that had only begun by a fast clock is made, unless it was cancelle
 
 test "stays that were skipped while the clock ran fast aren't listed early" with scenarios {
   with_day_crew(() => {
-    later = week.replace("03-01", "03-16")
+    later = week_from("2027-03-16")
     for id in ["a", "b"] { _ = put_pattern(id, later) }
     move_clock(24h)
     wait(1m)

@@ -2,13 +2,12 @@
 import json
 import server/scenarios { TestClient }
 import ./scenes {
-  add_crew, add_stay, admin, fetched, notice_json, previewed, swipe, time_until, wait_until,
+  add_crew, add_stay, admin, fetched, post_notice, previewed, swipe, time_until, wait_until,
 }
 
 // It's on for a week.
 fn post(title: Str, importance: Str, audience: [Text] = ["bench", "lab"]) -> Text {
-  body = notice_json(title, audience, importance, end: "07:00:00").replace("03-01", "03-08")
-  admin().post("/notices", body).text_at("id")
+  post_notice(title, audience, importance, end: "03-08T07:00:00")
 }
 
 // Bench is at gown from 08:00 to 16:00, and lab at these times. The scene gets Fire's id.
@@ -137,7 +136,7 @@ fn with_day_alone(scene: fn(TestClient, Str)) {
   scenes.with_gown(display => {
     add_crew("day", "en", ["ann"])
     _ = add_stay("day", "gown", "08:00:00", "16:00:00")
-    scene(display, scenes.post_notice("Fire", ["day"], "critical"))
+    scene(display, post_notice("Fire", ["day"], "critical"))
   })
 }
 

@@ -4,9 +4,8 @@ import server/access_test { Customer }
 import server/request_search
 import server/scenarios { Reply, TestClient }
 import server/two_worlds
-import ./scenes {
-  add_crew, add_screen, add_stay, admin, holder_of, person, post_notice, swipe, with_server,
-}
+import ./pattern_scenes
+import ./scenes { add_crew, add_screen, add_stay, admin, person, post_notice, swipe, with_server }
 
 // One area of the floor, with a caller in each role. All of a factory's data is shared.
 fn set_up_area(name: Str) -> Customer {
@@ -15,7 +14,7 @@ fn set_up_area(name: Str) -> Customer {
   add_crew("{name}-thai", "th")
   _ = add_stay(name, name, "09:00:00", "09:02:00")
   _ = add_stay("{name}-thai", name, "09:00:00", "09:02:00")
-  shifts = scenes.week.replace(`"day"`, "\"{name}\"").replace("gown", name)
+  shifts = pattern_scenes.week.replace(`"day"`, "\"{name}\"").replace("gown", name)
   _ = planner.put("/patterns/{name}", shifts)
   notice = post_notice(name, [name, "{name}-thai"], "important")
   _ = supervisor.post(
@@ -75,7 +74,7 @@ test "only planners can learn a worker's badge" with scenarios {
 
       // The search can't make up these routes' bodies by itself.
       stays = `{"stays":[` + scenes.stay_json("a", "a", "10:00:00", "10:05:00") + "]}"
-      shifts = scenes.week.replace(`"day"`, `"a"`).replace("gown", "a")
+      shifts = pattern_scenes.week.replace(`"day"`, `"a"`).replace("gown", "a")
       for outsider in [supervisor, display] {
         _ = (outsider.post("/stays", stays), outsider.put("/patterns/a", shifts))
       }
@@ -145,20 +144,16 @@ test "no status takes reading the stays between a notice's first days and the la
     for crew in crews {
       add_crew(crew, "en")
       for date in 1..=20 {
-        stay =
-          scenes.stay_json(crew, if date == 10 { "annex" } else { "gown" }, "10:00:00", "10:01:00")
-        id = scenes.post_stays([stay.replace("03-01", "03-{date.zero_pad(2)}")])
-          .text_at("stays.0.id")
+        (screen, hour) = (if date == 10 { "annex" } else { "gown" }, "03-{date.zero_pad(2)}T10")
+        id = add_stay(crew, screen, "{hour}:00:00", "{hour}:01:00")
         if date == 10 { halfway.push(id) }
       }
     }
 
-    body = scenes.notice_json("Spill", crews).replace("03-01", "03-31")
-    notice = admin().post("/notices", body).text_at("id")
-    scenarios.move_clock(scenes.time_until_date("03-21T10:00"))
+    notice = post_notice("Spill", crews, end: "03-31T18:00:00")
+    scenarios.move_clock(scenes.time_until("03-21T10:00:00"))
     for (crew, hour) in [("late", 10), ("coming", 11)] {
-      stay = scenes.stay_json(crew, "gown", "{hour}:00:00", "{hour}:01:00")
-      _ = scenes.post_stays([stay.replace("03-01", "03-21")])
+      _ = add_stay(crew, "gown", "03-21T{hour}:00:00", "03-21T{hour}:01:00")
     }
 
     expect gown.post("/display/rotation", "").int_at("showings.size") == 1

@@ -1,5 +1,6 @@
 import server/scenarios
-import ./scenes { admin, person, put_pattern, week, with_day_crew }
+import ./pattern_scenes { put_pattern, week, week_from, with_day_crew }
+import ./scenes { admin, person }
 
 // Week, with further entries.
 fn week_and(entries: [Text]) -> Text { week.replace("}]", "}," + entries.join(",") + "]") }
@@ -69,8 +70,8 @@ test "a bad pattern is refused, and changes nothing" with scenarios {
       week.replace(`"day"`, `"dusk"`),
       week.replace("gown", "roof"),
       week.replace("Asia/Bangkok", "Mars/Olympus"),
-      week.replace("2027-03-01", "2027-02-29"),
-      week.replace("2027-03-01", "2027-3-1"),
+      week_from("2027-02-29"),
+      week_from("2027-3-1"),
       week.replace("08:00", "8:00"),
       week.replace("08:00", "47:00").replace("08:05", "48:00:01"),
       week_with(`"last_day":"2027-02-28"`),
@@ -107,8 +108,8 @@ test "a pattern may go right up to each limit" with scenarios {
       week_and([entry("[7]", "gown", "23:00", "32:00")]),
       week_and([entry("[1]", "bench", "08:00", "08:05")]),
       week.replace("08:00", "24:00").replace("08:05", "48:00"),
-      week.replace("2027-03-01", "0000-01-01"),
-      week.replace("2027-03-01", "9999-12-31"),
+      week_from("0000-01-01"),
+      week_from("9999-12-31"),
       week_with_days_off(100),
       week_and(short_entries(19, days: 1)),
       week_and(short_entries(199, days: 56)).replace(":7,", ":56,"),
@@ -121,7 +122,7 @@ test "a pattern may go right up to each limit" with scenarios {
 test "there are at most 500 patterns" with scenarios {
   set_time_limit(120s)
   with_day_crew(() => {
-    later = week.replace("2027", "2028")
+    later = week_from("2028-03-01")
     for number in 0..500 { expect put_pattern("p{number}", later).status() == 201 }
     expect put_pattern("week", later).status() == 409
     expect put_pattern("p0", later).status() == 200

@@ -1,10 +1,12 @@
 // Runs generated changes to patterns on the real server, and compares its stays and skipped stays
-// with a model of the ticket's words, which calls none of the server's own code. Times are whole
-// hours from the start of 1 March in UTC. Quotas and changes of the local clock are left out.
+// with a model of the rules in README.md and NOTES.md, which calls none of the server's own code.
+// Times are whole hours from the start of 1 March in UTC. Quotas and changes of the local clock are
+// left out.
 import json { Json }
 import time
 import server/scenarios
-import ./scenes { add_crew, admin, all_items, put_pattern, with_day_crew }
+import ./pattern_scenes { all_items, put_pattern, with_day_crew }
+import ./scenes { add_crew, admin }
 
 type Id = a | b
 type Crew = day | night

@@ -93,8 +93,7 @@ test "a stay that began almost a day before the notice counts" with scenarios {
     display = add_screen("gown")
     add_crew("day", "en")
     id = post_notice("Spill", ["day"])
-    stay = scenes.stay_json("day", "gown", "09:02:00", "09:02:00")
-    _ = scenes.post_stays([stay.replace(`"start":"2027-03-01`, `"start":"2027-02-28`)])
+    _ = add_stay("day", "gown", "02-28T09:02:00", "09:02:00")
     expect statuses(id) == "day stay_to_come"
     _ = play_until(display, "09:03:00")
     expect statuses(id) == "day had_chance"

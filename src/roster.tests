@@ -1,8 +1,9 @@
 import server/scenarios
-import ./scenes {
-  add_crew, admin, by_hand, cancel_third_of_march, fill_third_of_march, ids_at, mornings,
-  post_canteen, post_stays, put_pattern, skipped, stays_at, week, with_day_crew,
+import ./pattern_scenes {
+  by_hand, cancel_third_of_march, fill_third_of_march, ids_at, mornings, post_canteen, put_pattern,
+  skipped, stays_at, week, week_from, with_day_crew,
 }
+import ./scenes { add_crew, admin }
 
 test "saving a pattern records its stays, and saving it again changes none" with scenarios {
   with_day_crew(() => {
@@ -26,7 +27,7 @@ test "saving a pattern records its stays, and saving it again changes none" with
 }
 
 test "a night shift belongs to the date on which it starts" with scenarios {
-  with_day_crew("02-28T22:00", () => {
+  with_day_crew("02-28T22:00:00", () => {
     nights = `{"crew":"day","zone":"Asia/Bangkok","first_day":"2027-02-27","last_day":"2027-03-08",`
       + `"days_off":["2027-03-02"],"cycle_days":8,"stays":[`
       + `{"days":[1,2,3,4],"screen":"bench","start":"22:00","end":"26:00"},`
@@ -43,12 +44,12 @@ test "replacing or deleting a pattern leaves the stays that have begun" with sce
     _ = put_pattern("week", week)
     post_canteen()
     begun = ids_at("gown", "week")[..2]
-    scenes.wait_for_date("03-02T01:02")
+    scenes.wait_until("03-02T01:02:00")
     expect put_pattern("week", week.replace("08:0", "09:0")).status() == 200
     expect stays_at("gown")
       == mornings([1, 2]) + mornings([2, 3, 4, 5, 8, 9, 10, 11, 12, 15, 16], "02")
 
-    scenes.wait_for_date("03-02T01:03")
+    scenes.wait_until("03-02T01:03:00")
     expect admin().delete("/patterns/week").status() == 204
     expect stays_at("gown") == mornings([1, 2]) and ids_at("gown", "week") == begun
 
@@ -66,7 +67,7 @@ test "deleting a pattern leaves a stay that starts this second, and those of oth
     _ = put_pattern("week-2", week.replace("08:0", "09:0"))
     _ = scenes.add_stay("day", "gown", "10:00:00", "10:05:00")
     is_late = each(false, true)
-    scenes.wait_for_date("03-01T00:59")
+    scenes.wait_until("03-01T00:59:00")
     scenarios.wait(if is_late { 60s } else { 59s })
     expect admin().delete("/patterns/week").status() == 204
     expect ids_at("gown", "week").size == Int(is_late)
@@ -95,11 +96,10 @@ test "a stay is skipped for an overlap or a full day, whichever applies first" w
     expect skipped() == ["week 03-02 overlap", "week 03-03 over_quota"]
 
     // This one starts the day before, so it needs no room on 3 March.
-    night = scenes.stay_json("day", "gown", "23:00:00", "01:01:00")
-    _ = post_stays([night.replace("01T23", "02T23").replace("01T01", "03T01")])
+    _ = scenes.add_stay("day", "gown", "03-02T23:00:00", "03-03T01:01:00")
     expect skipped() == ["week 03-02 overlap", "week 03-03 overlap"]
 
-    scenes.wait_for_date("03-02T01:00")
+    scenes.wait_until("03-02T01:00:00")
     expect skipped() == ["week 03-03 overlap"]
     _ = (admin().delete("/stays/{one_of_many}"), admin().delete("/patterns/week"))
     expect skipped().is_empty()
@@ -114,7 +114,7 @@ fn berlin(first: Str, last: Str) -> Text {
 }
 
 test "when the clocks go forward, a stay that's jumped over is listed" with scenarios {
-  with_day_crew("03-20T00:00", () => {
+  with_day_crew("03-20T00:00:00", () => {
     _ = put_pattern("berlin", berlin("03-27", "03-28"))
     expect stays_at("bench") == ["03-26T23:00 03-27T05:00", "03-27T23:00 03-28T04:00"]
     expect stays_at("gown") == ["03-27T01:10 03-27T01:30"]
@@ -129,7 +129,7 @@ test "when the clocks go forward, a stay that's jumped over is listed" with scen
 }
 
 test "when the clocks go back, a stay is made once, unless it's too long" with scenarios {
-  with_day_crew("10-20T00:00", () => {
+  with_day_crew("10-20T00:00:00", () => {
     _ = put_pattern("berlin", berlin("10-31", "10-31"))
     expect stays_at("bench") == ["10-30T22:00 10-31T05:00"]
     expect stays_at("gown") == ["10-31T00:10 10-31T00:30"] and skipped().is_empty()
@@ -195,7 +195,7 @@ test "a cancellation goes by the stay's times, however the pattern words them" w
   with_day_crew(() => {
     _ = put_pattern("week", week)
     cancel_third_of_march()
-    _ = put_pattern("week", week.replace("03-01", "02-28").replace("08:0", "32:0"))
+    _ = put_pattern("week", week_from("2027-02-28").replace("08:0", "32:0"))
     expect skipped() == ["week 03-02 cancelled"]
     _ = put_pattern("week", week.replace("Asia/Bangkok", "UTC").replace("08:0", "01:0"))
     expect skipped() == ["week 03-03 cancelled"]

@@ -1,4 +1,5 @@
 import server/scenarios { anonymous, kill, start }
+import ./pattern_scenes
 import ./scenes { admin, with_server }
 
 const gowning = `{"name":"Gowning room","place":"gowning_room"}`
@@ -25,7 +26,7 @@ test "a key, a pattern, a stay and a report are all refused for an unknown scree
     scenes.add_crew("day", "en", ["ann"])
     stays = ["gown", "roof"].map(screen => scenes.stay_json("day", screen, "08:00:00", "08:01:00"))
     key = admin().post("/keys", `{"name":"Roof","role":"display","screen":"roof"}`)
-    pattern = scenes.put_pattern("week", scenes.week.replace("gown", "roof"))
+    pattern = pattern_scenes.put_pattern("week", pattern_scenes.week.replace("gown", "roof"))
     (batch, report) = (scenes.post_stays(stays), admin().get("/unplaced?screen=roof"))
     for reply in [key, pattern, batch, report] {
       expect reply.status() == 400 and reply.text_at("error") == "unknown_screen"

@@ -49,7 +49,7 @@ test "a stay needs a crew, a screen and 1 second to 24 hours" with scenarios {
       expect post_stays([good.replace(part, bad)]).status() == 400
     }
 
-    expect post_stays([good.replace("01T10:05:00", "02T10:00:00")]).status() == 201
+    expect post_stays([stay_json("day", "gown", "10:00:00", "03-02T10:00:00")]).status() == 201
   })
 }
 
@@ -105,8 +105,9 @@ test "a screen takes 300 stays a day, and no more" with scenarios {
     stays = List.filled_by(301, index => stay_json("day", "gown", clock[index], clock[index + 1]))
     for batch in stays[..300].chunks(200) { expect post_stays(batch).status() == 201 }
     expect post_stays(stays[300..]).text_at("error") == "over_quota"
-    for (part, other) in [("gown", "cafe"), ("03-01", "03-02")] {
-      expect post_stays([stays[300].replace(part, other)]).status() == 201
+    for (screen, date) in [("cafe", "03-01"), ("gown", "03-02")] {
+      other = stay_json("day", screen, "{date}T{clock[300]}", "{date}T{clock[301]}")
+      expect post_stays([other]).status() == 201
     }
   })
 }

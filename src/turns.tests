@@ -77,10 +77,10 @@ test "a crew isn't passed over for always coming into the forecast later" with s
   with_gown(display => {
     for (crew, start, end) in [("day", "10:00:00", "10:00:30"), ("night", "10:00:05", "10:00:35")] {
       add_crew(crew, "en")
-      body = scenes.notice_json(crew, [crew], "critical").replace("03-01", "03-08")
-      expect admin().post("/notices", body).status() == 201
-      stay = scenes.stay_json(crew, "gown", start, end)
-      _ = scenes.post_stays(["03-01", "03-02", "03-03"].map(date => stay.replace("03-01", date)))
+      _ = post_notice(crew, [crew], "critical", end: "03-08T18:00:00")
+      for date in ["03-01", "03-02", "03-03"] {
+        _ = add_stay(crew, "gown", "{date}T{start}", "{date}T{end}")
+      }
     }
 
     wait_until("09:59:50")

@@ -84,8 +84,7 @@ test "a day-long stay is reported in its last second, with a notice that ended l
   with_server(() => {
     _ = add_screen("gown")
     add_crew("day", "en")
-    stay = scenes.stay_json("day", "gown", "09:01:00", "09:01:00")
-    _ = scenes.post_stays([stay.replace(`"end":"2027-03-01`, `"end":"2027-03-02`)])
+    _ = add_stay("day", "gown", "09:01:00", "03-02T09:01:00")
     _ = post_notice("Menu", ["day"], end: "09:02:00")
     scenarios.wait(30h)
     expect reported("since=2027-03-02T09:00:59Z") == ["day Menu 1/1 no_screen_time"]
