@@ -1,7 +1,8 @@
 import tasks
 import server/scenarios { Reply, TestClient }
 import ./scenes {
-  add_crew, add_screen, add_stay, admin, post_notice, previewed, put_worker, swipe, with_server,
+  add_crew, add_screen, add_stay, admin, post_notice, previewed, put_worker, swipe, unplaced,
+  with_server,
 }
 
 // Ann and Bo's stay has room for only one notice. The scene is given the one that gets it.
@@ -239,8 +240,6 @@ test "while a notice is on or waiting, a crew has acknowledged it just when all 
   })
 }
 
-fn unplaced_stays() -> Int { admin().get("/unplaced").int_at("items.size") }
-
 test "a showing that a newcomer missed stays in the reports, though the clock ran fast"
     with scenarios {
   with_canteen(["ann"], (_, canteen) => {
@@ -250,7 +249,8 @@ test "a showing that a newcomer missed stays in the reports, though the clock ra
     scenarios.move_clock(-ahead)
     for clock in ["10:06:00", "12:01:00", "13:01:00"] {
       scenes.wait_until(clock)
-      expect unplaced_stays() == 1 and status_of(canteen) == "not_shown"
+      expect unplaced() == ["day 10:00:00 Canteen 1/1 no_screen_time"]
+      expect status_of(canteen) == "not_shown"
     }
   })
 }
@@ -261,7 +261,7 @@ test "a stay that needed no showing isn't reported later, though the clock ran f
     while_clock_is_ahead(() => admin().delete("/workers/bo"))
     for clock in ["10:06:00", "12:01:00", "13:01:00"] {
       scenes.wait_until(clock)
-      expect unplaced_stays() == 0 and status_of(canteen) == "acknowledged"
+      expect unplaced().is_empty() and status_of(canteen) == "acknowledged"
     }
   })
 }
@@ -278,7 +278,7 @@ test "a clock that's set back doesn't rewrite a notice that doesn't come back on
     scenarios.move_clock(-back)
     scenarios.wait(1m)
     scenarios.move_clock(back)
-    expect unplaced_stays() == 0 and status_of(canteen) == "acknowledged"
+    expect unplaced().is_empty() and status_of(canteen) == "acknowledged"
   })
 }
 

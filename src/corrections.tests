@@ -3,7 +3,9 @@ import json
 import sim
 import tasks
 import server/scenarios { Reply, TestClient, move_clock, wait }
-import ./scenes { add_crew, add_stay, admin, correct, person, swipe, time_until, wait_until }
+import ./scenes {
+  add_crew, add_stay, admin, correct, person, swipe, time_until, unplaced, wait_until,
+}
 
 const typo = "Wear the blue glvoes."
 const fixed = "Wear the blue gloves."
@@ -47,17 +49,6 @@ fn fetch(display: TestClient) -> List<Text> {
   showings(display.post("/display/rotation", ""), "text")
 }
 
-// Each is such as "09:00 1/2 too_little_time", where one of two showings is missing.
-fn unplaced() -> List<Text> {
-  reply = admin().get("/unplaced")
-  List.filled_by(reply.int_at("items.size"), index => {
-    entry = "items.{index}.unplaced.0"
-    (missing, required) = (reply.int_at("{entry}.missing"), reply.int_at("{entry}.required"))
-    start = reply.text_at("items.{index}.start")
-    "{start[11..16]} {missing}/{required} {reply.text_at("{entry}.reason")}"
-  })
-}
-
 fn day_status(id: Str) -> Text { admin().get("/notices/{id}/reach").text_at("crews.0.status") }
 
 test "a correction is read, forecast and shown, and the rest of the notice stays" with scenarios {
@@ -85,7 +76,8 @@ test "a correction is read, forecast and shown, and the rest of the notice stays
 test "a reading time may go up, and then down again" with scenarios {
   with_gloves((_, id) => {
     expect correct(id, "en", fixed, 40).status() == 200
-    expect unplaced() == ["09:00 1/2 too_little_time", "11:00 1/2 too_little_time"]
+    expect unplaced()
+      == ["day 09:00:00 Gloves 1/2 too_little_time", "day 11:00:00 Gloves 1/2 too_little_time"]
     expect correct(id, "en", fixed, 30).status() == 200
     expect unplaced().is_empty()
   })
@@ -104,19 +96,20 @@ test "a crew keeps its chance when the reading time goes up" with scenarios {
     expect day_status(id) == "had_chance"
     expect admin().get("/missed").json_at("items.0.crews")
       == `[{"crew":"night","status":"stay_to_come"}]`
-    expect unplaced() == ["11:00 1/2 too_little_time"]
+    expect unplaced() == ["day 11:00:00 Gloves 1/2 too_little_time"]
   })
 }
 
 test "a stay that's over keeps its reason" with scenarios {
   with_gloves((_, id) => {
     wait_until(each("09:01:00", "09:30:00"))
-    expect unplaced() == ["09:00 2/2 no_screen_time"]
+    expect unplaced() == ["day 09:00:00 Gloves 2/2 no_screen_time"]
     entry = admin().get("/unplaced").json_at("items.0")
     expect correct(id, "en", fixed, 61).status() == 200
     for _ in 0..2 {
       expect admin().get("/unplaced").json_at("items.0") == entry
-      expect unplaced() == ["09:00 2/2 no_screen_time", "11:00 2/2 too_little_time"]
+      expect unplaced()
+        == ["day 09:00:00 Gloves 2/2 no_screen_time", "day 11:00:00 Gloves 2/2 too_little_time"]
       scenarios.start([])
     }
   })

@@ -5,7 +5,7 @@ import ./crowds { opening }
 import ./needs { Need }
 import ./scenes {
   add_crew, add_screen, add_stay, admin, fetched, listing, play_until, post_notice, previewed,
-  wait_until, with_server,
+  unplaced, wait_until, with_server,
 }
 import ./spans { day }
 import ./state { Correction, Crew, Notice, Stay, Version }
@@ -188,7 +188,7 @@ test "a translation is still shown after the clock is set back" with scenarios {
     expect admin().post("/notices/{spill}/versions", thai).status() == 201
     move_clock(-1h)
     expect play_until(display, "09:04:00") == "09:02:00 Spill"
-    expect admin().get("/unplaced").int_at("items.size") == 0
+    expect unplaced().is_empty()
   })
 }
 
@@ -202,7 +202,7 @@ test "an urgent notice uses the idle time before a showing that was handed out" 
     _ = post_notice("Fire", ["lab"], "critical", seconds: 15)
     expected = "09:09:04 Fire, 09:09:20 Fire, 09:09:40 Fire, 09:10:00 Spill"
     expect previewed("gown").starts_with(expected) and fetched(display) == expected
-    expect admin().get("/unplaced").int_at("items.size") == 0
+    expect unplaced().is_empty()
   })
 }
 

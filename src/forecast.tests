@@ -1,10 +1,9 @@
 // Which notices a crew is shown when its stays are too short for all of them.
-import json
 import tasks
 import server/scenarios { TestClient }
 import ./scenes {
-  add_crew, add_screen, add_stay, admin, fetched, play_until, post_notice, previewed, wait_until,
-  with_server,
+  add_crew, add_screen, add_stay, admin, fetched, play_until, post_notice, previewed, unplaced,
+  wait_until, with_server,
 }
 
 fn with_gloves_and_canteen(scene: fn(TestClient)) {
@@ -22,26 +21,19 @@ fn add_three_stays(end: Str) {
   for hour in 10..=12 { _ = add_stay("day", "gown", "{hour}:00:00", "{hour}:{end}") }
 }
 
-// For each stay, such as "1 Gloves, 1 Canteen".
-fn missing() -> List<Text> {
-  report = admin().get("/unplaced")
-  List.filled_by(report.int_at("items.size"), stay => {
-    entries = List.filled_by(report.int_at("items.{stay}.unplaced.size"), at => {
-      entry = "items.{stay}.unplaced.{at}"
-      "{report.int_at("{entry}.missing")} {report.text_at("{entry}.title")}"
-    })
-
-    entries.join(", ")
-  })
-}
-
 test "a new routine notice goes before an important one that the crew has had" with scenarios {
   with_gloves_and_canteen(display => {
     add_three_stays("00:30")
     expected = "10:00:00 Gloves, 11:00:00 Canteen, 12:00:00 Gloves"
-    short: List<Text> = ["1 Gloves, 1 Canteen", "2 Gloves", "1 Gloves, 1 Canteen"]
-    expect previewed("gown") == expected and missing() == short
-    expect play_until(display, "12:01:00") == expected and missing() == short
+    short: List<Text> = [
+      "day 10:00:00 Gloves 1/2 too_little_time",
+      "day 10:00:00 Canteen 1/1 no_screen_time",
+      "day 11:00:00 Gloves 2/2 too_little_time",
+      "day 12:00:00 Gloves 1/2 too_little_time",
+      "day 12:00:00 Canteen 1/1 no_screen_time",
+    ]
+    expect previewed("gown") == expected and unplaced() == short
+    expect play_until(display, "12:01:00") == expected and unplaced() == short
     expect admin().get("/missed").int_at("items.size") == 0
   })
 }
@@ -156,20 +148,8 @@ test "a critical notice that's forecast is shown, however the rest is planned ag
   })
 }
 
-// The critical notices that a stay has no showing of, such as "b 10:01:50 Gas".
-fn unseen_critical() -> List<Text> {
-  var unseen = List<Text>()
-  for stay in json.parse(admin().get("/unplaced").body).at("items").items() {
-    for entry in stay.at("unplaced").items() {
-      if entry.at("missing").int() < 3 { continue }
-      unseen.push(
-        "{stay.at("crew").text()} {stay.at("start").text()[11..19]} {entry.at("title").text()}"
-      )
-    }
-  }
-
-  unseen
-}
+// The entries for critical notices that a stay has no showing of.
+fn unseen_critical() -> List<Text> { unplaced().filter(entry => entry.contains(" 3/3 ")) }
 
 // Day and lab have room for one of their critical notices, and a fetch has promised it to day's.
 fn with_promise(scene: fn(TestClient, Str)) {

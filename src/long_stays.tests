@@ -2,7 +2,8 @@
 import json
 import server/scenarios { TestClient }
 import ./scenes {
-  add_crew, add_stay, admin, fetched, post_notice, previewed, swipe, time_until, wait_until,
+  add_crew, add_stay, admin, fetched, play_until, post_notice, previewed, swipe, unplaced,
+  wait_until,
 }
 
 // It's on for a week.
@@ -23,33 +24,18 @@ fn with_lab(start: Str, end: Str, scene: fn(TestClient, Str)) {
 
 fn fire_at(times: Str) -> Text { times.words().map(clock => "{clock} Fire").join(", ") }
 
-// Fetches every 20 seconds, and lists each showing that the display was sent.
-fn play(display: TestClient, from: Str, until: Str) -> Text {
-  var played = List<Text>()
-  wait_until(from)
-  while time_until(until) > 0s {
-    for entry in fetched(display).split_text(", ") {
-      if not entry.is_empty() { played.push_unique(entry) }
-    }
-
-    scenarios.wait(min(20s, max(time_until(until), 0s)))
-  }
-
-  played.join(", ")
-}
-
-fn is_all_placed() -> Bool { admin().get("/unplaced").int_at("items.size") == 0 }
-
 test "a crew that passes late doesn't keep a notice from the bench until then" with scenarios {
   set_time_limit(120s)
   with_lab("15:50:00", "15:53:00", (display, fire) => {
     expect previewed("gown") == fire_at("08:00:00 10:40:00 13:20:00 15:50:00 15:51:00 15:52:00")
-    expect is_all_placed()
-    expect play(display, "07:58:50", "08:01:00") == fire_at("08:00:00")
+    expect unplaced().is_empty()
+    wait_until("07:58:50")
+    expect play_until(display, "08:01:00", 20s) == fire_at("08:00:00")
     expect admin().get("/notices/{fire}/reach").text_at("crews.0.status") == "had_chance"
-    expect play(display, "08:01:10", "16:01:00")
+    wait_until("08:01:10")
+    expect play_until(display, "16:01:00", 20s)
       == fire_at("10:40:00 13:20:00 15:50:00 15:51:00 15:52:00")
-    expect is_all_placed()
+    expect unplaced().is_empty()
   })
 }
 
@@ -57,24 +43,28 @@ test "a crew that passes early doesn't use up the bench's repeats" with scenario
   set_time_limit(120s)
   with_lab("08:00:00", "08:03:00", (display, _) => {
     expect previewed("gown") == fire_at("08:00:00 08:01:00 08:02:00 10:40:00 13:20:00")
-    expect play(display, "07:58:50", "09:00:00") == fire_at("08:00:00 08:01:00 08:02:00")
+    wait_until("07:58:50")
+    expect play_until(display, "09:00:00", 20s) == fire_at("08:00:00 08:01:00 08:02:00")
     if each(false, true) { scenarios.start([]) }
-    expect play(display, "09:00:10", "16:01:00") == fire_at("10:40:00 13:20:00")
+    wait_until("09:00:10")
+    expect play_until(display, "16:01:00", 20s) == fire_at("10:40:00 13:20:00")
   })
 }
 
 test "an extra showing that's never fetched isn't unplaced" with scenarios {
   with_lab("08:00:00", "08:03:00", (display, _) => {
-    _ = play(display, "07:58:50", "09:00:00")
+    wait_until("07:58:50")
+    _ = play_until(display, "09:00:00", 20s)
     wait_until("16:01:00")
-    expect is_all_placed()
+    expect unplaced().is_empty()
   })
 }
 
 test "extra showings end with the crew's acknowledgement, or a withdrawal" with scenarios {
   set_time_limit(120s)
   with_lab("08:00:00", "08:03:00", (display, fire) => {
-    _ = play(display, "07:58:50", "09:00:00")
+    wait_until("07:58:50")
+    _ = play_until(display, "09:00:00", 20s)
     expect previewed("gown") == fire_at("10:40:00 13:20:00")
     if each(true, false) {
       expect swipe(display, fire, "ann").status() == 201
@@ -82,7 +72,8 @@ test "extra showings end with the crew's acknowledgement, or a withdrawal" with 
       expect admin().post("/notices/{fire}/withdrawal", "").status() == 200
     }
 
-    expect play(display, "09:00:10", "16:01:00") == ""
+    wait_until("09:00:10")
+    expect play_until(display, "16:01:00", 20s) == ""
   })
 }
 
@@ -127,7 +118,7 @@ test "an extra showing waits for another crew's required one" with scenarios {
     expect admin().post("/notices/{bus}/versions", thai.finish()).status() == 201
     expect previewed("gown")
       == "08:00:00 Bus, " + fire_at("08:01:00 10:40:00 13:20:00 15:50:00 15:51:00 15:52:00")
-    expect is_all_placed()
+    expect unplaced().is_empty()
   })
 }
 
@@ -145,7 +136,7 @@ test "after a late start, the required showings that are overdue follow each oth
     wait_until("14:00:00")
     expected = fire_at("14:00:03 14:00:23 14:00:43")
     expect fetched(display) == expected and previewed("gown") == expected
-    expect is_all_placed()
+    expect unplaced().is_empty()
   })
 }
 

@@ -1,5 +1,7 @@
 import server/scenarios
-import ./scenes { add_crew, add_screen, add_stay, admin, post_notice, previewed, with_server }
+import ./scenes {
+  add_crew, add_screen, add_stay, admin, post_notice, previewed, unplaced, with_server,
+}
 
 test "the preview has each crew's notices in its own stay, with important ones repeated"
     with scenarios {
@@ -56,18 +58,10 @@ test "a brief crowd doesn't pack another crew's repeats" with scenarios {
     expect preview.starts_with("08:00:00 Fire, 10:40:00 Fire, 13:00:00")
     expect preview.ends_with("13:20:00 Fire")
     expect ["Fire", "Gas", "Acid"].all(title => preview.count(title) == 3)
-    expect admin().get("/unplaced").int_at("items.size") == 0
+    expect unplaced().is_empty()
 
-    var played = List<Text>()
     scenes.wait_until("07:58:50")
-    while scenes.time_until("13:21:00") > 0s {
-      for entry in scenes.fetched(display).split_text(", ") {
-        if not entry.is_empty() { played.push_unique(entry) }
-      }
-
-      scenarios.wait(20s)
-    }
-
+    played = scenes.play_until(display, "13:21:00", 20s).split_text(", ").list()
     expect played.filter(it => it.ends_with("Fire")).join(", ")
       == "08:00:00 Fire, 10:40:00 Fire, 13:20:00 Fire"
     expect played.size == 9

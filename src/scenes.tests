@@ -137,15 +137,15 @@ pub fn time_until(when: Str) -> Duration {
 
 pub fn wait_until(when: Str) { scenarios.wait(time_until(when)) }
 
-// Fetches every 30 seconds, and lists each showing that the display was given.
-pub fn play_until(display: TestClient, when: Str) -> Text {
+// Fetches now and after each pause, and lists each showing that the display was given.
+pub fn play_until(display: TestClient, when: Str, pause: Duration = 30s) -> Text {
   var played = List<Text>()
   while time_until(when) > 0s {
     for entry in fetched(display).split_text(", ") {
       if not entry.is_empty() { played.push_unique(entry) }
     }
 
-    scenarios.wait(min(30s, max(time_until(when), 0s)))
+    scenarios.wait(min(pause, max(time_until(when), 0s)))
   }
 
   played.join(", ")
@@ -154,4 +154,19 @@ pub fn play_until(display: TestClient, when: Str) -> Text {
 pub fn swipe(display: TestClient, notice: Str, worker: Str) -> Reply {
   body = json.object().put("notice", notice).put("badge", "badge-{worker}").finish()
   display.post("/display/acknowledgements", body)
+}
+
+data ShortNotice is json.Json { title: Text, required: Int, missing: Int, reason: Text }
+data ShortStay is json.Json { crew: Text, start: Text, unplaced: List<ShortNotice> }
+data Report is json.Json { items: List<ShortStay> }
+
+// The entries on one page of `/unplaced`. In "day 09:10:00 Spill 1/2 no_screen_time", the stay that
+// starts then is missing one of two showings.
+pub fn unplaced(query: Str = "") -> List<Text> {
+  report = json.try_decode<Report>(admin().get("/unplaced?{query}").body)
+    else panic("the reply is a report")
+  expect report.items.all(stay => not stay.unplaced.is_empty())
+  report.items.flat_map(stay => stay.unplaced.map(it => {
+    "{stay.crew} {stay.start[11..19]} {it.title} {it.missing}/{it.required} {it.reason}"
+  }))
 }

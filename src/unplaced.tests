@@ -1,15 +1,7 @@
 import server/scenarios { TestClient }
 import ./scenes {
-  add_crew, add_screen, add_stay, admin, at, play_until, post_notice, put_worker, swipe, wait_until,
-  with_server,
-}
-
-// Such as "day Spill 1/2 no_screen_time", where one of two showings is missing.
-fn reported(query: Str = "") -> List<Text> {
-  page = json.decode<Page<StayReport>>(admin().get("/unplaced?{query}").body)
-  page.items.flat_map(stay => stay.unplaced.map(entry => {
-    "{stay.crew} {entry.title} {entry.missing}/{entry.required} {entry.reason.name}"
-  }))
+  add_crew, add_screen, add_stay, admin, at, play_until, post_notice, put_worker, swipe, unplaced,
+  wait_until, with_server,
 }
 
 // Ann's crew is at the screen for a minute from 09:10.
@@ -32,19 +24,19 @@ test "each missing showing is reported with its reason, the same before and afte
     _ = (post_notice("Menu", ["day"]), post_notice("Handbook", ["day"], seconds: 61))
 
     expected: List<Text> = [
-      "day Spill 1/2 no_screen_time",
-      "day Handbook 1/1 too_little_time",
-      "night Spill 2/2 no_translation",
+      "day 09:10:00 Spill 1/2 no_screen_time",
+      "day 09:10:00 Handbook 1/1 too_little_time",
+      "night 09:10:30 Spill 2/2 no_translation",
     ]
-    expect reported() == expected
-    expect reported("screen=cafe") == expected[2..]
-    expect reported("since={at("09:11:00")}") == expected[2..]
-    expect reported("until={at("09:10:30")}") == expected[..2]
-    expect reported("cursor={admin().get("/unplaced?limit=1").text_at("next")}") == expected[2..]
+    expect unplaced() == expected
+    expect unplaced("screen=cafe") == expected[2..]
+    expect unplaced("since={at("09:11:00")}") == expected[2..]
+    expect unplaced("until={at("09:10:30")}") == expected[..2]
+    expect unplaced("cursor={admin().get("/unplaced?limit=1").text_at("next")}") == expected[2..]
 
     for clock in ["09:10:30", "09:13:00"] {
       _ = play_until(display, clock)
-      expect reported() == expected
+      expect unplaced() == expected
     }
   })
 }
@@ -53,9 +45,9 @@ test "showings that no display fetched are reported once they can't be made up" 
   with_stay(_ => {
     _ = post_notice("Menu", ["day"])
     wait_until("09:10:37")
-    expect reported().is_empty()
+    expect unplaced().is_empty()
     wait_until("09:10:38")
-    expect reported() == ["day Menu 1/1 no_screen_time"]
+    expect unplaced() == ["day 09:10:00 Menu 1/1 no_screen_time"]
   })
 }
 
@@ -67,7 +59,8 @@ test "later acknowledgements, withdrawals and newcomers don't rewrite the past" 
     wait_until("09:12:00")
     _ = (swipe(display, menu, "ann"), admin().post("/notices/{masks}/withdrawal", ""))
     _ = (put_worker("bo", "day"), post_notice("Late", ["day"]))
-    expect reported().sorted() == ["day Masks 1/1 no_screen_time", "day Menu 1/1 no_screen_time"]
+    expect unplaced().sorted()
+      == ["day 09:10:00 Masks 1/1 no_screen_time", "day 09:10:00 Menu 1/1 no_screen_time"]
   })
 }
 
@@ -87,8 +80,8 @@ test "a day-long stay is reported in its last second, with a notice that ended l
     _ = add_stay("day", "gown", "09:01:00", "03-02T09:01:00")
     _ = post_notice("Menu", ["day"], end: "09:02:00")
     scenarios.wait(30h)
-    expect reported("since=2027-03-02T09:00:59Z") == ["day Menu 1/1 no_screen_time"]
-    expect reported("since=2027-03-02T09:01:00Z").is_empty()
+    expect unplaced("since=2027-03-02T09:00:59Z") == ["day 09:01:00 Menu 1/1 no_screen_time"]
+    expect unplaced("since=2027-03-02T09:01:00Z").is_empty()
   })
 }
 
@@ -127,8 +120,8 @@ test "a page ends early at its limit on entries, but always has room for one sta
   entry = Unplaced { notice: "", title: "", required: 1, missing: 1, reason: :no_screen_time }
   (start, end) = (spans.timestamp(0), spans.timestamp(1))
   (entries, kept) = each((5_000, 2), (5_001, 1), (10_001, 1))
-  unplaced = List.filled(entries, entry)
-  found = StayReport { stay: "", crew: "", screen: "", start, end, is_over: true, unplaced }
+  short = List.filled(entries, entry)
+  found = StayReport { stay: "", crew: "", screen: "", start, end, is_over: true, unplaced: short }
 
   var page = Earliest { limit: 500 }
   for second in [2, 0, 1] { page.add(Position { start: second, stay: "" }, found) }
@@ -143,7 +136,7 @@ test "without `since`, the report looks back a day" with scenarios {
     _ = post_notice("Canteen", ["day"], seconds: 30)
     for (clock, stays) in [("09:00:00", 1), ("10:04:59", 1), ("10:05:00", 0), ("11:00:00", 0)] {
       scenarios.move_clock(scenes.time_until(clock) + 24h)
-      expect reported().size == stays
+      expect unplaced().size == stays
     }
   })
 }
