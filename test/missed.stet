@@ -1,13 +1,11 @@
 // Runs the built server with 100 notices that 40 crews haven't seen in 1,680 stays each, and times
 // every page of /missed. Then it shows each crew every notice, and times them again.
-import exec
 import json { Json }
-import settings
 import tasks
 import time { Timestamp }
 import web
+import ./harness { check, Created, put, record, Stay, Version }
 
-const admin_token = "0d9c4f7be2a86135f40b97c3d1e85a62"
 const crew_count = 40
 const language_count = 4
 const notice_count = 100
@@ -16,35 +14,10 @@ const notice_count = 100
 const screen_count = 240
 const stays_at_each = 7
 
-data Stay is Json { crew: Text, screen: Text, start: Timestamp, end: Timestamp }
-data Version is Json { language: Text, text: Text, reading_seconds: Int }
 data Notice is Json { title: Text, audience: List<Text>, end: Timestamp, versions: List<Version> }
-data Created is Json { id: Text, token: Text = "" }
 data Crew is Json { status: Text }
 data Missed is Json { notice: Text, crews: List<Crew> }
 data Page is Json { items: List<Missed>, next: Text? }
-
-fn check(holds: Bool, what: Literal) {
-  if not holds { panic(what) }
-}
-
-// Starts the server, and waits until it says that it's ready.
-fn start() -> exec.Child {
-  program = settings.program("PROGRAM") else panic("PROGRAM isn't set")
-  options = exec.Start {
-    output: :pipe,
-    env: [exec.Variable { name: "ADMIN_TOKEN", value: admin_token }],
-    overrides: exec.any_environment(),
-  }
-
-  :started(server) = exec.start(program, options) else panic("the server didn't start")
-  check(Exec.stream(server, :output)?.next() is not none, "the server didn't start")
-  server
-}
-
-fn put(api: web.Client, path: Url, body: json.Whole) {
-  _ = api.request(path, web.Request { method: "PUT", body: :json(body) })
-}
 
 fn wait_until(moment: Moment) { _ = tasks.sleep(max(moment - Clock.now(), 0s)) }
 
@@ -53,12 +26,6 @@ fn next_second() -> Moment { Clock.now().round_down(1s) + 1s }
 fn stay(crew: Int, screen: Str, begins: Moment, length: Duration) -> Stay {
   (from, until) = (Timestamp.of(begins), Timestamp.of(begins + length))
   Stay { crew: "crew-{crew}", screen, start: from, end: until }
-}
-
-fn record(api: web.Client, stays: [Stay]) {
-  for batch in stays.chunks(200) {
-    _ = api.post("/stays", :json(json.object().put("stays", batch).finish()))
-  }
 }
 
 // Returns the notices' ids.
@@ -97,7 +64,7 @@ fn pass_unseen(api: web.Client) {
 
 // The crews of each language are at ten screens at about the same time, and each shows ten of the
 // notices.
-fn show_everything(api: web.Client, url: Url) {
+fn show_everything(api: web.Client) {
   displays = List.filled_by(10 * language_count, number => {
     put(api, "/screens/hall-{number}", `{"name":"Hall","place":"break_area"}`)
     key = json.object().put("name", "Hall").put("role", "display").put("screen", "hall-{number}")
@@ -112,8 +79,7 @@ fn show_everything(api: web.Client, url: Url) {
 
     from = next_second() + 10s
     record(api, crews.map(crew => stay(crew, "hall-{number}", from, 1s * (notice_count / 10))))
-    display = web.Client { site: web.site(url), auth: web.bearer_from_secret(token, url) }
-    _ = display.post("/display/rotation", :json("\{}"))
+    _ = harness.holder_of(token).post("/display/rotation", :json("\{}"))
   }
 
   wait_until(from + 1s * (notice_count / 10))
@@ -131,10 +97,8 @@ fn missed(api: web.Client, limit: Int) -> List<Missed> {
 }
 
 fn main() {
-  url = settings.url("URL") else panic("URL isn't set")
-  var server = start()
-  auth = web.bearer_from_secret(admin_token, url)
-  api = web.Client { site: web.site(url), auth, timeout: 30s }
+  server = harness.start()
+  api = harness.patient_admin()
   notices = post_notices(api)
   pass_unseen(api)
 
@@ -151,10 +115,10 @@ fn main() {
     }
   }
 
-  show_everything(api, url)
+  show_everything(api)
   for limit in [1, 100] {
     check(missed(api, limit).is_empty(), "a notice is still listed")
   }
 
-  check(exec.stop(server, :term, 10s) is :exited(0), "the server didn't stop cleanly")
+  harness.stop(server)
 }

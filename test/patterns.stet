@@ -1,13 +1,11 @@
 // Runs the built server with 500 patterns of the largest size. Each crew has two that are the same,
 // so half of their stays are skipped until the other half's patterns are deleted.
-import exec
 import json { Json }
-import settings
 import tasks
 import time { Date }
 import web
+import ./harness { check, count, Page, put }
 
-const admin_token = "5be1c07a94d3f2682a7fd01c3e9b4856"
 const crew_count = 250
 const screen_count = 17  // With 20 stays a day for each crew, most of these are at their quota.
 const dates = 13
@@ -23,16 +21,6 @@ data Pattern is Json {
   cycle_days: Int = 56,
   days_off: List<Date>,
   stays: List<Entry>,
-}
-
-data Page is Json { items: List<json.RawJson>, next: Text? }
-
-fn check(holds: Bool, what: Literal) {
-  if not holds { panic(what) }
-}
-
-fn put(api: web.Client, path: Url, body: json.Whole) {
-  _ = api.request(path, web.Request { method: "PUT", body: :json(body) })
 }
 
 // None of its stays begins or comes due while this runs.
@@ -53,15 +41,6 @@ fn pattern(crew: Int, today: Date) -> Pattern {
   }
 }
 
-fn count<E>(page_at: fn(Str) -> Page fails E) -> Int {
-  var total = 0, cursor = ""
-  loop {
-    page = page_at(cursor)
-    total += page.items.size
-    cursor = page.next else return total
-  }
-}
-
 fn count_stays(api: web.Client) -> Int {
   var total = 0
   for screen in 0..screen_count {
@@ -74,17 +53,8 @@ fn count_stays(api: web.Client) -> Int {
 }
 
 fn main() {
-  url = settings.url("URL") else panic("URL isn't set")
-  program = settings.program("PROGRAM") else panic("PROGRAM isn't set")
-  options = exec.Start {
-    output: :pipe,
-    env: [exec.Variable { name: "ADMIN_TOKEN", value: admin_token }],
-    overrides: exec.any_environment(),
-  }
-
-  :started(server) = exec.start(program, options) else panic("the server didn't start")
-  check(Exec.stream(server, :output)?.next() is not none, "the server didn't start")
-  api = web.Client { site: web.site(url), auth: web.bearer_from_secret(admin_token, url) }
+  server = harness.start()
+  api = harness.admin()
 
   for screen in 0..screen_count {
     put(api, "/screens/s{screen}", `{"name":"Line","place":"bench"}`)
@@ -119,5 +89,5 @@ fn main() {
   }
 
   check(count_stays(api) == stay_count, "a stay that was skipped isn't on record once")
-  check(exec.stop(server, :term, 10s) is :exited(0), "the server didn't stop cleanly")
+  harness.stop(server)
 }

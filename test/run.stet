@@ -4,19 +4,15 @@
 // Tests of behavior are in src/.
 import exec
 import json { Json }
-import settings
 import time { Timestamp }
 import web
+import ./harness { check, count, Created, Page, put, record, Stay, Version }
 
-const admin_token = "5be1c07a94d3f2682a7fd01c3e9b4856"
 const crew_count = 200
 const notice_count = 200
 const language_count = 20
 const stays_a_day = 300
 const corrections_of_each = 25
-
-data Stay is Json { crew: Text, screen: Text, start: Timestamp, end: Timestamp }
-data Version is Json { language: Text, text: Text, reading_seconds: Int }
 
 data Notice is Json {
   title: Text,
@@ -28,30 +24,6 @@ data Notice is Json {
 
 data Showing is Json { notice: Text, language: Text, start: Moment, end: Moment }
 data Rotation is Json { showings: List<Showing> }
-data Created is Json { id: Text, token: Text = "" }
-data Page is Json { items: List<json.RawJson>, next: Text? }
-
-fn check(holds: Bool, what: Literal) {
-  if not holds { panic(what) }
-}
-
-// Starts the server, and waits until it says that it's ready.
-fn start() -> exec.Child {
-  program = settings.program("PROGRAM") else panic("PROGRAM isn't set")
-  options = exec.Start {
-    output: :pipe,
-    env: [exec.Variable { name: "ADMIN_TOKEN", value: admin_token }],
-    overrides: exec.any_environment(),
-  }
-
-  :started(server) = exec.start(program, options) else panic("the server didn't start")
-  check(Exec.stream(server, :output)?.next() is not none, "the server didn't start")
-  server
-}
-
-fn put(api: web.Client, path: Url, body: json.Whole) {
-  _ = api.request(path, web.Request { method: "PUT", body: :json(body) })
-}
 
 // Returns the id of the last notice.
 fn fill(api: web.Client) -> Text {
@@ -73,9 +45,7 @@ fn fill(api: web.Client) -> Text {
     }
   })
 
-  for batch in stays.chunks(200) {
-    _ = api.post("/stays", :json(json.object().put("stays", batch).finish()))
-  }
+  record(api, stays)
 
   versions = List.filled_by(language_count, number => {
     Version { language: "l{number}", text: "x".repeat(8_000), reading_seconds: 1 + number % 4 }
@@ -117,7 +87,7 @@ fn add_full_screen(api: web.Client, screen: Str, from: Moment) {
     Stay { crew: "crew-0", screen, start: Timestamp.of(begins), end: Timestamp.of(begins + length) }
   })
 
-  _ = api.post("/stays", :json(json.object().put("stays", stays).finish()))
+  record(api, stays)
 }
 
 // 50 crews in five languages take turns to arrive, and each stays for four hours. Their notices
@@ -130,43 +100,28 @@ fn add_long_stays(api: web.Client, screen: Str, from: Moment) {
     Stay { crew, screen, start: Timestamp.of(begins), end: Timestamp.of(begins + 4h) }
   })
 
-  for batch in stays.chunks(200) {
-    _ = api.post("/stays", :json(json.object().put("stays", batch).finish()))
-  }
+  record(api, stays)
 }
 
 // Items this large end a page before its limit.
 fn count_missed(api: web.Client) -> Int {
-  var count = 0, cursor = ""
-  loop {
-    page = api.get_json<Page>("/missed?limit=500&cursor={cursor}")
-    count += page.items.size
-    cursor = page.next else return count
-  }
+  count(cursor => api.get_json<Page>("/missed?limit=500&cursor={cursor}"))
 }
 
 // The stays that are short at one moment, on one screen or on all of them.
 fn count_unplaced(api: web.Client, at: Moment, screen: Str) -> Int {
-  var count = 0, cursor = ""
-  loop {
-    page =
-      api.get_json<Page>("/unplaced?since={at}&until={at + 1s}&screen={screen}&cursor={cursor}")
-    count += page.items.size
-    cursor = page.next else return count
-  }
+  count(cursor => {
+    api.get_json<Page>("/unplaced?since={at}&until={at + 1s}&screen={screen}&cursor={cursor}")
+  })
 }
 
 fn main() {
-  url = settings.url("URL") else panic("URL isn't set")
-  var server = start()
-
-  // Planning 31 screens takes seconds, so this waits for as long as the server lets a request run.
-  auth = web.bearer_from_secret(admin_token, url)
-  api = web.Client { site: web.site(url), auth, timeout: 30s }
+  var server = harness.start()
+  api = harness.patient_admin()  // Planning 31 screens takes seconds.
   notice = fill(api)
 
   key = api.post_json<Created>("/keys", `{"name":"Hall","role":"display","screen":"hall"}`)
-  display = web.Client { site: web.site(url), auth: web.bearer_from_secret(key.token, url) }
+  display = harness.holder_of(key.token)
   given = display.post_json<Rotation>("/display/rotation", "\{}").showings
   last_given = given.last() else panic("the display was given nothing")
 
@@ -174,7 +129,7 @@ fn main() {
 
   // What the display was given is really on the disk.
   _ = exec.stop(server, :kill, 0s)
-  server = start()
+  server = harness.start()
   planned = api.get_json<Rotation>("/screens/hall/rotation?minutes=1440").showings
   check(planned.has(last_given), "a showing that was handed out is lost")
   check(planned.size > 10_000, "the screen is mostly idle")
@@ -204,5 +159,5 @@ fn main() {
   with_extras = api.get_json<Rotation>("/screens/bay/rotation?minutes=1440").showings
   check(with_extras.size > 50_000, "long stays lack their extra showings")
 
-  check(exec.stop(server, :term, 10s) is :exited(0), "the server didn't stop cleanly")
+  harness.stop(server)
 }
