@@ -8,6 +8,7 @@ import server/verbs { Verbs }
 import ./access { Admin }
 import ./names { Code, Name }
 import ./paging { Page, Paging }
+import ./screens
 import ./state { database, Key, Role, State }
 
 pub fn add_routes(edit router: http.Router<Text>) {
@@ -33,7 +34,7 @@ fn NewKey.stored_role(self, state: State) -> Role {
     (:supervisor, none) => :supervisor
     (:planner, none) => :planner
     (:display, some(screen)) => {
-      error.check(state.screens.has(screen), "there's no such screen", code: "unknown_screen")
+      screens.check_exists(state, screen)
       :display(screen)
     }
     else => fail error.bad_request("a display's key needs a screen, and no other key has one")

@@ -10,6 +10,7 @@ import ./crews
 import ./names { Code }
 import ./paging { Page, Paging }
 import ./roster
+import ./screens
 import ./shifts { CycleDay, Entry, Pattern }
 import ./spans
 import ./state { database, longest_stay, State }
@@ -108,7 +109,7 @@ fn checked(state: State, body: PatternBody) -> Pattern {
 }
 
 fn check_entry(state: State, entry: Entry, cycle_days: CycleDay) {
-  error.check(state.screens.has(entry.screen), "there's no such screen", code: "unknown_screen")
+  screens.check_exists(state, entry.screen)
   error.check(
     0 < entry.length() <= longest_stay,
     "an entry lasts from 1 second to 24 hours",

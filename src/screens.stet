@@ -1,4 +1,5 @@
 // The routes for the list of screens.
+import error
 import json { Json }
 import time { Timestamp }
 import server/http { Request, Response }
@@ -12,6 +13,10 @@ import ./state { database, Place, Screen, State }
 pub fn add_routes(edit router: http.Router<Text>) {
   router.read("GET /screens", list)
   router.write("PUT /screens/:id", save)
+}
+
+pub fn check_exists(state: State, screen: Str) {
+  error.check(state.screens.has(screen), "there's no such screen", code: "unknown_screen")
 }
 
 data ScreenBody is Json { name: Name, place: Place }

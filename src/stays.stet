@@ -9,6 +9,7 @@ import ./crews
 import ./names { Code }
 import ./paging { Page, PageSize }
 import ./roster
+import ./screens
 import ./sightings
 import ./spans { day, Span }
 import ./state { database, longest_stay, State, Stay }
@@ -88,7 +89,7 @@ fn record(planner: Planner, request: Request, new: NewStays) -> Response {
 
 fn checked(state: State, sent: NewStay) -> Stay {
   crews.check_exists(state, sent.crew)
-  error.check(state.screens.has(sent.screen), "there's no such screen", code: "unknown_screen")
+  screens.check_exists(state, sent.screen)
   span = spans.read_span(sent.start, sent.end)
   error.check(span.length() <= longest_stay, "a stay lasts at most 24 hours", code: "bad_time")
 

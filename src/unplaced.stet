@@ -10,6 +10,7 @@ import ./names { Code }
 import ./needs { Need, Shortfall }
 import ./paging { Page, PageSize }
 import ./requirements { is_required }
+import ./screens
 import ./spans { day, Second, Span }
 import ./state { database, longest_stay, State, Stay }
 import ./survey { Survey }
@@ -72,9 +73,7 @@ fn list(_: Office, request: Request, wanted: Wanted) -> Page<StayReport> {
   now = spans.second_of(Clock.now())
   period = wanted.period(now)
   database.read(request, state => {
-    if wanted.screen is some(screen) {
-      error.check(state.screens.has(screen), "there's no such screen", code: "unknown_screen")
-    }
+    if wanted.screen is some(screen) { screens.check_exists(state, screen) }
 
     earliest = Second(max(period.start - longest_stay, 0))
     var survey = Survey.new(state, earliest, now)
