@@ -72,21 +72,38 @@ fn status_of(
   if attendance.has_stay(state, crew, start, closed_at) { :not_shown } else { :no_stay }
 }
 
-// Sightings say which stays to look in.
 fn has_had_chance(state: State, id: Str, notice: Notice, crew: Str, now: Second) -> Bool {
+  claim if result { had_chance(state, id, crew, now) }
+
+  shown_in_sighted_stay(state, id, crew, now)
+    or shown_after_withdrawal(state, id, notice, crew, now)
+}
+
+// Sightings say which stays to look in. One is made as its showing is handed out, so that showing
+// may not have ended yet.
+fn shown_in_sighted_stay(state: State, id: Str, crew: Str, now: Second) -> Bool {
   claim if result { had_chance(state, id, crew, now) }
 
   language = state.language_of(crew)
   for row in state.sightings.all().under((id, crew)).through((id, crew, now)) {
     (_, _, start, screen) = row.key()
-    first_second = Stay { crew, screen, span: Span { start, end: start + 1 } }
-    stay = stays.overlapping(state, first_second) else panic("a sighting is removed with its stay")
+    stay = stays.starting_at(state, crew, screen, start)
+      else panic("a sighting is removed with its stay")
     if stay.crew != crew { panic("the index has just this crew's stays") }
     if was_shown(state, id, language, stay, now) { return true }
   }
 
-  // A stay that starts after a withdrawal may have no sighting, and yet cover a showing.
+  false
+}
+
+// A showing that was handed out is still played after a withdrawal. A stay that starts after the
+// withdrawal can cover it, but has no sighting if it's recorded later, since `sightings.note_stay`
+// only looks at the notices that are on after its start.
+fn shown_after_withdrawal(state: State, id: Str, notice: Notice, crew: Str, now: Second) -> Bool {
+  claim if result { had_chance(state, id, crew, now) }
+
   withdrawn_at = notice.withdrawn_at else return false
+  language = state.language_of(crew)
   of_crew = state.stays.all_by(it => it.by_crew)
   for row in of_crew.from((crew, withdrawn_at)).before((crew, min(notice.runs.end, now))) {
     stay = row.value()

@@ -37,6 +37,13 @@ pub fn at_screen(state: State, screen: Str, period: Span) -> List<Stay> {
   near.values().filter(stay => stay.screen == screen and stay.span.overlaps(period))
 }
 
+// A crew's stays at one screen never overlap, so there's at most one.
+pub fn starting_at(state: State, crew: Str, screen: Str, start: Int) -> Stay? {
+  claim if result is some(found) { is_recorded(state, found) }
+
+  state.stays.all_with_key(it => it.by_crew_and_screen, (crew, screen, start)).values().first()
+}
+
 data StayView is Json {
   id: Text,
   crew: Text,
