@@ -16,46 +16,54 @@
 13. Correcting my notice never loses an acknowledgement, or a crew's chance to read it.
 14. A correction never changes what's reported of a stay that's over.
 15. My crew isn't passed over, stay after stay, for crews that have had their equally important notices more recently.
-16. If nothing changes and the display keeps fetching, a critical notice that's forecast for my stay is shown in it. README.md says what counts as a change.
-17. Who joins or leaves my crew after a notice has ended never changes whether we count as having acknowledged it.
+16. If nothing changes and the display keeps fetching, a critical notice that's forecast for my stay is shown in it.
+17. Who joins or leaves my crew after a notice has ended or been withdrawn never changes whether we count as having acknowledged it.
 18. No plan leaves the screen idle while another crew's stay keeps my crew waiting more than five minutes for a notice that's due, unless we've just had it.
 19. An extra showing for another crew never costs my crew a required one, in the plan that it's added to.
 
 ## Other rules
-- A crew has one language. Record a mixed crew as one crew for each language.
-- A notice is required in every stay of its audience while it's on, at every screen: once if it's routine, twice if it's important and three times if it's critical. A screen with nothing required or due is idle.
-- A chance to read is one finished showing that counts for the crew, and that a display really fetched.
-- A notice is *new* to a crew until a display, at any screen, has been given a showing that counts for that crew in a recorded stay. So removing that stay makes it new again. A forecast also counts what it plans for earlier stays at its own screen, but not what's only forecast at others.
-- When not everything fits, the service prefers plans that give a stay one showing of each critical notice, then of each new notice, and then of each other one. In those last two groups, important goes before routine. Repeats come after all of these.
-- Among notices of the same rank, the one that its crew has gone longest without goes first, however many others would fit in its place or share a showing. That's counted from the start of the last stay on record in which the crew had it, and never having had it counts as longest.
-- While nothing changes, a critical notice that a fetch's plan left out of a stay is added to it later only if it fits between the other critical ones as they stand, since that would change whose turn it is in later stays.
-- A notice's required showings are due at equal shares of the time that it's on in a stay, and each goes in the first room from then on. It comes sooner only where that fits more in, and is then spread over the part of the stay that has room.
-- Crews that share a language and a screen can share a showing.
+README.md explains the words, and has the rules that aren't here.
+
+### Planning
+- A notice is *new* to a crew until a display, at any screen, has been handed a showing that counts for that crew in a recorded stay. So removing that stay makes it new again. A forecast also counts what it plans for earlier stays at its own screen, but not what's only forecast at others.
+- Among new notices, and among those that a crew has had, important goes before routine.
+- A crew's wait for its turn is counted from the start of the last stay on record in which it had the notice, and never having had it counts as longest. It goes first however many others would fit in its place or share a showing.
+- A required showing goes in the first room from its due time on. It comes sooner only where that fits more in, and is then spread over the part of the stay that has room.
+- Nothing new is planned in the next 3 seconds. A screen with nothing required or due is idle.
+- A stay gets an extra showing even if it has its required number, but not if another that counts comes first. One serves all of its due times that have passed. It counts like any other and ends with the requirement, but `/unplaced` never lists one.
 - Among extra showings that are due and fit, the more important goes first, and then the one that's been due longest. One that isn't due yet holds no other back.
 - A stay waits for an extra showing that another crew is about to get, if that meets its due time. Where several compete for the time, it may get one of its own as well.
-- One extra showing serves all of a stay's due times that have passed, so a display that comes back on makes up for them just once.
-- Nothing new is planned in the next 3 seconds. A withdrawal or an acknowledgement doesn't recall the minute of showings that a display already has.
-- A notice's start is never earlier than its posting. It can gain translations, and a version's text and reading time can be corrected. To change anything else, withdraw it and post another.
-- A showing that a display was given before a correction keeps its times and its text, and still counts. So does one whose fetch was under way.
-- Such a showing can start two minutes or more after the correction only if the clock was set back. It then keeps its times (rule 5), and gets the corrected text only if it's long enough for it (rule 2).
-- A stay is reported by the reading time that was in force as it ended, even if it's recorded later.
-- A withdrawal or a crew's last acknowledgement ends the requirement in stays that aren't over. Earlier shortfalls stay in the report. A withdrawn notice isn't listed as missed.
-- While a notice is on or waiting by the present clock, a crew has acknowledged it just when it has workers and all of its present workers have, whatever the clock did earlier. So a worker who joins brings back the crew's notices until they acknowledge too, and a crew with no workers on record is always shown them.
-- Once a notice has been withdrawn, too, workers who join or leave don't change whether their crew has acknowledged it.
-- A late swipe completes a crew's acknowledgement just when the crew had workers as the notice ended, and all of those have now acknowledged, even from another crew. It never undoes one. A move in the second that the notice ends is after its end.
-- An acknowledgement belongs to the worker's id and not the badge, even if that id is removed and saved again. It's taken at any display, once the notice has started and unless it's withdrawn, even if the worker wasn't shown it.
-- A withdrawal, a translation or a correction stays in force if the clock is set back. Once a stay in the repeated time is over, though, `/unplaced` treats each as having come too late for it.
-- If the clock is set back, a crew's acknowledgement doesn't free the time that's repeated. A notice that was posted meanwhile waits for its start, and showings that were handed out are sent again at their times.
-- A clock that's set back is believed after about 2 seconds. For the notices that are then on, workers who joined or left in the repeated time count as having done so at that moment, even if the clock later jumps forward again.
-- To protect rule 8, a display's key may try 500 unknown badges and then 10 a minute, which slows guessing but can't stop it. The count starts afresh when the server restarts.
+
+### Forecasts
+- Rule 16 promises one showing of a critical notice. Its time, its repeats and other notices can still move.
+- These are the changes that can upset it, for the stays that they affect and for those at that screen that overlap or follow them. A restart isn't one, and nor is anything that's done to routine or important notices.
+  - A critical notice is posted, translated, withdrawn or given another reading time, or a swipe or a worker's move changes whether a crew needs it.
+  - A stay is added or removed, by hand or by a pattern. One that comes within the forecast's 24 hours counts as added then.
+  - A crew is sent a critical notice at another screen, or a stay in which it had one is added or removed.
+  - The display goes more than 57 seconds without a fetch, or the server's clock jumps.
+- After a change, the forecast is firm again from the display's next fetch. A preview before then may count on time that will have passed.
+- While nothing changes, a critical notice that a fetch's plan left out of a stay is added later only if it fits between the other critical ones as they stand, since that would change whose turn it is in later stays.
+
+### Notices and acknowledgements
+- A notice's start is never earlier than its posting. To change anything but its translations, texts and reading times, withdraw it and post another. Notices and showings are never removed.
+- Reading a notice and the forecast go by a correction at once. A showing that was handed out before it, or whose fetch was under way, keeps its text and still counts. A stay is reported by the reading time that was in force as it ended, even if it's recorded later.
+- A withdrawal or a crew's last acknowledgement ends the requirement in stays that aren't over, and earlier shortfalls stay in the report. A withdrawn notice isn't listed as missed.
+- While a notice is on or waiting, a crew has acknowledged it just when it has workers and all of its present workers have. So a worker who joins brings back the crew's notices, and a crew with no workers is always shown them.
+- Once a notice has ended, a swipe completes a crew's acknowledgement just when the crew had workers at the end and all of those have now acknowledged, even from another crew. It never undoes one, and a move in the second that the notice ends is after its end. The counts in `/notices/:id/reach` go by the present workers.
+- An acknowledgement belongs to the worker's id and not the badge. It's taken at any display, once the notice has started and unless it's withdrawn, even if the worker wasn't shown it.
+- A display's count of unknown badges starts afresh when the server restarts.
+
+### Crews, stays and patterns
+- Ids and language tags are 1 to 64 of a-z, 0-9, - and _. Languages match exactly, so "zh" isn't "zh-hans". Record a mixed crew as one crew for each language.
 - A crew's stays at one screen can't overlap, but it may be near two screens at once. Past stays can be added or removed, and the reports follow.
-- Saving a pattern records its own stays at once, ahead of any that other patterns are about to get. So if a replacement frees time and also takes it, another pattern's skipped stay goes on waiting.
-- A skipped stay whose obstacle has gone stays in `/skipped`, with a reason that it had, for the few seconds until it's made.
-- A cancellation belongs to one pattern. If two of a crew's patterns call for the same stay and the recorded one is cancelled, the other's is made, and has to be cancelled too.
-- A cancellation ends when its pattern is deleted, or is saved without that stay. If the pattern later calls for the stay again, it's made.
+- A pattern's time that occurs twice means the first, and one that's jumped over means the moment of the jump.
+- A pattern's entries may not overlap across the cycle's end, even if `last_day` or a day off would keep them apart. A day off may be repeated, or be outside the pattern's dates.
+- Saving a pattern records its own stays at once, ahead of any that other patterns are waiting for, and those that it already had keep their ids. Other stays are made within a minute of coming due or losing their obstacle, and a skipped one stays in `/skipped` until then. Among those due together, the earlier start goes first, and then the lower pattern id.
 - A pattern's stays are known by its id, even if that id is deleted and saved again. One that has begun still names a pattern that has been deleted.
-- Whether a stay has begun goes by the present clock. Stays that were made while the clock ran fast remain, however far ahead they are, until their pattern is deleted or is saved without them. If that's done while the clock runs fast, the stays that had begun by that clock remain too.
-- A pattern's entries may not overlap across the cycle's end even if `last_day` or a day off would keep them apart. A day off may be repeated, or be outside the pattern's dates.
-- A crew's language can't change once it has a stay. Screens, crews, notices and showings are never removed.
-- Ids and language tags are 1 to 64 of a-z, 0-9, - and _. Languages match exactly, so "zh" isn't "zh-hans".
-- Quotas: a stay lasts at most 24 hours, a batch has 200 stays, a screen 300 stays a day (UTC), and a crew 500 workers. At most 200 notices are on or waiting, each with up to 200 crews and 20 versions, of 8,000 bytes and 600 seconds. `/unplaced` covers up to 8 days at once, and no further than 24 hours ahead.
+- A cancellation belongs to one pattern, and ends when that pattern is deleted or is saved without the stay. So the stay is made again if another of the crew's patterns calls for it, or if this one later does.
+
+### A clock that's set back
+- It's believed after about 2 seconds. For the notices that are then on, workers who joined or left in the repeated time count as having done so at that moment, even if the clock later jumps forward again. A crew's acknowledgement doesn't free the repeated time.
+- A withdrawal, a translation or a correction stays in force, but once a stay in the repeated time is over, `/unplaced` treats each as having come too late for it. A notice that was posted meanwhile waits for its start.
+- Showings that were handed out are sent again at their times. One that starts two minutes or more after a correction gets the corrected text, if it's long enough for it.
+- Whether a stay has begun goes by the present clock. Stays that a pattern made while the clock ran fast remain, however far ahead, until it's deleted or saved without them. If that's done while the clock runs fast, those that had begun by that clock remain too.
