@@ -59,7 +59,8 @@ fn plan_spell(spell: Spell, promised: Promised) -> Draft {
   best
 }
 
-// What a crew is shown in one spell bears on whose turn it is in the next.
+// What a crew is shown in one spell bears on whose turn it is in the next. A need that was
+// handed a showing is in no series, but its sighting is in `last_shown` already.
 fn note_shown(edit last_shown: LastShown, spell: Spell, draft: Draft) {
   for series in spell.series {
     shown_at =

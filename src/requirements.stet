@@ -112,6 +112,7 @@ fn need_for(id: Str, notice: Notice, stay: Stay, language: Str, now: Second) -> 
       and need.language == language
       and need.stay == stay.span
       and need.importance == notice.importance
+      and need.required() == notice.importance.showings_per_stay
       and need.window.start == max(stay.span.start, notice.runs.start)
       and need.window.end == min(stay.span.end, notice.runs.end)
   }
